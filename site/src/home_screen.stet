@@ -1,0 +1,7 @@
+// The first screen.
+import ./layout { Shell }
+
+view HomeScreen() at "/" in Shell {
+  <h1>"Welcome"</h1>
+  <a href="/pieces">"See your pieces"</a>
+}

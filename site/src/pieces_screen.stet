@@ -1,0 +1,50 @@
+// The pieces that someone choreographs or dances in.
+import icons { Icon }
+import locale
+import ../../src/account
+import ../../src/pieces { PieceSummary }
+import ./layout { Shell }
+import ./piece_forms { NewPieceDialog }
+
+view PiecesScreen() at "/pieces" in Shell {
+  live listed = await Server.pieces.list()
+  live may_start = await Server.account.is_staff()
+  var is_adding = false
+
+  <title>"Pieces"</title>
+  <header>
+    <hgroup><h1>"Pieces"</h1><p>"What you're making, and what you're dancing in"</p></hgroup>
+    if @may_start {
+      <button class="primary" on.click={@is_adding = true}>
+        <Icon name={icons.plus}/>"New piece"
+      </button>
+    }
+  </header>
+  if @listed.is_empty() {
+    <p class="empty">
+      if @may_start {
+        "Start a piece, and then list its sections and who dances in them."
+      } else {
+        "A piece shows up here once a choreographer casts you in it."
+      }
+    </p>
+  }
+  <div class="cards">
+    for piece in @listed { <PieceCard piece={piece}/> }
+  </div>
+  if @is_adding { <NewPieceDialog on.close={@is_adding = false}/> }
+}
+
+view PieceCard(piece: PieceSummary) {
+  <article class="card stack piece">
+    <hgroup><h2>{piece.details.title}</h2><Credits piece={piece}/></hgroup>
+  </article>
+}
+
+pub view Credits(piece: PieceSummary) {
+  <p class="muted">
+    "By {piece.choreographer}"
+    if not piece.details.music.is_blank() { " · {piece.details.music}" }
+    if piece.details.show_day is some(day) { " · On stage {locale.date(day, :month_and_day)}" }
+  </p>
+}

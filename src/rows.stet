@@ -1,0 +1,18 @@
+// The rows that the server saves. A form shows the message that follows each `where`.
+import time { Date }
+
+pub type UserName = Text
+  where not it.is_blank() and it.char_count() <= 100, "Enter a name of up to 100 characters."
+
+pub type Title = Text
+  where not it.is_blank() and it.char_count() <= 80, "Enter a title of up to 80 characters."
+
+pub type Label = Text where it.char_count() <= 80, "Keep this to 80 characters."
+
+pub data Piece {
+  choreographer_id: Text,
+  title: Title,
+  music: Label,
+  show_day: Date?,
+  is_archived: Bool = false,
+}
