@@ -8,7 +8,7 @@ pub fn titled(title: Title) -> PieceDetails { PieceDetails { title, music: "", s
 
 test "a choreographer starts a piece, and a dancer can't" with scenarios, test_tabs {
   play(() => {
-    tab = invited("Mara", :staff).0.open_tab("/pieces")
+    tab = invited("Mara", :choreographer).0.open_tab("/pieces")
     tab.click("New piece")
     tab.type("Title", "Undertow")
     tab.click("Start the piece")

@@ -24,7 +24,7 @@ pub view Lobby(children: view()) in Layout { <main class="flow narrow">children(
 
 // Goes around the screens that need an account.
 pub view Shell(children: view()) in Layout {
-  live name = await Server.account.my_name()
+  live me = await Server.account.me()
 
   task live { await Server.follow_changes() }
 
@@ -33,11 +33,14 @@ pub view Shell(children: view()) in Layout {
       <a class="brand" href="/"><Icon name={icons.footprints}/>"Callboard"</a>
       <nav>
         <NavLink place="pieces"><Icon name={icons.music}/>"Pieces"</NavLink>
+        if @me.is_choreographer {
+          <NavLink place="people"><Icon name={icons.users}/>"People"</NavLink>
+        }
       </nav>
       <div class="row account">
         <a href="/account" aria-label="Your account">
-          <Avatar name={@name}/>
-          <span class="wide-only">{@name}</span>
+          <Avatar name={@me.name}/>
+          <span class="wide-only">{@me.name}</span>
         </a>
         <button class="ghost icon" aria-label="Sign out" on.click={Server.sign_out("/")}>
           <Icon name={icons.log_out}/>

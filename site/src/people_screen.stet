@@ -1,4 +1,10 @@
-// The staff's list of accounts. For anyone else the query is refused, and they get the error page.
+// The company's accounts. For a dancer the query is refused, and they get the error page.
+import avatar { Avatar }
+import icons { Icon }
+import extra/data_table { DataTable }
+import widgets/dialog { Dialog }
+import widgets/menus { Menu, MenuItem }
+import widgets/toasts
 import ../../src/account
 import ../../src/people { Person }
 import ../../src/roles { Role }
@@ -6,72 +12,91 @@ import ./layout { Field, Shell }
 
 view PeopleScreen() at "/people" in Shell {
   live everyone = await Server.people.list()
-  live is_admin = await Server.account.is_admin()
+  live me = await Server.account.me()
+  live columns = [
+    data_table.column("name", "Name"),
+    data_table.column("email", "Email"),
+    data_table.column("role", "Role", filter: true),
+    data_table.actions_column("Change"),
+  ]
+  live table = data_table.table(@everyone, person => person.id, @columns, default_sort: "name")
+  var is_inviting = false
 
   <title>"People"</title>
-  <nav><a href="/account">"Back"</a></nav>
-  <h1>"People"</h1>
-  <ul class="list">
-    for person in @everyone { <PersonRow person={person} is_admin={@is_admin}/> }
-  </ul>
-  <h2>"Invite someone"</h2>
-  <form
-    class="card"
-    on.submit={
-      await Server.people.invite(form)
-      form.reset()
+  <header>
+    <hgroup><h1>"People"</h1><p>"You can cast someone as soon as they're invited"</p></hgroup>
+    <button class="primary" on.click={@is_inviting = true}>
+      <Icon name={icons.user_plus}/>"Invite someone"
+    </button>
+  </header>
+  <DataTable table={@table} label="The company">
+    view cell(person, field) {
+      match field {
+        "name" => <span class="row"><Avatar name={person.name}/>{person.name}</span>
+        "role" => <Standing person={person}/>
+        "actions" => if person.may_change { <PersonMenu person={person}/> }
+        else => "{person.email}"
+      }
     }
-  >
-    <Field label="Their name" name="name" required autocomplete="off"/>
-    <Field label="Their email" name="email" type="email" required autocomplete="off"/>
-    <label>
-      "Their role"
-      <select name="role">
-        for role in Role.all.filter(it => @is_admin or it is :member) key role {
-          <option value={role}>{role.name}</option>
-        }
-      </select>
-    </label>
-    if @is_admin {
-      <p class="muted">"An admin can demote or disable any other admin, including you."</p>
-    }
-    <button class="primary">"Invite"</button>
-  </form>
+  </DataTable>
+  if @is_inviting {
+    <InviteDialog is_director={@me.is_director} on.close={@is_inviting = false}/>
+  }
 }
 
-view PersonRow(person: Person, is_admin: Bool) {
-  <li tabindex="-1">
-    <div>
-      "{person.name} ({person.email})"
-      <small>
-        {person.role.name}
-        if person.is_invited { ", invited" }
-      </small>
-    </div>
-    if person.may_change {
-      for role in Role.all.filter(it => is_admin and it != person.role) key role {
-        <button
-          aria-label="Make {person.email} {role.name}"
-          on.click={await Server.people.set_role(person.id, role)}
-        >
-          "Make {role.name}"
-        </button>
-      }
-      verb = if person.is_disabled { "Enable" } else { "Disable" }
-      <button
-        aria-label="{verb} {person.email}"
-        on.click={await Server.people.set_disabled(person.id, not person.is_disabled)}
-      >
-        {verb}
-      </button>
-      if person.is_invited {
-        <button
-          aria-label="Delete {person.email}"
-          on.click={await Server.people.withdraw(person.id)}
-        >
-          "Delete"
-        </button>
-      }
+view Standing(person: Person) {
+  <span class="row">
+    {person.role.name}
+    if person.is_invited { <span class="badge">"Invited"</span> }
+    if person.is_disabled { <span class="badge warning">"Disabled"</span> }
+  </span>
+}
+
+view PersonMenu(person: Person) {
+  <Menu aria-label="Change {person.email}" class="ghost icon small">
+    view label() { <Icon name={icons.ellipsis}/> }
+    for role in Role.all.filter(it => it != person.role) key role {
+      <MenuItem on.click={await Server.people.set_role(person.id, role)}>
+        "Make {role.name}"
+      </MenuItem>
     }
-  </li>
+    if person.is_invited {
+      <MenuItem on.click={await Server.people.withdraw(person.id)}>"Withdraw invitation"</MenuItem>
+    } else if person.is_disabled {
+      <MenuItem on.click={await Server.people.set_disabled(person.id, false)}>"Enable"</MenuItem>
+    } else {
+      <MenuItem on.click={await Server.people.set_disabled(person.id, true)}>"Disable"</MenuItem>
+    }
+  </Menu>
+}
+
+view InviteDialog(is_director: Bool, on.close) {
+  <Dialog aria-label="New invitation" on.close={on.close()}>
+    <form
+      on.submit={
+        await Server.people.invite(form)
+        toasts.show("The invitation is on its way.", kind: :success)
+        on.close()
+      }
+    >
+      <h2>"Invite someone"</h2>
+      <Field label="Their name" name="name" required autocomplete="off"/>
+      <Field label="Their email" name="email" type="email" required autocomplete="off"/>
+      <label>
+        "Their role"
+        <select name="role">
+          for role in Role.all.filter(it => is_director or it is :dancer) key role {
+            <option value={role}>{role.name}</option>
+          }
+        </select>
+      </label>
+      if is_director {
+        <p class="muted">"A director can demote or disable any other, including you."</p>
+      }
+      <footer>
+        <button type="button" on.click={on.close()}>"Cancel"</button>
+        <button class="primary">"Invite"</button>
+      </footer>
+    </form>
+  </Dialog>
 }

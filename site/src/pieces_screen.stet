@@ -8,13 +8,13 @@ import ./piece_forms { NewPieceDialog }
 
 view PiecesScreen() at "/pieces" in Shell {
   live listed = await Server.pieces.list()
-  live may_start = await Server.account.is_staff()
+  live me = await Server.account.me()
   var is_adding = false
 
   <title>"Pieces"</title>
   <header>
     <hgroup><h1>"Pieces"</h1><p>"What you're making, and what you're dancing in"</p></hgroup>
-    if @may_start {
+    if @me.is_choreographer {
       <button class="primary" on.click={@is_adding = true}>
         <Icon name={icons.plus}/>"New piece"
       </button>
@@ -22,7 +22,7 @@ view PiecesScreen() at "/pieces" in Shell {
   </header>
   if @listed.is_empty() {
     <p class="empty">
-      if @may_start {
+      if @me.is_choreographer {
         "Start a piece, and then list its sections and who dances in them."
       } else {
         "A piece shows up here once a choreographer casts you in it."
