@@ -12,6 +12,8 @@ h1, h2, h3, p { overflow-wrap: anywhere }
 .account { flex-wrap: nowrap; justify-content: space-between }
 .account a { display: flex; align-items: center; gap: .5rem; min-width: 0; color: inherit; text-decoration: none }
 
+.field { display: grid; gap: .375rem }
+
 .cards { display: grid; gap: 1rem; grid-template-columns: repeat(auto-fill, minmax(min(19rem, 100%), 1fr)) }
 .cards:empty { display: none }
 

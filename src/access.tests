@@ -45,8 +45,12 @@ fn set_up_users(name: Str) -> Customer {
   Customer {
     people: [user],
     staff: [copy admin, copy clerk],  // They may see every user's data.
-    staff_only: ["/_calls/people/*", "/_calls/pieces/add"],
-    refused: [(signed_out, "/_calls/account/me"), (clerk, only_for_directors)],
+    staff_only: ["/_calls/company/*", "/_calls/people/*", "/_calls/pieces/add"],
+    refused: [
+      (signed_out, "/_calls/account/me"),
+      (copy clerk, "/_calls/company/update"),
+      (clerk, only_for_directors),
+    ],
     leavers: [(leaver, admin.new_call(Server.people.set_disabled(leaver_id, true)))],
   }
 }

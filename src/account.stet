@@ -1,9 +1,11 @@
 // Joining, signing in, and a user's own account.
 import calls
-import server/backend { Password, Session, User }
+import server/backend { Now, Password, Session, User }
 import ../share/joining { anyone_may_join }
+import ../share/times { WallTime }
 import ./access
 import ./account_mail
+import ./company { CompanyDetails }
 import ./rows
 import ./state { database, State }
 
@@ -11,13 +13,22 @@ pub type UserName = rows.UserName
 
 pub fn name_of(db: State, user_id: Str) -> Text { db.names.get(user_id) else "" }
 
-pub data Me { name: Text, is_choreographer: Bool, is_director: Bool }
+// What every screen needs to know.
+pub data Me {
+  name: Text,
+  is_choreographer: Bool,
+  is_director: Bool,
+  company: CompanyDetails,
+  now: WallTime,
+}
 
-export query me(user: User, db: State) -> Me {
+export query me(user: User, db: State, now: Now) -> Me {
   Me {
     name: name_of(db, user.id),
     is_choreographer: access.is_choreographer(user.role),
     is_director: access.is_director(user.role),
+    company: company.details_of(db),
+    now: db.wall_time(now),
   }
 }
 

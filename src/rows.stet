@@ -9,6 +9,9 @@ pub type Title = Text
 
 pub type Label = Text where it.char_count() <= 80, "Keep this to 80 characters."
 
+// `zone` is a name such as America/Chicago. Until there is one, the studio's clock shows UTC.
+pub data Company { name: Title = "Callboard", zone: Text? = none }
+
 pub data Piece {
   choreographer_id: Text,
   title: Title,

@@ -1,10 +1,12 @@
 // What the server saves, and the rules that it follows. Rows are held in memory, and each change is
 // synced to a log on disk before the reply is sent.
+import tzdata
 import server/members
 import server/saved_state
 import server/store
+import ../share/times { WallTime }
 import ./roles { Role }
-import ./rows { Piece, UserName }
+import ./rows { Company, Piece, UserName }
 
 pub data PieceIndexes { choreographer: store.Index<Text> }
 
@@ -13,12 +15,23 @@ pub PieceIndexes is store.Indexes<Text, Piece> {
 }
 
 pub type State {
+  pub company: Company = Company {},
+
   // By user id. Show these to others, and not email addresses.
   pub names: store.Table<Text, UserName> = store.Table(),
   pub pieces: store.Table<Text, Piece, store.InMemory, PieceIndexes> = store.Table(),
 }
 
 pub State is store.Tables
+
+// Returns what the studio's clock shows at this moment.
+pub fn State.wall_time(self, at: Moment) -> WallTime { wall_time_in(@company, at) }
+
+fn wall_time_in(company: Company, at: Moment) -> WallTime {
+  zone = tzdata.load(company.zone else "UTC") else panic("only known zones are saved")
+  local = zone.to_local(at)
+  WallTime { day: local.date, minute: times.minute_of(local.time) }
+}
 
 pub const database = saved_state.Database<State>.new()
 
@@ -42,7 +55,11 @@ pub State is saved_state.Stored {
   // nothing is saved. To add a rule, copy one of these, and test it in state.tests.
   fn rules(before: State, after: State, edit tx: saved_state.Tx) {
     // A new table won't compile until it's listed here. Give it a rule, or write `name: _`.
-    State { names, pieces } = after
+    State { company, names, pieces } = after
+    tx.guard_rule(
+      "only the director changes the company",
+      company == before.company or tx.role >= Role.director.rank(),
+    )
 
     only_own_name = names.all_changes(before.names, (member_id, _, _) => member_id == tx.user_id)
     tx.guard_rule(

@@ -27,3 +27,8 @@ test "only its choreographer changes a piece" {
   expect not is_allowed("theo", db => db.pieces.put("new", piece_by("mara")))
   expect not is_allowed("theo", db => db.pieces.put("undertow", piece_by("theo")))
 }
+
+test "only the director changes the company" {
+  expect is_allowed("dee", Role.director.rank(), db => { db.company.name = "Orchesis" })
+  expect not is_allowed("mara", Role.choreographer.rank(), db => { db.company.name = "Orchesis" })
+}

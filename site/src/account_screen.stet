@@ -1,12 +1,22 @@
 // A user's own account.
 import ../../src/account
+import ./company_form { CompanyForm }
 import ./layout { Field, Shell }
 
 view AccountScreen() at "/account" in Shell {
-  var is_changed = false
+  live me = await Server.account.me()
 
   <title>"Your account"</title>
   <h1>"Your account"</h1>
+  <div class="columns">
+    if @me.is_director { <CompanyForm saved={@me.company}/> }
+    <PasswordForm/>
+  </div>
+}
+
+view PasswordForm() {
+  var is_changed = false
+
   <form
     class="card"
     on.submit={
@@ -16,6 +26,7 @@ view AccountScreen() at "/account" in Shell {
       @is_changed = true
     }
   >
+    <h2>"Your password"</h2>
     <Field
       label="Current password"
       name="old_password"
@@ -30,7 +41,7 @@ view AccountScreen() at "/account" in Shell {
       required
       autocomplete="new-password"
     />
-    <button class="primary">"Change password"</button>
+    <footer><button>"Change password"</button></footer>
     <p role="status">
       if @is_changed { "Your password has been changed." }
     </p>

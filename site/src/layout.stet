@@ -28,9 +28,17 @@ pub view Shell(children: view()) in Layout {
 
   task live { await Server.follow_changes() }
 
+  // A rehearsal begins without anything being saved, so the screen has to follow the clock too.
+  task follow_clock {
+    loop {
+      await sleep(1m)
+      Server.refresh()
+    }
+  }
+
   <div class="shell side">
     <header>
-      <a class="brand" href="/"><Icon name={icons.footprints}/>"Callboard"</a>
+      <a class="brand" href="/"><Icon name={icons.footprints}/>{@me.company.name}</a>
       <nav>
         <NavLink place="pieces"><Icon name={icons.music}/>"Pieces"</NavLink>
         if @me.is_choreographer {
@@ -47,7 +55,16 @@ pub view Shell(children: view()) in Layout {
         </button>
       </div>
     </header>
-    <main class="flow">children()</main>
+    <main class="flow">
+      if @me.is_director and @me.company.zone is none {
+        <p class="alert warning">
+          <span>
+            "The studio's clock is on UTC for now. " <a href="/account">"Set the time zone"</a>
+          </span>
+        </p>
+      }
+      children()
+    </main>
   </div>
   <dialog.ConfirmDialog/>
   <toasts.ToastList/>

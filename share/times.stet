@@ -1,0 +1,46 @@
+// Times as the studio's wall clock shows them. They have no zone, so a weekly class stays at the
+// same hour when the clocks change.
+import time { Date, TimeOfDay }
+
+pub const minutes_in_day = 1440
+
+// A time of day, in minutes since midnight.
+pub type Minute = Int where 0 <= it <= minutes_in_day
+
+// A part of a day, which includes `from` but not `to`.
+pub data Span { from: Minute, to: Minute } where from < to
+
+pub data Slot { day: Date, span: Span }
+pub data WallTime { day: Date, minute: Minute }
+
+pub const whole_day: Span = Span { from: 0, to: minutes_in_day }
+
+pub fn minute_of(clock: TimeOfDay) -> Minute { clock.hour * 60 + clock.minute }
+pub fn clock_at(minute: Minute) -> TimeOfDay { TimeOfDay.from_ms_since_midnight(minute * 60_000) }
+
+// Returns none if the span would be empty, or wouldn't fit in one day.
+pub fn span_between(from: Int, to: Int) -> Span? {
+  if 0 <= from < to <= minutes_in_day { Span { from, to } } else { none }
+}
+
+pub fn Span.length(self) -> Int { @to - @from }
+
+pub fn Span.overlaps(self, other: Span) -> Bool {
+  // Two spans overlap just when they share a minute, so back-to-back ones don't.
+  claim result == (max(@from, other.from) < min(@to, other.to))
+
+  @from < other.to and other.from < @to
+}
+
+pub fn Slot.overlaps(self, other: Slot) -> Bool { @day == other.day and @span.overlaps(other.span) }
+
+pub fn Slot.has_begun(self, now: WallTime) -> Bool {
+  @day < now.day or (@day == now.day and @span.from <= now.minute)
+}
+
+pub fn Slot.has_ended(self, now: WallTime) -> Bool {
+  @day < now.day or (@day == now.day and @span.to <= now.minute)
+}
+
+// A key that sorts slots by when they begin.
+pub fn Slot.start(self) -> (Date, Int) { (@day, @span.from) }
