@@ -1,9 +1,9 @@
 // Who may see and do what. Queries and mutations get their rows from these functions, and don't
 // test the user themselves.
 import calls
-import server/backend { Staff, User }
+import server/backend { Staff }
 import ./roles { Role }
-import ./rows { Piece }
+import ./rows { Piece, Section }
 import ./state { State }
 
 // ## Roles
@@ -15,9 +15,55 @@ pub fn check_director(staff: Staff) {
   if not is_director(staff.role) { fail calls.forbidden("Only the director can do that.") }
 }
 
-// ## Pieces
+// ## Pieces and sections
 
 // Returns the pieces that the user choreographs, with their ids.
-pub fn own_pieces(db: State, user: User) -> List<(Text, Piece)> {
-  db.pieces.all_with_key(it => it.choreographer, user.id).to_list()
+pub fn own_pieces(db: State, user_id: Str) -> List<(Text, Piece)> {
+  db.pieces.all_with_key(it => it.choreographer, user_id).to_list()
+}
+
+// Returns the pieces that the user choreographs or dances in, with their ids.
+pub fn visible_pieces(db: State, user_id: Str) -> List<(Text, Piece)> {
+  var ids = Set.of(own_pieces(db, user_id).map(row => row.0))
+  for (_, section) in danced_sections(db, user_id) { ids.add(section.piece_id) }
+
+  var pieces = List<(Text, Piece)>()
+  for id in ids { pieces.push((id, visible_piece(db, user_id, id))) }
+
+  pieces
+}
+
+pub fn danced_sections(db: State, user_id: Str) -> List<(Text, Section)> {
+  db.sections.all_with_key(it => it.dancer, user_id).to_list()
+}
+
+fn is_in_piece(db: State, user_id: Str, piece_id: Str) -> Bool {
+  db.choreographs(user_id, piece_id)
+    or danced_sections(db, user_id).any(((_, section)) => section.piece_id == piece_id)
+}
+
+pub fn visible_piece(db: State, user_id: Str, id: Str) -> Piece {
+  if db.pieces.get(id) is some(piece) and is_in_piece(db, user_id, id) { return piece }
+  fail calls.not_found("That piece isn't one of yours.")
+}
+
+pub fn own_piece(db: State, user_id: Str, id: Str) -> Piece {
+  piece = visible_piece(db, user_id, id)
+  check_choreographer(db, user_id, id)
+  piece
+}
+
+pub fn own_section(db: State, user_id: Str, id: Str) -> Section {
+  if db.sections.get(id) is some(section) and is_in_piece(db, user_id, section.piece_id) {
+    check_choreographer(db, user_id, section.piece_id)
+    return section
+  }
+
+  fail calls.not_found("That section has been deleted, or isn't one of yours.")
+}
+
+fn check_choreographer(db: State, user_id: Str, piece_id: Str) {
+  if not db.choreographs(user_id, piece_id) {
+    fail calls.forbidden("Only this piece's choreographer can do that.")
+  }
 }

@@ -4,6 +4,9 @@ import server/two_worlds
 import ./account { joined, signed_in }
 import ./main { play }
 import ./people { invited }
+import ./pieces { titled }
+import ./troupe { Member, choreographer, dancer, section_for }
+import ./sections
 
 // This fails if a user can see or change what's another's, or use what's only for staff. It finds
 // each export by itself, so keep it when you replace the example. If the app is meant to share
@@ -13,10 +16,23 @@ test "each route keeps users apart" with scenarios {
   access_test.run(play, set_up_users, [
     :shared("/_calls/account/join"),
     :shared("/_calls/reset/*"),
+    :untested("/_calls/sections/*"),  // The next test has these.
   ])
 }
 
-// The test above lets a `:shared` route send anything. This one plays a scene twice, changing only
+// Here each customer is a choreographer and their cast.
+test "each route keeps one piece's people out of another's" with scenarios {
+  set_time_limit(10m)
+  access_test.run(play, set_up_piece, [
+    :shared("/_calls/account/join"),
+    :shared("/_calls/reset/*"),
+    :untested("/_calls/people/*"),  // The test above has these two.
+    :untested("/_calls/company/*"),
+    :shared_reply("/_calls/sections/roster"),  // Any choreographer may cast anyone.
+  ])
+}
+
+// The tests above let a `:shared` route send anything. This one plays a scene twice, changing only
 // a secret, and fails if any route then sends an outsider something different. Copy it for each
 // thing that your app hides, such as a private title or a bid.
 test "only choreographers can tell what a dancer's email address is" with scenarios {
@@ -53,4 +69,11 @@ fn set_up_users(name: Str) -> Customer {
     ],
     leavers: [(leaver, admin.new_call(Server.people.set_disabled(leaver_id, true)))],
   }
+}
+
+fn set_up_piece(name: Str) -> Customer {
+  (maker, lead) = (choreographer("maker-{name}"), dancer("lead-{name}"))
+  piece = maker.client.send(Server.pieces.add(titled("Piece of {name}")))
+  _ = maker.client.send(Server.sections.add(piece, section_for("Solo of {name}", 60, [lead])))
+  Customer { people: [maker.client, lead.client] }
 }

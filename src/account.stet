@@ -11,8 +11,6 @@ import ./state { database, State }
 
 pub type UserName = rows.UserName
 
-pub fn name_of(db: State, user_id: Str) -> Text { db.names.get(user_id) else "" }
-
 // What every screen needs to know.
 pub data Me {
   name: Text,
@@ -24,7 +22,7 @@ pub data Me {
 
 export query me(user: User, db: State, now: Now) -> Me {
   Me {
-    name: name_of(db, user.id),
+    name: db.name_of(user.id),
     is_choreographer: access.is_choreographer(user.role),
     is_director: access.is_director(user.role),
     company: company.details_of(db),

@@ -2,7 +2,6 @@
 import time { Date }
 import server/backend { Staff, Tx, User }
 import ./access
-import ./account
 import ./rows { Label, Piece, Title }
 import ./state { State }
 
@@ -15,15 +14,11 @@ fn details_of(piece: Piece) -> PieceDetails {
 }
 
 fn summary(db: State, id: Str, piece: Piece) -> PieceSummary {
-  PieceSummary {
-    id,
-    details: details_of(piece),
-    choreographer: account.name_of(db, piece.choreographer_id),
-  }
+  PieceSummary { id, details: details_of(piece), choreographer: db.name_of(piece.choreographer_id) }
 }
 
 export query list(user: User, db: State) -> List<PieceSummary> {
-  access.own_pieces(db, user).map(((id, piece)) => summary(db, id, piece))
+  access.visible_pieces(db, user.id).map(((id, piece)) => summary(db, id, piece))
 }
 
 export mutation add(_: Staff, edit db: State, edit tx: Tx, details: PieceDetails) -> Text {

@@ -18,4 +18,20 @@ pub data Piece {
   music: Label,
   show_day: Date?,
   is_archived: Bool = false,
+  running_order: List<Text> = [],  // Section ids. Any that aren't here come last.
 }
+
+// How long each of a section's dancers has to practice it.
+pub type MinutesNeeded = Int where 5 <= it <= 6_000, "Enter from 5 to 6,000 minutes."
+
+// Dancers' ids.
+pub type Cast = List<Text>
+  where it.size <= 100 and Set.of(it).size == it.size, "Choose up to 100 different dancers."
+
+pub data Section {
+  piece_id: Text,
+  title: Title,
+  minutes_needed: MinutesNeeded,
+  dancers: Cast,
+  essential: Cast,
+} where essential.all(id => dancers.has(id))

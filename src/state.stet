@@ -6,12 +6,21 @@ import server/saved_state
 import server/store
 import ../share/times { WallTime }
 import ./roles { Role }
-import ./rows { Company, Piece, UserName }
+import ./rows { Company, Piece, Section, UserName }
 
 pub data PieceIndexes { choreographer: store.Index<Text> }
 
 pub PieceIndexes is store.Indexes<Text, Piece> {
   fn add_keys(edit self, _id: Text, piece: Piece) { @choreographer.add(piece.choreographer_id) }
+}
+
+pub data SectionIndexes { piece: store.Index<Text>, dancer: store.Index<Text> }
+
+pub SectionIndexes is store.Indexes<Text, Section> {
+  fn add_keys(edit self, _id: Text, section: Section) {
+    @piece.add(section.piece_id)
+    for dancer_id in section.dancers { @dancer.add(dancer_id) }
+  }
 }
 
 pub type State {
@@ -20,9 +29,23 @@ pub type State {
   // By user id. Show these to others, and not email addresses.
   pub names: store.Table<Text, UserName> = store.Table(),
   pub pieces: store.Table<Text, Piece, store.InMemory, PieceIndexes> = store.Table(),
+  pub sections: store.Table<Text, Section, store.InMemory, SectionIndexes> = store.Table(),
 }
 
 pub State is store.Tables
+
+pub fn State.name_of(self, user_id: Str) -> Text { @names.get(user_id) else "" }
+
+pub fn State.choreographs(self, user_id: Str, piece_id: Str) -> Bool {
+  @pieces.get(piece_id) is some(piece) and piece.choreographer_id == user_id
+}
+
+// Returns a piece's sections in their running order, with their ids.
+pub fn State.sections_of(self, piece_id: Str) -> List<(Text, Section)> {
+  order = @pieces.get(piece_id)?.running_order else []
+  sections = @sections.all_with_key(it => it.piece, piece_id).to_list()
+  sections.sorted_by(((id, _)) => order.find(id) else order.size)
+}
 
 // Returns what the studio's clock shows at this moment.
 pub fn State.wall_time(self, at: Moment) -> WallTime { wall_time_in(@company, at) }
@@ -55,7 +78,7 @@ pub State is saved_state.Stored {
   // nothing is saved. To add a rule, copy one of these, and test it in state.tests.
   fn rules(before: State, after: State, edit tx: saved_state.Tx) {
     // A new table won't compile until it's listed here. Give it a rule, or write `name: _`.
-    State { company, names, pieces } = after
+    State { company, names, pieces, sections } = after
     tx.guard_rule(
       "only the director changes the company",
       company == before.company or tx.role >= Role.director.rank(),
@@ -77,5 +100,16 @@ pub State is saved_state.Stored {
         id => id == tx.user_id,
       )
     tx.guard_rule("only its choreographer changes a piece", only_own_pieces)
+
+    only_own_sections = sections.all_old_rows(
+      before.sections,
+      section => before.choreographs(tx.user_id, section.piece_id),
+    )
+      and sections.all_new_values(
+        before.sections,
+        section => section.piece_id,
+        id => before.choreographs(tx.user_id, id),
+      )
+    tx.guard_rule("only its choreographer changes a piece's sections", only_own_sections)
   }
 }

@@ -1,11 +1,14 @@
 // These tests break each rule in `State.rules` on purpose. The mutations never do, so nothing else
 // would notice if a rule were weakened or removed. The same works for a rule that you add.
 
-// Returns whether the rules let `user_id` make this edit, starting from a State in which Mara has
-// one piece.
+// Returns whether the rules let `user_id` make this edit, starting from a State in which Mara and
+// Theo each have a piece with one section.
 fn is_allowed(user_id: Str, role: Int = 0, make_edit: fn(edit State)) -> Bool {
   var before = State {}
   before.pieces.insert("undertow", piece_by("mara"))
+  before.pieces.insert("static", piece_by("theo"))
+  before.sections.insert("opening", section_in("undertow"))
+  before.sections.insert("solo", section_in("static"))
   var after = copy before, tx = saved_state.fake_tx(user_id, Moment.epoch(), role)
   make_edit(edit after)
   saved_state.run_rules(before, after, edit tx)
@@ -16,6 +19,16 @@ test "only a choreographer can set someone else's name" {
   expect is_allowed("ann", current => current.names.put("ann", "Ann"))
   expect not is_allowed("bo", current => current.names.put("ann", "Ann"))
   expect is_allowed("bo", Role.choreographer.rank(), current => current.names.put("ann", "Ann"))
+}
+
+fn section_in(piece_id: Str) -> Section {
+  Section {
+    piece_id,
+    title: "A section",
+    minutes_needed: 60,
+    dancers: ["ann", "bo"],
+    essential: ["ann"],
+  }
 }
 
 fn piece_by(choreographer_id: Str) -> Piece {
@@ -31,4 +44,11 @@ test "only its choreographer changes a piece" {
 test "only the director changes the company" {
   expect is_allowed("dee", Role.director.rank(), db => { db.company.name = "Orchesis" })
   expect not is_allowed("mara", Role.choreographer.rank(), db => { db.company.name = "Orchesis" })
+}
+
+test "only its choreographer changes a piece's sections" {
+  expect is_allowed("mara", db => db.sections.put("new", section_in("undertow")))
+  expect not is_allowed("theo", db => db.sections.put("new", section_in("undertow")))
+  expect not is_allowed("theo", db => db.sections.put("opening", section_in("static")))
+  expect not is_allowed("ann", db => db.sections.remove("opening"))
 }

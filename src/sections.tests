@@ -1,0 +1,79 @@
+import server/scenarios
+import ./main { play }
+import ./troupe { Member, Troupe, gather, section_for }
+
+with scenarios
+
+pub fn saved_section(member: Member, piece_id: Str, id: Str) -> SectionInfo {
+  listed = member.client.send(Server.sections.list(piece_id))
+  copy (listed.first_where(it => it.section.id == id) else panic("it isn't listed")).section
+}
+
+pub fn recast(member: Member, piece_id: Str, id: Str, details: SectionDetails) {
+  was = saved_section(member, piece_id, id).details
+  _ = member.client.send(Server.sections.update(id, Edit.of(was, details)))
+}
+
+test "a piece's dancers can see its sections, but only its choreographer can change them" {
+  play(() => {
+    Troupe { mara, theo, ann, undertow, duet, .. } = gather()
+    expect ann.client.send(Server.sections.list(undertow)).size == 2
+    expect theo.client.send(Server.sections.list(undertow)) fails e and e.kind is :not_found
+
+    saved = saved_section(mara, undertow, duet)
+    other = section_for("Mine", 30, [ann])
+    for (member, kind) in [
+      (ann, calls.CallErrorKind.forbidden),
+      (theo, calls.CallErrorKind.not_found),
+    ] {
+      client = member.client
+      expect client.send(Server.sections.roster(undertow)) fails e and e.kind == kind
+      expect client.send(Server.sections.add(undertow, other)) fails e and e.kind == kind
+      expect client.send(Server.sections.update(duet, Edit.of(saved.details, other))) fails e
+        and e.kind == kind
+      expect client.send(Server.sections.move(duet, none)) fails e and e.kind == kind
+      expect client.send(Server.sections.delete(Seen.of(saved))) fails e and e.kind == kind
+    }
+  })
+}
+
+test "a cast is people in the company, and includes its essential dancers" {
+  play(() => {
+    Troupe { mara, ann, bo, undertow, .. } = gather()
+    solo = section_for("Solo", 30, [ann])
+    with_stranger = SectionDetails { ..solo, dancers: [ann.id, "nobody"] }
+    expect mara.client.send(Server.sections.add(undertow, with_stranger)) fails e
+      and e.message == "One of those dancers isn't in the company."
+    without_ann = SectionDetails { ..solo, dancers: [bo.id] }
+    expect mara.client.send(Server.sections.add(undertow, without_ann)) fails e
+      and e.message == "An essential dancer has to be in the section's cast."
+  })
+}
+
+test "sections keep the order that they're put in, and a new one goes last" {
+  play(() => {
+    Troupe { mara, undertow, opening, duet, .. } = gather()
+    mara.client.send(Server.sections.move(duet, opening))
+    _ = mara.client.send(Server.sections.add(undertow, section_for("Finale", 30, [])))
+    expect titles(mara, undertow) == ["Duet", "Opening", "Finale"]
+    mara.client.send(Server.sections.move(opening, none))
+    expect titles(mara, undertow) == ["Duet", "Finale", "Opening"]
+  })
+}
+
+fn titles(member: Member, piece_id: Str) -> List<Text> {
+  member.client.send(Server.sections.list(piece_id)).map(it => Text(it.section.details.title))
+}
+
+test "a screen that's out of date can't overwrite a section, or delete it" {
+  play(() => {
+    Troupe { mara, ann, bo, undertow, duet, .. } = gather()
+    stale = saved_section(mara, undertow, duet)
+    recast(mara, undertow, duet, section_for("Duet", 90, [ann, bo]))
+    overwrite = Edit.of(stale.details, section_for("Solo", 90, [bo]))
+    expect mara.client.send(Server.sections.update(duet, overwrite)) fails _
+    expect mara.client.send(Server.sections.delete(Seen.of(stale))) fails e
+      and e.message.contains("changed since you saw it")
+    expect titles(mara, undertow) == ["Opening", "Duet"]
+  })
+}

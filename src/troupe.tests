@@ -1,0 +1,59 @@
+// A small company, which most scenes start from.
+import server/scenarios { TestClient }
+import ./people { invited }
+import ./pieces { titled }
+import ./rows { MinutesNeeded, Title }
+import ./sections { SectionDetails }
+
+pub data Member { id: Text, client: TestClient }
+
+// Mara's piece is Undertow, and Theo's is Static. Essential dancers have a star.
+//
+//     Undertow: Opening  120 minutes  Ann*  Bo   Cy
+//     Undertow: Duet      90 minutes        Bo*  Cy*
+//     Static: Solo        60 minutes  Ann*
+pub data Troupe {
+  mara: Member,
+  theo: Member,
+  ann: Member,
+  bo: Member,
+  cy: Member,
+  undertow: Text,
+  static: Text,
+  opening: Text,
+  duet: Text,
+  solo: Text,
+}
+
+pub fn dancer(name: Str) -> Member {
+  (client, id) = invited(name)
+  Member { id, client }
+}
+
+pub fn choreographer(name: Str) -> Member {
+  (client, id) = invited(name, :choreographer)
+  Member { id, client }
+}
+
+pub fn section_for(
+  title: Title,
+  minutes_needed: MinutesNeeded,
+  essential: [Member],
+  others: [Member] = [],
+) -> SectionDetails {
+  essential_ids = essential.map(member => member.id)
+  dancers = essential_ids + others.map(member => member.id)
+  SectionDetails { title, minutes_needed, dancers, essential: essential_ids }
+}
+
+pub fn gather() -> Troupe {
+  (mara, theo) = (choreographer("Mara"), choreographer("Theo"))
+  (ann, bo, cy) = (dancer("Ann"), dancer("Bo"), dancer("Cy"))
+  undertow = mara.client.send(Server.pieces.add(titled("Undertow")))
+  static = theo.client.send(Server.pieces.add(titled("Static")))
+  opening =
+    mara.client.send(Server.sections.add(undertow, section_for("Opening", 120, [ann], [bo, cy])))
+  duet = mara.client.send(Server.sections.add(undertow, section_for("Duet", 90, [bo, cy])))
+  solo = theo.client.send(Server.sections.add(static, section_for("Solo", 60, [ann])))
+  Troupe { mara, theo, ann, bo, cy, undertow, static, opening, duet, solo }
+}
