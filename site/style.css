@@ -17,6 +17,28 @@ h1, h2, h3, p { overflow-wrap: anywhere }
 .cards { display: grid; gap: 1rem; grid-template-columns: repeat(auto-fill, minmax(min(19rem, 100%), 1fr)) }
 .cards:empty { display: none }
 
+.pair { display: grid; gap: 1rem; grid-template-columns: repeat(auto-fit, minmax(9rem, 1fr)) }
+.ticks { display: flex; flex-flow: row wrap; gap: .5rem 1rem }
+.row-buttons { display: flex; flex: none }
+
+/* A link that makes the whole of its card or row clickable. */
+:is(.card, li):has(.covering) { position: relative }
+.card:has(.covering:hover) { border-color: var(--primary) }
+.covering { color: inherit; text-decoration: none }
+.covering:hover { color: var(--primary-text) }
+.covering::after { content: ""; position: absolute; inset: 0 }
+
+/* Casts */
+.chips { display: flex; flex-wrap: wrap; gap: .375rem; align-items: center }
+.dancer { padding: .125rem .625rem; border: 1px solid var(--border); border-radius: 1rem; font-size: .875rem; background: var(--card) }
+.dancer.essential { font-weight: 600 }
+.star { color: var(--primary-text) }
+
+/* A piece's sections */
+.sections > li { padding-block: .875rem }
+.section-summary { flex: 1; display: grid; gap: .5rem 1.5rem; grid-template-columns: 13rem 1fr; align-items: center }
+@media (max-width: 60rem) { .section-summary { grid-template-columns: 1fr } }
+
 /* Signing in */
 .welcome { display: grid; grid-template-columns: 1.1fr 1fr; align-items: center; min-height: 100dvh }
 .stage { display: grid; gap: 1.5rem; align-content: center; height: 100%; padding: clamp(1.5rem, 6vw, 5rem); color: #fbeef2; background: var(--curtain); font-size: 1.15rem }

@@ -6,7 +6,7 @@ import ./main { play }
 import ./people { invited }
 import ./pieces { titled }
 import ./troupe { Member, choreographer, dancer, section_for }
-import ./sections
+import ./sections { recast }
 
 // This fails if a user can see or change what's another's, or use what's only for staff. It finds
 // each export by itself, so keep it when you replace the example. If the app is meant to share
@@ -16,7 +16,9 @@ test "each route keeps users apart" with scenarios {
   access_test.run(play, set_up_users, [
     :shared("/_calls/account/join"),
     :shared("/_calls/reset/*"),
-    :untested("/_calls/sections/*"),  // The next test has these.
+    // The next test has the rest.
+    :untested("/_calls/pieces/*"),
+    :untested("/_calls/sections/*"),
   ])
 }
 
@@ -28,7 +30,10 @@ test "each route keeps one piece's people out of another's" with scenarios {
     :shared("/_calls/reset/*"),
     :untested("/_calls/people/*"),  // The test above has these two.
     :untested("/_calls/company/*"),
-    :shared_reply("/_calls/sections/roster"),  // Any choreographer may cast anyone.
+    // Any choreographer may cast anyone.
+    :shared_reply("/_calls/sections/roster"),
+    :shared_input("/_calls/sections/*", "dancers"),
+    :shared_input("/_calls/sections/*", "essential"),
   ])
 }
 
@@ -61,7 +66,7 @@ fn set_up_users(name: Str) -> Customer {
   Customer {
     people: [user],
     staff: [copy admin, copy clerk],  // They may see every user's data.
-    staff_only: ["/_calls/company/*", "/_calls/people/*", "/_calls/pieces/add"],
+    staff_only: ["/_calls/company/*", "/_calls/people/*"],
     refused: [
       (signed_out, "/_calls/account/me"),
       (copy clerk, "/_calls/company/update"),
@@ -74,6 +79,8 @@ fn set_up_users(name: Str) -> Customer {
 fn set_up_piece(name: Str) -> Customer {
   (maker, lead) = (choreographer("maker-{name}"), dancer("lead-{name}"))
   piece = maker.client.send(Server.pieces.add(titled("Piece of {name}")))
-  _ = maker.client.send(Server.sections.add(piece, section_for("Solo of {name}", 60, [lead])))
+  duet =
+    maker.client.send(Server.sections.add(piece, section_for("Duet of {name}", 60, [lead, maker])))
+  recast(maker, piece, duet, section_for("Duet of {name}", 90, [lead], [maker]))
   Customer { people: [maker.client, lead.client] }
 }

@@ -1,3 +1,4 @@
+import test_tabs { css }
 import server/scenarios
 import ./main { play }
 import ./troupe { Member, Troupe, gather, section_for }
@@ -75,5 +76,38 @@ test "a screen that's out of date can't overwrite a section, or delete it" {
     expect mara.client.send(Server.sections.delete(Seen.of(stale))) fails e
       and e.message.contains("changed since you saw it")
     expect titles(mara, undertow) == ["Opening", "Duet"]
+  })
+}
+
+test "a choreographer adds a section, recasts it and deletes it" with test_tabs {
+  play(() => {
+    Troupe { theo, static, .. } = gather()
+    tab = theo.client.open_tab("/pieces/{static}")
+    tab.click("New section")
+    tab.type("Title", "Trio")
+    tab.type("Minutes each dancer needs", "2")
+    for name in ["Bo", "Cy", "Mara"] {
+      tab.type("Who dances in it", name)
+      tab.click(css("[role=option]", text: name))
+    }
+
+    tab.click("Cy is essential")
+    tab.click("Add the section")
+    expect tab.is_visible("Enter from 5 to 6,000 minutes.")
+    tab.type("Minutes each dancer needs", "45")
+    tab.click("Add the section")
+    expect tab.texts(css(".sections h3")) == ["Solo", "Trio"]
+      and tab.is_visible("45 min for each dancer")
+    expect tab.texts(css(".dancer")) == ["Ann ★", "Cy ★", "Bo", "Mara"]
+
+    tab.click("Edit Trio")
+    tab.click(css(".chip:nth-child(2) .chip-remove"))
+    tab.click("Mara is essential")
+    tab.click("Save")
+    expect tab.texts(css(".dancer")) == ["Ann ★", "Mara ★", "Bo"]
+
+    tab.click("Delete Solo")
+    tab.click("Delete it")
+    expect tab.texts(css(".sections h3")) == ["Trio"]
   })
 }

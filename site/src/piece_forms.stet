@@ -1,7 +1,8 @@
 // The dialogs that start a piece and edit one.
 import editing { Draft }
+import router
 import widgets/dialog { Dialog }
-import ../../src/pieces { PieceDetails }
+import ../../src/pieces { PieceDetails, PieceSummary }
 import ./layout { Field }
 
 pub view NewPieceDialog(on.close) {
@@ -12,8 +13,8 @@ pub view NewPieceDialog(on.close) {
       edits={edit @draft}
       key="new"
       on.submit={
-        _ = await Server.pieces.add(form)
-        on.close()
+        id = await Server.pieces.add(form)
+        router.push("/pieces/{id}")
       }
     >
       <h2>"Start a piece"</h2>
@@ -21,6 +22,28 @@ pub view NewPieceDialog(on.close) {
       <footer>
         <button type="button" on.click={on.close()}>"Cancel"</button>
         <button class="primary">"Start the piece"</button>
+      </footer>
+    </form>
+  </Dialog>
+}
+
+pub view EditPieceDialog(piece: PieceSummary, on.close) {
+  var draft = Draft.of(piece.details)
+
+  <Dialog aria-label="Edit the piece" on.close={on.close()}>
+    <form
+      edits={edit @draft}
+      key={piece.id}
+      on.submit={
+        await Server.pieces.update(piece.id, form)
+        on.close()
+      }
+    >
+      <h2>"Edit the piece"</h2>
+      <PieceFields piece={edit @draft}/>
+      <footer>
+        <button type="button" on.click={on.close()}>"Cancel"</button>
+        <button class="primary">"Save"</button>
       </footer>
     </form>
   </Dialog>

@@ -30,14 +30,26 @@ view PiecesScreen() at "/pieces" in Shell {
     </p>
   }
   <div class="cards">
-    for piece in @listed { <PieceCard piece={piece}/> }
+    for piece in @listed.sorted_by(it => it.is_archived) { <PieceCard piece={piece}/> }
   </div>
   if @is_adding { <NewPieceDialog on.close={@is_adding = false}/> }
 }
 
 view PieceCard(piece: PieceSummary) {
   <article class="card stack piece">
-    <hgroup><h2>{piece.details.title}</h2><Credits piece={piece}/></hgroup>
+    <hgroup>
+      <h2><a class="covering" href="/pieces/{piece.id}">{piece.details.title}</a></h2>
+      <Credits piece={piece}/>
+    </hgroup>
+    <p>
+      if piece.is_archived {
+        <span class="badge">"Archived"</span>
+      } else if piece.is_mine {
+        <span class="badge primary">"You choreograph"</span>
+      } else {
+        <span class="badge">"You dance"</span>
+      }
+    </p>
   </article>
 }
 

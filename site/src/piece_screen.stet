@@ -1,0 +1,59 @@
+// One piece. Its choreographer can change it, and its dancers can look.
+import calls
+import icons { Icon }
+import router
+import widgets/dialog
+import widgets/menus { Menu, MenuItem }
+import ../../src/pieces { PieceSummary }
+import ../../src/sections
+import ./layout { Shell }
+import ./piece_forms { EditPieceDialog }
+import ./pieces_screen { Credits }
+import ./section_list { SectionList }
+
+view PieceScreen(id: Text) at "/pieces/{id}" in Shell {
+  live piece = await Server.pieces.one(id)
+  live listed = await Server.sections.list(id)
+
+  <title>{@piece.details.title}</title>
+  <header>
+    <hgroup><h1>{@piece.details.title}</h1><Credits piece={@piece}/></hgroup>
+    if @piece.is_mine {
+      <PieceMenu piece={@piece} is_empty={@listed.is_empty()}/>
+    }
+  </header>
+  if @piece.is_archived {
+    <p class="alert">"This piece is archived, so it needs no more practice."</p>
+  }
+  <SectionList piece={@piece} listed={@listed}/>
+}
+
+view PieceMenu(piece: PieceSummary, is_empty: Bool) {
+  live decision = calls.deciding_on(piece)
+  var is_editing = false
+
+  action delete() {
+    skip if running
+
+    if await dialog.confirm(
+      "Delete {piece.details.title}?",
+      accept: "Delete it",
+      is_destructive: true,
+    ) {
+      await Server.pieces.delete(@decision.seen)
+      router.push("/pieces")
+    }
+  }
+
+  <Menu aria-label="Change this piece" class="icon">
+    view label() { <Icon name={icons.ellipsis}/> }
+    <MenuItem on.click={@is_editing = true}>"Edit details"</MenuItem>
+    <MenuItem on.click={await Server.pieces.set_archived(piece.id, not piece.is_archived)}>
+      if piece.is_archived { "Bring back" } else { "Archive" }
+    </MenuItem>
+    if is_empty { <MenuItem on.click={delete()}>"Delete"</MenuItem> }
+  </Menu>
+  if @is_editing {
+    <EditPieceDialog piece={piece} on.close={@is_editing = false}/>
+  }
+}

@@ -1,0 +1,110 @@
+// The dialogs that add a section and edit one.
+import editing { Draft }
+import text_search
+import widgets/combobox { MultiSelect, Option }
+import widgets/dialog { Dialog }
+import ../../src/sections { Dancer, SectionDetails, SectionInfo }
+import ./layout { Field }
+
+pub view NewSectionDialog(piece_id: Str, on.close) {
+  var draft = Draft<SectionDetails>.blank()
+
+  <Dialog aria-label="Add a section" on.close={on.close()}>
+    <form
+      edits={edit @draft}
+      key="new"
+      on.submit={
+        _ = await Server.sections.add(piece_id, form)
+        on.close()
+      }
+    >
+      <h2>"Add a section"</h2>
+      <SectionFields piece_id={piece_id} section={edit @draft}/>
+      <footer>
+        <button type="button" on.click={on.close()}>"Cancel"</button>
+        <button class="primary">"Add the section"</button>
+      </footer>
+    </form>
+  </Dialog>
+}
+
+pub view EditSectionDialog(piece_id: Str, section: SectionInfo, on.close) {
+  var draft = Draft.of(section.details)
+
+  <Dialog aria-label="Edit the section" on.close={on.close()}>
+    <form
+      edits={edit @draft}
+      key={section.id}
+      on.submit={
+        await Server.sections.update(section.id, form)
+        on.close()
+      }
+    >
+      <h2>"Edit the section"</h2>
+      <SectionFields piece_id={piece_id} section={edit @draft}/>
+      <footer>
+        <button type="button" on.click={on.close()}>"Cancel"</button>
+        <button class="primary">"Save"</button>
+      </footer>
+    </form>
+  </Dialog>
+}
+
+view SectionFields(piece_id: Str, edit section: Draft<SectionDetails>) {
+  live roster = Server.sections.roster(piece_id)
+
+  <div class="pair">
+    <Field label="Title" value={edit @section.title} required autofocus/>
+    <Field
+      label="Minutes each dancer needs"
+      inputmode="numeric"
+      value={edit @section.minutes_needed}
+      required
+    />
+  </div>
+  if @roster is some(roster) { <CastFields roster={roster} section={edit @section}/> }
+}
+
+view CastFields(roster: [Dancer], edit section: Draft<SectionDetails>) {
+  var search = ""
+  live everyone = roster.map(dancer => Option { value: dancer.id, label: dancer.name })
+  live cast = @section.dancers.filter_map(
+    id => copy @everyone.first_where(option => option.value == id.text())
+  )
+
+  fn set_cast(chosen: [Option]) {
+    ids = chosen.map(option => option.value)
+    @section.dancers.clear()
+    for id in ids { @section.dancers.push(Draft.of(id)) }
+    @section.essential.retain(id => ids.has(id.text()))
+  }
+
+  <div class="field">
+    <label for="cast">"Who dances in it"</label>
+    <MultiSelect
+      id="cast"
+      placeholder="Type a name"
+      no_options="Nobody else has that name. Invite them from People."
+      chosen={@cast}
+      options={@everyone.filter(option => text_search.contains(option.label, @search))}
+      on.search={@search = value}
+      on.change={set_cast(value)}
+    />
+  </div>
+  if not @cast.is_empty() {
+    <fieldset class="ticks">
+      <legend>"Who is essential"</legend>
+      for option in @cast key option.value {
+        <label>
+          <input
+            type="checkbox"
+            aria-label="{option.label} is essential"
+            value={option.value}
+            checked={edit @section.essential}
+          />
+          {option.label}
+        </label>
+      }
+    </fieldset>
+  }
+}
