@@ -2,8 +2,9 @@
 // test the user themselves.
 import calls
 import server/backend { Staff }
+import server/private_rows
 import ./roles { Role }
-import ./rows { Piece, Section }
+import ./rows { BusyTime, Label, Piece, Section }
 import ./state { State }
 
 // ## Roles
@@ -66,4 +67,23 @@ fn check_choreographer(db: State, user_id: Str, piece_id: Str) {
   if not db.choreographs(user_id, piece_id) {
     fail calls.forbidden("Only this piece's choreographer can do that.")
   }
+}
+
+// ## Busy times
+
+pub fn own_busy_times(db: State, user_id: Str) -> List<(Text, BusyTime)> {
+  db.busy_times.all_with_key(it => it.dancer, user_id).to_list()
+}
+
+pub fn own_busy_time(db: State, user_id: Str, id: Str) -> BusyTime {
+  if db.busy_times.get(id) is some(busy) and busy.dancer_id == user_id { return busy }
+  fail calls.not_found("That busy time has been deleted.")
+}
+
+// Returns none if the busy time is someone else's.
+pub fn own_reason(db: State, user_id: Str, id: Str) -> Label? {
+  claim if result is not none { db.busy_reasons.row(id)?.owner == user_id }
+
+  stored = try db.busy_reasons.get(id)
+  copy stored.read(private_rows.read_as(user_id))
 }

@@ -2,6 +2,7 @@ import server/access_test { Customer }
 import server/scenarios { anonymous }
 import server/two_worlds
 import ./account { joined, signed_in }
+import ./busy { once }
 import ./main { play }
 import ./people { invited }
 import ./pieces { titled }
@@ -60,6 +61,7 @@ const only_for_directors = "/_calls/people/* except /_calls/people/list /_calls/
 // prints a line to add here, and a release waits for that.
 fn set_up_users(name: Str) -> Customer {
   (user, signed_out, admin) = (joined(name), joined("old-{name}"), signed_in("admin"))
+  user.send(Server.busy.add(once(2, "10:00", "11:00", "Exam of {name}")))
   expect signed_out.post("/_calls/sign_out", "").status() == 204
   ((clerk, _), (leaver, leaver_id)) =
     (invited("clerk-{name}", :choreographer), invited("left-{name}", :choreographer))
@@ -78,6 +80,7 @@ fn set_up_users(name: Str) -> Customer {
 
 fn set_up_piece(name: Str) -> Customer {
   (maker, lead) = (choreographer("maker-{name}"), dancer("lead-{name}"))
+  _ = maker.client.send(Server.pieces.add(titled("Sketch of {name}")))
   piece = maker.client.send(Server.pieces.add(titled("Piece of {name}")))
   duet =
     maker.client.send(Server.sections.add(piece, section_for("Duet of {name}", 60, [lead, maker])))

@@ -1,5 +1,6 @@
 // The rows that the server saves. A form shows the message that follows each `where`.
 import time { Date }
+import ../share/times { Span }
 
 pub type UserName = Text
   where not it.is_blank() and it.char_count() <= 100, "Enter a name of up to 100 characters."
@@ -35,3 +36,22 @@ pub data Section {
   dancers: Cast,
   essential: Cast,
 } where essential.all(id => dancers.has(id))
+
+// Monday is 1, and Sunday is 7.
+pub type Weekday = Int where 1 <= it <= 7
+pub type Weekdays = List<Weekday> where it.size <= 7
+
+// With no `weekdays` it falls on every day of its range, and with no `last_day` it never ends.
+pub data BusyTime {
+  dancer_id: Text,
+  weekdays: Weekdays,
+  first_day: Date,
+  last_day: Date?,
+  span: Span,
+}
+
+pub fn BusyTime.is_over(self, day: Date) -> Bool { @last_day is some(last) and last < day }
+
+pub fn BusyTime.falls_on(self, day: Date) -> Bool {
+  @first_day <= day and not @is_over(day) and (@weekdays.is_empty() or @weekdays.has(day.weekday()))
+}

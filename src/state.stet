@@ -2,11 +2,12 @@
 // synced to a log on disk before the reply is sent.
 import tzdata
 import server/members
+import server/private_rows { Private }
 import server/saved_state
 import server/store
 import ../share/times { WallTime }
 import ./roles { Role }
-import ./rows { Company, Piece, Section, UserName }
+import ./rows { BusyTime, Company, Label, Piece, Section, UserName }
 
 pub data PieceIndexes { choreographer: store.Index<Text> }
 
@@ -23,6 +24,12 @@ pub SectionIndexes is store.Indexes<Text, Section> {
   }
 }
 
+pub data BusyIndexes { dancer: store.Index<Text> }
+
+pub BusyIndexes is store.Indexes<Text, BusyTime> {
+  fn add_keys(edit self, _id: Text, busy: BusyTime) { @dancer.add(busy.dancer_id) }
+}
+
 pub type State {
   pub company: Company = Company {},
 
@@ -30,6 +37,10 @@ pub type State {
   pub names: store.Table<Text, UserName> = store.Table(),
   pub pieces: store.Table<Text, Piece, store.InMemory, PieceIndexes> = store.Table(),
   pub sections: store.Table<Text, Section, store.InMemory, SectionIndexes> = store.Table(),
+  pub busy_times: store.Table<Text, BusyTime, store.InMemory, BusyIndexes> = store.Table(),
+
+  // By the busy time's id. Planning needs to know when people are busy, but never why.
+  pub busy_reasons: store.Table<Text, Private<Label>> = store.Table(),
 }
 
 pub State is store.Tables
@@ -78,7 +89,7 @@ pub State is saved_state.Stored {
   // nothing is saved. To add a rule, copy one of these, and test it in state.tests.
   fn rules(before: State, after: State, edit tx: saved_state.Tx) {
     // A new table won't compile until it's listed here. Give it a rule, or write `name: _`.
-    State { company, names, pieces, sections } = after
+    State { company, names, pieces, sections, busy_times, busy_reasons } = after
     tx.guard_rule(
       "only the director changes the company",
       company == before.company or tx.role >= Role.director.rank(),
@@ -111,5 +122,20 @@ pub State is saved_state.Stored {
         id => before.choreographs(tx.user_id, id),
       )
     tx.guard_rule("only its choreographer changes a piece's sections", only_own_sections)
+
+    only_own_busy_times = busy_times.all_old_rows(
+      before.busy_times,
+      busy => busy.dancer_id == tx.user_id,
+    )
+      and busy_times.all_new_values(
+        before.busy_times,
+        busy => busy.dancer_id,
+        id => id == tx.user_id,
+      )
+    tx.guard_rule("only you can change your busy times", only_own_busy_times)
+
+    only_own_reasons =
+      busy_reasons.all_old_rows(before.busy_reasons, reason => reason.owner == tx.user_id)
+    tx.guard_rule("only you can change why you're busy", only_own_reasons)
   }
 }

@@ -1,5 +1,6 @@
 // These tests break each rule in `State.rules` on purpose. The mutations never do, so nothing else
 // would notice if a rule were weakened or removed. The same works for a rule that you add.
+import ../share/times { hours, march }
 
 // Returns whether the rules let `user_id` make this edit, starting from a State in which Mara and
 // Theo each have a piece with one section.
@@ -9,6 +10,8 @@ fn is_allowed(user_id: Str, role: Int = 0, make_edit: fn(edit State)) -> Bool {
   before.pieces.insert("static", piece_by("theo"))
   before.sections.insert("opening", section_in("undertow"))
   before.sections.insert("solo", section_in("static"))
+  before.busy_times.insert("lab", lab_for("bo"))
+  before.busy_reasons.insert("lab", Private("bo", "Chemistry"))
   var after = copy before, tx = saved_state.fake_tx(user_id, Moment.epoch(), role)
   make_edit(edit after)
   saved_state.run_rules(before, after, edit tx)
@@ -28,6 +31,16 @@ fn section_in(piece_id: Str) -> Section {
     minutes_needed: 60,
     dancers: ["ann", "bo"],
     essential: ["ann"],
+  }
+}
+
+fn lab_for(dancer_id: Str) -> BusyTime {
+  BusyTime {
+    dancer_id,
+    weekdays: [5],
+    first_day: march(1),
+    last_day: none,
+    span: hours("14:00", "17:00"),
   }
 }
 
@@ -51,4 +64,11 @@ test "only its choreographer changes a piece's sections" {
   expect not is_allowed("theo", db => db.sections.put("new", section_in("undertow")))
   expect not is_allowed("theo", db => db.sections.put("opening", section_in("static")))
   expect not is_allowed("ann", db => db.sections.remove("opening"))
+}
+
+test "only you can change your busy times" {
+  expect is_allowed("bo", db => db.busy_times.remove("lab"))
+  expect not is_allowed("mara", db => db.busy_times.remove("lab"))
+  expect not is_allowed("mara", db => db.busy_times.put("new", lab_for("ann")))
+  expect not is_allowed("mara", db => db.busy_reasons.remove("lab"))
 }
