@@ -1,5 +1,6 @@
 // Times as the studio's wall clock shows them. They have no zone, so a weekly class stays at the
 // same hour when the clocks change.
+import json { Json }
 import time { Date, TimeOfDay }
 
 pub const minutes_in_day = 1440
@@ -12,6 +13,9 @@ pub data Span { from: Minute, to: Minute } where from < to
 
 pub data Slot { day: Date, span: Span }
 pub data WallTime { day: Date, minute: Minute }
+
+pub Span is Json
+pub Slot is Json
 
 pub const whole_day: Span = Span { from: 0, to: minutes_in_day }
 

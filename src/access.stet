@@ -4,7 +4,7 @@ import calls
 import server/backend { Staff }
 import server/private_rows
 import ./roles { Role }
-import ./rows { BusyTime, Label, Piece, Section }
+import ./rows { BusyTime, Label, Piece, Rehearsal, Section }
 import ./state { State }
 
 // ## Roles
@@ -67,6 +67,24 @@ fn check_choreographer(db: State, user_id: Str, piece_id: Str) {
   if not db.choreographs(user_id, piece_id) {
     fail calls.forbidden("Only this piece's choreographer can do that.")
   }
+}
+
+// ## Rehearsals
+
+pub fn visible_rehearsal(db: State, user_id: Str, id: Str) -> Rehearsal {
+  if db.rehearsals.get(id) is some(rehearsal)
+      and db.sections.get(rehearsal.section_id) is some(section)
+      and is_in_piece(db, user_id, section.piece_id) {
+    return rehearsal
+  }
+
+  fail calls.not_found("That rehearsal has been deleted, or isn't one of yours.")
+}
+
+pub fn own_rehearsal(db: State, user_id: Str, id: Str) -> Rehearsal {
+  rehearsal = visible_rehearsal(db, user_id, id)
+  _ = own_section(db, user_id, rehearsal.section_id)
+  rehearsal
 }
 
 // ## Busy times

@@ -1,7 +1,9 @@
 import server/access_test { Customer }
 import server/scenarios { anonymous }
 import server/two_worlds
+import ../share/times { on_march }
 import ./account { joined, signed_in }
+import ./booking { booked }
 import ./busy { once }
 import ./main { play }
 import ./people { invited }
@@ -18,6 +20,7 @@ test "each route keeps users apart" with scenarios {
     :shared("/_calls/account/join"),
     :shared("/_calls/reset/*"),
     // The next test has the rest.
+    :untested("/_calls/booking/*"),
     :untested("/_calls/pieces/*"),
     :untested("/_calls/sections/*"),
   ])
@@ -85,5 +88,7 @@ fn set_up_piece(name: Str) -> Customer {
   duet =
     maker.client.send(Server.sections.add(piece, section_for("Duet of {name}", 60, [lead, maker])))
   recast(maker, piece, duet, section_for("Duet of {name}", 90, [lead], [maker]))
+  _ = booked(maker, duet, on_march(9, "16:00", "17:00"), [lead])
+  lead.client.send(Server.busy.add(once(2, "10:00", "11:00", "Exam of {name}")))
   Customer { people: [maker.client, lead.client] }
 }

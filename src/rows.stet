@@ -1,6 +1,6 @@
 // The rows that the server saves. A form shows the message that follows each `where`.
 import time { Date }
-import ../share/times { Span }
+import ../share/times { Slot, Span, WallTime }
 
 pub type UserName = Text
   where not it.is_blank() and it.char_count() <= 100, "Enter a name of up to 100 characters."
@@ -9,6 +9,7 @@ pub type Title = Text
   where not it.is_blank() and it.char_count() <= 80, "Enter a title of up to 80 characters."
 
 pub type Label = Text where it.char_count() <= 80, "Keep this to 80 characters."
+pub type Note = Text where it.char_count() <= 500, "Keep the note to 500 characters."
 
 // `zone` is a name such as America/Chicago. Until there is one, the studio's clock shows UTC.
 pub data Company { name: Title = "Callboard", zone: Text? = none }
@@ -54,4 +55,26 @@ pub fn BusyTime.is_over(self, day: Date) -> Bool { @last_day is some(last) and l
 
 pub fn BusyTime.falls_on(self, day: Date) -> Bool {
   @first_day <= day and not @is_over(day) and (@weekdays.is_empty() or @weekdays.has(day.weekday()))
+}
+
+pub type Outcome = booked | canceled
+
+// `leader_id` is the choreographer who booked it, and `called` has the dancers' ids.
+pub data Rehearsal {
+  section_id: Text,
+  leader_id: Text,
+  slot: Slot,
+  place: Label,
+  note: Note,
+  called: List<Text>,
+  outcome: Outcome = :booked,
+}
+
+// Whether it takes up this person's time.
+pub fn Rehearsal.involves(self, person_id: Str) -> Bool {
+  @outcome is not :canceled and (@leader_id == person_id or @called.has(person_id))
+}
+
+pub fn Rehearsal.is_upcoming(self, now: WallTime) -> Bool {
+  @outcome is :booked and not @slot.has_begun(now)
 }

@@ -1,8 +1,11 @@
 // A piece's sections, and who dances in them.
 import calls { Edit, Seen }
+import zone
 import server/backend { Tx, User }
+import ../share/times { WallTime }
 import ./access
-import ./rows { Cast, MinutesNeeded, Section, Title }
+import ./diary { availability_of }
+import ./rows { Cast, MinutesNeeded, Rehearsal, Section, Title }
 import ./state { State }
 
 const max_sections = 50
@@ -72,7 +75,33 @@ export mutation update(
   saved = access.own_section(db, tx.user_id, id)
   section = checked_section(db, saved.piece_id, change.over(details_of(saved)))
   db.sections.put(id, section)
+  for rehearsal_id in upcoming_ids(db, id, db.wall_time(tx.now)) {
+    follow_cast(edit db, rehearsal_id, section)
+  }
+
   details_of(section)
+}
+
+fn upcoming_ids(db: State, section_id: Str, now: WallTime) -> List<Text> {
+  db.rehearsals_of(section_id).filter(row => row.1.is_upcoming(now)).map(row => row.0)
+}
+
+// Releases the dancers who have left the cast, and calls those who have become essential.
+fn follow_cast(edit db: State, rehearsal_id: Str, section: Section) {
+  rehearsal = db.rehearsals.get(rehearsal_id) else return
+
+  // It's taken out first, so that it isn't in the way of a choreographer who dances in it.
+  db.rehearsals.remove(rehearsal_id)
+  added = section.essential.filter(id => not rehearsal.called.has(id))
+  if added.first_where(id => availability_of(db, id, rehearsal.slot) != :free) is some(missing) {
+    day = zone.format("%A, %B %-d", rehearsal.slot.day.start_of_day())
+    fail calls.invalid(
+      "{db.name_of(missing)} isn't free for the rehearsal on {day}. Cancel that before making them essential."
+    )
+  }
+
+  kept = rehearsal.called.filter(id => section.dancers.has(id))
+  db.rehearsals.put(rehearsal_id, Rehearsal { ..rehearsal, called: kept + added })
 }
 
 fn checked_section(db: State, piece_id: Str, details: SectionDetails) -> Section {
@@ -102,5 +131,11 @@ export mutation delete(edit db: State, edit tx: Tx, seen: Seen<SectionInfo>) {
   id = seen.value.id
   saved = access.own_section(db, tx.user_id, id)
   seen.check_unchanged(SectionInfo { id, details: details_of(saved) })
+  if not upcoming_ids(db, id, db.wall_time(tx.now)).is_empty() {
+    fail calls.invalid("{saved.title} has rehearsals coming up. Cancel those first.")
+  }
+
+  for (rehearsal_id, _) in db.rehearsals_of(id) { db.rehearsals.remove(rehearsal_id) }
+
   db.sections.remove(id)
 }

@@ -1,5 +1,6 @@
 // What the server saves, and the rules that it follows. Rows are held in memory, and each change is
 // synced to a log on disk before the reply is sent.
+import time { Date }
 import tzdata
 import server/members
 import server/private_rows { Private }
@@ -7,7 +8,10 @@ import server/saved_state
 import server/store
 import ../share/times { WallTime }
 import ./roles { Role }
-import ./rows { BusyTime, Company, Label, Piece, Section, UserName }
+import ./rows { BusyTime, Company, Label, Piece, Rehearsal, Section, UserName }
+import ./rules {
+  are_essentials_called, are_rehearsals_own, is_nobody_called_while_busy, is_nobody_double_booked,
+}
 
 pub data PieceIndexes { choreographer: store.Index<Text> }
 
@@ -30,6 +34,15 @@ pub BusyIndexes is store.Indexes<Text, BusyTime> {
   fn add_keys(edit self, _id: Text, busy: BusyTime) { @dancer.add(busy.dancer_id) }
 }
 
+pub data RehearsalIndexes { day: store.Index<Date>, section: store.Index<Text> }
+
+pub RehearsalIndexes is store.Indexes<Text, Rehearsal> {
+  fn add_keys(edit self, _id: Text, rehearsal: Rehearsal) {
+    @day.add(rehearsal.slot.day)
+    @section.add(rehearsal.section_id)
+  }
+}
+
 pub type State {
   pub company: Company = Company {},
 
@@ -37,6 +50,7 @@ pub type State {
   pub names: store.Table<Text, UserName> = store.Table(),
   pub pieces: store.Table<Text, Piece, store.InMemory, PieceIndexes> = store.Table(),
   pub sections: store.Table<Text, Section, store.InMemory, SectionIndexes> = store.Table(),
+  pub rehearsals: store.Table<Text, Rehearsal, store.InMemory, RehearsalIndexes> = store.Table(),
   pub busy_times: store.Table<Text, BusyTime, store.InMemory, BusyIndexes> = store.Table(),
 
   // By the busy time's id. Planning needs to know when people are busy, but never why.
@@ -49,6 +63,17 @@ pub fn State.name_of(self, user_id: Str) -> Text { @names.get(user_id) else "" }
 
 pub fn State.choreographs(self, user_id: Str, piece_id: Str) -> Bool {
   @pieces.get(piece_id) is some(piece) and piece.choreographer_id == user_id
+}
+
+pub fn State.choreographs_section(self, user_id: Str, section_id: Str) -> Bool {
+  @sections.get(section_id) is some(section) and @choreographs(user_id, section.piece_id)
+}
+
+pub fn State.is_archived(self, piece_id: Str) -> Bool { @pieces.get(piece_id)?.is_archived == true }
+
+// Returns a section's rehearsals, with their ids.
+pub fn State.rehearsals_of(self, section_id: Str) -> List<(Text, Rehearsal)> {
+  @rehearsals.all_with_key(it => it.section, section_id).to_list()
 }
 
 // Returns a piece's sections in their running order, with their ids.
@@ -89,7 +114,7 @@ pub State is saved_state.Stored {
   // nothing is saved. To add a rule, copy one of these, and test it in state.tests.
   fn rules(before: State, after: State, edit tx: saved_state.Tx) {
     // A new table won't compile until it's listed here. Give it a rule, or write `name: _`.
-    State { company, names, pieces, sections, busy_times, busy_reasons } = after
+    State { company, names, pieces, sections, rehearsals: _, busy_times, busy_reasons } = after
     tx.guard_rule(
       "only the director changes the company",
       company == before.company or tx.role >= Role.director.rank(),
@@ -137,5 +162,23 @@ pub State is saved_state.Stored {
     only_own_reasons =
       busy_reasons.all_old_rows(before.busy_reasons, reason => reason.owner == tx.user_id)
     tx.guard_rule("only you can change why you're busy", only_own_reasons)
+
+    tx.guard_rule(
+      "only a section's choreographer changes its rehearsals",
+      are_rehearsals_own(before, after, tx.user_id),
+    )
+    tx.guard_rule(
+      "a section is never booked without its essential dancers",
+      are_essentials_called(before, after, after.wall_time(tx.now)),
+    )
+    tx.guard_rule(
+      "nobody is called for a time when they're busy",
+      is_nobody_called_while_busy(before, after),
+    )
+  }
+
+  // This also runs on all the rows when a new release starts.
+  fn invariants(before: State, after: State, edit checks: saved_state.Checks) {
+    checks.guard_rule("nobody is in two rehearsals at once", is_nobody_double_booked(before, after))
   }
 }

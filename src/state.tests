@@ -1,6 +1,6 @@
 // These tests break each rule in `State.rules` on purpose. The mutations never do, so nothing else
 // would notice if a rule were weakened or removed. The same works for a rule that you add.
-import ../share/times { hours, march }
+import ../share/times { Slot, hours, march, on_march }
 
 // Returns whether the rules let `user_id` make this edit, starting from a State in which Mara and
 // Theo each have a piece with one section.
@@ -12,6 +12,7 @@ fn is_allowed(user_id: Str, role: Int = 0, make_edit: fn(edit State)) -> Bool {
   before.sections.insert("solo", section_in("static"))
   before.busy_times.insert("lab", lab_for("bo"))
   before.busy_reasons.insert("lab", Private("bo", "Chemistry"))
+  before.rehearsals.insert("first", opening_on(on_march(2, "16:00", "17:00"), ["ann"]))
   var after = copy before, tx = saved_state.fake_tx(user_id, Moment.epoch(), role)
   make_edit(edit after)
   saved_state.run_rules(before, after, edit tx)
@@ -44,6 +45,10 @@ fn lab_for(dancer_id: Str) -> BusyTime {
   }
 }
 
+fn opening_on(slot: Slot, called: List<Text>) -> Rehearsal {
+  Rehearsal { section_id: "opening", leader_id: "mara", slot, place: "", note: "", called }
+}
+
 fn piece_by(choreographer_id: Str) -> Piece {
   Piece { choreographer_id, title: "A piece", music: "", show_day: none }
 }
@@ -71,4 +76,36 @@ test "only you can change your busy times" {
   expect not is_allowed("mara", db => db.busy_times.remove("lab"))
   expect not is_allowed("mara", db => db.busy_times.put("new", lab_for("ann")))
   expect not is_allowed("mara", db => db.busy_reasons.remove("lab"))
+}
+
+test "only a section's choreographer changes its rehearsals" {
+  wednesday = opening_on(on_march(3, "16:00", "17:00"), ["ann"])
+  expect is_allowed("mara", db => db.rehearsals.put("new", wednesday))
+  expect not is_allowed("theo", db => db.rehearsals.put(each("new", "first"), wednesday))
+  expect not is_allowed("ann", db => db.rehearsals.remove("first"))
+}
+
+test "a section is never booked without its essential dancers" {
+  without_ann = opening_on(on_march(3, "16:00", "17:00"), ["bo"])
+  expect not is_allowed("mara", db => db.rehearsals.put(each("new", "first"), without_ann))
+  needing_bo = Section { ..section_in("undertow"), essential: ["ann", "bo"] }
+  expect not is_allowed("mara", db => db.sections.put("opening", needing_bo))
+}
+
+test "nobody is called for a time when they're busy" {
+  friday = on_march(5, "16:00", "17:00")
+  expect is_allowed("mara", db => db.rehearsals.put("new", opening_on(friday, ["ann"])))
+  expect not is_allowed("mara", db => db.rehearsals.put("new", opening_on(friday, ["ann", "bo"])))
+}
+
+test "nobody is in two rehearsals at once" {
+  later = Rehearsal {
+    ..opening_on(on_march(2, "17:00", "18:00"), ["ann"]),
+    section_id: "solo",
+    leader_id: "theo",
+  }
+
+  expect is_allowed("theo", db => db.rehearsals.put("new", later))
+  overlapping = Rehearsal { ..later, slot: on_march(2, "16:59", "18:00") }
+  expect not is_allowed("theo", db => db.rehearsals.put("new", overlapping))
 }

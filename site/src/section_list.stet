@@ -85,7 +85,12 @@ view SectionButtons(section: SectionInfo, on.open) {
   action delete() {
     skip if running
 
-    if await dialog.confirm("Delete {@title}?", accept: "Delete it", is_destructive: true) {
+    if await dialog.confirm(
+      "Delete {@title}?",
+      detail: "Its past rehearsals and their attendance go with it.",
+      accept: "Delete it",
+      is_destructive: true,
+    ) {
       await Server.sections.delete(@decision.seen)
     }
   }

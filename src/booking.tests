@@ -1,0 +1,162 @@
+import tasks
+import server/scenarios { kill, start }
+import ../share/times { on_march }
+import ./busy { once, weekly }
+import ./main { play }
+import ./pieces
+import ./sections { recast, saved_section }
+import ./troupe { Member, Troupe, gather, section_for }
+
+with scenarios
+
+pub const in_studio: Notice = Notice { place: "Studio A", note: "" }
+
+pub fn booked(leader: Member, section_id: Str, slot: Slot, called: [Member]) -> Text {
+  leader.client.send(Server.booking.book(section_id, slot, called.map(it => it.id), in_studio))
+}
+
+test "a section is never booked without its essential dancers" {
+  play(() => {
+    Troupe { mara, ann, bo, cy, opening, .. } = gather()
+    tuesday = on_march(9, "16:00", "17:00")
+    expect booked(mara, opening, tuesday, [bo, cy]) fails e
+      and e.message == "Opening can't be booked without Ann."
+    ann.client.send(Server.busy.add(weekly([2], "16:59", "18:00")))
+    expect booked(mara, opening, tuesday, [ann, bo, cy]) fails e
+      and e.message == "Ann is busy then."
+    _ = booked(mara, opening, on_march(9, "18:00", "19:00"), [ann])
+  })
+}
+
+test "a dancer can't be called for overlapping times, until one is canceled" {
+  play(() => {
+    Troupe { mara, theo, ann, opening, solo, .. } = gather()
+    first = booked(mara, opening, on_march(2, "16:00", "17:00"), [ann])
+    expect booked(theo, solo, on_march(2, "15:30", "16:01"), [ann]) fails e
+      and e.message == "Ann is in another rehearsal then."
+    _ = booked(theo, solo, on_march(2, "17:00", "18:00"), [ann])
+    mara.client.send(Server.booking.cancel(first))
+    _ = booked(theo, solo, on_march(2, "15:30", "16:01"), [ann])
+  })
+}
+
+test "of two choreographers who call a dancer at the same moment, exactly one gets them" {
+  play(() => {
+    simulate(only: [], () => {
+      Troupe { mara, theo, ann, opening, solo, .. } = gather()
+      attempts = [
+        (mara, opening, on_march(2, "16:00", "17:00")),
+        (theo, solo, on_march(2, "16:30", "17:30")),
+      ]
+      replies = tasks.map_index(2, i => {
+        (leader, section_id, slot) = attempts[i]
+        leader.client.post_call(Server.booking.book(section_id, slot, [ann.id], in_studio))
+      })
+
+      expect replies.count(reply => reply.status() == 200) == 1
+      expect replies.count(reply => reply.contains("Ann is in another rehearsal then.")) == 1
+    })
+  })
+}
+
+test "a choreographer can't lead one rehearsal while dancing in another" {
+  play(() => {
+    Troupe { mara, theo, bo, cy, duet, static, .. } = gather()
+    cameo = theo.client.send(Server.sections.add(static, section_for("Cameo", 30, [mara])))
+    (tuesday, friday) = (on_march(2, "16:00", "17:00"), on_march(5, "16:00", "17:00"))
+    _ = booked(mara, duet, tuesday, [bo, cy])
+    expect booked(theo, cameo, tuesday, [mara]) fails e
+      and e.message == "Mara is in another rehearsal then."
+    _ = booked(theo, cameo, friday, [mara])
+    expect booked(mara, duet, friday, [bo, cy]) fails e
+      and e.message == "You aren't free then yourself."
+  })
+}
+
+test "a booking has to be in the future, for the section's own cast, in a current piece" {
+  play(() => {
+    Troupe { mara, ann, bo, cy, undertow, duet, .. } = gather()
+    tuesday = on_march(2, "16:00", "17:00")
+    expect booked(mara, duet, on_march(1, "08:30", "09:30"), [bo, cy]) fails e
+      and e.message == "That time has already passed."
+    expect booked(mara, duet, tuesday, [ann, bo, cy]) fails e
+      and e.message == "Only the dancers in Duet can be called to it."
+    bows = mara.client.send(Server.sections.add(undertow, section_for("Bows", 10, [], [ann])))
+    expect booked(mara, bows, tuesday, []) fails e and e.message == "Call at least one dancer."
+    mara.client.send(Server.pieces.set_archived(undertow, true))
+    expect booked(mara, duet, tuesday, [bo, cy]) fails e and e.message == "That piece is archived."
+  })
+}
+
+test "only a section's choreographer books it, or changes its rehearsals" {
+  play(() => {
+    Troupe { mara, theo, ann, bo, opening, .. } = gather()
+    id = booked(mara, opening, on_march(2, "16:00", "17:00"), [ann])
+    moving = Edit.of(in_studio, Notice { place: "The roof", note: "" })
+    for (member, kind) in [
+      (copy ann, calls.CallErrorKind.forbidden),
+      (theo, calls.CallErrorKind.not_found),
+    ] {
+      expect booked(member, opening, on_march(3, "16:00", "17:00"), [ann]) fails e
+        and e.kind == kind
+      expect member.client.send(Server.booking.call(id, bo.id)) fails e and e.kind == kind
+      expect member.client.send(Server.booking.update_notice(id, moving)) fails e and e.kind == kind
+      expect member.client.send(Server.booking.cancel(id)) fails e and e.kind == kind
+    }
+  })
+}
+
+test "a dancer who is called later has to be free too" {
+  play(() => {
+    Troupe { mara, ann, bo, cy, opening, .. } = gather()
+    id = booked(mara, opening, on_march(2, "16:00", "17:00"), [ann])
+    bo.client.send(Server.busy.add(once(2, "16:30", "18:00")))
+    expect mara.client.send(Server.booking.call(id, bo.id)) fails e
+      and e.message == "Bo is busy then."
+    mara.client.send(Server.booking.cancel(id))
+    expect mara.client.send(Server.booking.call(id, cy.id)) fails e
+      and e.message == "That rehearsal has begun, or has been canceled."
+  })
+}
+
+test "a booking survives a restart, and isn't made twice if it's sent again" {
+  play(() => {
+    Troupe { mara, theo, ann, opening, solo, .. } = gather()
+    tuesday = on_march(2, "16:00", "17:00")
+    retrying = Member { ..mara, client: mara.client.with_header("idempotency-key", "k1") }
+    id = booked(retrying, opening, tuesday, [ann])
+    kill()
+    start([])
+    expect booked(retrying, opening, tuesday, [ann]) == id
+    expect booked(theo, solo, tuesday, [ann]) fails e
+      and e.message == "Ann is in another rehearsal then."
+  })
+}
+
+test "upcoming calls follow a change of cast, which is refused if they can't" {
+  play(() => {
+    Troupe { mara, theo, ann, bo, cy, undertow, static, opening, solo, .. } = gather()
+    tuesday = on_march(2, "16:00", "17:00")
+    _ = booked(mara, opening, tuesday, [ann])
+    cy.client.send(Server.busy.add(once(2, "16:00", "17:00")))
+    expect recast(mara, undertow, opening, section_for("Opening", 120, [ann, cy])) fails e
+      and e.message.starts_with("Cy isn't free for the rehearsal on Tuesday, March 2.")
+
+    recast(mara, undertow, opening, section_for("Opening", 120, [bo, mara]))
+    _ = booked(theo, solo, tuesday, [ann])
+    expect recast(theo, static, solo, section_for("Solo", 60, [ann, bo])) fails e
+      and e.message.starts_with("Bo isn't free")
+  })
+}
+
+test "a section can't be deleted while dancers are called to it" {
+  play(() => {
+    Troupe { mara, ann, undertow, opening, .. } = gather()
+    id = booked(mara, opening, on_march(2, "16:00", "17:00"), [ann])
+    deleting = Server.sections.delete(calls.Seen.of(saved_section(mara, undertow, opening)))
+    expect mara.client.send(deleting) fails e
+      and e.message == "Opening has rehearsals coming up. Cancel those first."
+    mara.client.send(Server.booking.cancel(id))
+    mara.client.send(deleting)
+  })
+}
