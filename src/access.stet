@@ -87,6 +87,11 @@ pub fn own_rehearsal(db: State, user_id: Str, id: Str) -> Rehearsal {
   rehearsal
 }
 
+// A dancer's attendance and practice are between them and the section's choreographer.
+pub fn may_see_record(db: State, user_id: Str, section: Section, dancer_id: Str) -> Bool {
+  user_id == dancer_id or db.choreographs(user_id, section.piece_id)
+}
+
 // ## Busy times
 
 pub fn own_busy_times(db: State, user_id: Str) -> List<(Text, BusyTime)> {

@@ -1,8 +1,9 @@
 import server/access_test { Customer }
-import server/scenarios { anonymous }
+import server/scenarios { anonymous, wait }
 import server/two_worlds
-import ../share/times { on_march }
+import ../share/times { Slot, Span, on_march }
 import ./account { joined, signed_in }
+import ./attendance { attend }
 import ./booking { booked }
 import ./busy { once }
 import ./main { play }
@@ -20,8 +21,10 @@ test "each route keeps users apart" with scenarios {
     :shared("/_calls/account/join"),
     :shared("/_calls/reset/*"),
     // The next test has the rest.
+    :untested("/_calls/attendance/*"),
     :untested("/_calls/booking/*"),
     :untested("/_calls/pieces/*"),
+    :untested("/_calls/progress/*"),
     :untested("/_calls/sections/*"),
   ])
 }
@@ -32,7 +35,9 @@ test "each route keeps one piece's people out of another's" with scenarios {
   access_test.run(play, set_up_piece, [
     :shared("/_calls/account/join"),
     :shared("/_calls/reset/*"),
-    :untested("/_calls/people/*"),  // The test above has these two.
+    // The test above has these three.
+    :untested("/_calls/busy/*"),
+    :untested("/_calls/people/*"),
     :untested("/_calls/company/*"),
     // Any choreographer may cast anyone.
     :shared_reply("/_calls/sections/roster"),
@@ -89,6 +94,10 @@ fn set_up_piece(name: Str) -> Customer {
     maker.client.send(Server.sections.add(piece, section_for("Duet of {name}", 60, [lead, maker])))
   recast(maker, piece, duet, section_for("Duet of {name}", 90, [lead], [maker]))
   _ = booked(maker, duet, on_march(9, "16:00", "17:00"), [lead])
-  lead.client.send(Server.busy.add(once(2, "10:00", "11:00", "Exam of {name}")))
+  today = maker.client.send(Server.account.me()).now
+  soon = Slot { day: today.day, span: Span { from: today.minute + 1, to: today.minute + 31 } }
+  begun = booked(maker, duet, soon, [lead, maker])
+  wait(1m)
+  attend(maker, begun, [(lead, 30), (maker, 20)])
   Customer { people: [maker.client, lead.client] }
 }

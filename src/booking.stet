@@ -92,5 +92,9 @@ export mutation update_notice(
 // The rehearsal is kept, so that its dancers see that it's off.
 export mutation cancel(edit db: State, edit tx: Tx, id: Text) {
   saved = access.own_rehearsal(db, tx.user_id, id)
+  if saved.outcome is :held(_) {
+    fail calls.invalid("Its attendance has been recorded, so it can't be canceled.")
+  }
+
   db.rehearsals.put(id, Rehearsal { ..saved, outcome: :canceled })
 }

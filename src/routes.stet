@@ -3,11 +3,13 @@ import server/backend
 import server/http
 import ./account
 import ./account_mail
+import ./attendance
 import ./booking
 import ./busy
 import ./company
 import ./people
 import ./pieces
+import ./progress
 import ./reset
 import ./sections
 import ./state { database }
@@ -22,11 +24,13 @@ pub fn config() -> http.Config {
 // A file's add_routes serves its queries and mutations.
 pub fn add(edit router: backend.Router) {
   account.add_routes(edit router)
+  attendance.add_routes(edit router)
   booking.add_routes(edit router)
   busy.add_routes(edit router)
   company.add_routes(edit router)
   people.add_routes(edit router)
   pieces.add_routes(edit router)
+  progress.add_routes(edit router)
   reset.add_routes(edit router)
   sections.add_routes(edit router)
   backend.add_sign_out(edit router, database)

@@ -1,6 +1,6 @@
 // The rows that the server saves. A form shows the message that follows each `where`.
 import time { Date }
-import ../share/times { Slot, Span, WallTime }
+import ../share/times { Minute, Slot, Span, WallTime }
 
 pub type UserName = Text
   where not it.is_blank() and it.char_count() <= 100, "Enter a name of up to 100 characters."
@@ -57,7 +57,8 @@ pub fn BusyTime.falls_on(self, day: Date) -> Bool {
   @first_day <= day and not @is_over(day) and (@weekdays.is_empty() or @weekdays.has(day.weekday()))
 }
 
-pub type Outcome = booked | canceled
+// One that was held has the minutes of each dancer who came, by their id.
+pub type Outcome = booked | canceled | held(Map<Text, Minute>)
 
 // `leader_id` is the choreographer who booked it, and `called` has the dancers' ids.
 pub data Rehearsal {
@@ -68,6 +69,17 @@ pub data Rehearsal {
   note: Note,
   called: List<Text>,
   outcome: Outcome = :booked,
+}
+  where outcome is not :held(attendance)
+    or attendance.all((_, minutes) => minutes <= slot.span.length())
+
+pub fn Rehearsal.attendees(self) -> List<Text> {
+  if @outcome is :held(attendance) { attendance.keys() } else { [] }
+}
+
+pub fn Rehearsal.minutes_for(self, dancer_id: Str) -> Minute {
+  :held(attendance) = @outcome else return 0
+  attendance.get(dancer_id) else 0
 }
 
 // Whether it takes up this person's time.

@@ -67,3 +67,13 @@ pub fn are_rehearsals_own(before: State, after: State, user_id: Str) -> Bool {
       id => before.choreographs_section(user_id, id),
     )
 }
+
+pub fn is_attendance_own(before: State, after: State, user_id: Str, now: WallTime) -> Bool {
+  after.rehearsals.all_changes(before.rehearsals, (_, earlier, changed) => {
+    rehearsal = changed else return true
+    if earlier is some(was) and was.outcome == rehearsal.outcome { return true }
+    rehearsal.outcome is not :held(_)
+      or (before.choreographs_section(user_id, rehearsal.section_id)
+        and rehearsal.slot.has_begun(now))
+  })
+}

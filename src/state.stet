@@ -10,7 +10,8 @@ import ../share/times { WallTime }
 import ./roles { Role }
 import ./rows { BusyTime, Company, Label, Piece, Rehearsal, Section, UserName }
 import ./rules {
-  are_essentials_called, are_rehearsals_own, is_nobody_called_while_busy, is_nobody_double_booked,
+  are_essentials_called, are_rehearsals_own, is_attendance_own, is_nobody_called_while_busy,
+  is_nobody_double_booked,
 }
 
 pub data PieceIndexes { choreographer: store.Index<Text> }
@@ -68,6 +69,8 @@ pub fn State.choreographs(self, user_id: Str, piece_id: Str) -> Bool {
 pub fn State.choreographs_section(self, user_id: Str, section_id: Str) -> Bool {
   @sections.get(section_id) is some(section) and @choreographs(user_id, section.piece_id)
 }
+
+pub fn State.piece_title(self, piece_id: Str) -> Text { @pieces.get(piece_id)?.title else "" }
 
 pub fn State.is_archived(self, piece_id: Str) -> Bool { @pieces.get(piece_id)?.is_archived == true }
 
@@ -174,6 +177,10 @@ pub State is saved_state.Stored {
     tx.guard_rule(
       "nobody is called for a time when they're busy",
       is_nobody_called_while_busy(before, after),
+    )
+    tx.guard_rule(
+      "only its choreographer records attendance, once a rehearsal has begun",
+      is_attendance_own(before, after, tx.user_id, after.wall_time(tx.now)),
     )
   }
 

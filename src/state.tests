@@ -13,7 +13,8 @@ fn is_allowed(user_id: Str, role: Int = 0, make_edit: fn(edit State)) -> Bool {
   before.busy_times.insert("lab", lab_for("bo"))
   before.busy_reasons.insert("lab", Private("bo", "Chemistry"))
   before.rehearsals.insert("first", opening_on(on_march(2, "16:00", "17:00"), ["ann"]))
-  var after = copy before, tx = saved_state.fake_tx(user_id, Moment.epoch(), role)
+  before.rehearsals.insert("past", opening_on(on_march(1, "08:00", "09:00"), ["ann"]))
+  var after = copy before, tx = saved_state.fake_tx(user_id, march(1).start_of_day() + 9h, role)
   make_edit(edit after)
   saved_state.run_rules(before, after, edit tx)
   tx.broken_rule is none  // It's an Error, whose text() is the rule's message, or else its name.
@@ -108,4 +109,16 @@ test "nobody is in two rehearsals at once" {
   expect is_allowed("theo", db => db.rehearsals.put("new", later))
   overlapping = Rehearsal { ..later, slot: on_march(2, "16:59", "18:00") }
   expect not is_allowed("theo", db => db.rehearsals.put("new", overlapping))
+}
+
+test "only its choreographer records attendance, once a rehearsal has begun" {
+  held = Rehearsal { ..opening_on(on_march(1, "08:00", "09:00"), ["ann"]), outcome: :held(Map()) }
+  expect is_allowed("mara", db => db.rehearsals.put("past", held))
+  expect not is_allowed(
+    each("theo", "ann"),
+    Role.director.rank(),
+    db => db.rehearsals.put("past", held),
+  )
+  too_soon = Rehearsal { ..held, slot: on_march(2, "16:00", "17:00") }
+  expect not is_allowed("mara", db => db.rehearsals.put("first", too_soon))
 }

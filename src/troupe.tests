@@ -1,6 +1,7 @@
 // A small company, which most scenes start from.
 import server/scenarios { TestClient }
-import ./people { invited }
+import ./account { signed_in }
+import ./people { id_of, invited }
 import ./pieces { titled }
 import ./rows { MinutesNeeded, Title }
 import ./sections { SectionDetails }
@@ -33,6 +34,11 @@ pub fn dancer(name: Str) -> Member {
 pub fn choreographer(name: Str) -> Member {
   (client, id) = invited(name, :choreographer)
   Member { id, client }
+}
+
+pub fn director() -> Member {
+  client = signed_in("admin")
+  Member { id: id_of(client, "admin"), client }
 }
 
 pub fn section_for(

@@ -1,0 +1,68 @@
+// Recording who came to a rehearsal, and for how long.
+import calls { Edit }
+import server/backend { Tx, User }
+import ../share/times { Minute }
+import ./access
+import ./rows { Rehearsal, Section }
+import ./state { State }
+
+pub data Mark { key dancer_id: Text, name: Text, is_present: Bool, minutes: Int }
+
+// The sheet has those who were called, and then the rest of the cast, who may have come anyway.
+// Nobody is marked present until the choreographer says so.
+fn sheet_for(db: State, rehearsal: Rehearsal, section: Section) -> List<Mark> {
+  var marks = List<Mark>()
+  for dancer_id in Set.of(rehearsal.called + rehearsal.attendees() + section.dancers) {
+    minutes = rehearsal.minutes_for(dancer_id)
+    marks.push(Mark {
+      dancer_id,
+      name: db.name_of(dancer_id),
+      is_present: minutes > 0,
+      minutes: if minutes > 0 { minutes } else { rehearsal.slot.span.length() },
+    })
+  }
+
+  marks.sorted_by(mark => (not rehearsal.called.has(mark.dancer_id), mark.name.lower_ascii()))
+}
+
+export query sheet(user: User, db: State, id: Text) -> List<Mark> {
+  rehearsal = access.own_rehearsal(db, user.id, id)
+  sheet_for(db, rehearsal, access.own_section(db, user.id, rehearsal.section_id))
+}
+
+// Saving again replaces the attendance, so a correction never counts twice.
+export mutation record(
+  edit db: State,
+  edit tx: Tx,
+  id: Text,
+  change: Edit<List<Mark>>,
+) -> List<Mark> {
+  saved = access.own_rehearsal(db, tx.user_id, id)
+  section = access.own_section(db, tx.user_id, saved.section_id)
+  if saved.outcome is :canceled { fail calls.invalid("That rehearsal was canceled.") }
+  if not saved.slot.has_begun(db.wall_time(tx.now)) {
+    fail calls.invalid("You can record attendance once the rehearsal has begun.")
+  }
+
+  listed = sheet_for(db, saved, section)
+  attendance = checked_attendance(change.over(listed), listed, saved.slot.span.length())
+  held = Rehearsal { ..saved, outcome: :held(attendance) }
+  db.rehearsals.put(id, held)
+  sheet_for(db, held, section)
+}
+
+fn checked_attendance(marks: [Mark], listed: [Mark], length: Int) -> Map<Text, Minute> {
+  var attendance = Map<Text, Minute>()
+  for mark in marks.filter(it => it.is_present) {
+    dancer = listed.first_where(it => it.dancer_id == mark.dancer_id)
+      else fail calls.invalid("Only this section's dancers can be marked present.")
+
+    if not (1 <= mark.minutes <= length) {
+      fail calls.invalid("Enter from 1 to {length} minutes for {dancer.name}.")
+    }
+
+    attendance[mark.dancer_id] = mark.minutes
+  }
+
+  attendance
+}

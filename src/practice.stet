@@ -1,0 +1,30 @@
+// How much practice each dancer has had. It's never saved, but added up from the attendance.
+import ./rows { Rehearsal, Section }
+
+pub fn minutes_practiced(rehearsals: [Rehearsal], dancer_id: Str) -> Int {
+  claim result == rehearsals.sum(it => if it.outcome is :held(attendance) {
+    attendance.get(dancer_id) else 0
+  } else {
+    0
+  })
+
+  // Nobody gets practice by being called, and nobody gets more than the rehearsals lasted.
+  claim if rehearsals.all(it => not attended(it, dancer_id)) { result == 0 }
+  claim 0 <= result <= rehearsals.sum(it => it.slot.span.length())
+
+  var total = 0
+  for rehearsal in rehearsals { total += rehearsal.minutes_for(dancer_id) }
+
+  total
+}
+
+spec fn attended(rehearsal: Rehearsal, dancer_id: Str) -> Bool {
+  rehearsal.outcome is :held(attendance) and attendance.has(dancer_id)
+}
+
+// One dancer's extra practice never makes up for what another lacks.
+pub fn minutes_lacking(section: Section, rehearsals: [Rehearsal], dancer_id: Str) -> Int {
+  claim 0 <= result <= section.minutes_needed
+
+  max(0, section.minutes_needed - minutes_practiced(rehearsals, dancer_id))
+}

@@ -1,0 +1,41 @@
+// How close each section is to having the practice that it needs.
+import server/backend { User }
+import ./access
+import ./practice { minutes_lacking, minutes_practiced }
+import ./rows { Section }
+import ./sections { CastMember, cast_of }
+import ./state { State }
+
+pub data DancerProgress { member: CastMember, practiced: Int, lacking: Int }
+
+pub data SectionProgress {
+  key id: Text,
+  title: Text,
+  piece_id: Text,
+  piece: Text,
+  minutes_needed: Int,
+  dancers: List<DancerProgress>,
+}
+
+// This has the whole cast for the section's choreographer, and for a dancer just themselves.
+pub fn progress_of(db: State, user_id: Str, id: Str, section: Section) -> SectionProgress {
+  rehearsals = db.rehearsals_of(id).map(row => row.1)
+  visible = cast_of(db, section).filter(it => access.may_see_record(db, user_id, section, it.id))
+  SectionProgress {
+    id,
+    title: section.title,
+    piece_id: section.piece_id,
+    piece: db.piece_title(section.piece_id),
+    minutes_needed: section.minutes_needed,
+    dancers: visible.map(member => DancerProgress {
+      member,
+      practiced: minutes_practiced(rehearsals, member.id),
+      lacking: minutes_lacking(section, rehearsals, member.id),
+    }),
+  }
+}
+
+export query of_piece(user: User, db: State, piece_id: Text) -> List<SectionProgress> {
+  _ = access.visible_piece(db, user.id, piece_id)
+  db.sections_of(piece_id).map(((id, section)) => progress_of(db, user.id, id, section))
+}
