@@ -24,6 +24,7 @@ test "each route keeps users apart" with scenarios {
     :untested("/_calls/attendance/*"),
     :untested("/_calls/booking/*"),
     :untested("/_calls/pieces/*"),
+    :untested("/_calls/planner/*"),
     :untested("/_calls/progress/*"),
     :untested("/_calls/sections/*"),
   ])

@@ -9,6 +9,7 @@ import ./busy
 import ./company
 import ./people
 import ./pieces
+import ./planner
 import ./progress
 import ./reset
 import ./sections
@@ -30,6 +31,7 @@ pub fn add(edit router: backend.Router) {
   company.add_routes(edit router)
   people.add_routes(edit router)
   pieces.add_routes(edit router)
+  planner.add_routes(edit router)
   progress.add_routes(edit router)
   reset.add_routes(edit router)
   sections.add_routes(edit router)

@@ -1,0 +1,165 @@
+// What a choreographer could rehearse at a chosen time, and at the other times of that week.
+import time { Date }
+import server/backend { Now, User }
+import ../share/times { Slot, Span, WallTime, minutes_in_day }
+import ./access
+import ./diary { Availability, Diary, diary_of }
+import ./progress { progress_of }
+import ./ranking { Candidate, Prospect, rank }
+import ./rows { Section }
+import ./state { State }
+
+pub type Start = Int where 0 <= it < minutes_in_day
+pub type Length = Int where 5 <= it <= 480
+
+// The week is tried at each half hour from 8:00 to 21:30.
+const first_start = 8 * 60
+const starts_per_day = 28
+
+pub data Offer { candidate: Candidate, need: Int }
+
+// `best` is the title of the top section, or none if nothing could be booked then.
+pub data Opening { key from: Start, best: Text? = none, need: Int = 0 }
+pub data DayOutlook { key day: Date, openings: List<Opening> }
+
+pub data PersonDay { key id: Text, name: Text, diary: Diary, availability: Availability }
+
+pub data Plan {
+  slot: Slot,
+  has_passed: Bool,
+  own_availability: Availability,
+  offers: List<Offer>,
+  blocked: List<Candidate>,
+  people: List<PersonDay>,
+  week: List<DayOutlook>,
+}
+
+// This covers all of the user's current pieces, unless they name one.
+export query plan(
+  user: User,
+  db: State,
+  now: Now,
+  day: Date?,
+  from: Start,
+  length: Length,
+  piece_id: Text,
+) -> Plan {
+  clock = db.wall_time(now)
+  slot = Slot { day: day else next_day_with(from, clock), span: span_from(from, length) }
+  sections = own_candidates(db, user.id, piece_id, clock)
+  diaries = diaries_on(db, user.id, sections, slot.day)
+  candidates = during(slot.span, sections, diaries)
+  people = diaries.map((id, diary) => PersonDay {
+    id,
+    name: db.name_of(id),
+    diary,
+    availability: diary.availability(slot.span),
+  })
+
+  Plan {
+    slot,
+    has_passed: slot.has_begun(clock),
+    own_availability: diaries[user.id].availability(slot.span),
+    offers: rank(candidates).map(candidate => Offer { candidate, need: candidate.need() }),
+    blocked: candidates.filter(it => not it.can_go_ahead()),
+    people: people.sorted_by(person => (person.id != user.id, person.name.lower_ascii())),
+    week: week_with(slot.day, clock.day)
+      .map(date => outlook(db, user.id, sections, date, length, clock)),
+  }
+}
+
+fn next_day_with(from: Start, now: WallTime) -> Date {
+  if now.minute < from {
+    now.day
+  } else {
+    now.day.plus_days(1) else panic("the calendar has ended")
+  }
+}
+
+// A rehearsal ends by midnight.
+fn span_from(from: Start, length: Length) -> Span {
+  Span { from, to: min(from + length, minutes_in_day) }
+}
+
+// Weeks are counted from today, so that the first one has no days that are over.
+fn week_with(day: Date, today: Date) -> List<Date> {
+  offset = time.days_between(today, day).floor_mod(7)
+  List.filled_by(7, i => i - offset).filter_map(days => day.plus_days(days))
+}
+
+fn own_candidates(db: State, user_id: Str, only_piece_id: Str, now: WallTime) -> List<Candidate> {
+  var candidates = List<Candidate>()
+  for (piece_id, piece) in access.own_pieces(db, user_id) {
+    if piece.is_archived or not (only_piece_id.is_empty() or only_piece_id == piece_id) { continue }
+    for (id, section) in db.sections_of(piece_id) {
+      candidates.push(with_everyone(db, user_id, id, section, now))
+    }
+  }
+
+  candidates
+}
+
+// Returns the section as it would stand if its whole cast were free.
+fn with_everyone(db: State, user_id: Str, id: Str, section: Section, now: WallTime) -> Candidate {
+  so_far = progress_of(db, user_id, id, section)
+  upcoming = db.rehearsals_of(id).filter(row => row.1.is_upcoming(now))
+  Candidate {
+    section_id: id,
+    title: so_far.title,
+    piece: so_far.piece,
+    minutes_booked: upcoming.sum(row => row.1.slot.span.length()),
+    dancers: so_far.dancers.map(it => Prospect {
+      member: it.member,
+      availability: :free,
+      lacking: it.lacking,
+    }),
+  }
+}
+
+// Returns the diaries of the choreographer and their dancers, by id.
+fn diaries_on(db: State, user_id: Str, sections: [Candidate], day: Date) -> Map<Text, Diary> {
+  var ids = Set.of(sections.flat_map(section => section.dancers.map(it => it.member.id)))
+  ids.add(user_id)
+  var diaries = Map<Text, Diary>()
+  for id in ids { diaries[id] = diary_of(db, id, day) }
+
+  diaries
+}
+
+fn during(
+  span: Span,
+  take sections: List<Candidate>,
+  diaries: Map<Text, Diary>,
+) -> List<Candidate> {
+  for edit section in sections {
+    for edit dancer in section.dancers {
+      dancer.availability = diaries[dancer.member.id].availability(span)
+    }
+  }
+
+  sections
+}
+
+fn outlook(
+  db: State,
+  user_id: Str,
+  sections: List<Candidate>,
+  day: Date,
+  length: Length,
+  now: WallTime,
+) -> DayOutlook {
+  diaries = diaries_on(db, user_id, sections, day)
+  openings = List.filled_by(starts_per_day, i => {
+    from = first_start + i * 30
+    slot = Slot { day, span: span_from(from, length) }
+    if slot.has_begun(now) or diaries[user_id].availability(slot.span) != :free {
+      return Opening { from }
+    }
+
+    ranked = rank(during(slot.span, sections, diaries))
+    best = ranked.first() else return Opening { from }
+    Opening { from, best: best.title, need: best.need() }
+  })
+
+  DayOutlook { day, openings }
+}

@@ -1,0 +1,105 @@
+import server/scenarios { wait }
+import ../share/times { march, on_march }
+import ./attendance { attend }
+import ./booking { booked }
+import ./busy { once, weekly }
+import ./main { play }
+import ./pieces { titled }
+import ./sections
+import ./troupe { Member, Troupe, gather, section_for }
+
+with scenarios
+
+fn plan_for(member: Member, slot: Slot, piece_id: Str = "") -> Plan {
+  member.client.send(Server.planner.plan(slot.day, slot.span.from, slot.span.length(), piece_id))
+}
+
+fn ranked_at(member: Member, slot: Slot, piece_id: Str = "") -> List<Text> {
+  plan_for(member, slot, piece_id).offers.map(offer => "{offer.candidate.title} {offer.need}")
+}
+
+test "sections are ranked by what the free dancers still lack" {
+  play(() => {
+    Troupe { mara, theo, ann, bo, cy, opening, solo, .. } = gather()
+    tuesday = on_march(2, "16:00", "17:00")
+    id = booked(mara, opening, on_march(1, "10:00", "13:00"), [ann, bo, cy])
+    expect ranked_at(mara, tuesday) == ["Opening 360", "Duet 180"]
+
+    // Ann's extra hour doesn't make up for what Bo and Cy lack, which is 30 and 120.
+    wait(5h)
+    attend(mara, id, [(ann, 180), (bo, 90)])
+    expect ranked_at(mara, tuesday) == ["Duet 180", "Opening 150"]
+
+    cy.client.send(Server.busy.add(once(2, "16:30", "18:00")))
+    expect ranked_at(mara, tuesday) == ["Opening 30"]
+    expect ranked_at(theo, tuesday) == ["Solo 60"]
+    _ = booked(theo, solo, tuesday, [ann])
+    expect ranked_at(mara, tuesday).is_empty() and plan_for(mara, tuesday).blocked.size == 2
+  })
+}
+
+test "a tie goes to the fuller cast, and then to the running order" {
+  play(() => {
+    Troupe { mara, ann, bo, cy, undertow, .. } = gather()
+    for details in [
+      section_for("Canon", 120, [ann, bo]),
+      section_for("Bows", 240, [bo]),
+      section_for("Uncast", 60, []),
+    ] {
+      _ = mara.client.send(Server.sections.add(undertow, details))
+    }
+
+    cy.client.send(Server.busy.add(once(2, "16:00", "17:00")))
+    expect ranked_at(mara, on_march(2, "16:00", "17:00"))
+      == ["Canon 240", "Bows 240", "Opening 240"]
+  })
+}
+
+test "a plan has only the user's own current pieces, or the one that they name" {
+  play(() => {
+    Troupe { mara, ann, undertow, static, .. } = gather()
+    tuesday = on_march(2, "16:00", "17:00")
+    ember = mara.client.send(Server.pieces.add(titled("Ember")))
+    _ = mara.client.send(Server.sections.add(ember, section_for("Spark", 200, [ann])))
+    expect ranked_at(mara, tuesday) == ["Opening 360", "Spark 200", "Duet 180"]
+    expect ranked_at(mara, tuesday, ember) == ["Spark 200"]
+    expect ranked_at(mara, tuesday, static).is_empty()
+    expect plan_for(ann, tuesday, undertow).people.map(it => it.name) == ["Ann"]
+    mara.client.send(Server.pieces.set_archived(undertow, true))
+    expect ranked_at(mara, tuesday) == ["Spark 200"]
+  })
+}
+
+test "the week agrees with each time's own ranking, and just what's offered can be booked" {
+  play(() => {
+    Troupe { mara, theo, ann, bo, solo, .. } = gather()
+    bo.client.send(Server.busy.add(weekly([1], "10:15", "13:00")))
+    mara.client.send(Server.busy.add(once(1, "18:00", "19:00")))
+    _ = booked(theo, solo, on_march(1, "12:00", "14:45"), [ann])
+    for opening in plan_for(mara, on_march(3, "12:00", "13:00")).week[0].openings {
+      slot = Slot { day: march(1), span: span_from(opening.from, 60) }
+      then = plan_for(mara, slot)
+      can_lead = not then.has_passed and then.own_availability is :free
+      expect opening.best == (if can_lead { then.offers.first()?.candidate.title } else { none })
+      for offer in then.offers { expect can_book(mara, offer.candidate, slot) == can_lead }
+      for candidate in then.blocked { expect not can_book(mara, candidate, slot) }
+    }
+  })
+}
+
+fn can_book(leader: Member, candidate: Candidate, slot: Slot) -> Bool {
+  free = candidate.dancers.filter(it => it.availability is :free).map(it => it.member.id)
+  request = Server.booking.book(candidate.section_id, slot, free, booking.in_studio)
+  id = leader.client.send(request) catch refusal {
+    expect refusal.kind is :invalid
+    return false
+  }
+
+  leader.client.send(Server.booking.cancel(id))
+  true
+}
+
+expect week_with(march(10), march(3)) == march(10).through(march(16))
+expect week_with(march(9), march(3)) == march(3).through(march(9))
+expect next_day_with(17 * 60, WallTime { day: march(3), minute: 17 * 60 }) == march(4)
+expect span_from(23 * 60, 120).length() == 60
