@@ -47,4 +47,4 @@ pub fn Slot.has_ended(self, now: WallTime) -> Bool {
 }
 
 // A key that sorts slots by when they begin.
-pub fn Slot.start(self) -> (Date, Int) { (@day, @span.from) }
+pub fn Slot.start(self) -> Int { @day.day_number() * minutes_in_day + @span.from }

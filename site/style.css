@@ -39,6 +39,16 @@ h1, h2, h3, p { overflow-wrap: anywhere }
 .section-summary { flex: 1; display: grid; gap: .5rem 1.5rem; grid-template-columns: 13rem 1fr; align-items: center }
 @media (max-width: 60rem) { .section-summary { grid-template-columns: 1fr } }
 
+/* Rehearsals */
+.compact { max-width: 36rem }
+.facts { gap: .5rem 1.5rem; font-size: 1.05rem }
+.facts > .row { gap: .5rem }
+.note { white-space: pre-line }
+.sheet li { min-height: 3.25rem; padding-block: .25rem }
+.sheet label { flex: 1 }
+.sheet .input { flex: none; width: 6.5rem }
+.rehearsals :is(th, td):first-child { text-align: start }
+
 /* Signing in */
 .welcome { display: grid; grid-template-columns: 1.1fr 1fr; align-items: center; min-height: 100dvh }
 .stage { display: grid; gap: 1.5rem; align-content: center; height: 100%; padding: clamp(1.5rem, 6vw, 5rem); color: #fbeef2; background: var(--curtain); font-size: 1.15rem }

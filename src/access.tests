@@ -26,6 +26,7 @@ test "each route keeps users apart" with scenarios {
     :untested("/_calls/pieces/*"),
     :untested("/_calls/planner/*"),
     :untested("/_calls/progress/*"),
+    :untested("/_calls/rehearsals/*"),
     :untested("/_calls/sections/*"),
   ])
 }

@@ -156,7 +156,7 @@ fn outlook(
       return Opening { from }
     }
 
-    ranked = rank(during(slot.span, sections, diaries))
+    ranked = rank(during(slot.span, copy sections, diaries))
     best = ranked.first() else return Opening { from }
     Opening { from, best: best.title, need: best.need() }
   })

@@ -3,7 +3,7 @@ import server/backend { User }
 import ./access
 import ./practice { minutes_lacking, minutes_practiced }
 import ./rows { Section }
-import ./sections { CastMember, cast_of }
+import ./sections { CastMember, cast_members }
 import ./state { State }
 
 pub data DancerProgress { member: CastMember, practiced: Int, lacking: Int }
@@ -20,7 +20,8 @@ pub data SectionProgress {
 // This has the whole cast for the section's choreographer, and for a dancer just themselves.
 pub fn progress_of(db: State, user_id: Str, id: Str, section: Section) -> SectionProgress {
   rehearsals = db.rehearsals_of(id).map(row => row.1)
-  visible = cast_of(db, section).filter(it => access.may_see_record(db, user_id, section, it.id))
+  visible = cast_members(db, section, section.dancers)
+    .filter(it => access.may_see_record(db, user_id, section, it.id))
   SectionProgress {
     id,
     title: section.title,

@@ -11,6 +11,7 @@ import ./people
 import ./pieces
 import ./planner
 import ./progress
+import ./rehearsals
 import ./reset
 import ./sections
 import ./state { database }
@@ -33,6 +34,7 @@ pub fn add(edit router: backend.Router) {
   pieces.add_routes(edit router)
   planner.add_routes(edit router)
   progress.add_routes(edit router)
+  rehearsals.add_routes(edit router)
   reset.add_routes(edit router)
   sections.add_routes(edit router)
   backend.add_sign_out(edit router, database)

@@ -30,12 +30,9 @@ fn details_of(section: Section) -> SectionDetails {
 }
 
 // Returns the essential dancers and then the rest, each in order of name.
-pub fn cast_of(db: State, section: Section) -> List<CastMember> {
-  cast = section.dancers.map(id => CastMember {
-    id,
-    name: db.name_of(id),
-    is_essential: section.essential.has(id),
-  })
+pub fn cast_members(db: State, section: Section, ids: [Text]) -> List<CastMember> {
+  cast =
+    ids.map(id => CastMember { id, name: db.name_of(id), is_essential: section.essential.has(id) })
 
   cast.sorted_by(member => (not member.is_essential, member.name.lower_ascii()))
 }
@@ -44,7 +41,7 @@ export query list(user: User, db: State, piece_id: Text) -> List<ListedSection> 
   _ = access.visible_piece(db, user.id, piece_id)
   db.sections_of(piece_id).map(((id, section)) => ListedSection {
     section: SectionInfo { id, details: details_of(section) },
-    cast: cast_of(db, section),
+    cast: cast_members(db, section, section.dancers),
   })
 }
 

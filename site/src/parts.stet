@@ -1,4 +1,6 @@
 // Small views that several screens share.
+import locale
+import ../../src/rehearsals { RehearsalInfo, Status }
 import ../../src/sections { CastMember }
 
 pub view DancerChip(member: CastMember, children: view()) {
@@ -11,4 +13,23 @@ pub view DancerChip(member: CastMember, children: view()) {
 
 pub view Star() {
   <span class="star" role="img" aria-label="essential">" ★"</span>
+}
+
+pub view StatusBadge(status: Status) {
+  <span
+    class="badge"
+    class.primary={status is :upcoming | :under_way}
+    class.warning={status is :unrecorded}
+    class.success={status is :held}
+  >
+    {status.label}
+  </span>
+}
+
+pub fn conflict_warning(rehearsal: RehearsalInfo) -> Text? {
+  if rehearsal.conflicts.is_empty() { return none }
+  if not rehearsal.is_mine { return "You're busy then. Talk to {rehearsal.leader}." }
+  names =
+    rehearsal.conflicts.map(it => if it.is_essential { "{it.name} (essential)" } else { it.name })
+  "{locale.list(names)} can no longer come."
 }

@@ -4,14 +4,21 @@ import icons { Icon }
 import router
 import widgets/dialog
 import widgets/menus { Menu, MenuItem }
+import widgets/tabs
 import ../../src/pieces { PieceSummary }
 import ../../src/sections
 import ./layout { Shell }
 import ./piece_forms { EditPieceDialog }
 import ./pieces_screen { Credits }
+import ./rehearsal_table { RehearsalTable }
 import ./section_list { SectionList }
 
-view PieceScreen(id: Text) at "/pieces/{id}" in Shell {
+table Tab    | label: Str {
+  sections   | "Sections"
+  rehearsals | "Rehearsals"
+}
+
+view PieceScreen(id: Text, edit tab: Tab = :sections) at "/pieces/{id}" in Shell {
   live piece = await Server.pieces.one(id)
   live listed = await Server.sections.list(id)
 
@@ -25,7 +32,21 @@ view PieceScreen(id: Text) at "/pieces/{id}" in Shell {
   if @piece.is_archived {
     <p class="alert">"This piece is archived, so it needs no more practice."</p>
   }
-  <SectionList piece={@piece} listed={@listed}/>
+  <tabs.Tabs
+    id="piece"
+    aria-label="This piece"
+    items={Tab.all}
+    selected={@tab}
+    on.select={@tab = value}
+  >
+    view label(item) { {item.label} }
+  </tabs.Tabs>
+  <tabs.Panel id="piece" class="stack">
+    match @tab {
+      :sections => <SectionList piece={@piece} listed={@listed}/>
+      :rehearsals => <RehearsalTable piece_id={id}/>
+    }
+  </tabs.Panel>
 }
 
 view PieceMenu(piece: PieceSummary, is_empty: Bool) {

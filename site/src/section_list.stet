@@ -32,7 +32,7 @@ pub view SectionList(piece: PieceSummary, listed: [ListedSection]) {
       items={@shown}
       id={row => row.section.id}
       name={row => Text(row.section.details.title)}
-      label="Sections"
+      label="Running order"
       by_handle_only={true}
       class="sections"
       on.move={Server.sections.move(value.id, value.before)}

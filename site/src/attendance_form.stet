@@ -1,0 +1,59 @@
+// The sheet on which a choreographer ticks who came.
+import editing { Draft }
+import widgets/toasts
+import ../../src/attendance { Mark }
+import ../../src/rehearsals { RehearsalInfo }
+
+pub view AttendanceForm(rehearsal: RehearsalInfo, sheet: List<Mark>) {
+  var draft = Draft.of(sheet)
+  live called_ids = rehearsal.called.map(member => member.id)
+
+  fn tick_everyone_called() {
+    for i in 0..@draft.size {
+      if @called_ids.has(@draft[i].dancer_id.text()) { @draft[i].is_present.set(true) }
+    }
+  }
+
+  <form
+    class="card compact"
+    edits={edit @draft}
+    key={rehearsal.id}
+    on.submit={
+      await Server.attendance.record(rehearsal.id, form)
+      toasts.show("Attendance saved.", kind: :success)
+    }
+  >
+    <div class="row">
+      <h2>"Who came?"</h2>
+      <button type="button" class="small end" on.click={tick_everyone_called()}>
+        "Tick everyone called"
+      </button>
+    </div>
+    <ul class="list sheet">
+      for i, mark in @draft {
+        <MarkRow mark={edit @draft[i]} was_called={@called_ids.has(mark.dancer_id.text())}/>
+      }
+    </ul>
+    <p class="muted">"Lower the minutes for anyone who came late or left early."</p>
+    <footer><button class="primary">"Save attendance"</button></footer>
+  </form>
+}
+
+view MarkRow(edit mark: Draft<Mark>, was_called: Bool) {
+  live name = @mark.name.text()
+
+  <li>
+    <label>
+      <input type="checkbox" aria-label="{@name} came" checked={edit @mark.is_present}/>
+      <span>
+        {@name} if not was_called { <span class="muted">" (not called)"</span> }
+      </span>
+    </label>
+    if @mark.is_present.value() == true {
+      <span class="input">
+        <input aria-label="Minutes for {@name}" inputmode="numeric" value={edit @mark.minutes}/>
+        "min"
+      </span>
+    }
+  </li>
+}

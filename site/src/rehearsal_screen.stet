@@ -1,0 +1,144 @@
+// One rehearsal: when and where it is, who is called, and who came.
+import editing { Draft }
+import icons { Icon }
+import widgets/dialog { Dialog }
+import ../../src/attendance
+import ../../src/booking
+import ../../src/rehearsals { RehearsalInfo }
+import ./attendance_form { AttendanceForm }
+import ./layout { Field, Shell }
+import ./parts { DancerChip, StatusBadge, conflict_warning }
+import ./wording
+
+view RehearsalScreen(id: Text) at "/rehearsals/{id}" in Shell {
+  live rehearsal = await Server.rehearsals.one(id)
+
+  <title>"{@rehearsal.section} rehearsal"</title>
+  <header>
+    <hgroup>
+      <h1>{@rehearsal.section}</h1>
+      <p>
+        <a href="/pieces/{@rehearsal.piece_id}">{@rehearsal.piece}</a>", with {@rehearsal.leader}"
+      </p>
+    </hgroup>
+    if @rehearsal.is_mine and @rehearsal.status is not :held | :canceled {
+      <Changes rehearsal={@rehearsal}/>
+    }
+  </header>
+  <p class="row facts">
+    <span class="row"><Icon name={icons.calendar}/>{wording.day_and_hours(@rehearsal.slot)}</span>
+    if not @rehearsal.notice.place.is_blank() {
+      <span class="row"><Icon name={icons.map_pin}/>{@rehearsal.notice.place}</span>
+    }
+    <StatusBadge status={@rehearsal.status}/>
+  </p>
+  if not @rehearsal.notice.note.is_blank() {
+    <blockquote class="note">{@rehearsal.notice.note}</blockquote>
+  }
+  if conflict_warning(@rehearsal) is some(warning) { <p class="alert warning">{warning}</p> }
+  if @rehearsal.is_mine and @rehearsal.status is not :upcoming | :canceled {
+    <Attendance rehearsal={@rehearsal}/>
+  } else {
+    <CallList rehearsal={@rehearsal}/>
+  }
+}
+
+view Attendance(rehearsal: RehearsalInfo) {
+  live sheet = Server.attendance.sheet(rehearsal.id)
+
+  if @sheet is some(sheet) { <AttendanceForm rehearsal={rehearsal} sheet={sheet}/> }
+}
+
+view CallList(rehearsal: RehearsalInfo) {
+  if rehearsal.own_minutes > 0 {
+    <p class="alert success">"You were there for {wording.minutes(rehearsal.own_minutes)}."</p>
+  } else if rehearsal.status is :held and rehearsal.is_called {
+    <p class="alert warning">"You missed this one."</p>
+  }
+  <section>
+    <h2>"Called"</h2>
+    <div class="chips called">
+      for member in rehearsal.called { <DancerChip member={member}/> }
+    </div>
+  </section>
+  if rehearsal.is_mine and rehearsal.status is :upcoming { <NotCalled id={rehearsal.id}/> }
+}
+
+view NotCalled(id: Str) {
+  live rest = Server.rehearsals.uncalled(id)
+
+  if @rest is some(rest) and not rest.is_empty() {
+    <section class="compact">
+      <h2>"Not called"</h2>
+      <ul class="list">
+        for dancer in rest key dancer.member.id {
+          <li>
+            <div>
+              {dancer.member.name}
+              <small>
+                if dancer.is_free { "Free then" } else { "Not free then" }
+              </small>
+            </div>
+            if dancer.is_free {
+              <button
+                aria-label="Call {dancer.member.name}"
+                on.click={await Server.booking.call(id, dancer.member.id)}
+              >
+                "Call"
+              </button>
+            }
+          </li>
+        }
+      </ul>
+    </section>
+  }
+}
+
+view Changes(rehearsal: RehearsalInfo) {
+  var is_editing = false
+
+  action cancel() {
+    skip if running
+
+    if await dialog.confirm(
+      "Cancel this rehearsal?",
+      detail: "Its dancers will see that it's off, and others can call them for that time.",
+      accept: "Cancel it",
+      decline: "Keep it",
+      is_destructive: true,
+    ) {
+      await Server.booking.cancel(rehearsal.id)
+    }
+  }
+
+  <div class="row">
+    <button on.click={@is_editing = true}>"Edit place and note"</button>
+    <button class="ghost" on.click={cancel()}>"Cancel rehearsal"</button>
+  </div>
+  if @is_editing {
+    <NoticeDialog rehearsal={rehearsal} on.close={@is_editing = false}/>
+  }
+}
+
+view NoticeDialog(rehearsal: RehearsalInfo, on.close) {
+  var draft = Draft.of(rehearsal.notice)
+
+  <Dialog aria-label="Place and note" on.close={on.close()}>
+    <form
+      edits={edit @draft}
+      key={rehearsal.id}
+      on.submit={
+        await Server.booking.update_notice(rehearsal.id, form)
+        on.close()
+      }
+    >
+      <h2>"Place and note"</h2>
+      <Field label="Place" value={edit @draft.place}/>
+      <label>"Note for the dancers" <textarea value={edit @draft.note}></textarea></label>
+      <footer>
+        <button type="button" on.click={on.close()}>"Cancel"</button>
+        <button class="primary">"Save"</button>
+      </footer>
+    </form>
+  </Dialog>
+}

@@ -1,0 +1,131 @@
+// Rehearsals, as their choreographers and dancers see them.
+import fields
+import server/backend { Now, User }
+import ../share/times { Slot, WallTime }
+import ./access
+import ./booking { Notice }
+import ./diary { availability_of, diary_of }
+import ./rows { Rehearsal, Section }
+import ./sections { CastMember, cast_members }
+import ./state { State }
+
+pub table Status | label: Str {
+  upcoming       | "Upcoming"
+  under_way      | "Under way"
+  unrecorded     | "Needs attendance"
+  held           | "Held"
+  canceled       | "Canceled"
+}
+
+pub data RehearsalInfo {
+  key id: Text,
+  section: Text,
+  piece: Text,
+  piece_id: Text,
+  leader: Text,
+  slot: Slot,
+  notice: Notice,
+  status: Status,
+  called: List<CastMember>,
+  is_mine: Bool,
+  is_called: Bool,
+  own_minutes: Int,
+
+  // Those who have become busy since they were called. A dancer is only told about themselves.
+  conflicts: List<CastMember>,
+}
+
+pub fn describe(
+  db: State,
+  user_id: Str,
+  id: Str,
+  rehearsal: Rehearsal,
+  now: WallTime,
+) -> RehearsalInfo {
+  section = db.sections.get(rehearsal.section_id) else panic("rehearsals go with their section")
+  status = status_of(rehearsal, now)
+  called = cast_members(db, section, rehearsal.called)
+  RehearsalInfo {
+    id,
+    section: section.title,
+    piece: db.piece_title(section.piece_id),
+    piece_id: section.piece_id,
+    leader: db.name_of(rehearsal.leader_id),
+    slot: rehearsal.slot,
+    notice: Notice { place: rehearsal.place, note: rehearsal.note },
+    status,
+    called,
+    is_mine: db.choreographs(user_id, section.piece_id),
+    is_called: rehearsal.called.has(user_id),
+    own_minutes: rehearsal.minutes_for(user_id),
+    conflicts: called.filter(it => {
+      status is :upcoming | :under_way
+        and access.may_see_record(db, user_id, section, it.id)
+        and diary_of(db, it.id, rehearsal.slot.day).is_busy(rehearsal.slot.span)
+    }),
+  }
+}
+
+fn status_of(rehearsal: Rehearsal, now: WallTime) -> Status {
+  match rehearsal.outcome {
+    :canceled => :canceled
+    :held(_) => :held
+    :booked if rehearsal.slot.has_ended(now) => :unrecorded
+    :booked if rehearsal.slot.has_begun(now) => :under_way
+    :booked => :upcoming
+  }
+}
+
+export query one(user: User, db: State, now: Now, id: Text) -> RehearsalInfo {
+  describe(db, user.id, id, access.visible_rehearsal(db, user.id, id), db.wall_time(now))
+}
+
+pub data Uncalled { member: CastMember, is_free: Bool }
+
+// Returns the rest of the section's cast.
+export query uncalled(user: User, db: State, id: Text) -> List<Uncalled> {
+  rehearsal = access.own_rehearsal(db, user.id, id)
+  section = access.own_section(db, user.id, rehearsal.section_id)
+  rest = cast_members(db, section, section.dancers.filter(it => not rehearsal.called.has(it)))
+  rest.map(member => Uncalled {
+    member,
+    is_free: match availability_of(db, member.id, rehearsal.slot) {
+      :free => true
+      :rehearsing => member.id == rehearsal.leader_id  // They're in this very rehearsal.
+      else => false
+    },
+  })
+}
+
+pub data RehearsalRow {
+  id: Text,
+  section: Text,
+  slot: Slot,
+  starts: Int,
+  place: Text,
+  called: Int,
+  status: Status,
+}
+
+pub RehearsalRow is fields.Fields
+
+export query of_piece(user: User, db: State, now: Now, piece_id: Text) -> List<RehearsalRow> {
+  _ = access.visible_piece(db, user.id, piece_id)
+  clock = db.wall_time(now)
+  db.sections_of(piece_id).flat_map(((section_id, section)) => {
+    db.rehearsals_of(section_id).map(((id, rehearsal)) => row_for(id, rehearsal, section, clock))
+  })
+}
+
+fn row_for(id: Str, rehearsal: Rehearsal, section: Section, now: WallTime) -> RehearsalRow {
+  Rehearsal { slot, place, called, .. } = rehearsal
+  RehearsalRow {
+    id,
+    section: section.title,
+    slot,
+    starts: slot.start(),
+    place,
+    called: called.size,
+    status: status_of(rehearsal, now),
+  }
+}

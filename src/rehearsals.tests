@@ -1,0 +1,88 @@
+import test_tabs { css }
+import server/scenarios { wait }
+import ../share/times { on_march }
+import ./attendance { practice_seen_by }
+import ./booking { booked }
+import ./busy { once }
+import ./main { play }
+import ./troupe { Troupe, gather }
+
+with scenarios, test_tabs
+
+test "the sheet appears when a rehearsal begins, and each dancer sees their own result" {
+  play(() => {
+    Troupe { mara, ann, bo, cy, undertow, opening, .. } = gather()
+    address = "/rehearsals/{booked(mara, opening, on_march(1, "09:05", "10:05"), [ann, bo, cy])}"
+    tab = mara.client.open_tab(address)
+    expect tab.is_visible("Mon, Mar 1, 9:05 AM – 10:05 AM")
+      and not tab.is_visible("Save attendance")
+    wait(6m)
+    tab.click("Tick everyone called")
+    tab.click("Cy came")
+    tab.type("Minutes for Bo", "90")
+    tab.click("Save attendance")
+    expect tab.is_visible("Enter from 1 to 60 minutes for Bo.")
+    tab.type("Minutes for Bo", "40")
+    tab.set_network(:lost_reply(1))
+    tab.click("Save attendance")
+    wait(45s)
+    expect tab.is_visible("Held") and not tab.is_visible("Cancel rehearsal")
+    expect practice_seen_by(mara, undertow)[0] == "Ann 60, Bo 40, Cy 0"
+
+    expect bo.client.open_tab(address).texts(css(".alert")) == ["You were there for 40 min."]
+    absent = cy.client.open_tab(address)
+    expect absent.is_visible("You missed this one.") and not absent.is_visible("Save attendance")
+  })
+}
+
+test "a dancer's open screen follows a new call, a new place and a cancellation" {
+  play(() => {
+    Troupe { mara, ann, bo, cy, opening, .. } = gather()
+    cy.client.send(Server.busy.add(once(2, "16:00", "17:00")))
+    address = "/rehearsals/{booked(mara, opening, on_march(2, "16:00", "17:00"), [ann])}"
+    (tab, watching) = (mara.client.open_tab(address), bo.client.open_tab(address))
+    expect not tab.is_visible("Call Cy") and not watching.is_visible("Cancel rehearsal")
+    tab.click("Call Bo")
+    tab.click("Edit place and note")
+    tab.type("Place", "The gym")
+    tab.click("Save")
+    tab.click("Cancel rehearsal")
+    tab.click("Cancel it")
+    wait(5s)
+    expect watching.texts(css(".called .dancer")) == ["Ann ★", "Bo"]
+    expect watching.is_visible("The gym") and watching.is_visible("Canceled")
+  })
+}
+
+test "a conflict that comes after a call is shown to that dancer and the choreographer" {
+  play(() => {
+    Troupe { mara, ann, bo, theo, opening, .. } = gather()
+    id = booked(mara, opening, on_march(2, "16:00", "17:00"), [ann, bo])
+    ann.client.send(Server.busy.add(once(2, "16:30", "18:00")))
+    expect mara.client.open_tab("/rehearsals/{id}").texts(css(".alert"))
+      == ["Ann (essential) can no longer come."]
+    expect ann.client.open_tab("/rehearsals/{id}").texts(css(".alert"))
+      == ["You're busy then. Talk to Mara."]
+    expect bo.client.send(Server.rehearsals.one(id)).conflicts.is_empty()
+    expect bo.client.send(Server.rehearsals.uncalled(id)) fails e and e.kind is :forbidden
+    expect theo.client.send(Server.rehearsals.one(id)) fails e and e.kind is :not_found
+  })
+}
+
+test "a piece lists its own rehearsals, latest first" {
+  play(() => {
+    Troupe { mara, theo, ann, bo, cy, undertow, opening, duet, solo, .. } = gather()
+    _ = booked(mara, opening, on_march(10, "16:00", "17:00"), [ann])
+    _ = booked(mara, opening, on_march(1, "10:00", "11:00"), [ann, bo, cy])
+    _ = booked(mara, duet, on_march(1, "11:30", "12:30"), [bo, cy])
+    _ = booked(theo, solo, on_march(3, "16:00", "17:00"), [ann])
+    wait(3h)
+    tab = mara.client.open_tab("/pieces/{undertow}")
+    tab.click("Rehearsals")
+    expect tab.texts(css("tbody td")).chunks(5).map(cells => cells.join(" | ")) == [
+      "Wed, Mar 10, 4:00 PM – 5:00 PM | Opening | Studio A | 1 | Upcoming",
+      "Mon, Mar 1, 11:30 AM – 12:30 PM | Duet | Studio A | 2 | Under way",
+      "Mon, Mar 1, 10:00 AM – 11:00 AM | Opening | Studio A | 3 | Needs attendance",
+    ]
+  })
+}
