@@ -32,6 +32,8 @@ h1, h2, h3, p { overflow-wrap: anywhere }
 .chips { display: flex; flex-wrap: wrap; gap: .375rem; align-items: center }
 .dancer { padding: .125rem .625rem; border: 1px solid var(--border); border-radius: 1rem; font-size: .875rem; background: var(--card) }
 .dancer.essential { font-weight: 600 }
+.dancer small { color: var(--muted-foreground); font-weight: 400 }
+.dancer.away { border-style: dashed; color: var(--muted-foreground); background: var(--muted) }
 .star { color: var(--primary-text) }
 
 /* A piece's sections */
@@ -48,6 +50,49 @@ h1, h2, h3, p { overflow-wrap: anywhere }
 .sheet label { flex: 1 }
 .sheet .input { flex: none; width: 6.5rem }
 .rehearsals :is(th, td):first-child { text-align: start }
+
+/* Planning */
+.plan { display: grid; gap: 2rem; grid-template-columns: minmax(0, 1fr) 20rem; align-items: start }
+@media (max-width: 72rem) { .plan { grid-template-columns: minmax(0, 1fr) } }
+
+.legend { display: flex; align-items: center; gap: .375rem }
+.legend i { width: .75rem; height: .75rem; border-radius: 3px; margin-inline-start: .5rem }
+.shade { background: var(--muted) }
+.shade[data-shade] { background: color-mix(in oklab, var(--primary) var(--strength), var(--card)) }
+[data-shade="0"] { --strength: 12% }
+[data-shade="1"] { --strength: 24% }
+[data-shade="2"] { --strength: 45% }
+[data-shade="3"] { --strength: 70% }
+[data-shade="4"] { --strength: 100% }
+
+.week-map { display: grid; gap: 3px; grid-template-columns: 3.5rem repeat(28, minmax(0, 1fr)); align-items: center }
+.week-map small { color: var(--muted-foreground); white-space: nowrap }
+.week-map .chosen { color: var(--foreground); font-weight: 700 }
+.week-map .hour { grid-column: span 4 }
+.week-map button { width: 100%; min-width: 0; height: 1.25rem; min-height: 0; padding: 0; border-radius: 4px }
+.week-map button:is(:hover, [aria-pressed=true]) { outline: 2px solid var(--foreground); outline-offset: 1px }
+@media (max-width: 48rem) {
+  .week-map { grid-auto-flow: column; grid-template: auto repeat(28, auto) / 4rem repeat(7, minmax(0, 1fr)) }
+  .week-map .hour { grid-area: span 4 / auto; align-self: start }
+  .week-map .day { white-space: normal; text-align: center; word-spacing: 2rem }
+  .week-map button { height: 1rem }
+}
+
+.offer { display: grid; gap: .75rem 1rem; grid-template-columns: auto 1fr auto auto; align-items: center }
+.offer .place { font: 600 1.75rem var(--font-heading); color: var(--primary-text) }
+.offer .need { display: grid; text-align: end; line-height: 1.2 }
+.offer .need b { font-size: 1.15rem }
+.offer .need small { color: var(--muted-foreground) }
+.offer .chips { grid-column: 2 / -1 }
+
+.day-chart { display: grid; gap: 0 .75rem; grid-template-columns: 6.5rem 1fr; align-items: center }
+.day-chart .name { overflow: hidden; white-space: nowrap; text-overflow: ellipsis; font-size: .8125rem }
+.day-chart .legend { grid-column: 1 / -1; justify-content: end; margin-top: .75rem }
+.track { position: relative; height: 1.625rem; background: linear-gradient(var(--border) 0 0) center / 100% 1px no-repeat }
+.track i { position: absolute; inset-block: .375rem; border-radius: 3px }
+.track .chosen { inset-block: 0; border-radius: 0; border-inline: 1px solid var(--primary); background: color-mix(in oklab, var(--primary) 16%, transparent) }
+i.busy { background: color-mix(in oklab, var(--muted-foreground) 55%, var(--card)) }
+i.rehearsing { background: var(--primary) }
 
 /* Signing in */
 .welcome { display: grid; grid-template-columns: 1.1fr 1fr; align-items: center; min-height: 100dvh }

@@ -1,3 +1,4 @@
+import test_tabs { css }
 import server/scenarios { wait }
 import ../share/times { march, on_march }
 import ./attendance { attend }
@@ -5,6 +6,7 @@ import ./booking { booked }
 import ./busy { once, weekly }
 import ./main { play }
 import ./pieces { titled }
+import ./rehearsals
 import ./sections
 import ./troupe { Member, Troupe, gather, section_for }
 
@@ -103,3 +105,72 @@ expect week_with(march(10), march(3)) == march(10).through(march(16))
 expect week_with(march(9), march(3)) == march(3).through(march(9))
 expect next_day_with(17 * 60, WallTime { day: march(3), minute: 17 * 60 }) == march(4)
 expect span_from(23 * 60, 120).length() == 60
+
+// ## Through the page
+
+test "the planner shows the ranking, the week and who is free" with test_tabs {
+  play(() => {
+    Troupe { mara, theo, ann, bo, cy, opening, solo, .. } = gather()
+    id = booked(mara, opening, on_march(1, "09:30", "11:30"), [ann, bo])
+    _ = booked(mara, opening, on_march(4, "10:00", "10:45"), [ann])
+    _ = booked(theo, solo, on_march(2, "08:00", "11:30"), [ann])
+    cy.client.send(Server.busy.add(weekly([2], "15:00", "18:30")))
+    wait(1h)
+    attend(mara, id, [(ann, 120), (bo, 90)])
+
+    tab = mara.client.open_tab("/plan")
+    expect tab.is_visible("Mon, Mar 1, 5:00 PM – 6:00 PM")
+    expect tab.texts(css(".offer h3")) == ["Duet", "Opening"]
+    expect tab.texts(css(".need b")) == ["180 min", "150 min"]
+    expect tab.attribute("Mon, Mar 1, 5:00 PM: Duet, 180 min needed", "data-shade") == "4"
+    expect tab.attribute("Mon, Mar 1, 11:00 AM: can't book", "data-shade") is none
+
+    tab.click("Tue, Mar 2, 2:30 PM: Opening, 30 min needed")
+    expect tab.attribute(css("[aria-pressed=true]"), "data-shade") == "1"
+    expect tab.texts(css(".offer .dancer")) == ["Ann ★ ready", "Bo lacks 30", "Cy busy"]
+    expect tab.is_visible("Undertow · 2 of 3 free · 45 min already booked")
+    expect tab.texts(css(".blocked .muted")) == ["Needs Cy (busy)"]
+    expect tab.is_visible("3 of 4, counting you")
+    expect tab.attribute(css(".track .busy"), "style") == "left: 50%; width: 25%;"
+    expect tab.attribute(css(".track .rehearsing"), "style") == "left: 0%; width: 25%;"
+
+    tab.type("Length", "30 min")
+    expect tab.texts(css(".offer h3")) == ["Duet", "Opening"]
+    tab.click("A week earlier")
+    expect tab.is_visible("That time has already passed.") and tab.is_disabled("Book Duet")
+  })
+}
+
+test "a booking calls those who are ticked, once, whatever the network does" with test_tabs {
+  play(() => {
+    Troupe { mara, undertow, .. } = gather()
+    tab = mara.client.open_tab("/plan")
+    tab.type("Day", "2027-03-03")
+    tab.type("Start", "18:15")
+    tab.click("Book Opening")
+    expect tab.is_disabled("Call Ann")
+    tab.click("Call Bo")
+    tab.type("Place", "The loft")
+    tab.set_network(each(:ok, :lost_request(1), :lost_reply(1), :repeat(5s)))
+    tab.click("Book and call them")
+    wait(45s)
+    expect tab.is_visible("Wed, Mar 3, 6:15 PM – 7:15 PM") and tab.is_visible("The loft")
+    expect tab.texts(css(".called .dancer")) == ["Ann ★", "Cy"]
+    expect mara.client.send(Server.rehearsals.of_piece(undertow)).size == 1
+  })
+}
+
+test "a choreographer whose dancer is taken while they're booking is told who" with test_tabs {
+  play(() => {
+    Troupe { mara, theo, .. } = gather()
+    (slower, quicker) = (mara.client.open_tab("/plan"), theo.client.open_tab("/plan"))
+    slower.click("Book Opening")
+    quicker.click("Book Solo")
+    quicker.click("Book and call them")
+    wait(5s)
+    slower.click("Book and call them")
+    expect slower.is_visible("Ann is in another rehearsal then.")
+    slower.click("Cancel")
+    expect slower.texts(css(".blocked .muted")) == ["Needs Ann (in a rehearsal)"]
+  })
+}

@@ -8,6 +8,7 @@ import ./home_screen
 import ./people_screen
 import ./piece_screen
 import ./pieces_screen
+import ./plan_screen
 import ./rehearsal_screen
 import ./reset_screens
 import ./sign_in { Welcome }

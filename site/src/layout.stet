@@ -40,6 +40,9 @@ pub view Shell(children: view()) in Layout {
     <header>
       <a class="brand" href="/"><Icon name={icons.footprints}/>{@me.company.name}</a>
       <nav>
+        if @me.is_choreographer {
+          <NavLink place="plan"><Icon name={icons.calendar_search}/>"Plan"</NavLink>
+        }
         <NavLink place="pieces"><Icon name={icons.music}/>"Pieces"</NavLink>
         if @me.is_choreographer {
           <NavLink place="people"><Icon name={icons.users}/>"People"</NavLink>

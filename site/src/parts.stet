@@ -3,8 +3,8 @@ import locale
 import ../../src/rehearsals { RehearsalInfo, Status }
 import ../../src/sections { CastMember }
 
-pub view DancerChip(member: CastMember, children: view()) {
-  <span class="dancer" class.essential={member.is_essential}>
+pub view DancerChip(member: CastMember, is_away: Bool = false, children: view()) {
+  <span class="dancer" class.away={is_away} class.essential={member.is_essential}>
     {member.name}
     if member.is_essential { <Star/> }
     children()

@@ -8,7 +8,7 @@ pub view RehearsalTable(piece_id: Str) {
   live rows = Server.rehearsals.of_piece(piece_id)
   live statuses = Status.all.map(status => FilterOption { value: status.name, label: status.label })
   live columns = [
-    data_table.column("starts", "When", cell_class: "when", searchable: false),
+    data_table.column("starts", "When", searchable: false),
     data_table.column("section", "Section", filter: true),
     data_table.column("place", "Place"),
     data_table.column("called", "Called"),

@@ -2,6 +2,7 @@
 import locale
 import time { Date }
 import ../../share/times { Minute, Slot, Span, clock_at }
+import ../../src/diary { Availability }
 
 // Gives "90 min". Practice is always counted in minutes, so that figures are easy to compare.
 pub fn minutes(count: Int) -> Text { "{count.with_commas()} min" }
@@ -15,3 +16,9 @@ pub fn day(date: Date) -> Text {
 }
 
 pub fn day_and_hours(slot: Slot) -> Text { "{day(slot.day)}, {hours(slot.span)}" }
+
+pub table availability(of: Availability) -> Str {
+  :free       => "free"
+  :busy       => "busy"
+  :rehearsing => "in a rehearsal"
+}

@@ -1,0 +1,74 @@
+// A week of start times, shaded by how much the best section at each one is needed.
+import icons { Icon }
+import locale
+import time { Date }
+import widgets/tooltips
+import ../../share/times { Slot }
+import ../../src/planner { DayOutlook, Opening, Start }
+import ./wording
+
+const shade_count = 4
+
+pub view WeekMap(week: [DayOutlook], chosen: Slot, on.choose: (Date, Start)) {
+  live greatest_need = week.flat_map(outlook => outlook.openings.map(it => it.need)).max() else 0
+
+  fn move_by(days: Int) {
+    if chosen.day.plus_days(days) is some(day) { on.choose((day, chosen.span.from)) }
+  }
+
+  <div class="card stack">
+    <div class="row">
+      <h2>"Best times to start"</h2>
+      <small class="legend muted wide-only">
+        <i class="shade"></i>"Can't book"
+        <i class="shade" data-shade="1"></i>"Less needed"
+        <i class="shade" data-shade="4"></i>"More needed"
+      </small>
+      <div class="row-buttons end">
+        <button class="ghost icon small" aria-label="A week earlier" on.click={move_by(-7)}>
+          <Icon name={icons.chevron_left}/>
+        </button>
+        <button class="ghost icon small" aria-label="A week later" on.click={move_by(7)}>
+          <Icon name={icons.chevron_right}/>
+        </button>
+      </div>
+    </div>
+    <div class="week-map">
+      <span></span>
+      for opening in (week.first()?.openings else []) if opening.from % 120 == 0 {
+        <small class="hour">{wording.clock(opening.from)}</small>
+      }
+      for outlook in week {
+        <small class="day" class.chosen={outlook.day == chosen.day}>
+          "{locale.date(outlook.day, :short_weekday)} {outlook.day.day}"
+        </small>
+        for opening in outlook.openings {
+          label = "{wording.day(outlook.day)}, {wording.clock(opening.from)}: {verdict(opening)}"
+
+          // The Tab key skips these, since the fields above choose the same times.
+          <button
+            class="plain shade"
+            data-shade={shade(opening, @greatest_need)}
+            tabindex="-1"
+            aria-label={label}
+            data-tip={label}
+            aria-pressed={outlook.day == chosen.day and opening.from == chosen.span.from}
+            on.click={on.choose((outlook.day, opening.from))}
+          ></button>
+        }
+      }
+    </div>
+    <tooltips.Tooltips/>
+  </div>
+}
+
+fn verdict(opening: Opening) -> Text {
+  best = opening.best else return "can't book"
+  "{best}, {wording.minutes(opening.need)} needed"
+}
+
+// Returns none if nothing can be booked, 0 if nothing is needed, and otherwise from 1 up.
+fn shade(opening: Opening, greatest_need: Int) -> Int? {
+  if opening.best is none { return none }
+  (opening.need * shade_count).ceil_div(max(1, greatest_need))
+}
