@@ -17,6 +17,8 @@ h1, h2, h3, p { overflow-wrap: anywhere }
 .cards { display: grid; gap: 1rem; grid-template-columns: repeat(auto-fill, minmax(min(19rem, 100%), 1fr)) }
 .cards:empty { display: none }
 
+.two-columns { display: grid; gap: 2rem; grid-template-columns: minmax(0, 1fr) 20rem; align-items: start }
+@media (max-width: 72rem) { .two-columns { grid-template-columns: minmax(0, 1fr) } }
 .pair { display: grid; gap: 1rem; grid-template-columns: repeat(auto-fit, minmax(9rem, 1fr)) }
 .ticks { display: flex; flex-flow: row wrap; gap: .5rem 1rem }
 .row-buttons { display: flex; flex: none }
@@ -51,10 +53,20 @@ h1, h2, h3, p { overflow-wrap: anywhere }
 .sheet .input { flex: none; width: 6.5rem }
 .rehearsals :is(th, td):first-child { text-align: start }
 
-/* Planning */
-.plan { display: grid; gap: 2rem; grid-template-columns: minmax(0, 1fr) 20rem; align-items: start }
-@media (max-width: 72rem) { .plan { grid-template-columns: minmax(0, 1fr) } }
+/* Calls and practice */
+.next-call { display: grid; gap: .5rem; padding: clamp(1.25rem, 3vw, 2rem); border-radius: calc(var(--radius) * 2); color: #fbeef2; background: var(--curtain); text-decoration: none }
+.next-call small { text-transform: uppercase; letter-spacing: .08em; color: inherit }
+.next-call b { font: 600 clamp(1.5rem, 3vw, 2.25rem)/1.15 var(--font-heading); color: #fff; overflow-wrap: anywhere }
+.lists { gap: 2rem }
+.lists li { flex-wrap: nowrap }
+.lists li > div { flex: 1; min-width: 0 }
+.lists .covering { font-weight: 600 }
+.canceled .covering { text-decoration: line-through; color: var(--muted-foreground) }
+.date-tile { display: grid; flex: none; width: 4rem; padding-block: .375rem; border-radius: var(--radius); background: var(--muted); text-align: center; line-height: 1.25 }
+progress { width: 100% }
+.practiced { display: grid; gap: .25rem; width: 6rem; font-variant-numeric: tabular-nums }
 
+/* Planning */
 .legend { display: flex; align-items: center; gap: .375rem }
 .legend i { width: .75rem; height: .75rem; border-radius: 3px; margin-inline-start: .5rem }
 .shade { background: var(--muted) }

@@ -21,6 +21,7 @@ test "each route keeps users apart" with scenarios {
     :shared("/_calls/account/join"),
     :shared("/_calls/reset/*"),
     // The next test has the rest.
+    :untested("/_calls/agenda/*"),
     :untested("/_calls/attendance/*"),
     :untested("/_calls/booking/*"),
     :untested("/_calls/pieces/*"),

@@ -40,6 +40,7 @@ pub view Shell(children: view()) in Layout {
     <header>
       <a class="brand" href="/"><Icon name={icons.footprints}/>{@me.company.name}</a>
       <nav>
+        <NavLink place=""><Icon name={icons.megaphone}/>"Calls"</NavLink>
         if @me.is_choreographer {
           <NavLink place="plan"><Icon name={icons.calendar_search}/>"Plan"</NavLink>
         }

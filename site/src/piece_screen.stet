@@ -6,27 +6,36 @@ import widgets/dialog
 import widgets/menus { Menu, MenuItem }
 import widgets/tabs
 import ../../src/pieces { PieceSummary }
+import ../../src/progress
 import ../../src/sections
 import ./layout { Shell }
 import ./piece_forms { EditPieceDialog }
 import ./pieces_screen { Credits }
+import ./practice_table { PracticeTable }
 import ./rehearsal_table { RehearsalTable }
 import ./section_list { SectionList }
 
 table Tab    | label: Str {
   sections   | "Sections"
+  practice   | "Practice"
   rehearsals | "Rehearsals"
 }
 
 view PieceScreen(id: Text, edit tab: Tab = :sections) at "/pieces/{id}" in Shell {
   live piece = await Server.pieces.one(id)
   live listed = await Server.sections.list(id)
+  live so_far = await Server.progress.of_piece(id)
 
   <title>{@piece.details.title}</title>
   <header>
     <hgroup><h1>{@piece.details.title}</h1><Credits piece={@piece}/></hgroup>
     if @piece.is_mine {
-      <PieceMenu piece={@piece} is_empty={@listed.is_empty()}/>
+      <div class="row">
+        if not @piece.is_archived and not @listed.is_empty() {
+          <a class="button primary" href="/plan?piece={id}">"Plan a rehearsal"</a>
+        }
+        <PieceMenu piece={@piece} is_empty={@listed.is_empty()}/>
+      </div>
     }
   </header>
   if @piece.is_archived {
@@ -44,6 +53,7 @@ view PieceScreen(id: Text, edit tab: Tab = :sections) at "/pieces/{id}" in Shell
   <tabs.Panel id="piece" class="stack">
     match @tab {
       :sections => <SectionList piece={@piece} listed={@listed}/>
+      :practice => <PracticeTable sections={@so_far}/>
       :rehearsals => <RehearsalTable piece_id={id}/>
     }
   </tabs.Panel>

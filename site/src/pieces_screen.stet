@@ -3,8 +3,10 @@ import icons { Icon }
 import locale
 import ../../src/account
 import ../../src/pieces { PieceSummary }
+import ../../src/progress
 import ./layout { Shell }
 import ./piece_forms { NewPieceDialog }
+import ./practice_table { Readiness }
 
 view PiecesScreen() at "/pieces" in Shell {
   live listed = await Server.pieces.list()
@@ -36,6 +38,8 @@ view PiecesScreen() at "/pieces" in Shell {
 }
 
 view PieceCard(piece: PieceSummary) {
+  live so_far = Server.progress.of_piece(piece.id)
+
   <article class="card stack piece">
     <hgroup>
       <h2><a class="covering" href="/pieces/{piece.id}">{piece.details.title}</a></h2>
@@ -50,6 +54,10 @@ view PieceCard(piece: PieceSummary) {
         <span class="badge">"You dance"</span>
       }
     </p>
+    <Readiness
+      sections={@so_far else []}
+      whose={if piece.is_mine { "the cast's" } else { "your" }}
+    />
   </article>
 }
 

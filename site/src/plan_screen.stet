@@ -56,7 +56,7 @@ view PlanScreen(
       </label>
     </div>
     <WeekMap week={@plan.week} chosen={@plan.slot} on.choose={(@day, @from) = (value.0, value.1)}/>
-    <div class="plan">
+    <div class="two-columns">
       <Offers plan={@plan}/>
       <DayChart people={@plan.people} chosen={@plan.slot}/>
     </div>

@@ -1,0 +1,58 @@
+// One person's calls, what they've missed, and the practice that they still need.
+import server/backend { Now, User }
+import ../share/times { WallTime }
+import ./access
+import ./progress { SectionProgress, progress_of }
+import ./rehearsals { RehearsalInfo, describe }
+import ./rows { Rehearsal, Section }
+import ./state { State }
+
+pub data Agenda {
+  upcoming: List<RehearsalInfo>,
+  to_record: List<RehearsalInfo>,
+  missed: List<RehearsalInfo>,
+  practice: List<SectionProgress>,
+}
+
+export query mine(user: User, db: State, now: Now) -> Agenda {
+  clock = db.wall_time(now)
+  visible = access.visible_pieces(db, user.id).flat_map(row => db.sections_of(row.0))
+  own = visible.filter(row => db.choreographs(user.id, row.1.piece_id))
+  danced = visible.filter(row => row.1.dancers.has(user.id) and not db.is_archived(row.1.piece_id))
+
+  // A canceled call is listed too, so that nobody turns up for it.
+  upcoming = matching(db, user.id, visible, clock, it => {
+    (it.leader_id == user.id or it.called.has(user.id)) and not it.slot.has_ended(clock)
+  })
+
+  to_record =
+    matching(db, user.id, own, clock, it => it.outcome is :booked and it.slot.has_begun(clock))
+  missed = matching(db, user.id, danced, clock, it => {
+    it.outcome is :held(_) and it.minutes_for(user.id) < it.slot.span.length()
+  })
+
+  practice = danced.map(((id, section)) => progress_of(db, user.id, id, section))
+  Agenda {
+    upcoming,
+    to_record,
+    missed: missed.reversed(),
+    practice: practice.map(it => only_for(it, user.id)),
+  }
+}
+
+// Returns these sections' rehearsals that pass the test, earliest first.
+fn matching(
+  db: State,
+  user_id: Str,
+  sections: [(Text, Section)],
+  now: WallTime,
+  is_wanted: fn(Rehearsal) -> Bool,
+) -> List<RehearsalInfo> {
+  found = sections.flat_map(row => db.rehearsals_of(row.0)).filter(row => is_wanted(row.1))
+  found.map(((id, it)) => describe(db, user_id, id, it, now)).sorted_by(it => it.slot.start())
+}
+
+// A choreographer who dances in their own section would otherwise get its whole cast.
+fn only_for(section: SectionProgress, user_id: Str) -> SectionProgress {
+  SectionProgress { ..section, dancers: section.dancers.filter(it => it.member.id == user_id) }
+}

@@ -1,0 +1,91 @@
+import test_tabs { css }
+import server/scenarios { wait }
+import ../share/times { on_march }
+import ./attendance { attend }
+import ./booking { booked }
+import ./main { play }
+import ./troupe { Troupe, dancer, gather }
+
+with scenarios, test_tabs
+
+test "a dancer sees their own calls from every piece, in order, with any that are canceled" {
+  play(() => {
+    Troupe { mara, theo, ann, bo, cy, opening, duet, solo, .. } = gather()
+    _ = booked(mara, opening, on_march(1, "09:30", "10:00"), [ann])
+    _ = booked(mara, opening, on_march(4, "16:00", "17:00"), [ann, cy])
+    _ = booked(mara, duet, on_march(2, "12:00", "13:00"), [bo, cy])
+    _ = booked(theo, solo, on_march(2, "18:00", "19:00"), [ann])
+    canceled = booked(mara, opening, on_march(1, "16:00", "17:00"), [ann])
+    mara.client.send(Server.booking.cancel(canceled))
+    wait(2h)
+
+    tab = ann.client.open_tab("/")
+    expect tab.texts(css(".next-call b")) == ["Solo, from Static"]
+      and tab.is_visible("Next up · tomorrow")
+    expect tab.texts(css(".upcoming a"))
+      == ["Opening · Undertow", "Solo · Static", "Opening · Undertow"]
+    expect tab.texts(css(".upcoming b")) == ["Mar 1", "Mar 2", "Mar 4"]
+    expect tab.texts(css(".upcoming .badge")) == ["Canceled"]
+    expect tab.is_visible("Nothing so far.") and tab.count(css(".to-record")) == 0
+    expect bo.client.open_tab("/").texts(css(".upcoming a")) == ["Duet · Undertow"]
+    expect mara.client.open_tab("/").texts(css(".to-record div small"))
+      == ["9:30 AM – 10:00 AM · Studio A"]
+  })
+}
+
+// Ann has had 160 minutes of the opening, which is 40 more than it needs. Bo has had 45, and Cy
+// none.
+fn after_three_rehearsals() -> Troupe {
+  company = gather()
+  Troupe { mara, ann, bo, opening, .. } = company
+  first = booked(mara, opening, on_march(1, "10:00", "11:00"), [ann, bo])
+  second = booked(mara, opening, on_march(1, "11:00", "11:30"), [ann, bo])
+  third = booked(mara, opening, on_march(1, "12:00", "13:10"), [ann])
+  wait(5h)
+  attend(mara, first, [(ann, 60), (bo, 45)])
+  attend(mara, second, [(ann, 30)])
+  attend(mara, third, [(ann, 70)])
+  company
+}
+
+test "a dancer sees what they've missed, latest first, and what they still need" {
+  play(() => {
+    Troupe { ann, bo, .. } = after_three_rehearsals()
+    tab = bo.client.open_tab("/")
+    expect tab.texts(css(".missed .badge"))
+      == ["Not called · 70 min", "Absent · 30 min", "Missed part · 15 min"]
+    expect tab.texts(css(".practice small"))
+      == ["45 of 120 min · 75 to go", "0 of 90 min · 90 to go"]
+    expect tab.attribute(css("[aria-label='Practice in Opening']"), "value") == "45"
+    diligent = ann.client.open_tab("/")
+    expect diligent.is_visible("160 of 120 min · ready") and diligent.is_visible("Nothing so far.")
+  })
+}
+
+test "a choreographer sees the whole cast's practice, and a dancer just their own" {
+  play(() => {
+    Troupe { mara, bo, undertow, .. } = after_three_rehearsals()
+    tab = mara.client.open_tab("/pieces")
+    expect tab.is_visible("30% of the cast's practice done")  // That's 165 minutes of 540.
+    tab.click("Undertow")
+    tab.click("Practice")
+    expect tab.texts(css("tbody td"))
+        .filter(cell => not cell.is_empty())
+        .chunks(4)
+        .map(cells => cells.join(" | "))
+      == [
+        "Cy | 210 min | 0 / 120 | 0 / 90",
+        "Bo | 165 min | 45 / 120 | 0 / 90",
+        "Ann | 0 min | 160 / 120 | –",
+      ]
+
+    own = bo.client.open_tab("/pieces/{undertow}?tab=practice")
+    expect own.texts(css(".practiced")) == ["45 / 120", "0 / 90"]
+  })
+}
+
+test "a newcomer is asked for their busy times" {
+  play(() => {
+    expect dancer("Di").client.open_tab("/").is_visible("Enter your busy times")
+  })
+}
