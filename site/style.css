@@ -66,6 +66,21 @@ h1, h2, h3, p { overflow-wrap: anywhere }
 progress { width: 100% }
 .practiced { display: grid; gap: .25rem; width: 6rem; font-variant-numeric: tabular-nums }
 
+/* A dancer's week */
+.calendar { display: grid; grid-auto-flow: column; grid-template: auto 1fr / 4rem repeat(7, minmax(5.5rem, 1fr)); overflow-x: auto }
+.calendar > p { display: grid; padding-bottom: .5rem; text-align: center; line-height: 1.25 }
+.calendar .today, .calendar .today small { color: var(--primary-text) }
+.hours { position: relative; display: grid; grid-auto-rows: 2.25rem }
+.hours > small { margin-top: -.6em; font-size: .75rem; color: var(--muted-foreground) }
+.hours .hour { height: 100%; min-height: 0; border: solid var(--border); border-width: 1px 0 0 1px; border-radius: 0; cursor: cell }
+.hours .hour:is(:hover, :disabled) { background: var(--muted) }
+.entry { position: absolute; right: 0; min-height: 1.25rem; padding: 1px 2px }
+.entry > * { display: flex; flex-direction: column; align-items: start; justify-content: start; gap: 0; width: 100%; height: 100%; min-height: 0; padding: .125rem .375rem; overflow: hidden; border-radius: 6px; box-shadow: 0 0 0 1px var(--background); font-size: .8125rem; line-height: 1.2; white-space: nowrap; text-decoration: none }
+.entry > * > * { flex: none; max-width: 100%; overflow: hidden; text-overflow: ellipsis }
+.entry small { font-size: .6875rem; color: inherit }
+.entry > a { color: var(--primary-foreground); background: var(--primary) }
+.entry > button { background: color-mix(in oklab, var(--muted-foreground) 22%, var(--card)) }
+
 /* Planning */
 .legend { display: flex; align-items: center; gap: .375rem }
 .legend i { width: .75rem; height: .75rem; border-radius: 3px; margin-inline-start: .5rem }

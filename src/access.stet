@@ -1,6 +1,7 @@
 // Who may see and do what. Queries and mutations get their rows from these functions, and don't
 // test the user themselves.
 import calls
+import time { Date }
 import server/backend { Staff }
 import server/private_rows
 import ./roles { Role }
@@ -70,6 +71,11 @@ fn check_choreographer(db: State, user_id: Str, piece_id: Str) {
 }
 
 // ## Rehearsals
+
+// Returns the rehearsals that the user is called to or leads on this day, with their ids.
+pub fn own_calls(db: State, user_id: Str, day: Date) -> List<(Text, Rehearsal)> {
+  db.rehearsals.all_with_key(it => it.day, day).to_list().filter(row => row.1.involves(user_id))
+}
 
 pub fn visible_rehearsal(db: State, user_id: Str, id: Str) -> Rehearsal {
   if db.rehearsals.get(id) is some(rehearsal)

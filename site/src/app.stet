@@ -12,6 +12,7 @@ import ./plan_screen
 import ./rehearsal_screen
 import ./reset_screens
 import ./sign_in { Welcome }
+import ./week_screen
 
 // The page's settings, which an ordinary app leaves as they are.
 const config = site.Config {}

@@ -1,6 +1,7 @@
 // Each person's day as a bar, with the chosen time drawn across them all.
 import ../../share/times { Slot, Span }
 import ../../src/planner { PersonDay }
+import ./parts { percent }
 import ./wording
 
 pub view DayChart(people: [PersonDay], chosen: Slot) {
@@ -48,5 +49,3 @@ view Block(span: Span, within: Span, ...i) {
     ></i>
   }
 }
-
-pub fn percent(minutes: Int, whole: Span) -> F64 { F64(minutes * 100) / F64(whole.length()) }

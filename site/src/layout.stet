@@ -41,6 +41,7 @@ pub view Shell(children: view()) in Layout {
       <a class="brand" href="/"><Icon name={icons.footprints}/>{@me.company.name}</a>
       <nav>
         <NavLink place=""><Icon name={icons.megaphone}/>"Calls"</NavLink>
+        <NavLink place="week"><Icon name={icons.calendar_days}/>"Your week"</NavLink>
         if @me.is_choreographer {
           <NavLink place="plan"><Icon name={icons.calendar_search}/>"Plan"</NavLink>
         }

@@ -1,5 +1,6 @@
 // Small views that several screens share.
 import locale
+import ../../share/times { Span }
 import ../../src/rehearsals { RehearsalInfo, Status }
 import ../../src/sections { CastMember }
 
@@ -33,3 +34,5 @@ pub fn conflict_warning(rehearsal: RehearsalInfo) -> Text? {
     rehearsal.conflicts.map(it => if it.is_essential { "{it.name} (essential)" } else { it.name })
   "{locale.list(names)} can no longer come."
 }
+
+pub fn percent(minutes: Int, whole: Span) -> F64 { F64(minutes * 100) / F64(whole.length()) }

@@ -22,3 +22,7 @@ pub table availability(of: Availability) -> Str {
   :busy       => "busy"
   :rehearsing => "in a rehearsal"
 }
+
+pub fn reason(given: Str) -> Text {
+  if given.is_blank() { "Busy" } else { given }
+}

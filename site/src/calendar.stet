@@ -1,0 +1,73 @@
+// Seven days side by side. A click on an empty hour starts a busy time there.
+import locale
+import time { Date }
+import ../../share/times { Slot, Span, whole_day }
+import ../../src/week { Entry, OwnDay }
+import ./parts { percent }
+import ./wording
+
+pub view Calendar(days: [OwnDay], today: Date, on.add: Slot, on.open: Text) {
+  live shown = hours_to_show(days)
+  live hours = List.filled_by(@shown.length() / 60, i => @shown.from + i * 60)
+
+  <div class="calendar">
+    <span></span>
+    <div class="hours">
+      for hour in @hours { <small>{wording.clock(hour)}</small> }
+    </div>
+    for own in days {
+      <p class.today={own.day == today}>
+        <small>{locale.date(own.day, :short_weekday)}</small>
+        <b>{locale.date(own.day, :month_and_day)}</b>
+      </p>
+      <div class="hours">
+        for hour in @hours {
+          // The Tab key skips these, since the screen's main button opens the same form.
+          <button
+            class="plain hour"
+            tabindex="-1"
+            aria-label="Busy on {wording.day(own.day)} at {wording.clock(hour)}"
+            disabled={own.day < today}
+            on.click={on.add(Slot { day: own.day, span: Span { from: hour, to: hour + 60 } })}
+          ></button>
+        }
+        for i, entry in own.entries {
+          depth = own.entries[..i].count(earlier => earlier.span.overlaps(entry.span))
+          <Block entry={entry} within={@shown} depth={depth} on.open={on.open(entry.id)}/>
+        }
+      </div>
+    }
+  </div>
+}
+
+// The usual hours are 8:00 to 22:00, and they stretch to fit anything that doesn't last all day.
+fn hours_to_show(days: [OwnDay]) -> Span {
+  var first = 8, last = 22
+  for entry in days.flat_map(own => own.entries).filter(it => it.span != whole_day) {
+    first = min(first, entry.span.from / 60)
+    last = max(last, entry.span.to.ceil_div(60))
+  }
+
+  Span { from: first * 60, to: last * 60 }
+}
+
+// A block is indented by the number that lie under it, so that each can still be clicked.
+view Block(entry: Entry, within: Span, depth: Int, on.open) {
+  live span = if entry.span == whole_day { within } else { entry.span }
+  live hours = if entry.span == whole_day { "All day" } else { wording.hours(entry.span) }
+
+  <div
+    class="entry"
+    style.top="{percent(@span.from - within.from, within)}%"
+    style.height="{percent(@span.length(), within)}%"
+    style.left="{min(depth, 3) * 20}%"
+  >
+    if entry.is_rehearsal {
+      <a href="/rehearsals/{entry.id}"><b>{entry.label}</b><small>{@hours}</small></a>
+    } else {
+      <button class="plain" on.click={on.open()}>
+        <b>{wording.reason(entry.label)}</b><small>{@hours}</small>
+      </button>
+    }
+  </div>
+}
