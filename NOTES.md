@@ -4,6 +4,7 @@
 - **What if an essential dancer becomes busy after they're called?** The brief only covers booking. The busy time is saved and the call stands. The dancer and the choreographer are both shown the conflict, and the choreographer decides whether to cancel.
 - **Does "the practice that the available dancers still lack" favor large casts?** It's read as a sum over the free dancers, so six who each lack 30 minutes outrank a soloist who lacks 90. Rehearsals that are booked but not yet attended don't lower it, and are shown beside it.
 - **Who may be a choreographer?** One server is one company. Anyone may join it as a dancer, and its director chooses the choreographers, since they can call people and see when they're busy.
+- **Can a piece change hands?** Not today. When a choreographer's account is disabled, their upcoming rehearsals are canceled, and their pieces count as archived until they're enabled again.
 
 ## Rules that must always hold
 1. Practice minutes count only for dancers who attended, and never for longer than the rehearsal ran.
@@ -18,4 +19,4 @@
 - **A visitor** can join or sign in, and sees nothing else.
 - **A dancer** enters their busy times. They see their calls, their own practice and what they've missed, and the sections, casts and rehearsals of the pieces that they're in. They don't see anyone else's attendance, practice or busy times.
 - **A choreographer** is a dancer too. They start pieces, see the company's names and addresses, and invite dancers. In their own pieces they cast, book, cancel and record attendance, and see each dancer's practice and when, but not why, they're busy.
-- **The director** is a choreographer too, with no say in other people's pieces. They give roles, disable accounts, set the company's name and time zone, and hand on the pieces of someone who has left.
+- **The director** is a choreographer too, with no say in other people's pieces. They give roles, disable accounts, and set the company's name and time zone.

@@ -57,6 +57,7 @@ fn check_can_call(db: State, section: Section, slot: Slot, dancer_id: Str) {
   match availability_of(db, dancer_id, slot) {
     :free => {}
     :busy => fail calls.invalid("{db.name_of(dancer_id)} is busy then.")
+    :gone => fail calls.invalid("{db.name_of(dancer_id)} has left the company.")
     :rehearsing => fail calls.invalid("{db.name_of(dancer_id)} is in another rehearsal then.")
   }
 }

@@ -3,23 +3,25 @@ import time { Date }
 import ../share/times { Slot, Span }
 import ./state { State }
 
-pub type Availability = free | busy | rehearsing
+pub type Availability = free | busy | rehearsing | gone
 
 // What one person has on one day.
-pub data Diary { busy: List<Span>, rehearsing: List<Span> }
+pub data Diary { has_left: Bool, busy: List<Span>, rehearsing: List<Span> }
 
 pub fn diary_of(db: State, person_id: Str, day: Date) -> Diary {
   busy_times = db.busy_times.all_with_key(it => it.dancer, person_id).values()
   rehearsals = db.rehearsals.all_with_key(it => it.day, day).values()
   Diary {
+    has_left: db.leavers.has(person_id),
     busy: busy_times.filter(busy => busy.falls_on(day)).map(busy => busy.span),
     rehearsing: rehearsals.filter(it => it.involves(person_id)).map(it => it.slot.span),
   }
 }
 
-pub fn Diary.is_busy(self, span: Span) -> Bool { @busy.any(other => other.overlaps(span)) }
+fn Diary.is_busy(self, span: Span) -> Bool { @busy.any(other => other.overlaps(span)) }
 
 pub fn Diary.availability(self, span: Span) -> Availability {
+  if @has_left { return :gone }
   if @is_busy(span) { return :busy }
   if @rehearsing.any(other => other.overlaps(span)) { :rehearsing } else { :free }
 }

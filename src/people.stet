@@ -7,6 +7,7 @@ import fields
 import server/backend { After, Staff, Tx }
 import server/members
 import server/password_reset
+import ../share/times { WallTime }
 import ./access
 import ./account { UserName }
 import ./account_mail
@@ -73,7 +74,7 @@ Invitation is backend.Change {
 export mutation withdraw(staff: Staff, edit db: State, edit tx: Tx, id: Text) {
   access.check_director(staff)
   members.withdraw_invitation(edit tx, id, members.as_staff(staff), database)
-  db.names.remove(id)
+  db.leavers.put(id, tx.now)  // Their name stays, since they may have been cast already.
 }
 
 export mutation set_role(staff: Staff, edit _db: State, edit tx: Tx, id: Text, role: Role) {
@@ -81,10 +82,10 @@ export mutation set_role(staff: Staff, edit _db: State, edit tx: Tx, id: Text, r
   members.set_role(edit tx, id, role.rank(), members.as_staff(staff), database)
 }
 
-// For someone who has left. They're signed out and can't sign in, and their rows stay.
+// For someone who has left. They're signed out and can't sign in or be called, and their rows stay.
 export mutation set_disabled(
   staff: Staff,
-  edit _db: State,
+  edit db: State,
   edit tx: Tx,
   id: Text,
   is_disabled: Bool,
@@ -92,7 +93,20 @@ export mutation set_disabled(
   access.check_director(staff)
   if is_disabled {
     members.disable(edit tx, id, members.as_staff(staff), database)
+    db.leavers.put(id, tx.now)
+    cancel_rehearsals_led_by(edit db, id, db.wall_time(tx.now))
   } else {
     members.enable(edit tx, id, members.as_staff(staff), database)
+    db.leavers.remove(id)
+  }
+}
+
+// Nobody else could cancel these, so they would keep their dancers from other rehearsals.
+fn cancel_rehearsals_led_by(edit db: State, leader_id: Str, now: WallTime) {
+  for id in db.rehearsals.all().keys() {
+    var rehearsal = db.rehearsals.get(id) else continue
+    if rehearsal.leader_id != leader_id or not rehearsal.is_upcoming(now) { continue }
+    rehearsal.outcome = :canceled
+    db.rehearsals.put(id, rehearsal)
   }
 }

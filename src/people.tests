@@ -1,10 +1,13 @@
 import test_tabs { open_tab }
 import server/scenarios { TestClient, anonymous, checkpoint }
+import ../share/times { on_march }
 import ./account { address_of, mailed_code, signed_in }
+import ./booking { booked }
 import ./main { play }
 import ./people
 import ./reset
 import ./roles { Role }
+import ./troupe { Troupe, gather }
 
 // Returns someone whom the director has invited, and their account's id.
 pub fn invited(name: Str, role: Role = :dancer) -> (TestClient, Text) {
@@ -37,6 +40,7 @@ test "a director invites a choreographer, demotes them, and disables them"
     expect ann.send(Server.people.list()) fails e and e.kind is :forbidden
     office.click("Change ann@example.com")
     office.click("Disable")
+    office.click("Disable them")
     expect ann.send(Server.people.list()) fails e and e.kind is :signed_out
   })
 }
@@ -59,5 +63,21 @@ test "a director can disable another, even the first, but not themselves" with s
     ann.send(Server.people.set_disabled(id_of(ann, "admin"), true))
     expect first.send(Server.people.list()) fails e and e.kind is :signed_out
     expect ann.send(Server.people.set_disabled(ann_id, true)) fails e and e.kind is :forbidden
+  })
+}
+
+test "someone who has left can't be called, and doesn't hold on to their dancers" with scenarios {
+  play(() => {
+    Troupe { mara, theo, ann, bo, opening, solo, .. } = gather()
+    tuesday = on_march(2, "16:00", "17:00")
+    _ = booked(theo, solo, tuesday, [ann])
+    for id in [theo.id, bo.id] {
+      signed_in("admin").send(Server.people.set_disabled(id, true))
+    }
+
+    expect booked(mara, opening, tuesday, [ann, bo]) fails e
+      and e.message == "Bo has left the company."
+    signed_in("admin").send(Server.people.set_disabled(bo.id, false))
+    _ = booked(mara, opening, tuesday, [ann, bo])
   })
 }

@@ -26,7 +26,7 @@ fn summary(db: State, user_id: Str, id: Str, piece: Piece) -> PieceSummary {
     details: details_of(piece),
     choreographer: db.name_of(piece.choreographer_id),
     is_mine: db.choreographs(user_id, id),
-    is_archived: piece.is_archived,
+    is_archived: db.is_archived(id),
   }
 }
 

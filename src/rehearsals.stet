@@ -4,7 +4,7 @@ import server/backend { Now, User }
 import ../share/times { Slot, WallTime }
 import ./access
 import ./booking { Notice }
-import ./diary { availability_of, diary_of }
+import ./diary { availability_of }
 import ./rows { Rehearsal, Section }
 import ./sections { CastMember, cast_members }
 import ./state { State }
@@ -61,7 +61,7 @@ pub fn describe(
     conflicts: called.filter(it => {
       status is :upcoming | :under_way
         and access.may_see_record(db, user_id, section, it.id)
-        and diary_of(db, it.id, rehearsal.slot.day).is_busy(rehearsal.slot.span)
+        and availability_of(db, it.id, rehearsal.slot) is :busy | :gone
     }),
   }
 }

@@ -56,11 +56,16 @@ fn is_busy(db: State, dancer_id: Str, slot: Slot) -> Bool {
   busy_times.any(busy => busy.falls_on(slot.day) and busy.span.overlaps(slot.span))
 }
 
+// The one exception is that a rehearsal is canceled when its leader leaves the company.
 pub fn are_rehearsals_own(before: State, after: State, user_id: Str) -> Bool {
-  after.rehearsals.all_old_rows(
-    before.rehearsals,
-    it => before.choreographs_section(user_id, it.section_id),
-  )
+  only_own_edited = after.rehearsals.all_changes(before.rehearsals, (_, earlier, changed) => {
+    was = earlier else return true
+    is_called_off = was.outcome is :booked and changed is some(it) and it.outcome is :canceled
+    before.choreographs_section(user_id, was.section_id)
+      or (is_called_off and after.leavers.has(was.leader_id))
+  })
+
+  only_own_edited
     and after.rehearsals.all_new_values(
       before.rehearsals,
       it => it.section_id,

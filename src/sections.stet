@@ -10,7 +10,7 @@ import ./state { State }
 
 const max_sections = 50
 
-pub data Dancer { key id: Text, name: Text }
+pub data Dancer { key id: Text, name: Text, has_left: Bool }
 
 pub data SectionDetails {
   title: Title,
@@ -45,10 +45,11 @@ export query list(user: User, db: State, piece_id: Text) -> List<ListedSection> 
   })
 }
 
-// Returns everyone who could be cast in a piece.
+// Returns everyone who could be cast in a piece, or once could.
 export query roster(user: User, db: State, piece_id: Text) -> List<Dancer> {
   _ = access.own_piece(db, user.id, piece_id)
-  everyone = db.names.all().map(row => Dancer { id: row.key(), name: row.value() })
+  everyone = db.names.all()
+    .map(row => Dancer { id: row.key(), name: row.value(), has_left: db.leavers.has(row.key()) })
   everyone.sorted_by(dancer => dancer.name.lower_ascii())
 }
 

@@ -49,6 +49,7 @@ pub type State {
 
   // By user id. Show these to others, and not email addresses.
   pub names: store.Table<Text, UserName> = store.Table(),
+  pub leavers: store.Table<Text, Moment> = store.Table(),  // When each was disabled, by user id.
   pub pieces: store.Table<Text, Piece, store.InMemory, PieceIndexes> = store.Table(),
   pub sections: store.Table<Text, Section, store.InMemory, SectionIndexes> = store.Table(),
   pub rehearsals: store.Table<Text, Rehearsal, store.InMemory, RehearsalIndexes> = store.Table(),
@@ -72,7 +73,11 @@ pub fn State.choreographs_section(self, user_id: Str, section_id: Str) -> Bool {
 
 pub fn State.piece_title(self, piece_id: Str) -> Text { @pieces.get(piece_id)?.title else "" }
 
-pub fn State.is_archived(self, piece_id: Str) -> Bool { @pieces.get(piece_id)?.is_archived == true }
+// A piece also counts as archived while its choreographer is gone.
+pub fn State.is_archived(self, piece_id: Str) -> Bool {
+  @pieces.get(piece_id) is some(piece)
+    and (piece.is_archived or @leavers.has(piece.choreographer_id))
+}
 
 // Returns a section's rehearsals, with their ids.
 pub fn State.rehearsals_of(self, section_id: Str) -> List<(Text, Rehearsal)> {
@@ -117,10 +122,12 @@ pub State is saved_state.Stored {
   // nothing is saved. To add a rule, copy one of these, and test it in state.tests.
   fn rules(before: State, after: State, edit tx: saved_state.Tx) {
     // A new table won't compile until it's listed here. Give it a rule, or write `name: _`.
-    State { company, names, pieces, sections, rehearsals: _, busy_times, busy_reasons } = after
+    State { company, names, leavers, pieces, sections, rehearsals: _, busy_times, busy_reasons } =
+      after
     tx.guard_rule(
       "only the director changes the company",
-      company == before.company or tx.role >= Role.director.rank(),
+      (company == before.company and leavers.all_changes(before.leavers, (_, _, _) => false))
+        or tx.role >= Role.director.rank(),
     )
 
     only_own_name = names.all_changes(before.names, (member_id, _, _) => member_id == tx.user_id)

@@ -61,6 +61,7 @@ test "only its choreographer changes a piece" {
 }
 
 test "only the director changes the company" {
+  expect not is_allowed("mara", db => db.leavers.put("theo", Moment.epoch()))
   expect is_allowed("dee", Role.director.rank(), db => { db.company.name = "Orchesis" })
   expect not is_allowed("mara", Role.choreographer.rank(), db => { db.company.name = "Orchesis" })
 }

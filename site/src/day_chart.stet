@@ -22,6 +22,7 @@ pub view DayChart(people: [PersonDay], chosen: Slot) {
           role="img"
           aria-label="{person.name}: {wording.availability(person.availability)}"
         >
+          if person.diary.has_left { <Block span={@shown} within={@shown} class="busy"/> }
           for i, span in person.diary.busy key i {
             <Block span={span} within={@shown} class="busy"/>
           }

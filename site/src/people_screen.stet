@@ -53,6 +53,20 @@ view Standing(person: Person) {
 }
 
 view PersonMenu(person: Person) {
+  action disable() {
+    skip if running
+
+    detail = "They can't sign in or be called, and any rehearsals that they lead are canceled."
+    if await dialog.confirm(
+      "Disable {person.name}?",
+      detail,
+      accept: "Disable them",
+      is_destructive: true,
+    ) {
+      await Server.people.set_disabled(person.id, true)
+    }
+  }
+
   <Menu aria-label="Change {person.email}" class="ghost icon small">
     view label() { <Icon name={icons.ellipsis}/> }
     for role in Role.all.filter(it => it != person.role) key role {
@@ -65,7 +79,7 @@ view PersonMenu(person: Person) {
     } else if person.is_disabled {
       <MenuItem on.click={await Server.people.set_disabled(person.id, false)}>"Enable"</MenuItem>
     } else {
-      <MenuItem on.click={await Server.people.set_disabled(person.id, true)}>"Disable"</MenuItem>
+      <MenuItem on.click={disable()}>"Disable"</MenuItem>
     }
   </Menu>
 }

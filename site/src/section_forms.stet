@@ -67,7 +67,9 @@ view SectionFields(piece_id: Str, edit section: Draft<SectionDetails>) {
 
 view CastFields(roster: [Dancer], edit section: Draft<SectionDetails>) {
   var search = ""
-  live everyone = roster.map(dancer => Option { value: dancer.id, label: dancer.name })
+  live everyone = roster.map(option_for)
+  live offered =
+    roster.filter(dancer => not dancer.has_left and text_search.contains(dancer.name, @search))
   live cast = @section.dancers.filter_map(
     id => copy @everyone.first_where(option => option.value == id.text())
   )
@@ -86,7 +88,7 @@ view CastFields(roster: [Dancer], edit section: Draft<SectionDetails>) {
       placeholder="Type a name"
       no_options="Nobody else has that name. Invite them from People."
       chosen={@cast}
-      options={@everyone.filter(option => text_search.contains(option.label, @search))}
+      options={@offered.map(option_for)}
       on.search={@search = value}
       on.change={set_cast(value)}
     />
@@ -108,3 +110,5 @@ view CastFields(roster: [Dancer], edit section: Draft<SectionDetails>) {
     </fieldset>
   }
 }
+
+fn option_for(dancer: Dancer) -> Option { Option { value: dancer.id, label: dancer.name } }

@@ -21,6 +21,7 @@ pub table availability(of: Availability) -> Str {
   :free       => "free"
   :busy       => "busy"
   :rehearsing => "in a rehearsal"
+  :gone       => "left the company"
 }
 
 pub fn reason(given: Str) -> Text {
