@@ -17,7 +17,7 @@ h1, h2, h3, p { overflow-wrap: anywhere }
 .cards { display: grid; gap: 1rem; grid-template-columns: repeat(auto-fill, minmax(min(19rem, 100%), 1fr)) }
 .cards:empty { display: none }
 
-.two-columns { display: grid; gap: 2rem; grid-template-columns: minmax(0, 1fr) 20rem; align-items: start }
+.two-columns { margin-top: 1.75rem; display: grid; gap: 2rem; grid-template-columns: minmax(0, 1fr) 20rem; align-items: start }
 @media (max-width: 72rem) { .two-columns { grid-template-columns: minmax(0, 1fr) } }
 .pair { display: grid; gap: 1rem; grid-template-columns: repeat(auto-fit, minmax(9rem, 1fr)) }
 .ticks { display: flex; flex-flow: row wrap; gap: .5rem 1rem }
@@ -48,7 +48,8 @@ h1, h2, h3, p { overflow-wrap: anywhere }
 .facts { gap: .5rem 1.5rem; font-size: 1.05rem }
 .facts > .row { gap: .5rem }
 .note { white-space: pre-line }
-.sheet li { min-height: 3.25rem; padding-block: .25rem }
+.sheet, .sheet + p { margin-block: 0 }
+.sheet li { align-items: center; min-height: 3.25rem; padding-block: .25rem }
 .sheet label { flex: 1 }
 .sheet .input { flex: none; width: 6.5rem }
 .rehearsals :is(th, td):first-child { text-align: start }
@@ -58,7 +59,9 @@ h1, h2, h3, p { overflow-wrap: anywhere }
 .next-call small { text-transform: uppercase; letter-spacing: .08em; color: inherit }
 .next-call b { font: 600 clamp(1.5rem, 3vw, 2.25rem)/1.15 var(--font-heading); color: #fff; overflow-wrap: anywhere }
 .lists { gap: 2rem }
-.lists li { flex-wrap: nowrap }
+.lists > .stack { gap: .375rem }
+.lists li { flex-wrap: nowrap; align-items: center }
+.lists small.danger { color: var(--destructive); font-weight: 600 }
 .lists li > div { flex: 1; min-width: 0 }
 .lists .covering { font-weight: 600 }
 .canceled .covering { text-decoration: line-through; color: var(--muted-foreground) }
@@ -86,11 +89,11 @@ progress { width: 100% }
 .legend i { width: .75rem; height: .75rem; border-radius: 3px; margin-inline-start: .5rem }
 .shade { background: var(--muted) }
 .shade[data-shade] { background: color-mix(in oklab, var(--primary) var(--strength), var(--card)) }
-[data-shade="0"] { --strength: 12% }
-[data-shade="1"] { --strength: 24% }
-[data-shade="2"] { --strength: 45% }
-[data-shade="3"] { --strength: 70% }
-[data-shade="4"] { --strength: 100% }
+[data-shade="0"] { --strength: 8% }
+[data-shade="1"] { --strength: 18% }
+[data-shade="2"] { --strength: 34% }
+[data-shade="3"] { --strength: 52% }
+[data-shade="4"] { --strength: 78% }
 
 .week-map { display: grid; gap: 3px; grid-template-columns: 3.5rem repeat(28, minmax(0, 1fr)); align-items: center }
 .week-map small { color: var(--muted-foreground); white-space: nowrap }
@@ -103,14 +106,18 @@ progress { width: 100% }
   .week-map .hour { grid-area: span 4 / auto; align-self: start }
   .week-map .day { white-space: normal; text-align: center; word-spacing: 2rem }
   .week-map button { height: 1rem }
+  .row > .legend { order: 1 }
 }
 
 .offer { display: grid; gap: .75rem 1rem; grid-template-columns: auto 1fr auto auto; align-items: center }
+.offer > * { margin: 0 }
+.offer h3 { font-size: 1.05rem }
 .offer .place { font: 600 1.75rem var(--font-heading); color: var(--primary-text) }
 .offer .need { display: grid; text-align: end; line-height: 1.2 }
 .offer .need b { font-size: 1.15rem }
 .offer .need small { color: var(--muted-foreground) }
 .offer .chips { grid-column: 2 / -1 }
+@media (max-width: 48rem) { .offer .chips { grid-column: 1 / -1 } }
 
 .day-chart { display: grid; gap: 0 .75rem; grid-template-columns: 6.5rem 1fr; align-items: center }
 .day-chart .name { overflow: hidden; white-space: nowrap; text-overflow: ellipsis; font-size: .8125rem }

@@ -69,15 +69,11 @@ test "a choreographer sees the whole cast's practice, and a dancer just their ow
     expect tab.is_visible("30% of the cast's practice done")  // That's 165 minutes of 540.
     tab.click("Undertow")
     tab.click("Practice")
-    expect tab.texts(css("tbody td"))
-        .filter(cell => not cell.is_empty())
-        .chunks(4)
-        .map(cells => cells.join(" | "))
-      == [
-        "Cy | 210 min | 0 / 120 | 0 / 90",
-        "Bo | 165 min | 45 / 120 | 0 / 90",
-        "Ann | 0 min | 160 / 120 | –",
-      ]
+    expect tab.texts(css("tbody td")).chunks(4).map(cells => cells.join(" | ")) == [
+      "Cy | 210 min | 0 / 120 | 0 / 90",
+      "Bo | 165 min | 45 / 120 | 0 / 90",
+      "Ann | 0 min | 160 / 120 | –",
+    ]
 
     own = bo.client.open_tab("/pieces/{undertow}?tab=practice")
     expect own.texts(css(".practiced")) == ["45 / 120", "0 / 90"]

@@ -52,7 +52,7 @@ view MarkRow(edit mark: Draft<Mark>, was_called: Bool) {
     if @mark.is_present.value() == true {
       <span class="input">
         <input aria-label="Minutes for {@name}" inputmode="numeric" value={edit @mark.minutes}/>
-        "min"
+        <span>"min"</span>
       </span>
     }
   </li>

@@ -11,13 +11,8 @@ pub DancerRow is fields.Fields
 pub view PracticeTable(sections: List<SectionProgress>) {
   live columns = [data_table.column("name", "Dancer"), data_table.column("lacking", "Still lacks")]
     + sections.map(it => data_table.column(it.id, it.title, has_data: false))
-  live table = data_table.table(
-    rows_for(sections),
-    row => row.id,
-    @columns,
-    default_sort: "-lacking",
-    is_paged: false,
-  )
+  live table =
+    data_table.table(rows_for(sections), row => row.id, @columns, default_sort: "-lacking")
 
   <data_table.Table table={@table} label="Minutes practiced" empty="Nobody is cast yet.">
     view cell(row, field) {
@@ -30,6 +25,7 @@ pub view PracticeTable(sections: List<SectionProgress>) {
       }
     }
   </data_table.Table>
+  if @table.records.size > 10 { <data_table.Footer table={@table}/> }
 }
 
 fn rows_for(sections: [SectionProgress]) -> List<DancerRow> {

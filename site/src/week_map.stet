@@ -10,7 +10,10 @@ import ./wording
 const shade_count = 4
 
 pub view WeekMap(week: [DayOutlook], chosen: Slot, on.choose: (Date, Start)) {
-  live greatest_need = week.flat_map(outlook => outlook.openings.map(it => it.need)).max() else 0
+  live needs =
+    week.flat_map(outlook => outlook.openings.map(it => it.need)).filter(need => need > 0)
+  live least_need = @needs.min() else 0
+  live greatest_need = @needs.max() else 0
 
   fn move_by(days: Int) {
     if chosen.day.plus_days(days) is some(day) { on.choose((day, chosen.span.from)) }
@@ -19,7 +22,7 @@ pub view WeekMap(week: [DayOutlook], chosen: Slot, on.choose: (Date, Start)) {
   <div class="card stack">
     <div class="row">
       <h2>"Best times to start"</h2>
-      <small class="legend muted wide-only">
+      <small class="legend muted">
         <i class="shade"></i>"Can't book"
         <i class="shade" data-shade="1"></i>"Less needed"
         <i class="shade" data-shade="4"></i>"More needed"
@@ -48,7 +51,7 @@ pub view WeekMap(week: [DayOutlook], chosen: Slot, on.choose: (Date, Start)) {
           // The Tab key skips these, since the fields above choose the same times.
           <button
             class="plain shade"
-            data-shade={shade(opening, @greatest_need)}
+            data-shade={shade(opening, @least_need, @greatest_need)}
             tabindex="-1"
             aria-label={label}
             data-tip={label}
@@ -67,8 +70,11 @@ fn verdict(opening: Opening) -> Text {
   "{best}, {wording.minutes(opening.need)} needed"
 }
 
-// Returns none if nothing can be booked, 0 if nothing is needed, and otherwise from 1 up.
-fn shade(opening: Opening, greatest_need: Int) -> Int? {
+// Returns none if nothing can be booked, and 0 if nothing is needed. The other shades are spread
+// over the week's range, so that only its very best times get the darkest.
+fn shade(opening: Opening, least_need: Int, greatest_need: Int) -> Int? {
   if opening.best is none { return none }
-  (opening.need * shade_count).ceil_div(max(1, greatest_need))
+  if opening.need == 0 { return 0 }
+  if opening.need == greatest_need { return shade_count }
+  1 + (opening.need - least_need) * (shade_count - 1) / (greatest_need - least_need)
 }
