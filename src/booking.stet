@@ -3,7 +3,7 @@ import calls { Edit }
 import server/backend { Tx }
 import ../share/times { Slot }
 import ./access
-import ./diary { availability_of }
+import ./diary { availability_of, is_clear }
 import ./rows { Cast, Label, Note, Rehearsal, Section }
 import ./state { State }
 
@@ -33,7 +33,11 @@ export mutation book(
     fail calls.invalid("You aren't free then yourself.")
   }
 
-  for dancer_id in called { check_can_call(db, section, slot, dancer_id) }
+  for done, dancer_id in called {
+    invariant every i in 0..done { is_clear(db, called[i], slot) }
+
+    check_can_call(db, section, slot, dancer_id)
+  }
 
   Notice { place, note } = notice
   id = tx.new_id()

@@ -27,5 +27,17 @@ pub fn Diary.availability(self, span: Span) -> Availability {
 }
 
 pub fn availability_of(db: State, person_id: Str, slot: Slot) -> Availability {
+  claim if result is :free { is_clear(db, person_id, slot) }
+
   diary_of(db, person_id, slot.day).availability(slot.span)
+}
+
+// No saved rehearsal or busy time takes any of the slot from this person.
+pub spec fn is_clear(db: State, person_id: Str, slot: Slot) -> Bool {
+  every id: Text {
+    not (db.rehearsals.row(id) is some(other)
+        and other.involves(person_id)
+        and other.slot.overlaps(slot))
+      and not (db.busy_times.row(id) is some(busy) and busy.keeps(person_id, slot))
+  }
 }

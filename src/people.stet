@@ -11,6 +11,7 @@ import ../share/times { WallTime }
 import ./access
 import ./account { UserName }
 import ./account_mail
+import ./proofs { only_calls_off }
 import ./roles
 import ./roles { Role }
 import ./state { database, State }
@@ -104,6 +105,8 @@ export mutation set_disabled(
 // Nobody else could cancel these, so they would keep their dancers from other rehearsals.
 fn cancel_rehearsals_led_by(edit db: State, leader_id: Str, now: WallTime) {
   for id in db.rehearsals.all().keys() {
+    invariant only_calls_off(old db, db)
+
     var rehearsal = db.rehearsals.get(id) else continue
     if rehearsal.leader_id != leader_id or not rehearsal.is_upcoming(now) { continue }
     rehearsal.outcome = :canceled

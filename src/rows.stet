@@ -57,6 +57,11 @@ pub fn BusyTime.falls_on(self, day: Date) -> Bool {
   @first_day <= day and not @is_over(day) and (@weekdays.is_empty() or @weekdays.has(day.weekday()))
 }
 
+// Whether it keeps this dancer from any part of the slot.
+pub fn BusyTime.keeps(self, dancer_id: Str, slot: Slot) -> Bool {
+  @dancer_id == dancer_id and @falls_on(slot.day) and @span.overlaps(slot.span)
+}
+
 // One that was held has the minutes of each dancer who came, by their id.
 pub type Outcome = booked | canceled | held(Map<Text, Minute>)
 

@@ -1,43 +1,80 @@
-// The rules about rehearsals, which `State.rules` tests after every change. They read the tables
+// The rules that `State.rules` tests after every change. They read the tables
 // for themselves, so that a slip in diary.stet or booking.stet can't loosen them.
 import ../share/times { Slot, WallTime }
 import ./rows { Rehearsal }
 import ./state { State }
 
+// Whoever is in two overlapping rehearsals after a change was already in both before it. A server
+// starts with no rehearsals, so that's never anyone.
+pub spec fn has_no_new_clash(before: State, after: State) -> Bool {
+  every id: Text {
+    every person_id: Text {
+      if after.rehearsals.row(id) is some(rehearsal) and rehearsal.involves(person_id) {
+        was_involved(before.rehearsals.row(id), person_id, rehearsal.slot)
+          or not has_other_call(after, id, person_id, rehearsal.slot)
+      }
+    }
+  }
+}
+
+pub spec fn has_other_call(db: State, id: Str, person_id: Str, slot: Slot) -> Bool {
+  any other_id: Text {
+    other_id != id
+      and db.rehearsals.row(other_id) is some(other)
+      and other.involves(person_id)
+      and other.slot.overlaps(slot)
+  }
+}
+
 pub fn is_nobody_double_booked(before: State, after: State) -> Bool {
-  after.rehearsals.all_changes(before.rehearsals, (id, _, changed) => {
+  claim if has_no_new_clash(before, after) { result }
+
+  after.rehearsals.all_changes(before.rehearsals, (id, earlier, changed) => {
     rehearsal = changed else return true
-    same_day = after.rehearsals.all_with_key(it => it.day, rehearsal.slot.day).to_list()
-    same_day.all(((other_id, other)) => other_id == id or not clash(rehearsal, other))
+    ([rehearsal.leader_id] + rehearsal.called).all(person_id => {
+      not rehearsal.involves(person_id)
+        or was_involved(earlier, person_id, rehearsal.slot)
+        or not is_elsewhere(after, id, person_id, rehearsal.slot)
+    })
   })
 }
 
-fn clash(one: Rehearsal, other: Rehearsal) -> Bool {
-  shares_someone = other.involves(one.leader_id) or one.called.any(id => other.involves(id))
-  one.outcome is not :canceled and one.slot.overlaps(other.slot) and shares_someone
+pub fn was_involved(earlier: Rehearsal?, person_id: Str, slot: Slot) -> Bool {
+  earlier is some(was) and was.slot == slot and was.involves(person_id)
 }
 
-// This can be broken by a change to a rehearsal, or by one to its section.
-pub fn are_essentials_called(before: State, after: State, now: WallTime) -> Bool {
-  in_rehearsals = after.rehearsals.all_changes(before.rehearsals, (_, earlier, changed) => {
+fn is_elsewhere(db: State, id: Str, person_id: Str, slot: Slot) -> Bool {
+  claim result == has_other_call(db, id, person_id, slot)
+
+  db.rehearsals.all_with_key(it => it.day, slot.day).keys().any(other_id => {
+    other_id != id
+      and db.rehearsals.get(other_id) is some(other)
+      and other.involves(person_id)
+      and other.slot.overlaps(slot)
+  })
+}
+
+// A new rehearsal calls every essential dancer, and an edit never drops one.
+pub fn are_essentials_called(before: State, after: State) -> Bool {
+  after.rehearsals.all_changes(before.rehearsals, (_, earlier, changed) => {
     rehearsal = changed else return true
-    is_same_call(earlier, rehearsal) or has_essentials(after, rehearsal)
+    section = after.sections.get(rehearsal.section_id) else return earlier is not none
+    section.essential.all(id => {
+      rehearsal.called.has(id)
+        or (earlier is some(was)
+          and was.section_id == rehearsal.section_id
+          and not was.called.has(id))
+    })
   })
-
-  in_sections = after.sections.all_changes(before.sections, (id, _, _) => {
-    after.rehearsals_of(id).all(((_, it)) => not it.is_upcoming(now) or has_essentials(after, it))
-  })
-
-  in_rehearsals and in_sections
 }
 
-fn is_same_call(earlier: Rehearsal?, rehearsal: Rehearsal) -> Bool {
-  earlier is some(was) and was.section_id == rehearsal.section_id and was.called == rehearsal.called
-}
-
-fn has_essentials(db: State, rehearsal: Rehearsal) -> Bool {
-  db.sections.get(rehearsal.section_id) is some(section)
-    and section.essential.all(id => rehearsal.called.has(id))
+pub fn do_calls_follow_casts(before: State, after: State, now: WallTime) -> Bool {
+  after.sections.all_changes(before.sections, (id, _, changed) => {
+    after.rehearsals_of(id).all(((_, rehearsal)) => {
+      section = changed else return false
+      not rehearsal.is_upcoming(now) or section.essential.all(it => rehearsal.called.has(it))
+    })
+  })
 }
 
 // A call that was made before the dancer became busy stands.
@@ -51,9 +88,37 @@ pub fn is_nobody_called_while_busy(before: State, after: State) -> Bool {
   })
 }
 
+pub spec fn has_busy_time(db: State, dancer_id: Str, slot: Slot) -> Bool {
+  any id: Text {
+    db.busy_times.row(id) is some(busy) and busy.keeps(dancer_id, slot)
+  }
+}
+
 fn is_busy(db: State, dancer_id: Str, slot: Slot) -> Bool {
-  busy_times = db.busy_times.all_with_key(it => it.dancer, dancer_id).values()
-  busy_times.any(busy => busy.falls_on(slot.day) and busy.span.overlaps(slot.span))
+  claim result == has_busy_time(db, dancer_id, slot)
+
+  db.busy_times.all_with_key(it => it.dancer, dancer_id).keys().any(id => {
+    db.busy_times.get(id) is some(busy) and busy.keeps(dancer_id, slot)
+  })
+}
+
+pub fn are_busy_times_own(before: State, after: State, user_id: Str) -> Bool {
+  after.busy_times.all_old_rows(before.busy_times, it => it.dancer_id == user_id)
+    and after.busy_times.all_new_values(before.busy_times, it => it.dancer_id, id => id == user_id)
+}
+
+pub fn are_pieces_own(before: State, after: State, user_id: Str) -> Bool {
+  after.pieces.all_old_rows(before.pieces, it => it.choreographer_id == user_id)
+    and after.pieces.all_new_values(before.pieces, it => it.choreographer_id, id => id == user_id)
+}
+
+pub fn are_sections_own(before: State, after: State, user_id: Str) -> Bool {
+  after.sections.all_old_rows(before.sections, it => before.choreographs(user_id, it.piece_id))
+    and after.sections.all_new_values(
+      before.sections,
+      it => it.piece_id,
+      id => before.choreographs(user_id, id),
+    )
 }
 
 // The one exception is that a rehearsal is canceled when its leader leaves the company.

@@ -5,7 +5,11 @@ import server/backend { Tx, User }
 import ../share/times { WallTime }
 import ./access
 import ./diary { availability_of }
+import ./proofs {
+  calling_the_free_adds_no_clash, calls_only_the_free, is_fair_recall, only_calls_off,
+}
 import ./rows { Cast, MinutesNeeded, Rehearsal, Section, Title }
+import ./rules { has_no_new_clash }
 import ./state { State }
 
 const max_sections = 50
@@ -74,7 +78,15 @@ export mutation update(
   section = checked_section(db, saved.piece_id, change.over(details_of(saved)))
   db.sections.put(id, section)
   for rehearsal_id in upcoming_ids(db, id, db.wall_time(tx.now)) {
-    follow_cast(edit db, rehearsal_id, section)
+    invariant has_no_new_clash(old db, db)
+
+    invariant every key: Text {
+      is_fair_recall(db, (old db).rehearsals.row(key), db.rehearsals.row(key))
+    }
+
+    spec earlier = db
+    follow_cast(edit db, rehearsal_id)
+    proof calling_the_free_adds_no_clash(old db, earlier, db, rehearsal_id)
   }
 
   details_of(section)
@@ -85,8 +97,14 @@ fn upcoming_ids(db: State, section_id: Str, now: WallTime) -> List<Text> {
 }
 
 // Releases the dancers who have left the cast, and calls those who have become essential.
-fn follow_cast(edit db: State, rehearsal_id: Str, section: Section) {
+fn follow_cast(edit db: State, rehearsal_id: Str) {
+  claim if succeeds { calls_only_the_free(old db, db, rehearsal_id) }
+  claim if succeeds {
+    is_fair_recall(db, (old db).rehearsals.row(rehearsal_id), db.rehearsals.row(rehearsal_id))
+  }
+
   rehearsal = db.rehearsals.get(rehearsal_id) else return
+  section = db.sections.get(rehearsal.section_id) else return
 
   // It's taken out first, so that it isn't in the way of a choreographer who dances in it.
   db.rehearsals.remove(rehearsal_id)
@@ -133,7 +151,11 @@ export mutation delete(edit db: State, edit tx: Tx, seen: Seen<SectionInfo>) {
     fail calls.invalid("{saved.title} has rehearsals coming up. Cancel those first.")
   }
 
-  for (rehearsal_id, _) in db.rehearsals_of(id) { db.rehearsals.remove(rehearsal_id) }
+  for (rehearsal_id, _) in db.rehearsals_of(id) {
+    invariant only_calls_off(old db, db)
+
+    db.rehearsals.remove(rehearsal_id)
+  }
 
   db.sections.remove(id)
 }

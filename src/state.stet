@@ -10,7 +10,8 @@ import ../share/times { WallTime }
 import ./roles { Role }
 import ./rows { BusyTime, Company, Label, Piece, Rehearsal, Section, UserName }
 import ./rules {
-  are_essentials_called, are_rehearsals_own, is_attendance_own, is_nobody_called_while_busy,
+  are_busy_times_own, are_essentials_called, are_pieces_own, are_sections_own,
+  do_calls_follow_casts, are_rehearsals_own, is_attendance_own, is_nobody_called_while_busy,
   is_nobody_double_booked,
 }
 
@@ -118,16 +119,28 @@ pub State is saved_state.Stored {
   keeps_jobs = true
   staff_role = Role.choreographer.rank()  // The lowest rank for an export that takes `Staff`.
 
-  // This runs after every change, whichever mutation, job or sign-up made it. If a rule is broken,
-  // nothing is saved. To add a rule, copy one of these, and test it in state.tests.
+  // This runs after every change, whichever mutation or sign-up made it. If a rule is broken,
+  // nothing is saved. Each `proved require` also shows that no mutation ever tries to break it.
   fn rules(before: State, after: State, edit tx: saved_state.Tx) {
-    // A new table won't compile until it's listed here. Give it a rule, or write `name: _`.
-    State { company, names, leavers, pieces, sections, rehearsals: _, busy_times, busy_reasons } =
-      after
+    // A new table won't compile until it's listed here. Give it a rule in rules.stet.
+    State {
+      company,
+      names,
+      leavers,
+      busy_reasons,
+      pieces: _,
+      sections: _,
+      rehearsals: _,
+      busy_times: _,
+    } = after
+
+    now = after.wall_time(tx.now)
+
+    is_company_same =
+      company == before.company and leavers.all_changes(before.leavers, (_, _, _) => false)
     tx.guard_rule(
       "only the director changes the company",
-      (company == before.company and leavers.all_changes(before.leavers, (_, _, _) => false))
-        or tx.role >= Role.director.rank(),
+      is_company_same or tx.role >= Role.director.rank(),
     )
 
     only_own_name = names.all_changes(before.names, (member_id, _, _) => member_id == tx.user_id)
@@ -136,63 +149,54 @@ pub State is saved_state.Stored {
       only_own_name or tx.role >= Role.choreographer.rank(),
     )
 
-    only_own_pieces = pieces.all_old_rows(
-      before.pieces,
-      piece => piece.choreographer_id == tx.user_id,
+    only_own_reasons = busy_reasons.all_old_rows(before.busy_reasons, it => it.owner == tx.user_id)
+    tx.guard_rule(
+      "only you can change your busy times",
+      only_own_reasons and are_busy_times_own(before, after, tx.user_id),
     )
-      and pieces.all_new_values(
-        before.pieces,
-        piece => piece.choreographer_id,
-        id => id == tx.user_id,
-      )
-    tx.guard_rule("only its choreographer changes a piece", only_own_pieces)
-
-    only_own_sections = sections.all_old_rows(
-      before.sections,
-      section => before.choreographs(tx.user_id, section.piece_id),
-    )
-      and sections.all_new_values(
-        before.sections,
-        section => section.piece_id,
-        id => before.choreographs(tx.user_id, id),
-      )
-    tx.guard_rule("only its choreographer changes a piece's sections", only_own_sections)
-
-    only_own_busy_times = busy_times.all_old_rows(
-      before.busy_times,
-      busy => busy.dancer_id == tx.user_id,
-    )
-      and busy_times.all_new_values(
-        before.busy_times,
-        busy => busy.dancer_id,
-        id => id == tx.user_id,
-      )
-    tx.guard_rule("only you can change your busy times", only_own_busy_times)
-
-    only_own_reasons =
-      busy_reasons.all_old_rows(before.busy_reasons, reason => reason.owner == tx.user_id)
-    tx.guard_rule("only you can change why you're busy", only_own_reasons)
 
     tx.guard_rule(
+      "whoever is made essential is called to the upcoming rehearsals",
+      do_calls_follow_casts(before, after, now),
+    )
+
+    kept_pieces = tx.keeps_rule(
+      "only its choreographer changes a piece or its sections",
+      are_pieces_own(before, after, tx.user_id) and are_sections_own(before, after, tx.user_id),
+    )
+    proved require kept_pieces
+
+    kept_rehearsals = tx.keeps_rule(
       "only a section's choreographer changes its rehearsals",
       are_rehearsals_own(before, after, tx.user_id),
     )
-    tx.guard_rule(
-      "a section is never booked without its essential dancers",
-      are_essentials_called(before, after, after.wall_time(tx.now)),
+    proved require kept_rehearsals
+
+    kept_attendance = tx.keeps_rule(
+      "only its choreographer records attendance, once a rehearsal has begun",
+      is_attendance_own(before, after, tx.user_id, now),
     )
-    tx.guard_rule(
+    proved require kept_attendance
+
+    kept_essentials = tx.keeps_rule(
+      "a section is never booked without its essential dancers",
+      are_essentials_called(before, after),
+    )
+    proved require kept_essentials
+
+    kept_free_time = tx.keeps_rule(
       "nobody is called for a time when they're busy",
       is_nobody_called_while_busy(before, after),
     )
-    tx.guard_rule(
-      "only its choreographer records attendance, once a rehearsal has begun",
-      is_attendance_own(before, after, tx.user_id, after.wall_time(tx.now)),
-    )
+    proved require kept_free_time
   }
 
   // This also runs on all the rows when a new release starts.
   fn invariants(before: State, after: State, edit checks: saved_state.Checks) {
-    checks.guard_rule("nobody is in two rehearsals at once", is_nobody_double_booked(before, after))
+    kept_apart = checks.keeps_rule(
+      "nobody is in two rehearsals at once",
+      is_nobody_double_booked(before, after),
+    )
+    proved require kept_apart
   }
 }

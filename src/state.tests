@@ -90,6 +90,9 @@ test "only a section's choreographer changes its rehearsals" {
 test "a section is never booked without its essential dancers" {
   without_ann = opening_on(on_march(3, "16:00", "17:00"), ["bo"])
   expect not is_allowed("mara", db => db.rehearsals.put(each("new", "first"), without_ann))
+}
+
+test "whoever is made essential is called to the upcoming rehearsals" {
   needing_bo = Section { ..section_in("undertow"), essential: ["ann", "bo"] }
   expect not is_allowed("mara", db => db.sections.put("opening", needing_bo))
 }

@@ -1,0 +1,55 @@
+// What the proofs of the rules need to know about loops that edit rehearsals. None of this runs.
+import ./rows { Rehearsal }
+import ./rules { has_no_new_clash, has_other_call, has_busy_time, was_involved }
+import ./state { State }
+
+// Rehearsals have been canceled or removed, and nothing else has happened to them.
+pub spec fn only_calls_off(before: State, after: State) -> Bool {
+  every id: Text {
+    if after.rehearsals.row(id) is some(it) {
+      before.rehearsals.row(id) is some(was)
+        and was.section_id == it.section_id
+        and was.leader_id == it.leader_id
+        and was.slot == it.slot
+        and identical(was.called, it.called)
+        and (it.outcome is :canceled or was.outcome is not :canceled)
+    }
+  }
+}
+
+// Only the rehearsal's calls have changed, and it hasn't gained a busy dancer or lost an essential
+// one.
+pub spec fn is_fair_recall(db: State, earlier: Rehearsal?, later: Rehearsal?) -> Bool {
+  it = later else return true
+  was = earlier else return false
+  was.section_id == it.section_id
+    and identical(was.outcome, it.outcome)
+    and was.slot == it.slot
+    and every id: Text {
+      if it.called.has(id) {
+        was.called.has(id) or not has_busy_time(db, id, it.slot)
+      } else {
+        not (was.called.has(id)
+          and db.sections.row(it.section_id) is some(section)
+          and section.essential.has(id))
+      }
+    }
+}
+
+// Just one rehearsal has changed, and whoever has joined it had no other call at that time.
+pub spec fn calls_only_the_free(before: State, after: State, id: Str) -> Bool {
+  (every other_id: Text {
+    other_id == id or identical(after.rehearsals.row(other_id), before.rehearsals.row(other_id))
+  })
+    and every person_id: Text {
+      if after.rehearsals.row(id) is some(it) and it.involves(person_id) {
+        was_involved(before.rehearsals.row(id), person_id, it.slot)
+          or not has_other_call(before, id, person_id, it.slot)
+      }
+    }
+}
+
+pub proof fn calling_the_free_adds_no_clash(start: State, before: State, after: State, id: Str) {
+  require has_no_new_clash(start, before) and calls_only_the_free(before, after, id)
+  claim has_no_new_clash(start, after)
+}
