@@ -20,3 +20,18 @@
 - **A dancer** enters their busy times. They see their calls, their own practice and what they've missed, and the sections, casts and rehearsals of the pieces that they're in. They don't see anyone else's attendance, practice or busy times.
 - **A choreographer** is a dancer too. They start pieces, see the company's names and addresses, and invite dancers. In their own pieces they cast, book, cancel and record attendance, and see each dancer's practice and when, but not why, they're busy.
 - **The director** is a choreographer too, with no say in other people's pieces. They give roles, disable accounts, and set the company's name and time zone.
+
+## Other rules that you'd notice
+- All times are the studio's, wherever the reader is. A rehearsal or a busy time ends by midnight.
+- A section's minutes are what each of its dancers needs. One dancer's extra practice doesn't make up for another's.
+- In the ranking, a tie goes to the section with fewer dancers missing, and then to the running order.
+- A booking starts in the future, calls at least one dancer, and needs its choreographer to be free too. Free dancers who aren't essential can be left out, and called later.
+- If anyone who was chosen has stopped being free, the whole booking is refused, with their name.
+- A dancer who is taken out of a section is released from its upcoming calls. One who is made essential is called to them, and the change is refused if they aren't free.
+- Attendance can be for part of a rehearsal, can include someone in the cast who wasn't called, and can be corrected.
+- A rehearsal can be canceled until its attendance is recorded. It stays on its dancers' lists, marked as canceled, until it would have ended. Calls aren't mailed.
+- A dancer has missed any recorded rehearsal of their sections that they didn't attend in full, even if they weren't called.
+- An archived piece can't be booked, and leaves dancers' lists of practice. Its booked rehearsals stand.
+- Deleting a section deletes its rehearsals, and is refused while any is upcoming. Only a piece with no sections can be deleted.
+- Someone whose account is disabled stays in their casts, but is never free. A choreographer who is demoted keeps their pieces, but can't start another.
+- A piece has up to 50 sections, and a section up to 100 dancers. A person has up to 200 busy times, and adding one clears those that ended before this week.
