@@ -13,6 +13,8 @@ h1, h2, h3, p { overflow-wrap: anywhere }
 .account a { display: flex; align-items: center; gap: .5rem; min-width: 0; color: inherit; text-decoration: none }
 
 .field { display: grid; gap: .375rem }
+.columns { align-items: start }
+#zone { width: 100% }
 
 .cards { display: grid; gap: 1rem; grid-template-columns: repeat(auto-fill, minmax(min(19rem, 100%), 1fr)) }
 .cards:empty { display: none }
@@ -45,8 +47,8 @@ h1, h2, h3, p { overflow-wrap: anywhere }
 
 /* Rehearsals */
 .compact { max-width: 36rem }
-.facts { gap: .5rem 1.5rem; font-size: 1.05rem }
-.facts > .row { gap: .5rem }
+.facts { flex-wrap: wrap; gap: .5rem 1.5rem; font-size: 1.05rem }
+.facts > .row { flex: none; max-width: 100%; gap: .5rem }
 .note { white-space: pre-line }
 .sheet, .sheet + p { margin-block: 0 }
 .sheet li { align-items: center; min-height: 3.25rem; padding-block: .25rem }
@@ -63,6 +65,7 @@ h1, h2, h3, p { overflow-wrap: anywhere }
 .lists li { flex-wrap: nowrap; align-items: center }
 .lists small.danger { color: var(--destructive); font-weight: 600 }
 .lists li > div { flex: 1; min-width: 0 }
+.lists li small { white-space: normal }
 .lists .covering { font-weight: 600 }
 .canceled .covering { text-decoration: line-through; color: var(--muted-foreground) }
 .date-tile { display: grid; flex: none; width: 4rem; padding-block: .375rem; border-radius: var(--radius); background: var(--muted); text-align: center; line-height: 1.25 }
@@ -131,6 +134,7 @@ i.rehearsing { background: var(--primary) }
 /* Signing in */
 .welcome { display: grid; grid-template-columns: 1.1fr 1fr; align-items: center; min-height: 100dvh }
 .stage { display: grid; gap: 1.5rem; align-content: center; height: 100%; padding: clamp(1.5rem, 6vw, 5rem); color: #fbeef2; background: var(--curtain); font-size: 1.15rem }
+.stage > * { margin: 0 }
 .stage h1 { font-size: clamp(1.8rem, 4vw, 3.4rem); line-height: 1.1; color: #fff }
 @media (max-width: 50rem) {
   .welcome { grid-template-columns: 1fr; align-content: start; gap: 1.5rem }

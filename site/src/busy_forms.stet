@@ -7,7 +7,7 @@ import ../../src/busy { BusyDetails, BusyEntry }
 import ./layout { Field }
 
 pub view NewBusyDialog(slot: Slot, on.close) {
-  var draft = Draft.of(suggested_for(slot))
+  var draft = Draft<BusyDetails>.blank().preset((edit new) => new.set(suggested_for(slot)))
 
   <Dialog aria-label="Add a busy time" on.close={on.close()}>
     <form
