@@ -10,6 +10,7 @@ import ./main { play }
 import ./people { invited }
 import ./pieces { titled }
 import ./troupe { Member, choreographer, dancer, section_for }
+import ./planner
 import ./sections { recast }
 
 // This fails if a user can see or change what's another's, or use what's only for staff. It finds
@@ -50,8 +51,7 @@ test "each route keeps one piece's people out of another's" with scenarios {
 }
 
 // The tests above let a `:shared` route send anything. This one plays a scene twice, changing only
-// a secret, and fails if any route then sends an outsider something different. Copy it for each
-// thing that your app hides, such as a private title or a bid.
+// a secret, and fails if any route then sends an outsider something different.
 test "only choreographers can tell what a dancer's email address is" with scenarios {
   set_time_limit(5m)
   two_worlds.run(play, worlds => {
@@ -62,6 +62,22 @@ test "only choreographers can tell what a dancer's email address is" with scenar
       () => admin.post_call(Server.people.invite("Ann", "ann@example.com", :dancer)),
       () => admin.post_call(Server.people.invite("Ann", "amy@example.com", :dancer)),
     )
+  })
+}
+
+test "a choreographer can tell when a dancer is busy, but not why" with scenarios {
+  set_time_limit(10m)
+  two_worlds.run(play, worlds => {
+    (mara, ann) = (choreographer("Mara"), dancer("Ann"))
+    piece = mara.client.send(Server.pieces.add(titled("Undertow")))
+    _ = mara.client.send(Server.sections.add(piece, section_for("Solo", 60, [ann])))
+    _ = worlds.secretly_either(
+      owner: ann.client,
+      outsiders: [mara.client],
+      () => ann.client.post_call(Server.busy.add(once(1, "17:00", "18:00", "Therapy"))),
+      () => ann.client.post_call(Server.busy.add(once(1, "17:00", "18:00", "Lecture"))),
+    )
+    expect mara.client.send(Server.planner.plan(none, 17 * 60, 60, "")).blocked.size == 1
   })
 }
 
