@@ -2,11 +2,7 @@
 import ./rows { Rehearsal, Section }
 
 pub fn minutes_practiced(rehearsals: [Rehearsal], dancer_id: Str) -> Int {
-  claim result == rehearsals.sum(it => if it.outcome is :held(attendance) {
-    attendance.get(dancer_id) else 0
-  } else {
-    0
-  })
+  claim result == minutes_attended(rehearsals, dancer_id)
 
   // Nobody gets practice by being called, and nobody gets more than the rehearsals lasted.
   claim if rehearsals.all(it => not attended(it, dancer_id)) { result == 0 }
@@ -18,13 +14,33 @@ pub fn minutes_practiced(rehearsals: [Rehearsal], dancer_id: Str) -> Int {
   total
 }
 
+pub spec fn minutes_attended(rehearsals: [Rehearsal], dancer_id: Str) -> Int {
+  rehearsals.sum(it => if it.outcome is :held(attendance) {
+    attendance.get(dancer_id) else 0
+  } else {
+    0
+  })
+}
+
 spec fn attended(rehearsal: Rehearsal, dancer_id: Str) -> Bool {
   rehearsal.outcome is :held(attendance) and attendance.has(dancer_id)
 }
 
+pub type Lacking = Int where 0 <= it <= 6_000
+
 // One dancer's extra practice never makes up for what another lacks.
-pub fn minutes_lacking(section: Section, rehearsals: [Rehearsal], dancer_id: Str) -> Int {
+pub fn minutes_lacking(section: Section, rehearsals: [Rehearsal], dancer_id: Str) -> Lacking {
+  spec so_far = minutes_attended(rehearsals, dancer_id)
+  claim if so_far < section.minutes_needed {
+    so_far + result == section.minutes_needed
+  } else {
+    result == 0
+  }
+
   claim 0 <= result <= section.minutes_needed
+
+  // A dancer who has never come is never taken to need less than all of it.
+  claim if rehearsals.all(it => not attended(it, dancer_id)) { result == section.minutes_needed }
 
   max(0, section.minutes_needed - minutes_practiced(rehearsals, dancer_id))
 }

@@ -1,12 +1,12 @@
 // How close each section is to having the practice that it needs.
 import server/backend { User }
 import ./access
-import ./practice { minutes_lacking, minutes_practiced }
+import ./practice { Lacking, minutes_lacking, minutes_practiced }
 import ./rows { Section }
 import ./sections { CastMember, cast_members }
 import ./state { State }
 
-pub data DancerProgress { member: CastMember, practiced: Int, lacking: Int }
+pub data DancerProgress { member: CastMember, practiced: Int, lacking: Lacking }
 
 pub data SectionProgress {
   key id: Text,

@@ -1,8 +1,9 @@
 // Which sections are worth rehearsing, given who is free.
 import ./diary { Availability }
+import ./practice { Lacking }
 import ./sections { CastMember }
 
-pub data Prospect { member: CastMember, availability: Availability, lacking: Int }
+pub data Prospect { member: CastMember, availability: Availability, lacking: Lacking }
 
 // A section, as things stand at one time.
 pub data Candidate {
@@ -16,6 +17,7 @@ pub data Candidate {
 // The minutes of practice that its free dancers still lack between them.
 pub fn Candidate.need(self) -> Int {
   claim result == @dancers.sum(it => if it.availability is :free { it.lacking } else { 0 })
+  claim never panics
 
   var total = 0
   for dancer in @dancers {
@@ -25,7 +27,17 @@ pub fn Candidate.need(self) -> Int {
   total
 }
 
+// Somebody is free to dance it, and nobody who is essential is missing.
+spec fn has_its_dancers(candidate: Candidate) -> Bool {
+  (any dancer in candidate.dancers { dancer.availability is :free })
+    and every dancer in candidate.dancers {
+      if dancer.member.is_essential { dancer.availability is :free }
+    }
+}
+
 pub fn Candidate.can_go_ahead(self) -> Bool {
+  claim result == has_its_dancers(self)
+
   @dancers.any(it => it.availability is :free)
     and @dancers.all(it => it.availability is :free or not it.member.is_essential)
 }
@@ -35,8 +47,24 @@ fn Candidate.missing_count(self) -> Int { @dancers.count(it => it.availability i
 // Returns those that can go ahead, neediest first. A tie goes to the one with fewer dancers
 // missing.
 pub fn rank(candidates: [Candidate]) -> List<Candidate> {
-  claim is_permutation(result, candidates.filter(it => it.can_go_ahead()))
+  claim is_permutation(result, candidates.filter(it => has_its_dancers(it)))
   claim every i in 1..result.size { result[i - 1].need() >= result[i].need() }
+  claim every i in 1..result.size {
+    if result[i - 1].need() == result[i].need() {
+      result[i - 1].dancers.count(it => it.availability is not :free)
+        <= result[i].dancers.count(it => it.availability is not :free)
+    }
+  }
+
+  // A section that has essential dancers is always offered when all of those are free.
+  claim every candidate in candidates {
+    if candidate.dancers.any(it => it.member.is_essential)
+        and not candidate.dancers.any(
+          it => it.member.is_essential and it.availability is not :free
+        ) {
+      result.has(candidate)
+    }
+  }
 
   // Nobody is offered a section that they'd have to rehearse without an essential dancer.
   claim every offered in result {
