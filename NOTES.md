@@ -3,13 +3,14 @@
 ## Open questions
 - **What if an essential dancer becomes busy after they're called?** The brief only covers booking. The busy time is saved and the call stands. The dancer and the choreographer are both shown the conflict, and the choreographer decides whether to cancel.
 - **Does "the practice that the available dancers still lack" favor large casts?** It's read as a sum over the free dancers, so six who each lack 30 minutes outrank a soloist who lacks 90. Rehearsals that are booked but not yet attended don't lower it, and are shown beside it.
+- **Can a dancer be marked present at a rehearsal that overlaps one of their calls?** Not today, even if the two overlap by a minute or they skipped the call. Attendance has how long they came for but not when, and an answer that depended on the other sheet would show it to someone else. If they came uncalled to two, the first sheet that's saved has them.
 - **Who may be a choreographer?** One server is one company. Anyone may join it as a dancer, and its director chooses the choreographers, since they can call people and see when they're busy.
 - **Can a piece change hands?** Not today. When a choreographer's account is disabled, their upcoming rehearsals are canceled, and their pieces count as archived until they're enabled again.
 
 ## Rules that must always hold
 1. Practice minutes count only for dancers who attended, and never for longer than the rehearsal ran.
 2. A section is never booked without its essential dancers. Nobody can be made essential while an upcoming rehearsal would go ahead without them.
-3. Nobody is in two rehearsals at once, whether they're called to one or lead it, and whoever booked them.
+3. Nobody is in two rehearsals at once, whether they're called to one, lead it or are marked present at it, and whoever booked them.
 4. Only a section's own choreographer records its attendance, and only once the rehearsal has begun.
 5. Only a piece's own choreographer changes it or its sections, or books them.
 6. Nobody is called for a time at which they've already said that they're busy.
@@ -28,7 +29,7 @@
 - A booking starts in the future, calls at least one dancer, and needs its choreographer to be free too. Free dancers who aren't essential can be left out, and called later.
 - If anyone who was chosen has stopped being free, the whole booking is refused, with their name.
 - A dancer who is taken out of a section is released from its upcoming calls. One who is made essential is called to them, and the change is refused if they aren't free.
-- Attendance can be for part of a rehearsal, can include someone in the cast who wasn't called, and can be corrected.
+- Attendance can be for part of a rehearsal, can include someone in the cast who wasn't called, and can be corrected. A dancer who came uncalled counts as in a rehearsal until it ends, so their other choreographers can tell that much.
 - A rehearsal can be canceled until its attendance is recorded. It stays on its dancers' lists, marked as canceled, until it would have ended. Calls aren't mailed.
 - A dancer has missed any recorded rehearsal of their sections that they didn't attend in full, even if they weren't called.
 - An archived piece can't be booked, and leaves dancers' lists of practice. Its booked rehearsals stand.

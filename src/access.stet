@@ -74,7 +74,7 @@ fn check_choreographer(db: State, user_id: Str, piece_id: Str) {
 
 // Returns the rehearsals that the user is called to or leads on this day, with their ids.
 pub fn own_calls(db: State, user_id: Str, day: Date) -> List<(Text, Rehearsal)> {
-  db.rehearsals.all_with_key(it => it.day, day).to_list().filter(row => row.1.involves(user_id))
+  db.rehearsals.all_with_key(it => it.day, day).to_list().filter(row => row.1.expects(user_id))
 }
 
 pub fn visible_rehearsal(db: State, user_id: Str, id: Str) -> Rehearsal {

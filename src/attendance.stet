@@ -3,6 +3,7 @@ import calls { Edit }
 import server/backend { Tx, User }
 import ../share/times { Minute }
 import ./access
+import ./diary { is_rehearsing }
 import ./rows { Rehearsal, Section }
 import ./state { State }
 
@@ -46,6 +47,13 @@ export mutation record(
 
   listed = sheet_for(db, saved, section)
   attendance = checked_attendance(change.over(listed), listed, saved.slot.span.length())
+  newcomers = attendance.keys().filter(it => not saved.involves(it))
+  if newcomers.first_where(it => is_rehearsing(db, it, saved.slot)) is some(elsewhere) {
+    fail calls.invalid(
+      "{db.name_of(elsewhere)} was in another rehearsal then, or was called to one."
+    )
+  }
+
   held = Rehearsal { ..saved, outcome: :held(attendance) }
   db.rehearsals.put(id, held)
   sheet_for(db, held, section)

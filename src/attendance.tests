@@ -1,9 +1,12 @@
+import tasks
 import server/scenarios { wait }
 import ../share/times { on_march }
 import ./booking { booked }
 import ./main { play }
+import ./planner
 import ./progress
-import ./troupe { Member, Troupe, director, gather }
+import ./sections { recast }
+import ./troupe { Member, Troupe, director, gather, section_for }
 
 with scenarios
 
@@ -93,5 +96,89 @@ test "a sheet that's out of date can't overwrite a newer one" {
     change = Edit.of(stale, stale.map(mark => Mark { ..mark, is_present: true }))
     expect mara.client.send(Server.attendance.record(id, change)) fails _
     expect practice_seen_by(mara, undertow)[0] == "Ann 20, Bo 0, Cy 0"
+  })
+}
+
+test "a dancer who is called to one rehearsal can't be marked present at another at that time" {
+  play(() => {
+    Troupe { mara, theo, ann, bo, undertow, static, opening, solo, .. } = gather()
+    recast(mara, undertow, opening, section_for("Opening", 120, [], [ann, bo]))
+    hers = booked(mara, opening, on_march(1, "10:00", "11:00"), [bo])
+    his = booked(theo, solo, on_march(1, "10:59", "11:59"), [ann])
+    after_his = booked(mara, opening, on_march(1, "11:59", "12:29"), [bo])
+    wait(4h)
+
+    // It doesn't matter whether Theo has recorded his yet, or what he recorded.
+    match each("unrecorded", "came", "absent") {
+      "came" => attend(theo, his, [(ann, 60)])
+      "absent" => attend(theo, his, [])
+      else => {}
+    }
+
+    expect attend(mara, hers, [(bo, 60), (ann, 60)]) fails e
+      and e.message == "Ann was in another rehearsal then, or was called to one."
+    attend(theo, his, [(ann, 60)])
+    attend(mara, after_his, [(ann, 30)])
+    expect practice_seen_by(ann, undertow)[0] == "Ann 30"
+    expect practice_seen_by(ann, static) == ["Ann 60"]
+  })
+}
+
+// Ann is in both sections, and is called to neither of these two rehearsals.
+fn two_without_ann(company: Troupe) -> (Text, Text) {
+  Troupe { mara, theo, ann, bo, cy, undertow, static, opening, solo, .. } = company
+  recast(mara, undertow, opening, section_for("Opening", 120, [], [ann, bo]))
+  recast(theo, static, solo, section_for("Solo", 60, [], [ann, cy]))
+  hour = on_march(1, "09:05", "10:05")
+  (booked(mara, opening, hour, [bo]), booked(theo, solo, hour, [cy]))
+}
+
+test "a dancer who came uncalled is in that rehearsal alone, until it's corrected" {
+  play(() => {
+    company = gather()
+    Troupe { mara, theo, ann, static, .. } = company
+    (hers, his) = two_without_ann(company)
+    wait(2h)
+    attend(mara, hers, [(ann, 60)])
+    attend(mara, hers, [(ann, 50)])
+    expect attend(theo, his, [(ann, 60)]) fails e
+      and e.message == "Ann was in another rehearsal then, or was called to one."
+    attend(mara, hers, [])
+    attend(theo, his, [(ann, 60)])
+    expect practice_seen_by(ann, static) == ["Ann 60"]
+  })
+}
+
+test "of two choreographers who mark a dancer present at the same moment, exactly one does" {
+  play(() => {
+    company = gather()
+    (hers, his) = two_without_ann(company)
+    wait(5m)
+    sheets = [(copy company.mara, hers), (copy company.theo, his)]
+    simulate(only: [], () => {
+      for (leader, id) in sheets { attend(leader, id, []) }
+
+      results = tasks.map_index(2, i => {
+        attend(sheets[i].0, sheets[i].1, [(company.ann, 60)]) catch e { return e.message }
+        "saved"
+      })
+
+      expect results.sorted()
+        == ["Ann was in another rehearsal then, or was called to one.", "saved"]
+    })
+  })
+}
+
+test "a dancer who is marked present at a rehearsal that's under way can't be called out of it" {
+  play(() => {
+    Troupe { mara, theo, ann, bo, undertow, opening, solo, .. } = gather()
+    recast(mara, undertow, opening, section_for("Opening", 120, [], [ann, bo]))
+    id = booked(mara, opening, on_march(1, "10:00", "12:00"), [bo])
+    wait(1h)
+    attend(mara, id, [(ann, 120)])
+    expect booked(theo, solo, on_march(1, "11:00", "12:00"), [ann]) fails e
+      and e.message == "Ann is in another rehearsal then."
+    expect theo.client.send(Server.planner.plan(none, 11 * 60, 60, "")).offers.is_empty()
+    _ = booked(theo, solo, on_march(1, "12:00", "13:00"), [ann])
   })
 }

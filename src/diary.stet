@@ -1,6 +1,7 @@
 // Whether someone is free. The planner and the bookings both ask here, so they agree.
 import time { Date }
-import ../share/times { Slot, Span }
+import ../share/times { Slot, Span, WallTime }
+import ./rows { Rehearsal }
 import ./state { State }
 
 pub type Availability = free | busy | rehearsing | gone
@@ -8,28 +9,78 @@ pub type Availability = free | busy | rehearsing | gone
 // What one person has on one day.
 pub data Diary { has_left: Bool, busy: List<Span>, rehearsing: List<Span> }
 
-pub fn diary_of(db: State, person_id: Str, day: Date) -> Diary {
-  busy_times = db.busy_times.all_with_key(it => it.dancer, person_id).values()
-  rehearsals = db.rehearsals.all_with_key(it => it.day, day).values()
+pub fn diary_of(db: State, person_id: Str, day: Date, since: WallTime) -> Diary {
   Diary {
     has_left: db.leavers.has(person_id),
-    busy: busy_times.filter(busy => busy.falls_on(day)).map(busy => busy.span),
-    rehearsing: rehearsals.filter(it => it.involves(person_id)).map(it => it.slot.span),
+    busy: busy_spans(db, person_id, day),
+    rehearsing: rehearsal_spans(db, person_id, day, since),
   }
 }
 
+fn busy_spans(db: State, person_id: Str, day: Date) -> List<Span> {
+  claim every span: Span {
+    result.has(span) == any id: Text {
+      db.busy_times.row(id) is some(it)
+        and it.dancer_id == person_id
+        and it.falls_on(day)
+        and it.span == span
+    }
+  }
+
+  busy_times = db.busy_times.all_with_key(it => it.dancer, person_id).to_list()
+  busy_times.filter(row => row.1.falls_on(day)).map(row => row.1.span)
+}
+
+fn rehearsal_spans(db: State, person_id: Str, day: Date, since: WallTime) -> List<Span> {
+  claim every span: Span {
+    result.has(span) == any id: Text {
+      db.rehearsals.row(id) is some(it)
+        and is_in_diary(it, person_id, day, since)
+        and it.slot.span == span
+    }
+  }
+
+  rehearsals = db.rehearsals.all_with_key(it => it.day, day).to_list()
+  rehearsals.filter(row => is_in_diary(row.1, person_id, day, since)).map(row => row.1.slot.span)
+}
+
+// Other choreographers are shown a dancer's diary. So it only has a rehearsal that they came to
+// uncalled if that's still going on at `since`, and could be in the way of a booking.
+fn is_in_diary(rehearsal: Rehearsal, person_id: Str, day: Date, since: WallTime) -> Bool {
+  rehearsal.slot.day == day
+    and rehearsal.involves(person_id)
+    and (rehearsal.expects(person_id) or not rehearsal.slot.has_ended(since))
+}
+
 fn Diary.is_busy(self, span: Span) -> Bool { @busy.any(other => other.overlaps(span)) }
+fn Diary.is_rehearsing(self, span: Span) -> Bool { @rehearsing.any(other => other.overlaps(span)) }
 
 pub fn Diary.availability(self, span: Span) -> Availability {
   if @has_left { return :gone }
   if @is_busy(span) { return :busy }
-  if @rehearsing.any(other => other.overlaps(span)) { :rehearsing } else { :free }
+  if @is_rehearsing(span) { :rehearsing } else { :free }
 }
 
 pub fn availability_of(db: State, person_id: Str, slot: Slot) -> Availability {
-  claim if result is :free { is_clear(db, person_id, slot) }
+  claim (result is :free) == (is_clear(db, person_id, slot) and not db.leavers.has(person_id))
 
-  diary_of(db, person_id, slot.day).availability(slot.span)
+  diary_for(db, person_id, slot).availability(slot.span)
+}
+
+pub fn is_rehearsing(db: State, person_id: Str, slot: Slot) -> Bool {
+  claim result == has_rehearsal(db, person_id, slot)
+
+  diary_for(db, person_id, slot).is_rehearsing(slot.span)
+}
+
+fn diary_for(db: State, person_id: Str, slot: Slot) -> Diary {
+  diary_of(db, person_id, slot.day, WallTime { day: slot.day, minute: slot.span.from })
+}
+
+pub spec fn has_rehearsal(db: State, person_id: Str, slot: Slot) -> Bool {
+  any id: Text {
+    db.rehearsals.row(id) is some(it) and it.involves(person_id) and it.slot.overlaps(slot)
+  }
 }
 
 // No saved rehearsal or busy time takes any of the slot from this person.

@@ -47,7 +47,7 @@ export query plan(
   clock = db.wall_time(now)
   slot = Slot { day: day else next_day_with(from, clock), span: span_from(from, length) }
   sections = own_candidates(db, user.id, piece_id, clock)
-  diaries = diaries_on(db, user.id, sections, slot.day)
+  diaries = diaries_on(db, user.id, sections, slot.day, clock)
   candidates = during(slot.span, sections, diaries)
   people = diaries.map((id, diary) => PersonDay {
     id,
@@ -117,11 +117,17 @@ fn with_everyone(db: State, user_id: Str, id: Str, section: Section, now: WallTi
 }
 
 // Returns the diaries of the choreographer and their dancers, by id.
-fn diaries_on(db: State, user_id: Str, sections: [Candidate], day: Date) -> Map<Text, Diary> {
+fn diaries_on(
+  db: State,
+  user_id: Str,
+  sections: [Candidate],
+  day: Date,
+  now: WallTime,
+) -> Map<Text, Diary> {
   var ids = Set.of(sections.flat_map(section => section.dancers.map(it => it.member.id)))
   ids.add(user_id)
   var diaries = Map<Text, Diary>()
-  for id in ids { diaries[id] = diary_of(db, id, day) }
+  for id in ids { diaries[id] = diary_of(db, id, day, now) }
 
   diaries
 }
@@ -148,7 +154,7 @@ fn outlook(
   length: Length,
   now: WallTime,
 ) -> DayOutlook {
-  diaries = diaries_on(db, user_id, sections, day)
+  diaries = diaries_on(db, user_id, sections, day, now)
   openings = List.filled_by(starts_per_day, i => {
     from = first_start + i * 30
     slot = Slot { day, span: span_from(from, length) }

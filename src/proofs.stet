@@ -1,6 +1,6 @@
 // What the proofs of the rules need to know about loops that edit rehearsals. None of this runs.
 import ./rows { Rehearsal }
-import ./rules { has_no_new_clash, has_other_call, has_busy_time, was_involved }
+import ./rules { Counting, has_busy_time, has_no_new_clash, is_in, is_in_another, was_in }
 import ./state { State }
 
 // Rehearsals have been canceled or removed, and nothing else has happened to them.
@@ -12,7 +12,8 @@ pub spec fn only_calls_off(before: State, after: State) -> Bool {
         and was.leader_id == it.leader_id
         and was.slot == it.slot
         and identical(was.called, it.called)
-        and (it.outcome is :canceled or was.outcome is not :canceled)
+        and (identical(was.outcome, it.outcome)
+          or (was.outcome is :booked and it.outcome is :canceled))
     }
   }
 }
@@ -37,19 +38,26 @@ pub spec fn is_fair_recall(db: State, earlier: Rehearsal?, later: Rehearsal?) ->
 }
 
 // Just one rehearsal has changed, and whoever has joined it had no other call at that time.
-pub spec fn calls_only_the_free(before: State, after: State, id: Str) -> Bool {
+pub spec fn calls_only_the_free(before: State, after: State, id: Str, counting: Counting) -> Bool {
   (every other_id: Text {
     other_id == id or identical(after.rehearsals.row(other_id), before.rehearsals.row(other_id))
   })
     and every person_id: Text {
-      if after.rehearsals.row(id) is some(it) and it.involves(person_id) {
-        was_involved(before.rehearsals.row(id), person_id, it.slot)
-          or not has_other_call(before, id, person_id, it.slot)
+      if after.rehearsals.row(id) is some(it) and is_in(it, person_id, counting) {
+        was_in(before.rehearsals.row(id), person_id, it.slot, counting)
+          or not is_in_another(before, id, person_id, it.slot, counting)
       }
     }
 }
 
-pub proof fn calling_the_free_adds_no_clash(start: State, before: State, after: State, id: Str) {
-  require has_no_new_clash(start, before) and calls_only_the_free(before, after, id)
-  claim has_no_new_clash(start, after)
+pub proof fn calling_the_free_adds_no_clash(
+  start: State,
+  before: State,
+  after: State,
+  id: Str,
+  counting: Counting,
+) {
+  require has_no_new_clash(start, before, counting)
+  require calls_only_the_free(before, after, id, counting)
+  claim has_no_new_clash(start, after, counting)
 }

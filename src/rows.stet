@@ -87,9 +87,14 @@ pub fn Rehearsal.minutes_for(self, dancer_id: Str) -> Minute {
   attendance.get(dancer_id) else 0
 }
 
-// Whether it takes up this person's time.
-pub fn Rehearsal.involves(self, person_id: Str) -> Bool {
+// Whether this person is called to it or leads it.
+pub fn Rehearsal.expects(self, person_id: Str) -> Bool {
   @outcome is not :canceled and (@leader_id == person_id or @called.has(person_id))
+}
+
+// Whether it takes up this person's time, which it also does if they came without being called.
+pub fn Rehearsal.involves(self, person_id: Str) -> Bool {
+  @expects(person_id) or (@outcome is :held(attendance) and attendance.has(person_id))
 }
 
 pub fn Rehearsal.is_upcoming(self, now: WallTime) -> Bool {

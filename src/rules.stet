@@ -4,52 +4,71 @@ import ../share/times { Slot, WallTime }
 import ./rows { Rehearsal }
 import ./state { State }
 
+// What counts as being in a rehearsal. Leading one counts as a call.
+pub type Counting = calls | calls_and_attendance
+
+pub fn is_in(rehearsal: Rehearsal, person_id: Str, counting: Counting) -> Bool {
+  is_called = rehearsal.leader_id == person_id or rehearsal.called.has(person_id)
+  match rehearsal.outcome {
+    :canceled => false
+    :booked => is_called
+    :held(attendance) =>
+      is_called or (counting is :calls_and_attendance and attendance.has(person_id))
+  }
+}
+
 // Whoever is in two overlapping rehearsals after a change was already in both before it. A server
 // starts with no rehearsals, so that's never anyone.
-pub spec fn has_no_new_clash(before: State, after: State) -> Bool {
+pub spec fn has_no_new_clash(before: State, after: State, counting: Counting) -> Bool {
   every id: Text {
     every person_id: Text {
-      if after.rehearsals.row(id) is some(rehearsal) and rehearsal.involves(person_id) {
-        was_involved(before.rehearsals.row(id), person_id, rehearsal.slot)
-          or not has_other_call(after, id, person_id, rehearsal.slot)
+      if after.rehearsals.row(id) is some(rehearsal) and is_in(rehearsal, person_id, counting) {
+        was_in(before.rehearsals.row(id), person_id, rehearsal.slot, counting)
+          or not is_in_another(after, id, person_id, rehearsal.slot, counting)
       }
     }
   }
 }
 
-pub spec fn has_other_call(db: State, id: Str, person_id: Str, slot: Slot) -> Bool {
+pub spec fn is_in_another(
+  db: State,
+  id: Str,
+  person_id: Str,
+  slot: Slot,
+  counting: Counting,
+) -> Bool {
   any other_id: Text {
     other_id != id
       and db.rehearsals.row(other_id) is some(other)
-      and other.involves(person_id)
+      and is_in(other, person_id, counting)
       and other.slot.overlaps(slot)
   }
 }
 
-pub fn is_nobody_double_booked(before: State, after: State) -> Bool {
-  claim if has_no_new_clash(before, after) { result }
+pub fn is_nobody_double_booked(before: State, after: State, counting: Counting) -> Bool {
+  claim if has_no_new_clash(before, after, counting) { result }
 
   after.rehearsals.all_changes(before.rehearsals, (id, earlier, changed) => {
     rehearsal = changed else return true
-    ([rehearsal.leader_id] + rehearsal.called).all(person_id => {
-      not rehearsal.involves(person_id)
-        or was_involved(earlier, person_id, rehearsal.slot)
-        or not is_elsewhere(after, id, person_id, rehearsal.slot)
+    ([rehearsal.leader_id] + rehearsal.called + rehearsal.attendees()).all(person_id => {
+      not is_in(rehearsal, person_id, counting)
+        or was_in(earlier, person_id, rehearsal.slot, counting)
+        or not is_elsewhere(after, id, person_id, rehearsal.slot, counting)
     })
   })
 }
 
-pub fn was_involved(earlier: Rehearsal?, person_id: Str, slot: Slot) -> Bool {
-  earlier is some(was) and was.slot == slot and was.involves(person_id)
+pub fn was_in(earlier: Rehearsal?, person_id: Str, slot: Slot, counting: Counting) -> Bool {
+  earlier is some(was) and was.slot == slot and is_in(was, person_id, counting)
 }
 
-fn is_elsewhere(db: State, id: Str, person_id: Str, slot: Slot) -> Bool {
-  claim result == has_other_call(db, id, person_id, slot)
+fn is_elsewhere(db: State, id: Str, person_id: Str, slot: Slot, counting: Counting) -> Bool {
+  claim result == is_in_another(db, id, person_id, slot, counting)
 
   db.rehearsals.all_with_key(it => it.day, slot.day).keys().any(other_id => {
     other_id != id
       and db.rehearsals.get(other_id) is some(other)
-      and other.involves(person_id)
+      and is_in(other, person_id, counting)
       and other.slot.overlaps(slot)
   })
 }

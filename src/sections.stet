@@ -78,7 +78,8 @@ export mutation update(
   section = checked_section(db, saved.piece_id, change.over(details_of(saved)))
   db.sections.put(id, section)
   for rehearsal_id in upcoming_ids(db, id, db.wall_time(tx.now)) {
-    invariant has_no_new_clash(old db, db)
+    invariant has_no_new_clash(old db, db, :calls)
+    invariant has_no_new_clash(old db, db, :calls_and_attendance)
 
     invariant every key: Text {
       is_fair_recall(db, (old db).rehearsals.row(key), db.rehearsals.row(key))
@@ -86,7 +87,8 @@ export mutation update(
 
     spec earlier = db
     follow_cast(edit db, rehearsal_id)
-    proof calling_the_free_adds_no_clash(old db, earlier, db, rehearsal_id)
+    proof calling_the_free_adds_no_clash(old db, earlier, db, rehearsal_id, :calls)
+    proof calling_the_free_adds_no_clash(old db, earlier, db, rehearsal_id, :calls_and_attendance)
   }
 
   details_of(section)
@@ -98,7 +100,11 @@ fn upcoming_ids(db: State, section_id: Str, now: WallTime) -> List<Text> {
 
 // Releases the dancers who have left the cast, and calls those who have become essential.
 fn follow_cast(edit db: State, rehearsal_id: Str) {
-  claim if succeeds { calls_only_the_free(old db, db, rehearsal_id) }
+  claim if succeeds { calls_only_the_free(old db, db, rehearsal_id, :calls) }
+  claim if succeeds {
+    calls_only_the_free(old db, db, rehearsal_id, :calls_and_attendance)
+  }
+
   claim if succeeds {
     is_fair_recall(db, (old db).rehearsals.row(rehearsal_id), db.rehearsals.row(rehearsal_id))
   }

@@ -189,13 +189,21 @@ pub State is saved_state.Stored {
       is_nobody_called_while_busy(before, after),
     )
     proved require kept_free_time
+
+    // This isn't an invariant, since the first release could save attendance that breaks it, and
+    // the server has to start for that to be corrected.
+    kept_in_one_place = tx.keeps_rule(
+      "nobody is marked present at one rehearsal while they're in another",
+      is_nobody_double_booked(before, after, :calls_and_attendance),
+    )
+    proved require kept_in_one_place
   }
 
   // This also runs on all the rows when a new release starts.
   fn invariants(before: State, after: State, edit checks: saved_state.Checks) {
     kept_apart = checks.keeps_rule(
-      "nobody is in two rehearsals at once",
-      is_nobody_double_booked(before, after),
+      "nobody is called to two rehearsals at once",
+      is_nobody_double_booked(before, after, :calls),
     )
     proved require kept_apart
   }

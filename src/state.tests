@@ -1,23 +1,37 @@
 // These tests break each rule in `State.rules` on purpose. The mutations never do, so nothing else
 // would notice if a rule were weakened or removed. The same works for a rule that you add.
-import ../share/times { Slot, hours, march, on_march }
+import ../share/times { Minute, Slot, hours, march, on_march }
 
-// Returns whether the rules let `user_id` make this edit, starting from a State in which Mara and
-// Theo each have a piece with one section.
-fn is_allowed(user_id: Str, role: Int = 0, make_edit: fn(edit State)) -> Bool {
-  var before = State {}
-  before.pieces.insert("undertow", piece_by("mara"))
-  before.pieces.insert("static", piece_by("theo"))
-  before.sections.insert("opening", section_in("undertow"))
-  before.sections.insert("solo", section_in("static"))
-  before.busy_times.insert("lab", lab_for("bo"))
-  before.busy_reasons.insert("lab", Private("bo", "Chemistry"))
-  before.rehearsals.insert("first", opening_on(on_march(2, "16:00", "17:00"), ["ann"]))
-  before.rehearsals.insert("past", opening_on(on_march(1, "08:00", "09:00"), ["ann"]))
+// Mara and Theo each have a piece with one section, and it's 9:00 on March 1.
+fn sample() -> State {
+  var db = State {}
+  db.pieces.insert("undertow", piece_by("mara"))
+  db.pieces.insert("static", piece_by("theo"))
+  db.sections.insert("opening", section_in("undertow"))
+  db.sections.insert("solo", section_in("static"))
+  db.busy_times.insert("lab", lab_for("bo"))
+  db.busy_reasons.insert("lab", Private("bo", "Chemistry"))
+  db.rehearsals.insert("first", opening_on(on_march(2, "16:00", "17:00"), ["ann"]))
+  db.rehearsals.insert("past", opening_on(on_march(1, "08:00", "09:00"), ["ann"]))
+  db
+}
+
+// Returns the name of the rule that stops `user_id` from making this edit, or "" if none does. A
+// test that names the rule can't pass just because the edit breaks another.
+fn refusal(
+  user_id: Str,
+  role: Int = 0,
+  before: State = sample(),
+  make_edit: fn(edit State),
+) -> Text {
   var after = copy before, tx = saved_state.fake_tx(user_id, march(1).start_of_day() + 9h, role)
   make_edit(edit after)
   saved_state.run_rules(before, after, edit tx)
-  tx.broken_rule is none  // It's an Error, whose text() is the rule's message, or else its name.
+  tx.broken_rule.map(error => "{error.text()}") else ""
+}
+
+fn is_allowed(user_id: Str, role: Int = 0, make_edit: fn(edit State)) -> Bool {
+  refusal(user_id, role, make_edit) == ""
 }
 
 test "only a choreographer can set someone else's name" {
@@ -125,4 +139,27 @@ test "only its choreographer records attendance, once a rehearsal has begun" {
   )
   too_soon = Rehearsal { ..held, slot: on_march(2, "16:00", "17:00") }
   expect not is_allowed("mara", db => db.rehearsals.put("first", too_soon))
+}
+
+fn attended_by(rehearsal: Rehearsal, dancer_ids: [Text]) -> Rehearsal {
+  Rehearsal { ..rehearsal, outcome: :held(Map.of(dancer_ids, id => (copy id, Minute(30)))) }
+}
+
+test "nobody is marked present at one rehearsal while they're in another" {
+  past = opening_on(on_march(1, "08:00", "09:00"), ["ann"])
+  with_bo = attended_by(past, ["ann", "bo"])
+  expect is_allowed("mara", db => db.rehearsals.put("past", with_bo))
+
+  theos = Rehearsal { ..past, section_id: "solo", leader_id: "theo", called: ["cy"] }
+  var before = sample()
+  before.rehearsals.put("theos", each(Rehearsal { ..theos, called: ["bo"] }, attended_by(theos, [
+    "bo",
+  ])))
+  expect refusal("mara", before: before, db => db.rehearsals.put("past", with_bo))
+    == "nobody is marked present at one rehearsal while they're in another"
+
+  // If an earlier release saved that, it can still be corrected.
+  before.rehearsals.put("past", with_bo)
+  expect refusal("mara", before: before, db => db.rehearsals.put("past", attended_by(past, ["bo"])))
+    == ""
 }
