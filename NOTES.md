@@ -9,7 +9,7 @@
 
 ## Rules that must always hold
 1. Practice minutes count only for dancers who attended, and never for longer than the rehearsal ran.
-2. A section is never booked without its essential dancers. Nobody can be made essential while an upcoming rehearsal would go ahead without them.
+2. A section is never booked without its essential dancers. Nobody can be made essential while an upcoming rehearsal would go ahead without them. A rehearsal always calls at least one dancer.
 3. Nobody is in two rehearsals at once, whether they're called to one, lead it or are marked present at it, and whoever booked them.
 4. Only a section's own choreographer records its attendance, and only once the rehearsal has begun.
 5. Only a piece's own choreographer changes it or its sections, or books them.
@@ -28,7 +28,7 @@
 - In the ranking, a tie goes to the section with fewer dancers missing, and then to the running order.
 - A booking starts in the future, calls at least one dancer, and needs its choreographer to be free too. Free dancers who aren't essential can be left out, and called later.
 - If anyone who was chosen has stopped being free, the whole booking is refused, with their name.
-- A dancer who is taken out of a section is released from its upcoming calls. One who is made essential is called to them, and the change is refused if they aren't free.
+- A dancer who is taken out of a section is released from its upcoming calls. One who is made essential is called to them, and the change is refused if they aren't free. It's also refused if it would leave an upcoming rehearsal with nobody called.
 - Attendance can be for part of a rehearsal, can include someone in the cast who wasn't called, and can be corrected. A dancer who came uncalled counts as in a rehearsal until it ends, so their other choreographers can tell that much.
 - A rehearsal can be canceled until its attendance is recorded. It stays on its dancers' lists, marked as canceled, until it would have ended. Calls aren't mailed.
 - A dancer has missed any recorded rehearsal of their sections that they didn't attend in full, even if they weren't called.

@@ -4,6 +4,7 @@ import ../share/times { on_march }
 import ./busy { once, weekly }
 import ./main { play }
 import ./pieces
+import ./rehearsals
 import ./sections { recast, saved_section }
 import ./troupe { Member, Troupe, gather, section_for }
 
@@ -147,6 +148,35 @@ test "upcoming calls follow a change of cast, which is refused if they can't" {
     expect recast(theo, static, solo, section_for("Solo", 60, [ann, bo])) fails e
       and e.message.starts_with("Bo isn't free")
   })
+}
+
+test "a change of cast can't leave an upcoming rehearsal with nobody called" {
+  play(() => {
+    Troupe { mara, ann, bo, undertow, .. } = gather()
+    bows = mara.client.send(Server.sections.add(undertow, section_for("Bows", 10, [], [ann])))
+    id = booked(mara, bows, on_march(2, "16:00", "17:00"), [ann])
+    just_bo = section_for("Bows", 10, [], [bo])
+    expect recast(mara, undertow, bows, just_bo) fails e
+      and e.message
+        == "Nobody would be left in the rehearsal on Tuesday, March 2. Call someone else to it, or cancel it first."
+    expect called_to(mara, id) == ["Ann"]
+
+    if each(true, false) {
+      recast(mara, undertow, bows, section_for("Bows", 10, [], [ann, bo]))
+      mara.client.send(Server.booking.call(id, bo.id))
+    } else {
+      recast(mara, undertow, bows, section_for("Bows", 10, [bo]))
+    }
+
+    recast(mara, undertow, bows, just_bo)
+    expect called_to(mara, id) == ["Bo"]
+    mara.client.send(Server.booking.cancel(id))
+    recast(mara, undertow, bows, section_for("Bows", 10, []))
+  })
+}
+
+fn called_to(leader: Member, id: Str) -> List<Text> {
+  leader.client.send(Server.rehearsals.one(id)).called.map(it => it.name)
 }
 
 test "a section can't be deleted while dancers are called to it" {

@@ -18,14 +18,15 @@ pub spec fn only_calls_off(before: State, after: State) -> Bool {
   }
 }
 
-// Only the rehearsal's calls have changed, and it hasn't gained a busy dancer or lost an essential
-// one.
+// Only the rehearsal's calls have changed, and it hasn't gained a busy dancer, or lost an essential
+// one or its last.
 pub spec fn is_fair_recall(db: State, earlier: Rehearsal?, later: Rehearsal?) -> Bool {
   it = later else return true
   was = earlier else return false
   was.section_id == it.section_id
     and identical(was.outcome, it.outcome)
     and was.slot == it.slot
+    and (was.called.is_empty() or not it.called.is_empty())
     and every id: Text {
       if it.called.has(id) {
         was.called.has(id) or not has_busy_time(db, id, it.slot)

@@ -87,6 +87,14 @@ pub fn are_essentials_called(before: State, after: State) -> Bool {
   })
 }
 
+// The first release could leave one with nobody, and that one can still be edited or canceled.
+pub fn is_somebody_called(before: State, after: State) -> Bool {
+  after.rehearsals.all_changes(before.rehearsals, (_, earlier, changed) => {
+    rehearsal = changed else return true
+    not rehearsal.called.is_empty() or (earlier is some(was) and was.called.is_empty())
+  })
+}
+
 pub fn do_calls_follow_casts(before: State, after: State, now: WallTime) -> Bool {
   after.sections.all_changes(before.sections, (id, _, changed) => {
     after.rehearsals_of(id).all(((_, rehearsal)) => {

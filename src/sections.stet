@@ -116,14 +116,23 @@ fn follow_cast(edit db: State, rehearsal_id: Str) {
   db.rehearsals.remove(rehearsal_id)
   added = section.essential.filter(id => not rehearsal.called.has(id))
   if added.first_where(id => availability_of(db, id, rehearsal.slot) != :free) is some(missing) {
-    day = zone.format("%A, %B %-d", rehearsal.slot.day.start_of_day())
     fail calls.invalid(
-      "{db.name_of(missing)} isn't free for the rehearsal on {day}. Cancel that before making them essential."
+      "{db.name_of(missing)} isn't free for the rehearsal on {day_of(rehearsal)}. Cancel that before making them essential."
     )
   }
 
-  kept = rehearsal.called.filter(id => section.dancers.has(id))
-  db.rehearsals.put(rehearsal_id, Rehearsal { ..rehearsal, called: kept + added })
+  called = rehearsal.called.filter(id => section.dancers.has(id)) + added
+  if called.is_empty() and not rehearsal.called.is_empty() {
+    fail calls.invalid(
+      "Nobody would be left in the rehearsal on {day_of(rehearsal)}. Call someone else to it, or cancel it first."
+    )
+  }
+
+  db.rehearsals.put(rehearsal_id, Rehearsal { ..rehearsal, called })
+}
+
+fn day_of(rehearsal: Rehearsal) -> Text {
+  zone.format("%A, %B %-d", rehearsal.slot.day.start_of_day())
 }
 
 fn checked_section(db: State, piece_id: Str, details: SectionDetails) -> Section {

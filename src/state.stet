@@ -12,7 +12,7 @@ import ./rows { BusyTime, Company, Label, Piece, Rehearsal, Section, UserName }
 import ./rules {
   are_busy_times_own, are_essentials_called, are_pieces_own, are_sections_own,
   do_calls_follow_casts, are_rehearsals_own, is_attendance_own, is_nobody_called_while_busy,
-  is_nobody_double_booked,
+  is_nobody_double_booked, is_somebody_called,
 }
 
 pub data PieceIndexes { choreographer: store.Index<Text> }
@@ -183,6 +183,12 @@ pub State is saved_state.Stored {
       are_essentials_called(before, after),
     )
     proved require kept_essentials
+
+    kept_somebody = tx.keeps_rule(
+      "a rehearsal always calls at least one dancer",
+      is_somebody_called(before, after),
+    )
+    proved require kept_somebody
 
     kept_free_time = tx.keeps_rule(
       "nobody is called for a time when they're busy",

@@ -106,6 +106,15 @@ test "a section is never booked without its essential dancers" {
   expect not is_allowed("mara", db => db.rehearsals.put(each("new", "first"), without_ann))
 }
 
+test "a rehearsal always calls at least one dancer" {
+  var before = sample()
+  before.sections.put("opening", Section { ..section_in("undertow"), essential: [] })
+  (id, day) = each(("new", 3), ("first", 2))
+  empty = opening_on(on_march(day, "16:00", "17:00"), [])
+  expect refusal("mara", before: before, db => db.rehearsals.put(id, empty))
+    == "a rehearsal always calls at least one dancer"
+}
+
 test "whoever is made essential is called to the upcoming rehearsals" {
   needing_bo = Section { ..section_in("undertow"), essential: ["ann", "bo"] }
   expect not is_allowed("mara", db => db.sections.put("opening", needing_bo))
