@@ -18,7 +18,7 @@
 
 ## Who may see and do what
 - **A visitor** can join or sign in, and sees nothing else.
-- **A dancer** enters their busy times. They see their calls, their own practice and what they've missed, and the sections, casts and rehearsals of the pieces that they're in. They don't see anyone else's attendance, practice or busy times.
+- **A dancer** enters their busy times. They see their calls, their own practice and what they've missed, and the sections, casts and rehearsals of the pieces that they're in. After they leave a piece, they can still open a rehearsal that has them on its call. They don't see anyone else's attendance, practice or busy times.
 - **A choreographer** is a dancer too. They start pieces, see the company's names and addresses, and invite dancers. In their own pieces they cast, book, cancel and record attendance, and see each dancer's practice and when, but not why, they're busy.
 - **The director** is a choreographer too, with no say in other people's pieces. They give roles, disable accounts, and set the company's name and time zone.
 
@@ -30,9 +30,9 @@
 - If anyone who was chosen has stopped being free, the whole booking is refused, with their name.
 - A dancer who is taken out of a section is released from its upcoming calls. One who is made essential is called to them, and the change is refused if they aren't free. It's also refused if it would leave an upcoming rehearsal with nobody called.
 - Attendance can be for part of a rehearsal, can include someone in the cast who wasn't called, and can be corrected. A dancer who came uncalled counts as in a rehearsal until it ends, so their other choreographers can tell that much.
-- A rehearsal can be canceled until its attendance is recorded. It stays on its dancers' lists, marked as canceled, until it would have ended. Calls aren't mailed.
+- A rehearsal can be canceled until its attendance is recorded. It stays on its dancers' lists, marked as canceled, until it would have ended, even if they're taken out of the piece meanwhile. Calls aren't mailed.
 - A dancer has missed any recorded rehearsal of their sections that they didn't attend in full, even if they weren't called.
 - An archived piece can't be booked, and leaves dancers' lists of practice. Its booked rehearsals stand.
-- Deleting a section deletes its rehearsals, and is refused while any is upcoming. Only a piece with no sections can be deleted.
+- Deleting a section deletes its rehearsals, even canceled ones that are still listed, and is refused while any is upcoming. Only a piece with no sections can be deleted.
 - Someone whose account is disabled stays in their casts, but is never free. A choreographer who is demoted keeps their pieces, but can't start another.
 - A piece has up to 50 sections, and a section up to 100 dancers. A person has up to 200 busy times, and adding one clears those that ended before this week.

@@ -4,6 +4,7 @@ import calls
 import time { Date }
 import server/backend { Staff }
 import server/private_rows
+import ../share/times { WallTime }
 import ./roles { Role }
 import ./rows { BusyTime, Label, Piece, Rehearsal, Section }
 import ./state { State }
@@ -39,7 +40,7 @@ pub fn danced_sections(db: State, user_id: Str) -> List<(Text, Section)> {
   db.sections.all_with_key(it => it.dancer, user_id).to_list()
 }
 
-fn is_in_piece(db: State, user_id: Str, piece_id: Str) -> Bool {
+pub fn is_in_piece(db: State, user_id: Str, piece_id: Str) -> Bool {
   db.choreographs(user_id, piece_id)
     or danced_sections(db, user_id).any(((_, section)) => section.piece_id == piece_id)
 }
@@ -77,10 +78,18 @@ pub fn own_calls(db: State, user_id: Str, day: Date) -> List<(Text, Rehearsal)> 
   db.rehearsals.all_with_key(it => it.day, day).to_list().filter(row => row.1.expects(user_id))
 }
 
+// Returns the user's rehearsals that haven't ended, with their ids. A canceled one is there too, so
+// that nobody turns up for it, even if they've since been taken out of the piece.
+pub fn current_calls(db: State, user_id: Str, now: WallTime) -> List<(Text, Rehearsal)> {
+  db.rehearsals.all_by(it => it.day).from(now.day).to_list().filter(((_, it)) => {
+    (it.leader_id == user_id or it.called.has(user_id)) and not it.slot.has_ended(now)
+  })
+}
+
 pub fn visible_rehearsal(db: State, user_id: Str, id: Str) -> Rehearsal {
   if db.rehearsals.get(id) is some(rehearsal)
       and db.sections.get(rehearsal.section_id) is some(section)
-      and is_in_piece(db, user_id, section.piece_id) {
+      and (rehearsal.called.has(user_id) or is_in_piece(db, user_id, section.piece_id)) {
     return rehearsal
   }
 

@@ -20,11 +20,7 @@ export query mine(user: User, db: State, now: Now) -> Agenda {
   own = visible.filter(row => db.choreographs(user.id, row.1.piece_id))
   danced = visible.filter(row => row.1.dancers.has(user.id) and not db.is_archived(row.1.piece_id))
 
-  // A canceled call is listed too, so that nobody turns up for it.
-  upcoming = matching(db, user.id, visible, clock, it => {
-    (it.leader_id == user.id or it.called.has(user.id)) and not it.slot.has_ended(clock)
-  })
-
+  upcoming = described(db, user.id, access.current_calls(db, user.id, clock), clock)
   to_record =
     matching(db, user.id, own, clock, it => it.outcome is :booked and it.slot.has_begun(clock))
   missed = matching(db, user.id, danced, clock, it => {
@@ -49,6 +45,15 @@ fn matching(
   is_wanted: fn(Rehearsal) -> Bool,
 ) -> List<RehearsalInfo> {
   found = sections.flat_map(row => db.rehearsals_of(row.0)).filter(row => is_wanted(row.1))
+  described(db, user_id, found, now)
+}
+
+fn described(
+  db: State,
+  user_id: Str,
+  found: [(Text, Rehearsal)],
+  now: WallTime,
+) -> List<RehearsalInfo> {
   found.map(((id, it)) => describe(db, user_id, id, it, now)).sorted_by(it => it.slot.start())
 }
 

@@ -4,7 +4,8 @@ import ../share/times { on_march }
 import ./attendance { attend }
 import ./booking { booked }
 import ./main { play }
-import ./troupe { Troupe, dancer, gather }
+import ./sections { recast }
+import ./troupe { Troupe, dancer, gather, section_for }
 
 with scenarios, test_tabs
 
@@ -30,6 +31,35 @@ test "a dancer sees their own calls from every piece, in order, with any that ar
     expect bo.client.open_tab("/").texts(css(".upcoming a")) == ["Duet · Undertow"]
     expect mara.client.open_tab("/").texts(css(".to-record div small"))
       == ["9:30 AM – 10:00 AM · Studio A"]
+  })
+}
+
+test "a call stays on the list of a dancer who is taken out of the piece, until it ends" {
+  play(() => {
+    Troupe { theo, ann, bo, static, solo, .. } = gather()
+    under_way = booked(theo, solo, on_march(1, "09:30", "10:30"), [ann])
+    canceled = booked(theo, solo, on_march(1, "11:00", "12:00"), [ann])
+    released = booked(theo, solo, on_march(1, "13:00", "14:00"), [ann])
+    theo.client.send(Server.booking.cancel(canceled))
+    wait(1h)
+    recast(theo, static, solo, section_for("Solo", 60, [bo]))
+
+    tab = ann.client.open_tab("/")
+    expect tab.texts(css(".upcoming .badge")) == ["Under way", "Canceled"]
+    expect tab.count(css(".upcoming a")) == 2
+
+    // She can open those two, but nothing else of the piece's.
+    tab.click(css(".canceled a"))
+    expect tab.is_visible("Mon, Mar 1, 11:00 AM – 12:00 PM") and tab.is_visible("Static, with Theo")
+    expect tab.count(css("hgroup a")) == 0
+    expect ann.client.send(Server.rehearsals.one(under_way)).is_called
+    expect ann.client.send(Server.rehearsals.one(released)) fails e and e.kind is :not_found
+    expect ann.client.send(Server.sections.list(static)) fails e and e.kind is :not_found
+
+    wait(119m)
+    expect ann.client.send(Server.agenda.mine()).upcoming.map(it => it.id) == [canceled]
+    wait(1m)
+    expect ann.client.send(Server.agenda.mine()).upcoming.is_empty()
   })
 }
 

@@ -21,7 +21,7 @@ pub data RehearsalInfo {
   key id: Text,
   section: Text,
   piece: Text,
-  piece_id: Text,
+  piece_id: Text?,  // This is none for a dancer who is no longer in the piece.
   leader: Text,
   slot: Slot,
   notice: Notice,
@@ -49,7 +49,11 @@ pub fn describe(
     id,
     section: section.title,
     piece: db.piece_title(section.piece_id),
-    piece_id: section.piece_id,
+    piece_id: if access.is_in_piece(db, user_id, section.piece_id) {
+      section.piece_id
+    } else {
+      none
+    },
     leader: db.name_of(rehearsal.leader_id),
     slot: rehearsal.slot,
     notice: Notice { place: rehearsal.place, note: rehearsal.note },

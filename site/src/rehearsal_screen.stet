@@ -18,7 +18,12 @@ view RehearsalScreen(id: Text) at "/rehearsals/{id}" in Shell {
     <hgroup>
       <h1>{@rehearsal.section}</h1>
       <p>
-        <a href="/pieces/{@rehearsal.piece_id}">{@rehearsal.piece}</a>", with {@rehearsal.leader}"
+        if @rehearsal.piece_id is some(piece_id) {
+          <a href="/pieces/{piece_id}">{@rehearsal.piece}</a>
+        } else {
+          {@rehearsal.piece}
+        }
+        ", with {@rehearsal.leader}"
       </p>
     </hgroup>
     if @rehearsal.is_mine and @rehearsal.status is not :held | :canceled {
