@@ -15,6 +15,9 @@
 5. Only a piece's own choreographer changes it or its sections, or books them.
 6. Nobody is called for a time at which they've already said that they're busy.
 7. Only you can change your busy times, and only you can read why you're busy.
+8. Only a section's cast is called to it, and only those who were called or are in the cast are marked present.
+9. A rehearsal never moves, and its calls change only while it's upcoming. Once it's held or canceled it stays so, until its section is deleted.
+10. A dancer can't learn a castmate's attendance, practice or busy times.
 
 ## Who may see and do what
 - **A visitor** can join or sign in, and sees nothing else.

@@ -12,6 +12,8 @@ pub data Mark { key dancer_id: Text, name: Text, is_present: Bool, minutes: Int 
 // The sheet has those who were called, and then the rest of the cast, who may have come anyway.
 // Nobody is marked present until the choreographer says so.
 fn sheet_for(db: State, rehearsal: Rehearsal, section: Section) -> List<Mark> {
+  claim every mark in result { may_be_marked(rehearsal, section, mark.dancer_id) }
+
   var marks = List<Mark>()
   for dancer_id in Set.of(rehearsal.called + rehearsal.attendees() + section.dancers) {
     minutes = rehearsal.minutes_for(dancer_id)
@@ -24,6 +26,12 @@ fn sheet_for(db: State, rehearsal: Rehearsal, section: Section) -> List<Mark> {
   }
 
   marks.sorted_by(mark => (not rehearsal.called.has(mark.dancer_id), mark.name.lower_ascii()))
+}
+
+spec fn may_be_marked(rehearsal: Rehearsal, section: Section, dancer_id: Str) -> Bool {
+  rehearsal.called.has(dancer_id)
+    or section.dancers.has(dancer_id)
+    or (rehearsal.outcome is :held(attendance) and attendance.has(dancer_id))
 }
 
 export query sheet(user: User, db: State, id: Text) -> List<Mark> {
@@ -60,6 +68,23 @@ export mutation record(
 }
 
 fn checked_attendance(marks: [Mark], listed: [Mark], length: Int) -> Map<Text, Minute> {
+  claim if succeeds {
+    every id, _ in result { listed.any(it => it.dancer_id == id) }
+  }
+
+  // Minutes go to just those who were ticked, and are the ones that were entered for them.
+  claim if succeeds {
+    every id, minutes in result {
+      marks.any(it => it.is_present and it.dancer_id == id and it.minutes == minutes)
+    }
+  }
+
+  claim if succeeds {
+    every mark in marks {
+      if mark.is_present { result.has(mark.dancer_id) }
+    }
+  }
+
   var attendance = Map<Text, Minute>()
   for mark in marks.filter(it => it.is_present) {
     dancer = listed.first_where(it => it.dancer_id == mark.dancer_id)

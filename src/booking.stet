@@ -3,7 +3,7 @@ import calls { Edit }
 import server/backend { Tx }
 import ../share/times { Slot }
 import ./access
-import ./diary { availability_of, is_clear }
+import ./diary { availability_of, is_free }
 import ./rows { Cast, Label, Note, Rehearsal, Section }
 import ./state { State }
 
@@ -34,7 +34,9 @@ export mutation book(
   }
 
   for done, dancer_id in called {
-    invariant every i in 0..done { is_clear(db, called[i], slot) }
+    invariant every i in 0..done {
+      section.dancers.has(called[i]) and is_free(db, called[i], slot)
+    }
 
     check_can_call(db, section, slot, dancer_id)
   }

@@ -62,7 +62,7 @@ pub fn Diary.availability(self, span: Span) -> Availability {
 }
 
 pub fn availability_of(db: State, person_id: Str, slot: Slot) -> Availability {
-  claim (result is :free) == (is_clear(db, person_id, slot) and not db.leavers.has(person_id))
+  claim (result is :free) == is_free(db, person_id, slot)
 
   diary_for(db, person_id, slot).availability(slot.span)
 }
@@ -83,9 +83,9 @@ pub spec fn has_rehearsal(db: State, person_id: Str, slot: Slot) -> Bool {
   }
 }
 
-// No saved rehearsal or busy time takes any of the slot from this person.
-pub spec fn is_clear(db: State, person_id: Str, slot: Slot) -> Bool {
-  every id: Text {
+// They haven't left, and no saved rehearsal or busy time takes any of the slot from them.
+pub spec fn is_free(db: State, person_id: Str, slot: Slot) -> Bool {
+  not db.leavers.has(person_id) and every id: Text {
     not (db.rehearsals.row(id) is some(other)
         and other.involves(person_id)
         and other.slot.overlaps(slot))

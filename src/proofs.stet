@@ -1,6 +1,7 @@
 // What the proofs of the rules need to know about loops that edit rehearsals. None of this runs.
+import ../share/times { WallTime }
 import ./rows { Rehearsal }
-import ./rules { Counting, has_busy_time, has_no_new_clash, is_in, is_in_another, was_in }
+import ./rules { Counting, has_busy_time, has_no_new_clash, is_cast, is_in, is_in_another, was_in }
 import ./state { State }
 
 // Rehearsals have been canceled or removed, and nothing else has happened to them.
@@ -18,18 +19,36 @@ pub spec fn only_calls_off(before: State, after: State) -> Bool {
   }
 }
 
-// Only the rehearsal's calls have changed, and it hasn't gained a busy dancer, or lost an essential
-// one or its last.
-pub spec fn is_fair_recall(db: State, earlier: Rehearsal?, later: Rehearsal?) -> Bool {
-  it = later else return true
+// Some of this section's rehearsals have been removed, and the rest are as they were.
+pub spec fn only_removes_from(before: State, after: State, section_id: Str) -> Bool {
+  every id: Text {
+    identical(after.rehearsals.row(id), before.rehearsals.row(id))
+      or (after.rehearsals.row(id) is none and before.rehearsals.row(id)?.section_id == section_id)
+  }
+}
+
+// At most the calls of an upcoming rehearsal have changed. It has only gained free dancers from its
+// cast, and hasn't lost an essential one or its last.
+pub spec fn is_fair_recall(
+  db: State,
+  earlier: Rehearsal?,
+  later: Rehearsal?,
+  now: WallTime,
+) -> Bool {
+  it = later else return earlier is none
   was = earlier else return false
   was.section_id == it.section_id
+    and was.leader_id == it.leader_id
     and identical(was.outcome, it.outcome)
     and was.slot == it.slot
+    and (identical(was.called, it.called) or was.is_upcoming(now))
     and (was.called.is_empty() or not it.called.is_empty())
     and every id: Text {
       if it.called.has(id) {
-        was.called.has(id) or not has_busy_time(db, id, it.slot)
+        was.called.has(id)
+          or (is_cast(db, it.section_id, id)
+            and not db.leavers.has(id)
+            and not has_busy_time(db, id, it.slot))
       } else {
         not (was.called.has(id)
           and db.sections.row(it.section_id) is some(section)

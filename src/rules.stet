@@ -105,7 +105,22 @@ pub fn do_calls_follow_casts(before: State, after: State, now: WallTime) -> Bool
 }
 
 // A call that was made before the dancer became busy stands.
+pub spec fn calls_nobody_busy(before: State, after: State) -> Bool {
+  every id: Text {
+    every dancer_id: Text {
+      if after.rehearsals.row(id) is some(it) and it.called.has(dancer_id) {
+        (before.rehearsals.row(id) is some(was)
+            and was.slot == it.slot
+            and was.called.has(dancer_id))
+          or not has_busy_time(after, dancer_id, it.slot)
+      }
+    }
+  }
+}
+
 pub fn is_nobody_called_while_busy(before: State, after: State) -> Bool {
+  claim if calls_nobody_busy(before, after) { result }
+
   after.rehearsals.all_changes(before.rehearsals, (_, earlier, changed) => {
     rehearsal = changed else return true
     rehearsal.called.all(id => {
@@ -172,5 +187,58 @@ pub fn is_attendance_own(before: State, after: State, user_id: Str, now: WallTim
     rehearsal.outcome is not :held(_)
       or (before.choreographs_section(user_id, rehearsal.section_id)
         and rehearsal.slot.has_begun(now))
+  })
+}
+
+// A correction may keep someone who has left the cast since they were marked.
+pub fn are_attendees_cast(before: State, after: State) -> Bool {
+  after.rehearsals.all_changes(before.rehearsals, (_, earlier, changed) => {
+    rehearsal = changed else return true
+    rehearsal.attendees().all(id => {
+      rehearsal.called.has(id)
+        or is_cast(after, rehearsal.section_id, id)
+        or (earlier is some(was) and was.attendees().has(id))
+    })
+  })
+}
+
+pub fn are_new_calls_cast(before: State, after: State) -> Bool {
+  after.rehearsals.all_changes(before.rehearsals, (_, earlier, changed) => {
+    rehearsal = changed else return true
+    rehearsal.called.all(id => {
+      (earlier is some(was) and was.called.has(id))
+        or (is_cast(after, rehearsal.section_id, id) and not after.leavers.has(id))
+    })
+  })
+}
+
+pub fn is_cast(db: State, section_id: Str, dancer_id: Str) -> Bool {
+  db.sections.get(section_id) is some(section) and section.dancers.has(dancer_id)
+}
+
+// A rehearsal is booked, and is then either held or canceled for good. It only goes with its
+// section.
+pub fn are_outcomes_final(before: State, after: State) -> Bool {
+  after.rehearsals.all_changes(before.rehearsals, (_, earlier, changed) => {
+    was = earlier else return changed?.outcome is some(:booked)
+    rehearsal = changed else return not after.sections.has(was.section_id)
+    match was.outcome {
+      :booked => true
+      :canceled => rehearsal.outcome is :canceled
+      :held(_) => rehearsal.outcome is :held(_)
+    }
+  })
+}
+
+// Otherwise attendance could be moved to another hour or section, and a call to a past rehearsal
+// could be made up, or one to a canceled rehearsal dropped from its dancer's list.
+pub fn are_bookings_fixed(before: State, after: State, user_id: Str, now: WallTime) -> Bool {
+  after.rehearsals.all_changes(before.rehearsals, (_, earlier, changed) => {
+    rehearsal = changed else return true
+    was = earlier else return rehearsal.leader_id == user_id and not rehearsal.slot.has_begun(now)
+    rehearsal.section_id == was.section_id
+      and rehearsal.leader_id == was.leader_id
+      and rehearsal.slot == was.slot
+      and (rehearsal.called == was.called or was.is_upcoming(now))
   })
 }

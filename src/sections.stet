@@ -6,10 +6,10 @@ import ../share/times { WallTime }
 import ./access
 import ./diary { availability_of }
 import ./proofs {
-  calling_the_free_adds_no_clash, calls_only_the_free, is_fair_recall, only_calls_off,
+  calling_the_free_adds_no_clash, calls_only_the_free, is_fair_recall, only_removes_from,
 }
 import ./rows { Cast, MinutesNeeded, Rehearsal, Section, Title }
-import ./rules { has_no_new_clash }
+import ./rules { calls_nobody_busy, has_no_new_clash }
 import ./state { State }
 
 const max_sections = 50
@@ -77,16 +77,18 @@ export mutation update(
   saved = access.own_section(db, tx.user_id, id)
   section = checked_section(db, saved.piece_id, change.over(details_of(saved)))
   db.sections.put(id, section)
-  for rehearsal_id in upcoming_ids(db, id, db.wall_time(tx.now)) {
+  now = db.wall_time(tx.now)
+  for rehearsal_id in db.rehearsal_ids_of(id) {
     invariant has_no_new_clash(old db, db, :calls)
     invariant has_no_new_clash(old db, db, :calls_and_attendance)
+    invariant calls_nobody_busy(old db, db)
 
     invariant every key: Text {
-      is_fair_recall(db, (old db).rehearsals.row(key), db.rehearsals.row(key))
+      is_fair_recall(db, (old db).rehearsals.row(key), db.rehearsals.row(key), now)
     }
 
     spec earlier = db
-    follow_cast(edit db, rehearsal_id)
+    follow_cast(edit db, rehearsal_id, now)
     proof calling_the_free_adds_no_clash(old db, earlier, db, rehearsal_id, :calls)
     proof calling_the_free_adds_no_clash(old db, earlier, db, rehearsal_id, :calls_and_attendance)
   }
@@ -94,23 +96,21 @@ export mutation update(
   details_of(section)
 }
 
-fn upcoming_ids(db: State, section_id: Str, now: WallTime) -> List<Text> {
-  db.rehearsals_of(section_id).filter(row => row.1.is_upcoming(now)).map(row => row.0)
-}
-
-// Releases the dancers who have left the cast, and calls those who have become essential.
-fn follow_cast(edit db: State, rehearsal_id: Str) {
+// If the rehearsal is upcoming, this releases the dancers who have left the cast, and calls those
+// who have become essential.
+fn follow_cast(edit db: State, rehearsal_id: Str, now: WallTime) {
   claim if succeeds { calls_only_the_free(old db, db, rehearsal_id, :calls) }
   claim if succeeds {
     calls_only_the_free(old db, db, rehearsal_id, :calls_and_attendance)
   }
 
   claim if succeeds {
-    is_fair_recall(db, (old db).rehearsals.row(rehearsal_id), db.rehearsals.row(rehearsal_id))
+    is_fair_recall(db, (old db).rehearsals.row(rehearsal_id), db.rehearsals.row(rehearsal_id), now)
   }
 
   rehearsal = db.rehearsals.get(rehearsal_id) else return
   section = db.sections.get(rehearsal.section_id) else return
+  if not rehearsal.is_upcoming(now) { return }
 
   // It's taken out first, so that it isn't in the way of a choreographer who dances in it.
   db.rehearsals.remove(rehearsal_id)
@@ -162,12 +162,13 @@ export mutation delete(edit db: State, edit tx: Tx, seen: Seen<SectionInfo>) {
   id = seen.value.id
   saved = access.own_section(db, tx.user_id, id)
   seen.check_unchanged(SectionInfo { id, details: details_of(saved) })
-  if not upcoming_ids(db, id, db.wall_time(tx.now)).is_empty() {
+  now = db.wall_time(tx.now)
+  if db.rehearsals_of(id).any(row => row.1.is_upcoming(now)) {
     fail calls.invalid("{saved.title} has rehearsals coming up. Cancel those first.")
   }
 
-  for (rehearsal_id, _) in db.rehearsals_of(id) {
-    invariant only_calls_off(old db, db)
+  for rehearsal_id in db.rehearsal_ids_of(id) {
+    invariant only_removes_from(old db, db, id)
 
     db.rehearsals.remove(rehearsal_id)
   }

@@ -12,7 +12,8 @@ import ./rows { BusyTime, Company, Label, Piece, Rehearsal, Section, UserName }
 import ./rules {
   are_busy_times_own, are_essentials_called, are_pieces_own, are_sections_own,
   do_calls_follow_casts, are_rehearsals_own, is_attendance_own, is_nobody_called_while_busy,
-  is_nobody_double_booked, is_somebody_called,
+  is_nobody_double_booked, is_somebody_called, are_attendees_cast, are_new_calls_cast,
+  are_outcomes_final, are_bookings_fixed,
 }
 
 pub data PieceIndexes { choreographer: store.Index<Text> }
@@ -83,6 +84,14 @@ pub fn State.is_archived(self, piece_id: Str) -> Bool {
 // Returns a section's rehearsals, with their ids.
 pub fn State.rehearsals_of(self, section_id: Str) -> List<(Text, Rehearsal)> {
   @rehearsals.all_with_key(it => it.section, section_id).to_list()
+}
+
+pub fn State.rehearsal_ids_of(self, section_id: Str) -> List<Text> {
+  claim every id: Text {
+    result.has(id) == (@rehearsals.row(id)?.section_id == section_id)
+  }
+
+  @rehearsals.all_with_key(it => it.section, section_id).keys()
 }
 
 // Returns a piece's sections in their running order, with their ids.
@@ -203,6 +212,30 @@ pub State is saved_state.Stored {
       is_nobody_double_booked(before, after, :calls_and_attendance),
     )
     proved require kept_in_one_place
+
+    kept_calls_in_cast = tx.keeps_rule(
+      "whoever is newly called is in the cast, and still in the company",
+      are_new_calls_cast(before, after),
+    )
+    proved require kept_calls_in_cast
+
+    kept_attendees_in_cast = tx.keeps_rule(
+      "whoever is marked present was called, or is in the cast",
+      are_attendees_cast(before, after),
+    )
+    proved require kept_attendees_in_cast
+
+    kept_outcomes = tx.keeps_rule(
+      "a rehearsal that was held or canceled stays so, for as long as its section lasts",
+      are_outcomes_final(before, after),
+    )
+    proved require kept_outcomes
+
+    kept_bookings = tx.keeps_rule(
+      "a rehearsal is booked ahead, never moves, and keeps its calls once it isn't upcoming",
+      are_bookings_fixed(before, after, tx.user_id, now),
+    )
+    proved require kept_bookings
   }
 
   // This also runs on all the rows when a new release starts.

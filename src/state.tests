@@ -172,3 +172,58 @@ test "nobody is marked present at one rehearsal while they're in another" {
   expect refusal("mara", before: before, db => db.rehearsals.put("past", attended_by(past, ["bo"])))
     == ""
 }
+
+test "whoever is newly called is in the cast, and still in the company" {
+  rule = "whoever is newly called is in the cast, and still in the company"
+  (id, day) = each(("new", 3), ("first", 2))
+  with_bo = opening_on(on_march(day, "16:00", "17:00"), ["ann", "bo"])
+  expect is_allowed("mara", db => db.rehearsals.put(id, with_bo))
+  with_cy = Rehearsal { ..with_bo, called: ["ann", "cy"] }
+  expect refusal("mara", db => db.rehearsals.put(id, with_cy)) == rule
+
+  var before = sample()
+  before.leavers.put("bo", Moment.epoch())
+  expect refusal("mara", before: before, db => db.rehearsals.put(id, with_bo)) == rule
+}
+
+test "whoever is marked present was called, or is in the cast" {
+  past = opening_on(on_march(1, "08:00", "09:00"), ["ann"])
+  with_cy = attended_by(past, ["ann", "cy"])
+  expect refusal("mara", db => db.rehearsals.put("past", with_cy))
+    == "whoever is marked present was called, or is in the cast"
+
+  // Cy was called or marked while they were in the cast.
+  var before = sample()
+  was = each(Rehearsal { ..past, called: ["ann", "cy"] }, attended_by(past, ["cy"]))
+  before.rehearsals.put("past", was)
+  corrected = attended_by(was, ["ann", "cy"])
+  expect refusal("mara", before: before, db => db.rehearsals.put("past", corrected)) == ""
+}
+
+test "a rehearsal that was held or canceled stays so, for as long as its section lasts" {
+  rule = "a rehearsal that was held or canceled stays so, for as long as its section lasts"
+  booked = opening_on(on_march(1, "08:00", "09:00"), ["ann"])
+  (held, canceled) = (attended_by(booked, ["ann"]), Rehearsal { ..booked, outcome: :canceled })
+  (was, changed) = each((held, canceled), (held, booked), (canceled, held), (canceled, booked))
+  var before = sample()
+  before.rehearsals.put("past", was)
+  expect refusal("mara", before: before, db => db.rehearsals.put("past", changed)) == rule
+  expect refusal("mara", before: before, db => db.rehearsals.remove("past")) == rule
+}
+
+test "a rehearsal is booked ahead, never moves, and keeps its calls once it isn't upcoming" {
+  first = opening_on(on_march(2, "16:00", "17:00"), ["ann"])
+  (id, changed) = each(
+    ("new", opening_on(on_march(1, "09:00", "10:00"), ["ann"])),
+    ("new", Rehearsal { ..opening_on(on_march(3, "16:00", "17:00"), ["ann"]), leader_id: "theo" }),
+    ("first", Rehearsal { ..first, slot: on_march(2, "16:00", "18:00") }),
+    ("first", Rehearsal { ..first, leader_id: "theo" }),
+    ("first", Rehearsal { ..first, section_id: "finale" }),
+    ("past", opening_on(on_march(1, "08:00", "09:00"), ["ann", "bo"])),
+  )
+
+  var before = sample()
+  before.sections.put("finale", section_in("undertow"))
+  expect refusal("mara", before: before, db => db.rehearsals.put(id, changed))
+    == "a rehearsal is booked ahead, never moves, and keeps its calls once it isn't upcoming"
+}
