@@ -62,7 +62,8 @@ export mutation add(edit db: State, edit tx: Tx, details: BusyDetails) {
   }
 
   new_id = tx.new_id()
-  save(edit db, tx, new_id, details)
+  db.busy_times.insert(new_id, current_busy_time(tx.user_id, details, today))
+  db.busy_reasons.insert(new_id, Private(tx.user_id, details.reason))
 }
 
 export mutation update(
@@ -72,7 +73,9 @@ export mutation update(
   change: Edit<BusyDetails>,
 ) -> BusyDetails {
   details = change.over(details_of(db, tx.user_id, id))
-  save(edit db, tx, id, details)
+  busy = current_busy_time(tx.user_id, details, db.wall_time(tx.now).day)
+  db.busy_times.put(id, busy)
+  db.busy_reasons.put(id, Private(tx.user_id, details.reason))
   details_of(db, tx.user_id, id)
 }
 
@@ -87,11 +90,10 @@ fn forget(edit db: State, id: Str) {
   db.busy_reasons.remove(id)
 }
 
-fn save(edit db: State, tx: Tx, id: Str, details: BusyDetails) {
-  busy = checked_busy_time(tx.user_id, details)
-  if busy.is_over(db.wall_time(tx.now).day) { fail calls.invalid("That date has already passed.") }
-  db.busy_times.put(id, busy)
-  db.busy_reasons.put(id, Private(tx.user_id, details.reason))
+fn current_busy_time(dancer_id: Str, details: BusyDetails, today: Date) -> BusyTime {
+  busy = checked_busy_time(dancer_id, details)
+  if busy.is_over(today) { fail calls.invalid("That date has already passed.") }
+  busy
 }
 
 fn checked_busy_time(dancer_id: Str, details: BusyDetails) -> BusyTime {

@@ -96,12 +96,17 @@ pub fn is_somebody_called(before: State, after: State) -> Bool {
 }
 
 pub fn do_calls_follow_casts(before: State, after: State, now: WallTime) -> Bool {
-  after.sections.all_changes(before.sections, (id, _, changed) => {
-    after.rehearsals_of(id).all(((_, rehearsal)) => {
-      section = changed else return false
-      not rehearsal.is_upcoming(now) or section.essential.all(it => rehearsal.called.has(it))
-    })
+  after.sections.all_changes(before.sections, (section_id, _, changed) => {
+    after.rehearsal_ids_of(section_id)
+      .all(id => { changed is not none and calls_its_essentials(after, id, now) })
   })
+}
+
+pub fn calls_its_essentials(db: State, id: Str, now: WallTime) -> Bool {
+  rehearsal = db.rehearsals.get(id) else return true
+  if not rehearsal.is_upcoming(now) { return true }
+  section = db.sections.get(rehearsal.section_id) else return true
+  section.essential.all(it => rehearsal.called.has(it))
 }
 
 // A call that was made before the dancer became busy stands.
@@ -241,4 +246,25 @@ pub fn are_bookings_fixed(before: State, after: State, user_id: Str, now: WallTi
       and rehearsal.slot == was.slot
       and (rehearsal.called == was.called or was.is_upcoming(now))
   })
+}
+
+// A rehearsal's section exists, and a reason has the same owner as its busy time.
+pub spec fn is_linked_up(db: State) -> Bool {
+  every id: Text {
+    (if db.rehearsals.row(id) is some(it) { db.sections.has(it.section_id) })
+      and (if db.busy_reasons.row(id) is some(it) { db.busy_times.row(id)?.dancer_id == it.owner })
+  }
+}
+
+pub proof fn a_new_server_is_linked_up() { claim is_linked_up(State {}) }
+
+pub fn are_all_rows_linked(db: State) -> Bool {
+  claim if result { is_linked_up(db) }
+
+  db.rehearsals.all()
+      .keys()
+      .all(id => db.rehearsals.get(id) is some(it) and db.sections.has(it.section_id))
+    and db.busy_reasons.all().keys().all(id => {
+      db.busy_reasons.get(id) is some(it) and db.busy_times.get(id)?.dancer_id == it.owner
+    })
 }

@@ -9,7 +9,7 @@ import ./proofs {
   calling_the_free_adds_no_clash, calls_only_the_free, is_fair_recall, only_removes_from,
 }
 import ./rows { Cast, MinutesNeeded, Rehearsal, Section, Title }
-import ./rules { calls_nobody_busy, has_no_new_clash }
+import ./rules { calls_its_essentials, calls_nobody_busy, has_no_new_clash }
 import ./state { State }
 
 const max_sections = 50
@@ -78,7 +78,9 @@ export mutation update(
   section = checked_section(db, saved.piece_id, change.over(details_of(saved)))
   db.sections.put(id, section)
   now = db.wall_time(tx.now)
-  for rehearsal_id in db.rehearsal_ids_of(id) {
+  rehearsal_ids = db.rehearsal_ids_of(id)
+  for done, rehearsal_id in rehearsal_ids {
+    invariant every i in 0..done { calls_its_essentials(db, rehearsal_ids[i], now) }
     invariant has_no_new_clash(old db, db, :calls)
     invariant has_no_new_clash(old db, db, :calls_and_attendance)
     invariant calls_nobody_busy(old db, db)
@@ -99,6 +101,7 @@ export mutation update(
 // If the rehearsal is upcoming, this releases the dancers who have left the cast, and calls those
 // who have become essential.
 fn follow_cast(edit db: State, rehearsal_id: Str, now: WallTime) {
+  claim if succeeds { calls_its_essentials(db, rehearsal_id, now) }
   claim if succeeds { calls_only_the_free(old db, db, rehearsal_id, :calls) }
   claim if succeeds {
     calls_only_the_free(old db, db, rehearsal_id, :calls_and_attendance)
@@ -167,7 +170,9 @@ export mutation delete(edit db: State, edit tx: Tx, seen: Seen<SectionInfo>) {
     fail calls.invalid("{saved.title} has rehearsals coming up. Cancel those first.")
   }
 
-  for rehearsal_id in db.rehearsal_ids_of(id) {
+  rehearsal_ids = db.rehearsal_ids_of(id)
+  for done, rehearsal_id in rehearsal_ids {
+    invariant every i in 0..done { db.rehearsals.row(rehearsal_ids[i]) is none }
     invariant only_removes_from(old db, db, id)
 
     db.rehearsals.remove(rehearsal_id)

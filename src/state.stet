@@ -13,7 +13,7 @@ import ./rules {
   are_busy_times_own, are_essentials_called, are_pieces_own, are_sections_own,
   do_calls_follow_casts, are_rehearsals_own, is_attendance_own, is_nobody_called_while_busy,
   is_nobody_double_booked, is_somebody_called, are_attendees_cast, are_new_calls_cast,
-  are_outcomes_final, are_bookings_fixed,
+  are_outcomes_final, are_bookings_fixed, is_linked_up, are_all_rows_linked,
 }
 
 pub data PieceIndexes { choreographer: store.Index<Text> }
@@ -147,27 +147,37 @@ pub State is saved_state.Stored {
 
     is_company_same =
       company == before.company and leavers.all_changes(before.leavers, (_, _, _) => false)
-    tx.guard_rule(
+    kept_company = tx.keeps_rule(
       "only the director changes the company",
       is_company_same or tx.role >= Role.director.rank(),
     )
+    proved require kept_company
 
     only_own_name = names.all_changes(before.names, (member_id, _, _) => member_id == tx.user_id)
-    tx.guard_rule(
+    kept_names = tx.keeps_rule(
       "only a choreographer can set someone else's name",
       only_own_name or tx.role >= Role.choreographer.rank(),
     )
+    proved require kept_names
 
     only_own_reasons = busy_reasons.all_old_rows(before.busy_reasons, it => it.owner == tx.user_id)
-    tx.guard_rule(
-      "only you can change your busy times",
-      only_own_reasons and are_busy_times_own(before, after, tx.user_id),
-    )
+      and busy_reasons.all_new_values(before.busy_reasons, it => it.owner, id => id == tx.user_id)
+    tx.guard_rule("only you can change your reasons for being busy", only_own_reasons)
 
-    tx.guard_rule(
-      "whoever is made essential is called to the upcoming rehearsals",
-      do_calls_follow_casts(before, after, now),
+    follows_casts = do_calls_follow_casts(before, after, now)
+    tx.guard_rule("whoever is made essential is called to the upcoming rehearsals", follows_casts)
+
+    // Those two are proved as well, given the links between rows that `invariants` establishes.
+    if not tx.skips_proof {
+      proved require if is_linked_up(before) { only_own_reasons }
+      proved require if is_linked_up(before) { follows_casts }
+    }
+
+    kept_busy_times = tx.keeps_rule(
+      "only you can change your busy times",
+      are_busy_times_own(before, after, tx.user_id),
     )
+    proved require kept_busy_times
 
     kept_pieces = tx.keeps_rule(
       "only its choreographer changes a piece or its sections",
@@ -245,5 +255,15 @@ pub State is saved_state.Stored {
       is_nobody_double_booked(before, after, :calls),
     )
     proved require kept_apart
+
+    // A start has an empty `before`, and tests every row. That each change keeps it so is proved.
+    is_linked = before.names.size() > 0 or are_all_rows_linked(after)
+    checks.guard_rule(
+      "a rehearsal's section exists, and a reason has the same owner as its busy time",
+      is_linked,
+    )
+    proved require if is_linked_up(before) and is_linked and checks.have_passed() {
+      is_linked_up(after)
+    }
   }
 }

@@ -5,6 +5,7 @@ import ../share/times { Minute, Slot, hours, march, on_march }
 // Mara and Theo each have a piece with one section, and it's 9:00 on March 1.
 fn sample() -> State {
   var db = State {}
+  db.names.insert("mara", "Mara")  // With no names, a change would be taken for a start.
   db.pieces.insert("undertow", piece_by("mara"))
   db.pieces.insert("static", piece_by("theo"))
   db.sections.insert("opening", section_in("undertow"))
@@ -92,6 +93,10 @@ test "only you can change your busy times" {
   expect not is_allowed("mara", db => db.busy_times.remove("lab"))
   expect not is_allowed("mara", db => db.busy_times.put("new", lab_for("ann")))
   expect not is_allowed("mara", db => db.busy_reasons.remove("lab"))
+  expect refusal("mara", db => db.busy_times.put("lab", lab_for("mara")))
+    == "only you can change your busy times"
+  expect refusal("bo", db => db.busy_reasons.put("lab", Private("mara", "Chemistry")))
+    == "only you can change your reasons for being busy"
 }
 
 test "only a section's choreographer changes its rehearsals" {
@@ -117,7 +122,13 @@ test "a rehearsal always calls at least one dancer" {
 
 test "whoever is made essential is called to the upcoming rehearsals" {
   needing_bo = Section { ..section_in("undertow"), essential: ["ann", "bo"] }
-  expect not is_allowed("mara", db => db.sections.put("opening", needing_bo))
+  rule = "whoever is made essential is called to the upcoming rehearsals"
+  expect refusal("mara", db => db.sections.put("opening", needing_bo)) == rule
+  expect refusal("mara", db => db.sections.remove("opening")) == rule
+  expect is_allowed("mara", db => {
+    db.sections.put("opening", needing_bo)
+    db.rehearsals.put("first", opening_on(on_march(2, "16:00", "17:00"), ["ann", "bo"]))
+  })
 }
 
 test "nobody is called for a time when they're busy" {
@@ -226,4 +237,16 @@ test "a rehearsal is booked ahead, never moves, and keeps its calls once it isn'
   before.sections.put("finale", section_in("undertow"))
   expect refusal("mara", before: before, db => db.rehearsals.put(id, changed))
     == "a rehearsal is booked ahead, never moves, and keeps its calls once it isn't upcoming"
+}
+
+test "a server doesn't start on rows that have lost their links" {
+  var db = sample()
+  expect are_all_rows_linked(db)
+  match each("section", "busy time", "owner") {
+    "section" => db.sections.remove("opening")
+    "busy time" => db.busy_times.remove("lab")
+    else => db.busy_times.put("lab", lab_for("ann"))
+  }
+
+  expect not are_all_rows_linked(db)
 }
