@@ -4,6 +4,7 @@ import json { Json }
 import time { Date, TimeOfDay }
 
 pub const minutes_in_day = 1440
+pub const clocks_skip_then = "The clocks go forward then, so choose a time before or after that."
 
 // A time of day, in minutes since midnight.
 pub type Minute = Int where 0 <= it <= minutes_in_day

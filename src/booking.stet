@@ -1,7 +1,7 @@
 // Booking a rehearsal, changing who is called to it, and canceling it.
 import calls { Edit }
 import server/backend { Tx }
-import ../share/times { Slot }
+import ../share/times { Slot, clocks_skip_then }
 import ./access
 import ./diary { availability_of, is_free }
 import ./rows { Cast, Label, Note, Rehearsal, Section }
@@ -23,6 +23,7 @@ export mutation book(
   section = access.own_section(db, tx.user_id, section_id)
   if db.is_archived(section.piece_id) { fail calls.invalid("That piece is archived.") }
   if slot.has_begun(db.wall_time(tx.now)) { fail calls.invalid("That time has already passed.") }
+  if db.do_clocks_skip(slot) { fail calls.invalid(clocks_skip_then) }
 
   if section.essential.first_where(id => not called.has(id)) is some(left_out) {
     fail calls.invalid("{section.title} can't be booked without {db.name_of(left_out)}.")

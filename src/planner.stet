@@ -8,6 +8,7 @@ import ./progress { progress_of }
 import ./ranking { Candidate, Prospect, rank }
 import ./rows { Section }
 import ./state { State }
+import ./studio_clock
 
 pub type Start = Int where 0 <= it < minutes_in_day
 pub type Length = Int where 5 <= it <= 480
@@ -27,6 +28,7 @@ pub data PersonDay { key id: Text, name: Text, diary: Diary, availability: Avail
 pub data Plan {
   slot: Slot,
   has_passed: Bool,
+  do_clocks_skip: Bool,
   own_availability: Availability,
   offers: List<Offer>,
   blocked: List<Candidate>,
@@ -59,6 +61,7 @@ export query plan(
   Plan {
     slot,
     has_passed: slot.has_begun(clock),
+    do_clocks_skip: db.do_clocks_skip(slot),
     own_availability: diaries[user.id].availability(slot.span),
     offers: rank(candidates).map(candidate => Offer { candidate, need: candidate.need() }),
     blocked: candidates.filter(it => not it.can_go_ahead()),
@@ -155,10 +158,13 @@ fn outlook(
   now: WallTime,
 ) -> DayOutlook {
   diaries = diaries_on(db, user_id, sections, day, now)
+  skipped = studio_clock.skipped_on(db.company.zone, day)
   openings = List.filled_by(starts_per_day, i => {
     from = first_start + i * 30
     slot = Slot { day, span: span_from(from, length) }
-    if slot.has_begun(now) or diaries[user_id].availability(slot.span) != :free {
+    if slot.has_begun(now)
+        or skipped.any(it => it.overlaps(slot.span))
+        or diaries[user_id].availability(slot.span) != :free {
       return Opening { from }
     }
 

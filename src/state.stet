@@ -1,12 +1,11 @@
 // What the server saves, and the rules that it follows. Rows are held in memory, and each change is
 // synced to a log on disk before the reply is sent.
 import time { Date }
-import tzdata
 import server/members
 import server/private_rows { Private }
 import server/saved_state
 import server/store
-import ../share/times { WallTime }
+import ../share/times { Slot, WallTime }
 import ./roles { Role }
 import ./rows { BusyTime, Company, Label, Piece, Rehearsal, Section, UserName }
 import ./rules {
@@ -15,6 +14,7 @@ import ./rules {
   is_nobody_double_booked, is_somebody_called, are_attendees_cast, are_new_calls_cast,
   are_outcomes_final, are_bookings_fixed, is_linked_up, are_all_rows_linked,
 }
+import ./studio_clock
 
 pub data PieceIndexes { choreographer: store.Index<Text> }
 
@@ -102,12 +102,11 @@ pub fn State.sections_of(self, piece_id: Str) -> List<(Text, Section)> {
 }
 
 // Returns what the studio's clock shows at this moment.
-pub fn State.wall_time(self, at: Moment) -> WallTime { wall_time_in(@company, at) }
+pub fn State.wall_time(self, at: Moment) -> WallTime { studio_clock.reading(@company.zone, at) }
 
-fn wall_time_in(company: Company, at: Moment) -> WallTime {
-  zone = tzdata.load(company.zone else "UTC") else panic("only known zones are saved")
-  local = zone.to_local(at)
-  WallTime { day: local.date, minute: times.minute_of(local.time) }
+// A rehearsal at such a time would count more minutes of practice than it ran for.
+pub fn State.do_clocks_skip(self, slot: Slot) -> Bool {
+  studio_clock.skipped_on(@company.zone, slot.day).any(it => it.overlaps(slot.span))
 }
 
 pub const database = saved_state.Database<State>.new()

@@ -3,7 +3,7 @@ import locale
 import router
 import widgets/dialog { Dialog }
 import widgets/toasts
-import ../../share/times { Slot }
+import ../../share/times { Slot, clocks_skip_then }
 import ../../src/booking
 import ../../src/planner { Offer, Plan }
 import ../../src/ranking { Candidate, Prospect }
@@ -54,6 +54,7 @@ pub view Offers(plan: Plan) {
 
 fn hindrance_to(plan: Plan) -> Text? {
   if plan.has_passed { return "That time has already passed." }
+  if plan.do_clocks_skip { return clocks_skip_then }
   if plan.own_availability is :free { return none }
   "You're {wording.availability(plan.own_availability)} then, so you can't lead this one."
 }
