@@ -1,17 +1,18 @@
+import calls { Edit }
 import server/access_test { Customer }
-import server/scenarios { anonymous, wait }
+import server/scenarios { anonymous, move_clock, wait }
 import server/two_worlds
-import ../share/times { Slot, Span, on_march }
+import ../share/times { Slot, Span, march, on_march }
 import ./account { joined, signed_in }
-import ./attendance { attend }
-import ./booking { booked }
+import ./attendance { attend, attendance_reply }
+import ./booking { booked, in_studio }
 import ./busy { once }
 import ./main { play }
 import ./people { invited }
 import ./pieces { titled }
-import ./troupe { Member, choreographer, dancer, section_for }
+import ./troupe { Member, Troupe, choreographer, dancer, gather, section_for }
 import ./planner
-import ./sections { recast }
+import ./sections { recast, saved_section }
 
 // This fails if a user can see or change what's another's, or use what's only for staff. It finds
 // each export by itself, so keep it when you replace the example. If the app is meant to share
@@ -78,6 +79,58 @@ test "a choreographer can tell when a dancer is busy, but not why" with scenario
       () => ann.client.post_call(Server.busy.add(once(1, "17:00", "18:00", "Lecture"))),
     )
     expect mara.client.send(Server.planner.plan(none, 17 * 60, 60, "")).blocked.size == 1
+  })
+}
+
+// Bo and Theo dance in Opening with Ann, and Theo can look up her diary since she's in his Solo.
+test "castmates can't tell whether a dancer came, or how much she has practiced" with scenarios {
+  set_time_limit(10m)
+  is_called = each(true, false)
+  two_worlds.run(play, worlds => {
+    Troupe { mara, theo, ann, bo, undertow, opening, .. } = gather()
+    recast(mara, undertow, opening, section_for("Opening", 30, [], [ann, bo, theo]))
+    called: List<Member> = if is_called { [ann, bo] } else { [bo] }
+    id = booked(mara, opening, on_march(1, "09:01", "09:41"), called)
+    move_clock(1h)
+    _ = worlds.secretly_either(
+      owner: ann.client,
+      outsiders: [bo.client, theo.client],
+      () => attendance_reply(mara, id, [(ann, 40), (bo, 20)]),
+      () => attendance_reply(mara, id, [(bo, 20)]),
+    )
+
+    // These are compared too, and a search of the arguments might not find them.
+    for outsider in [bo, theo] {
+      _ = outsider.client.send(Server.planner.plan(march(1), 9 * 60, 60, ""))
+      _ = outsider.client.post_call(Server.planner.plan(march(1), 9 * 60, 60, undertow))
+      _ = outsider.client.post_call(Server.attendance.record(id, Edit.of([], [])))
+    }
+  })
+}
+
+// She's busy for one rehearsal that she's called to, and for one that she isn't.
+test "a castmate can't tell that a dancer is busy" with scenarios {
+  set_time_limit(10m)
+  two_worlds.run(play, worlds => {
+    Troupe { mara, ann, bo, undertow, opening, .. } = gather()
+    recast(mara, undertow, opening, section_for("Opening", 120, [], [ann, bo]))
+    _ = booked(mara, opening, on_march(2, "16:00", "17:00"), [ann, bo])
+    without_her = booked(mara, opening, on_march(2, "17:00", "18:00"), [bo])
+    bo.client.send(Server.busy.add(once(3, "10:00", "11:00")))
+    _ = worlds.secretly(
+      owner: ann.client,
+      outsiders: [bo.client, anonymous()],
+      () => ann.client.post_call(Server.busy.add(once(2, "15:00", "20:00"))),
+    )
+
+    // A refusal that came before the test of who is asking would say that she's busy.
+    evening = on_march(2, "18:00", "19:00")
+    _ = bo.client.post_call(Server.booking.book(opening, evening, [ann.id], in_studio))
+    _ = bo.client.post_call(Server.booking.call(without_her, ann.id))
+    was = saved_section(bo, undertow, opening).details
+    needing_her = Edit.of(was, section_for("Opening", 120, [ann], [bo]))
+    _ = bo.client.post_call(Server.sections.update(opening, needing_her))
+    _ = bo.client.post_call(Server.planner.plan(march(2), 18 * 60, 60, undertow))
   })
 }
 

@@ -1,5 +1,5 @@
 import tasks
-import server/scenarios { wait }
+import server/scenarios { Reply, wait }
 import ../share/times { on_march }
 import ./booking { booked }
 import ./main { play }
@@ -12,7 +12,14 @@ with scenarios
 
 // Records that just these dancers came, each for so many minutes.
 pub fn attend(leader: Member, id: Str, came: [(Member, Int)]) {
-  saved = leader.client.send(Server.attendance.sheet(id))
+  _ = leader.client.send(Server.attendance.record(id, marking(leader, id, came)))
+}
+
+pub fn attendance_reply(leader: Member, id: Str, came: [(Member, Int)]) -> Reply {
+  leader.client.post_call(Server.attendance.record(id, marking(leader, id, came)))
+}
+
+fn marking(leader: Member, id: Str, came: [(Member, Int)]) -> Edit<List<Mark>> {
   marks = came.map(((member, minutes)) => Mark {
     dancer_id: member.id,
     name: "",
@@ -20,7 +27,7 @@ pub fn attend(leader: Member, id: Str, came: [(Member, Int)]) {
     minutes,
   })
 
-  _ = leader.client.send(Server.attendance.record(id, Edit.of(saved, marks)))
+  Edit.of(leader.client.send(Server.attendance.sheet(id)), marks)
 }
 
 // Gives what each dancer has practiced in each section, as in "Ann 60, Bo 0".
