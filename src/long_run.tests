@@ -1,0 +1,313 @@
+// Plays long runs of drawn steps on the server and on the model in model.tests. They have to allow
+// the same steps, and then show everyone the same things.
+import calls { CallError, Edit, Seen }
+import random
+import server/scenarios { checkpoint, kill, move_clock, start }
+import ../share/times { Slot, Span, clock_at, march }
+import ./account { signed_in }
+import ./agenda
+import ./attendance { attend }
+import ./booking { booked }
+import ./busy { BusyDetails, once }
+import ./main { play }
+import ./model { Absence, Casting, Hours, Model, Part }
+import ./people
+import ./pieces
+import ./planner
+import ./sections { CastMember, recast }
+import ./troupe { Member, Troupe, director, gather, section_for }
+
+with scenarios
+
+test "the server agrees with a plain model" (seed: u32) {
+  set_time_limit(10m)
+  play(() => { _ = long_run(seed, 100) })
+}
+
+// Otherwise a run in which nearly everything was refused would pass.
+test "a longer run has every kind of step both allowed and refused" {
+  set_time_limit(10m)
+  play(() => {
+    outcomes = long_run(1, 1_000)
+    for step in ["book", "call", "cancel", "record", "recast"] {
+      expect outcomes.count(it => it == "{step} true") >= 5
+      expect outcomes.count(it => it == "{step} false") >= 5
+    }
+  })
+}
+
+const names: List<Text> = ["Ann", "Bo", "Cy", "Mara", "Theo"]
+
+// `section_ids` and `rehearsal_ids` are in the order of the model's parts and sessions.
+type Run {
+  rng: random.Rng,
+  model: Model,
+  office: Member,
+  members: Map<Text, Member>,
+  piece_ids: Map<Text, Text>,
+  section_ids: List<Text>,
+  rehearsal_ids: List<Text> = [],
+  outcomes: List<Text> = [],
+}
+
+// Returns whether each step was allowed.
+fn long_run(seed: u32, steps: Int) -> List<Text> {
+  Troupe { mara, theo, ann, bo, cy, undertow, static, opening, duet, solo } = gather()
+  parts: List<Part> = [
+    part("Opening", "Mara", Casting {
+      dancers: ["Ann", "Bo", "Cy"],
+      essential: ["Ann"],
+      needed: 120,
+    }),
+    part("Duet", "Mara", Casting { dancers: ["Bo", "Cy"], essential: ["Bo", "Cy"], needed: 90 }),
+    part("Solo", "Theo", Casting { dancers: ["Ann"], essential: ["Ann"], needed: 60 }),
+  ]
+
+  var run = Run {
+    rng: random.new(seed),
+    model: Model { now: 9 * 60, parts },
+    office: director(),
+    members: Map.of(
+      [("Ann", ann), ("Bo", bo), ("Cy", cy), ("Mara", mara), ("Theo", theo)],
+      it => (Text(it.0), it.1),
+    ),
+    piece_ids: Map.of([("Mara", undertow), ("Theo", static)], it => (Text(it.0), it.1)),
+    section_ids: [opening, duet, solo],
+  }
+
+  for _ in 0..steps {
+    run.step()
+    run.compare()
+  }
+
+  run.outcomes
+}
+
+fn part(title: Str, owner: Str, casting: Casting) -> Part { Part { title, owner, casting } }
+
+fn Run.step(edit self) {
+  match @rng.below(100) {
+    0..=29 => @book()
+    30..=37 => @call()
+    38..=43 => @cancel()
+    44..=61 => @record()
+    62..=73 => @recast()
+    74..=78 => @add_absence()
+    79..=80 => @remove_absence()
+    81..=84 => @disable_or_enable()
+    85..=87 => @archive_or_bring_back()
+    88 => {
+      kill()
+      start([])
+    }
+    else => @wait()
+  }
+}
+
+// ## Drawing
+
+fn Run.one_in(edit self, count: Int) -> Bool { @rng.below(count) == 0 }
+fn Run.anyone(edit self) -> Text { copy names[@rng.below(names.size)] }
+
+fn Run.some_of(edit self, people: [Text], percent: Int) -> List<Text> {
+  var chosen = List<Text>()
+  for person in people {
+    if @rng.below(100) < percent { chosen.push(person) }
+  }
+
+  chosen
+}
+
+// It's usually the section's choreographer who acts.
+fn Run.actor_for(edit self, part: Int) -> Text {
+  if @one_in(10) { @anyone() } else { copy @model.parts[part].owner }
+}
+
+// These are quarters of an hour, close to now, so that they often overlap or just touch.
+fn Run.hours(edit self) -> Hours {
+  if @one_in(3) and @model.sessions.last() is some(latest) and latest.hours.from > @model.now {
+    return latest.hours
+  }
+
+  from = @model.now + 15 * (@rng.below(12) - 1)
+  Hours { from, to: min(from + 15 * (1 + @rng.below(5)), (from / 1440 + 1) * 1440) }
+}
+
+fn Run.recent_session(edit self, among: Int) -> Int? {
+  count = @model.sessions.size
+  if count == 0 { none } else { count - 1 - @rng.below(min(count, among)) }
+}
+
+fn slot_at(hours: Hours) -> Slot {
+  day = march(1).plus_days(hours.from / 1440) else panic("a run only lasts for days")
+  from = hours.from % 1440
+  Slot { day, span: Span { from, to: from + hours.to - hours.from } }
+}
+
+fn Run.members_named(self, people: [Text]) -> List<Member> { people.map(it => copy @members[it]) }
+
+// ## Steps
+
+// A 500 isn't a refusal. It would mean that a mutation had tried to break one of `State.rules`.
+fn is_accepted(request: fn() fails CallError) -> Bool {
+  request() catch refusal {
+    expect refusal.kind is :invalid | :forbidden | :not_found | :signed_out
+    return false
+  }
+
+  true
+}
+
+fn Run.agree(edit self, step: Str, server: Bool, model: Bool) {
+  expect "{step} {server}" == "{step} {model}"
+  @outcomes.push("{step} {model}")
+}
+
+fn Run.book(edit self) {
+  part = @rng.below(3)
+  (actor, hours, casting) = (@actor_for(part), @hours(), copy @model.parts[part].casting)
+  wanted = casting.essential + @some_of(casting.dancers, 35)
+  called = if @one_in(8) { @some_of(names, 40) } else { names.filter(it => wanted.has(it)) }
+  var id = ""
+  server = is_accepted(() => {
+    id = booked(@members[actor], @section_ids[part], slot_at(hours), @members_named(called))
+  })
+
+  @agree("book", server, not @model.gone.has(actor) and @model.book(actor, part, hours, called))
+  if server { @rehearsal_ids.push(id) }
+}
+
+fn Run.call(edit self) {
+  at = @recent_session(2) else return
+  (actor, person) = (@actor_for(@model.sessions[at].part), @anyone())
+  request = Server.booking.call(@rehearsal_ids[at], @members[person].id)
+  server = is_accepted(() => @members[actor].client.send(request))
+  @agree("call", server, not @model.gone.has(actor) and @model.call(actor, at, person))
+}
+
+fn Run.cancel(edit self) {
+  at = @recent_session(5) else return
+  actor = @actor_for(@model.sessions[at].part)
+  server = is_accepted(() => @members[actor].client.send(Server.booking.cancel(@rehearsal_ids[at])))
+  @agree("cancel", server, not @model.gone.has(actor) and @model.cancel(actor, at))
+}
+
+fn Run.record(edit self) {
+  at = @recent_session(6) else return
+  session = copy @model.sessions[at]
+  (actor, cast) = (@actor_for(session.part), copy @model.parts[session.part].casting.dancers)
+  length = session.hours.to - session.hours.from
+  var came = Map<Text, Int>()
+  for person in @some_of(session.called, 70) + @some_of(cast, 60) + @some_of(names, 3) {
+    came[person] = if @one_in(3) { 1 + @rng.below(length + 1) } else { length }
+  }
+
+  marks = came.map((person, minutes) => (copy @members[person], minutes))
+  server = is_accepted(() => attend(@members[actor], @rehearsal_ids[at], marks))
+  @agree("record", server, not @model.gone.has(actor) and @model.record(actor, at, came))
+}
+
+fn Run.recast(edit self) {
+  part = @rng.below(3)
+  actor = @actor_for(part)
+  dancers = @some_of(names[..3], 65) + @some_of(names[3..], 20)
+  casting = Casting { dancers, essential: @some_of(dancers, 20), needed: 60 * (1 + @rng.below(4)) }
+  Part { title, owner, .. } = copy @model.parts[part]
+  others = dancers.filter(it => not casting.essential.has(it))
+  details =
+    section_for(title, casting.needed, @members_named(casting.essential), @members_named(others))
+  server =
+    is_accepted(() => recast(@members[actor], @piece_ids[owner], @section_ids[part], details))
+  @agree("recast", server, not @model.gone.has(actor) and @model.recast(actor, part, casting))
+}
+
+fn Run.add_absence(edit self) {
+  absence = Absence { person: @anyone(), hours: @hours(), days: 1 + @rng.below(2) }
+  if @model.gone.has(absence.person) or absence.hours.from < @model.now { return }
+  Slot { day, span } = slot_at(absence.hours)
+  details = BusyDetails {
+    ..once(1, "10:00", "11:00", "{@model.absences.size}"),
+    first_day: day,
+    last_day: day.plus_days(absence.days - 1),
+    from: clock_at(span.from),
+    to: clock_at(span.to),
+  }
+
+  @members[absence.person].client.send(Server.busy.add(details))
+  @model.absences.push(absence)
+}
+
+// An absence's reason is its place in the model's list.
+fn Run.remove_absence(edit self) {
+  person = @anyone()
+  if @model.gone.has(person) { return }
+  entry = copy @members[person].client.send(Server.busy.mine()).last() else return
+  @members[person].client.send(Server.busy.delete(Seen.of(entry)))
+  @model.absences[entry.details.reason.to_int() else panic("it's a number")].days = 0
+}
+
+fn Run.disable_or_enable(edit self) {
+  if @model.gone.pop() is some(back) {
+    @office.client.send(Server.people.set_disabled(@members[back].id, false))
+    @members[back].client = signed_in(back)
+  } else if @one_in(2) {
+    person = @anyone()
+    @office.client.send(Server.people.set_disabled(@members[person].id, true))
+    @model.disable(person)
+  }
+}
+
+fn Run.archive_or_bring_back(edit self) {
+  owner = copy @model.archived.first() else copy names[3 + @rng.below(2)]
+  is_archived = not @model.archived.has(owner)
+  if @model.gone.has(owner) or (is_archived and @one_in(2)) { return }
+  @members[owner].client.send(Server.pieces.set_archived(@piece_ids[owner], is_archived))
+  @model.archived = if is_archived { [owner] } else { [] }
+}
+
+fn Run.wait(edit self) {
+  @model.now += if @one_in(10) { 14 * 60 } else { 15 * (1 + @rng.below(6)) }
+  then = march(1).start_of_day() + 1m * @model.now
+  move_clock(Duration.from_ms(then.ms() - checkpoint().at))
+}
+
+// ## Comparing
+
+fn Run.compare(edit self) {
+  for person in names.filter(it => not @model.gone.has(it)) {
+    expect @agenda_of(person) == @model.agenda(person)
+    expect not @model.has_practiced_twice_at_once(person)
+  }
+
+  (owner, hours) = (copy names[3 + @rng.below(2)], @hours())
+  if @model.gone.has(owner) or hours.from <= @model.now { return }
+  Slot { day, span } = slot_at(hours)
+  plan = @members[owner].client.send(Server.planner.plan(day, span.from, span.length(), ""))
+  offers = plan.offers.map(offer => {
+    free = offer.candidate.dancers.filter(it => it.availability is :free).map(it => it.member)
+    "{offer.candidate.title} {offer.need}: {listed(free)}"
+  })
+
+  expect offers == @model.ranking(owner, hours)
+  expect (plan.own_availability is :free) == @model.is_free(owner, hours)
+}
+
+fn listed(members: [CastMember]) -> Text { members.map(it => it.name).sorted().join(" ") }
+
+fn Run.place_of(self, id: Str) -> Int { @rehearsal_ids.find(id) else panic("nobody booked that") }
+
+fn Run.agenda_of(self, person: Str) -> List<Text> {
+  seen = @members[person].client.send(Server.agenda.mine())
+  var lines = seen.upcoming.map(it => {
+    is_off = it.status is :canceled
+    "call {@place_of(it.id)}: {listed(it.called)}, off {is_off}, {listed(it.conflicts)}"
+  })
+
+  lines += seen.to_record.map(it => "to record {@place_of(it.id)}")
+  lines += seen.missed.map(it => "missed {@place_of(it.id)}: had {it.own_minutes}")
+  lines += seen.practice.flat_map(section => {
+    section.dancers.map(it => "{section.title}: had {it.practiced}, lacks {it.lacking}")
+  })
+
+  lines.sorted()
+}

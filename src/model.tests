@@ -1,0 +1,217 @@
+// A slow and plain company, written from SPEC.md and NOTES.md, which long_run.tests compares the
+// server with. It imports none of the app's code, so that a slip there can't be here too.
+//
+// People go by their names. A time is a count of minutes from the start of Monday, March 1.
+
+pub data Hours { from: Int, to: Int }
+
+fn Hours.share_a_minute(self, other: Hours) -> Bool {
+  List.filled_by(@to - @from, i => @from + i).any(minute => other.from <= minute < other.to)
+}
+
+pub data Casting { dancers: List<Text>, essential: List<Text>, needed: Int }
+pub data Part { title: Text, owner: Text, casting: Casting }
+
+pub data Session {
+  part: Int,
+  hours: Hours,
+  called: List<Text>,
+  is_canceled: Bool = false,
+  came: Map<Text, Int>? = none,
+}
+
+// It comes on so many days in a row.
+pub data Absence { person: Text, hours: Hours, days: Int }
+
+pub data Model {
+  now: Int,
+  parts: List<Part>,
+  sessions: List<Session> = [],
+  absences: List<Absence> = [],
+  gone: List<Text> = [],
+  archived: List<Text> = [],  // Each choreographer has one piece, which goes by their name.
+}
+
+fn Model.leader(self, session: Session) -> Text { copy @parts[session.part].owner }
+
+fn Model.is_upcoming(self, session: Session) -> Bool {
+  not session.is_canceled and session.came is none and @now < session.hours.from
+}
+
+fn Model.is_away(self, person: Str, hours: Hours) -> Bool {
+  for absence in @absences.filter(it => it.person == person) {
+    for day in 0..absence.days {
+      later = Hours { from: absence.hours.from + day * 1440, to: absence.hours.to + day * 1440 }
+      if later.share_a_minute(hours) { return true }
+    }
+  }
+
+  @gone.has(person)
+}
+
+fn Model.is_in_other(self, person: Str, hours: Hours, except: Int) -> Bool {
+  for at, session in @sessions {
+    is_there =
+      @leader(session) == person or session.called.has(person) or minutes_at(session, person) > 0
+    if at != except and is_there and not session.is_canceled and session.hours.share_a_minute(hours) {
+      return true
+    }
+  }
+
+  false
+}
+
+pub fn Model.is_free(self, person: Str, hours: Hours, except: Int = -1) -> Bool {
+  not @is_away(person, hours) and not @is_in_other(person, hours, except)
+}
+
+fn minutes_at(session: Session, person: Str) -> Int {
+  if session.came is some(came) { came.get(person) else 0 } else { 0 }
+}
+
+// ## Changes
+// Each returns whether it's allowed, and changes nothing if it isn't.
+
+pub fn Model.book(edit self, actor: Str, part: Int, hours: Hours, called: List<Text>) -> Bool {
+  Part { owner, casting, .. } = copy @parts[part]
+  is_allowed = actor == owner
+    and not @archived.has(owner)
+    and @now < hours.from
+    and @is_free(owner, hours)
+    and not called.is_empty()
+    and casting.essential.all(it => called.has(it))
+    and called.all(it => casting.dancers.has(it) and @is_free(it, hours))
+  if is_allowed { @sessions.push(Session { part, hours, called }) }
+
+  is_allowed
+}
+
+pub fn Model.call(edit self, actor: Str, at: Int, person: Str) -> Bool {
+  session = copy @sessions[at]
+  if actor != @leader(session) or not @is_upcoming(session) { return false }
+  if session.called.has(person) { return true }
+  if not @parts[session.part].casting.dancers.has(person) { return false }
+  if not @is_free(person, session.hours, except: at) { return false }
+  @sessions[at].called.push(person)
+  true
+}
+
+pub fn Model.cancel(edit self, actor: Str, at: Int) -> Bool {
+  if actor != @leader(@sessions[at]) or @sessions[at].came is not none { return false }
+  @sessions[at].is_canceled = true
+  true
+}
+
+pub fn Model.record(edit self, actor: Str, at: Int, came: Map<Text, Int>) -> Bool {
+  session = copy @sessions[at]
+  if actor != @leader(session) or session.is_canceled or @now < session.hours.from { return false }
+  for person, minutes in came {
+    is_listed = @parts[session.part].casting.dancers.has(person)
+      or session.called.has(person)
+      or minutes_at(session, person) > 0
+    if not is_listed or minutes > session.hours.to - session.hours.from { return false }
+    if @is_in_other(person, session.hours, at) { return false }
+  }
+
+  @sessions[at].came = came
+  true
+}
+
+pub fn Model.recast(edit self, actor: Str, part: Int, casting: Casting) -> Bool {
+  if actor != @parts[part].owner { return false }
+  var sessions = copy @sessions
+  for at, session in @sessions {
+    if session.part != part or not @is_upcoming(session) { continue }
+    var called = session.called.filter(it => casting.dancers.has(it))
+    for person in casting.essential.filter(it => not session.called.has(it)) {
+      if not @is_free(person, session.hours, except: at) { return false }
+      called.push(person)
+    }
+
+    if called.is_empty() { return false }
+    sessions[at].called = called
+  }
+
+  @sessions = sessions
+  @parts[part].casting = casting
+  true
+}
+
+pub fn Model.disable(edit self, person: Str) {
+  @gone.push(person)
+  for at in 0..@sessions.size {
+    if @leader(@sessions[at]) == person and @is_upcoming(@sessions[at]) {
+      @sessions[at].is_canceled = true
+    }
+  }
+}
+
+// ## What people see
+
+fn Model.practiced(self, part: Int, person: Str) -> Int {
+  @sessions.filter(it => it.part == part).sum(it => minutes_at(it, person))
+}
+
+fn Model.lacking(self, part: Int, person: Str) -> Int {
+  max(0, @parts[part].casting.needed - @practiced(part, person))
+}
+
+fn Model.dances(self, person: Str, part: Int) -> Bool {
+  Part { owner, casting, .. } = @parts[part]
+  casting.dancers.has(person) and not @archived.has(owner) and not @gone.has(owner)
+}
+
+// Returns a line for each thing on someone's first screen, sorted.
+pub fn Model.agenda(self, person: Str) -> List<Text> {
+  var lines = List<Text>()
+  for at, session in @sessions {
+    leads = @leader(session) == person
+    if (leads or session.called.has(person)) and @now < session.hours.to {
+      is_live = not session.is_canceled and session.came is none
+      clashing = session.called
+        .filter(it => is_live and (leads or it == person) and @is_away(it, session.hours))
+      called = session.called.sorted().join(" ")
+      lines.push("call {at}: {called}, off {session.is_canceled}, {clashing.sorted().join(" ")}")
+    }
+
+    if leads and not session.is_canceled and session.came is none and @now >= session.hours.from {
+      lines.push("to record {at}")
+    }
+
+    minutes = minutes_at(session, person)
+    if session.came is not none
+        and @dances(person, session.part)
+        and minutes < session.hours.to - session.hours.from {
+      lines.push("missed {at}: had {minutes}")
+    }
+  }
+
+  for at, part in @parts {
+    if @dances(person, at) {
+      lines.push("{part.title}: had {@practiced(at, person)}, lacks {@lacking(at, person)}")
+    }
+  }
+
+  lines.sorted()
+}
+
+// Returns the sections that could be rehearsed then, best first, each with its need and free dancers.
+pub fn Model.ranking(self, owner: Str, hours: Hours) -> List<Text> {
+  var found = List<(Int, Int, Int, Text)>()
+  for at, part in @parts {
+    free = part.casting.dancers.filter(it => @is_free(it, hours)).sorted()
+    if part.owner != owner or @archived.has(owner) or free.is_empty() { continue }
+    if not part.casting.essential.all(it => free.has(it)) { continue }
+    need = free.sum(it => @lacking(at, it))
+    missing = part.casting.dancers.size - free.size
+    found.push((-need, missing, at, "{part.title} {need}: {free.join(" ")}"))
+  }
+
+  found.sorted().map(it => it.3)
+}
+
+// The harm that the rules are there to prevent, whatever they say.
+pub fn Model.has_practiced_twice_at_once(self, person: Str) -> Bool {
+  hours = @sessions.filter(it => minutes_at(it, person) > 0).map(it => it.hours)
+  hours.any(one => hours.count(other => other.share_a_minute(one)) > 1)
+}
