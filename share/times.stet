@@ -40,10 +40,14 @@ pub fn Span.overlaps(self, other: Span) -> Bool {
 pub fn Slot.overlaps(self, other: Slot) -> Bool { @day == other.day and @span.overlaps(other.span) }
 
 pub fn Slot.has_begun(self, now: WallTime) -> Bool {
+  claim result == ((@day, @span.from) <= (now.day, now.minute))
+
   @day < now.day or (@day == now.day and @span.from <= now.minute)
 }
 
 pub fn Slot.has_ended(self, now: WallTime) -> Bool {
+  claim result == ((@day, @span.to) <= (now.day, now.minute))
+
   @day < now.day or (@day == now.day and @span.to <= now.minute)
 }
 

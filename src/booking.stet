@@ -1,7 +1,7 @@
 // Booking a rehearsal, changing who is called to it, and canceling it.
 import calls { Edit }
 import server/backend { Tx }
-import ../share/times { Slot, clocks_skip_then }
+import ../share/times { Slot, WallTime, clocks_skip_then }
 import ./access
 import ./diary { availability_of, is_free }
 import ./rows { Cast, Label, Note, Rehearsal, Section }
@@ -20,6 +20,23 @@ export mutation book(
   called: Cast,
   notice: Notice,
 ) -> Text {
+  // The rules on saved rows would all hold if every booking were refused.
+  claim succeeds == may_book(
+    old db,
+    (old tx).user_id,
+    (old db).wall_time((old tx).now),
+    section_id,
+    slot,
+    called,
+  )
+  claim if succeeds {
+    db.rehearsals.row(result) is some(it)
+      and it.section_id == section_id
+      and it.slot == slot
+      and it.called == called
+      and it.outcome is :booked
+  }
+
   section = access.own_section(db, tx.user_id, section_id)
   if db.is_archived(section.piece_id) { fail calls.invalid("That piece is archived.") }
   if slot.has_begun(db.wall_time(tx.now)) { fail calls.invalid("That time has already passed.") }
@@ -54,6 +71,26 @@ export mutation book(
   })
 
   id
+}
+
+spec fn may_book(
+  db: State,
+  user_id: Str,
+  now: WallTime,
+  section_id: Str,
+  slot: Slot,
+  called: [Text],
+) -> Bool {
+  section = db.sections.row(section_id) else return false
+  piece = db.pieces.row(section.piece_id) else return false
+  piece.choreographer_id == user_id
+    and not piece.is_archived
+    and not slot.has_begun(now)
+    and not db.do_clocks_skip(slot)
+    and is_free(db, user_id, slot)
+    and called.size > 0
+    and (every id in section.essential { called.has(id) })
+    and (every id in called { section.dancers.has(id) and is_free(db, id, slot) })
 }
 
 fn check_can_call(db: State, section: Section, slot: Slot, dancer_id: Str) {

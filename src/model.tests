@@ -53,7 +53,10 @@ fn Model.is_in_other(self, person: Str, hours: Hours, except: Int) -> Bool {
   for at, session in @sessions {
     is_there =
       @leader(session) == person or session.called.has(person) or minutes_at(session, person) > 0
-    if at != except and is_there and not session.is_canceled and session.hours.share_a_minute(hours) {
+    if at != except
+        and is_there
+        and not session.is_canceled
+        and session.hours.share_a_minute(hours) {
       return true
     }
   }
@@ -168,8 +171,9 @@ pub fn Model.agenda(self, person: Str) -> List<Text> {
     leads = @leader(session) == person
     if (leads or session.called.has(person)) and @now < session.hours.to {
       is_live = not session.is_canceled and session.came is none
-      clashing = session.called
-        .filter(it => is_live and (leads or it == person) and @is_away(it, session.hours))
+      clashing = session.called.filter(
+        it => is_live and (leads or it == person) and @is_away(it, session.hours)
+      )
       called = session.called.sorted().join(" ")
       lines.push("call {at}: {called}, off {session.is_canceled}, {clashing.sorted().join(" ")}")
     }
@@ -195,7 +199,8 @@ pub fn Model.agenda(self, person: Str) -> List<Text> {
   lines.sorted()
 }
 
-// Returns the sections that could be rehearsed then, best first, each with its need and free dancers.
+// Returns the sections that could be rehearsed then, best first, each with its need and free
+// dancers.
 pub fn Model.ranking(self, owner: Str, hours: Hours) -> List<Text> {
   var found = List<(Int, Int, Int, Text)>()
   for at, part in @parts {

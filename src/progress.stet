@@ -1,7 +1,7 @@
 // How close each section is to having the practice that it needs.
 import server/backend { User }
 import ./access
-import ./practice { Lacking, minutes_lacking, minutes_practiced }
+import ./practice { Lacking, minutes_attended, minutes_lacking, minutes_practiced }
 import ./rows { Section }
 import ./sections { CastMember, cast_members }
 import ./state { State }
@@ -19,6 +19,24 @@ pub data SectionProgress {
 
 // This has the whole cast for the section's choreographer, and for a dancer just themselves.
 pub fn progress_of(db: State, user_id: Str, id: Str, section: Section) -> SectionProgress {
+  claim every it in result.dancers {
+    it.member.id == user_id or db.pieces.row(section.piece_id)?.choreographer_id == user_id
+  }
+
+  // Each figure is that dancer's own, from this section's rehearsals.
+  spec held = db.rehearsals_of(id).map(row => row.1)
+  claim every it in result.dancers {
+    it.practiced == minutes_attended(held, it.member.id)
+      and it.lacking == max(0, section.minutes_needed - it.practiced)
+      and it.member.is_essential == section.essential.has(it.member.id)
+  }
+
+  // The choreographer is shown just the cast, and all of it.
+  claim every it in result.dancers { section.dancers.has(it.member.id) }
+  claim if db.pieces.row(section.piece_id)?.choreographer_id == user_id {
+    every dancer_id in section.dancers { result.dancers.any(it => it.member.id == dancer_id) }
+  }
+
   rehearsals = db.rehearsals_of(id).map(row => row.1)
   visible = cast_members(db, section, section.dancers)
     .filter(it => access.may_see_record(db, user_id, section, it.id))

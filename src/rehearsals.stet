@@ -42,6 +42,10 @@ pub fn describe(
   rehearsal: Rehearsal,
   now: WallTime,
 ) -> RehearsalInfo {
+  claim every it in result.conflicts {
+    it.id == user_id or db.choreographs_section(user_id, rehearsal.section_id)
+  }
+
   section = db.sections.get(rehearsal.section_id) else panic("rehearsals go with their section")
   status = status_of(rehearsal, now)
   called = cast_members(db, section, rehearsal.called)
