@@ -10,6 +10,8 @@ pub type Availability = free | busy | rehearsing | gone
 pub data Diary { has_left: Bool, busy: List<Span>, rehearsing: List<Span> }
 
 pub fn diary_of(db: State, person_id: Str, day: Date, since: WallTime) -> Diary {
+  claim is_diary_of(result, db, person_id, day, since)
+
   Diary {
     has_left: db.leavers.has(person_id),
     busy: busy_spans(db, person_id, day),
@@ -90,5 +92,15 @@ pub spec fn is_free(db: State, person_id: Str, slot: Slot) -> Bool {
         and other.involves(person_id)
         and other.slot.overlaps(slot))
       and not (db.busy_times.row(id) is some(busy) and busy.keeps(person_id, slot))
+  }
+}
+
+// It says rightly whether they're free, for any time that day which is still to come.
+pub spec fn is_diary_of(diary: Diary, db: State, person_id: Str, day: Date, now: WallTime) -> Bool {
+  every span: Span {
+    slot = Slot { day, span }
+    if not slot.has_begun(now) {
+      (diary.availability(span) is :free) == is_free(db, person_id, slot)
+    }
   }
 }

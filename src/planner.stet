@@ -3,9 +3,9 @@ import time { Date }
 import server/backend { Now, User }
 import ../share/times { Slot, Span, WallTime, minutes_in_day }
 import ./access
-import ./diary { Availability, Diary, diary_of }
+import ./diary { Availability, Diary, diary_of, is_diary_of, is_free }
 import ./progress { progress_of }
-import ./ranking { Candidate, Prospect, rank }
+import ./ranking { Candidate, Prospect, has_its_dancers, rank }
 import ./rows { Section }
 import ./state { State }
 import ./studio_clock
@@ -46,11 +46,32 @@ export query plan(
   length: Length,
   piece_id: Text,
 ) -> Plan {
+  // For a time that's still to come, the planner is right about who is free.
+  claim if succeeds and not result.has_passed {
+    every offer in result.offers { knows_who_is_free(db, offer.candidate, result.slot) }
+  }
+
+  claim if succeeds and not result.has_passed {
+    every held_back in result.blocked { knows_who_is_free(db, held_back, result.slot) }
+  }
+
+  claim if succeeds {
+    every offer in result.offers { has_its_dancers(offer.candidate) }
+  }
+
+  claim if succeeds {
+    every held_back in result.blocked { not has_its_dancers(held_back) }
+  }
+
   clock = db.wall_time(now)
   slot = Slot { day: day else next_day_with(from, clock), span: span_from(from, length) }
   sections = own_candidates(db, user.id, piece_id, clock)
   diaries = diaries_on(db, user.id, sections, slot.day, clock)
   candidates = during(slot.span, sections, diaries)
+  prove if not slot.has_begun(clock) {
+    every it in candidates { knows_who_is_free(db, it, slot) }
+  }
+
   people = diaries.map((id, diary) => PersonDay {
     id,
     name: db.name_of(id),
@@ -68,6 +89,12 @@ export query plan(
     people: people.sorted_by(person => (person.id != user.id, person.name.lower_ascii())),
     week: week_with(slot.day, clock.day)
       .map(date => outlook(db, user.id, sections, date, length, clock)),
+  }
+}
+
+spec fn knows_who_is_free(db: State, candidate: Candidate, slot: Slot) -> Bool {
+  every it in candidate.dancers {
+    (it.availability is :free) == is_free(db, it.member.id, slot)
   }
 }
 
@@ -127,6 +154,8 @@ fn diaries_on(
   day: Date,
   now: WallTime,
 ) -> Map<Text, Diary> {
+  claim every id, diary in result { is_diary_of(diary, db, id, day, now) }
+
   var ids = Set.of(sections.flat_map(section => section.dancers.map(it => it.member.id)))
   ids.add(user_id)
   var diaries = Map<Text, Diary>()
@@ -140,6 +169,12 @@ fn during(
   take sections: List<Candidate>,
   diaries: Map<Text, Diary>,
 ) -> List<Candidate> {
+  claim every section in result {
+    every it in section.dancers {
+      diaries.get(it.member.id) is some(diary) and it.availability == diary.availability(span)
+    }
+  }
+
   for edit section in sections {
     for edit dancer in section.dancers {
       dancer.availability = diaries[dancer.member.id].availability(span)

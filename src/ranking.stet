@@ -28,7 +28,7 @@ pub fn Candidate.need(self) -> Int {
 }
 
 // Somebody is free to dance it, and nobody who is essential is missing.
-spec fn has_its_dancers(candidate: Candidate) -> Bool {
+pub spec fn has_its_dancers(candidate: Candidate) -> Bool {
   (any dancer in candidate.dancers { dancer.availability is :free })
     and every dancer in candidate.dancers {
       if dancer.member.is_essential { dancer.availability is :free }

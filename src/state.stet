@@ -83,6 +83,16 @@ pub fn State.is_archived(self, piece_id: Str) -> Bool {
 
 // Returns a section's rehearsals, with their ids.
 pub fn State.rehearsals_of(self, section_id: Str) -> List<(Text, Rehearsal)> {
+  claim every row in result {
+    identical(@rehearsals.row(row.0), some(row.1)) and row.1.section_id == section_id
+  }
+
+  claim every id: Text {
+    if @rehearsals.row(id)?.section_id == section_id { result.any(row => row.0 == id) }
+  }
+
+  claim result.all_distinct(row => row.0)
+
   @rehearsals.all_with_key(it => it.section, section_id).to_list()
 }
 
