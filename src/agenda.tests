@@ -1,8 +1,10 @@
-import test_tabs { css }
+import test_tabs { css, open_blank_tab }
 import server/scenarios { wait }
 import ../share/times { on_march }
+import ./account { sign_in_by_form }
 import ./attendance { attend }
 import ./booking { booked }
+import ./busy { once }
 import ./main { play }
 import ./sections { recast }
 import ./troupe { Troupe, dancer, gather, section_for }
@@ -105,6 +107,9 @@ test "a choreographer sees the whole cast's practice, and a dancer just their ow
       "Ann | 0 min | 160 / 120 | –",
     ]
 
+    expect tab.attribute(css("[aria-label='Bo in Opening']"), "value") == "45"
+    expect tab.texts(css(".practiced.success")) == ["160 / 120"]
+
     own = bo.client.open_tab("/pieces/{undertow}?tab=practice")
     expect own.texts(css(".practiced")) == ["45 / 120", "0 / 90"]
   })
@@ -113,5 +118,62 @@ test "a choreographer sees the whole cast's practice, and a dancer just their ow
 test "a newcomer is asked for their busy times" {
   play(() => {
     expect dancer("Di").client.open_tab("/").is_visible("Enter your busy times")
+  })
+}
+
+test "the next call says when and where, and warns of a conflict" {
+  play(() => {
+    Troupe { mara, ann, opening, .. } = gather()
+    id = booked(mara, opening, on_march(3, "22:00", "23:00"), [ann])
+    ann.client.send(Server.busy.add(once(3, "22:30", "23:30")))
+    wait(24h)
+
+    tab = ann.client.open_tab("/")
+    expect tab.texts(css("hgroup p")) == ["Tuesday, March 2, 2027"]
+    expect tab.texts(css(".next-call .facts .row"))
+      == ["Wed, Mar 3, 10:00 PM – 11:00 PM", "Studio A"]
+    expect tab.texts(css(".upcoming .danger")) == ["You're busy then. Talk to Mara."]
+    expect not ["Plan", "People", "Plan a rehearsal", "You lead", "Set the time zone"].any(
+      label => tab.is_visible(label)
+    )
+    tab.click(css(".next-call"))
+    expect tab.address() == "/rehearsals/{id}"
+
+    leading = mara.client.open_tab("/")
+    expect ["Plan", "People", "Plan a rehearsal", "You lead"].all(
+      label => leading.is_visible(label)
+    )
+    expect leading.texts(css(".upcoming .danger")) == ["Ann (essential) can no longer come."]
+  })
+}
+
+test "a dancer sees the last five that they've missed, and can ask for the rest" {
+  play(() => {
+    Troupe { mara, ann, bo, opening, .. } = gather()
+    var ids = List<Text>()
+    for hour in 10..16 {
+      ids.push(booked(mara, opening, on_march(1, "{hour}:00", "{hour}:{hour}"), [ann, bo]))
+    }
+
+    wait(7h)
+    for id in ids { attend(mara, id, [(ann, 10)]) }
+
+    tab = bo.client.open_tab("/")
+    expect tab.texts(css(".missed .badge")) == [15, 14, 13, 12, 11].map(it => "Absent · {it} min")
+    tab.click("Show all 6")
+    expect tab.count(css(".missed li")) == 6 and not tab.is_visible("Show all 6")
+  })
+}
+
+test "times are the studio's, wherever the reader is" {
+  play(() => {
+    Troupe { mara, ann, opening, .. } = gather()
+    _ = booked(mara, opening, on_march(2, "22:00", "23:00"), [ann])
+    tab = open_blank_tab()
+    tab.set_time_zone("Pacific/Pago_Pago")  // It's still February there.
+    tab.visit("/")
+    sign_in_by_form(tab, "Ann", "a-password")
+    expect tab.is_visible("Monday, March 1, 2027") and tab.is_visible("Next up · tomorrow")
+    expect tab.is_visible("Tue, Mar 2, 10:00 PM – 11:00 PM")
   })
 }

@@ -1,11 +1,13 @@
 import test_tabs { css }
-import server/scenarios { wait }
+import server/scenarios { becomes_true, wait }
 import ../share/times { on_march }
 import ./attendance { practice_seen_by }
 import ./booking { booked }
 import ./busy { once }
 import ./main { play }
-import ./troupe { Troupe, gather }
+import ./people
+import ./sections { recast }
+import ./troupe { Troupe, director, gather, section_for }
 
 with scenarios, test_tabs
 
@@ -84,5 +86,83 @@ test "a piece lists its own rehearsals, latest first" {
       "Mon, Mar 1, 11:30 AM – 12:30 PM | Duet | Studio A | 2 | Under way",
       "Mon, Mar 1, 10:00 AM – 11:00 AM | Opening | Studio A | 3 | Needs attendance",
     ]
+  })
+}
+
+test "ticking everyone called leaves out the rest of the cast, and a sheet can be corrected" {
+  play(() => {
+    Troupe { mara, ann, cy, undertow, opening, .. } = gather()
+    id = booked(mara, opening, on_march(1, "10:00", "11:00"), [ann, cy])
+    wait(3h)
+    tab = mara.client.open_tab("/rehearsals/{id}")
+    expect tab.texts(css(".sheet label")) == ["Ann", "Cy", "Bo (not called)"]
+    expect tab.is_visible("Cancel rehearsal")
+    tab.click("Tick everyone called")
+    tab.click("Save attendance")
+    expect practice_seen_by(mara, undertow)[0] == "Ann 60, Bo 0, Cy 60"
+
+    tab.reload()
+    tab.click("Cy came")
+    tab.click("Bo came")
+    tab.type("Minutes for Bo", "25")
+    tab.click("Save attendance")
+    expect practice_seen_by(mara, undertow)[0] == "Ann 60, Bo 25, Cy 0"
+  })
+}
+
+test "a sheet that's refused names the dancer who was elsewhere, and keeps its ticks" {
+  play(() => {
+    Troupe { mara, theo, ann, bo, static, opening, solo, .. } = gather()
+    recast(theo, static, solo, section_for("Solo", 60, [bo]))
+    id = booked(mara, opening, on_march(1, "10:00", "11:00"), [ann])
+    _ = booked(theo, solo, on_march(1, "10:00", "11:00"), [bo])
+    wait(3h)
+    tab = mara.client.open_tab("/rehearsals/{id}")
+    tab.click("Ann came")
+    tab.click("Bo came")
+    tab.click("Save attendance")
+    expect tab.is_visible("Bo was in another rehearsal then, or was called to one.")
+    tab.click("Bo came")
+    tab.click("Save attendance")
+    expect tab.is_visible("Held") and tab.is_checked("Ann came")
+  })
+}
+
+test "a rehearsal is only canceled once that's confirmed, and then can't be changed" {
+  play(() => {
+    Troupe { mara, ann, bo, cy, undertow, opening, .. } = gather()
+    cy.client.send(Server.busy.add(once(2, "16:00", "17:00")))
+    id = booked(mara, opening, on_march(2, "16:00", "17:00"), [ann])
+    tab = mara.client.open_tab("/pieces/{undertow}?tab=rehearsals")
+    tab.click("Tue, Mar 2, 4:00 PM – 5:00 PM")
+    expect tab.address() == "/rehearsals/{id}"
+    expect tab.attribute(css("hgroup a"), "href") == "/pieces/{undertow}"
+    expect tab.texts(css(".list small")) == ["Free then", "Not free then"]
+    tab.click("Edit place and note")
+    tab.type("Note for the dancers", "Bring knee pads.")
+    tab.click("Save")
+    expect bo.client.open_tab("/rehearsals/{id}").texts(css(".note")) == ["Bring knee pads."]
+
+    tab.click("Cancel rehearsal")
+    tab.click("Keep it")
+    expect tab.is_visible("Upcoming")
+    tab.click("Cancel rehearsal")
+    tab.click("Cancel it")
+    expect tab.is_visible("Canceled")
+    expect not ["Cancel rehearsal", "Call Bo", "Save attendance"].any(it => tab.is_visible(it))
+  })
+}
+
+test "an open screen follows the clock, and names each dancer who can no longer come" {
+  play(() => {
+    Troupe { mara, ann, bo, cy, opening, .. } = gather()
+    id = booked(mara, opening, on_march(1, "09:03", "10:00"), [ann, bo, cy])
+    ann.client.send(Server.busy.add(once(1, "09:30", "10:30")))
+    director().client.send(Server.people.set_disabled(cy.id, true))
+    tab = mara.client.open_tab("/rehearsals/{id}")
+    expect tab.texts(css(".alert")) == ["Ann (essential) and Cy can no longer come."]
+    expect tab.is_visible("Upcoming")
+    wait(3m)
+    expect becomes_true(1m, () => tab.is_visible("Under way"))
   })
 }
