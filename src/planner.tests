@@ -5,10 +5,11 @@ import ./attendance { attend }
 import ./booking { booked }
 import ./busy { once, weekly }
 import ./main { play }
+import ./people
 import ./pieces { titled }
 import ./rehearsals
-import ./sections
-import ./troupe { Member, Troupe, gather, section_for }
+import ./sections { recast }
+import ./troupe { Member, Troupe, director, gather, section_for }
 
 with scenarios
 
@@ -172,5 +173,98 @@ test "a choreographer whose dancer is taken while they're booking is told who" w
     expect slower.is_visible("Ann is in another rehearsal then.")
     slower.click("Cancel")
     expect slower.texts(css(".blocked .muted")) == ["Needs Ann (in a rehearsal)"]
+  })
+}
+
+test "the planner says why each section is held back, and calls only the free" with test_tabs {
+  play(() => {
+    Troupe { mara, ann, bo, cy, undertow, .. } = gather()
+    for details in [
+      section_for("Canon", 30, [cy], [bo]),
+      section_for("Bows", 30, [], [bo]),
+      section_for("Uncast", 30, []),
+    ] {
+      _ = mara.client.send(Server.sections.add(undertow, details))
+    }
+
+    director().client.send(Server.people.set_disabled(cy.id, true))
+    mara.client.send(Server.busy.add(once(2, "06:00", "07:00")))
+    ann.client.send(Server.busy.add(once(3, "06:00", "07:00")))
+    bo.client.send(Server.busy.add(weekly([2, 3, 4], "06:00", "08:00")))
+
+    tab = mara.client.open_tab("/plan?day=2027-03-04&from=360")
+    expect tab.texts(css(".blocked .muted")) == [
+      "Needs Bo (busy) and Cy (left the company)",
+      "Needs Cy (left the company)",
+      "None of its dancers is free",
+      "Nobody is cast yet",
+    ]
+    expect tab.texts(css(".offer .place")) == ["1"]
+    expect tab.texts(css(".offer .away")) == ["Bo busy", "Cy left the company"]
+
+    // Starting at 6:00 stretches the chart to 16 hours.
+    expect tab.attribute(css("[aria-label='Bo: busy'] .busy"), "style") == "left: 0%; width: 12.5%;"
+    expect tab.attribute(css("[aria-label='Ann: free'] .chosen"), "style")
+      == "left: 0%; width: 6.25%;"
+    expect tab.count(css("[aria-label='Cy: left the company'] .busy")) == 1
+
+    tab.type("Day", "2027-03-02")
+    expect tab.is_visible("You're busy then, so you can't lead this one.")
+    expect tab.is_disabled("Book Opening")
+    tab.type("Day", "2027-03-03")
+    expect tab.is_visible("No section can go ahead then. Try one of the colored times.")
+
+    tab.type("Day", "2027-03-04")
+    tab.click("Book Opening")
+    expect tab.texts(css("dialog .ticks label")) == ["Ann ★"]
+    tab.click("Book and call them")
+    expect tab.texts(css(".called .dancer")) == ["Ann ★"]
+  })
+}
+
+test "the planner can be narrowed to one of the choreographer's current pieces" with test_tabs {
+  play(() => {
+    Troupe { mara, theo, ann, undertow, static, .. } = gather()
+    _ = theo.client.send(Server.sections.add(static, section_for("Cameo", 30, [mara])))
+    ember = mara.client.send(Server.pieces.add(titled("Ember")))
+    _ = mara.client.send(Server.sections.add(ember, section_for("Spark", 200, [ann])))
+    shelved = mara.client.send(Server.pieces.add(titled("Shelved")))
+    mara.client.send(Server.pieces.set_archived(shelved, true))
+
+    tab = mara.client.open_tab("/pieces/{undertow}")
+    tab.click("Plan a rehearsal")
+    expect tab.texts(css(".offer h3")) == ["Opening", "Duet"]
+    expect tab.texts(css(".pair label:last-child option")) == ["All of mine", "Undertow", "Ember"]
+    tab.type("Piece", "All of mine")
+    expect tab.texts(css(".offer h3")) == ["Opening", "Spark", "Duet"]
+  })
+}
+
+test "the map has a week of days, each time shaded by its need" with test_tabs {
+  play(() => {
+    Troupe { mara, ann, bo, cy, undertow, duet, .. } = gather()
+    recast(mara, undertow, duet, section_for("Duet", 5, [], [mara]))
+    id = booked(mara, duet, on_march(1, "09:05", "09:10"), [mara])
+    wait(5m)
+    attend(mara, id, [(mara, 5)])
+    cy.client.send(Server.busy.add(once(2, "10:00", "13:00")))
+    bo.client.send(Server.busy.add(once(2, "11:00", "13:00")))
+    ann.client.send(Server.busy.add(once(2, "12:00", "13:00")))
+
+    tab = mara.client.open_tab("/plan")
+    shades = [
+      "9:00 AM: Opening, 360",
+      "10:00 AM: Opening, 240",
+      "11:00 AM: Opening, 120",
+      "12:00 PM: Duet, 0",
+    ].map(it => tab.attribute("Tue, Mar 2, {it} min needed", "data-shade") else "none")
+    expect shades == ["4", "2", "1", "0"]
+    expect tab.texts(css(".week-map .hour"))[..2] == ["8:00 AM", "10:00 AM"]
+    expect tab.texts(css(".week-map .day")).join(", ")
+      == "Mon 1, Tue 2, Wed 3, Thu 4, Fri 5, Sat 6, Sun 7"
+    tab.click("A week later")
+    expect tab.is_visible("Mon, Mar 8, 5:00 PM – 6:00 PM")
+    tab.click("A week earlier")
+    expect tab.is_visible("Mon, Mar 1, 5:00 PM – 6:00 PM")
   })
 }

@@ -1,8 +1,8 @@
 import test_tabs { css }
-import server/scenarios
+import server/scenarios { wait }
 import ../share/times { on_march }
 import ./booking { booked }
-import ./busy { once }
+import ./busy { once, weekly }
 import ./main { play }
 import ./troupe { Troupe, dancer, gather }
 
@@ -64,5 +64,48 @@ test "the calendar has just the dancer's own times and calls, each in its place"
 
     // Rowing stretches the calendar to the 16 hours from 6:00.
     expect tab.attribute(css(".entry:has(a)"), "style") == "top: 50%; height: 12.5%; left: 0%;"
+  })
+}
+
+test "the calendar moves by weeks, and only offers the days that aren't over" {
+  play(() => {
+    tab = dancer("Ann").client.open_tab("/week")
+    expect tab.texts(css(".calendar > p b")) == [1, 2, 3, 4, 5, 6, 7].map(day => "Mar {day}")
+    tab.click("A week later")
+    tab.click("A week later")
+    expect tab.texts(css(".calendar > p b"))[0] == "Mar 15"
+    tab.visit("/week?from=2027-03-02")
+    tab.click("A week earlier")
+    expect tab.is_disabled("Busy on Sun, Feb 28 at 2:00 PM")
+
+    tab.click("Busy on Mon, Mar 1 at 2:00 PM")
+    tab.click("Every week")
+    tab.click("Sun")
+    tab.click("Save")
+    expect tab.texts(css(".busy-times small"))
+      == ["Every Mon and Sun from Mon, Mar 1, 2:00 PM – 3:00 PM"]
+    expect tab.texts(css(".entry b")) == ["Busy"]
+  })
+}
+
+test "each block on the calendar opens its own busy time or rehearsal" {
+  play(() => {
+    Troupe { mara, ann, opening, .. } = gather()
+    id = booked(mara, opening, on_march(2, "20:00", "21:00"), [ann])
+    ann.client.send(Server.busy.add(weekly([5, 3], "10:00", "11:00", "Lab")))
+    ann.client.send(Server.busy.add(once(2, "20:00", "23:30", "Shift")))
+    tab = ann.client.open_tab("/week")
+    expect tab.texts(css(".busy-times small"))[0].starts_with("Every Wed and Fri")
+
+    // The shift stretches the day to midnight, and the rehearsal lies on top of it.
+    expect tab.attribute(css(".entry:has(a)"), "style") == "top: 75%; height: 6.25%; left: 20%;"
+    tab.click(css(".entry b", text: "Shift"))
+    expect tab.value("What is it?") == "Shift"
+    tab.click("Cancel")
+    tab.click("Delete Shift")
+    wait(1m)
+    expect tab.texts(css(".entry b")) == ["Opening", "Lab", "Lab"]
+    tab.click(css(".entry a"))
+    expect tab.address() == "/rehearsals/{id}"
   })
 }
