@@ -1,4 +1,4 @@
-import test_tabs { open_tab }
+import test_tabs { css, open_tab }
 import server/scenarios { TestClient, anonymous, checkpoint }
 import ../share/times { on_march }
 import ./account { address_of, mailed_code, signed_in }
@@ -40,8 +40,33 @@ test "a director invites a choreographer, demotes them, and disables them"
     expect ann.send(Server.people.list()) fails e and e.kind is :forbidden
     office.click("Change ann@example.com")
     office.click("Disable")
+    office.click("Cancel")
+    expect ann.send(Server.people.list()) fails e and e.kind is :forbidden
+    office.click("Change ann@example.com")
+    office.click("Disable")
     office.click("Disable them")
     expect ann.send(Server.people.list()) fails e and e.kind is :signed_out
+    office.click("Change ann@example.com")
+    office.click("Enable")
+    expect signed_in("ann").send(Server.account.me()).name == "ann"
+  })
+}
+
+test "a choreographer invites a dancer, and only the director can withdraw that"
+    with scenarios, test_tabs {
+  play(() => {
+    tab = invited("Mara", :choreographer).0.open_tab("/people")
+    tab.click("Invite someone")
+    expect tab.texts(css("dialog option")) == ["dancer"]
+    tab.type("Their name", "Di")
+    tab.type("Their email", "di@example.com")
+    tab.click("Invite")
+    expect tab.is_visible("di@example.com") and not tab.is_visible("Change di@example.com")
+
+    office = signed_in("admin").open_tab("/people")
+    office.click("Change di@example.com")
+    office.click("Withdraw invitation")
+    expect not office.is_visible("di@example.com")
   })
 }
 

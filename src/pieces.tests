@@ -3,7 +3,8 @@ import server/scenarios { TestClient, anonymous }
 import ./account { join_by_form, joined }
 import ./main { play }
 import ./people { invited }
-import ./troupe { Troupe, gather }
+import ./sections
+import ./troupe { Troupe, gather, section_for }
 
 pub fn titled(title: Title) -> PieceDetails { PieceDetails { title, music: "", show_day: none } }
 
@@ -45,8 +46,30 @@ test "a choreographer renames a piece, archives it, and can only delete an empty
     tab.visit("/pieces/{mara.client.send(Server.pieces.add(titled("Oops")))}")
     tab.click("Change this piece")
     tab.click("Delete")
+    tab.click("Cancel")
+    expect mara.client.send(Server.pieces.list()).size == 2
+    tab.click("Change this piece")
+    tab.click("Delete")
     tab.click("Delete it")
     expect tab.texts(css(".piece h2")) == ["Riptide"]
+  })
+}
+
+test "an archived piece is listed last and can't be planned, until it's brought back"
+    with scenarios, test_tabs {
+  play(() => {
+    Troupe { mara, theo, undertow, static, .. } = gather()
+    _ = theo.client.send(Server.sections.add(static, section_for("Cameo", 30, [mara])))
+    mara.client.send(Server.pieces.set_archived(undertow, true))
+    tab = mara.client.open_tab("/pieces")
+    expect tab.texts(css(".piece .badge")) == ["You dance", "Archived"]
+    tab.click("Undertow")
+    notice = "This piece is archived, so it needs no more practice."
+    expect tab.is_visible(notice) and not tab.is_visible("Plan a rehearsal")
+    tab.click("Change this piece")
+    expect not tab.is_visible("Delete")
+    tab.click("Bring back")
+    expect tab.is_visible("Plan a rehearsal") and not tab.is_visible(notice)
   })
 }
 

@@ -1,7 +1,8 @@
 import test_tabs { css }
 import server/scenarios
 import ./main { play }
-import ./troupe { Member, Troupe, gather, section_for }
+import ./people
+import ./troupe { Member, Troupe, director, gather, section_for }
 
 with scenarios
 
@@ -109,5 +110,31 @@ test "a choreographer adds a section, recasts it and deletes it" with test_tabs 
     tab.click("Delete Solo")
     tab.click("Delete it")
     expect tab.texts(css(".sections h3")) == ["Trio"]
+  })
+}
+
+test "a choreographer moves a section by the keys, and can think better of deleting one"
+    with test_tabs {
+  play(() => {
+    Troupe { mara, undertow, .. } = gather()
+    _ = mara.client.send(Server.sections.add(undertow, section_for("Finale", 30, [])))
+    tab = mara.client.open_tab("/pieces/{undertow}")
+    tab.press_in("Move Finale", "space")
+    tab.press("arrowup")
+    tab.press("space")
+    tab.click("Delete Duet")
+    tab.click("Cancel")
+    expect titles(mara, undertow) == ["Opening", "Finale", "Duet"]
+  })
+}
+
+test "someone who has left isn't offered for a cast" with test_tabs {
+  play(() => {
+    Troupe { theo, ann, static, .. } = gather()
+    director().client.send(Server.people.set_disabled(ann.id, true))
+    tab = theo.client.open_tab("/pieces/{static}")
+    tab.click("New section")
+    tab.type("Who dances in it", "a")
+    expect tab.texts(css("[role=option]")) == ["Mara"]
   })
 }
