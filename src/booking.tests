@@ -1,6 +1,7 @@
 import tasks
 import server/scenarios { kill, start }
 import ../share/times { on_march }
+import ./agenda
 import ./busy { once, weekly }
 import ./main { play }
 import ./pieces
@@ -43,8 +44,8 @@ test "a dancer can't be called for overlapping times, until one is canceled" {
 
 test "of two choreographers who call a dancer at the same moment, exactly one gets them" {
   play(() => {
+    Troupe { mara, theo, ann, opening, solo, .. } = gather()
     simulate(only: [], () => {
-      Troupe { mara, theo, ann, opening, solo, .. } = gather()
       attempts = [
         (mara, opening, on_march(2, "16:00", "17:00")),
         (theo, solo, on_march(2, "16:30", "17:30")),
@@ -56,6 +57,30 @@ test "of two choreographers who call a dancer at the same moment, exactly one ge
 
       expect replies.count(reply => reply.status() == 200) == 1
       expect replies.count(reply => reply.contains("Ann is in another rehearsal then.")) == 1
+    })
+  })
+}
+
+test "a dancer who is made essential just as another books them ends up with one call" {
+  play(() => {
+    Troupe { mara, theo, ann, bo, undertow, opening, solo, .. } = gather()
+    recast(mara, undertow, opening, section_for("Opening", 120, [], [ann, bo]))
+    tuesday = on_march(2, "16:00", "17:00")
+    _ = booked(mara, opening, tuesday, [bo])
+    was = saved_section(mara, undertow, opening).details
+    needing_ann = Edit.of(was, section_for("Opening", 120, [ann], [bo]))
+    simulate(only: [], () => {
+      (recasting, rival) = tasks.all(
+        () => mara.client.post_call(Server.sections.update(opening, needing_ann)),
+        () => theo.client.post_call(Server.booking.book(solo, tuesday, [ann.id], in_studio)),
+      )
+
+      listed = ann.client.send(Server.agenda.mine()).upcoming.map(it => it.section)
+      if recasting.status() == 200 {
+        expect rival.contains("Ann is in another rehearsal then.") and listed == ["Opening"]
+      } else {
+        expect recasting.contains("Ann isn't free") and rival.status() == 200 and listed == ["Solo"]
+      }
     })
   })
 }
