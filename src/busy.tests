@@ -1,7 +1,8 @@
-import server/scenarios { wait }
+import server/scenarios { move_clock, wait }
 import ../share/times { march, time_at }
 import ./main { play }
 import ./troupe { choreographer, dancer }
+import ./week
 
 pub fn once(day: Int, from: Str, to: Str, reason: Label = "") -> BusyDetails {
   BusyDetails {
@@ -67,5 +68,26 @@ test "nobody else can list, change or delete a dancer's busy time" with scenario
     change = Edit.of(therapy, once(3, "10:00", "11:00"))
     expect mara.send(Server.busy.update(entry.id, change)) fails e and e.kind is :not_found
     expect mara.send(Server.busy.delete(Seen.of(entry))) fails e and e.kind is :not_found
+  })
+}
+
+test "a person has up to 200 busy times, and adding one clears just their own from past weeks"
+    with scenarios {
+  set_time_limit(2m)
+  play(() => {
+    (ann, bo) = (dancer("Ann").client, dancer("Bo").client)
+    bo.send(Server.busy.add(once(7, "10:00", "11:00", "Bo's")))
+    for day in [7, 7, 8] + List.filled(197, 20) {
+      ann.send(Server.busy.add(once(day, "10:00", "11:00")))
+    }
+
+    one_more = Server.busy.add(once(20, "12:00", "13:00"))
+    expect ann.send(one_more) fails e and e.message == "You can have up to 200 busy times."
+    move_clock(24h * 9)
+    ann.send(one_more)
+    ann.send(one_more)
+    expect ann.send(one_more) fails e and e.message == "You can have up to 200 busy times."
+    expect ann.send(Server.week.mine(march(7))).map(it => it.entries.size)[..2] == [0, 1]
+    expect bo.send(Server.week.mine(march(7)))[0].entries.map(it => it.label) == ["Bo's"]
   })
 }

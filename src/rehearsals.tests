@@ -71,6 +71,19 @@ test "a conflict that comes after a call is shown to that dancer and the choreog
   })
 }
 
+test "a choreographer who dances in their own section is free to be called to it" {
+  play(() => {
+    Troupe { mara, theo, ann, bo, undertow, opening, solo, .. } = gather()
+    recast(mara, undertow, opening, section_for("Opening", 120, [bo], [ann, mara]))
+    id = booked(mara, opening, on_march(2, "16:00", "17:00"), [bo])
+    _ = booked(theo, solo, on_march(2, "16:30", "17:30"), [ann])
+    tab = mara.client.open_tab("/rehearsals/{id}")
+    expect not tab.is_visible("Call Ann")
+    tab.click("Call Mara")
+    expect tab.texts(css(".called .dancer")) == ["Bo ★", "Mara"]
+  })
+}
+
 test "a piece lists its own rehearsals, latest first" {
   play(() => {
     Troupe { mara, theo, ann, bo, cy, undertow, opening, duet, solo, .. } = gather()

@@ -52,6 +52,16 @@ test "a cast is people in the company, and includes its essential dancers" {
   })
 }
 
+test "a piece has up to 50 sections" {
+  play(() => {
+    Troupe { theo, static, .. } = gather()
+    adding = Server.sections.add(static, section_for("Another", 30, []))
+    for _ in 1..50 { _ = theo.client.send(adding) }
+
+    expect theo.client.send(adding) fails e and e.message == "A piece can have up to 50 sections."
+  })
+}
+
 test "sections keep the order that they're put in, and a new one goes last" {
   play(() => {
     Troupe { mara, undertow, opening, duet, .. } = gather()
