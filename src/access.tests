@@ -164,6 +164,7 @@ fn set_up_piece(name: Str) -> Customer {
   piece = maker.client.send(Server.pieces.add(titled("Piece of {name}")))
   duet =
     maker.client.send(Server.sections.add(piece, section_for("Duet of {name}", 60, [lead, maker])))
+  recast(maker, piece, duet, section_for("Duet of {name}", 75, [lead, maker]))
   recast(maker, piece, duet, section_for("Duet of {name}", 90, [lead], [maker]))
   _ = booked(maker, duet, on_march(9, "16:00", "17:00"), [lead])
   today = maker.client.send(Server.account.me()).now
