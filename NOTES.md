@@ -17,7 +17,7 @@
 7. Only you can change your busy times, and only you can read why you're busy.
 8. Only a section's cast is called to it, and only those who were called or are in the cast are marked present.
 9. A rehearsal never moves, and its calls change only while it's upcoming. Once it's held or canceled it stays so, until its section is deleted.
-10. A dancer can't learn a castmate's attendance, practice or busy times.
+10. A dancer can't learn a castmate's attendance, practice or busy times, beyond what they're shown as that castmate's choreographer.
 
 ## Who may see and do what
 - **A visitor** can join or sign in, and sees nothing else.
@@ -34,7 +34,7 @@
 - A booking starts in the future, calls at least one dancer, and needs its choreographer to be free too. Free dancers who aren't essential can be left out, and called later.
 - If anyone who was chosen has stopped being free, the whole booking is refused, with their name.
 - A dancer who is taken out of a section is released from its upcoming calls. One who is made essential is called to them, and the change is refused if they aren't free. It's also refused if it would leave an upcoming rehearsal with nobody called.
-- Attendance can be for part of a rehearsal, can include someone in the cast who wasn't called, and can be corrected. A dancer who came uncalled counts as in a rehearsal until it ends, so their other choreographers can tell that much.
+- Attendance can be for part of a rehearsal, can include someone in the cast who wasn't called, and can be corrected. A dancer who came uncalled counts as in a rehearsal then. A choreographer who has cast them elsewhere can tell that much while it's under way, or if they have an overlapping rehearsal of their own.
 - A rehearsal can be canceled until its attendance is recorded. It stays on its dancers' lists, marked as canceled, until it would have ended, even if they're taken out of the piece meanwhile. Calls aren't mailed.
 - A dancer has missed any recorded rehearsal of their sections that they didn't attend in full, even if they weren't called.
 - An archived piece can't be booked, and leaves dancers' lists of practice. Its booked rehearsals stand.
