@@ -1,9 +1,21 @@
 import test_tabs
-import server/scenarios
-import ../share/times { WallTime, march }
+import server/scenarios { move_clock }
+import ../share/times { WallTime, march, on_march }
 import ./account { signed_in }
+import ./booking { booked }
 import ./main { play }
 import ./people { invited }
+import ./rehearsals
+import ./sections { recast }
+import ./troupe { Member, Troupe, director, gather, section_for }
+
+pub fn set_zone(office: Member, name: Str) {
+  saved = office.client.send(Server.account.me()).company
+  _ = office.client.send(Server.company.update(Edit.of(saved, CompanyDetails {
+    ..saved,
+    zone: name,
+  })))
+}
 
 test "the director is asked for the time zone, which decides what time it is"
     with scenarios, test_tabs {
@@ -27,5 +39,37 @@ test "only the director changes the company, and only to a zone that exists" wit
     expect invited("Mara", :choreographer).0.send(moving) fails e and e.kind is :forbidden
     expect signed_in("admin").send(moving) fails e
       and e.message == "Choose a time zone from the list."
+  })
+}
+
+// It's 10:00 on the studio's clock, and 4:00 in Chicago.
+test "a new time zone can't bring back a rehearsal whose people have changed since it began"
+    with scenarios {
+  play(() => {
+    (Troupe { mara, ann, bo, cy, undertow, opening, .. }, office) = (gather(), director())
+    id = booked(mara, opening, on_march(1, "10:00", "11:00"), [ann, bo])
+    move_clock(1h)
+    match each("made essential", "taken out", "leader left") {
+      "made essential" =>
+        recast(mara, undertow, opening, section_for("Opening", 120, [ann, cy], [bo]))
+      "taken out" => recast(mara, undertow, opening, section_for("Opening", 120, [ann]))
+      else => office.client.send(Server.people.set_disabled(mara.id, true))
+    }
+
+    expect set_zone(office, "America/Chicago") fails e
+      and e.message.ends_with("Try again later, once that time has passed there too.")
+    move_clock(6h)
+    set_zone(office, "America/Chicago")
+    expect ann.client.send(Server.rehearsals.one(id)).status is :under_way
+  })
+}
+
+test "a rehearsal that only began on the wrong zone's clock is upcoming again" with scenarios {
+  play(() => {
+    Troupe { mara, ann, opening, .. } = gather()
+    id = booked(mara, opening, on_march(1, "10:00", "11:00"), [ann])
+    move_clock(1h)
+    set_zone(director(), "America/Chicago")
+    expect ann.client.send(Server.rehearsals.one(id)).status is :upcoming
   })
 }

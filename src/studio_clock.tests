@@ -1,11 +1,10 @@
-import calls { Edit }
 import test_tabs
 import server/scenarios { checkpoint, move_clock }
 import ../share/times { Slot, hours, march, on_march }
 import ./attendance { attend }
 import ./booking { booked }
 import ./busy { weekly }
-import ./company { CompanyDetails }
+import ./company { set_zone }
 import ./main { play }
 import ./planner
 import ./rehearsals
@@ -74,9 +73,7 @@ test "at each zone's changes in 2027, the clock never goes back, and only jumps 
 // ## In a scene
 
 fn gather_in(zone_name: Str) -> Troupe {
-  saved = CompanyDetails { name: "Callboard", zone: none }
-  moving = Edit.of(saved, CompanyDetails { ..saved, zone: zone_name })
-  _ = director().client.send(Server.company.update(moving))
+  set_zone(director(), zone_name)
   gather()
 }
 
