@@ -9,6 +9,7 @@ import ./agenda
 import ./attendance { attend }
 import ./booking { booked }
 import ./busy { BusyDetails, once }
+import ./company { set_zone }
 import ./main { play }
 import ./model { Absence, Casting, Hours, Model, Part }
 import ./people
@@ -29,7 +30,7 @@ test "a longer run has every kind of step both allowed and refused" {
   set_time_limit(10m)
   play(() => {
     outcomes = long_run(1, 1_000)
-    for step in ["book", "call", "cancel", "record", "recast"] {
+    for step in ["book", "call", "cancel", "record", "recast", "zone"] {
       expect outcomes.count(it => it == "{step} true") >= 5
       expect outcomes.count(it => it == "{step} false") >= 5
     }
@@ -47,6 +48,7 @@ type Run {
   piece_ids: Map<Text, Text>,
   section_ids: List<Text>,
   rehearsal_ids: List<Text> = [],
+  minutes_ahead_of_utc: Int = 0,
   outcomes: List<Text> = [],
 }
 
@@ -86,7 +88,7 @@ fn long_run(seed: u32, steps: Int) -> List<Text> {
 fn part(title: Str, owner: Str, casting: Casting) -> Part { Part { title, owner, casting } }
 
 fn Run.step(edit self) {
-  match @rng.below(100) {
+  match @rng.below(106) {
     0..=29 => @book()
     30..=37 => @call()
     38..=43 => @cancel()
@@ -100,6 +102,7 @@ fn Run.step(edit self) {
       kill()
       start([])
     }
+    89..=94 => @change_zone()
     else => @wait()
   }
 }
@@ -265,9 +268,18 @@ fn Run.archive_or_bring_back(edit self) {
   @model.archived = if is_archived { [owner] } else { [] }
 }
 
+const zones: List<(Text, Int)> = [("Etc/GMT+3", -180), ("UTC", 0), ("Etc/GMT-3", 180)]
+
+fn Run.change_zone(edit self) {
+  (name, ahead) = zones[@rng.below(zones.size)]
+  server = is_accepted(() => set_zone(@office, name))
+  @agree("zone", server, @model.set_clock(@model.now - @minutes_ahead_of_utc + ahead))
+  if server { @minutes_ahead_of_utc = ahead }
+}
+
 fn Run.wait(edit self) {
   @model.now += if @one_in(10) { 14 * 60 } else { 15 * (1 + @rng.below(6)) }
-  then = march(1).start_of_day() + 1m * @model.now
+  then = march(1).start_of_day() + 1m * (@model.now - @minutes_ahead_of_utc)
   move_clock(Duration.from_ms(then.ms() - checkpoint().at))
 }
 

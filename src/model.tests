@@ -149,6 +149,23 @@ pub fn Model.disable(edit self, person: Str) {
   }
 }
 
+// Sets the studio's clock to another zone's.
+pub fn Model.set_clock(edit self, now: Int) -> Bool {
+  for session in @sessions {
+    if session.is_canceled or session.came is not none { continue }
+    if not (now < session.hours.from <= @now) { continue }
+    Part { owner, casting, .. } = @parts[session.part]
+    if @gone.has(owner)
+        or casting.essential.any(it => not session.called.has(it))
+        or session.called.any(it => not casting.dancers.has(it)) {
+      return false
+    }
+  }
+
+  @now = now
+  true
+}
+
 // ## What people see
 
 fn Model.practiced(self, part: Int, person: Str) -> Int {

@@ -102,6 +102,27 @@ pub fn do_calls_follow_casts(before: State, after: State, now: WallTime) -> Bool
   })
 }
 
+// No change leaves a rehearsal upcoming without an essential dancer, whether it edits the rehearsal,
+// its section or the clock. Each state is read by its own time zone.
+pub spec fn keeps_essentials_called(before: State, after: State, at: Moment) -> Bool {
+  every id: Text {
+    if calls_its_essentials(before, id, before.wall_time(at)) {
+      calls_its_essentials(after, id, after.wall_time(at))
+    }
+  }
+}
+
+// This is the part of that which the two rules above don't test.
+pub fn do_calls_follow_zone(before: State, after: State, at: Moment) -> Bool {
+  claim if keeps_essentials_called(before, after, at) { result }
+
+  if before.company.zone == after.company.zone { return true }
+  (earlier, now) = (before.wall_time(at), after.wall_time(at))
+  after.rehearsals.all().keys().all(id => {
+    calls_its_essentials(after, id, now) or not calls_its_essentials(before, id, earlier)
+  })
+}
+
 pub fn calls_its_essentials(db: State, id: Str, now: WallTime) -> Bool {
   rehearsal = db.rehearsals.get(id) else return true
   if not rehearsal.is_upcoming(now) { return true }

@@ -12,7 +12,8 @@ import ./rules {
   are_busy_times_own, are_essentials_called, are_pieces_own, are_sections_own,
   do_calls_follow_casts, are_rehearsals_own, is_attendance_own, is_nobody_called_while_busy,
   is_nobody_double_booked, is_somebody_called, are_attendees_cast, are_new_calls_cast,
-  are_outcomes_final, are_bookings_fixed, is_linked_up, are_all_rows_linked,
+  are_outcomes_final, are_bookings_fixed, is_linked_up, are_all_rows_linked, do_calls_follow_zone,
+  keeps_essentials_called,
 }
 import ./studio_clock
 
@@ -176,10 +177,15 @@ pub State is saved_state.Stored {
     follows_casts = do_calls_follow_casts(before, after, now)
     tx.guard_rule("whoever is made essential is called to the upcoming rehearsals", follows_casts)
 
-    // Those two are proved as well, given the links between rows that `invariants` establishes.
+    follows_zone = do_calls_follow_zone(before, after, tx.now)
+    tx.guard_rule("a new time zone leaves no rehearsal without an essential dancer", follows_zone)
+
+    // Those three are proved as well, given the links between rows that `invariants` establishes.
     if not tx.skips_proof {
       proved require if is_linked_up(before) { only_own_reasons }
       proved require if is_linked_up(before) { follows_casts }
+      proved require if is_linked_up(before) { keeps_essentials_called(before, after, tx.now) }
+      proved require if is_linked_up(before) { follows_zone }
     }
 
     kept_busy_times = tx.keeps_rule(

@@ -131,6 +131,17 @@ test "whoever is made essential is called to the upcoming rehearsals" {
   })
 }
 
+test "a new time zone leaves no rehearsal without an essential dancer" {
+  rank = Role.director.rank()
+  expect is_allowed("dee", rank, db => { db.company.zone = "America/Chicago" })
+
+  var before = sample()
+  before.rehearsals.put("past", opening_on(on_march(1, "08:00", "09:00"), ["bo"]))
+  expect refusal("dee", rank, before, db => { db.company.zone = "Asia/Tokyo" }) == ""
+  expect refusal("dee", rank, before, db => { db.company.zone = "America/Chicago" })
+    == "a new time zone leaves no rehearsal without an essential dancer"
+}
+
 test "nobody is called for a time when they're busy" {
   friday = on_march(5, "16:00", "17:00")
   expect is_allowed("mara", db => db.rehearsals.put("new", opening_on(friday, ["ann"])))
