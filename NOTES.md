@@ -28,7 +28,7 @@
 ## Other rules that you'd notice
 - All times are the studio's, wherever the reader is. A rehearsal or a busy time ends by midnight.
 - A rehearsal can't be booked over the hour that the clocks skip, since it would count minutes that never ran. When they go back, the studio's clock waits for them to catch up.
-- Changing the studio's time zone moves its clock, and no rehearsal. One that had begun can then be upcoming again, with the calls that it had.
+- Changing the studio's time zone moves its clock, and no rehearsal. One that had begun can then be upcoming again. The change is refused while that would bring one back without an essential dancer, with a dancer who has been taken out, or with a choreographer who has left. Attendance that's been recorded stays, and can be corrected once the new clock reaches the rehearsal.
 - A section's minutes are what each of its dancers needs. One dancer's extra practice doesn't make up for another's.
 - In the ranking, a tie goes to the section with fewer dancers missing, and then to the running order.
 - A booking starts in the future, calls at least one dancer, and needs its choreographer to be free too. Free dancers who aren't essential can be left out, and called later.

@@ -88,7 +88,7 @@ fn long_run(seed: u32, steps: Int) -> List<Text> {
 fn part(title: Str, owner: Str, casting: Casting) -> Part { Part { title, owner, casting } }
 
 fn Run.step(edit self) {
-  match @rng.below(106) {
+  match @rng.below(112) {
     0..=29 => @book()
     30..=37 => @call()
     38..=43 => @cancel()
@@ -102,7 +102,7 @@ fn Run.step(edit self) {
       kill()
       start([])
     }
-    89..=94 => @change_zone()
+    89..=100 => @change_zone()
     else => @wait()
   }
 }
