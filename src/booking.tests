@@ -4,10 +4,11 @@ import ../share/times { on_march }
 import ./agenda
 import ./busy { once, weekly }
 import ./main { play }
+import ./people
 import ./pieces
 import ./rehearsals
 import ./sections { recast, saved_section }
-import ./troupe { Member, Troupe, gather, section_for }
+import ./troupe { Member, Troupe, director, gather, section_for }
 
 with scenarios
 
@@ -172,6 +173,25 @@ test "upcoming calls follow a change of cast, which is refused if they can't" {
     _ = booked(theo, solo, tuesday, [ann])
     expect recast(theo, static, solo, section_for("Solo", 60, [ann, bo])) fails e
       and e.message.starts_with("Bo isn't free")
+  })
+}
+
+test "a dancer who was called, and can no longer come, can't be made essential" {
+  play(() => {
+    Troupe { mara, ann, bo, cy, undertow, opening, .. } = gather()
+    _ = booked(mara, opening, on_march(2, "16:00", "17:00"), [ann, bo, cy])
+    for member in [copy ann, copy bo] {
+      match each("busy", "left") {
+        "busy" => member.client.send(Server.busy.add(once(2, "16:30", "18:00")))
+        else => director().client.send(Server.people.set_disabled(member.id, true))
+      }
+    }
+
+    expect recast(mara, undertow, opening, section_for("Opening", 120, [ann, bo], [cy])) fails e
+      and e.message.starts_with("Bo isn't free for the rehearsal on Tuesday, March 2.")
+
+    // Ann was essential already, so her conflict doesn't stop other changes.
+    recast(mara, undertow, opening, section_for("Opening", 90, [ann, cy], [bo]))
   })
 }
 
