@@ -126,9 +126,9 @@ pub fn Model.recast(edit self, actor: Str, part: Int, casting: Casting) -> Bool 
   for at, session in @sessions {
     if session.part != part or not @is_upcoming(session) { continue }
     var called = session.called.filter(it => casting.dancers.has(it))
-    for person in casting.essential.filter(it => not session.called.has(it)) {
+    for person in casting.essential.filter(it => not @parts[part].casting.essential.has(it)) {
       if not @is_free(person, session.hours, except: at) { return false }
-      called.push(person)
+      if not called.has(person) { called.push(person) }
     }
 
     if called.is_empty() { return false }

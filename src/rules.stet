@@ -130,6 +130,22 @@ pub fn calls_its_essentials(db: State, id: Str, now: WallTime) -> Bool {
   section.essential.all(it => rehearsal.called.has(it))
 }
 
+// Being on the call isn't enough, since they may have become busy or left since.
+pub fn are_new_essentials_free(before: State, after: State, now: WallTime) -> Bool {
+  after.sections.all_changes(before.sections, (section_id, earlier, _) => {
+    was = earlier else return true
+    after.rehearsal_ids_of(section_id).all(id => can_have_essentials(after, id, was.essential, now))
+  })
+}
+
+pub fn can_have_essentials(db: State, id: Str, except: [Text], now: WallTime) -> Bool {
+  rehearsal = db.rehearsals.get(id) else return true
+  if not rehearsal.is_upcoming(now) { return true }
+  section = db.sections.get(rehearsal.section_id) else return true
+  section.essential
+    .all(it => except.has(it) or not (db.leavers.has(it) or is_busy(db, it, rehearsal.slot)))
+}
+
 // A call that was made before the dancer became busy stands.
 pub spec fn calls_nobody_busy(before: State, after: State) -> Bool {
   every id: Text {

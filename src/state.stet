@@ -13,7 +13,7 @@ import ./rules {
   do_calls_follow_casts, are_rehearsals_own, is_attendance_own, is_nobody_called_while_busy,
   is_nobody_double_booked, is_somebody_called, are_attendees_cast, are_new_calls_cast,
   are_outcomes_final, are_bookings_fixed, is_linked_up, are_all_rows_linked, do_calls_follow_zone,
-  keeps_essentials_called,
+  keeps_essentials_called, are_new_essentials_free,
 }
 import ./studio_clock
 
@@ -217,6 +217,12 @@ pub State is saved_state.Stored {
       are_essentials_called(before, after),
     )
     proved require kept_essentials
+
+    kept_essentials_free = tx.keeps_rule(
+      "whoever is made essential can come to the upcoming rehearsals",
+      are_new_essentials_free(before, after, now),
+    )
+    proved require kept_essentials_free
 
     kept_somebody = tx.keeps_rule(
       "a rehearsal always calls at least one dancer",

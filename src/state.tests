@@ -131,6 +131,21 @@ test "whoever is made essential is called to the upcoming rehearsals" {
   })
 }
 
+test "whoever is made essential can come to the upcoming rehearsals" {
+  needing_bo = Section { ..section_in("undertow"), essential: ["ann", "bo"] }
+  var before = sample()
+  before.rehearsals.put("first", opening_on(on_march(2, "16:00", "17:00"), ["ann", "bo"]))
+  expect refusal("mara", before: before, db => db.sections.put("opening", needing_bo)) == ""
+
+  match each("busy", "left") {
+    "busy" => before.busy_times.put("lab", BusyTime { ..lab_for("bo"), weekdays: [2] })
+    else => before.leavers.put("bo", Moment.epoch())
+  }
+
+  expect refusal("mara", before: before, db => db.sections.put("opening", needing_bo))
+    == "whoever is made essential can come to the upcoming rehearsals"
+}
+
 test "a new time zone leaves no rehearsal without an essential dancer" {
   rank = Role.director.rank()
   expect is_allowed("dee", rank, db => { db.company.zone = "America/Chicago" })
