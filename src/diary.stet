@@ -2,6 +2,7 @@
 import time { Date }
 import ../share/times { Slot, Span, WallTime }
 import ./rows { Rehearsal }
+import ./rules { has_busy_time }
 import ./state { State }
 
 pub type Availability = free | busy | rehearsing | gone
@@ -67,6 +68,13 @@ pub fn availability_of(db: State, person_id: Str, slot: Slot) -> Availability {
   claim (result is :free) == is_free(db, person_id, slot)
 
   diary_for(db, person_id, slot).availability(slot.span)
+}
+
+// Whether they've left or are busy then, whatever rehearsals they're in.
+pub fn is_away(db: State, person_id: Str, slot: Slot) -> Bool {
+  claim result == (db.leavers.has(person_id) or has_busy_time(db, person_id, slot))
+
+  db.leavers.has(person_id) or busy_spans(db, person_id, slot.day).any(it => it.overlaps(slot.span))
 }
 
 pub fn is_rehearsing(db: State, person_id: Str, slot: Slot) -> Bool {

@@ -4,12 +4,12 @@ import zone
 import server/backend { Tx, User }
 import ../share/times { WallTime }
 import ./access
-import ./diary { availability_of }
+import ./diary { availability_of, is_away }
 import ./proofs {
   calling_the_free_adds_no_clash, calls_only_the_free, is_fair_recall, only_removes_from,
 }
 import ./rows { Cast, MinutesNeeded, Rehearsal, Section, Title }
-import ./rules { calls_its_essentials, calls_nobody_busy, has_no_new_clash }
+import ./rules { calls_its_essentials, calls_nobody_busy, can_have_essentials, has_no_new_clash }
 import ./state { State }
 
 const max_sections = 50
@@ -95,7 +95,26 @@ export mutation update(
     proof calling_the_free_adds_no_clash(old db, earlier, db, rehearsal_id, :calls_and_attendance)
   }
 
+  for done, rehearsal_id in rehearsal_ids {
+    invariant every i in 0..done { can_have_essentials(db, rehearsal_ids[i], saved.essential, now) }
+
+    check_new_essentials(db, rehearsal_id, saved.essential, now)
+  }
+
   details_of(section)
+}
+
+// One who was called already may have become busy since, or have left.
+fn check_new_essentials(db: State, rehearsal_id: Str, were_essential: [Text], now: WallTime) {
+  claim succeeds == can_have_essentials(db, rehearsal_id, were_essential, now)
+
+  rehearsal = db.rehearsals.get(rehearsal_id) else return
+  section = db.sections.get(rehearsal.section_id) else return
+  if not rehearsal.is_upcoming(now) { return }
+  promoted = section.essential.filter(id => not were_essential.has(id))
+  if promoted.first_where(id => is_away(db, id, rehearsal.slot)) is some(missing) {
+    fail cant_be_essential(db, missing, rehearsal)
+  }
 }
 
 // If the rehearsal is upcoming, this releases the dancers who have left the cast, and calls those
@@ -119,9 +138,7 @@ fn follow_cast(edit db: State, rehearsal_id: Str, now: WallTime) {
   db.rehearsals.remove(rehearsal_id)
   added = section.essential.filter(id => not rehearsal.called.has(id))
   if added.first_where(id => availability_of(db, id, rehearsal.slot) != :free) is some(missing) {
-    fail calls.invalid(
-      "{db.name_of(missing)} isn't free for the rehearsal on {day_of(rehearsal)}. Cancel that before making them essential."
-    )
+    fail cant_be_essential(db, missing, rehearsal)
   }
 
   called = rehearsal.called.filter(id => section.dancers.has(id)) + added
@@ -132,6 +149,12 @@ fn follow_cast(edit db: State, rehearsal_id: Str, now: WallTime) {
   }
 
   db.rehearsals.put(rehearsal_id, Rehearsal { ..rehearsal, called })
+}
+
+fn cant_be_essential(db: State, dancer_id: Str, rehearsal: Rehearsal) -> calls.CallError {
+  calls.invalid(
+    "{db.name_of(dancer_id)} isn't free for the rehearsal on {day_of(rehearsal)}. Cancel that before making them essential."
+  )
 }
 
 fn day_of(rehearsal: Rehearsal) -> Text {
