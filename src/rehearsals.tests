@@ -179,3 +179,17 @@ test "an open screen follows the clock, and names each dancer who can no longer 
     expect becomes_true(1m, () => tab.is_visible("Under way"))
   })
 }
+
+test "a sheet can be saved after a dancer's minutes are cleared and they're unticked" {
+  play(() => {
+    Troupe { mara, ann, bo, undertow, opening, .. } = gather()
+    id = booked(mara, opening, on_march(1, "09:01", "10:01"), [ann, bo])
+    wait(1m)
+    tab = mara.client.open_tab("/rehearsals/{id}")
+    tab.click("Tick everyone called")
+    tab.type("Minutes for Bo", "")
+    tab.click("Bo came")
+    tab.click("Save attendance")
+    expect practice_seen_by(mara, undertow)[0] == "Ann 60, Bo 0, Cy 0"
+  })
+}

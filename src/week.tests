@@ -109,3 +109,14 @@ test "each block on the calendar opens its own busy time or rehearsal" {
     expect tab.address() == "/rehearsals/{id}"
   })
 }
+
+test "a busy time can be saved after its hours are cleared and it's made all day" {
+  play(() => {
+    tab = dancer("Ann").client.open_tab("/week")
+    tab.click("New busy time")
+    tab.type("From", "")
+    tab.click("All day")
+    tab.click("Save")
+    expect tab.texts(css(".busy-times small")) == ["Mon, Mar 1, all day"]
+  })
+}
