@@ -193,3 +193,32 @@ test "a sheet can be saved after a dancer's minutes are cleared and they're unti
     expect practice_seen_by(mara, undertow)[0] == "Ann 60, Bo 0, Cy 0"
   })
 }
+
+// Each step is a dancer, and what's typed as their minutes. With none, their box is clicked.
+test "whatever was typed on the way, a sheet saves just what it shows" (steps: List<(Bool, u8?)>) {
+  play(() => {
+    Troupe { mara, ann, bo, undertow, opening, .. } = gather()
+    id = booked(mara, opening, on_march(1, "09:01", "10:01"), [ann, bo])
+    wait(1m)
+    tab = mara.client.open_tab("/rehearsals/{id}")
+    tab.click("Tick everyone called")
+    for (is_ann, typed) in steps {
+      name = if is_ann { "Ann" } else { "Bo" }
+      if typed is some(choice) and tab.is_checked("{name} came") {
+        tab.type("Minutes for {name}", ["", "x", "1.5", "0", "61", "25"][choice % 6])
+      } else {
+        tab.click("{name} came")
+      }
+    }
+
+    var shown = List<Text>()
+    for name in ["Ann", "Bo", "Cy"] {
+      field: Text = "Minutes for {name}"
+      if tab.is_visible(field) and not ["25", "60"].has(tab.value(field)) { tab.type(field, "10") }
+      shown.push("{name} {if tab.is_visible(field) { tab.value(field) } else { "0" }}")
+    }
+
+    tab.click("Save attendance")
+    expect tab.is_visible("Held") and practice_seen_by(mara, undertow)[0] == shown.join(", ")
+  })
+}

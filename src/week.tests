@@ -120,3 +120,32 @@ test "a busy time can be saved after its hours are cleared and it's made all day
     expect tab.texts(css(".busy-times small")) == ["Mon, Mar 1, all day"]
   })
 }
+
+type FormStep = clear_from | clear_to | end_too_soon | switch_all_day | switch_weekly
+
+test "whatever was typed on the way, a busy time saves just what it shows" (steps: List<FormStep>) {
+  play(() => {
+    tab = dancer("Ann").client.open_tab("/week")
+    tab.click("New busy time")
+    for step in steps {
+      match step {
+        :switch_all_day => tab.click("All day")
+        :switch_weekly => tab.click("Every week")
+        _ if tab.is_checked("All day") => {}
+        :clear_from => tab.type("From", "")
+        :clear_to => tab.type("To", "")
+        :end_too_soon => tab.type("To", "00:30")
+      }
+    }
+
+    days = if tab.is_checked("Every week") { "Every Mon from Mon, Mar 1" } else { "Mon, Mar 1" }
+    hours = if tab.is_checked("All day") { "all day" } else { "2:00 PM – 3:00 PM" }
+    if not tab.is_checked("All day") {
+      tab.type("From", "14:00")
+      tab.type("To", "15:00")
+    }
+
+    tab.click("Save")
+    expect tab.texts(css(".busy-times small")) == ["{days}, {hours}"]
+  })
+}
