@@ -102,8 +102,8 @@ pub fn do_calls_follow_casts(before: State, after: State, now: WallTime) -> Bool
   })
 }
 
-// No change leaves a rehearsal upcoming without an essential dancer, whether it edits the rehearsal,
-// its section or the clock. Each state is read by its own time zone.
+// No change leaves a rehearsal upcoming without an essential dancer, whether it edits the
+// rehearsal, its section or the clock. Each state is read by its own time zone.
 pub spec fn keeps_essentials_called(before: State, after: State, at: Moment) -> Bool {
   every id: Text {
     if calls_its_essentials(before, id, before.wall_time(at)) {
@@ -142,8 +142,9 @@ pub fn can_have_essentials(db: State, id: Str, except: [Text], now: WallTime) ->
   rehearsal = db.rehearsals.get(id) else return true
   if not rehearsal.is_upcoming(now) { return true }
   section = db.sections.get(rehearsal.section_id) else return true
-  section.essential
-    .all(it => except.has(it) or not (db.leavers.has(it) or is_busy(db, it, rehearsal.slot)))
+  section.essential.all(
+    it => except.has(it) or not (db.leavers.has(it) or is_busy(db, it, rehearsal.slot))
+  )
 }
 
 // A call that was made before the dancer became busy stands.

@@ -96,7 +96,9 @@ export mutation update(
   }
 
   for done, rehearsal_id in rehearsal_ids {
-    invariant every i in 0..done { can_have_essentials(db, rehearsal_ids[i], saved.essential, now) }
+    invariant every i in 0..done {
+      can_have_essentials(db, rehearsal_ids[i], saved.essential, now)
+    }
 
     check_new_essentials(db, rehearsal_id, saved.essential, now)
   }
