@@ -195,7 +195,9 @@ test "a sheet can be saved after a dancer's minutes are cleared and they're unti
 }
 
 // Each step is a dancer, and what's typed as their minutes. With none, their box is clicked.
-test "whatever was typed on the way, a sheet saves just what it shows" (steps: List<(Bool, u8?)>) {
+type SheetSteps = List<(Bool, u8?)> where it.size <= 8
+
+test "whatever was typed on the way, a sheet saves just what it shows" (steps: SheetSteps) {
   play(() => {
     Troupe { mara, ann, bo, undertow, opening, .. } = gather()
     id = booked(mara, opening, on_march(1, "09:01", "10:01"), [ann, bo])

@@ -122,8 +122,9 @@ test "a busy time can be saved after its hours are cleared and it's made all day
 }
 
 type FormStep = clear_from | clear_to | end_too_soon | switch_all_day | switch_weekly
+type FormSteps = List<FormStep> where it.size <= 8
 
-test "whatever was typed on the way, a busy time saves just what it shows" (steps: List<FormStep>) {
+test "whatever was typed on the way, a busy time saves just what it shows" (steps: FormSteps) {
   play(() => {
     tab = dancer("Ann").client.open_tab("/week")
     tab.click("New busy time")

@@ -31,7 +31,11 @@ pub view AttendanceForm(rehearsal: RehearsalInfo, sheet: List<Mark>) {
     </div>
     <ul class="list sheet">
       for i, mark in @draft {
-        <MarkRow mark={edit @draft[i]} was_called={@called_ids.has(mark.dancer_id.text())}/>
+        <MarkRow
+          mark={edit @draft[i]}
+          length={rehearsal.slot.span.length()}
+          was_called={@called_ids.has(mark.dancer_id.text())}
+        />
       }
     </ul>
     <p class="muted">"Lower the minutes for anyone who came late or left early."</p>
@@ -39,12 +43,22 @@ pub view AttendanceForm(rehearsal: RehearsalInfo, sheet: List<Mark>) {
   </form>
 }
 
-view MarkRow(edit mark: Draft<Mark>, was_called: Bool) {
+view MarkRow(edit mark: Draft<Mark>, length: Int, was_called: Bool) {
   live name = @mark.name.text()
+
+  // Minutes that aren't a number would stop the form, even once their field is hidden.
+  fn reset_unfit_minutes() {
+    if @mark.minutes.value() is none { @mark.minutes.set(length) }
+  }
 
   <li>
     <label>
-      <input type="checkbox" aria-label="{@name} came" checked={edit @mark.is_present}/>
+      <input
+        type="checkbox"
+        aria-label="{@name} came"
+        checked={edit @mark.is_present}
+        on.change={reset_unfit_minutes()}
+      />
       <span>
         {@name} if not was_called { <span class="muted">" (not called)"</span> }
       </span>

@@ -64,6 +64,12 @@ pub view EditBusyDialog(entry: BusyEntry, on.close) {
 }
 
 view BusyFields(edit details: Draft<BusyDetails>) {
+  // A blank time would stop the form, even once its field is hidden.
+  fn fill_blank_times() {
+    if @details.from.value() is none { @details.from.set(clock_at(0)) }
+    if @details.to.value() is none { @details.to.set(clock_at(0)) }
+  }
+
   <Field
     label="What is it?"
     placeholder="Only you see this"
@@ -75,7 +81,13 @@ view BusyFields(edit details: Draft<BusyDetails>) {
       <input type="checkbox" role="switch" checked={edit @details.is_weekly}/> "Every week"
     </label>
     <label>
-      <input type="checkbox" role="switch" checked={edit @details.is_all_day}/> "All day"
+      <input
+        type="checkbox"
+        role="switch"
+        checked={edit @details.is_all_day}
+        on.change={fill_blank_times()}
+      />
+      "All day"
     </label>
   </div>
   if @details.is_weekly.value() == true {
