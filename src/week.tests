@@ -1,8 +1,8 @@
 import test_tabs { css }
-import server/scenarios { wait }
-import ../share/times { on_march }
+import server/scenarios { move_clock, wait }
+import ../share/times { march, on_march }
 import ./booking { booked }
-import ./busy { once, weekly }
+import ./busy { BusyDetails, once, weekly }
 import ./main { play }
 import ./troupe { Troupe, dancer, gather }
 
@@ -107,6 +107,26 @@ test "each block on the calendar opens its own busy time or rehearsal" {
     expect tab.texts(css(".entry b")) == ["Opening", "Lab", "Lab"]
     tab.click(css(".entry a"))
     expect tab.address() == "/rehearsals/{id}"
+  })
+}
+
+test "a busy time on the calendar can be opened until it's over, and then isn't offered" {
+  play(() => {
+    ann = dancer("Ann").client
+    (details, is_over) = each(
+      (once(1, "10:00", "11:00", "Lab"), true),
+      (BusyDetails { ..weekly([1], "10:00", "11:00", "Lab"), last_day: march(2) }, true),
+      (once(3, "08:00", "09:00", "Lab"), false),
+      (weekly([1], "10:00", "11:00", "Lab"), false),
+    )
+
+    ann.send(Server.busy.add(details))
+    move_clock(48h)
+    tab = ann.open_tab("/week?from=2027-03-01")
+    expect tab.is_disabled(css(".entry button")) == is_over
+    if is_over { return }
+    tab.click(css(".entry button"))
+    expect tab.value("What is it?") == "Lab"
   })
 }
 
