@@ -40,4 +40,4 @@
 - An archived piece can't be booked, and leaves dancers' lists of practice. Its booked rehearsals stand.
 - Deleting a section deletes its rehearsals, even canceled ones that are still listed, and is refused while any is upcoming. Only a piece with no sections can be deleted.
 - Someone whose account is disabled stays in their casts, but is never free. A choreographer who is demoted keeps their pieces, but can't start another.
-- A piece has up to 50 sections, and a section up to 100 dancers. A person has up to 200 busy times, and adding one clears those that ended before this week.
+- A piece has up to 50 sections, and a section up to 100 dancers. A person has up to 200 busy times, and adding one clears those that ended before this week. One that's over is shown on the calendar, but can't be opened.

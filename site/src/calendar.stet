@@ -6,7 +6,8 @@ import ../../src/week { Entry, OwnDay }
 import ./parts { percent }
 import ./wording
 
-pub view Calendar(days: [OwnDay], today: Date, on.add: Slot, on.open: Text) {
+// `editable` has the ids of the busy times that can be opened.
+pub view Calendar(days: [OwnDay], today: Date, editable: [Text], on.add: Slot, on.open: Text) {
   live shown = hours_to_show(days)
   live hours = List.filled_by(@shown.length() / 60, i => @shown.from + i * 60)
 
@@ -33,7 +34,13 @@ pub view Calendar(days: [OwnDay], today: Date, on.add: Slot, on.open: Text) {
         }
         for i, entry in own.entries {
           depth = own.entries[..i].count(earlier => earlier.span.overlaps(entry.span))
-          <Block entry={entry} within={@shown} depth={depth} on.open={on.open(entry.id)}/>
+          <Block
+            entry={entry}
+            within={@shown}
+            depth={depth}
+            may_open={editable.has(entry.id)}
+            on.open={on.open(entry.id)}
+          />
         }
       </div>
     }
@@ -52,7 +59,7 @@ fn hours_to_show(days: [OwnDay]) -> Span {
 }
 
 // A block is indented by the number that lie under it, so that each can still be clicked.
-view Block(entry: Entry, within: Span, depth: Int, on.open) {
+view Block(entry: Entry, within: Span, depth: Int, may_open: Bool, on.open) {
   live span = if entry.span == whole_day { within } else { entry.span }
   live hours = if entry.span == whole_day { "All day" } else { wording.hours(entry.span) }
 
@@ -65,7 +72,7 @@ view Block(entry: Entry, within: Span, depth: Int, on.open) {
     if entry.is_rehearsal {
       <a href="/rehearsals/{entry.id}"><b>{entry.label}</b><small>{@hours}</small></a>
     } else {
-      <button class="plain" on.click={on.open()}>
+      <button class="plain" disabled={not may_open} on.click={on.open()}>
         <b>{wording.reason(entry.label)}</b><small>{@hours}</small>
       </button>
     }

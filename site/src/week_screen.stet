@@ -44,6 +44,7 @@ view WeekScreen(edit from: Date? = none) at "/week" in Shell {
   <Calendar
     days={@days}
     today={@me.now.day}
+    editable={@entries.map(entry => entry.id)}
     on.add={@adding = value}
     on.open={@editing_id = value}
   />
