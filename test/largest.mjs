@@ -1,0 +1,140 @@
+#!/usr/bin/env node
+// Runs the built server with a piece at every limit: 50 sections of 100 dancers, who each have 200
+// busy times, and 200 rehearsals to come.
+//
+// Every open screen is fetched again after anyone's save, so a slow one holds up the whole company.
+// Times depend on the machine, so each screen is compared with a dancer's first screen, which lists
+// the same rehearsals.
+import assert from "node:assert/strict"
+import { spawn } from "node:child_process"
+import { mkdtempSync, rmSync } from "node:fs"
+import { tmpdir } from "node:os"
+import { join } from "node:path"
+import { setTimeout as sleep } from "node:timers/promises"
+
+const { PROGRAM, PORT } = process.env
+const site = `http://127.0.0.1:${PORT}`
+const password = "a-password-for-this-test"
+const folder = mkdtempSync(join(tmpdir(), "largest-"))
+const server = spawn(PROGRAM, {
+  env: {
+    PORT,
+    DATA: join(folder, "data"),
+    ADMIN_EMAIL: "mara@example.com",
+    ADMIN_PASSWORD: password,
+    SMTP: "log",
+    MAIL_FROM: "app@example.com",
+    SITE_URL: site,
+  },
+})
+
+let log = ""
+for (const stream of [server.stdout, server.stderr]) stream.on("data", text => (log += text))
+const logged = pattern => [...log.matchAll(pattern)].map(match => match[1])
+const range = count => [...Array(count).keys()]
+const dayAhead = days => new Date(Date.now() + days * 86_400_000).toISOString().slice(0, 10)
+
+async function until(isDone) {
+  for (let tries = 0; !isDone(); tries++) {
+    assert(tries < 600, `The server is stuck:\n${log.slice(-2000)}`)
+    await sleep(100)
+  }
+}
+
+async function post(name, args, cookie = "") {
+  const headers = { "content-type": "application/json", cookie }
+  const reply = await fetch(`${site}/_calls/${name}`, { method: "POST", headers, body: JSON.stringify(args) })
+  if (!reply.ok) assert.fail(`${name} gave ${reply.status}: ${await reply.text()}`)
+  return reply
+}
+
+async function signedIn(email) {
+  const reply = await post("account/sign_in", { email, password })
+  const cookie = reply.headers.getSetCookie().map(line => line.split(";")[0]).join("; ")
+  return async (name, args = {}) => (await post(name, args, cookie)).json()
+}
+
+async function gatherDancers(mara) {
+  for (const i of range(100)) {
+    await mara("people/invite", { name: `Dancer ${i}`, email: `dancer${i}@example.com`, role: "dancer" })
+  }
+
+  await until(() => logged(/reset#(\w+)"/g).length === 100)
+  for (const code of logged(/reset#(\w+)"/g)) await post("reset/set_password", { code, password })
+
+  const dancers = []
+  for (const person of await mara("people/list")) {
+    if (person.role === "dancer") dancers.push({ id: person.id, call: await signedIn(person.email) })
+  }
+
+  return dancers
+}
+
+function addBusyTime(dancer, from, to) {
+  const days = { is_weekly: true, weekdays: [1, 2, 3, 4, 5, 6, 7], first_day: dayAhead(0), last_day: null }
+  return dancer.call("busy/add", { details: { reason: "", ...days, is_all_day: false, from, to } })
+}
+
+async function fillPiece(mara, cast) {
+  const piece_id = await mara("pieces/add", { details: { title: "Everyone", music: "", show_day: null } })
+  for (const i of range(50)) {
+    const details = { title: `Section ${i}`, minutes_needed: 600, dancers: cast, essential: cast.slice(0, 2) }
+    const section_id = await mara("sections/add", { piece_id, details })
+    for (const hour of [10, 11, 12, 13]) {
+      const slot = { day: dayAhead(2 + i), span: { from: hour * 60, to: hour * 60 + 60 } }
+      await mara("booking/book", { section_id, slot, called: cast, notice: { place: "", note: "" } })
+    }
+  }
+
+  return piece_id
+}
+
+async function bestTime(request) {
+  let best = Infinity
+  for (const _ of range(5)) {
+    const start = performance.now()
+    await request()
+    best = Math.min(best, performance.now() - start)
+  }
+
+  return best
+}
+
+try {
+  await until(() => log.includes("listening on"))
+  const mara = await signedIn("mara@example.com")
+  const dancers = await gatherDancers(mara)
+  const piece_id = await fillPiece(mara, dancers.map(dancer => dancer.id))
+
+  // The last dancer's last busy time is the only one that's in the way of any rehearsal.
+  await Promise.all(dancers.map(async dancer => {
+    for (const _ of range(199)) await addBusyTime(dancer, "06:00", "07:00")
+    await addBusyTime(dancer, "09:00", dancer === dancers.at(-1) ? "10:01" : "10:00")
+  }))
+
+  const { upcoming } = await mara("agenda/mine")
+  assert.deepEqual(
+    upcoming.map(rehearsal => rehearsal.conflicts.map(member => member.id)),
+    range(200).map(i => (i % 4 === 0 ? [dancers.at(-1).id] : [])),
+  )
+
+  const yardstick = await bestTime(() => dancers[0].call("agenda/mine"))
+  console.log(`a dancer's agenda/mine: ${yardstick.toFixed(0)} ms`)
+  for (const [name, args] of [
+    ["agenda/mine", {}],
+    ["planner/plan", { day: dayAhead(7), from: 17 * 60, length: 60, piece_id: "" }],
+    ["sections/list", { piece_id }],
+    ["progress/of_piece", { piece_id }],
+    ["rehearsals/of_piece", { piece_id }],
+    ["rehearsals/one", { id: upcoming[0].id }],
+    ["rehearsals/uncalled", { id: upcoming[0].id }],
+    ["attendance/sheet", { id: upcoming[0].id }],
+  ]) {
+    const taken = await bestTime(() => mara(name, args))
+    console.log(`the choreographer's ${name}: ${taken.toFixed(0)} ms`)
+    assert(taken < 12 * yardstick, `${name} takes over 12 times as long as a dancer's first screen`)
+  }
+} finally {
+  server.kill("SIGKILL")
+  rmSync(folder, { recursive: true, force: true, maxRetries: 5 })
+}
