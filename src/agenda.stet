@@ -3,7 +3,7 @@ import server/backend { Now, User }
 import ../share/times { WallTime }
 import ./access
 import ./progress { SectionProgress, progress_of }
-import ./rehearsals { RehearsalInfo, describe }
+import ./rehearsals { RehearsalInfo, describe_all }
 import ./rows { Rehearsal, Section }
 import ./state { State }
 
@@ -20,7 +20,7 @@ export query mine(user: User, db: State, now: Now) -> Agenda {
   own = visible.filter(row => db.choreographs(user.id, row.1.piece_id))
   danced = visible.filter(row => row.1.dancers.has(user.id) and not db.is_archived(row.1.piece_id))
 
-  upcoming = described(db, user.id, access.current_calls(db, user.id, clock), clock)
+  upcoming = describe_all(db, user.id, access.current_calls(db, user.id, clock), clock)
   to_record =
     matching(db, user.id, own, clock, it => it.outcome is :booked and it.slot.has_begun(clock))
   missed = matching(db, user.id, danced, clock, it => {
@@ -45,16 +45,7 @@ fn matching(
   is_wanted: fn(Rehearsal) -> Bool,
 ) -> List<RehearsalInfo> {
   found = sections.flat_map(row => db.rehearsals_of(row.0)).filter(row => is_wanted(row.1))
-  described(db, user_id, found, now)
-}
-
-fn described(
-  db: State,
-  user_id: Str,
-  found: [(Text, Rehearsal)],
-  now: WallTime,
-) -> List<RehearsalInfo> {
-  found.map(((id, it)) => describe(db, user_id, id, it, now)).sorted_by(it => it.slot.start())
+  describe_all(db, user_id, found, now)
 }
 
 // A choreographer who dances in their own section would otherwise get its whole cast.

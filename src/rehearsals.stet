@@ -5,7 +5,7 @@ import ../share/times { Slot, WallTime }
 import ./access
 import ./booking { Notice }
 import ./diary { availability_of }
-import ./rows { Rehearsal, Section }
+import ./rows { BusyTime, Rehearsal, Section }
 import ./sections { CastMember, cast_members }
 import ./state { State }
 
@@ -35,8 +35,33 @@ pub data RehearsalInfo {
   conflicts: List<CastMember>,
 }
 
-pub fn describe(
+// Each dancer's busy times, read once for a whole list of rehearsals.
+type BusyTimes { by_dancer: Map<Text, List<BusyTime>> = Map() }
+
+fn BusyTimes.keep(edit self, db: State, dancer_id: Str, slot: Slot) -> Bool {
+  if not @by_dancer.has(dancer_id) {
+    @by_dancer[dancer_id] = db.busy_times.all_with_key(it => it.dancer, dancer_id).values()
+  }
+
+  @by_dancer[dancer_id].any(it => it.keeps(dancer_id, slot))
+}
+
+// Returns them earliest first.
+pub fn describe_all(
   db: State,
+  user_id: Str,
+  found: [(Text, Rehearsal)],
+  now: WallTime,
+) -> List<RehearsalInfo> {
+  var busy_times = BusyTimes {}
+  found
+    .map(((id, it)) => describe(db, edit busy_times, user_id, id, it, now))
+    .sorted_by(it => it.slot.start())
+}
+
+fn describe(
+  db: State,
+  edit busy_times: BusyTimes,
   user_id: Str,
   id: Str,
   rehearsal: Rehearsal,
@@ -49,6 +74,12 @@ pub fn describe(
   section = db.sections.get(rehearsal.section_id) else panic("rehearsals go with their section")
   status = status_of(rehearsal, now)
   called = cast_members(db, section, rehearsal.called)
+  conflicts = called.filter(it => {
+    status is :upcoming | :under_way
+      and access.may_see_record(db, user_id, section, it.id)
+      and (db.leavers.has(it.id) or busy_times.keep(db, it.id, rehearsal.slot))
+  })
+
   RehearsalInfo {
     id,
     section: section.title,
@@ -66,11 +97,7 @@ pub fn describe(
     is_mine: db.choreographs(user_id, section.piece_id),
     is_called: rehearsal.called.has(user_id),
     own_minutes: rehearsal.minutes_for(user_id),
-    conflicts: called.filter(it => {
-      status is :upcoming | :under_way
-        and access.may_see_record(db, user_id, section, it.id)
-        and availability_of(db, it.id, rehearsal.slot) is :busy | :gone
-    }),
+    conflicts,
   }
 }
 
@@ -85,7 +112,9 @@ fn status_of(rehearsal: Rehearsal, now: WallTime) -> Status {
 }
 
 export query one(user: User, db: State, now: Now, id: Text) -> RehearsalInfo {
-  describe(db, user.id, id, access.visible_rehearsal(db, user.id, id), db.wall_time(now))
+  rehearsal = access.visible_rehearsal(db, user.id, id)
+  var busy_times = BusyTimes {}
+  describe(db, edit busy_times, user.id, id, rehearsal, db.wall_time(now))
 }
 
 pub data Uncalled { member: CastMember, is_free: Bool }

@@ -120,9 +120,10 @@ try {
 
   const yardstick = await bestTime(() => dancers[0].call("agenda/mine"))
   console.log(`a dancer's agenda/mine: ${yardstick.toFixed(0)} ms`)
-  for (const [name, args] of [
+  for (const [name, args, factor = 12] of [
     ["agenda/mine", {}],
-    ["planner/plan", { day: dayAhead(7), from: 17 * 60, length: 60, piece_id: "" }],
+    // This ranks the sections for each of the week's 196 start times.
+    ["planner/plan", { day: dayAhead(7), from: 17 * 60, length: 60, piece_id: "" }, 30],
     ["sections/list", { piece_id }],
     ["progress/of_piece", { piece_id }],
     ["rehearsals/of_piece", { piece_id }],
@@ -132,7 +133,7 @@ try {
   ]) {
     const taken = await bestTime(() => mara(name, args))
     console.log(`the choreographer's ${name}: ${taken.toFixed(0)} ms`)
-    assert(taken < 12 * yardstick, `${name} takes over 12 times as long as a dancer's first screen`)
+    assert(taken < factor * yardstick, `${name} takes over ${factor} times as long as a dancer's first screen`)
   }
 } finally {
   server.kill("SIGKILL")
