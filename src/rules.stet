@@ -112,7 +112,7 @@ pub spec fn keeps_essentials_called(before: State, after: State, at: Moment) -> 
   }
 }
 
-// This is the part of that which the two rules above don't test.
+// This is the part of that which `are_essentials_called` and `do_calls_follow_casts` don't test.
 pub fn do_calls_follow_zone(before: State, after: State, at: Moment) -> Bool {
   claim if keeps_essentials_called(before, after, at) { result }
 
