@@ -204,4 +204,6 @@ export mutation delete(edit db: State, edit tx: Tx, seen: Seen<SectionInfo>) {
   }
 
   db.sections.remove(id)
+  prove every key: Text { db.rehearsals.row(key)?.section_id != id }
+  prove db.rehearsal_ids_of(id).is_empty()
 }
