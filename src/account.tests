@@ -10,21 +10,27 @@ import ./people { invited }
 // the result, or fails as it would on the page. `post_call` returns the whole reply.
 pub fn joined(name: Str) -> TestClient {
   if not anyone_may_join { return invited(name).0 }
+  joined_at(name, address_of(name))
+}
+
+pub fn joined_at(name: Str, address: Str) -> TestClient {
   since = checkpoint()
-  _ = post_join(name, none)
-  as_user(name).with_login(post_join(name, mailed_code(name, since)))
+  _ = post_join(name, none, address)
+  as_user(name).with_login(post_join(name, code_mailed_to(address, since), address))
 }
 
 pub fn address_of(name: Str) -> Text { "{name.lower_ascii()}@example.com" }
 
-fn post_join(name: Str, code: Text?) -> Reply {
-  anonymous().post_call(Server.account.join(name, address_of(name), "a-password", code))
+fn post_join(name: Str, code: Text?, address: Str) -> Reply {
+  anonymous().post_call(Server.account.join(name, address, "a-password", code))
 }
+
+pub fn mailed_code(name: Str, since: Checkpoint) -> Text { code_mailed_to(address_of(name), since) }
 
 // Returns the code in the newest mail to them, which starts with that or with a link that ends in
 // it.
-pub fn mailed_code(name: Str, since: Checkpoint) -> Text {
-  to_them: Text = "MAIL {address_of(name)}"
+fn code_mailed_to(address: Str, since: Checkpoint) -> Text {
+  to_them: Text = "MAIL {address}"
   expect becomes_true(20s, () => not since.outgoing_calls(to_them).is_empty())
   line = copy last_as_reply(since.outgoing_calls(to_them)).body.lines()[0]
   Text(line.cut('#').1 else line)
@@ -75,10 +81,10 @@ test "signing in takes the right password, which its owner can change" with scen
 test "nobody joins without the code that was mailed to their address" with scenarios {
   play(() => {
     since = checkpoint()
-    _ = post_join("ann", none)
+    _ = post_join("ann", none, address_of("ann"))
     code = if anyone_may_join { mailed_code("ann", since) } else { "" }
     refusal = if anyone_may_join { "That code is wrong" } else { "You need an invitation" }
-    expect post_join("bo", code).contains(refusal)
+    expect post_join("bo", code, address_of("bo")).contains(refusal)
     expect anonymous().send(Server.account.sign_in("bo@example.com", "a-password")) fails _
   })
 }
