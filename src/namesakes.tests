@@ -1,12 +1,16 @@
 // Telling apart people who have the same name.
 import test_tabs { css }
 import server/scenarios { wait }
+import ../share/times { on_march }
 import ./account { joined_at, signed_in }
 import ./attendance { practice_seen_by }
+import ./booking { booked }
+import ./busy { once }
 import ./main { play }
 import ./people
 import ./pieces { titled }
-import ./troupe { Member, choreographer, dancer }
+import ./sections { recast }
+import ./troupe { Member, choreographer, dancer, section_for }
 
 with scenarios, test_tabs
 
@@ -66,4 +70,52 @@ test "a choreographer tells two Anns apart by their addresses, from casting to t
       expect not bo.client.open_tab(address).screen().contains("@")
     }
   })
+}
+
+// Two names, and whether they count as one.
+const spellings: List<(Text, Text, Bool)> = [
+  ("Ann Lee", "Ann Lee", true),
+  ("Ann Lee", "ANNLEE", true),
+  ("Ann Lee", " ann \u{a0} lee ", true),
+  ("Ann Lee", "Ann\u{200b} Lee", true),
+  ("Zoë", "ZOE\u{308}", true),
+  ("Ann Lee", "Anna Lee", false),
+]
+
+// Most of these lists have just one of the two, who could still be taken for the other.
+test "wherever one of a cast is chosen, their address is shown just if another has their name" {
+  set_time_limit(2m)
+  (name, other_name, is_shared) = spellings[each(0..spellings.size)]
+  play(() => {
+    (mara, bo) = (choreographer("Mara"), dancer("Bo"))
+    (one, other) = (newcomer(name, "one@example.org"), newcomer(other_name, "other@example.org"))
+    _ = newcomer("Bo", "uncast@example.org")
+    piece = mara.client.send(Server.pieces.add(titled("Undertow")))
+    opening =
+      mara.client.send(Server.sections.add(piece, section_for("Opening", 60, [], [one, other, bo])))
+    other.client.send(Server.busy.add(once(1, "17:00", "18:00")))
+    id = booked(mara, opening, on_march(1, "09:30", "10:00"), [one])
+    both: List<Text> = if is_shared { ["one", "other"] } else { [] }
+
+    tab = mara.client.open_tab("/pieces/{piece}")
+    tab.click("Edit Opening")
+    expect addresses_in(tab.texts(css(".ticks label"))) == both
+    tab.click("Cancel")
+    tab.visit("/plan")
+    tab.click("Book Opening")
+    expect addresses_in(tab.texts(css(".ticks label"))) == both.filter(it => it == "one")
+    tab.visit("/rehearsals/{id}")
+    expect addresses_in(tab.texts(css(".list li"))) == both.filter(it => it == "other")
+
+    // The one who was called stays on the sheet after leaving the cast.
+    wait(1h)
+    recast(mara, piece, opening, section_for("Opening", 60, [], [other, bo]))
+    tab.reload()
+    expect addresses_in(tab.texts(css(".sheet label"))) == both
+  })
+}
+
+// Gives "one" for "Ann (one@example.org)".
+fn addresses_in(labels: [Text]) -> List<Text> {
+  labels.filter(it => it.has('@')).map(it => Text(it.cut('@').0.cut('(').1 else it))
 }
