@@ -2,7 +2,6 @@
 
 ## Open questions
 - **Should a choreographer who is demoted lose sight of the dancers?** They keep their pieces, so they can still list everyone's names, cast anyone, see when that person is busy, and call them. Only disabling the account stops that. The alternative is to let them keep their casts but add nobody.
-- **How are two people with one name told apart?** They aren't, in the list that a cast is chosen from or on an attendance sheet. Anyone may join under any name, and nobody can change theirs. So a choreographer can cast a stranger, who then sees the piece while the real dancer is never called. The alternatives are to show addresses there, to refuse a name that's taken, or to have people join only by invitation.
 - **Should minutes count before they've run?** Attendance can be recorded from a rehearsal's first minute, for its whole length. It counts at once, a dancer who is late is told that they missed it until that's corrected, and the rehearsal can't be canceled. The alternative is to record it only once it has ended, which stops a roll call.
 - **Should a section be deleted while dancers still have it on their lists?** Today it can be, even with a rehearsal under way or a canceled one still ahead. Those calls vanish with no word that they're off, and calls aren't mailed. The alternative is to refuse until the last would have ended.
 - **What if an essential dancer becomes busy or leaves after they're called?** The brief only covers booking. The call stands. The dancer and the choreographer are both shown the conflict, and the choreographer decides whether to cancel. A choreographer who becomes busy is only warned if they're on the call too.
@@ -25,7 +24,7 @@
 
 ## Who may see and do what
 - **A visitor** can join or sign in, and sees nothing else.
-- **A dancer** enters their busy times. They see their calls, their own practice and what they've missed, and the sections, casts and rehearsals of the pieces that they're in. After they leave a piece, they can still open a rehearsal that has them on its call. They don't see anyone else's attendance, practice or busy times.
+- **A dancer** enters their busy times. They see their calls, their own practice and what they've missed, and the sections, casts and rehearsals of the pieces that they're in. After they leave a piece, they can still open a rehearsal that has them on its call. They don't see anyone else's address, attendance, practice or busy times.
 - **A choreographer** is a dancer too. They start pieces, see the company's names and addresses, and invite dancers. In their own pieces they cast, book, cancel and record attendance, and see each dancer's practice and when, but not why, they're busy.
 - **The director** is a choreographer too, with no say in other people's pieces. They give roles, disable accounts, and set the company's name and time zone.
 
@@ -33,6 +32,7 @@
 - All times are the studio's, wherever the reader is. A rehearsal or a busy time ends by midnight.
 - A rehearsal can't be booked over the hour that the clocks skip, since it would count minutes that never ran. When they go back, the studio's clock waits for them to catch up.
 - Changing the studio's time zone moves its clock, and no rehearsal. One that had begun can then be upcoming again. The change is refused while that would bring one back without an essential dancer, with a dancer who has been taken out, or with a choreographer who has left. Attendance that's been recorded stays, and can be corrected once the new clock reaches the rehearsal.
+- Names may repeat. The list that a cast is chosen from has everyone's address, and is searched by both. Where two in one cast or on one sheet share a name, ignoring case and spaces, their addresses are also shown where the choreographer marks who is essential, chooses whom to call and records who came.
 - A section's minutes are what each of its dancers needs. One dancer's extra practice doesn't make up for another's.
 - In the ranking, a tie goes to the section with fewer dancers missing, and then to the running order.
 - A booking starts in the future, calls at least one dancer, and needs its choreographer to be free too. Free dancers who aren't essential can be left out, and called later.

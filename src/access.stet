@@ -3,6 +3,7 @@
 import calls
 import time { Date }
 import server/backend { Staff }
+import server/members { Members }
 import server/private_rows
 import ../share/times { WallTime }
 import ./roles { Role }
@@ -16,6 +17,13 @@ pub fn is_director(rank: Int) -> Bool { rank >= Role.director.rank() }
 
 pub fn check_director(staff: Staff) {
   if not is_director(staff.role) { fail calls.forbidden("Only the director can do that.") }
+}
+
+// Returns none to a dancer, and for someone whose invitation was withdrawn.
+pub fn address_of(accounts: Members, rank: Int, id: Str) -> Text? {
+  claim if result is not none { rank >= Role.choreographer.rank() }
+
+  if is_choreographer(rank) { accounts.get(id)?.name } else { none }
 }
 
 // ## Pieces and sections

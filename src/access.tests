@@ -8,11 +8,12 @@ import ./attendance { attend, attendance_reply }
 import ./booking { booked, in_studio }
 import ./busy { once }
 import ./main { play }
+import ./namesakes
 import ./people { invited }
 import ./pieces { titled }
 import ./troupe { Member, Troupe, choreographer, dancer, gather, section_for }
 import ./planner
-import ./sections { recast, saved_section }
+import ./sections { SectionDetails, recast, saved_section }
 
 // This fails if a user can see or change what's another's, or use what's only for staff. It finds
 // each export by itself, so keep it when you replace the example. If the app is meant to share
@@ -63,6 +64,26 @@ test "only choreographers can tell what a dancer's email address is" with scenar
       () => admin.post_call(Server.people.invite("Ann", "ann@example.com", :dancer)),
       () => admin.post_call(Server.people.invite("Ann", "amy@example.com", :dancer)),
     )
+  })
+}
+
+test "a dancer isn't sent the address of a castmate who has a namesake" with scenarios {
+  set_time_limit(10m)
+  two_worlds.run(play, worlds => {
+    Troupe { mara, ann, bo, undertow, opening, .. } = gather()
+    _ = worlds.secretly_either(
+      owner: mara.client,
+      outsiders: [bo.client],
+      () => mara.client.post_call(Server.people.invite("ann", "ann.k@example.org", :dancer)),
+      () => mara.client.post_call(Server.people.invite("ann", "ann.j@example.org", :dancer)),
+    )
+
+    anns = mara.client.send(Server.sections.roster(undertow))[..2].map(it => it.id)
+    expect mara.client.send(Server.namesakes.addresses(anns)).size == 2
+    details = SectionDetails { ..section_for("Opening", 120, [ann]), dancers: anns + [bo.id] }
+    recast(mara, undertow, opening, details)
+    _ = booked(mara, opening, on_march(2, "16:00", "17:00"), [ann, bo])
+    expect bo.client.send(Server.namesakes.addresses(anns)).size == 0
   })
 }
 

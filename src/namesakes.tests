@@ -1,4 +1,3 @@
-// Telling apart people who have the same name.
 import test_tabs { css }
 import server/scenarios { wait }
 import ../share/times { on_march }

@@ -8,6 +8,7 @@ import ./attendance
 import ./booking
 import ./busy
 import ./company
+import ./namesakes
 import ./people
 import ./pieces
 import ./planner
@@ -33,6 +34,7 @@ pub fn add(edit router: backend.Router) {
   booking.add_routes(edit router)
   busy.add_routes(edit router)
   company.add_routes(edit router)
+  namesakes.add_routes(edit router)
   people.add_routes(edit router)
   pieces.add_routes(edit router)
   planner.add_routes(edit router)

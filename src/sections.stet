@@ -8,13 +8,14 @@ import ./diary { availability_of, is_away }
 import ./proofs {
   calling_the_free_adds_no_clash, calls_only_the_free, is_fair_recall, only_removes_from,
 }
+import ./roles { Role }
 import ./rows { Cast, MinutesNeeded, Rehearsal, Section, Title }
 import ./rules { calls_its_essentials, calls_nobody_busy, can_have_essentials, has_no_new_clash }
-import ./state { State }
+import ./state { database, State }
 
 const max_sections = 50
 
-pub data Dancer { key id: Text, name: Text, has_left: Bool }
+pub data Dancer { key id: Text, name: Text, address: Text?, has_left: Bool }
 
 pub data SectionDetails {
   title: Title,
@@ -50,10 +51,20 @@ export query list(user: User, db: State, piece_id: Text) -> List<ListedSection> 
 }
 
 // Returns everyone who could be cast in a piece, or once could.
-export query roster(user: User, db: State, piece_id: Text) -> List<Dancer> {
+export query roster(user: User, piece_id: Text) -> List<Dancer> {
+  claim if succeeds and user.role < Role.choreographer.rank() {
+    every it in result { it.address is none }
+  }
+
+  (db, accounts) = (database.state(), database.members())
   _ = access.own_piece(db, user.id, piece_id)
-  everyone = db.names.all()
-    .map(row => Dancer { id: row.key(), name: row.value(), has_left: db.leavers.has(row.key()) })
+  everyone = db.names.all().map(row => Dancer {
+    id: row.key(),
+    name: row.value(),
+    address: access.address_of(accounts, user.role, row.key()),
+    has_left: db.leavers.has(row.key()),
+  })
+
   everyone.sorted_by(dancer => dancer.name.lower_ascii())
 }
 

@@ -1,5 +1,6 @@
 import test_tabs { css }
 import server/scenarios
+import ./account { address_of }
 import ./main { play }
 import ./people
 import ./troupe { Member, Troupe, director, gather, section_for }
@@ -99,7 +100,7 @@ test "a choreographer adds a section, recasts it and deletes it" with test_tabs 
     tab.type("Minutes each dancer needs", "2")
     for name in ["Bo", "Cy", "Mara"] {
       tab.type("Who dances in it", name)
-      tab.click(css("[role=option]", text: name))
+      tab.click(css("[role=option]", text: "{name} ({address_of(name)})"))
     }
 
     tab.click("Cy is essential")
@@ -145,6 +146,12 @@ test "someone who has left isn't offered for a cast" with test_tabs {
     tab = theo.client.open_tab("/pieces/{static}")
     tab.click("New section")
     tab.type("Who dances in it", "a")
-    expect tab.texts(css("[role=option]")) == ["Mara"]
+    expect tab.texts(css("[role=option]")) == [
+      "Bo (bo@example.com)",
+      "Cy (cy@example.com)",
+      "Director (admin@example.com)",
+      "Mara (mara@example.com)",
+      "Theo (theo@example.com)",
+    ]
   })
 }

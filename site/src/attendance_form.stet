@@ -3,10 +3,12 @@ import editing { Draft }
 import widgets/toasts
 import ../../src/attendance { Mark }
 import ../../src/rehearsals { RehearsalInfo }
+import ./namesakes { labels_for }
 
 pub view AttendanceForm(rehearsal: RehearsalInfo, sheet: List<Mark>) {
   var draft = Draft.of(sheet)
   live called_ids = rehearsal.called.map(member => member.id)
+  live labels = labels_for(sheet.map(it => it.dancer_id))
 
   fn tick_everyone_called() {
     for i in 0..@draft.size {
@@ -33,6 +35,7 @@ pub view AttendanceForm(rehearsal: RehearsalInfo, sheet: List<Mark>) {
       for i, mark in @draft {
         <MarkRow
           mark={edit @draft[i]}
+          label={@labels.label(mark.dancer_id.text(), mark.name.text())}
           length={rehearsal.slot.span.length()}
           was_called={@called_ids.has(mark.dancer_id.text())}
         />
@@ -43,9 +46,7 @@ pub view AttendanceForm(rehearsal: RehearsalInfo, sheet: List<Mark>) {
   </form>
 }
 
-view MarkRow(edit mark: Draft<Mark>, length: Int, was_called: Bool) {
-  live name = @mark.name.text()
-
+view MarkRow(edit mark: Draft<Mark>, label: Str, length: Int, was_called: Bool) {
   // Minutes that aren't a number would stop the form, even once their field is hidden.
   fn reset_unfit_minutes() {
     if @mark.minutes.value() is none { @mark.minutes.set(length) }
@@ -55,17 +56,17 @@ view MarkRow(edit mark: Draft<Mark>, length: Int, was_called: Bool) {
     <label>
       <input
         type="checkbox"
-        aria-label="{@name} came"
+        aria-label="{label} came"
         checked={edit @mark.is_present}
         on.change={reset_unfit_minutes()}
       />
       <span>
-        {@name} if not was_called { <span class="muted">" (not called)"</span> }
+        {label} if not was_called { <span class="muted">" (not called)"</span> }
       </span>
     </label>
     if @mark.is_present.value() == true {
       <span class="input">
-        <input aria-label="Minutes for {@name}" inputmode="numeric" value={edit @mark.minutes}/>
+        <input aria-label="Minutes for {label}" inputmode="numeric" value={edit @mark.minutes}/>
         <span>"min"</span>
       </span>
     }

@@ -8,6 +8,7 @@ import ../../src/booking
 import ../../src/planner { Offer, Plan }
 import ../../src/ranking { Candidate, Prospect }
 import ./layout { Field }
+import ./namesakes { labels_for }
 import ./parts { DancerChip, Star }
 import ./wording
 
@@ -108,6 +109,8 @@ fn standing(dancer: Prospect) -> Text {
 }
 
 view BookingDialog(candidate: Candidate, slot: Slot, on.close) {
+  live labels = labels_for(candidate.dancers.map(it => it.member.id))
+
   <Dialog aria-label="Book a rehearsal" on.close={on.close()}>
     <form
       on.submit={
@@ -122,17 +125,18 @@ view BookingDialog(candidate: Candidate, slot: Slot, on.close) {
         for dancer in candidate.dancers.filter(it => it.availability is :free)
             key dancer.member.id {
           member = dancer.member
+          label = @labels.label(member.id, member.name)
           <label>
             <input
               type="checkbox"
               name="called"
               value={member.id}
-              aria-label="Call {member.name}"
+              aria-label="Call {label}"
               checked
               disabled={member.is_essential}
             />
             <span>
-              {member.name} if member.is_essential { <Star/> }
+              {label} if member.is_essential { <Star/> }
             </span>
           </label>
         }

@@ -7,6 +7,7 @@ import ../../src/booking
 import ../../src/rehearsals { RehearsalInfo }
 import ./attendance_form { AttendanceForm }
 import ./layout { Field, Shell }
+import ./namesakes { labels_for }
 import ./parts { DancerChip, StatusBadge, conflict_warning }
 import ./wording
 
@@ -66,28 +67,31 @@ view CallList(rehearsal: RehearsalInfo) {
       for member in rehearsal.called { <DancerChip member={member}/> }
     </div>
   </section>
-  if rehearsal.is_mine and rehearsal.status is :upcoming { <NotCalled id={rehearsal.id}/> }
+  if rehearsal.is_mine and rehearsal.status is :upcoming { <NotCalled rehearsal={rehearsal}/> }
 }
 
-view NotCalled(id: Str) {
-  live rest = Server.rehearsals.uncalled(id)
+view NotCalled(rehearsal: RehearsalInfo) {
+  live rest = Server.rehearsals.uncalled(rehearsal.id)
+  live cast = rehearsal.called + (@rest else []).map(it => it.member)
+  live labels = labels_for(@cast.map(it => it.id))
 
   if @rest is some(rest) and not rest.is_empty() {
     <section class="compact">
       <h2>"Not called"</h2>
       <ul class="list">
         for dancer in rest key dancer.member.id {
+          label = @labels.label(dancer.member.id, dancer.member.name)
           <li>
             <div>
-              {dancer.member.name}
+              {label}
               <small>
                 if dancer.is_free { "Free then" } else { "Not free then" }
               </small>
             </div>
             if dancer.is_free {
               <button
-                aria-label="Call {dancer.member.name}"
-                on.click={await Server.booking.call(id, dancer.member.id)}
+                aria-label="Call {label}"
+                on.click={await Server.booking.call(rehearsal.id, dancer.member.id)}
               >
                 "Call"
               </button>

@@ -5,6 +5,7 @@ import widgets/combobox { MultiSelect, Option }
 import widgets/dialog { Dialog }
 import ../../src/sections { Dancer, SectionDetails, SectionInfo }
 import ./layout { Field }
+import ./namesakes { labels_for, with_address }
 
 pub view NewSectionDialog(piece_id: Str, on.close) {
   var draft = Draft<SectionDetails>.blank()
@@ -67,15 +68,16 @@ view SectionFields(piece_id: Str, edit section: Draft<SectionDetails>) {
 
 view CastFields(roster: [Dancer], edit section: Draft<SectionDetails>) {
   var search = ""
-  live everyone = roster.map(option_for)
-  live offered =
-    roster.filter(dancer => not dancer.has_left and text_search.contains(dancer.name, @search))
-  live cast = @section.dancers.filter_map(
-    id => copy @everyone.first_where(option => option.value == id.text())
-  )
+  live offered = roster
+    .filter(dancer => not dancer.has_left)
+    .map(dancer => Option { value: dancer.id, label: with_address(dancer.name, dancer.address) })
+    .filter(option => text_search.contains(option.label, @search))
+  live chosen = @section.dancers.filter_map(id => copy roster.first_where(it => it.id == id.text()))
+  live labels = labels_for(@chosen.map(it => it.id))
+  live cast = @chosen.map(it => Option { value: it.id, label: @labels.label(it.id, it.name) })
 
-  fn set_cast(chosen: [Option]) {
-    ids = chosen.map(option => option.value)
+  fn set_cast(options: [Option]) {
+    ids = options.map(option => option.value)
     @section.dancers.clear()
     for id in ids { @section.dancers.push(Draft.of(id)) }
     @section.essential.retain(id => ids.has(id.text()))
@@ -85,10 +87,10 @@ view CastFields(roster: [Dancer], edit section: Draft<SectionDetails>) {
     <label for="cast">"Who dances in it"</label>
     <MultiSelect
       id="cast"
-      placeholder="Type a name"
+      placeholder="Type a name or an address"
       no_options="Nobody else has that name. Invite them from People."
       chosen={@cast}
-      options={@offered.map(option_for)}
+      options={@offered}
       on.search={@search = value}
       on.change={set_cast(value)}
     />
@@ -110,5 +112,3 @@ view CastFields(roster: [Dancer], edit section: Draft<SectionDetails>) {
     </fieldset>
   }
 }
-
-fn option_for(dancer: Dancer) -> Option { Option { value: dancer.id, label: dancer.name } }
