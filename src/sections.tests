@@ -1,8 +1,12 @@
 import test_tabs { css }
-import server/scenarios
+import server/scenarios { wait }
+import ../share/times { on_march }
 import ./account { address_of }
+import ./attendance { attend, practice_seen_by }
+import ./booking { booked }
 import ./main { play }
 import ./people
+import ./pieces { titled }
 import ./troupe { Member, Troupe, director, gather, section_for }
 
 with scenarios
@@ -153,5 +157,60 @@ test "someone who has left isn't offered for a cast" with test_tabs {
       "Mara (mara@example.com)",
       "Theo (theo@example.com)",
     ]
+  })
+}
+
+test "someone who is demoted keeps their piece, but casts only its dancers" with test_tabs {
+  play(() => {
+    Troupe { theo, ann, bo, cy, static, .. } = gather()
+    _ = theo.client.send(Server.sections.add(static, section_for("Other", 60, [cy])))
+    ember = theo.client.send(Server.pieces.add(titled("Ember")))
+    solo = theo.client.send(Server.sections.add(ember, section_for("Solo", 60, [ann])))
+    duet = theo.client.send(Server.sections.add(ember, section_for("Duet", 60, [ann, bo])))
+    director().client.send(Server.people.set_role(theo.id, :dancer))
+
+    refusal = "You're no longer a choreographer, so you can only cast this piece's dancers."
+    recast(theo, ember, solo, section_for("Solo", 60, [ann], [bo]))
+    expect recast(theo, ember, solo, section_for("Trio", 60, [ann], [bo, cy])) fails e
+      and e.message == refusal
+    expect theo.client.send(Server.sections.add(ember, section_for("Coda", 60, [
+      each(cy, theo),
+    ]))) fails e and e.message == refusal
+    expect titles(theo, ember) == ["Solo", "Duet"]
+
+    tab = theo.client.open_tab("/pieces/{ember}")
+    tab.click("New section")
+    tab.press_in("Who dances in it", "arrowdown")
+    expect tab.texts(css("[role=option]")) == ["Ann", "Bo"]
+    tab.type("Who dances in it", "Cy")
+    expect tab.is_visible("Nobody else in this piece has that name.")
+
+    id = booked(theo, duet, on_march(1, "09:30", "10:00"), [ann, bo])
+    wait(1h)
+    attend(theo, id, [(ann, 30), (bo, 20)])
+    expect practice_seen_by(theo, ember)[1] == "Ann 30, Bo 20"
+
+    director().client.send(Server.people.set_role(theo.id, :choreographer))
+    recast(theo, ember, solo, section_for("Trio", 60, [ann], [bo, cy]))
+  })
+}
+
+test "a form that was open before a demotion adds nobody, and can be put right" with test_tabs {
+  play(() => {
+    Troupe { theo, static, .. } = gather()
+    tab = theo.client.open_tab("/pieces/{static}")
+    tab.click("Edit Solo")
+    tab.type("Title", "Duet")
+    tab.type("Who dances in it", "Cy")
+    tab.click(css("[role=option]"))
+    director().client.send(Server.people.set_role(theo.id, :dancer))
+    wait(5s)
+    tab.click("Save")
+    expect titles(theo, static) == ["Solo"]
+
+    expect tab.texts(css(".ticks label")) == ["Ann", "Someone outside this piece"]
+    tab.click(css(".chip:nth-child(2) .chip-remove"))
+    tab.click("Save")
+    expect titles(theo, static) == ["Duet"] and tab.texts(css(".dancer")) == ["Ann ★"]
   })
 }
