@@ -15,6 +15,7 @@ import ./model { Absence, Casting, Hours, Model, Part }
 import ./people
 import ./pieces
 import ./planner
+import ./roles { Role }
 import ./sections { CastMember, recast }
 import ./troupe { Member, Troupe, director, gather, section_for }
 
@@ -88,7 +89,7 @@ fn long_run(seed: u32, steps: Int) -> List<Text> {
 fn part(title: Str, owner: Str, casting: Casting) -> Part { Part { title, owner, casting } }
 
 fn Run.step(edit self) {
-  match @rng.below(112) {
+  match @rng.below(116) {
     0..=29 => @book()
     30..=37 => @call()
     38..=43 => @cancel()
@@ -103,6 +104,7 @@ fn Run.step(edit self) {
       start([])
     }
     89..=100 => @change_zone()
+    101..=104 => @demote_or_promote()
     else => @wait()
   }
 }
@@ -260,6 +262,14 @@ fn Run.disable_or_enable(edit self) {
   }
 }
 
+fn Run.demote_or_promote(edit self) {
+  owner = copy @model.demoted.first() else copy names[3 + @rng.below(2)]
+  is_demoted = not @model.demoted.has(owner)
+  role: Role = if is_demoted { :dancer } else { :choreographer }
+  @office.client.send(Server.people.set_role(@members[owner].id, role))
+  @model.demoted = if is_demoted { [owner] } else { [] }
+}
+
 fn Run.archive_or_bring_back(edit self) {
   owner = copy @model.archived.first() else copy names[3 + @rng.below(2)]
   is_archived = not @model.archived.has(owner)
@@ -292,7 +302,13 @@ fn Run.compare(edit self) {
   }
 
   (owner, hours) = (copy names[3 + @rng.below(2)], @hours())
-  if @model.gone.has(owner) or hours.from <= @model.now { return }
+  if @model.gone.has(owner) { return }
+  roster = @members[owner].client.send(Server.sections.roster(@piece_ids[owner]))
+  expect roster.map(it => it.name)
+    == (names + ["Director"]).sorted().filter(it => @model.may_cast(owner, it))
+  expect roster.all(it => (it.address is none) == @model.demoted.has(owner))
+
+  if hours.from <= @model.now { return }
   Slot { day, span } = slot_at(hours)
   plan = @members[owner].client.send(Server.planner.plan(day, span.from, span.length(), ""))
   offers = plan.offers.map(offer => {

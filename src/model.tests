@@ -29,6 +29,7 @@ pub data Model {
   sessions: List<Session> = [],
   absences: List<Absence> = [],
   gone: List<Text> = [],
+  demoted: List<Text> = [],
   archived: List<Text> = [],  // Each choreographer has one piece, which goes by their name.
 }
 
@@ -66,6 +67,10 @@ fn Model.is_in_other(self, person: Str, hours: Hours, except: Int) -> Bool {
 
 pub fn Model.is_free(self, person: Str, hours: Hours, except: Int = -1) -> Bool {
   not @is_away(person, hours) and not @is_in_other(person, hours, except)
+}
+
+pub fn Model.may_cast(self, owner: Str, person: Str) -> Bool {
+  not @demoted.has(owner) or @parts.any(it => it.owner == owner and it.casting.dancers.has(person))
 }
 
 fn minutes_at(session: Session, person: Str) -> Int {
@@ -122,6 +127,7 @@ pub fn Model.record(edit self, actor: Str, at: Int, came: Map<Text, Int>) -> Boo
 
 pub fn Model.recast(edit self, actor: Str, part: Int, casting: Casting) -> Bool {
   if actor != @parts[part].owner { return false }
+  if not casting.dancers.all(it => @may_cast(actor, it)) { return false }
   var sessions = copy @sessions
   for at, session in @sessions {
     if session.part != part or not @is_upcoming(session) { continue }

@@ -206,6 +206,14 @@ pub fn are_sections_own(before: State, after: State, user_id: Str) -> Bool {
     )
 }
 
+pub fn is_nobody_brought_in(before: State, after: State) -> Bool {
+  after.sections.all_changes(before.sections, (_, _, changed) => {
+    section = changed else return true
+    already_in = before.dancers_in(section.piece_id)
+    section.dancers.all(id => already_in.has(id))
+  })
+}
+
 // The one exception is that a rehearsal is canceled when its leader leaves the company.
 pub fn are_rehearsals_own(before: State, after: State, user_id: Str) -> Bool {
   only_own_edited = after.rehearsals.all_changes(before.rehearsals, (_, earlier, changed) => {

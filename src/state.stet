@@ -13,7 +13,7 @@ import ./rules {
   do_calls_follow_casts, are_rehearsals_own, is_attendance_own, is_nobody_called_while_busy,
   is_nobody_double_booked, is_somebody_called, are_attendees_cast, are_new_calls_cast,
   are_outcomes_final, are_bookings_fixed, is_linked_up, are_all_rows_linked, do_calls_follow_zone,
-  keeps_essentials_called, are_new_essentials_free,
+  keeps_essentials_called, are_new_essentials_free, is_nobody_brought_in,
 }
 import ./studio_clock
 
@@ -27,6 +27,10 @@ pub data SectionIndexes { piece: store.Index<Text>, dancer: store.Index<Text> }
 
 pub SectionIndexes is store.Indexes<Text, Section> {
   fn add_keys(edit self, _id: Text, section: Section) {
+    claim every id: Text {
+      @piece.has(id) == ((old @piece).has(id) or id == section.piece_id)
+    }
+
     @piece.add(section.piece_id)
     for dancer_id in section.dancers { @dancer.add(dancer_id) }
   }
@@ -108,8 +112,40 @@ pub fn State.rehearsal_ids_of(self, section_id: Str) -> List<Text> {
 // Returns a piece's sections in their running order, with their ids.
 pub fn State.sections_of(self, piece_id: Str) -> List<(Text, Section)> {
   order = @pieces.get(piece_id)?.running_order else []
-  sections = @sections.all_with_key(it => it.piece, piece_id).to_list()
-  sections.sorted_by(((id, _)) => order.find(id) else order.size)
+  @sections_in(piece_id).sorted_by(((id, _)) => order.find(id) else order.size)
+}
+
+fn State.sections_in(self, piece_id: Str) -> List<(Text, Section)> {
+  claim every row in result {
+    identical(@sections.row(row.0), some(row.1)) and row.1.piece_id == piece_id
+  }
+
+  claim every id: Text {
+    if @sections.row(id)?.piece_id == piece_id { result.any(row => row.0 == id) }
+  }
+
+  @sections.all_with_key(it => it.piece, piece_id).to_list()
+}
+
+// Returns the ids of those who dance in any of a piece's sections.
+pub fn State.dancers_in(self, piece_id: Str) -> Set<Text> {
+  claim every dancer_id: Text {
+    result.has(dancer_id) == any id: Text {
+      @sections.row(id) is some(it) and it.piece_id == piece_id and it.dancers.has(dancer_id)
+    }
+  }
+
+  sections = @sections_in(piece_id)
+  var ids = Set<Text>()
+  for done, row in sections {
+    invariant every id: Text {
+      ids.has(id) == any i in 0..done { sections[i].1.dancers.has(id) }
+    }
+
+    ids.extend(row.1.dancers)
+  }
+
+  ids
 }
 
 // Returns what the studio's clock shows at this moment.
@@ -199,6 +235,12 @@ pub State is saved_state.Stored {
       are_pieces_own(before, after, tx.user_id) and are_sections_own(before, after, tx.user_id),
     )
     proved require kept_pieces
+
+    kept_casts = tx.keeps_rule(
+      "someone who is only a dancer brings nobody new into a piece",
+      tx.role >= Role.choreographer.rank() or is_nobody_brought_in(before, after),
+    )
+    proved require kept_casts
 
     kept_rehearsals = tx.keeps_rule(
       "only a section's choreographer changes its rehearsals",

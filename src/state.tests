@@ -88,6 +88,22 @@ test "only its choreographer changes a piece's sections" {
   expect not is_allowed("ann", db => db.sections.remove("opening"))
 }
 
+test "someone who is only a dancer brings nobody new into a piece" {
+  with_cy = Section { ..section_in("undertow"), dancers: ["ann", "cy"] }
+  id = each("new", "opening")
+  expect is_allowed("mara", Role.choreographer.rank(), db => db.sections.put(id, with_cy))
+
+  // It makes no difference that Cy is in another of her pieces.
+  var before = sample()
+  before.pieces.insert("ember", piece_by("mara"))
+  before.sections.insert("coda", Section { ..with_cy, piece_id: "ember" })
+  expect refusal("mara", before: before, db => db.sections.put(id, with_cy))
+    == "someone who is only a dancer brings nobody new into a piece"
+
+  before.sections.put("coda", with_cy)
+  expect refusal("mara", before: before, db => db.sections.put(id, with_cy)) == ""
+}
+
 test "only you can change your busy times" {
   expect is_allowed("bo", db => db.busy_times.remove("lab"))
   expect not is_allowed("mara", db => db.busy_times.remove("lab"))
