@@ -1,7 +1,6 @@
 # Notes
 
 ## Open questions
-- **Should a choreographer who is demoted lose sight of the dancers?** They keep their pieces, so they can still list everyone's names, cast anyone, see when that person is busy, and call them. Only disabling the account stops that. The alternative is to let them keep their casts but add nobody.
 - **Should minutes count before they've run?** Attendance can be recorded from a rehearsal's first minute, for its whole length. It counts at once, a dancer who is late is told that they missed it until that's corrected, and the rehearsal can't be canceled. The alternative is to record it only once it has ended, which stops a roll call.
 - **Should a section be deleted while dancers still have it on their lists?** Today it can be, even with a rehearsal under way or a canceled one still ahead. Those calls vanish with no word that they're off, and calls aren't mailed. The alternative is to refuse until the last would have ended.
 - **What if an essential dancer becomes busy or leaves after they're called?** The brief only covers booking. The call stands. The dancer and the choreographer are both shown the conflict, and the choreographer decides whether to cancel. A choreographer who becomes busy is only warned if they're on the call too.
@@ -21,6 +20,7 @@
 8. Only a section's cast is called to it, and only those who were called or are in the cast are marked present.
 9. A rehearsal never moves, and its calls change only while it's upcoming. Once it's held or canceled it stays so, until its section is deleted.
 10. A dancer can't learn a castmate's attendance, practice or busy times, beyond what they're shown as that castmate's choreographer.
+11. Someone who is only a dancer can bring nobody new into a piece, and sees nobody else's address.
 
 ## Who may see and do what
 - **A visitor** can join or sign in, and sees nothing else.
@@ -43,5 +43,6 @@
 - A dancer has missed any recorded rehearsal of their sections that they didn't attend in full, even if they weren't called.
 - An archived piece can't be booked, and leaves dancers' lists of practice. Its booked rehearsals stand.
 - Deleting a section deletes its rehearsals, even canceled ones that are still listed, and is refused while any is upcoming. Only a piece with no sections can be deleted.
-- Someone whose account is disabled stays in their casts, but is never free. A choreographer who is demoted keeps their pieces, but can't start another.
+- Someone whose account is disabled stays in their casts, but is never free.
+- A choreographer who is demoted still edits, books, cancels and records for their pieces, but can't start another. They're offered, and can cast, only those who dance in that piece at the time. So they can't add even themselves, or bring back someone whom they've taken out of its last section. A save that adds anyone else is refused whole. Promoting them again lifts this.
 - A piece has up to 50 sections, and a section up to 100 dancers. A person has up to 200 busy times, and adding one clears those that ended before this week. One that's over is shown on the calendar, but can't be opened.

@@ -73,6 +73,24 @@ pub fn own_section(db: State, user_id: Str, id: Str) -> Section {
   fail calls.not_found("That section has been deleted, or isn't one of yours.")
 }
 
+// Returns the ids of those who are offered for a piece's casts.
+pub fn castable(db: State, rank: Int, piece_id: Str) -> List<Text> {
+  claim rank >= Role.choreographer.rank() or every id in result { db.dancers_in(piece_id).has(id) }
+
+  if is_choreographer(rank) { db.names.all().keys() } else { db.dancers_in(piece_id).keys() }
+}
+
+// The refusal names nobody, since they aren't shown the company's names.
+pub fn check_may_cast(db: State, rank: Int, piece_id: Str, ids: [Text]) {
+  if is_choreographer(rank) { return }
+  already_in = db.dancers_in(piece_id)
+  if not ids.all(id => already_in.has(id)) {
+    fail calls.forbidden(
+      "You're no longer a choreographer, so you can only cast this piece's dancers."
+    )
+  }
+}
+
 fn check_choreographer(db: State, user_id: Str, piece_id: Str) {
   if not db.choreographs(user_id, piece_id) {
     fail calls.forbidden("Only this piece's choreographer can do that.")

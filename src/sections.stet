@@ -50,7 +50,7 @@ export query list(user: User, db: State, piece_id: Text) -> List<ListedSection> 
   })
 }
 
-// Returns everyone who could be cast in a piece, or once could.
+// Returns everyone whom the user could cast in a piece, or once could.
 export query roster(user: User, piece_id: Text) -> List<Dancer> {
   claim if succeeds and user.role < Role.choreographer.rank() {
     every it in result { it.address is none }
@@ -58,11 +58,11 @@ export query roster(user: User, piece_id: Text) -> List<Dancer> {
 
   (db, accounts) = (database.state(), database.members())
   _ = access.own_piece(db, user.id, piece_id)
-  everyone = db.names.all().map(row => Dancer {
-    id: row.key(),
-    name: row.value(),
-    address: access.address_of(accounts, user.role, row.key()),
-    has_left: db.leavers.has(row.key()),
+  everyone = access.castable(db, user.role, piece_id).map(id => Dancer {
+    id,
+    name: db.name_of(id),
+    address: access.address_of(accounts, user.role, id),
+    has_left: db.leavers.has(id),
   })
 
   everyone.sorted_by(dancer => dancer.name.lower_ascii())
@@ -75,7 +75,7 @@ export mutation add(edit db: State, edit tx: Tx, piece_id: Text, details: Sectio
   }
 
   id = tx.new_id()
-  db.sections.insert(id, checked_section(db, piece_id, details))
+  db.sections.insert(id, checked_section(db, tx.role, piece_id, details))
   id
 }
 
@@ -86,7 +86,7 @@ export mutation update(
   change: Edit<SectionDetails>,
 ) -> SectionDetails {
   saved = access.own_section(db, tx.user_id, id)
-  section = checked_section(db, saved.piece_id, change.over(details_of(saved)))
+  section = checked_section(db, tx.role, saved.piece_id, change.over(details_of(saved)))
   db.sections.put(id, section)
   now = db.wall_time(tx.now)
   rehearsal_ids = db.rehearsal_ids_of(id)
@@ -174,8 +174,9 @@ fn day_of(rehearsal: Rehearsal) -> Text {
   zone.format("%A, %B %-d", rehearsal.slot.day.start_of_day())
 }
 
-fn checked_section(db: State, piece_id: Str, details: SectionDetails) -> Section {
+fn checked_section(db: State, rank: Int, piece_id: Str, details: SectionDetails) -> Section {
   SectionDetails { title, minutes_needed, dancers, essential } = details
+  access.check_may_cast(db, rank, piece_id, dancers)
   if not dancers.all(id => db.names.has(id)) {
     fail calls.invalid("One of those dancers isn't in the company.")
   }

@@ -173,9 +173,11 @@ test "someone who is demoted keeps their piece, but casts only its dancers" with
     recast(theo, ember, solo, section_for("Solo", 60, [ann], [bo]))
     expect recast(theo, ember, solo, section_for("Trio", 60, [ann], [bo, cy])) fails e
       and e.message == refusal
-    expect theo.client.send(Server.sections.add(ember, section_for("Coda", 60, [
-      each(cy, theo),
-    ]))) fails e and e.message == refusal
+    for outsider in [copy cy, copy theo] {
+      adding = Server.sections.add(ember, section_for("Coda", 60, [outsider]))
+      expect theo.client.send(adding) fails e and e.message == refusal
+    }
+
     expect titles(theo, ember) == ["Solo", "Duet"]
 
     tab = theo.client.open_tab("/pieces/{ember}")
@@ -184,6 +186,7 @@ test "someone who is demoted keeps their piece, but casts only its dancers" with
     expect tab.texts(css("[role=option]")) == ["Ann", "Bo"]
     tab.type("Who dances in it", "Cy")
     expect tab.is_visible("Nobody else in this piece has that name.")
+    tab.close()
 
     id = booked(theo, duet, on_march(1, "09:30", "10:00"), [ann, bo])
     wait(1h)

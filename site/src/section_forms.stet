@@ -3,6 +3,7 @@ import editing { Draft }
 import text_search
 import widgets/combobox { MultiSelect, Option }
 import widgets/dialog { Dialog }
+import ../../src/account
 import ../../src/sections { Dancer, SectionDetails, SectionInfo }
 import ./layout { Field }
 import ./namesakes { labels_for, with_address }
@@ -72,9 +73,17 @@ view CastFields(roster: [Dancer], edit section: Draft<SectionDetails>) {
     .filter(dancer => not dancer.has_left)
     .map(dancer => Option { value: dancer.id, label: with_address(dancer.name, dancer.address) })
     .filter(option => text_search.contains(option.label, @search))
-  live chosen = @section.dancers.filter_map(id => copy roster.first_where(it => it.id == id.text()))
-  live labels = labels_for(@chosen.map(it => it.id))
-  live cast = @chosen.map(it => Option { value: it.id, label: @labels.label(it.id, it.name) })
+  live me = Server.account.me()
+  live is_demoted = @me?.is_choreographer == false
+  live chosen = @section.dancers.map(id => Text(id.text()))
+  live labels = labels_for(@chosen)
+
+  // A demotion can take someone off the roster who was already chosen. They're still shown, so that
+  // they can be removed.
+  live cast = @chosen.map(id => {
+    name = roster.first_where(it => it.id == id)?.name else "Someone outside this piece"
+    Option { value: id, label: @labels.label(id, name) }
+  })
 
   fn set_cast(options: [Option]) {
     ids = options.map(option => option.value)
@@ -87,8 +96,14 @@ view CastFields(roster: [Dancer], edit section: Draft<SectionDetails>) {
     <label for="cast">"Who dances in it"</label>
     <MultiSelect
       id="cast"
-      placeholder="Type a name or an address"
-      no_options="Nobody else has that name. Invite them from People."
+      placeholder={if @is_demoted { "Type a name" } else { "Type a name or an address" }}
+      no_options={
+        if @is_demoted {
+          "Nobody else in this piece has that name."
+        } else {
+          "Nobody else has that name or address. Invite them from People."
+        }
+      }
       chosen={@cast}
       options={@offered}
       on.search={@search = value}
