@@ -1,11 +1,12 @@
 import test_tabs { css }
-import server/scenarios { becomes_true, wait }
-import ../share/times { on_march }
-import ./attendance { practice_seen_by }
+import server/scenarios { becomes_true, move_clock, wait }
+import ../share/times { march, on_march }
+import ./attendance { attend, practice_seen_by }
 import ./booking { booked }
 import ./busy { once }
 import ./main { play }
 import ./people
+import ./planner
 import ./sections { recast }
 import ./troupe { Troupe, director, gather, section_for }
 
@@ -222,5 +223,34 @@ test "whatever was typed on the way, a sheet saves just what it shows" (steps: S
 
     tab.click("Save attendance")
     expect tab.is_visible("Held") and practice_seen_by(mara, undertow)[0] == shown.join(", ")
+  })
+}
+
+test "a roll call adds no practice, and nobody has missed it, until the rehearsal ends" {
+  play(() => {
+    Troupe { mara, ann, bo, undertow, opening, .. } = gather()
+    recast(mara, undertow, opening, section_for("Opening", 120, [], [ann, bo]))
+    id = booked(mara, opening, on_march(1, "17:00", "19:00"), [ann, bo])
+    tomorrow = Server.planner.plan(march(2), 17 * 60, 60, "")
+    move_clock(8h + 5m)
+    attend(mara, id, [(ann, 120)])
+
+    move_clock(114m)  // It's 18:59.
+    expect practice_seen_by(mara, undertow)[0] == "Ann 0, Bo 0"
+    expect mara.client.send(tomorrow).offers[0].need == 240
+    home = bo.client.open_tab("/")
+    expect home.is_visible("Nothing so far.")
+    tabs = [copy mara, copy ann, copy bo].map(it => it.client.open_tab("/rehearsals/{id}"))
+    for tab in tabs {
+      expect tab.texts(css(".alert")) == ["This rehearsal's minutes will count when it ends."]
+    }
+
+    wait(1m)
+    expect practice_seen_by(mara, undertow)[0] == "Ann 120, Bo 0"
+    expect mara.client.send(tomorrow).offers.map(it => (it.candidate.title, it.need))
+      == [("Duet", 180), ("Opening", 120)]
+    expect home.texts(css(".missed .badge")) == ["Absent · 120 min"]
+    expect tabs.map(tab => tab.texts(css(".alert")).join(""))
+      == ["", "You were there for 120 min.", "You missed this one."]
   })
 }
