@@ -27,7 +27,7 @@ export query mine(user: User, db: State, now: Now) -> Agenda {
     it.outcome is :held(_) and it.minutes_for(user.id) < it.slot.span.length()
   })
 
-  practice = danced.map(((id, section)) => progress_of(db, user.id, id, section))
+  practice = danced.map(((id, section)) => progress_of(db, user.id, id, section, clock))
   Agenda {
     upcoming,
     to_record,

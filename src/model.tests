@@ -175,7 +175,7 @@ pub fn Model.set_clock(edit self, now: Int) -> Bool {
 // ## What people see
 
 fn Model.practiced(self, part: Int, person: Str) -> Int {
-  @sessions.filter(it => it.part == part).sum(it => minutes_at(it, person))
+  @sessions.filter(it => it.part == part and it.hours.to <= @now).sum(it => minutes_at(it, person))
 }
 
 fn Model.lacking(self, part: Int, person: Str) -> Int {
@@ -207,6 +207,7 @@ pub fn Model.agenda(self, person: Str) -> List<Text> {
 
     minutes = minutes_at(session, person)
     if session.came is not none
+        and session.hours.to <= @now
         and @dances(person, session.part)
         and minutes < session.hours.to - session.hours.from {
       lines.push("missed {at}: had {minutes}")

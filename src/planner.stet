@@ -131,7 +131,7 @@ fn own_candidates(db: State, user_id: Str, only_piece_id: Str, now: WallTime) ->
 
 // Returns the section as it would stand if its whole cast were free.
 fn with_everyone(db: State, user_id: Str, id: Str, section: Section, now: WallTime) -> Candidate {
-  so_far = progress_of(db, user_id, id, section)
+  so_far = progress_of(db, user_id, id, section, now)
   upcoming = db.rehearsals_of(id).filter(row => row.1.is_upcoming(now))
   Candidate {
     section_id: id,

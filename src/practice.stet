@@ -1,12 +1,13 @@
 // How much practice each dancer has had. It's never saved, but added up from the attendance.
+import ../share/times { Slot, WallTime }
 import ./rows { Rehearsal, Section }
 
-pub fn minutes_practiced(rehearsals: [Rehearsal], dancer_id: Str) -> Int {
-  claim result == minutes_attended(rehearsals, dancer_id)
+pub fn minutes_practiced(rehearsals: [Rehearsal], dancer_id: Str, now: WallTime) -> Int {
+  claim result == minutes_attended(rehearsals, dancer_id, now)
 
-  // Nobody gets practice by being called, and nobody gets more than the rehearsals lasted.
+  // Nobody gets practice by being called, and nobody gets more than the rehearsals have run for.
   claim if rehearsals.all(it => not attended(it, dancer_id)) { result == 0 }
-  claim 0 <= result <= rehearsals.sum(it => it.slot.span.length())
+  claim 0 <= result <= rehearsals.sum(it => minutes_run(it, now))
 
   var total = 0
   for rehearsal in rehearsals { total += rehearsal.minutes_for(dancer_id) }
@@ -14,12 +15,18 @@ pub fn minutes_practiced(rehearsals: [Rehearsal], dancer_id: Str) -> Int {
   total
 }
 
-pub spec fn minutes_attended(rehearsals: [Rehearsal], dancer_id: Str) -> Int {
-  rehearsals.sum(it => if it.outcome is :held(attendance) {
+pub spec fn minutes_attended(rehearsals: [Rehearsal], dancer_id: Str, now: WallTime) -> Int {
+  rehearsals.sum(it => if it.outcome is :held(attendance) and it.slot.has_ended(now) {
     attendance.get(dancer_id) else 0
   } else {
     0
   })
+}
+
+spec fn minutes_run(rehearsal: Rehearsal, now: WallTime) -> Int {
+  Slot { day, span } = rehearsal.slot
+  if now.day < day { return 0 }
+  if now.day > day { span.to - span.from } else { max(0, min(now.minute, span.to) - span.from) }
 }
 
 spec fn attended(rehearsal: Rehearsal, dancer_id: Str) -> Bool {
@@ -29,8 +36,8 @@ spec fn attended(rehearsal: Rehearsal, dancer_id: Str) -> Bool {
 pub type Lacking = Int where 0 <= it <= 6_000
 
 // One dancer's extra practice never makes up for what another lacks.
-pub fn minutes_lacking(section: Section, rehearsals: [Rehearsal], dancer_id: Str) -> Lacking {
-  spec so_far = minutes_attended(rehearsals, dancer_id)
+pub fn minutes_lacking(section: Section, rehearsals: [Rehearsal], dancer_id: Str, now: WallTime) -> Lacking {
+  spec so_far = minutes_attended(rehearsals, dancer_id, now)
   claim if so_far < section.minutes_needed {
     so_far + result == section.minutes_needed
   } else {
@@ -42,5 +49,5 @@ pub fn minutes_lacking(section: Section, rehearsals: [Rehearsal], dancer_id: Str
   // A dancer who has never come is never taken to need less than all of it.
   claim if rehearsals.all(it => not attended(it, dancer_id)) { result == section.minutes_needed }
 
-  max(0, section.minutes_needed - minutes_practiced(rehearsals, dancer_id))
+  max(0, section.minutes_needed - minutes_practiced(rehearsals, dancer_id, now))
 }

@@ -1,5 +1,6 @@
 // How close each section is to having the practice that it needs.
-import server/backend { User }
+import server/backend { Now, User }
+import ../share/times { WallTime }
 import ./access
 import ./practice { Lacking, minutes_attended, minutes_lacking, minutes_practiced }
 import ./rows { Section }
@@ -18,7 +19,7 @@ pub data SectionProgress {
 }
 
 // This has the whole cast for the section's choreographer, and for a dancer just themselves.
-pub fn progress_of(db: State, user_id: Str, id: Str, section: Section) -> SectionProgress {
+pub fn progress_of(db: State, user_id: Str, id: Str, section: Section, now: WallTime) -> SectionProgress {
   claim every it in result.dancers {
     it.member.id == user_id or db.pieces.row(section.piece_id)?.choreographer_id == user_id
   }
@@ -26,7 +27,7 @@ pub fn progress_of(db: State, user_id: Str, id: Str, section: Section) -> Sectio
   // Each figure is that dancer's own, from this section's rehearsals.
   spec held = db.rehearsals_of(id).map(row => row.1)
   claim every it in result.dancers {
-    it.practiced == minutes_attended(held, it.member.id)
+    it.practiced == minutes_attended(held, it.member.id, now)
       and it.lacking == max(0, section.minutes_needed - it.practiced)
       and it.member.is_essential == section.essential.has(it.member.id)
   }
@@ -48,13 +49,14 @@ pub fn progress_of(db: State, user_id: Str, id: Str, section: Section) -> Sectio
     minutes_needed: section.minutes_needed,
     dancers: visible.map(member => DancerProgress {
       member,
-      practiced: minutes_practiced(rehearsals, member.id),
-      lacking: minutes_lacking(section, rehearsals, member.id),
+      practiced: minutes_practiced(rehearsals, member.id, now),
+      lacking: minutes_lacking(section, rehearsals, member.id, now),
     }),
   }
 }
 
-export query of_piece(user: User, db: State, piece_id: Text) -> List<SectionProgress> {
+export query of_piece(user: User, db: State, now: Now, piece_id: Text) -> List<SectionProgress> {
   _ = access.visible_piece(db, user.id, piece_id)
-  db.sections_of(piece_id).map(((id, section)) => progress_of(db, user.id, id, section))
+  clock = db.wall_time(now)
+  db.sections_of(piece_id).map(((id, section)) => progress_of(db, user.id, id, section, clock))
 }
