@@ -1,7 +1,6 @@
 # Notes
 
 ## Open questions
-- **Should minutes count before they've run?** Attendance can be recorded from a rehearsal's first minute, for its whole length. It counts at once, a dancer who is late is told that they missed it until that's corrected, and the rehearsal can't be canceled. The alternative is to record it only once it has ended, which stops a roll call.
 - **Should a section be deleted while dancers still have it on their lists?** Today it can be, even with a rehearsal under way or a canceled one still ahead. Those calls vanish with no word that they're off, and calls aren't mailed. The alternative is to refuse until the last would have ended.
 - **What if an essential dancer becomes busy or leaves after they're called?** The brief only covers booking. The call stands. The dancer and the choreographer are both shown the conflict, and the choreographer decides whether to cancel. A choreographer who becomes busy is only warned if they're on the call too.
 - **Does "the practice that the available dancers still lack" favor large casts?** It's read as a sum over the free dancers, so six who each lack 30 minutes outrank a soloist who lacks 90. Rehearsals that are booked but not yet attended don't lower it, and are shown beside it.
@@ -10,7 +9,7 @@
 - **Can a piece change hands?** Not today. When a choreographer's account is disabled, their upcoming rehearsals are canceled, and their pieces count as archived until they're enabled again. Attendance that they hadn't recorded can't be recorded by anyone else.
 
 ## Rules that must always hold
-1. Practice minutes count only for dancers who attended, and never for longer than the rehearsal was booked for.
+1. Practice minutes count only for dancers who attended, and never for longer than the rehearsal ran.
 2. A section is never booked without its essential dancers. Nobody can be made essential while an upcoming rehearsal would go ahead without them. A rehearsal always calls at least one dancer.
 3. Nobody is in two rehearsals at once, whether they're called to one, lead it or are marked present at it, and whoever booked them.
 4. Only a section's own choreographer records its attendance, and only once the rehearsal has begun.
@@ -31,7 +30,7 @@
 ## Other rules that you'd notice
 - All times are the studio's, wherever the reader is. A rehearsal or a busy time ends by midnight.
 - A rehearsal can't be booked over the hour that the clocks skip, since it would count minutes that never ran. When they go back, the studio's clock waits for them to catch up.
-- Changing the studio's time zone moves its clock, and no rehearsal. One that had begun can then be upcoming again. The change is refused while that would bring one back without an essential dancer, with a dancer who has been taken out, or with a choreographer who has left. Attendance that's been recorded stays, and can be corrected once the new clock reaches the rehearsal.
+- Changing the studio's time zone moves its clock, and no rehearsal. One that had begun can then be upcoming again. The change is refused while that would bring one back without an essential dancer, with a dancer who has been taken out, or with a choreographer who has left. Attendance that's been recorded stays. It can be corrected once the new clock reaches the rehearsal, and counts once that reaches its end.
 - Names may repeat. The list that a cast is chosen from has everyone's address, and is searched by both. Where two in one cast or on one sheet share a name, ignoring case and spaces, their addresses are also shown where the choreographer marks who is essential, chooses whom to call and records who came.
 - A section's minutes are what each of its dancers needs. One dancer's extra practice doesn't make up for another's.
 - In the ranking, a tie goes to the section with fewer dancers missing, and then to the running order.
@@ -40,6 +39,7 @@
 - A dancer who is taken out of a section is released from its upcoming calls. One who is made essential is called to them, and the change is refused if they aren't free, even if they were called already. It's also refused if it would leave an upcoming rehearsal with nobody called.
 - Attendance can be for part of a rehearsal, can include someone in the cast who wasn't called, and can be corrected. A dancer who came uncalled counts as in a rehearsal then. A choreographer who has cast them elsewhere can tell that much while it's under way, or if they have an overlapping rehearsal of their own.
 - A rehearsal can be canceled until its attendance is recorded. It stays on its dancers' lists, marked as canceled, until it would have ended, even if they're taken out of the piece meanwhile. Calls aren't mailed.
+- Attendance can be recorded from a rehearsal's first minute, as a roll call. The rehearsal adds to practice, and is listed as missed, only once it has ended by the studio's clock, with no further save. Until then its page says so.
 - A dancer has missed any recorded rehearsal of their sections that they didn't attend in full, even if they weren't called.
 - An archived piece can't be booked, and leaves dancers' lists of practice. Its booked rehearsals stand.
 - Deleting a section deletes its rehearsals, even canceled ones that are still listed, and is refused while any is upcoming. Only a piece with no sections can be deleted.

@@ -24,7 +24,9 @@ export query mine(user: User, db: State, now: Now) -> Agenda {
   to_record =
     matching(db, user.id, own, clock, it => it.outcome is :booked and it.slot.has_begun(clock))
   missed = matching(db, user.id, danced, clock, it => {
-    it.outcome is :held(_) and it.minutes_for(user.id) < it.slot.span.length()
+    it.outcome is :held(_)
+      and it.slot.has_ended(clock)
+      and it.minutes_for(user.id) < it.slot.span.length()
   })
 
   practice = danced.map(((id, section)) => progress_of(db, user.id, id, section, clock))

@@ -111,12 +111,13 @@ expect span_from(23 * 60, 120).length() == 60
 
 test "the planner shows the ranking, the week and who is free" with test_tabs {
   play(() => {
-    Troupe { mara, theo, ann, bo, cy, opening, solo, .. } = gather()
+    Troupe { mara, theo, ann, bo, cy, opening, duet, solo, .. } = gather()
     id = booked(mara, opening, on_march(1, "09:30", "11:30"), [ann, bo])
+    _ = booked(mara, duet, on_march(1, "12:00", "12:30"), [bo, cy])
     _ = booked(mara, opening, on_march(4, "10:00", "10:45"), [ann])
     _ = booked(theo, solo, on_march(2, "08:00", "11:30"), [ann])
     cy.client.send(Server.busy.add(weekly([2], "15:00", "18:30")))
-    wait(1h)
+    wait(150m)
     attend(mara, id, [(ann, 120), (bo, 90)])
 
     tab = mara.client.open_tab("/plan")
@@ -124,7 +125,7 @@ test "the planner shows the ranking, the week and who is free" with test_tabs {
     expect tab.texts(css(".offer h3")) == ["Duet", "Opening"]
     expect tab.texts(css(".need b")) == ["180 min", "150 min"]
     expect tab.attribute("Mon, Mar 1, 5:00 PM: Duet, 180 min needed", "data-shade") == "4"
-    expect tab.attribute("Mon, Mar 1, 11:00 AM: can't book", "data-shade") is none
+    expect tab.attribute("Mon, Mar 1, 12:00 PM: can't book", "data-shade") is none
 
     tab.click("Tue, Mar 2, 2:30 PM: Opening, 30 min needed")
     expect tab.attribute(css("[aria-pressed=true]"), "data-shade") == "1"
@@ -245,7 +246,7 @@ test "the map has a week of days, each time shaded by its need" with test_tabs {
     Troupe { mara, ann, bo, cy, undertow, duet, .. } = gather()
     recast(mara, undertow, duet, section_for("Duet", 5, [], [mara]))
     id = booked(mara, duet, on_march(1, "09:05", "09:10"), [mara])
-    wait(5m)
+    wait(10m)
     attend(mara, id, [(mara, 5)])
     cy.client.send(Server.busy.add(once(2, "10:00", "13:00")))
     bo.client.send(Server.busy.add(once(2, "11:00", "13:00")))

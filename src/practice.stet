@@ -1,4 +1,5 @@
-// How much practice each dancer has had. It's never saved, but added up from the attendance.
+// How much practice each dancer has had. It's never saved, but added up from the attendance at
+// the rehearsals that have ended.
 import ../share/times { Slot, WallTime }
 import ./rows { Rehearsal, Section }
 
@@ -10,7 +11,9 @@ pub fn minutes_practiced(rehearsals: [Rehearsal], dancer_id: Str, now: WallTime)
   claim 0 <= result <= rehearsals.sum(it => minutes_run(it, now))
 
   var total = 0
-  for rehearsal in rehearsals { total += rehearsal.minutes_for(dancer_id) }
+  for rehearsal in rehearsals {
+    if rehearsal.slot.has_ended(now) { total += rehearsal.minutes_for(dancer_id) }
+  }
 
   total
 }
@@ -36,7 +39,12 @@ spec fn attended(rehearsal: Rehearsal, dancer_id: Str) -> Bool {
 pub type Lacking = Int where 0 <= it <= 6_000
 
 // One dancer's extra practice never makes up for what another lacks.
-pub fn minutes_lacking(section: Section, rehearsals: [Rehearsal], dancer_id: Str, now: WallTime) -> Lacking {
+pub fn minutes_lacking(
+  section: Section,
+  rehearsals: [Rehearsal],
+  dancer_id: Str,
+  now: WallTime,
+) -> Lacking {
   spec so_far = minutes_attended(rehearsals, dancer_id, now)
   claim if so_far < section.minutes_needed {
     so_far + result == section.minutes_needed

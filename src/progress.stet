@@ -19,7 +19,13 @@ pub data SectionProgress {
 }
 
 // This has the whole cast for the section's choreographer, and for a dancer just themselves.
-pub fn progress_of(db: State, user_id: Str, id: Str, section: Section, now: WallTime) -> SectionProgress {
+pub fn progress_of(
+  db: State,
+  user_id: Str,
+  id: Str,
+  section: Section,
+  now: WallTime,
+) -> SectionProgress {
   claim every it in result.dancers {
     it.member.id == user_id or db.pieces.row(section.piece_id)?.choreographer_id == user_id
   }

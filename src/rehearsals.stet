@@ -26,6 +26,7 @@ pub data RehearsalInfo {
   slot: Slot,
   notice: Notice,
   status: Status,
+  has_ended: Bool,  // It's held from its roll call on, but only counts once it has ended.
   called: List<CastMember>,
   is_mine: Bool,
   is_called: Bool,
@@ -93,6 +94,7 @@ fn describe(
     slot: rehearsal.slot,
     notice: Notice { place: rehearsal.place, note: rehearsal.note },
     status,
+    has_ended: rehearsal.slot.has_ended(now),
     called,
     is_mine: db.choreographs(user_id, section.piece_id),
     is_called: rehearsal.called.has(user_id),

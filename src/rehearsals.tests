@@ -30,6 +30,7 @@ test "the sheet appears when a rehearsal begins, and each dancer sees their own 
     tab.click("Save attendance")
     wait(45s)
     expect tab.is_visible("Held") and not tab.is_visible("Cancel rehearsal")
+    move_clock(1h)
     expect practice_seen_by(mara, undertow)[0] == "Ann 60, Bo 40, Cy 0"
 
     expect bo.client.open_tab(address).texts(css(".alert")) == ["You were there for 40 min."]
@@ -185,7 +186,7 @@ test "a sheet can be saved after a dancer's minutes are cleared and they're unti
   play(() => {
     Troupe { mara, ann, bo, undertow, opening, .. } = gather()
     id = booked(mara, opening, on_march(1, "09:01", "10:01"), [ann, bo])
-    wait(1m)
+    move_clock(61m)
     tab = mara.client.open_tab("/rehearsals/{id}")
     tab.click("Tick everyone called")
     tab.type("Minutes for Bo", "")
@@ -202,7 +203,7 @@ test "whatever was typed on the way, a sheet saves just what it shows" (steps: S
   play(() => {
     Troupe { mara, ann, bo, undertow, opening, .. } = gather()
     id = booked(mara, opening, on_march(1, "09:01", "10:01"), [ann, bo])
-    wait(1m)
+    move_clock(61m)
     tab = mara.client.open_tab("/rehearsals/{id}")
     tab.click("Tick everyone called")
     for (is_ann, typed) in steps {

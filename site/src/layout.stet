@@ -28,7 +28,7 @@ pub view Shell(children: view()) in Layout {
 
   task live { await Server.follow_changes() }
 
-  // A rehearsal begins without anything being saved, so the screen has to follow the clock too.
+  // A rehearsal begins and ends with nothing being saved, so the screen follows the clock too.
   task follow_clock {
     loop {
       await sleep(1m)

@@ -42,6 +42,9 @@ view RehearsalScreen(id: Text) at "/rehearsals/{id}" in Shell {
     <blockquote class="note">{@rehearsal.notice.note}</blockquote>
   }
   if conflict_warning(@rehearsal) is some(warning) { <p class="alert warning">{warning}</p> }
+  if @rehearsal.status is :under_way | :held and not @rehearsal.has_ended {
+    <p class="alert">"This rehearsal's minutes will count when it ends."</p>
+  }
   if @rehearsal.is_mine and @rehearsal.status is not :upcoming | :canceled {
     <Attendance rehearsal={@rehearsal}/>
   } else {
@@ -56,10 +59,12 @@ view Attendance(rehearsal: RehearsalInfo) {
 }
 
 view CallList(rehearsal: RehearsalInfo) {
-  if rehearsal.own_minutes > 0 {
-    <p class="alert success">"You were there for {wording.minutes(rehearsal.own_minutes)}."</p>
-  } else if rehearsal.status is :held and rehearsal.is_called {
-    <p class="alert warning">"You missed this one."</p>
+  if rehearsal.status is :held and rehearsal.has_ended {
+    if rehearsal.own_minutes > 0 {
+      <p class="alert success">"You were there for {wording.minutes(rehearsal.own_minutes)}."</p>
+    } else if rehearsal.is_called {
+      <p class="alert warning">"You missed this one."</p>
+    }
   }
   <section>
     <h2>"Called"</h2>
