@@ -1,12 +1,14 @@
 import tasks
-import server/scenarios { Reply, wait }
+import server/scenarios { Reply, move_clock, wait }
 import ../share/times { on_march }
 import ./booking { booked }
 import ./main { play }
+import ./pieces { titled }
 import ./planner
 import ./progress
+import ./rehearsals
 import ./sections { recast }
-import ./troupe { Member, Troupe, director, gather, section_for }
+import ./troupe { Member, Troupe, choreographer, director, gather, section_for }
 
 with scenarios
 
@@ -187,5 +189,114 @@ test "a dancer who is marked present at a rehearsal that's under way can't be ca
       and e.message == "Ann is in another rehearsal then."
     expect theo.client.send(Server.planner.plan(none, 11 * 60, 60, "")).offers.is_empty()
     _ = booked(theo, solo, on_march(1, "12:00", "13:00"), [ann])
+  })
+}
+
+// ## Coming uncalled beside other rehearsals
+
+pub fn at_most(name: Str, minutes: Text) -> Text {
+  "{name} can have at most {minutes} here, since they were in another rehearsal then, or were called to one."
+}
+
+// Ann is in the cast of Mara's Opening, and isn't called to this rehearsal of it.
+fn opening_without_ann(company: Troupe, from: Str, to: Str) -> Text {
+  Troupe { mara, ann, bo, undertow, opening, .. } = company
+  recast(mara, undertow, opening, section_for("Opening", 120, [], [ann, bo]))
+  booked(mara, opening, on_march(1, from, to), [bo])
+}
+
+test "a dancer who leaves for a call has the minutes before it, whatever its sheet says" {
+  play(() => {
+    company = gather()
+    Troupe { mara, theo, ann, bo, undertow, static, solo, .. } = company
+    hers = opening_without_ann(company, "17:00", "18:00")
+    his = booked(theo, solo, on_march(1, "17:45", "18:45"), [ann])
+    move_clock(10h)
+    match each("unrecorded", "came", "absent") {
+      "came" => attend(theo, his, [(ann, 60)])
+      "absent" => attend(theo, his, [])
+      else => {}
+    }
+
+    for minutes in [46, 60, 61] {
+      expect attend(mara, hers, [(bo, 60), (ann, minutes)]) fails e
+        and e.message == at_most("Ann", "45 minutes")
+    }
+
+    expect practice_seen_by(mara, undertow)[0] == "Ann 0, Bo 0"
+    attend(mara, hers, [(bo, 60), (ann, 45)])
+    attend(theo, his, [(ann, 60)])
+    expect practice_seen_by(mara, undertow)[0] == "Ann 45, Bo 60"
+    expect practice_seen_by(ann, static) == ["Ann 60"]
+  })
+}
+
+test "a call for the same hour leaves a dancer no minutes, unless it's canceled" {
+  play(() => {
+    company = gather()
+    Troupe { mara, theo, ann, solo, .. } = company
+    hers = opening_without_ann(company, "17:00", "18:00")
+    theo.client.send(Server.booking.cancel(booked(theo, solo, on_march(1, "17:45", "18:45"), [
+      ann,
+    ])))
+    his = booked(theo, solo, on_march(1, "17:00", "18:00"), [ann])
+    move_clock(10h)
+    expect attend(mara, hers, [(ann, 1)]) fails e and e.message == at_most("Ann", "0 minutes")
+    theo.client.send(Server.booking.cancel(his))
+    attend(mara, hers, [(ann, 60)])
+  })
+}
+
+test "a minute that's in two other rehearsals is only lost once" {
+  play(() => {
+    company = gather()
+    Troupe { mara, theo, ann, cy, solo, .. } = company
+    hers = opening_without_ann(company, "17:00", "19:00")
+    _ = booked(theo, solo, on_march(1, "16:30", "17:15"), [ann])
+    _ = booked(theo, solo, on_march(1, "18:00", "18:30"), [ann])
+    uma = choreographer("Uma")
+    ember = uma.client.send(Server.pieces.add(titled("Ember")))
+    spark = uma.client.send(Server.sections.add(ember, section_for("Spark", 60, [], [ann, cy])))
+    umas = booked(uma, spark, on_march(1, "18:15", "18:45"), [cy])
+    move_clock(10h)
+    attend(uma, umas, [(ann, 15)])
+    expect attend(mara, hers, [(ann, 61)]) fails e and e.message == at_most("Ann", "60 minutes")
+    attend(mara, hers, [(ann, 60)])
+  })
+}
+
+test "minutes that are saved can be kept or lowered, but only raised into free time" {
+  play(() => {
+    company = gather()
+    Troupe { mara, theo, ann, bo, cy, undertow, static, solo, .. } = company
+    hers = opening_without_ann(company, "17:00", "18:00")
+    recast(theo, static, solo, section_for("Duet", 60, [], [ann, cy]))
+    his = booked(theo, solo, on_march(1, "17:30", "18:30"), [cy])
+    move_clock(10h)
+    attend(mara, hers, [(ann, 60), (bo, 60)])
+    expect attend(theo, his, [(ann, 31)]) fails e and e.message == at_most("Ann", "30 minutes")
+    attend(theo, his, [(ann, 30)])
+    attend(mara, hers, [(ann, 60), (bo, 50)])
+    attend(mara, hers, [(ann, 40), (bo, 50)])
+    expect attend(mara, hers, [(ann, 41), (bo, 50)]) fails e
+      and e.message == at_most("Ann", "40 minutes")
+    expect practice_seen_by(mara, undertow)[0] == "Ann 40, Bo 50"
+  })
+}
+
+test "a choreographer who dances uncalled before their own rehearsal isn't free to be called to it" {
+  play(() => {
+    Troupe { mara, theo, ann, bo, undertow, static, opening, solo, .. } = gather()
+    recast(mara, undertow, opening, section_for("Opening", 120, [], [bo, theo]))
+    recast(theo, static, solo, section_for("Solo", 60, [ann], [theo]))
+    hers = booked(mara, opening, on_march(1, "17:00", "18:00"), [bo])
+    his = booked(theo, solo, on_march(1, "17:45", "18:45"), [ann])
+    move_clock(8h + 5m)
+    expect theo.client.send(Server.rehearsals.uncalled(his)).map(it => it.is_free) == [true]
+    expect attend(mara, hers, [(theo, 46)]) fails e and e.message == at_most("Theo", "45 minutes")
+    attend(mara, hers, [(theo, 45)])
+    expect theo.client.send(Server.rehearsals.uncalled(his)).map(it => it.is_free) == [false]
+    expect theo.client.send(Server.booking.call(his, theo.id)) fails e
+      and e.message == "Theo is in another rehearsal then."
   })
 }
