@@ -38,6 +38,43 @@ test "a longer run has every kind of step both allowed and refused" {
   })
 }
 
+// A long run seldom has a dancer come uncalled to one of several rehearsals that overlap. Here Ann
+// is in every cast, and each choreographer fills the morning, mostly without her.
+test "sheets that overlap in any way give a dancer just the minutes that the model does" (
+  seed: u32,
+) {
+  set_time_limit(10m)
+  play(() => {
+    var run = begin_run(seed)
+    for (part, partner) in [(0, "Bo"), (2, "Cy")] {
+      run.recast_to(run.owner_of(part), part, Casting {
+        dancers: ["Ann", partner],
+        essential: [],
+        needed: 600,
+      })
+
+      var from = 10 * 60
+      for _ in 0..3 {
+        hours = Hours { from: from + run.rng.below(10), to: from + 10 + run.rng.below(50) }
+        called: List<Text> = if run.one_in(4) { ["Ann", partner] } else { [partner] }
+        run.book_for(run.owner_of(part), part, hours, called)
+        from = hours.to
+      }
+    }
+
+    run.wait_for(5 * 60)
+    for _ in 0..20 {
+      at = run.rng.below(run.model.sessions.size)
+      minutes = run.model.most_minutes("Ann", at) + [-60, -5, 0, 0, 1][run.rng.below(5)]
+      var came = Map<Text, Int>()
+      if minutes > 0 { came["Ann"] = minutes }
+      run.record_for(run.owner_of(run.model.sessions[at].part), at, came)
+      expect run.agenda_of("Ann") == run.model.agenda("Ann")
+      expect not run.model.has_practiced_twice_at_once("Ann")
+    }
+  })
+}
+
 const names: List<Text> = ["Ann", "Bo", "Cy", "Mara", "Theo"]
 
 // `section_ids` and `rehearsal_ids` are in the order of the model's parts and sessions.
@@ -55,6 +92,16 @@ type Run {
 
 // Returns whether each step was allowed.
 fn long_run(seed: u32, steps: Int) -> List<Text> {
+  var run = begin_run(seed)
+  for _ in 0..steps {
+    run.step()
+    run.compare()
+  }
+
+  run.outcomes
+}
+
+fn begin_run(seed: u32) -> Run {
   Troupe { mara, theo, ann, bo, cy, undertow, static, opening, duet, solo } = gather()
   parts: List<Part> = [
     part("Opening", "Mara", Casting {
@@ -66,7 +113,7 @@ fn long_run(seed: u32, steps: Int) -> List<Text> {
     part("Solo", "Theo", Casting { dancers: ["Ann"], essential: ["Ann"], needed: 60 }),
   ]
 
-  var run = Run {
+  Run {
     rng: random.new(seed),
     model: Model { now: 9 * 60, parts },
     office: director(),
@@ -77,13 +124,6 @@ fn long_run(seed: u32, steps: Int) -> List<Text> {
     piece_ids: Map.of([("Mara", undertow), ("Theo", static)], it => (Text(it.0), it.1)),
     section_ids: [opening, duet, solo],
   }
-
-  for _ in 0..steps {
-    run.step()
-    run.compare()
-  }
-
-  run.outcomes
 }
 
 fn part(title: Str, owner: Str, casting: Casting) -> Part { Part { title, owner, casting } }
@@ -123,9 +163,11 @@ fn Run.some_of(edit self, people: [Text], percent: Int) -> List<Text> {
   chosen
 }
 
+fn Run.owner_of(self, part: Int) -> Text { copy @model.parts[part].owner }
+
 // It's usually the section's choreographer who acts.
 fn Run.actor_for(edit self, part: Int) -> Text {
-  if @one_in(10) { @anyone() } else { copy @model.parts[part].owner }
+  if @one_in(10) { @anyone() } else { @owner_of(part) }
 }
 
 // These are quarters of an hour, close to now, so that they often overlap or just touch.
@@ -173,6 +215,10 @@ fn Run.book(edit self) {
   (actor, hours, casting) = (@actor_for(part), @hours(), copy @model.parts[part].casting)
   wanted = casting.essential + @some_of(casting.dancers, 35)
   called = if @one_in(8) { @some_of(names, 40) } else { names.filter(it => wanted.has(it)) }
+  @book_for(actor, part, hours, called)
+}
+
+fn Run.book_for(edit self, actor: Str, part: Int, hours: Hours, called: List<Text>) {
   var id = ""
   server = is_accepted(() => {
     id = booked(@members[actor], @section_ids[part], slot_at(hours), @members_named(called))
@@ -204,9 +250,17 @@ fn Run.record(edit self) {
   length = session.hours.to - session.hours.from
   var came = Map<Text, Int>()
   for person in @some_of(session.called, 70) + @some_of(cast, 60) + @some_of(names, 3) {
-    came[person] = if @one_in(3) { 1 + @rng.below(length + 1) } else { length }
+    came[person] = match @rng.below(6) {
+      0 | 1 => 1 + @rng.below(length + 1)
+      2 => length
+      else => max(1, @model.most_minutes(person, at))
+    }
   }
 
+  @record_for(actor, at, came)
+}
+
+fn Run.record_for(edit self, actor: Str, at: Int, came: Map<Text, Int>) {
   marks = came.map((person, minutes) => (copy @members[person], minutes))
   server = is_accepted(() => attend(@members[actor], @rehearsal_ids[at], marks))
   @agree("record", server, not @model.gone.has(actor) and @model.record(actor, at, came))
@@ -217,8 +271,12 @@ fn Run.recast(edit self) {
   actor = @actor_for(part)
   dancers = @some_of(names[..3], 65) + @some_of(names[3..], 20)
   casting = Casting { dancers, essential: @some_of(dancers, 20), needed: 60 * (1 + @rng.below(4)) }
+  @recast_to(actor, part, casting)
+}
+
+fn Run.recast_to(edit self, actor: Str, part: Int, casting: Casting) {
   Part { title, owner, .. } = copy @model.parts[part]
-  others = dancers.filter(it => not casting.essential.has(it))
+  others = casting.dancers.filter(it => not casting.essential.has(it))
   details =
     section_for(title, casting.needed, @members_named(casting.essential), @members_named(others))
   server =
@@ -288,7 +346,11 @@ fn Run.change_zone(edit self) {
 }
 
 fn Run.wait(edit self) {
-  @model.now += if @one_in(10) { 14 * 60 } else { 15 * (1 + @rng.below(6)) }
+  @wait_for(if @one_in(10) { 14 * 60 } else { 15 * (1 + @rng.below(6)) })
+}
+
+fn Run.wait_for(edit self, minutes: Int) {
+  @model.now += minutes
   then = march(1).start_of_day() + 1m * (@model.now - @minutes_ahead_of_utc)
   move_clock(Duration.from_ms(then.ms() - checkpoint().at))
 }

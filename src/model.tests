@@ -73,6 +73,18 @@ pub fn Model.may_cast(self, owner: Str, person: Str) -> Bool {
   not @demoted.has(owner) or @parts.any(it => it.owner == owner and it.casting.dancers.has(person))
 }
 
+pub fn Model.most_minutes(self, person: Str, at: Int) -> Int {
+  session = @sessions[at]
+  Hours { from, to } = session.hours
+  if @leader(session) == person or session.called.has(person) { return to - from }
+  var outside = 0
+  for minute in from..to {
+    if not @is_in_other(person, Hours { from: minute, to: minute + 1 }, at) { outside += 1 }
+  }
+
+  max(outside, minutes_at(session, person))
+}
+
 fn minutes_at(session: Session, person: Str) -> Int {
   if session.came is some(came) { came.get(person) else 0 } else { 0 }
 }
@@ -117,8 +129,7 @@ pub fn Model.record(edit self, actor: Str, at: Int, came: Map<Text, Int>) -> Boo
     is_listed = @parts[session.part].casting.dancers.has(person)
       or session.called.has(person)
       or minutes_at(session, person) > 0
-    if not is_listed or minutes > session.hours.to - session.hours.from { return false }
-    if @is_in_other(person, session.hours, at) { return false }
+    if not is_listed or minutes > @most_minutes(person, at) { return false }
   }
 
   @sessions[at].came = came
@@ -133,8 +144,10 @@ pub fn Model.recast(edit self, actor: Str, part: Int, casting: Casting) -> Bool 
     if session.part != part or not @is_upcoming(session) { continue }
     var called = session.called.filter(it => casting.dancers.has(it))
     for person in casting.essential.filter(it => not @parts[part].casting.essential.has(it)) {
-      if not @is_free(person, session.hours, except: at) { return false }
-      if not called.has(person) { called.push(person) }
+      if @is_away(person, session.hours) { return false }
+      if called.has(person) { continue }
+      if @is_in_other(person, session.hours, at) { return false }
+      called.push(person)
     }
 
     if called.is_empty() { return false }
@@ -239,8 +252,13 @@ pub fn Model.ranking(self, owner: Str, hours: Hours) -> List<Text> {
   found.sorted().map(it => it.3)
 }
 
-// The harm that the rules are there to prevent, whatever they say.
+// The harm that the rules are there to prevent, whatever they say: some stretch of time holds more
+// of someone's minutes than it's long.
 pub fn Model.has_practiced_twice_at_once(self, person: Str) -> Bool {
-  hours = @sessions.filter(it => minutes_at(it, person) > 0).map(it => it.hours)
-  hours.any(one => hours.count(other => other.share_a_minute(one)) > 1)
+  attended = @sessions.filter(it => minutes_at(it, person) > 0)
+  attended.any(first => attended.any(last => {
+    (from, to) = (first.hours.from, last.hours.to)
+    within = attended.filter(it => from <= it.hours.from and it.hours.to <= to)
+    from < to and within.sum(it => minutes_at(it, person)) > to - from
+  }))
 }
