@@ -4,14 +4,13 @@
 - **Should a section be deleted while dancers still have it on their lists?** Today it can be, even with a rehearsal under way or a canceled one still ahead. Those calls vanish with no word that they're off, and calls aren't mailed. The alternative is to refuse until the last would have ended.
 - **What if an essential dancer becomes busy or leaves after they're called?** The brief only covers booking. The call stands. The dancer and the choreographer are both shown the conflict, and the choreographer decides whether to cancel. A choreographer who becomes busy is only warned if they're on the call too.
 - **Does "the practice that the available dancers still lack" favor large casts?** It's read as a sum over the free dancers, so six who each lack 30 minutes outrank a soloist who lacks 90. Rehearsals that are booked but not yet attended don't lower it, and are shown beside it.
-- **Can a dancer be marked present at a rehearsal that overlaps one of their calls?** Not today, even if the two overlap by a minute or they skipped the call. Attendance has how long they came for but not when, and an answer that depended on the other sheet would show it to someone else. If they came uncalled to two, the first sheet that's saved has them. So a dancer can lose practice that they had, and a choreographer with an overlapping rehearsal can tell that they came uncalled to another. The alternative is to check only that their minutes fit, which shows more of the other sheet.
 - **Who may be a choreographer?** One server is one company. Anyone may join it as a dancer, and its director chooses the choreographers, since they can call people and see when they're busy.
 - **Can a piece change hands?** Not today. When a choreographer's account is disabled, their upcoming rehearsals are canceled, and their pieces count as archived until they're enabled again. Attendance that they hadn't recorded can't be recorded by anyone else.
 
 ## Rules that must always hold
 1. Practice minutes count only for dancers who attended, and never for longer than the rehearsal ran.
 2. A section is never booked without its essential dancers. Nobody can be made essential while an upcoming rehearsal would go ahead without them. A rehearsal always calls at least one dancer.
-3. Nobody is in two rehearsals at once, whether they're called to one, lead it or are marked present at it, and whoever booked them.
+3. Nobody is called to a rehearsal, or leads one, that overlaps another which they're already called to, lead or are marked present at, whoever booked them. Someone who comes uncalled is given at most the minutes that it has outside all those others, though minutes that are already saved can be kept or lowered. So no sheet can give a dancer more minutes than their rehearsals cover between them.
 4. Only a section's own choreographer records its attendance, and only once the rehearsal has begun.
 5. Only a piece's own choreographer changes it or its sections, or books them.
 6. Nobody is called for a time at which they've already said that they're busy.
@@ -36,8 +35,9 @@
 - In the ranking, a tie goes to the section with fewer dancers missing, and then to the running order.
 - A booking starts in the future, calls at least one dancer, and needs its choreographer to be free too. Free dancers who aren't essential can be left out, and called later.
 - If anyone who was chosen has stopped being free, the whole booking is refused, with their name.
-- A dancer who is taken out of a section is released from its upcoming calls. One who is made essential is called to them, and the change is refused if they aren't free, even if they were called already. It's also refused if it would leave an upcoming rehearsal with nobody called.
-- Attendance can be for part of a rehearsal, can include someone in the cast who wasn't called, and can be corrected. A dancer who came uncalled counts as in a rehearsal then. A choreographer who has cast them elsewhere can tell that much while it's under way, or if they have an overlapping rehearsal of their own.
+- A dancer who is taken out of a section is released from its upcoming calls. One who is made essential is called to them, and the change is refused if they aren't free. If they were called already, it's refused if they've since become busy or left. It's also refused if it would leave an upcoming rehearsal with nobody called.
+- Attendance can be for part of a rehearsal, can include someone in the cast who wasn't called, and can be corrected. A dancer who came uncalled counts as in a rehearsal for all of it. A choreographer who has cast them elsewhere can tell that much while it's under way, or if they have an overlapping rehearsal of their own.
+- In rule 3, a canceled rehearsal doesn't count, and a call counts even if it was skipped. Where a dancer came uncalled to two, the first sheet that's saved can have the minutes that they share. A sheet with too many is refused whole, with the dancer's name and the most that they can have.
 - A rehearsal can be canceled until its attendance is recorded. It stays on its dancers' lists, marked as canceled, until it would have ended, even if they're taken out of the piece meanwhile. Calls aren't mailed.
 - Attendance can be recorded from a rehearsal's first minute, as a roll call. The rehearsal adds to practice, and is listed as missed, only once it has ended by the studio's clock, with no further save. Until then its page says so.
 - A dancer has missed any recorded rehearsal of their sections that they didn't attend in full, even if they weren't called.

@@ -129,6 +129,27 @@ test "castmates can't tell whether a dancer came, or how much she has practiced"
   })
 }
 
+// Mara can tell that Ann was called elsewhere for the last 15 minutes, and no more.
+test "the most that a dancer can be given doesn't tell whether she kept another call"
+    with scenarios {
+  set_time_limit(10m)
+  two_worlds.run(play, worlds => {
+    Troupe { mara, theo, ann, bo, undertow, opening, solo, .. } = gather()
+    recast(mara, undertow, opening, section_for("Opening", 120, [], [ann, bo]))
+    hers = booked(mara, opening, on_march(1, "10:00", "11:00"), [bo])
+    his = booked(theo, solo, on_march(1, "10:45", "11:45"), [ann])
+    move_clock(3h)
+    _ = worlds.secretly_either(
+      owner: theo.client,
+      outsiders: [mara.client],
+      () => attendance_reply(theo, his, [(ann, 60)]),
+      () => attendance_reply(theo, his, []),
+    )
+
+    for minutes in [60, 46, 45] { _ = attendance_reply(mara, hers, [(ann, minutes)]) }
+  })
+}
+
 // She's busy for one rehearsal that she's called to, and for one that she isn't.
 test "a castmate can't tell that a dancer is busy" with scenarios {
   set_time_limit(10m)

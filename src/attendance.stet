@@ -3,8 +3,8 @@ import calls { Edit }
 import server/backend { Tx, User }
 import ../share/times { Minute }
 import ./access
-import ./diary { is_rehearsing }
 import ./rows { Rehearsal, Section }
+import ./rules { minutes_outside_others, spare_minutes }
 import ./state { State }
 
 pub data Mark { key dancer_id: Text, name: Text, is_present: Bool, minutes: Int }
@@ -54,22 +54,49 @@ export mutation record(
   }
 
   listed = sheet_for(db, saved, section)
-  attendance = checked_attendance(change.over(listed), listed, saved.slot.span.length())
-  newcomers = attendance.keys().filter(it => not saved.involves(it))
-  if newcomers.first_where(it => is_rehearsing(db, it, saved.slot)) is some(elsewhere) {
-    fail calls.invalid(
-      "{db.name_of(elsewhere)} was in another rehearsal then, or was called to one."
-    )
-  }
-
+  most = most_minutes(db, id, saved, listed.map(it => it.dancer_id))
+  attendance = checked_attendance(db, change.over(listed), most, saved.slot.span.length())
   held = Rehearsal { ..saved, outcome: :held(attendance) }
   db.rehearsals.put(id, held)
   sheet_for(db, held, section)
 }
 
-fn checked_attendance(marks: [Mark], listed: [Mark], length: Int) -> Map<Text, Minute> {
-  claim if succeeds {
-    every id, _ in result { listed.any(it => it.dancer_id == id) }
+// Returns the most that each of these dancers can be given, by id.
+fn most_minutes(db: State, id: Str, rehearsal: Rehearsal, dancer_ids: [Text]) -> Map<Text, Int> {
+  claim every dancer_id: Text { result.has(dancer_id) == dancer_ids.has(dancer_id) }
+  claim every dancer_id, most in result {
+    most
+      == if rehearsal.expects(dancer_id) {
+        rehearsal.slot.span.length()
+      } else {
+        max(
+          rehearsal.minutes_for(dancer_id),
+          minutes_outside_others(db, id, dancer_id, rehearsal.slot),
+        )
+      }
+  }
+
+  spare = spare_minutes(db, id, rehearsal.slot, dancer_ids.filter(it => not rehearsal.expects(it)))
+  var most = Map<Text, Int>()
+  for dancer_id in dancer_ids {
+    most[dancer_id] = if rehearsal.expects(dancer_id) {
+      rehearsal.slot.span.length()
+    } else {
+      max(rehearsal.minutes_for(dancer_id), spare[dancer_id])
+    }
+  }
+
+  most
+}
+
+fn checked_attendance(
+  db: State,
+  marks: [Mark],
+  most: Map<Text, Int>,
+  length: Int,
+) -> Map<Text, Minute> {
+  claim succeeds == every mark in marks {
+    if mark.is_present { 1 <= mark.minutes <= (most.get(mark.dancer_id) else 0) }
   }
 
   // Minutes go to just those who were ticked, and are the ones that were entered for them.
@@ -87,11 +114,18 @@ fn checked_attendance(marks: [Mark], listed: [Mark], length: Int) -> Map<Text, M
 
   var attendance = Map<Text, Minute>()
   for mark in marks.filter(it => it.is_present) {
-    dancer = listed.first_where(it => it.dancer_id == mark.dancer_id)
+    limit = most.get(mark.dancer_id)
       else fail calls.invalid("Only this section's dancers can be marked present.")
 
-    if not (1 <= mark.minutes <= length) {
-      fail calls.invalid("Enter from 1 to {length} minutes for {dancer.name}.")
+    if not (1 <= mark.minutes <= limit) {
+      name = db.name_of(mark.dancer_id)
+      if limit == length or mark.minutes < 1 <= limit {
+        fail calls.invalid("Enter from 1 to {limit} minutes for {name}.")
+      }
+
+      fail calls.invalid(
+        "{name} can have at most {limit.with_noun("minute", "minutes")} here, since they were in another rehearsal then, or were called to one."
+      )
     }
 
     attendance[mark.dancer_id] = mark.minutes

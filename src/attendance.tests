@@ -125,7 +125,7 @@ test "a dancer who is called to one rehearsal can't be marked present at another
     }
 
     expect attend(mara, hers, [(bo, 60), (ann, 60)]) fails e
-      and e.message == "Ann was in another rehearsal then, or was called to one."
+      and e.message == at_most("Ann", "59 minutes")
     attend(theo, his, [(ann, 60)])
     attend(mara, after_his, [(ann, 30)])
     expect practice_seen_by(ann, undertow)[0] == "Ann 30"
@@ -150,8 +150,7 @@ test "a dancer who came uncalled is in that rehearsal alone, until it's correcte
     wait(2h)
     attend(mara, hers, [(ann, 60)])
     attend(mara, hers, [(ann, 50)])
-    expect attend(theo, his, [(ann, 60)]) fails e
-      and e.message == "Ann was in another rehearsal then, or was called to one."
+    expect attend(theo, his, [(ann, 60)]) fails e and e.message == at_most("Ann", "0 minutes")
     attend(mara, hers, [])
     attend(theo, his, [(ann, 60)])
     expect practice_seen_by(ann, static) == ["Ann 60"]
@@ -172,8 +171,7 @@ test "of two choreographers who mark a dancer present at the same moment, exactl
         "saved"
       })
 
-      expect results.sorted()
-        == ["Ann was in another rehearsal then, or was called to one.", "saved"]
+      expect results.sorted() == [at_most("Ann", "0 minutes"), "saved"]
     })
   })
 }

@@ -67,7 +67,8 @@ pub fn Diary.availability(self, span: Span) -> Availability {
 pub fn availability_of(db: State, person_id: Str, slot: Slot) -> Availability {
   claim (result is :free) == is_free(db, person_id, slot)
 
-  diary_for(db, person_id, slot).availability(slot.span)
+  start = WallTime { day: slot.day, minute: slot.span.from }
+  diary_of(db, person_id, slot.day, start).availability(slot.span)
 }
 
 // Whether they've left or are busy then, whatever rehearsals they're in.
@@ -75,22 +76,6 @@ pub fn is_away(db: State, person_id: Str, slot: Slot) -> Bool {
   claim result == (db.leavers.has(person_id) or has_busy_time(db, person_id, slot))
 
   db.leavers.has(person_id) or busy_spans(db, person_id, slot.day).any(it => it.overlaps(slot.span))
-}
-
-pub fn is_rehearsing(db: State, person_id: Str, slot: Slot) -> Bool {
-  claim result == has_rehearsal(db, person_id, slot)
-
-  diary_for(db, person_id, slot).is_rehearsing(slot.span)
-}
-
-fn diary_for(db: State, person_id: Str, slot: Slot) -> Diary {
-  diary_of(db, person_id, slot.day, WallTime { day: slot.day, minute: slot.span.from })
-}
-
-pub spec fn has_rehearsal(db: State, person_id: Str, slot: Slot) -> Bool {
-  any id: Text {
-    db.rehearsals.row(id) is some(it) and it.involves(person_id) and it.slot.overlaps(slot)
-  }
 }
 
 // They haven't left, and no saved rehearsal or busy time takes any of the slot from them.

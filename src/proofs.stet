@@ -1,7 +1,9 @@
 // What the proofs of the rules need to know about loops that edit rehearsals. None of this runs.
 import ../share/times { WallTime }
 import ./rows { Rehearsal }
-import ./rules { Counting, has_busy_time, has_no_new_clash, is_cast, is_in, is_in_another, was_in }
+import ./rules {
+  Counting, has_busy_time, has_no_new_clash, is_cast, is_in, is_in_another, was_called,
+}
 import ./state { State }
 
 // Rehearsals have been canceled or removed, and nothing else has happened to them.
@@ -63,8 +65,8 @@ pub spec fn calls_only_the_free(before: State, after: State, id: Str, counting: 
     other_id == id or identical(after.rehearsals.row(other_id), before.rehearsals.row(other_id))
   })
     and every person_id: Text {
-      if after.rehearsals.row(id) is some(it) and is_in(it, person_id, counting) {
-        was_in(before.rehearsals.row(id), person_id, it.slot, counting)
+      if after.rehearsals.row(id) is some(it) and is_in(it, person_id, :calls) {
+        was_called(before.rehearsals.row(id), person_id, it.slot)
           or not is_in_another(before, id, person_id, it.slot, counting)
       }
     }

@@ -6,6 +6,7 @@ import ./access
 import ./booking { Notice }
 import ./diary { availability_of }
 import ./rows { BusyTime, Rehearsal, Section }
+import ./rules { is_elsewhere }
 import ./sections { CastMember, cast_members }
 import ./state { State }
 
@@ -130,7 +131,9 @@ export query uncalled(user: User, db: State, id: Text) -> List<Uncalled> {
     member,
     is_free: match availability_of(db, member.id, rehearsal.slot) {
       :free => true
-      :rehearsing => member.id == rehearsal.leader_id  // They're in this very rehearsal.
+      // Its leader is in this very rehearsal, but may also have come uncalled to another.
+      :rehearsing => member.id == rehearsal.leader_id
+        and not is_elsewhere(db, id, member.id, rehearsal.slot, :calls_and_attendance)
       else => false
     },
   })

@@ -1,7 +1,7 @@
 import test_tabs { css }
 import server/scenarios { becomes_true, move_clock, wait }
 import ../share/times { march, on_march }
-import ./attendance { attend, practice_seen_by }
+import ./attendance { at_most, attend, practice_seen_by }
 import ./booking { booked }
 import ./busy { once }
 import ./main { play }
@@ -136,7 +136,7 @@ test "a sheet that's refused names the dancer who was elsewhere, and keeps its t
     tab.click("Ann came")
     tab.click("Bo came")
     tab.click("Save attendance")
-    expect tab.is_visible("Bo was in another rehearsal then, or was called to one.")
+    expect tab.is_visible(at_most("Bo", "0 minutes"))
     tab.click("Bo came")
     tab.click("Save attendance")
     expect tab.is_visible("Held") and tab.is_checked("Ann came")

@@ -1,6 +1,6 @@
 // The rules that `State.rules` tests after every change. They read the tables
 // for themselves, so that a slip in diary.stet or booking.stet can't loosen them.
-import ../share/times { Slot, WallTime }
+import ../share/times { Slot, Span, WallTime }
 import ./rows { Rehearsal }
 import ./state { State }
 
@@ -17,13 +17,13 @@ pub fn is_in(rehearsal: Rehearsal, person_id: Str, counting: Counting) -> Bool {
   }
 }
 
-// Whoever is in two overlapping rehearsals after a change was already in both before it. A server
-// starts with no rehearsals, so that's never anyone.
+// Whoever is newly called to a rehearsal, or leads a new one, is in no other that overlaps it. A
+// server starts with no rehearsals, so nobody ever has two calls at once.
 pub spec fn has_no_new_clash(before: State, after: State, counting: Counting) -> Bool {
   every id: Text {
     every person_id: Text {
-      if after.rehearsals.row(id) is some(rehearsal) and is_in(rehearsal, person_id, counting) {
-        was_in(before.rehearsals.row(id), person_id, rehearsal.slot, counting)
+      if after.rehearsals.row(id) is some(rehearsal) and is_in(rehearsal, person_id, :calls) {
+        was_called(before.rehearsals.row(id), person_id, rehearsal.slot)
           or not is_in_another(after, id, person_id, rehearsal.slot, counting)
       }
     }
@@ -50,19 +50,19 @@ pub fn is_nobody_double_booked(before: State, after: State, counting: Counting) 
 
   after.rehearsals.all_changes(before.rehearsals, (id, earlier, changed) => {
     rehearsal = changed else return true
-    ([rehearsal.leader_id] + rehearsal.called + rehearsal.attendees()).all(person_id => {
-      not is_in(rehearsal, person_id, counting)
-        or was_in(earlier, person_id, rehearsal.slot, counting)
+    ([rehearsal.leader_id] + rehearsal.called).all(person_id => {
+      not is_in(rehearsal, person_id, :calls)
+        or was_called(earlier, person_id, rehearsal.slot)
         or not is_elsewhere(after, id, person_id, rehearsal.slot, counting)
     })
   })
 }
 
-pub fn was_in(earlier: Rehearsal?, person_id: Str, slot: Slot, counting: Counting) -> Bool {
-  earlier is some(was) and was.slot == slot and is_in(was, person_id, counting)
+pub fn was_called(earlier: Rehearsal?, person_id: Str, slot: Slot) -> Bool {
+  earlier is some(was) and was.slot == slot and is_in(was, person_id, :calls)
 }
 
-fn is_elsewhere(db: State, id: Str, person_id: Str, slot: Slot, counting: Counting) -> Bool {
+pub fn is_elsewhere(db: State, id: Str, person_id: Str, slot: Slot, counting: Counting) -> Bool {
   claim result == is_in_another(db, id, person_id, slot, counting)
 
   db.rehearsals.all_with_key(it => it.day, slot.day).keys().any(other_id => {
@@ -71,6 +71,77 @@ fn is_elsewhere(db: State, id: Str, person_id: Str, slot: Slot, counting: Counti
       and is_in(other, person_id, counting)
       and other.slot.overlaps(slot)
   })
+}
+
+// Someone who came uncalled is given no more than they had, or else than their spare minutes.
+pub spec fn gives_only_spare_minutes(before: State, after: State) -> Bool {
+  every id: Text {
+    every person_id: Text {
+      if after.rehearsals.row(id) is some(it) and not is_in(it, person_id, :calls) {
+        it.minutes_for(person_id) <= minutes_at(before.rehearsals.row(id), person_id)
+          or it.minutes_for(person_id) <= minutes_outside_others(after, id, person_id, it.slot)
+      }
+    }
+  }
+}
+
+pub fn do_uncalled_minutes_fit(before: State, after: State) -> Bool {
+  claim if gives_only_spare_minutes(before, after) { result }
+
+  after.rehearsals.all_changes(before.rehearsals, (id, earlier, changed) => {
+    rehearsal = changed else return true
+    raised = rehearsal.attendees().filter(it => {
+      not is_in(rehearsal, it, :calls) and rehearsal.minutes_for(it) > minutes_at(earlier, it)
+    })
+
+    spare_minutes(after, id, rehearsal.slot, raised)
+      .all((it, spare) => rehearsal.minutes_for(it) <= spare)
+  })
+}
+
+fn minutes_at(rehearsal: Rehearsal?, person_id: Str) -> Int {
+  if rehearsal is some(it) { it.minutes_for(person_id) } else { 0 }
+}
+
+// How many of the slot's minutes lie outside all the other rehearsals that this person is in.
+pub spec fn minutes_outside_others(db: State, id: Str, person_id: Str, slot: Slot) -> Int {
+  range_list(slot.span.from, slot.span.to).count(minute => not any other_id: Text {
+    other_id != id
+      and db.rehearsals.row(other_id) is some(other)
+      and is_in(other, person_id, :calls_and_attendance)
+      and other.slot.day == slot.day
+      and other.slot.span.from <= minute < other.slot.span.to
+  })
+}
+
+// Returns that for each of these people, by id.
+pub fn spare_minutes(db: State, id: Str, slot: Slot, person_ids: [Text]) -> Map<Text, Int> {
+  claim every person_id: Text { result.has(person_id) == person_ids.has(person_id) }
+  claim every person_id, minutes in result {
+    minutes == minutes_outside_others(db, id, person_id, slot)
+  }
+
+  var spare = Map<Text, Int>()
+  if person_ids.is_empty() { return spare }
+  that_day = db.rehearsals.all_with_key(it => it.day, slot.day).to_list()
+  for person_id in person_ids {
+    others = that_day.filter(row => row.0 != id and is_in(row.1, person_id, :calls_and_attendance))
+    spare[person_id] = minutes_outside(slot.span, others.map(row => row.1.slot.span))
+  }
+
+  spare
+}
+
+fn minutes_outside(span: Span, others: [Span]) -> Int {
+  claim result == range_list(span.from, span.to)
+    .count(minute => not others.any(it => it.from <= minute < it.to))
+
+  var outside = 0
+  for minute in span.from..span.to {
+    if not others.any(it => it.from <= minute < it.to) { outside += 1 }
+  }
+
+  outside
 }
 
 // A new rehearsal calls every essential dancer, and an edit never drops one.
@@ -167,8 +238,8 @@ pub fn is_nobody_called_while_busy(before: State, after: State) -> Bool {
   after.rehearsals.all_changes(before.rehearsals, (_, earlier, changed) => {
     rehearsal = changed else return true
     rehearsal.called.all(id => {
-      was_called = earlier is some(was) and was.slot == rehearsal.slot and was.called.has(id)
-      was_called or not is_busy(after, id, rehearsal.slot)
+      had_call = earlier is some(was) and was.slot == rehearsal.slot and was.called.has(id)
+      had_call or not is_busy(after, id, rehearsal.slot)
     })
   })
 }

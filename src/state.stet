@@ -13,7 +13,7 @@ import ./rules {
   do_calls_follow_casts, are_rehearsals_own, is_attendance_own, is_nobody_called_while_busy,
   is_nobody_double_booked, is_somebody_called, are_attendees_cast, are_new_calls_cast,
   are_outcomes_final, are_bookings_fixed, is_linked_up, are_all_rows_linked, do_calls_follow_zone,
-  keeps_essentials_called, are_new_essentials_free, is_nobody_brought_in,
+  keeps_essentials_called, are_new_essentials_free, is_nobody_brought_in, do_uncalled_minutes_fit,
 }
 import ./studio_clock
 
@@ -278,13 +278,19 @@ pub State is saved_state.Stored {
     )
     proved require kept_free_time
 
-    // This isn't an invariant, since the first release could save attendance that breaks it, and
-    // the server has to start for that to be corrected.
+    // These two aren't invariants, since a later sheet may mark someone present beside a call or
+    // beside minutes that are already saved.
     kept_in_one_place = tx.keeps_rule(
-      "nobody is marked present at one rehearsal while they're in another",
+      "nobody is called away from a rehearsal that they're marked present at",
       is_nobody_double_booked(before, after, :calls_and_attendance),
     )
     proved require kept_in_one_place
+
+    kept_spare_minutes = tx.keeps_rule(
+      "whoever comes uncalled is only given minutes outside their other rehearsals",
+      do_uncalled_minutes_fit(before, after),
+    )
+    proved require kept_spare_minutes
 
     kept_calls_in_cast = tx.keeps_rule(
       "whoever is newly called is in the cast, and still in the company",

@@ -203,11 +203,14 @@ test "only its choreographer records attendance, once a rehearsal has begun" {
   expect not is_allowed("mara", db => db.rehearsals.put("first", too_soon))
 }
 
-fn attended_by(rehearsal: Rehearsal, dancer_ids: [Text]) -> Rehearsal {
-  Rehearsal { ..rehearsal, outcome: :held(Map.of(dancer_ids, id => (copy id, Minute(30)))) }
+fn attended_by(rehearsal: Rehearsal, dancer_ids: [Text], minutes: Minute = 30) -> Rehearsal {
+  Rehearsal { ..rehearsal, outcome: :held(Map.of(dancer_ids, id => (copy id, minutes))) }
 }
 
-test "nobody is marked present at one rehearsal while they're in another" {
+const only_spare_minutes =
+  "whoever comes uncalled is only given minutes outside their other rehearsals"
+
+test "nobody is marked present uncalled at one rehearsal while they're in another throughout" {
   past = opening_on(on_march(1, "08:00", "09:00"), ["ann"])
   with_bo = attended_by(past, ["ann", "bo"])
   expect is_allowed("mara", db => db.rehearsals.put("past", with_bo))
@@ -218,12 +221,55 @@ test "nobody is marked present at one rehearsal while they're in another" {
     "bo",
   ])))
   expect refusal("mara", before: before, db => db.rehearsals.put("past", with_bo))
-    == "nobody is marked present at one rehearsal while they're in another"
+    == only_spare_minutes
 
   // If an earlier release saved that, it can still be corrected.
   before.rehearsals.put("past", with_bo)
   expect refusal("mara", before: before, db => db.rehearsals.put("past", attended_by(past, ["bo"])))
     == ""
+}
+
+test "whoever comes uncalled is only given minutes outside their other rehearsals" {
+  past = opening_on(on_march(1, "08:00", "09:00"), ["ann"])
+  theos = Rehearsal {
+    ..opening_on(on_march(1, "08:45", "09:45"), ["bo"]),
+    section_id: "solo",
+    leader_id: "theo",
+  }
+
+  (saved, given, rule) = each(
+    (0, 45, ""),
+    (0, 46, only_spare_minutes),
+    (50, 50, ""),
+    (50, 49, ""),
+    (50, 51, only_spare_minutes),
+  )
+  var before = sample()
+  before.rehearsals.put("theos", theos)
+  if saved > 0 {
+    before.rehearsals.put("past", attended_by(past, ["bo"], saved))
+  }
+
+  expect refusal(
+    "mara",
+    before: before,
+    db => db.rehearsals.put("past", attended_by(past, ["bo"], given)),
+  ) == rule
+}
+
+test "nobody is called away from a rehearsal that they're marked present at" {
+  var before = sample()
+  before.rehearsals.put("past", attended_by(opening_on(on_march(1, "08:00", "10:00"), ["cy"]), [
+    "ann",
+  ]))
+  theos = Rehearsal {
+    ..opening_on(on_march(1, "09:59", "11:00"), ["ann"]),
+    section_id: "solo",
+    leader_id: "theo",
+  }
+
+  expect refusal("theo", before: before, db => db.rehearsals.put("new", theos))
+    == "nobody is called away from a rehearsal that they're marked present at"
 }
 
 test "whoever is newly called is in the cast, and still in the company" {
