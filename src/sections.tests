@@ -1,7 +1,8 @@
 import test_tabs { css }
-import server/scenarios { wait }
+import server/scenarios { move_clock, wait }
 import ../share/times { on_march }
 import ./account { address_of }
+import ./agenda
 import ./attendance { attend, practice_seen_by }
 import ./booking { booked }
 import ./main { play }
@@ -215,5 +216,47 @@ test "a form that was open before a demotion adds nobody, and can be put right" 
     tab.click(css(".chip:nth-child(2) .chip-remove"))
     tab.click("Save")
     expect titles(theo, static) == ["Duet"] and tab.texts(css(".dancer")) == ["Ann ★"]
+  })
+}
+
+pub fn not_until(title: Str, end: Str) -> Text {
+  "{title} can't be deleted until its last rehearsal has ended, even if that's canceled. That's on {end}."
+}
+
+test "a section isn't deleted while a canceled call is still on a dancer's list" {
+  play(() => {
+    Troupe { mara, ann, bo, undertow, opening, .. } = gather()
+    canceled = booked(mara, opening, on_march(1, "20:00", "21:00"), [ann, bo])
+    _ = booked(mara, opening, on_march(1, "17:00", "18:00"), [ann])
+    mara.client.send(Server.booking.cancel(canceled))
+    deleting = Server.sections.delete(Seen.of(saved_section(mara, undertow, opening)))
+    for gap in [8h + 30m, 3h + 29m] {  // It's 17:30, and then 20:59.
+      move_clock(gap)
+      expect mara.client.send(deleting) fails e
+        and e.message == not_until("Opening", "Monday, March 1, 2027 at 21:00")
+      expect bo.client.send(Server.agenda.mine()).upcoming.map(it => it.id) == [canceled]
+    }
+
+    move_clock(1m)
+    mara.client.send(deleting)
+    expect titles(mara, undertow) == ["Duet"]
+  })
+}
+
+test "a section isn't deleted while it's being rehearsed, even after the roll call" with test_tabs {
+  play(() => {
+    Troupe { mara, ann, undertow, opening, .. } = gather()
+    id = booked(mara, opening, on_march(1, "17:00", "18:00"), [ann])
+    move_clock(8h + 59m)
+    if each(true, false) { attend(mara, id, [(ann, 60)]) }
+
+    tab = mara.client.open_tab("/pieces/{undertow}")
+    tab.click("Delete Opening")
+    tab.click("Delete it")
+    expect tab.is_visible(not_until("Opening", "Monday, March 1, 2027 at 18:00"))
+    wait(1m)
+    tab.click("Delete Opening")
+    tab.click("Delete it")
+    expect titles(mara, undertow) == ["Duet"]
   })
 }
