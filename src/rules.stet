@@ -352,6 +352,14 @@ pub fn are_outcomes_final(before: State, after: State) -> Bool {
   })
 }
 
+// Until then it's on its dancers' lists, even if it's canceled.
+pub fn are_only_ended_removed(before: State, after: State, now: WallTime) -> Bool {
+  after.rehearsals.all_changes(before.rehearsals, (_, earlier, changed) => {
+    was = earlier else return true
+    changed is not none or was.slot.has_ended(now)
+  })
+}
+
 // Otherwise attendance could be moved to another hour or section, and a call to a past rehearsal
 // could be made up, or one to a canceled rehearsal dropped from its dancer's list.
 pub fn are_bookings_fixed(before: State, after: State, user_id: Str, now: WallTime) -> Bool {

@@ -14,6 +14,7 @@ import ./rules {
   is_nobody_double_booked, is_somebody_called, are_attendees_cast, are_new_calls_cast,
   are_outcomes_final, are_bookings_fixed, is_linked_up, are_all_rows_linked, do_calls_follow_zone,
   keeps_essentials_called, are_new_essentials_free, is_nobody_brought_in, do_uncalled_minutes_fit,
+  are_only_ended_removed,
 }
 import ./studio_clock
 
@@ -315,6 +316,12 @@ pub State is saved_state.Stored {
       are_bookings_fixed(before, after, tx.user_id, now),
     )
     proved require kept_bookings
+
+    kept_until_ended = tx.keeps_rule(
+      "a rehearsal isn't deleted until it has ended",
+      are_only_ended_removed(before, after, now),
+    )
+    proved require kept_until_ended
   }
 
   // This also runs on all the rows when a new release starts.

@@ -327,6 +327,26 @@ test "a rehearsal is booked ahead, never moves, and keeps its calls once it isn'
     == "a rehearsal is booked ahead, never moves, and keeps its calls once it isn't upcoming"
 }
 
+test "a rehearsal isn't deleted until it has ended" {
+  (to, rule) = each(("09:00", ""), ("09:01", "a rehearsal isn't deleted until it has ended"))
+  booked = Rehearsal {
+    ..opening_on(on_march(1, "08:00", to), ["cy"]),
+    section_id: "solo",
+    leader_id: "theo",
+  }
+
+  var before = sample()
+  before.rehearsals.put("theos", each(booked, attended_by(booked, ["cy"]), Rehearsal {
+    ..booked,
+    outcome: :canceled,
+  }))
+
+  expect rule == refusal("theo", before: before, db => {
+    db.rehearsals.remove("theos")
+    db.sections.remove("solo")
+  })
+}
+
 test "a server doesn't start on rows that have lost their links" {
   var db = sample()
   expect are_all_rows_linked(db)
