@@ -1,7 +1,6 @@
 # Notes
 
 ## Open questions
-- **Should a section be deleted while dancers still have it on their lists?** Today it can be, even with a rehearsal under way or a canceled one still ahead. Those calls vanish with no word that they're off, and calls aren't mailed. The alternative is to refuse until the last would have ended.
 - **What if an essential dancer becomes busy or leaves after they're called?** The brief only covers booking. The call stands. The dancer and the choreographer are both shown the conflict, and the choreographer decides whether to cancel. A choreographer who becomes busy is only warned if they're on the call too.
 - **Does "the practice that the available dancers still lack" favor large casts?** It's read as a sum over the free dancers, so six who each lack 30 minutes outrank a soloist who lacks 90. Rehearsals that are booked but not yet attended don't lower it, and are shown beside it.
 - **Who may be a choreographer?** One server is one company. Anyone may join it as a dancer, and its director chooses the choreographers, since they can call people and see when they're busy.
@@ -16,7 +15,7 @@
 6. Nobody is called for a time at which they've already said that they're busy.
 7. Only you can change your busy times, and only you can read why you're busy.
 8. Only a section's cast is called to it, and only those who were called or are in the cast are marked present.
-9. A rehearsal never moves, and its calls change only while it's upcoming. Once it's held or canceled it stays so, until its section is deleted.
+9. A rehearsal never moves, and its calls change only while it's upcoming. Once it's held or canceled it stays so, until its section is deleted, which isn't before it has ended.
 10. A dancer can't learn a castmate's attendance, practice or busy times, beyond what they're shown as that castmate's choreographer.
 11. Someone who is only a dancer can bring nobody new into a piece, and sees nobody else's address.
 
@@ -42,7 +41,7 @@
 - Attendance can be recorded from a rehearsal's first minute, as a roll call. The rehearsal adds to practice, and is listed as missed, only once it has ended by the studio's clock, with no further save. Until then its page says so.
 - A dancer has missed any recorded rehearsal of their sections that they didn't attend in full, even if they weren't called.
 - An archived piece can't be booked, and leaves dancers' lists of practice. Its booked rehearsals stand.
-- Deleting a section deletes its rehearsals, even canceled ones that are still listed, and is refused while any is upcoming. Only a piece with no sections can be deleted.
+- Deleting a section deletes its rehearsals. It's refused until the last of them, canceled or not, has ended, and the refusal says when that is. Only a piece with no sections can be deleted.
 - Someone whose account is disabled stays in their casts, but is never free.
 - A choreographer who is demoted still edits, books, cancels and records for their pieces, but can't start another. They're offered, and can cast, only those who dance in that piece at the time. So they can't add even themselves, or bring back someone whom they've taken out of its last section. A save that adds anyone else is refused whole. Promoting them again lifts this.
 - A piece has up to 50 sections, and a section up to 100 dancers. A person has up to 200 busy times, and adding one clears those that ended before this week. One that's over is shown on the calendar, but can't be opened.

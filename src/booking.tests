@@ -1,13 +1,13 @@
 import tasks
-import server/scenarios { kill, start }
-import ../share/times { on_march }
+import server/scenarios { kill, move_clock, start }
+import ../share/times { Span, march, on_march }
 import ./agenda
 import ./busy { once, weekly }
 import ./main { play }
 import ./people
 import ./pieces
 import ./rehearsals
-import ./sections { recast, saved_section }
+import ./sections { not_until, recast, saved_section }
 import ./troupe { Member, Troupe, director, gather, section_for }
 
 with scenarios
@@ -227,11 +227,14 @@ fn called_to(leader: Member, id: Str) -> List<Text> {
 test "a section can't be deleted while dancers are called to it" {
   play(() => {
     Troupe { mara, ann, undertow, opening, .. } = gather()
-    id = booked(mara, opening, on_march(2, "16:00", "17:00"), [ann])
+    late = Slot { day: march(2), span: Span { from: 23 * 60, to: 24 * 60 } }
+    id = booked(mara, opening, late, [ann])
     deleting = Server.sections.delete(calls.Seen.of(saved_section(mara, undertow, opening)))
-    expect mara.client.send(deleting) fails e
-      and e.message == "Opening has rehearsals coming up. Cancel those first."
+    refusal = not_until("Opening", "Tuesday, March 2, 2027 at 24:00")
+    expect mara.client.send(deleting) fails e and e.message == refusal
     mara.client.send(Server.booking.cancel(id))
+    expect mara.client.send(deleting) fails e and e.message == refusal
+    move_clock(39h)
     mara.client.send(deleting)
   })
 }

@@ -2,7 +2,7 @@
 import calls { Edit, Seen }
 import zone
 import server/backend { Tx, User }
-import ../share/times { WallTime }
+import ../share/times { Slot, WallTime }
 import ./access
 import ./diary { availability_of, is_away }
 import ./proofs {
@@ -203,8 +203,10 @@ export mutation delete(edit db: State, edit tx: Tx, seen: Seen<SectionInfo>) {
   saved = access.own_section(db, tx.user_id, id)
   seen.check_unchanged(SectionInfo { id, details: details_of(saved) })
   now = db.wall_time(tx.now)
-  if db.rehearsals_of(id).any(row => row.1.is_upcoming(now)) {
-    fail calls.invalid("{saved.title} has rehearsals coming up. Cancel those first.")
+  if last_to_end(db, id) is some(last) and not last.has_ended(now) {
+    fail calls.invalid(
+      "{saved.title} can't be deleted until its last rehearsal has ended, even if that's canceled. That's on {end_of(last)}."
+    )
   }
 
   rehearsal_ids = db.rehearsal_ids_of(id)
@@ -218,4 +220,21 @@ export mutation delete(edit db: State, edit tx: Tx, seen: Seen<SectionInfo>) {
   db.sections.remove(id)
   prove every key: Text { db.rehearsals.row(key)?.section_id != id }
   prove db.rehearsal_ids_of(id).is_empty()
+}
+
+// Returns none if the section has no rehearsals.
+fn last_to_end(db: State, section_id: Str) -> Slot? {
+  claim every id: Text {
+    if db.rehearsals.row(id) is some(it) and it.section_id == section_id {
+      result is some(last) and (it.slot.day, it.slot.span.to) <= (last.day, last.span.to)
+    }
+  }
+
+  db.rehearsals_of(section_id).map(row => row.1.slot).max_by(it => (it.day, it.span.to))
+}
+
+// One that runs until midnight ends at 24:00 on its own day.
+fn end_of(slot: Slot) -> Text {
+  day = zone.format("%A, %B %-d, %Y", slot.day.start_of_day())
+  "{day} at {(slot.span.to / 60).zero_pad(2)}:{(slot.span.to % 60).zero_pad(2)}"
 }
