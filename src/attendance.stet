@@ -3,8 +3,9 @@ import calls { Edit }
 import server/backend { Tx, User }
 import ../share/times { Minute }
 import ./access
+import ./proofs { a_sheet_keeps_spare_minutes }
 import ./rows { Rehearsal, Section }
-import ./rules { minutes_outside_others, spare_minutes }
+import ./rules { gives_only_spare_minutes, minutes_outside_others, spare_minutes }
 import ./state { State }
 
 pub data Mark { key dancer_id: Text, name: Text, is_present: Bool, minutes: Int }
@@ -58,6 +59,14 @@ export mutation record(
   attendance = checked_attendance(db, change.over(listed), most, saved.slot.span.length())
   held = Rehearsal { ..saved, outcome: :held(attendance) }
   db.rehearsals.put(id, held)
+  prove every it: Text {
+    minutes_outside_others(db, id, it, held.slot)
+      == minutes_outside_others(old db, id, it, held.slot)
+  } by {
+    a_sheet_keeps_spare_minutes(old db, db, id, it, held.slot)
+  }
+
+  prove gives_only_spare_minutes(old db, db)
   sheet_for(db, held, section)
 }
 

@@ -1,8 +1,9 @@
 // What the proofs of the rules need to know about loops that edit rehearsals. None of this runs.
-import ../share/times { WallTime }
+import ../share/times { Slot, WallTime }
 import ./rows { Rehearsal }
 import ./rules {
   Counting, has_busy_time, has_no_new_clash, is_cast, is_in, is_in_another, was_called,
+  is_in_another_at, minutes_outside_others,
 }
 import ./state { State }
 
@@ -65,8 +66,9 @@ pub spec fn calls_only_the_free(before: State, after: State, id: Str, counting: 
     other_id == id or identical(after.rehearsals.row(other_id), before.rehearsals.row(other_id))
   })
     and every person_id: Text {
-      if after.rehearsals.row(id) is some(it) and is_in(it, person_id, :calls) {
-        was_called(before.rehearsals.row(id), person_id, it.slot)
+      if after.rehearsals.row(id) is some(it) and is_in(it, person_id, counting) {
+        identical(after.rehearsals.row(id), before.rehearsals.row(id))
+          or was_called(before.rehearsals.row(id), person_id, it.slot)
           or not is_in_another(before, id, person_id, it.slot, counting)
       }
     }
@@ -82,4 +84,22 @@ pub proof fn calling_the_free_adds_no_clash(
   require has_no_new_clash(start, before, counting)
   require calls_only_the_free(before, after, id, counting)
   claim has_no_new_clash(start, after, counting)
+}
+
+// A rehearsal's own sheet makes no difference to anyone's spare minutes in it.
+pub proof fn a_sheet_keeps_spare_minutes(
+  before: State,
+  after: State,
+  id: Str,
+  person_id: Str,
+  slot: Slot,
+) {
+  require after.rehearsals.differs_only_at(before.rehearsals, id)
+  claim minutes_outside_others(after, id, person_id, slot)
+    == minutes_outside_others(before, id, person_id, slot)
+
+  prove every minute: Int {
+    is_in_another_at(after, id, person_id, slot.day, minute)
+      == is_in_another_at(before, id, person_id, slot.day, minute)
+  }
 }

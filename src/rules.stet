@@ -1,5 +1,6 @@
 // The rules that `State.rules` tests after every change. They read the tables
 // for themselves, so that a slip in diary.stet or booking.stet can't loosen them.
+import time { Date }
 import ../share/times { Slot, Span, WallTime }
 import ./rows { Rehearsal }
 import ./state { State }
@@ -105,13 +106,18 @@ fn minutes_at(rehearsal: Rehearsal?, person_id: Str) -> Int {
 
 // How many of the slot's minutes lie outside all the other rehearsals that this person is in.
 pub spec fn minutes_outside_others(db: State, id: Str, person_id: Str, slot: Slot) -> Int {
-  range_list(slot.span.from, slot.span.to).count(minute => not any other_id: Text {
+  range_list(slot.span.from, slot.span.to)
+    .count(minute => not is_in_another_at(db, id, person_id, slot.day, minute))
+}
+
+pub spec fn is_in_another_at(db: State, id: Str, person_id: Str, day: Date, minute: Int) -> Bool {
+  any other_id: Text {
     other_id != id
       and db.rehearsals.row(other_id) is some(other)
       and is_in(other, person_id, :calls_and_attendance)
-      and other.slot.day == slot.day
+      and other.slot.day == day
       and other.slot.span.from <= minute < other.slot.span.to
-  })
+  }
 }
 
 // Returns that for each of these people, by id.
@@ -123,10 +129,18 @@ pub fn spare_minutes(db: State, id: Str, slot: Slot, person_ids: [Text]) -> Map<
 
   var spare = Map<Text, Int>()
   if person_ids.is_empty() { return spare }
-  that_day = db.rehearsals.all_with_key(it => it.day, slot.day).to_list()
+  that_day = db.rehearsals_on(slot.day)
   for person_id in person_ids {
+    invariant every done, minutes in spare { minutes == minutes_outside_others(db, id, done, slot) }
+
     others = that_day.filter(row => row.0 != id and is_in(row.1, person_id, :calls_and_attendance))
-    spare[person_id] = minutes_outside(slot.span, others.map(row => row.1.slot.span))
+    spans = others.map(row => row.1.slot.span)
+    prove every minute: Int {
+      spans.any(it => it.from <= minute < it.to)
+        == is_in_another_at(db, id, person_id, slot.day, minute)
+    }
+
+    spare[person_id] = minutes_outside(slot.span, spans)
   }
 
   spare

@@ -102,6 +102,19 @@ pub fn State.rehearsals_of(self, section_id: Str) -> List<(Text, Rehearsal)> {
   @rehearsals.all_with_key(it => it.section, section_id).to_list()
 }
 
+// Returns a day's rehearsals, with their ids.
+pub fn State.rehearsals_on(self, day: Date) -> List<(Text, Rehearsal)> {
+  claim every row in result {
+    identical(@rehearsals.row(row.0), some(row.1)) and row.1.slot.day == day
+  }
+
+  claim every id: Text {
+    if @rehearsals.row(id)?.slot.day == day { result.any(row => row.0 == id) }
+  }
+
+  @rehearsals.all_with_key(it => it.day, day).to_list()
+}
+
 pub fn State.rehearsal_ids_of(self, section_id: Str) -> List<Text> {
   claim every id: Text {
     result.has(id) == (@rehearsals.row(id)?.section_id == section_id)
