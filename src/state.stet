@@ -6,6 +6,7 @@ import server/private_rows { Private }
 import server/saved_state
 import server/store
 import ../share/times { Slot, WallTime }
+import ./coverage
 import ./roles { Role }
 import ./rows { BusyTime, Company, Label, Piece, Rehearsal, Section, UserName }
 import ./rules {
@@ -305,6 +306,11 @@ pub State is saved_state.Stored {
       do_uncalled_minutes_fit(before, after),
     )
     proved require kept_spare_minutes
+
+    // So nobody is given more minutes than their rehearsals cover, as coverage.stet shows.
+    if not tx.skips_proof {
+      proved require coverage.follows_the_rules(before, after)
+    }
 
     kept_calls_in_cast = tx.keeps_rule(
       "whoever is newly called is in the cast, and still in the company",
