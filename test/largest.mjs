@@ -89,6 +89,33 @@ async function fillPiece(mara, cast) {
   return piece_id
 }
 
+// Mara rehearses all of one day with 99 dancers whom she hasn't called, and Theo calls them away
+// from it 100 times. A change of time zone then moves the studio's clock 26 hours on, into that day.
+async function beginLongestRehearsal(mara, theo, cast) {
+  const setZone = (was, zone) => {
+    return mara("company/update", { change: { was: { name: "Callboard", zone: was }, now: { name: "Callboard", zone } } })
+  }
+
+  await setZone(null, "Etc/GMT+12")
+  const day = dayAhead(0.51) // That's the studio's tomorrow, with some minutes to spare.
+  const book = (leader, section_id, from, to, called) => {
+    return leader("booking/book", { section_id, slot: { day, span: { from, to } }, called, notice: { place: "", note: "" } })
+  }
+
+  const addSection = async (leader, dancers) => {
+    const piece_id = await leader("pieces/add", { details: { title: "Long", music: "", show_day: null } })
+    return leader("sections/add", { piece_id, details: { title: "All", minutes_needed: 600, dancers, essential: [] } })
+  }
+
+  const own_id = (await mara("people/list")).find(person => person.role === "director").id
+  const id = await book(mara, await addSection(mara, [own_id, ...cast]), 0, 1440, [own_id])
+  const his = await addSection(theo, cast)
+  for (const i of range(100)) await book(theo, his, 720 + 6 * i, 725 + 6 * i, cast)
+
+  await setZone("Etc/GMT+12", "Etc/GMT-14")
+  return id
+}
+
 async function bestTime(request) {
   let best = Infinity
   for (const _ of range(5)) {
@@ -125,6 +152,8 @@ try {
     // This ranks the sections for each of the week's 196 start times.
     ["planner/plan", { day: dayAhead(7), from: 17 * 60, length: 60, piece_id: "" }, 30],
     ["sections/list", { piece_id }],
+    ["sections/roster", { piece_id }],
+    ["namesakes/addresses", { ids: dancers.map(dancer => dancer.id) }],
     ["progress/of_piece", { piece_id }],
     ["rehearsals/of_piece", { piece_id }],
     ["rehearsals/one", { id: upcoming[0].id }],
@@ -135,6 +164,21 @@ try {
     console.log(`the choreographer's ${name}: ${taken.toFixed(0)} ms`)
     assert(taken < factor * yardstick, `${name} takes over ${factor} times as long as a dancer's first screen`)
   }
+
+  const [theo, ...cast] = dancers
+  await mara("people/set_role", { id: theo.id, role: "choreographer" })
+  const id = await beginLongestRehearsal(mara, theo.call, cast.map(dancer => dancer.id))
+  let sheet = await mara("attendance/sheet", { id })
+  const giveEveryone = async minutes => {
+    const now = sheet.map(mark => ({ ...mark, is_present: true, minutes }))
+    sheet = await mara("attendance/record", { id, change: { was: sheet, now } })
+  }
+
+  await assert.rejects(giveEveryone(941), /can have at most 940 minutes/)
+  let minutes = 935
+  const taken = await bestTime(() => giveEveryone(++minutes))
+  console.log(`the choreographer's attendance/record: ${taken.toFixed(0)} ms`)
+  assert(taken < 12 * yardstick, "attendance/record takes over 12 times as long as a dancer's first screen")
 } finally {
   server.kill("SIGKILL")
   rmSync(folder, { recursive: true, force: true, maxRetries: 5 })
