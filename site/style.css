@@ -7,7 +7,7 @@
   --curtain: radial-gradient(90% 130% at 85% -20%, #c2476a 0, transparent 60%), linear-gradient(160deg, #6d1235, #35091d);
 }
 
-h1, h2, h3, p { overflow-wrap: anywhere }
+h1, h2, h3, p, .ticks label { overflow-wrap: anywhere }
 
 .account { flex-wrap: nowrap; justify-content: space-between }
 .account a { display: flex; align-items: center; gap: .5rem; min-width: 0; color: inherit; text-decoration: none }
