@@ -1,10 +1,7 @@
 # Notes
 
 ## Open questions
-- **What if an essential dancer becomes busy or leaves after they're called?** The brief only covers booking. The call stands. The dancer and the choreographer are both shown the conflict, and the choreographer decides whether to cancel. A choreographer who becomes busy is only warned if they're on the call too.
-- **Does "the practice that the available dancers still lack" favor large casts?** It's read as a sum over the free dancers, so six who each lack 30 minutes outrank a soloist who lacks 90. Rehearsals that are booked but not yet attended don't lower it, and are shown beside it.
-- **Who may be a choreographer?** One server is one company. Anyone may join it as a dancer, and its director chooses the choreographers, since they can call people and see when they're busy.
-- **Can a piece change hands?** Not today. When a choreographer's account is disabled, their upcoming rehearsals are canceled, and their pieces count as archived until they're enabled again. Attendance that they hadn't recorded can't be recorded by anyone else.
+None.
 
 ## Rules that must always hold
 1. Practice minutes count only for dancers who attended, and never for longer than the rehearsal ran.
@@ -20,6 +17,7 @@
 11. Someone who is only a dancer can bring nobody new into a piece, and sees nobody else's address.
 
 ## Who may see and do what
+- **One server is one company.** Anyone may join it as a dancer, and its director chooses the choreographers.
 - **A visitor** can join or sign in, and sees nothing else.
 - **A dancer** enters their busy times. They see their calls, their own practice and what they've missed, and the sections, casts and rehearsals of the pieces that they're in. After they leave a piece, they can still open a rehearsal that has them on its call. They don't see anyone else's address, attendance, practice or busy times.
 - **A choreographer** is a dancer too. They start pieces, see the company's names and addresses, and invite dancers. In their own pieces they cast, book, cancel and record attendance, and see each dancer's practice and when, but not why, they're busy.
@@ -31,9 +29,10 @@
 - Changing the studio's time zone moves its clock, and no rehearsal. One that had begun can then be upcoming again. The change is refused while that would bring one back without an essential dancer, with a dancer who has been taken out, or with a choreographer who has left. Attendance that's been recorded stays. It can be corrected once the new clock reaches the rehearsal, and counts once that reaches its end.
 - Names may repeat. The list that a cast is chosen from has everyone's address, and is searched by both. Where two in one cast or on one sheet share a name, ignoring case and spaces, their addresses are also shown where the choreographer marks who is essential, chooses whom to call and records who came.
 - A section's minutes are what each of its dancers needs. One dancer's extra practice doesn't make up for another's.
-- In the ranking, a tie goes to the section with fewer dancers missing, and then to the running order.
+- The ranking adds up what the free dancers lack, so six who each lack 30 minutes outrank a soloist who lacks 90. Upcoming rehearsals don't lower that, and are shown beside it. A tie goes to the section with fewer dancers missing, and then to the running order.
 - A booking starts in the future, calls at least one dancer, and needs its choreographer to be free too. Free dancers who aren't essential can be left out, and called later.
 - If anyone who was chosen has stopped being free, the whole booking is refused, with their name.
+- A call stands if the dancer then becomes busy or leaves, even if they're essential. They and the choreographer are both shown the conflict, and the choreographer decides whether to cancel. A choreographer who becomes busy is only warned if they're on the call too.
 - A dancer who is taken out of a section is released from its upcoming calls. One who is made essential is called to them, and the change is refused if they aren't free. If they were called already, it's refused if they've since become busy or left. It's also refused if it would leave an upcoming rehearsal with nobody called.
 - Attendance can be for part of a rehearsal, can include someone in the cast who wasn't called, and can be corrected. A dancer who came uncalled counts as in a rehearsal for all of it. A choreographer who has cast them elsewhere can tell that much while it's under way, or if they have an overlapping rehearsal of their own.
 - In rule 3, a canceled rehearsal doesn't count, and a call counts even if it was skipped. Where a dancer came uncalled to two, the first sheet that's saved can have the minutes that they share. A sheet with too many is refused whole, with the dancer's name and the most that they can have.
@@ -43,5 +42,6 @@
 - An archived piece can't be booked, and leaves dancers' lists of practice. Its booked rehearsals stand.
 - Deleting a section deletes its rehearsals. It's refused until the last of them, canceled or not, has ended, and the refusal says when that is. Only a piece with no sections can be deleted.
 - Someone whose account is disabled stays in their casts, but is never free.
+- A piece can't change hands. When a choreographer's account is disabled, their upcoming rehearsals are canceled, and their pieces count as archived until they're enabled again. Nobody else can record the attendance that they hadn't.
 - A choreographer who is demoted still edits, books, cancels and records for their pieces, but can't start another. They're offered, and can cast, only those who dance in that piece at the time. So they can't add even themselves, or bring back someone whom they've taken out of its last section. A save that adds anyone else is refused whole. Promoting them again lifts this.
 - A piece has up to 50 sections, and a section up to 100 dancers. A person has up to 200 busy times, and adding one clears those that ended before this week. One that's over is shown on the calendar, but can't be opened.
