@@ -10,7 +10,9 @@ import ./proofs {
 }
 import ./roles { Role }
 import ./rows { Cast, MinutesNeeded, Rehearsal, Section, Title }
-import ./rules { calls_its_essentials, calls_nobody_busy, can_have_essentials, has_no_new_clash }
+import ./rules {
+  calls_its_essentials, calls_nobody_busy, can_have_essentials, has_no_new_clash, is_in_another,
+}
 import ./state { database, State }
 
 const max_sections = 50
@@ -152,6 +154,10 @@ fn follow_cast(edit db: State, rehearsal_id: Str, now: WallTime) {
   added = section.essential.filter(id => not rehearsal.called.has(id))
   if added.first_where(id => availability_of(db, id, rehearsal.slot) != :free) is some(missing) {
     fail cant_be_essential(db, missing, rehearsal)
+  }
+
+  prove every id in added {
+    not is_in_another(old db, rehearsal_id, id, rehearsal.slot, :calls_and_attendance)
   }
 
   called = rehearsal.called.filter(id => section.dancers.has(id)) + added
