@@ -53,3 +53,8 @@ pub fn Slot.has_ended(self, now: WallTime) -> Bool {
 
 // A key that sorts slots by when they begin.
 pub fn Slot.start(self) -> Int { @day.day_number() * minutes_in_day + @span.from }
+
+// A show day that's past counts as none.
+pub fn coming_show(show_day: Date?, today: Date) -> Date? {
+  if show_day is some(day) and today <= day { day } else { none }
+}

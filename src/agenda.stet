@@ -2,7 +2,7 @@
 import server/backend { Now, User }
 import ../share/times { WallTime }
 import ./access
-import ./progress { SectionProgress, progress_of }
+import ./progress { SectionProgress, progress_in }
 import ./rehearsals { RehearsalInfo, describe_all }
 import ./rows { Rehearsal, Section }
 import ./state { State }
@@ -29,7 +29,7 @@ export query mine(user: User, db: State, now: Now) -> Agenda {
       and it.minutes_for(user.id) < it.slot.span.length()
   })
 
-  practice = danced.map(((id, section)) => progress_of(db, user.id, id, section, clock))
+  practice = progress_in(db, user.id, danced, clock)
   Agenda {
     upcoming,
     to_record,

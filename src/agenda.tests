@@ -87,7 +87,7 @@ test "a dancer sees what they've missed, latest first, and what they still need"
     expect tab.texts(css(".missed .badge"))
       == ["Not called · 70 min", "Absent · 30 min", "Missed part · 15 min"]
     expect tab.texts(css(".practice small"))
-      == ["45 of 120 min · 75 to go", "0 of 90 min · 90 to go"]
+      == ["45 of 120 min · 75 to go · 0 booked", "0 of 90 min · 90 to go · 0 booked"]
     expect tab.attribute(css("[aria-label='Practice in Opening']"), "value") == "45"
     diligent = ann.client.open_tab("/")
     expect diligent.is_visible("160 of 120 min · ready") and diligent.is_visible("Nothing so far.")
@@ -101,10 +101,10 @@ test "a choreographer sees the whole cast's practice, and a dancer just their ow
     expect tab.is_visible("30% of the cast's practice done")  // That's 165 minutes of 540.
     tab.click("Undertow")
     tab.click("Practice")
-    expect tab.texts(css("tbody td")).chunks(4).map(cells => cells.join(" | ")) == [
-      "Cy | 210 min | 0 / 120 | 0 / 90",
-      "Bo | 165 min | 45 / 120 | 0 / 90",
-      "Ann | 0 min | 160 / 120 | –",
+    expect tab.texts(css("tbody td")).chunks(6).map(cells => cells.join(" | ")) == [
+      "Cy | 210 min | 0 min | 210 min | 0 / 120 | 0 / 90",
+      "Bo | 165 min | 0 min | 165 min | 45 / 120 | 0 / 90",
+      "Ann | 0 min | 0 min | 0 min | 160 / 120 | –",
     ]
 
     expect tab.attribute(css("[aria-label='Bo in Opening']"), "value") == "45"

@@ -1,7 +1,7 @@
 // Whether someone is free. The planner and the bookings both ask here, so they agree.
 import time { Date }
 import ../share/times { Slot, Span, WallTime }
-import ./rows { Rehearsal }
+import ./rows { BusyTime, Rehearsal }
 import ./rules { has_busy_time }
 import ./state { State }
 
@@ -76,6 +76,26 @@ pub fn is_away(db: State, person_id: Str, slot: Slot) -> Bool {
   claim result == (db.leavers.has(person_id) or has_busy_time(db, person_id, slot))
 
   db.leavers.has(person_id) or busy_spans(db, person_id, slot.day).any(it => it.overlaps(slot.span))
+}
+
+// All that keeps one person away, read once for the many rehearsals that it's compared with.
+pub data Absences { has_left: Bool, busy: List<BusyTime> }
+
+pub fn absences_of(db: State, person_id: Str) -> Absences {
+  claim are_absences_of(result, db, person_id)
+
+  busy_times = db.busy_times.all_with_key(it => it.dancer, person_id).to_list()
+  Absences { has_left: db.leavers.has(person_id), busy: busy_times.map(row => row.1) }
+}
+
+pub fn Absences.clash_with(self, slot: Slot) -> Bool {
+  @has_left or @busy.any(it => it.span.overlaps(slot.span) and it.falls_on(slot.day))
+}
+
+pub spec fn are_absences_of(absences: Absences, db: State, person_id: Str) -> Bool {
+  every slot: Slot {
+    absences.clash_with(slot) == (db.leavers.has(person_id) or has_busy_time(db, person_id, slot))
+  }
 }
 
 // They haven't left, and no saved rehearsal or busy time takes any of the slot from them.

@@ -4,9 +4,14 @@ import ./account { join_by_form, joined }
 import ./main { play }
 import ./people { invited }
 import ./sections
-import ./troupe { Troupe, gather, section_for }
+import ./troupe { Member, Troupe, gather, section_for }
 
 pub fn titled(title: Title) -> PieceDetails { PieceDetails { title, music: "", show_day: none } }
+
+pub fn set_show_day(owner: Member, id: Str, show_day: Date?) {
+  was = owner.client.send(Server.pieces.one(id)).details
+  _ = owner.client.send(Server.pieces.update(id, Edit.of(was, PieceDetails { ..was, show_day })))
+}
 
 test "a choreographer starts a piece, and a dancer can't" with scenarios, test_tabs {
   play(() => {

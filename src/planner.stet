@@ -4,7 +4,7 @@ import server/backend { Now, User }
 import ../share/times { Slot, Span, WallTime, minutes_in_day }
 import ./access
 import ./diary { Availability, Diary, diary_of, is_diary_of, is_free }
-import ./progress { progress_of }
+import ./progress { SectionProgress, progress_in }
 import ./ranking { Candidate, Prospect, has_its_dancers, rank }
 import ./rows { Section }
 import ./state { State }
@@ -118,23 +118,20 @@ fn week_with(day: Date, today: Date) -> List<Date> {
 }
 
 fn own_candidates(db: State, user_id: Str, only_piece_id: Str, now: WallTime) -> List<Candidate> {
-  var candidates = List<Candidate>()
+  var sections = List<(Text, Section)>()
   for (piece_id, piece) in access.own_pieces(db, user_id) {
     if piece.is_archived or not (only_piece_id.is_empty() or only_piece_id == piece_id) { continue }
-    for (id, section) in db.sections_of(piece_id) {
-      candidates.push(with_everyone(db, user_id, id, section, now))
-    }
+    sections += db.sections_of(piece_id)
   }
 
-  candidates
+  progress_in(db, user_id, sections, now).map(it => with_everyone(db, it, now))
 }
 
 // Returns the section as it would stand if its whole cast were free.
-fn with_everyone(db: State, user_id: Str, id: Str, section: Section, now: WallTime) -> Candidate {
-  so_far = progress_of(db, user_id, id, section, now)
-  upcoming = db.rehearsals_of(id).filter(row => row.1.is_upcoming(now))
+fn with_everyone(db: State, so_far: SectionProgress, now: WallTime) -> Candidate {
+  upcoming = db.rehearsals_of(so_far.id).filter(row => row.1.is_upcoming(now))
   Candidate {
-    section_id: id,
+    section_id: so_far.id,
     title: so_far.title,
     piece: so_far.piece,
     minutes_booked: upcoming.sum(row => row.1.slot.span.length()),

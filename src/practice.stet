@@ -1,6 +1,8 @@
-// How much practice each dancer has had. It's never saved, but added up from the attendance at
-// the rehearsals that have ended.
+// How much practice each dancer has had, and has booked. Neither is saved. Practice is added up from
+// the attendance at the rehearsals that have ended, and what's booked from those that haven't.
+import time { Date }
 import ../share/times { Slot, WallTime }
+import ./diary { Absences }
 import ./rows { Rehearsal, Section }
 
 pub fn minutes_practiced(rehearsals: [Rehearsal], dancer_id: Str, now: WallTime) -> Int {
@@ -58,4 +60,30 @@ pub fn minutes_lacking(
   claim if rehearsals.all(it => not attended(it, dancer_id)) { result == section.minutes_needed }
 
   max(0, section.minutes_needed - minutes_practiced(rehearsals, dancer_id, now))
+}
+
+pub fn minutes_booked(
+  rehearsals: [Rehearsal],
+  dancer_id: Str,
+  absences: Absences,
+  show_day: Date?,
+  now: WallTime,
+) -> Size {
+  var total: Size = 0
+  for rehearsal in rehearsals {
+    if not rehearsal.counts_as_booked(show_day, now) { continue }
+    if rehearsal.outcome is :held(_) {
+      total += rehearsal.minutes_for(dancer_id)
+    } else if rehearsal.called.has(dancer_id) and not absences.clash_with(rehearsal.slot) {
+      total += rehearsal.slot.span.length()
+    }
+  }
+
+  total
+}
+
+pub fn minutes_short(lacking: Lacking, booked: Size) -> Lacking {
+  claim result == max(0, lacking - booked)
+
+  if booked < lacking { lacking - booked } else { 0 }
 }

@@ -2,12 +2,21 @@
 import server/backend { Now, User }
 import ../share/times { WallTime }
 import ./access
-import ./practice { Lacking, minutes_attended, minutes_lacking, minutes_practiced }
+import ./diary { Absences, absences_of, are_absences_of }
+import ./practice {
+  Lacking, minutes_attended, minutes_booked, minutes_lacking, minutes_practiced, minutes_short,
+}
 import ./rows { Section }
 import ./sections { CastMember, cast_members }
 import ./state { State }
 
-pub data DancerProgress { member: CastMember, practiced: Int, lacking: Lacking }
+pub data DancerProgress {
+  member: CastMember,
+  practiced: Int,
+  lacking: Lacking,
+  booked: Size,
+  short: Lacking,
+}
 
 pub data SectionProgress {
   key id: Text,
@@ -18,12 +27,31 @@ pub data SectionProgress {
   dancers: List<DancerProgress>,
 }
 
+pub fn progress_in(
+  db: State,
+  user_id: Str,
+  sections: [(Text, Section)],
+  now: WallTime,
+) -> List<SectionProgress> {
+  var absences = Map<Text, Absences>()
+  for (_, section) in sections {
+    for id in section.dancers {
+      if not absences.has(id) and access.may_see_record(db, user_id, section, id) {
+        absences[id] = absences_of(db, id)
+      }
+    }
+  }
+
+  sections.map(((id, section)) => progress_of(db, user_id, id, section, absences, now))
+}
+
 // This has the whole cast for the section's choreographer, and for a dancer just themselves.
-pub fn progress_of(
+fn progress_of(
   db: State,
   user_id: Str,
   id: Str,
   section: Section,
+  absences: Map<Text, Absences>,
   now: WallTime,
 ) -> SectionProgress {
   claim every it in result.dancers {
@@ -45,6 +73,7 @@ pub fn progress_of(
   }
 
   rehearsals = db.rehearsals_of(id).map(row => row.1)
+  show_day = db.show_day(section.piece_id, now.day)
   visible = cast_members(db, section, section.dancers)
     .filter(it => access.may_see_record(db, user_id, section, it.id))
   SectionProgress {
@@ -53,16 +82,16 @@ pub fn progress_of(
     piece_id: section.piece_id,
     piece: db.piece_title(section.piece_id),
     minutes_needed: section.minutes_needed,
-    dancers: visible.map(member => DancerProgress {
-      member,
-      practiced: minutes_practiced(rehearsals, member.id, now),
-      lacking: minutes_lacking(section, rehearsals, member.id, now),
+    dancers: visible.map(member => {
+      practiced = minutes_practiced(rehearsals, member.id, now)
+      lacking = minutes_lacking(section, rehearsals, member.id, now)
+      booked = minutes_booked(rehearsals, member.id, absences[member.id], show_day, now)
+      DancerProgress { member, practiced, lacking, booked, short: minutes_short(lacking, booked) }
     }),
   }
 }
 
 export query of_piece(user: User, db: State, now: Now, piece_id: Text) -> List<SectionProgress> {
   _ = access.visible_piece(db, user.id, piece_id)
-  clock = db.wall_time(now)
-  db.sections_of(piece_id).map(((id, section)) => progress_of(db, user.id, id, section, clock))
+  progress_in(db, user.id, db.sections_of(piece_id), db.wall_time(now))
 }

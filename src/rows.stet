@@ -100,3 +100,8 @@ pub fn Rehearsal.involves(self, person_id: Str) -> Bool {
 pub fn Rehearsal.is_upcoming(self, now: WallTime) -> Bool {
   @outcome is :booked and not @slot.has_begun(now)
 }
+
+// Whether it can still give practice in time for the show.
+pub fn Rehearsal.counts_as_booked(self, show_day: Date?, now: WallTime) -> Bool {
+  @outcome is not :canceled and not @slot.has_ended(now) and @slot.day <= (show_day else @slot.day)
+}

@@ -82,6 +82,11 @@ pub fn State.choreographs_section(self, user_id: Str, section_id: Str) -> Bool {
 
 pub fn State.piece_title(self, piece_id: Str) -> Text { @pieces.get(piece_id)?.title else "" }
 
+// Returns none if the piece has no show day, or it's past.
+pub fn State.show_day(self, piece_id: Str, today: Date) -> Date? {
+  times.coming_show(@pieces.get(piece_id)?.show_day, today)
+}
+
 // A piece also counts as archived while its choreographer is gone.
 pub fn State.is_archived(self, piece_id: Str) -> Bool {
   @pieces.get(piece_id) is some(piece)

@@ -1,8 +1,9 @@
 // A small company, which most scenes start from.
 import server/scenarios { TestClient }
+import ../share/times { march }
 import ./account { signed_in }
 import ./people { id_of, invited }
-import ./pieces { titled }
+import ./pieces { PieceDetails, titled }
 import ./rows { MinutesNeeded, Title }
 import ./sections { SectionDetails }
 
@@ -62,4 +63,39 @@ pub fn gather() -> Troupe {
   duet = mara.client.send(Server.sections.add(undertow, section_for("Duet", 90, [bo, cy])))
   solo = theo.client.send(Server.sections.add(static, section_for("Solo", 60, [ann])))
   Troupe { mara, theo, ann, bo, cy, undertow, static, opening, duet, solo }
+}
+
+// The company in the weeks before a show. Mara's Undertow is on March 12, and Theo has Ember.
+//
+//     Undertow: Opening   60 minutes  Ann*  Bo   Cy
+//     Undertow: Duet      90 minutes        Bo*  Cy*
+//     Undertow: Finale   120 minutes  Ann   Bo   Cy   Di*
+//     Ember: Solo         60 minutes             Cy*
+pub data Season {
+  mara: Member,
+  theo: Member,
+  ann: Member,
+  bo: Member,
+  cy: Member,
+  di: Member,
+  undertow: Text,
+  opening: Text,
+  duet: Text,
+  finale: Text,
+  solo: Text,
+}
+
+pub fn begin_season() -> Season {
+  (mara, theo) = (choreographer("Mara"), choreographer("Theo"))
+  (ann, bo, cy, di) = (dancer("Ann"), dancer("Bo"), dancer("Cy"), dancer("Di"))
+  details = PieceDetails { ..titled("Undertow"), show_day: march(12) }
+  undertow = mara.client.send(Server.pieces.add(details))
+  ember = theo.client.send(Server.pieces.add(titled("Ember")))
+  opening =
+    mara.client.send(Server.sections.add(undertow, section_for("Opening", 60, [ann], [bo, cy])))
+  duet = mara.client.send(Server.sections.add(undertow, section_for("Duet", 90, [bo, cy])))
+  finale =
+    mara.client.send(Server.sections.add(undertow, section_for("Finale", 120, [di], [ann, bo, cy])))
+  solo = theo.client.send(Server.sections.add(ember, section_for("Solo", 60, [cy])))
+  Season { mara, theo, ann, bo, cy, di, undertow, opening, duet, finale, solo }
 }

@@ -155,6 +155,7 @@ view Practice(sections: [SectionProgress]) {
         <small class="muted">
           "{own.practiced} of {wording.minutes(section.minutes_needed)} · "
           if own.lacking == 0 { "ready" } else { "{own.lacking} to go" }
+          if own.lacking > 0 or own.booked > 0 { " · {own.booked} booked" }
         </small>
       </div>
     }

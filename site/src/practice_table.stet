@@ -1,15 +1,15 @@
-// The minutes that each dancer has practiced in each of a piece's sections.
+// The minutes that each dancer has practiced and booked in each of a piece's sections.
 import fields
 import extra/data_table
 import ../../src/progress { SectionProgress }
 import ./wording
 
-pub data DancerRow { id: Text, name: Text, lacking: Int = 0 }
+pub data DancerRow { id: Text, name: Text, lacking: Int = 0, booked: Int = 0, short: Int = 0 }
 
 pub DancerRow is fields.Fields
 
 pub view PracticeTable(sections: List<SectionProgress>) {
-  live columns = [data_table.column("name", "Dancer"), data_table.column("lacking", "Still lacks")]
+  live columns = [data_table.column("name", "Dancer"), data_table.column("lacking", "Still lacks"), data_table.column("booked", "Booked"), data_table.column("short", "Short")]
     + sections.map(it => data_table.column(it.id, it.title, has_data: false))
   live table =
     data_table.table(rows_for(sections), row => row.id, @columns, default_sort: "-lacking")
@@ -19,6 +19,8 @@ pub view PracticeTable(sections: List<SectionProgress>) {
       match field {
         "name" => "{row.name}"
         "lacking" => "{wording.minutes(row.lacking)}"
+        "booked" => "{wording.minutes(row.booked)}"
+        "short" => "{wording.minutes(row.short)}"
         else => if sections.first_where(it => it.id == field) is some(section) {
           <Practiced section={section} dancer={row}/>
         }
@@ -32,7 +34,10 @@ fn rows_for(sections: [SectionProgress]) -> List<DancerRow> {
   var rows = Map<Text, DancerRow>()
   for dancer in sections.flat_map(section => section.dancers) {
     (id, name) = (dancer.member.id, dancer.member.name)
-    rows.get_or_insert(id, DancerRow { id, name }).lacking += dancer.lacking
+    edit row = rows.get_or_insert(id, DancerRow { id, name })
+    row.lacking += dancer.lacking
+    row.booked += dancer.booked
+    row.short += dancer.short
   }
 
   rows.values()
@@ -48,6 +53,7 @@ view Practiced(section: SectionProgress, dancer: DancerRow) {
         value={section.minutes_needed - own.lacking}
       ></progress>
     </span>
+    if own.booked > 0 { <small class="booked muted">"{own.booked} booked"</small> }
   } else {
     <span class="muted">"–"</span>
   }
