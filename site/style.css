@@ -118,7 +118,7 @@ progress { width: 100% }
 .offer .place { font: 600 1.75rem var(--font-heading); color: var(--primary-text) }
 .offer .need { display: grid; text-align: end; line-height: 1.2 }
 .offer .need b { font-size: 1.15rem }
-.offer .need small { color: var(--muted-foreground) }
+.offer .need small { max-width: 7em; color: var(--muted-foreground) }
 .offer .chips { grid-column: 2 / -1 }
 @media (max-width: 48rem) { .offer .chips { grid-column: 1 / -1 } }
 

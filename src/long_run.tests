@@ -13,7 +13,7 @@ import ./company { set_zone }
 import ./main { play }
 import ./model { Absence, Casting, Hours, Model, Part }
 import ./people
-import ./pieces
+import ./pieces { set_show_day }
 import ./planner
 import ./roles { Role }
 import ./sections { CastMember, recast }
@@ -93,8 +93,10 @@ type Run {
 // Returns whether each step was allowed.
 fn long_run(seed: u32, steps: Int) -> List<Text> {
   var run = begin_run(seed)
+  var show_rng = random.new(seed)
   for _ in 0..steps {
     run.step()
+    if show_rng.below(10) == 0 { run.move_show(edit show_rng) }
     run.compare()
   }
 
@@ -336,6 +338,17 @@ fn Run.archive_or_bring_back(edit self) {
   @model.archived = if is_archived { [owner] } else { [] }
 }
 
+// It's moved to yesterday, today or one of the next two days, or else cleared.
+fn Run.move_show(edit self, edit rng: random.Rng) {
+  owner = copy names[3 + rng.below(2)]
+  if @model.gone.has(owner) { return }
+  day = @model.now / 1440 + rng.below(4) - 1
+  is_cleared = rng.below(5) == 0
+  if is_cleared { _ = @model.show_days.swap_remove(owner) } else { @model.show_days[owner] = day }
+  show_day = if is_cleared { none } else { march(1).plus_days(day) }
+  set_show_day(@members[owner], @piece_ids[owner], show_day)
+}
+
 const zones: List<(Text, Int)> = [("Etc/GMT+3", -180), ("UTC", 0), ("Etc/GMT-3", 180)]
 
 fn Run.change_zone(edit self) {
@@ -397,6 +410,7 @@ fn Run.agenda_of(self, person: Str) -> List<Text> {
   lines += seen.missed.map(it => "missed {@place_of(it.id)}: had {it.own_minutes}")
   lines += seen.practice.flat_map(section => {
     section.dancers.map(it => "{section.title}: had {it.practiced}, lacks {it.lacking}")
+      + section.dancers.map(it => "{section.title}: booked {it.booked}, short {it.short}")
   })
 
   lines.sorted()

@@ -30,7 +30,8 @@ pub data Model {
   absences: List<Absence> = [],
   gone: List<Text> = [],
   demoted: List<Text> = [],
-  archived: List<Text> = [],  // Each choreographer has one piece, which goes by their name.
+  archived: List<Text> = [],          // Each choreographer has one piece, which goes by their name.
+  show_days: Map<Text, Int> = Map(),  // By piece. March 1 is day 0.
 }
 
 fn Model.leader(self, session: Session) -> Text { copy @parts[session.part].owner }
@@ -195,6 +196,24 @@ fn Model.lacking(self, part: Int, person: Str) -> Int {
   max(0, @parts[part].casting.needed - @practiced(part, person))
 }
 
+fn Model.is_after_show(self, owner: Str, day: Int) -> Bool {
+  @show_days.get(owner) is some(show) and show >= @now / 1440 and day > show
+}
+
+fn Model.booked(self, part: Int, person: Str) -> Int {
+  @sessions.sum(it => {
+    if it.part != part or it.is_canceled or it.hours.to <= @now { return 0 }
+    if @is_after_show(@leader(it), it.hours.from / 1440) { return 0 }
+    if it.came is not none { return minutes_at(it, person) }
+    is_coming = it.called.has(person) and not @is_away(person, it.hours)
+    if is_coming { it.hours.to - it.hours.from } else { 0 }
+  })
+}
+
+fn Model.short(self, part: Int, person: Str) -> Int {
+  max(0, @lacking(part, person) - @booked(part, person))
+}
+
 fn Model.dances(self, person: Str, part: Int) -> Bool {
   Part { owner, casting, .. } = @parts[part]
   casting.dancers.has(person) and not @archived.has(owner) and not @gone.has(owner)
@@ -230,6 +249,7 @@ pub fn Model.agenda(self, person: Str) -> List<Text> {
   for at, part in @parts {
     if @dances(person, at) {
       lines.push("{part.title}: had {@practiced(at, person)}, lacks {@lacking(at, person)}")
+      lines.push("{part.title}: booked {@booked(at, person)}, short {@short(at, person)}")
     }
   }
 
@@ -244,7 +264,7 @@ pub fn Model.ranking(self, owner: Str, hours: Hours) -> List<Text> {
     free = part.casting.dancers.filter(it => @is_free(it, hours)).sorted()
     if part.owner != owner or @archived.has(owner) or free.is_empty() { continue }
     if not part.casting.essential.all(it => free.has(it)) { continue }
-    need = free.sum(it => @lacking(at, it))
+    need = free.sum(it => @short(at, it))
     missing = part.casting.dancers.size - free.size
     found.push((-need, missing, at, "{part.title} {need}: {free.join(" ")}"))
   }

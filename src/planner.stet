@@ -129,16 +129,18 @@ fn own_candidates(db: State, user_id: Str, only_piece_id: Str, now: WallTime) ->
 
 // Returns the section as it would stand if its whole cast were free.
 fn with_everyone(db: State, so_far: SectionProgress, now: WallTime) -> Candidate {
-  upcoming = db.rehearsals_of(so_far.id).filter(row => row.1.is_upcoming(now))
+  show_day = db.show_day(so_far.piece_id, now.day)
+  booked = db.rehearsals_of(so_far.id).filter(row => row.1.counts_as_booked(show_day, now))
   Candidate {
     section_id: so_far.id,
     title: so_far.title,
     piece: so_far.piece,
-    minutes_booked: upcoming.sum(row => row.1.slot.span.length()),
+    minutes_booked: booked.sum(row => row.1.slot.span.length()),
     dancers: so_far.dancers.map(it => Prospect {
       member: it.member,
       availability: :free,
       lacking: it.lacking,
+      booked: it.booked,
     }),
   }
 }

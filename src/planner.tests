@@ -1,15 +1,15 @@
 import test_tabs { css }
-import server/scenarios { wait }
+import server/scenarios { move_clock, wait }
 import ../share/times { march, on_march }
 import ./attendance { attend }
 import ./booking { booked }
 import ./busy { once, weekly }
 import ./main { play }
 import ./people
-import ./pieces { titled }
+import ./pieces { set_show_day, titled }
 import ./rehearsals
 import ./sections { recast }
-import ./troupe { Member, Troupe, director, gather, section_for }
+import ./troupe { Member, Season, Troupe, begin_season, director, gather, section_for }
 
 with scenarios
 
@@ -21,12 +21,12 @@ fn ranked_at(member: Member, slot: Slot, piece_id: Str = "") -> List<Text> {
   plan_for(member, slot, piece_id).offers.map(offer => "{offer.candidate.title} {offer.need}")
 }
 
-test "sections are ranked by what the free dancers still lack" {
+test "sections are ranked by what the free dancers are short" {
   play(() => {
     Troupe { mara, theo, ann, bo, cy, opening, solo, .. } = gather()
     tuesday = on_march(2, "16:00", "17:00")
     id = booked(mara, opening, on_march(1, "10:00", "13:00"), [ann, bo, cy])
-    expect ranked_at(mara, tuesday) == ["Opening 360", "Duet 180"]
+    expect ranked_at(mara, tuesday) == ["Duet 180", "Opening 0"]
 
     // Ann's extra hour doesn't make up for what Bo and Cy lack, which is 30 and 120.
     wait(5h)
@@ -38,6 +38,53 @@ test "sections are ranked by what the free dancers still lack" {
     expect ranked_at(theo, tuesday) == ["Solo 60"]
     _ = booked(theo, solo, tuesday, [ann])
     expect ranked_at(mara, tuesday).is_empty() and plan_for(mara, tuesday).blocked.size == 2
+  })
+}
+
+fn ranked_on_the_11th(member: Member) -> List<Text> {
+  ranked_at(member, on_march(11, "18:00", "19:00"))
+}
+
+test "a booking lowers the need, for just those who can still come" {
+  play(() => {
+    Season { mara, ann, bo, di, finale, .. } = begin_season()
+    expect ranked_on_the_11th(mara) == ["Finale 480", "Opening 180", "Duet 180"]
+    id = booked(mara, finale, on_march(2, "18:00", "19:30"), [ann, bo, di])
+    expect ranked_on_the_11th(mara)[0] == "Finale 210"
+    bo.client.send(Server.busy.add(once(2, "19:00", "20:00")))
+    expect ranked_on_the_11th(mara)[0] == "Finale 300"
+    mara.client.send(Server.booking.cancel(id))
+    expect ranked_on_the_11th(mara)[0] == "Finale 480"
+  })
+}
+
+test "a rehearsal lowers the need until it ends, and after that only by its sheet" {
+  play(() => {
+    Season { mara, ann, bo, cy, di, finale, .. } = begin_season()
+    id = booked(mara, finale, on_march(2, "18:00", "19:30"), [ann, bo, di])
+    move_clock(33h + 5m)
+    expect ranked_on_the_11th(mara)[0] == "Finale 210"
+    has_sheet = each(false, true)
+    if has_sheet {
+      attend(mara, id, [(ann, 90), (di, 90), (cy, 30)])
+      expect ranked_on_the_11th(mara)[0] == "Finale 270"
+    }
+
+    move_clock(85m)
+    expect ranked_on_the_11th(mara)[0] == if has_sheet { "Finale 270" } else { "Finale 480" }
+  })
+}
+
+test "a section that's fully booked before the show is ranked last, and can still be booked" {
+  play(() => {
+    Season { mara, bo, cy, undertow, duet, .. } = begin_season()
+    thursday = on_march(11, "18:00", "19:00")
+    _ = booked(mara, duet, on_march(16, "18:00", "20:00"), [bo, cy])
+    last = copy plan_for(mara, thursday).offers[2]
+    expect last.need == 180 and last.candidate.minutes_booked == 0
+    set_show_day(mara, undertow, march(16))
+    expect ranked_on_the_11th(mara) == ["Finale 480", "Opening 180", "Duet 0"]
+    _ = booked(mara, duet, thursday, [bo, cy])
   })
 }
 
@@ -122,14 +169,18 @@ test "the planner shows the ranking, the week and who is free" with test_tabs {
 
     tab = mara.client.open_tab("/plan")
     expect tab.is_visible("Mon, Mar 1, 5:00 PM – 6:00 PM")
-    expect tab.texts(css(".offer h3")) == ["Duet", "Opening"]
-    expect tab.texts(css(".need b")) == ["180 min", "150 min"]
-    expect tab.attribute("Mon, Mar 1, 5:00 PM: Duet, 180 min needed", "data-shade") == "4"
+    expect tab.texts(css(".offer h3")) == ["Opening", "Duet"]
+    expect tab.texts(css(".need b")) == ["150", "120"]
+    expect tab.texts(css(".offer .dancer"))[3] == "Bo ★ lacks 90, 30 booked"
+    expect tab.texts(css(".need small"))[0] == "dancer-minutes short"
+    expect tab.attribute("Mon, Mar 1, 5:00 PM: Opening, 150 dancer-minutes short", "data-shade")
+      == "4"
     expect tab.attribute("Mon, Mar 1, 12:00 PM: can't book", "data-shade") is none
 
-    tab.click("Tue, Mar 2, 2:30 PM: Opening, 30 min needed")
+    tab.click("Tue, Mar 2, 2:30 PM: Opening, 30 dancer-minutes short")
     expect tab.attribute(css("[aria-pressed=true]"), "data-shade") == "1"
-    expect tab.texts(css(".offer .dancer")) == ["Ann ★ ready", "Bo lacks 30", "Cy busy"]
+    expect tab.texts(css(".offer .dancer"))
+      == ["Ann ★ ready, 45 booked", "Bo lacks 30, 0 booked", "Cy busy"]
     expect tab.is_visible("Undertow · 2 of 3 free · 45 min already booked")
     expect tab.texts(css(".blocked .muted")) == ["Needs Cy (busy)"]
     expect tab.is_visible("3 of 4, counting you")
@@ -137,7 +188,7 @@ test "the planner shows the ranking, the week and who is free" with test_tabs {
     expect tab.attribute(css(".track .rehearsing"), "style") == "left: 0%; width: 25%;"
 
     tab.type("Length", "30 min")
-    expect tab.texts(css(".offer h3")) == ["Duet", "Opening"]
+    expect tab.texts(css(".offer h3")) == ["Opening", "Duet"]
     tab.click("A week earlier")
     expect tab.is_visible("That time has already passed.") and tab.is_disabled("Book Duet")
   })
@@ -258,7 +309,7 @@ test "the map has a week of days, each time shaded by its need" with test_tabs {
       "10:00 AM: Opening, 240",
       "11:00 AM: Opening, 120",
       "12:00 PM: Duet, 0",
-    ].map(it => tab.attribute("Tue, Mar 2, {it} min needed", "data-shade") else "none")
+    ].map(it => tab.attribute("Tue, Mar 2, {it} dancer-minutes short", "data-shade") else "none")
     expect shades == ["4", "2", "1", "0"]
     expect tab.texts(css(".week-map .hour"))[..2] == ["8:00 AM", "10:00 AM"]
     expect tab.texts(css(".week-map .day")).join(", ")

@@ -1,5 +1,5 @@
-// How much practice each dancer has had, and has booked. Neither is saved. Practice is added up from
-// the attendance at the rehearsals that have ended, and what's booked from those that haven't.
+// How much practice each dancer has had, and has booked. Neither is saved. Practice is added up
+// from the attendance at the rehearsals that have ended, and what's booked from those that haven't.
 import time { Date }
 import ../share/times { Slot, WallTime }
 import ./diary { Absences }

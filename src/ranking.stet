@@ -1,9 +1,11 @@
 // Which sections are worth rehearsing, given who is free.
 import ./diary { Availability }
-import ./practice { Lacking }
+import ./practice { Lacking, minutes_short }
 import ./sections { CastMember }
 
-pub data Prospect { member: CastMember, availability: Availability, lacking: Lacking }
+pub data Prospect { member: CastMember, availability: Availability, lacking: Lacking, booked: Size }
+
+pub fn Prospect.short(self) -> Lacking { minutes_short(@lacking, @booked) }
 
 // A section, as things stand at one time.
 pub data Candidate {
@@ -14,14 +16,15 @@ pub data Candidate {
   dancers: List<Prospect>,
 }
 
-// The minutes of practice that its free dancers still lack between them.
+// The minutes that its free dancers are short between them.
 pub fn Candidate.need(self) -> Int {
-  claim result == @dancers.sum(it => if it.availability is :free { it.lacking } else { 0 })
+  claim result
+    == @dancers.sum(it => if it.availability is :free { max(0, it.lacking - it.booked) } else { 0 })
   claim never panics
 
   var total = 0
   for dancer in @dancers {
-    if dancer.availability is :free { total += dancer.lacking }
+    if dancer.availability is :free { total += dancer.short() }
   }
 
   total

@@ -238,7 +238,9 @@ test "a roll call adds no practice, and nobody has missed it, until the rehearsa
 
     move_clock(114m)  // It's 18:59.
     expect practice_seen_by(mara, undertow)[0] == "Ann 0, Bo 0"
-    expect mara.client.send(tomorrow).offers[0].need == 240
+    ranked = copy mara.client.send(tomorrow).offers[1]
+    expect ranked.candidate.dancers.map(it => (it.lacking, it.booked)) == [(120, 120), (120, 0)]
+    expect ranked.need == 120
     home = bo.client.open_tab("/")
     expect home.is_visible("Nothing so far.")
     tabs = [copy mara, copy ann, copy bo].map(it => it.client.open_tab("/rehearsals/{id}"))

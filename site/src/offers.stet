@@ -20,7 +20,7 @@ pub view Offers(plan: Plan) {
   <div class="stack">
     <hgroup>
       <h2>{wording.day_and_hours(plan.slot)}</h2>
-      <p>"Ranked by the practice that the free dancers still lack between them"</p>
+      <p>"Ranked by what the free dancers lack between them, less what's booked"</p>
     </hgroup>
     if @hindrance is some(hindrance) { <p class="alert warning">{hindrance}</p> }
     if plan.offers.is_empty() and plan.blocked.is_empty() {
@@ -84,7 +84,7 @@ view OfferCard(offer: Offer, place: Int, may_book: Bool, on.book) {
         }
       </p>
     </hgroup>
-    <p class="need"><b>{wording.minutes(offer.need)}</b><small>"needed"</small></p>
+    <p class="need"><b>{offer.need.with_commas()}</b><small>"dancer-minutes short"</small></p>
     <button
       class.primary={place == 1}
       aria-label="Book {@section.title}"
@@ -105,7 +105,8 @@ view OfferCard(offer: Offer, place: Int, may_book: Bool, on.book) {
 
 fn standing(dancer: Prospect) -> Text {
   if dancer.availability is not :free { return wording.availability(dancer.availability) }
-  if dancer.lacking == 0 { "ready" } else { "lacks {dancer.lacking}" }
+  if dancer.lacking > 0 { return "lacks {dancer.lacking}, {dancer.booked} booked" }
+  if dancer.booked > 0 { "ready, {dancer.booked} booked" } else { "ready" }
 }
 
 view BookingDialog(candidate: Candidate, slot: Slot, on.close) {

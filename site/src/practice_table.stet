@@ -9,8 +9,12 @@ pub data DancerRow { id: Text, name: Text, lacking: Int = 0, booked: Int = 0, sh
 pub DancerRow is fields.Fields
 
 pub view PracticeTable(sections: List<SectionProgress>) {
-  live columns = [data_table.column("name", "Dancer"), data_table.column("lacking", "Still lacks"), data_table.column("booked", "Booked"), data_table.column("short", "Short")]
-    + sections.map(it => data_table.column(it.id, it.title, has_data: false))
+  live columns = [
+    data_table.column("name", "Dancer"),
+    data_table.column("lacking", "Still lacks"),
+    data_table.column("booked", "Booked"),
+    data_table.column("short", "Short"),
+  ] + sections.map(it => data_table.column(it.id, it.title, has_data: false))
   live table =
     data_table.table(rows_for(sections), row => row.id, @columns, default_sort: "-lacking")
 

@@ -67,7 +67,7 @@ pub view WeekMap(week: [DayOutlook], chosen: Slot, on.choose: (Date, Start)) {
 
 fn verdict(opening: Opening) -> Text {
   best = opening.best else return "can't book"
-  "{best}, {wording.minutes(opening.need)} needed"
+  "{best}, {opening.need.with_commas()} dancer-minutes short"
 }
 
 // Returns none if nothing can be booked, and 0 if nothing is needed. The other shades are spread
