@@ -43,6 +43,7 @@ h1, h2, h3, p, .ticks label { overflow-wrap: anywhere }
 /* A piece's sections */
 .sections > li { padding-block: .875rem }
 .section-summary { flex: 1; display: grid; gap: .5rem 1.5rem; grid-template-columns: 13rem 1fr; align-items: center }
+.section-summary .short { flex-basis: 100%; white-space: normal; overflow-wrap: anywhere }
 @media (max-width: 60rem) { .section-summary { grid-template-columns: 1fr } }
 
 /* Rehearsals */

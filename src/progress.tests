@@ -98,3 +98,29 @@ test "what's booked is shown beside what a dancer lacks" with test_tabs {
     expect own.texts(css(".booked")) == ["120 booked", "90 booked"]
   })
 }
+
+test "a piece's page tells its choreographer who is short, or that nobody is" with test_tabs {
+  play(() => {
+    Season { mara, ann, bo, cy, di, undertow, opening, duet, finale, .. } = begin_season()
+    _ = booked(mara, opening, on_march(2, "17:00", "18:00"), [ann, bo, cy])
+    _ = booked(mara, finale, on_march(2, "18:00", "19:30"), [ann, bo, di])
+    tab = mara.client.open_tab("/pieces/{undertow}")
+    expect tab.texts(css(".outlook"))
+      == ["4 dancers are short in 2 sections, counting what's booked."]
+    expect tab.texts(css(".short")) == [
+      "Nobody is short",
+      "Bo and Cy short 90 min each",
+      "Cy short 120 min; Di, Ann, and Bo short 30 min each",
+    ]
+
+    expect bo.client.open_tab("/pieces/{undertow}").count(css(".outlook, .short")) == 0
+
+    _ = booked(mara, duet, on_march(3, "18:00", "19:30"), [bo, cy])
+    _ = booked(mara, finale, on_march(4, "18:00", "20:00"), [ann, bo, cy, di])
+    tab.reload()
+    expect tab.texts(css(".outlook")) == ["Nobody is short, counting what's booked."]
+    mara.client.send(Server.pieces.set_archived(undertow, true))
+    tab.reload()
+    expect tab.count(css(".outlook, .short")) == 0
+  })
+}

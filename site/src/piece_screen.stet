@@ -6,7 +6,7 @@ import widgets/dialog
 import widgets/menus { Menu, MenuItem }
 import widgets/tabs
 import ../../src/pieces { PieceSummary }
-import ../../src/progress
+import ../../src/progress { SectionProgress }
 import ../../src/sections
 import ./layout { Shell }
 import ./piece_forms { EditPieceDialog }
@@ -25,13 +25,14 @@ view PieceScreen(id: Text, edit tab: Tab = :sections) at "/pieces/{id}" in Shell
   live piece = await Server.pieces.one(id)
   live listed = await Server.sections.list(id)
   live so_far = await Server.progress.of_piece(id)
+  live is_planned_here = @piece.is_mine and not @piece.is_archived and not @listed.is_empty()
 
   <title>{@piece.details.title}</title>
   <header>
     <hgroup><h1>{@piece.details.title}</h1><Credits piece={@piece}/></hgroup>
     if @piece.is_mine {
       <div class="row">
-        if not @piece.is_archived and not @listed.is_empty() {
+        if @is_planned_here {
           <a class="button primary" href="/plan?piece={id}">"Plan a rehearsal"</a>
         }
         <PieceMenu piece={@piece} is_empty={@listed.is_empty()}/>
@@ -41,6 +42,7 @@ view PieceScreen(id: Text, edit tab: Tab = :sections) at "/pieces/{id}" in Shell
   if @piece.is_archived {
     <p class="alert">"This piece is archived, so it needs no more practice."</p>
   }
+  if @is_planned_here { <Outlook sections={@so_far}/> }
   <tabs.Tabs
     id="piece"
     aria-label="This piece"
@@ -52,11 +54,26 @@ view PieceScreen(id: Text, edit tab: Tab = :sections) at "/pieces/{id}" in Shell
   </tabs.Tabs>
   <tabs.Panel id="piece" class="stack">
     match @tab {
-      :sections => <SectionList piece={@piece} listed={@listed}/>
+      :sections => <SectionList piece={@piece} listed={@listed} so_far={if @is_planned_here { @so_far } else { [] }}/>
       :practice => <PracticeTable sections={@so_far}/>
       :rehearsals => <RehearsalTable piece_id={id}/>
     }
   </tabs.Panel>
+}
+
+// Whether what's booked is enough for the piece to be ready.
+view Outlook(sections: [SectionProgress]) {
+  live behind = sections.filter(section => section.dancers.any(it => it.short > 0))
+  live short_ids =
+    Set.of(@behind.flat_map(section => section.dancers.filter(it => it.short > 0).map(it => it.member.id)))
+
+  if @behind.is_empty() {
+    <p class="alert success outlook">"Nobody is short, counting what's booked."</p>
+  } else {
+    <p class="alert warning outlook">
+      "{@short_ids.size.with_noun("dancer is", "dancers are")} short in {@behind.size.with_noun("section", "sections")}, counting what's booked."
+    </p>
+  }
 }
 
 view PieceMenu(piece: PieceSummary, is_empty: Bool) {

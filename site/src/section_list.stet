@@ -4,12 +4,14 @@ import icons { Icon }
 import extra/sortable { Sortable }
 import widgets/dialog
 import ../../src/pieces { PieceSummary }
+import ../../src/progress { SectionProgress }
 import ../../src/sections { ListedSection, SectionInfo }
 import ./parts { DancerChip }
 import ./section_forms { EditSectionDialog, NewSectionDialog }
 import ./wording
 
-pub view SectionList(piece: PieceSummary, listed: [ListedSection]) {
+// A section that's in `so_far` says who is short in it.
+pub view SectionList(piece: PieceSummary, listed: [ListedSection], so_far: [SectionProgress]) {
   var is_adding = false
   var editing_id: Text? = none
 
@@ -38,13 +40,13 @@ pub view SectionList(piece: PieceSummary, listed: [ListedSection]) {
       on.move={Server.sections.move(value.id, value.before)}
     >
       view row(item) {
-        <SectionSummary listed={item}/>
+        <SectionSummary listed={item} so_far={so_far}/>
         <SectionButtons section={item.section} on.open={@editing_id = item.section.id}/>
       }
     </Sortable>
   } else {
     <ul class="list sections">
-      for item in listed key item.section.id { <li><SectionSummary listed={item}/></li> }
+      for item in listed key item.section.id { <li><SectionSummary listed={item} so_far={[]}/></li> }
     </ul>
   }
   <div class="row">
@@ -63,7 +65,7 @@ pub view SectionList(piece: PieceSummary, listed: [ListedSection]) {
   }
 }
 
-view SectionSummary(listed: ListedSection) {
+view SectionSummary(listed: ListedSection, so_far: [SectionProgress]) {
   live details = listed.section.details
 
   <div class="section-summary">
@@ -74,6 +76,10 @@ view SectionSummary(listed: ListedSection) {
     <div class="chips">
       for member in listed.cast { <DancerChip member={member}/> }
       if listed.cast.is_empty() { <span class="muted">"Nobody is cast yet."</span> }
+      if so_far.first_where(it => it.id == listed.section.id) is some(own) and not own.dancers.is_empty() {
+        short = wording.shortfalls(own.dancers.map(it => (it.member.name, Int(it.short))))
+        <small class="short" class.muted={short is none}>{short else "Nobody is short"}</small>
+      }
     </div>
   </div>
 }

@@ -27,3 +27,19 @@ pub table availability(of: Availability) -> Str {
 pub fn reason(given: Str) -> Text {
   if given.is_blank() { "Busy" } else { given }
 }
+
+// Gives "Bo and Cy short 90 min each; Ann short 30 min", from each dancer's name and minutes. It's
+// none if nobody is short.
+pub fn shortfalls(dancers: [(Text, Int)]) -> Text? {
+  var names_by_minutes = Map<Int, List<Text>>()
+  for (name, short) in dancers.filter(it => it.1 > 0).sorted_by(it => -it.1) {
+    names_by_minutes.get_or_insert(short, []).push(name)
+  }
+
+  if names_by_minutes.size == 0 { return none }
+  groups = names_by_minutes.map((short, names) => {
+    "{locale.list(names)} short {minutes(short)}{if names.size > 1 { " each" } else { "" }}"
+  })
+
+  groups.join("; ")
+}
