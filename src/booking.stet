@@ -1,11 +1,18 @@
-// Booking a rehearsal, changing who is called to it, and canceling it.
-import calls { Edit }
+// Booking rehearsals, changing who is called to one, and canceling it.
+import calls { CallError, Edit }
 import server/backend { Tx }
 import ../share/times { Slot, WallTime, clocks_skip_then }
 import ./access
 import ./diary { availability_of, is_free }
 import ./rows { Cast, Label, Note, Rehearsal, Section }
 import ./state { State }
+import ./studio_clock { day_and_time }
+
+pub const max_times = 200  // in one draft
+
+const leader_is_taken = "You aren't free then yourself."
+
+pub data Booking { section_id: Text, slot: Slot, called: Cast }
 
 // What the dancers are told.
 pub data Notice { place: Label, note: Note }
@@ -37,9 +44,54 @@ export mutation book(
       and it.outcome is :booked
   }
 
-  section = access.own_section(db, tx.user_id, section_id)
+  booking = Booking { section_id, slot, called }
+  check_booking(db, tx.user_id, db.wall_time(tx.now), booking)
+  id = tx.new_id()
+  db.rehearsals.insert(id, booking.rehearsal(tx.user_id, notice))
+  id
+}
+
+// Books the ticked lines of a draft, all or none. Each is held to the rules of a single booking.
+export mutation book_all(edit db: State, edit tx: Tx, bookings: List<Booking>, place: Label) {
+  if not (1 <= bookings.size <= max_times) {
+    fail calls.invalid("Tick from 1 to {max_times} rehearsals.")
+  }
+
+  now = db.wall_time(tx.now)
+  in_order = bookings.sorted_by(it => it.slot.start())
+  for done, booking in in_order {
+    {
+      check_booking(db, tx.user_id, now, booking)
+      if in_order[..done].any(it => it.slot.overlaps(booking.slot)) {
+        fail calls.invalid(leader_is_taken)
+      }
+    } catch refusal {
+      fail refusal_at(booking.slot, refusal)
+    }
+  }
+
+  for booking in in_order {
+    db.rehearsals.insert(tx.new_id(), booking.rehearsal(tx.user_id, Notice { place, note: "" }))
+  }
+}
+
+fn refusal_at(slot: Slot, refusal: CallError) -> CallError {
+  when = day_and_time(slot.day, slot.span.from)
+  CallError { ..refusal, message: "Nothing was booked. {when}: {refusal.message}" }
+}
+
+fn Booking.rehearsal(self, leader_id: Str, notice: Notice) -> Rehearsal {
+  Notice { place, note } = notice
+  Rehearsal { section_id: @section_id, leader_id, slot: @slot, place, note, called: @called }
+}
+
+fn check_booking(db: State, user_id: Str, now: WallTime, booking: Booking) {
+  claim succeeds == may_book(db, user_id, now, booking.section_id, booking.slot, booking.called)
+
+  Booking { section_id, slot, called } = booking
+  section = access.own_section(db, user_id, section_id)
   if db.is_archived(section.piece_id) { fail calls.invalid("That piece is archived.") }
-  if slot.has_begun(db.wall_time(tx.now)) { fail calls.invalid("That time has already passed.") }
+  if slot.has_begun(now) { fail calls.invalid("That time has already passed.") }
   if db.do_clocks_skip(slot) { fail calls.invalid(clocks_skip_then) }
 
   if section.essential.first_where(id => not called.has(id)) is some(left_out) {
@@ -47,9 +99,7 @@ export mutation book(
   }
 
   if called.is_empty() { fail calls.invalid("Call at least one dancer.") }
-  if availability_of(db, tx.user_id, slot) != :free {
-    fail calls.invalid("You aren't free then yourself.")
-  }
+  if availability_of(db, user_id, slot) != :free { fail calls.invalid(leader_is_taken) }
 
   for done, dancer_id in called {
     invariant every i in 0..done {
@@ -58,19 +108,6 @@ export mutation book(
 
     check_can_call(db, section, slot, dancer_id)
   }
-
-  Notice { place, note } = notice
-  id = tx.new_id()
-  db.rehearsals.insert(id, Rehearsal {
-    section_id,
-    leader_id: tx.user_id,
-    slot,
-    place,
-    note,
-    called,
-  })
-
-  id
 }
 
 spec fn may_book(

@@ -238,3 +238,67 @@ test "a section can't be deleted while dancers are called to it" {
     mara.client.send(deleting)
   })
 }
+
+// ## Several at once
+
+fn line(section_id: Str, slot: Slot, called: [Member]) -> Booking {
+  Booking { section_id, slot, called: called.map(it => it.id) }
+}
+
+test "several bookings are made together, and a refusal names the earliest that can't be" {
+  play(() => {
+    Troupe { mara, ann, bo, cy, undertow, opening, duet, .. } = gather()
+    first = line(opening, on_march(2, "16:00", "17:00"), [ann, cy])
+    next = line(duet, on_march(2, "17:00", "18:00"), [bo, cy])
+    without_ann = line(opening, on_march(4, "10:00", "11:00"), [bo])
+    bo.client.send(Server.busy.add(once(3, "09:00", "10:00")))
+    (bad, why) = each(
+      (
+        line(duet, on_march(3, "09:05", "09:30"), [bo, cy]),
+        "Wednesday, March 3, 2027 at 09:05: Bo is busy then.",
+      ),
+      (
+        line(opening, on_march(1, "09:00", "10:00"), [ann]),
+        "Monday, March 1, 2027 at 09:00: That time has already passed.",
+      ),
+      (
+        line(opening, on_march(2, "17:59", "19:00"), [ann]),
+        "Tuesday, March 2, 2027 at 17:59: You aren't free then yourself.",
+      ),
+      (
+        line(opening, on_march(5, "10:00", "11:00"), []),
+        "Thursday, March 4, 2027 at 10:00: Opening can't be booked without Ann.",
+      ),
+    )
+
+    expect mara.client.send(Server.booking.book_all([without_ann, first, bad, next], "")) fails e
+      and e.message == "Nothing was booked. {why}"
+    expect mara.client.send(Server.rehearsals.of_piece(undertow)).is_empty()
+
+    mara.client.send(Server.booking.book_all([next, first], "The loft"))
+    calls = cy.client.send(Server.agenda.mine()).upcoming
+    expect calls.map(it => (it.section, it.slot, it.called.map(member => member.name).join(" ")))
+      == [("Opening", first.slot, "Ann Cy"), ("Duet", next.slot, "Bo Cy")]
+    expect calls.all(it => it.notice == Notice { place: "The loft", note: "" })
+  })
+}
+
+test "from 1 to 200 are booked at once, and none in another's section" {
+  play(() => {
+    Troupe { mara, ann, undertow, opening, solo, .. } = gather()
+    lines = List.filled_by(201, i => {
+      line(opening, Slot { day: march(2), span: Span { from: i, to: i + 1 } }, [ann])
+    })
+
+    for count in [0, 201] {
+      expect mara.client.send(Server.booking.book_all(lines[..count], "")) fails e
+        and e.message == "Tick from 1 to 200 rehearsals."
+    }
+
+    theos = line(solo, on_march(3, "10:00", "11:00"), [ann])
+    expect mara.client.send(Server.booking.book_all([lines[0], theos], "")) fails e
+      and e.kind is :not_found
+    mara.client.send(Server.booking.book_all(lines[..200], ""))
+    expect mara.client.send(Server.rehearsals.of_piece(undertow)).size == 200
+  })
+}

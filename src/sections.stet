@@ -14,6 +14,7 @@ import ./rules {
   calls_its_essentials, calls_nobody_busy, can_have_essentials, has_no_new_clash, is_in_another,
 }
 import ./state { database, State }
+import ./studio_clock { day_and_time }
 
 const max_sections = 50
 
@@ -211,7 +212,7 @@ export mutation delete(edit db: State, edit tx: Tx, seen: Seen<SectionInfo>) {
   now = db.wall_time(tx.now)
   if last_to_end(db, id) is some(last) and not last.has_ended(now) {
     fail calls.invalid(
-      "{saved.title} can't be deleted until its last rehearsal has ended, even if that's canceled. That's on {end_of(last)}."
+      "{saved.title} can't be deleted until its last rehearsal has ended, even if that's canceled. That's on {day_and_time(last.day, last.span.to)}."
     )
   }
 
@@ -237,10 +238,4 @@ fn last_to_end(db: State, section_id: Str) -> Slot? {
   }
 
   db.rehearsals_of(section_id).map(row => row.1.slot).max_by(it => (it.day, it.span.to))
-}
-
-// One that runs until midnight ends at 24:00 on its own day.
-fn end_of(slot: Slot) -> Text {
-  day = zone.format("%A, %B %-d, %Y", slot.day.start_of_day())
-  "{day} at {(slot.span.to / 60).zero_pad(2)}:{(slot.span.to % 60).zero_pad(2)}"
 }

@@ -2,7 +2,7 @@
 import time { Date }
 import tzdata
 import zone { Zone }
-import ../share/times { Span, WallTime, minutes_in_day }
+import ../share/times { Minute, Span, WallTime, minutes_in_day }
 
 fn load(name: Text?) -> Zone {
   tzdata.load(name else "UTC") else panic("only known zones are saved")
@@ -40,4 +40,10 @@ pub fn skipped_on(zone_name: Text?, day: Date) -> List<Span> {
   }
 
   skipped
+}
+
+// Gives "Tuesday, March 9, 2027 at 18:00". The midnight that ends a day is 24:00.
+pub fn day_and_time(day: Date, minute: Minute) -> Text {
+  date = zone.format("%A, %B %-d, %Y", day.start_of_day())
+  "{date} at {(minute / 60).zero_pad(2)}:{(minute % 60).zero_pad(2)}"
 }
