@@ -28,6 +28,11 @@ pub fn span_between(from: Int, to: Int) -> Span? {
   if 0 <= from < to <= minutes_in_day { Span { from, to } } else { none }
 }
 
+// Reads a form's hours. A clock shows the midnight that ends a day as 0:00.
+pub fn span_of(from: TimeOfDay, to: TimeOfDay) -> Span? {
+  span_between(minute_of(from), if minute_of(to) == 0 { minutes_in_day } else { minute_of(to) })
+}
+
 pub fn Span.length(self) -> Int { @to - @from }
 
 pub fn Span.overlaps(self, other: Span) -> Bool {

@@ -2,10 +2,10 @@ import calls { Edit }
 import server/access_test { Customer }
 import server/scenarios { anonymous, move_clock, wait }
 import server/two_worlds
-import ../share/times { Slot, Span, march, on_march }
+import ../share/times { Slot, Span, march, on_march, time_at }
 import ./account { joined, signed_in }
 import ./attendance { attend, attendance_reply }
-import ./booking { booked, in_studio }
+import ./booking { Booking, booked, in_studio }
 import ./busy { once }
 import ./main { play }
 import ./namesakes
@@ -13,6 +13,7 @@ import ./people { invited }
 import ./pieces { titled }
 import ./troupe { Member, Troupe, choreographer, dancer, gather, section_for }
 import ./planner
+import ./schedule { Outline, bookings_in, usual }
 import ./sections { SectionDetails, recast, saved_section }
 
 // This fails if a user can see or change what's another's, or use what's only for staff. It finds
@@ -31,6 +32,7 @@ test "each route keeps users apart" with scenarios {
     :untested("/_calls/planner/*"),
     :untested("/_calls/progress/*"),
     :untested("/_calls/rehearsals/*"),
+    :untested("/_calls/schedule/*"),
     :untested("/_calls/sections/*"),
   ])
 }
@@ -100,6 +102,11 @@ test "a choreographer can tell when a dancer is busy, but not why" with scenario
       () => ann.client.post_call(Server.busy.add(once(1, "17:00", "18:00", "Lecture"))),
     )
     expect mara.client.send(Server.planner.plan(none, 17 * 60, 60, "")).blocked.size == 1
+    _ = mara.client.send(Server.schedule.draft(piece, Outline {
+      ..usual(),
+      weekdays: [1],
+      from: time_at("17:00"),
+    }))
   })
 }
 
@@ -108,7 +115,7 @@ test "castmates can't tell whether a dancer came, or how much she has practiced"
   set_time_limit(10m)
   is_called = each(true, false)
   two_worlds.run(play, worlds => {
-    Troupe { mara, theo, ann, bo, undertow, opening, .. } = gather()
+    Troupe { mara, theo, ann, bo, undertow, static, opening, .. } = gather()
     recast(mara, undertow, opening, section_for("Opening", 30, [], [ann, bo, theo]))
     called: List<Member> = if is_called { [ann, bo] } else { [bo] }
     id = booked(mara, opening, on_march(1, "09:01", "09:41"), called)
@@ -125,7 +132,10 @@ test "castmates can't tell whether a dancer came, or how much she has practiced"
       _ = outsider.client.send(Server.planner.plan(march(1), 9 * 60, 60, ""))
       _ = outsider.client.post_call(Server.planner.plan(march(1), 9 * 60, 60, undertow))
       _ = outsider.client.post_call(Server.attendance.record(id, Edit.of([], [])))
+      _ = outsider.client.post_call(Server.schedule.draft(undertow, usual()))
     }
+
+    _ = theo.client.send(Server.schedule.draft(static, usual()))
   })
 }
 
@@ -168,6 +178,9 @@ test "a castmate can't tell that a dancer is busy" with scenarios {
     // A refusal that came before the test of who is asking would say that she's busy.
     evening = on_march(2, "18:00", "19:00")
     _ = bo.client.post_call(Server.booking.book(opening, evening, [ann.id], in_studio))
+    line = Booking { section_id: opening, slot: evening, called: [ann.id] }
+    _ = bo.client.post_call(Server.booking.book_all([line], ""))
+    _ = bo.client.post_call(Server.schedule.draft(undertow, usual()))
     _ = bo.client.post_call(Server.booking.call(without_her, ann.id))
     was = saved_section(bo, undertow, opening).details
     needing_her = Edit.of(was, section_for("Opening", 120, [ann], [bo]))
@@ -209,6 +222,8 @@ fn set_up_piece(name: Str) -> Customer {
   recast(maker, piece, duet, section_for("Duet of {name}", 75, [lead, maker]))
   recast(maker, piece, duet, section_for("Duet of {name}", 90, [lead], [maker]))
   _ = booked(maker, duet, on_march(9, "16:00", "17:00"), [lead])
+  drafted = maker.client.send(Server.schedule.draft(piece, usual()))
+  maker.client.send(Server.booking.book_all(bookings_in(drafted), "Hall of {name}"))
   today = maker.client.send(Server.account.me()).now
   soon = Slot { day: today.day, span: Span { from: today.minute + 1, to: today.minute + 31 } }
   begun = booked(maker, duet, soon, [lead, maker])

@@ -3,7 +3,7 @@ import calls { Edit, Seen }
 import time { Date, TimeOfDay }
 import server/backend { Now, Tx, User }
 import server/private_rows { Private }
-import ../share/times { Span, minute_of, minutes_in_day, whole_day }
+import ../share/times { Span, whole_day }
 import ./access
 import ./rows { BusyTime, Label, Weekdays }
 import ./state { State }
@@ -113,9 +113,6 @@ fn checked_busy_time(dancer_id: Str, details: BusyDetails) -> BusyTime {
 
 fn checked_span(details: BusyDetails) -> Span {
   if details.is_all_day { return whole_day }
-
-  // A clock shows the midnight that ends a day as 0:00.
-  to = if minute_of(details.to) == 0 { minutes_in_day } else { minute_of(details.to) }
-  times.span_between(minute_of(details.from), to)
+  times.span_of(details.from, details.to)
     else fail calls.invalid("It has to end after it starts, by midnight.", field: "to")
 }

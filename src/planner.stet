@@ -128,7 +128,7 @@ fn own_candidates(db: State, user_id: Str, only_piece_id: Str, now: WallTime) ->
 }
 
 // Returns the section as it would stand if its whole cast were free.
-fn with_everyone(db: State, so_far: SectionProgress, now: WallTime) -> Candidate {
+pub fn with_everyone(db: State, so_far: SectionProgress, now: WallTime) -> Candidate {
   show_day = db.show_day(so_far.piece_id, now.day)
   booked = db.rehearsals_of(so_far.id).filter(row => row.1.counts_as_booked(show_day, now))
   Candidate {
@@ -146,7 +146,7 @@ fn with_everyone(db: State, so_far: SectionProgress, now: WallTime) -> Candidate
 }
 
 // Returns the diaries of the choreographer and their dancers, by id.
-fn diaries_on(
+pub fn diaries_on(
   db: State,
   user_id: Str,
   sections: [Candidate],
@@ -163,7 +163,7 @@ fn diaries_on(
   diaries
 }
 
-fn during(
+pub fn during(
   span: Span,
   take sections: List<Candidate>,
   diaries: Map<Text, Diary>,

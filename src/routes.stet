@@ -15,6 +15,7 @@ import ./planner
 import ./progress
 import ./rehearsals
 import ./reset
+import ./schedule
 import ./sections
 import ./state { database }
 import ./week
@@ -41,6 +42,7 @@ pub fn add(edit router: backend.Router) {
   progress.add_routes(edit router)
   rehearsals.add_routes(edit router)
   reset.add_routes(edit router)
+  schedule.add_routes(edit router)
   sections.add_routes(edit router)
   week.add_routes(edit router)
   backend.add_sign_out(edit router, database)

@@ -1,0 +1,241 @@
+import tasks
+import server/scenarios { move_clock }
+import ../share/times { march, on_march, time_at }
+import ./agenda
+import ./booking { booked, in_studio }
+import ./busy { once, weekly }
+import ./company { set_zone }
+import ./main { play }
+import ./people
+import ./pieces { set_show_day }
+import ./progress { who_is_short }
+import ./rehearsals
+import ./troupe { Member, Season, begin_season, director }
+
+with scenarios
+
+// Tuesdays and Thursdays up to the show, which have two times each.
+pub fn usual() -> Outline {
+  Outline {
+    first_day: march(1),
+    last_day: march(12),
+    weekdays: [2, 4],
+    from: time_at("18:00"),
+    to: time_at("20:30"),
+    length: 60,
+    place: "Studio A",
+  }
+}
+
+fn drafted(member: Member, piece_id: Str, outline: Outline = usual()) -> Schedule {
+  member.client.send(Server.schedule.draft(piece_id, outline))
+}
+
+pub fn bookings_in(schedule: Schedule) -> List<Booking> {
+  schedule.lines.filter_map(line => if line is :filled(booking) { copy booking } else { none })
+}
+
+// Gives "Finale: Ann Di", or else why the time is empty.
+pub fn filling_of(schedule: Schedule, line: Line) -> Text {
+  match line {
+    :empty(_, gap) => "{gap.name}"
+    :filled(booking) => {
+      section =
+        schedule.sections.first_where(it => it.id == booking.section_id) else panic("it's listed")
+      called = section.dancers.filter(it => booking.called.has(it.member.id))
+      expect called.size == booking.called.size
+      "{section.title}: {called.map(it => it.member.name).sorted().join(" ")}"
+    }
+  }
+}
+
+pub fn slot_of(line: Line) -> Slot {
+  match line {
+    :empty(slot, _) => slot
+    :filled(booking) => booking.slot
+  }
+}
+
+// Each line begins with its day of the month and its hour.
+fn Schedule.listed(self) -> List<Text> {
+  @lines.map(
+    line => "{slot_of(line).day.day} {slot_of(line).span.from / 60} {filling_of(self, line)}"
+  )
+}
+
+test "a draft fills each time with what's needed most, and calls nobody until it's booked" {
+  play(() => {
+    Season { mara, ann, bo, cy, di, undertow, .. } = begin_season()
+    schedule = drafted(mara, undertow)
+    expect schedule.listed() == [
+      "2 18 Finale: Ann Bo Cy Di",
+      "2 19 Finale: Ann Bo Cy Di",
+      "4 18 Opening: Ann Bo Cy",
+      "4 19 Duet: Bo Cy",
+      "9 18 Duet: Bo Cy",
+      "9 19 nobody_short",
+      "11 18 nobody_short",
+      "11 19 nobody_short",
+    ]
+
+    expect [ann, bo, cy, di].all(it => it.client.send(Server.agenda.mine()).upcoming.is_empty())
+
+    booking_it = Server.booking.book_all(bookings_in(schedule), schedule.place)
+    mara.client.send(booking_it)
+    expect mara.client.send(booking_it) fails e and e.kind is :invalid
+    expect mara.client.send(Server.rehearsals.of_piece(undertow)).map(it => it.place)
+      == List.filled(5, Text("Studio A"))
+    so_far = mara.client.send(Server.progress.of_piece(undertow))
+    expect so_far.all(section => section.dancers.all(it => it.practiced == 0))
+    expect who_is_short(mara, undertow).is_empty()
+      and bookings_in(drafted(mara, undertow)).is_empty()
+  })
+}
+
+// Bo can't do Tuesdays, and Mara and Cy each have something else on one Thursday.
+pub fn with_clashes() -> Season {
+  season = begin_season()
+  Season { mara, theo, bo, cy, solo, .. } = season
+  bo.client.send(Server.busy.add(weekly([2], "18:00", "20:00")))
+  mara.client.send(Server.busy.add(once(4, "18:00", "19:00")))
+  _ = booked(theo, solo, on_march(11, "18:30", "19:30"), [cy])
+  season
+}
+
+test "a draft calls the essential dancers, and just the free ones who are still short" {
+  play(() => {
+    Season { mara, undertow, .. } = with_clashes()
+    expect drafted(mara, undertow).listed() == [
+      "2 18 Finale: Ann Cy Di",
+      "2 19 Finale: Ann Cy Di",
+      "4 18 leader_not_free",
+      "4 19 Opening: Ann Bo Cy",
+      "9 18 nobody_short",
+      "9 19 nobody_short",
+      "11 18 Finale: Bo Di",
+      "11 19 Finale: Bo Di",
+    ]
+  })
+}
+
+// Chicago's clocks skip from 2:00 to 3:00 on March 14.
+test "a time stays empty if it has begun, the clocks skip it or no section can go ahead" {
+  play(() => {
+    Season { mara, ann, bo, di, undertow, .. } = begin_season()
+    set_zone(director(), "America/Chicago")
+    for member in [ann, bo, di] {
+      member.client.send(Server.busy.add(once(14, "03:59", "04:00")))
+    }
+
+    move_clock(24h * 12 + 21h)  // It's midnight there, and the show is past.
+    night = Outline {
+      ..usual(),
+      first_day: march(14),
+      last_day: march(14),
+      weekdays: [7],
+      from: time_at("00:00"),
+      to: time_at("04:00"),
+    }
+
+    expect drafted(mara, undertow, night).listed() == [
+      "14 0 has_begun",
+      "14 1 Finale: Ann Bo Cy Di",
+      "14 2 clocks_skip",
+      "14 3 none_can_go_ahead",
+    ]
+  })
+}
+
+test "a draft holds nobody's time, so of it and a rival booking exactly one succeeds" {
+  play(() => {
+    Season { mara, theo, cy, undertow, solo, .. } = begin_season()
+    schedule = drafted(mara, undertow)
+    simulate(only: [], () => {
+      (hers, his) = tasks.all(
+        () => mara.client.post_call(Server.booking.book_all(bookings_in(schedule), "")),
+        () => theo.client.post_call(
+          Server.booking.book(solo, on_march(9, "18:30", "19:00"), [cy.id], in_studio)
+        ),
+      )
+
+      count = mara.client.send(Server.rehearsals.of_piece(undertow)).size
+      if hers.status() == 200 {
+        expect his.contains("Cy is in another rehearsal then.") and count == 5
+      } else {
+        expect hers.contains("March 9, 2027 at 18:00: Cy") and his.status() == 200 and count == 0
+      }
+    })
+  })
+}
+
+test "a draft needs a current piece, and some times before its show" {
+  play(() => {
+    Season { mara, undertow, .. } = begin_season()
+    for (outline, why) in [
+      (Outline { ..usual(), last_day: march(13) }, "The last day can't be after the show."),
+      (Outline { ..usual(), first_day: march(13) }, "The last day can't be before the first."),
+      (
+        Outline { ..usual(), first_day: march(12) },
+        "None of those dates is on a day that you ticked.",
+      ),
+      (
+        Outline { ..usual(), to: time_at("18:45") },
+        "No rehearsal of that length fits in those hours.",
+      ),
+      (
+        Outline { ..usual(), to: time_at("18:00") },
+        "The hours have to end after they start, by midnight.",
+      ),
+      (Outline { ..usual(), weekdays: [] }, "Choose at least one day of the week."),
+    ] {
+      expect drafted(mara, undertow, outline) fails e and e.message == why
+    }
+
+    mara.client.send(Server.pieces.set_archived(undertow, true))
+    expect drafted(mara, undertow) fails e and e.message == "That piece is archived."
+  })
+}
+
+// Every day from March 1, with an hour for each time, until midnight.
+fn daily(days: Int, from: Str) -> Outline {
+  Outline {
+    ..usual(),
+    last_day: march(1).plus_days(days - 1) else panic("that's in the calendar"),
+    weekdays: [1, 2, 3, 4, 5, 6, 7],
+    from: time_at(from),
+    to: time_at("00:00"),
+  }
+}
+
+test "a draft has up to 200 times" {
+  play(() => {
+    Season { mara, undertow, .. } = begin_season()
+    set_show_day(mara, undertow, none)
+    lines = drafted(mara, undertow, daily(20, "14:00")).lines
+    expect lines.size == 200
+    expect slot_of(lines[199]) == Slot { day: march(20), span: Span { from: 23 * 60, to: 24 * 60 } }
+    for outline in [daily(67, "21:00"), daily(2_000_000, "23:00")] {
+      expect drafted(mara, undertow, outline) fails e
+        and e.message == "A draft can have up to 200 times, so choose fewer days or hours."
+    }
+  })
+}
+
+test "only a piece's choreographer drafts it or books the draft, even once she's demoted" {
+  play(() => {
+    Season { mara, theo, ann, undertow, .. } = begin_season()
+    booking_it = Server.booking.book_all(bookings_in(drafted(mara, undertow)), "")
+    for (member, kind) in [
+      (ann, calls.CallErrorKind.forbidden),
+      (theo, calls.CallErrorKind.not_found),
+      (director(), calls.CallErrorKind.not_found),
+    ] {
+      expect drafted(member, undertow) fails e and e.kind == kind
+      expect member.client.send(booking_it) fails e and e.kind == kind
+    }
+
+    director().client.send(Server.people.set_role(mara.id, :dancer))
+    mara.client.send(Server.booking.book_all(bookings_in(drafted(mara, undertow)), ""))
+    expect mara.client.send(Server.rehearsals.of_piece(undertow)).size == 5
+  })
+}
