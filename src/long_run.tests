@@ -2,12 +2,13 @@
 // the same steps, and then show everyone the same things.
 import calls { CallError, Edit, Seen }
 import random
+import time
 import server/scenarios { checkpoint, kill, move_clock, start }
 import ../share/times { Slot, Span, clock_at, march }
 import ./account { signed_in }
 import ./agenda
 import ./attendance { attend }
-import ./booking { booked }
+import ./booking { Booking, booked }
 import ./busy { BusyDetails, once }
 import ./company { set_zone }
 import ./main { play }
@@ -16,6 +17,7 @@ import ./people
 import ./pieces { set_show_day }
 import ./planner
 import ./roles { Role }
+import ./schedule { Outline, bookings_in, filling_of, slot_of }
 import ./sections { CastMember, recast }
 import ./troupe { Member, Troupe, director, gather, section_for }
 
@@ -75,6 +77,20 @@ test "sheets that overlap in any way give a dancer just the minutes that the mod
   })
 }
 
+test "drafts, and the booking of some of their lines, agree with the model" (seed: u32) {
+  set_time_limit(10m)
+  play(() => { _ = run_of_drafts(seed, 12) })
+}
+
+test "a longer run has drafts that are booked, and stale ones that are refused" {
+  set_time_limit(10m)
+  play(() => {
+    outcomes = run_of_drafts(1, 200)
+    expect outcomes.count(it => it == "book all true") >= 5
+    expect outcomes.count(it => it == "book all false") >= 5
+  })
+}
+
 const names: List<Text> = ["Ann", "Bo", "Cy", "Mara", "Theo"]
 
 // `section_ids` and `rehearsal_ids` are in the order of the model's parts and sessions.
@@ -97,6 +113,19 @@ fn long_run(seed: u32, steps: Int) -> List<Text> {
   for _ in 0..steps {
     run.step()
     if show_rng.below(10) == 0 { run.move_show(edit show_rng) }
+    run.compare()
+  }
+
+  run.outcomes
+}
+
+fn run_of_drafts(seed: u32, drafts: Int) -> List<Text> {
+  var run = begin_run(seed), show_rng = random.new(seed)
+  for _ in 0..drafts {
+    for _ in 0..4 { run.step() }
+
+    if run.one_in(4) { run.move_show(edit show_rng) }
+    run.draft()
     run.compare()
   }
 
@@ -187,10 +216,13 @@ fn Run.recent_session(edit self, among: Int) -> Int? {
   if count == 0 { none } else { count - 1 - @rng.below(min(count, among)) }
 }
 
+fn date_of(day: Int) -> time.Date {
+  march(1).plus_days(day) else panic("a run only lasts for days")
+}
+
 fn slot_at(hours: Hours) -> Slot {
-  day = march(1).plus_days(hours.from / 1440) else panic("a run only lasts for days")
   from = hours.from % 1440
-  Slot { day, span: Span { from, to: from + hours.to - hours.from } }
+  Slot { day: date_of(hours.from / 1440), span: Span { from, to: from + hours.to - hours.from } }
 }
 
 fn Run.members_named(self, people: [Text]) -> List<Member> { people.map(it => copy @members[it]) }
@@ -228,6 +260,81 @@ fn Run.book_for(edit self, actor: Str, part: Int, hours: Hours, called: List<Tex
 
   @agree("book", server, not @model.gone.has(actor) and @model.book(actor, part, hours, called))
   if server { @rehearsal_ids.push(id) }
+}
+
+// Books some of a draft's lines, perhaps after a few steps that may have spoiled them.
+fn Run.draft(edit self) {
+  owner = copy names[3 + @rng.below(2)]
+  if @model.gone.has(owner) { return }
+  (outline, last_day, times) = @outline()
+  request = Server.schedule.draft(@piece_ids[owner], outline)
+  expected = @model.draft(owner, last_day, times) else {
+    expect not is_accepted(() => { _ = @members[owner].client.send(request) })
+    return
+  }
+
+  schedule = @members[owner].client.send(request)
+  expect schedule.lines.map(slot_of) == times.map(slot_at)
+  expect schedule.lines.map(it => filling_of(schedule, it)) == expected
+
+  var ticked = bookings_in(schedule)
+  ticked.retain(_ => not @one_in(3))
+  is_stale = @one_in(2)
+  if is_stale {
+    for _ in 0..4 { @step() }
+  }
+
+  if not ticked.is_empty() { expect @book_all(owner, ticked) or is_stale }
+}
+
+// Returns it with its last day and its times, as the model counts those. It's for up to three days
+// from today, at hours that are close to now.
+fn Run.outline(edit self) -> (Outline, Int, List<Hours>) {
+  (today, length) = (@model.now / 1440, 15 * (1 + @rng.below(5)))
+  last_day = today + @rng.below(3)
+  from = @hours().from % 1440
+  to = min(from + 15 * (1 + @rng.below(12)), 1440)
+  var days = List.filled_by(last_day + 1 - today, i => today + i)
+  days.retain(_ => not @one_in(5))
+  var times = List<Hours>()
+  for day in days {
+    var at = from
+    while at + length <= to {
+      times.push(Hours { from: day * 1440 + at, to: day * 1440 + at + length })
+      at += length
+    }
+  }
+
+  outline = Outline {
+    first_day: date_of(today),
+    last_day: date_of(last_day),
+    weekdays: days.map(day => day % 7 + 1),
+    from: clock_at(from),
+    to: clock_at(to),
+    length,
+    place: "",
+  }
+
+  (outline, last_day, times)
+}
+
+fn Run.book_all(edit self, owner: Str, bookings: List<Booking>) -> Bool {
+  var trial = copy @model, is_allowed = not @model.gone.has(owner)
+  for Booking { section_id, slot, called } in bookings {
+    part = @section_ids.find(section_id) else panic("nobody added that")
+    start = time.days_between(march(1), slot.day) * 1440 + slot.span.from
+    hours = Hours { from: start, to: start + slot.span.length() }
+    people = names.filter(it => called.has(@members[it].id))
+    if not trial.book(owner, part, hours, people) { is_allowed = false }
+  }
+
+  server = is_accepted(() => @members[owner].client.send(Server.booking.book_all(bookings, "")))
+  @agree("book all", server, is_allowed)
+  if not server { return false }
+  @model = trial
+  upcoming = @members[owner].client.send(Server.agenda.mine()).upcoming
+  @rehearsal_ids += upcoming.map(it => it.id).filter(id => not @rehearsal_ids.has(id))
+  true
 }
 
 fn Run.call(edit self) {

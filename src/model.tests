@@ -259,17 +259,44 @@ pub fn Model.agenda(self, person: Str) -> List<Text> {
 // Returns the sections that could be rehearsed then, best first, each with its need and free
 // dancers.
 pub fn Model.ranking(self, owner: Str, hours: Hours) -> List<Text> {
-  var found = List<(Int, Int, Int, Text)>()
+  @ranked(owner, hours).map(it => "{@parts[it.part].title} {it.need}: {it.free.join(" ")}")
+}
+
+data Ranked { part: Int, need: Int, free: List<Text> }
+
+fn Model.ranked(self, owner: Str, hours: Hours) -> List<Ranked> {
+  var found = List<Ranked>()
   for at, part in @parts {
     free = part.casting.dancers.filter(it => @is_free(it, hours)).sorted()
     if part.owner != owner or @archived.has(owner) or free.is_empty() { continue }
     if not part.casting.essential.all(it => free.has(it)) { continue }
-    need = free.sum(it => @short(at, it))
-    missing = part.casting.dancers.size - free.size
-    found.push((-need, missing, at, "{part.title} {need}: {free.join(" ")}"))
+    found.push(Ranked { part: at, need: free.sum(it => @short(at, it)), free })
   }
 
-  found.sorted().map(it => it.3)
+  found.sorted_by(it => (-it.need, @parts[it.part].casting.dancers.size - it.free.size, it.part))
+}
+
+// Returns what a draft has at each of these times, or none if it's refused. It's worked out by
+// booking each line in a copy of the company.
+pub fn Model.draft(self, owner: Str, last_day: Int, times: [Hours]) -> List<Text>? {
+  if @archived.has(owner) or @is_after_show(owner, last_day) or times.is_empty() { return none }
+  var trial = copy self, lines = List<Text>()
+  for hours in times { lines.push(trial.book_the_best(owner, hours)) }
+
+  lines
+}
+
+fn Model.book_the_best(edit self, owner: Str, hours: Hours) -> Text {
+  if hours.from <= @now { return "has_begun" }
+  if not @is_free(owner, hours) { return "leader_not_free" }
+  ranked = @ranked(owner, hours)
+  if ranked.is_empty() { return "none_can_go_ahead" }
+  if ranked.all(it => it.free.all(person => @short(it.part, person) == 0)) { return "nobody_short" }
+
+  Ranked { part, free, .. } = ranked[0]
+  called = free.filter(it => @parts[part].casting.essential.has(it) or @short(part, it) > 0)
+  expect @book(owner, part, hours, called)
+  "{@parts[part].title}: {called.join(" ")}"
 }
 
 // The harm that the rules are there to prevent, whatever they say: some stretch of time holds more
