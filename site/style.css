@@ -132,6 +132,25 @@ progress { width: 100% }
 i.busy { background: color-mix(in oklab, var(--muted-foreground) 55%, var(--card)) }
 i.rehearsing { background: var(--primary) }
 
+/* A draft */
+#outline, .verdict { max-width: none }
+.schedule { scroll-margin-top: 4.5rem }
+.schedule > * { margin: 0 }
+.schedule h3 { margin: 0; font-size: 1rem }
+.lines { margin: 0 }
+.lines label { display: flex; flex: 1; gap: .75rem; align-items: start; font-weight: 400 }
+.lines input { flex: none }
+.lines span { min-width: 0; overflow-wrap: anywhere }
+.lines small { display: block; white-space: normal; color: var(--muted-foreground) }
+.lines label:not(:has(:checked)) span { text-decoration: line-through; color: var(--muted-foreground) }
+.lines .gap { padding-inline-start: 1.75rem }
+.still-short { gap: .5rem }
+.still-short p { margin: 0 }
+@media (min-width: 72.01rem) {
+  .verdict { position: sticky; top: 1rem }
+  .still-short { max-height: 50vh; overflow-y: auto }
+}
+
 /* Signing in */
 .welcome { display: grid; grid-template-columns: 1.1fr 1fr; align-items: center; min-height: 100dvh }
 .stage { display: grid; gap: 1.5rem; align-content: center; height: 100%; padding: clamp(1.5rem, 6vw, 5rem); color: #fbeef2; background: var(--curtain); font-size: 1.15rem }

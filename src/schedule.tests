@@ -1,5 +1,6 @@
 import tasks
-import server/scenarios { move_clock }
+import test_tabs { BrowserTab, css }
+import server/scenarios { move_clock, wait }
 import ../share/times { march, on_march, time_at }
 import ./agenda
 import ./booking { booked, in_studio }
@@ -10,7 +11,8 @@ import ./people
 import ./pieces { set_show_day }
 import ./progress { who_is_short }
 import ./rehearsals
-import ./troupe { Member, Season, begin_season, director }
+import ./sections { SectionDetails, recast }
+import ./troupe { Member, Season, begin_season, director, section_for }
 
 with scenarios
 
@@ -237,5 +239,143 @@ test "only a piece's choreographer drafts it or books the draft, even once she's
     director().client.send(Server.people.set_role(mara.id, :dancer))
     mara.client.send(Server.booking.book_all(bookings_in(drafted(mara, undertow)), ""))
     expect mara.client.send(Server.rehearsals.of_piece(undertow)).size == 5
+  })
+}
+
+// ## Through the page
+
+fn open_usual_draft(mara: Member, undertow: Str) -> BrowserTab {
+  tab = mara.client.open_tab("/pieces/{undertow}")
+  tab.click("Draft a schedule")
+  expect tab.value("First day") == "2027-03-01" and tab.value("Last day") == "2027-03-12"
+  tab.click("Tue")
+  tab.click("Thu")
+  tab.type("From", "18:00")
+  tab.type("To", "20:30")
+  tab.type("Place", "Studio A")
+  tab.click("Draft")
+  tab
+}
+
+test "a draft is booked by one press, once, whatever the network does" with test_tabs {
+  play(() => {
+    Season { mara, undertow, .. } = begin_season()
+    tab = open_usual_draft(mara, undertow)
+    expect tab.is_visible("8 times, 5 filled · Studio A")
+      and tab.is_visible("Nobody would be short.")
+
+    // A place that hasn't been drafted isn't the one that's shown.
+    tab.type("Place", "The loft")
+    tab.set_network(each(:ok, :lost_request(1), :lost_reply(1), :repeat(5s)))
+    tab.click("Book 5 rehearsals")
+    wait(45s)
+    expect tab.is_visible("Nobody is short, counting what's booked.")
+    expect tab.count(css(".rehearsals td", text: "Studio A")) == 5
+    expect mara.client.send(Server.rehearsals.of_piece(undertow)).size == 5
+    expect open_usual_draft(mara, undertow).is_disabled("Nothing to book")
+  })
+}
+
+test "a draft shows its lines and who would be short, which unticking alone changes"
+    with test_tabs {
+  play(() => {
+    Season { mara, undertow, .. } = with_clashes()
+    tab = open_usual_draft(mara, undertow)
+    expect tab.texts(css(".schedule h3"))
+      == ["Tue, Mar 2", "Thu, Mar 4", "Tue, Mar 9", "Thu, Mar 11"]
+    lines = tab.texts(css(".lines li"))
+    nobody = "Empty: no free dancer is short in a section that can go ahead."
+    expect lines == [
+      "6:00 PM – 7:00 PM · Finale Di ★, Ann, Cy",
+      "7:00 PM – 8:00 PM · Finale Di ★, Ann, Cy",
+      "6:00 PM – 7:00 PM Empty: you aren't free.",
+      "7:00 PM – 8:00 PM · Opening Ann ★, Bo, Cy",
+      "6:00 PM – 7:00 PM {nobody}",
+      "7:00 PM – 8:00 PM {nobody}",
+      "6:00 PM – 7:00 PM · Finale Di ★, Bo",
+      "7:00 PM – 8:00 PM · Finale Di ★, Bo",
+    ]
+
+    duet = "Duet: Bo and Cy short 90 min each"
+    expect tab.texts(css(".still-short p")) == [duet]
+    tab.click("Tue, Mar 2, 7:00 PM – 8:00 PM: Finale")
+    expect tab.texts(css(".still-short p")) == [duet, "Finale: Ann and Cy short 60 min each"]
+    expect tab.texts(css(".lines li")) == lines and tab.count(css(".lines :checked")) == 4
+    tab.click("Book 4 rehearsals")
+    expect who_is_short(mara, undertow) == ["Duet: Bo 90, Cy 90", "Finale: Ann 60, Cy 60"]
+  })
+}
+
+test "a stale draft books nothing, and can be unticked or drafted again" with test_tabs {
+  play(() => {
+    Season { mara, theo, cy, undertow, solo, .. } = begin_season()
+    tab = open_usual_draft(mara, undertow)
+    _ = booked(theo, solo, on_march(9, "18:30", "19:00"), [cy])
+    wait(2m)
+    tab.click("Book 5 rehearsals")
+    refusal =
+      "Nothing was booked. Tuesday, March 9, 2027 at 18:00: Cy is in another rehearsal then."
+    expect tab.is_visible(refusal)
+    expect mara.client.send(Server.rehearsals.of_piece(undertow)).is_empty()
+
+    tab.click("Tue, Mar 9, 6:00 PM – 7:00 PM: Duet")
+    if each(true, false) {
+      expect tab.texts(css(".still-short p")) == ["Duet: Bo and Cy short 30 min each"]
+      tab.click("Book 4 rehearsals")
+      expect who_is_short(mara, undertow) == ["Duet: Bo 30, Cy 30"]
+    } else {
+      tab.click("Draft again")
+      expect tab.is_checked("Tue, Mar 9, 7:00 PM – 8:00 PM: Duet") and not tab.is_visible(refusal)
+      tab.click("Book 5 rehearsals")
+      expect who_is_short(mara, undertow).is_empty()
+    }
+  })
+}
+
+test "the form says why it's refused, forgets a past show, and is only the choreographer's"
+    with test_tabs {
+  play(() => {
+    Season { mara, ann, undertow, .. } = begin_season()
+    tab = open_usual_draft(mara, undertow)
+    tab.type("Last day", "2027-03-13")
+    tab.click("Draft")
+    expect tab.is_visible("The last day can't be after the show.") and tab.count(css(".lines")) == 0
+    tab.close()
+
+    own = ann.client.open_tab("/pieces/{undertow}")
+    expect not own.is_visible("Draft a schedule")
+    own.visit("/pieces/{undertow}/schedule")
+    expect own.is_visible("Only this piece's choreographer can do that.")
+
+    set_show_day(mara, undertow, march(1).plus_days(-1))
+    expect mara.client.open_tab("/pieces/{undertow}/schedule").value("Last day") == ""
+  })
+}
+
+test "a draft tells namesakes apart" with test_tabs {
+  play(() => {
+    Season { mara, bo, undertow, duet, .. } = begin_season()
+    _ = mara.client.send(Server.people.invite("Bo", "bo.k@example.org", :dancer))
+    bos = mara.client.send(Server.sections.roster(undertow))
+      .filter(it => it.name == "Bo")
+      .map(it => it.id)
+    recast(mara, undertow, duet, SectionDetails { ..section_for("Duet", 600, [bo]), dancers: bos })
+    tab = open_usual_draft(mara, undertow)
+    expect tab.texts(css(".lines small"))[0] == "Bo (bo@example.com) ★, Bo (bo.k@example.org)"
+    expect tab.has_text(
+      css(".still-short"),
+      "Duet: Bo (bo@example.com) and Bo (bo.k@example.org) short",
+    )
+  })
+}
+
+test "on a phone, a new draft comes into view, and nothing in it is cut off" with test_tabs {
+  play(() => {
+    Season { mara, undertow, .. } = with_clashes()
+    tab = open_usual_draft(mara, undertow)
+    tab.resize(360, 640)
+    tab.click("Draft again")
+    expect 60.0 < tab.bounding_box(css(".schedule hgroup")).y < 320.0
+    expect not tab.overflows_horizontally(css("main"))
   })
 }

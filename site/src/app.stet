@@ -11,6 +11,7 @@ import ./pieces_screen
 import ./plan_screen
 import ./rehearsal_screen
 import ./reset_screens
+import ./schedule_screen
 import ./sign_in { Welcome }
 import ./week_screen
 

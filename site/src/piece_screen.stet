@@ -34,6 +34,7 @@ view PieceScreen(id: Text, edit tab: Tab = :sections) at "/pieces/{id}" in Shell
       <div class="row">
         if @is_planned_here {
           <a class="button primary" href="/plan?piece={id}">"Plan a rehearsal"</a>
+          <a class="button" href="/pieces/{id}/schedule">"Draft a schedule"</a>
         }
         <PieceMenu piece={@piece} is_empty={@listed.is_empty()}/>
       </div>
@@ -54,7 +55,11 @@ view PieceScreen(id: Text, edit tab: Tab = :sections) at "/pieces/{id}" in Shell
   </tabs.Tabs>
   <tabs.Panel id="piece" class="stack">
     match @tab {
-      :sections => <SectionList piece={@piece} listed={@listed} so_far={if @is_planned_here { @so_far } else { [] }}/>
+      :sections => <SectionList
+        piece={@piece}
+        listed={@listed}
+        so_far={if @is_planned_here { @so_far } else { [] }}
+      />
       :practice => <PracticeTable sections={@so_far}/>
       :rehearsals => <RehearsalTable piece_id={id}/>
     }
@@ -64,8 +69,9 @@ view PieceScreen(id: Text, edit tab: Tab = :sections) at "/pieces/{id}" in Shell
 // Whether what's booked is enough for the piece to be ready.
 view Outlook(sections: [SectionProgress]) {
   live behind = sections.filter(section => section.dancers.any(it => it.short > 0))
-  live short_ids =
-    Set.of(@behind.flat_map(section => section.dancers.filter(it => it.short > 0).map(it => it.member.id)))
+  live short_ids = Set.of(
+    @behind.flat_map(section => section.dancers.filter(it => it.short > 0).map(it => it.member.id))
+  )
 
   if @behind.is_empty() {
     <p class="alert success outlook">"Nobody is short, counting what's booked."</p>

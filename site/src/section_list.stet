@@ -46,7 +46,9 @@ pub view SectionList(piece: PieceSummary, listed: [ListedSection], so_far: [Sect
     </Sortable>
   } else {
     <ul class="list sections">
-      for item in listed key item.section.id { <li><SectionSummary listed={item} so_far={[]}/></li> }
+      for item in listed key item.section.id {
+        <li><SectionSummary listed={item} so_far={[]}/></li>
+      }
     </ul>
   }
   <div class="row">
@@ -76,7 +78,8 @@ view SectionSummary(listed: ListedSection, so_far: [SectionProgress]) {
     <div class="chips">
       for member in listed.cast { <DancerChip member={member}/> }
       if listed.cast.is_empty() { <span class="muted">"Nobody is cast yet."</span> }
-      if so_far.first_where(it => it.id == listed.section.id) is some(own) and not own.dancers.is_empty() {
+      if so_far.first_where(it => it.id == listed.section.id) is some(own)
+          and not own.dancers.is_empty() {
         short = wording.shortfalls(own.dancers.map(it => (it.member.name, Int(it.short))))
         <small class="short" class.muted={short is none}>{short else "Nobody is short"}</small>
       }
