@@ -99,6 +99,8 @@ progress { width: 100% }
 [data-shade="3"] { --strength: 52% }
 [data-shade="4"] { --strength: 78% }
 
+.planner { margin-top: 1rem }
+.planner > :first-child { grid-column: 1 / -1 }
 .week-map { display: grid; gap: 3px; grid-template-columns: 3.5rem repeat(28, minmax(0, 1fr)); align-items: center }
 .week-map small { color: var(--muted-foreground); white-space: nowrap }
 .week-map .chosen { color: var(--foreground); font-weight: 700 }
@@ -111,6 +113,9 @@ progress { width: 100% }
   .week-map .day { white-space: normal; text-align: center; word-spacing: 2rem }
   .week-map button { height: 1rem }
   .row > .legend { order: 1 }
+  #ranking { order: -1 }
+  #ranking > .link { align-self: start; justify-self: start }
+  #ranking, #best-times { scroll-margin-top: 4.5rem }
 }
 
 .offer { display: grid; gap: .75rem 1rem; grid-template-columns: auto 1fr auto auto; align-items: center }

@@ -320,3 +320,18 @@ test "the map has a week of days, each time shaded by its need" with test_tabs {
     expect tab.is_visible("Mon, Mar 1, 5:00 PM – 6:00 PM")
   })
 }
+
+test "on a phone the ranking comes before the map, and a tap on the map brings it back"
+    with test_tabs {
+  play(() => {
+    tab = gather().mara.client.open_tab("/plan")
+    expect tab.bounding_box(css(".week-map")).y < tab.bounding_box("Book Opening").y
+    tab.resize(390, 700)
+    expect tab.bounding_box("Book Opening").y < 600.0
+    tab.click("See the week's best times")
+    expect 60.0 < tab.bounding_box(css(".week-map")).y < 350.0
+    tab.click("Tue, Mar 2, 9:00 PM: Opening, 360 dancer-minutes short")
+    expect tab.is_visible("Tue, Mar 2, 9:00 PM – 10:00 PM")
+    expect 60.0 < tab.bounding_box(css("#ranking")).y < 350.0
+  })
+}

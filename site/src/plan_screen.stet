@@ -22,6 +22,13 @@ view PlanScreen(
   live listed = await Server.pieces.list()
   live own_pieces = @listed.filter(it => it.is_mine and not it.is_archived)
 
+  fn choose(date: Date, start: Start) {
+    (@day, @from) = (date, start)
+
+    // On a phone the ranking is above the map, and out of sight by now.
+    if Window.matches_media("(max-width: 48rem)") { Window.scroll_to("ranking") }
+  }
+
   <title>"Plan a rehearsal"</title>
   <header>
     <hgroup>
@@ -55,8 +62,13 @@ view PlanScreen(
         </select>
       </label>
     </div>
-    <WeekMap week={@plan.week} chosen={@plan.slot} on.choose={(@day, @from) = (value.0, value.1)}/>
-    <div class="two-columns">
+    <div class="two-columns planner">
+      <WeekMap
+        week={@plan.week}
+        chosen={@plan.slot}
+        on.choose={choose(value.0, value.1)}
+        on.move={@day = value}
+      />
       <Offers plan={@plan}/>
       <DayChart people={@plan.people} chosen={@plan.slot}/>
     </div>

@@ -9,17 +9,17 @@ import ./wording
 
 const shade_count = 4
 
-pub view WeekMap(week: [DayOutlook], chosen: Slot, on.choose: (Date, Start)) {
+pub view WeekMap(week: [DayOutlook], chosen: Slot, on.choose: (Date, Start), on.move: Date) {
   live needs =
     week.flat_map(outlook => outlook.openings.map(it => it.need)).filter(need => need > 0)
   live least_need = @needs.min() else 0
   live greatest_need = @needs.max() else 0
 
   fn move_by(days: Int) {
-    if chosen.day.plus_days(days) is some(day) { on.choose((day, chosen.span.from)) }
+    if chosen.day.plus_days(days) is some(day) { on.move(day) }
   }
 
-  <div class="card stack">
+  <div id="best-times" class="card stack">
     <div class="row">
       <h2>"Best times to start"</h2>
       <small class="legend muted">
