@@ -74,7 +74,7 @@ progress { width: 100% }
 .practiced { display: grid; gap: .25rem; width: 6rem; font-variant-numeric: tabular-nums }
 
 /* A dancer's week */
-.calendar { display: grid; grid-auto-flow: column; grid-template: auto 1fr / 4rem repeat(7, minmax(5.5rem, 1fr)); overflow-x: auto }
+.calendar { display: grid; grid-auto-flow: column; grid-template: auto 1fr / 4rem repeat(7, 1fr); overflow-x: auto }
 .calendar > p { display: grid; padding-bottom: .5rem; text-align: center; line-height: 1.25 }
 .calendar .today, .calendar .today small { color: var(--primary-text) }
 .hours { position: relative; display: grid; grid-auto-rows: 2.25rem }
@@ -87,6 +87,7 @@ progress { width: 100% }
 .entry small { font-size: .6875rem; color: inherit }
 .entry > a { color: var(--primary-foreground); background: var(--primary) }
 .entry > button { background: color-mix(in oklab, var(--muted-foreground) 22%, var(--card)) }
+.busy-times small { white-space: normal }
 
 /* Planning */
 .legend { display: flex; align-items: center; gap: .375rem }

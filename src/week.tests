@@ -170,3 +170,33 @@ test "whatever was typed on the way, a busy time saves just what it shows" (step
     expect tab.texts(css(".busy-times small")) == ["{days}, {hours}"]
   })
 }
+
+test "on a phone, the list of busy times has all of a weekly one's hours" {
+  play(() => {
+    ann = dancer("Ann").client
+    ann.send(Server.busy.add(BusyDetails {
+      ..weekly([1, 3, 5], "10:00", "11:30"),
+      last_day: march(31),
+    }))
+
+    tab = ann.open_tab("/week")
+    tab.resize(360, 700)
+    expect not tab.overflows_horizontally(css(".busy-times small"))
+  })
+}
+
+test "busy times that overlap a call hide none of its hours" {
+  play(() => {
+    Troupe { mara, ann, opening, .. } = gather()
+    _ = booked(mara, opening, on_march(1, "10:00", "11:00"), [ann])
+    starts: List<Text> = each(["10:15"], ["09:00"], ["09:00", "10:00", "10:15", "10:30"])
+    for from in starts { ann.client.send(Server.busy.add(once(1, from, "12:00"))) }
+
+    tab = ann.client.open_tab("/week")
+    tab.resize(each(360, 1280), 700)
+    expect tab.texts(css(".entry:last-child small")) == ["10:00 AM – 11:00 AM"]
+    expect not tab.overflows_horizontally(css(".entry a small"))
+    tab.click(css(".entry a small"))
+    expect tab.address().starts_with("/rehearsals/")
+  })
+}

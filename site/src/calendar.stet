@@ -17,11 +17,12 @@ pub view Calendar(days: [OwnDay], today: Date, editable: [Text], on.add: Slot, o
       for hour in @hours { <small>{wording.clock(hour)}</small> }
     </div>
     for own in days {
+      layers = layered(own.entries)
       <p class.today={own.day == today}>
         <small>{locale.date(own.day, :short_weekday)}</small>
         <b>{locale.date(own.day, :month_and_day)}</b>
       </p>
-      <div class="hours">
+      <div class="hours" style.min-width="{least_width(layers)}rem">
         for hour in @hours {
           // The Tab key skips these, since the screen's main button opens the same form.
           <button
@@ -32,12 +33,11 @@ pub view Calendar(days: [OwnDay], today: Date, editable: [Text], on.add: Slot, o
             on.click={on.add(Slot { day: own.day, span: Span { from: hour, to: hour + 60 } })}
           ></button>
         }
-        for i, entry in own.entries {
-          depth = own.entries[..i].count(earlier => earlier.span.overlaps(entry.span))
+        for (entry, indent) in layers key entry.id {
           <Block
             entry={entry}
             within={@shown}
-            depth={depth}
+            indent={indent}
             may_open={editable.has(entry.id)}
             on.open={on.open(entry.id)}
           />
@@ -58,8 +58,23 @@ fn hours_to_show(days: [OwnDay]) -> Span {
   Span { from: first * 60, to: last * 60 }
 }
 
-// A block is indented by the number that lie under it, so that each can still be clicked.
-view Block(entry: Entry, within: Span, depth: Int, may_open: Bool, on.open) {
+// Returns a day's entries with the calls on top, and the percent that each is indented by. That goes
+// by the number that lie under it, so that each can still be clicked.
+fn layered(entries: [Entry]) -> List<(Entry, Int)> {
+  in_order = entries.sorted_by(it => it.is_rehearsal)
+  List.filled_by(in_order.size, i => {
+    depth = in_order[..i].count(lower => lower.span.overlaps(in_order[i].span))
+    (copy in_order[i], min(depth, 3) * 20)
+  })
+}
+
+// In rem. A day is widened until an indented call has room for its hours.
+fn least_width(layers: [(Entry, Int)]) -> F64 {
+  indent = layers.filter(it => it.0.is_rehearsal).map(it => it.1).max() else 0
+  if indent == 0 { 5.5 } else { 825.0 / F64(100 - indent) }
+}
+
+view Block(entry: Entry, within: Span, indent: Int, may_open: Bool, on.open) {
   live span = if entry.span == whole_day { within } else { entry.span }
   live hours = if entry.span == whole_day { "All day" } else { wording.hours(entry.span) }
 
@@ -67,7 +82,7 @@ view Block(entry: Entry, within: Span, depth: Int, may_open: Bool, on.open) {
     class="entry"
     style.top="{percent(@span.from - within.from, within)}%"
     style.height="{percent(@span.length(), within)}%"
-    style.left="{min(depth, 3) * 20}%"
+    style.left="{indent}%"
   >
     if entry.is_rehearsal {
       <a href="/rehearsals/{entry.id}"><b>{entry.label}</b><small>{@hours}</small></a>
