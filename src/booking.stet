@@ -3,7 +3,10 @@ import calls { CallError, Edit }
 import server/backend { Tx }
 import ../share/times { Slot, WallTime, clocks_skip_then }
 import ./access
-import ./diary { availability_of, is_free }
+import ./diary {
+  Absences, Availability, absences_of_all, are_all_absences, availability_among, availability_of,
+  is_free,
+}
 import ./rows { Cast, Label, Note, Rehearsal, Section }
 import ./state { State }
 import ./studio_clock { day_and_time }
@@ -45,7 +48,8 @@ export mutation book(
   }
 
   booking = Booking { section_id, slot, called }
-  check_booking(db, tx.user_id, db.wall_time(tx.now), booking)
+  absences = absences_of_all(db, [tx.user_id] + called)
+  check_booking(db, absences, tx.user_id, db.wall_time(tx.now), booking)
   id = tx.new_id()
   db.rehearsals.insert(id, booking.rehearsal(tx.user_id, notice))
   id
@@ -58,10 +62,11 @@ export mutation book_all(edit db: State, edit tx: Tx, bookings: List<Booking>, p
   }
 
   now = db.wall_time(tx.now)
+  absences = absences_of_all(db, [tx.user_id] + bookings.flat_map(it => it.called))
   in_order = bookings.sorted_by(it => it.slot.start())
   for done, booking in in_order {
     {
-      check_booking(db, tx.user_id, now, booking)
+      check_booking(db, absences, tx.user_id, now, booking)
       if in_order[..done].any(it => it.slot.overlaps(booking.slot)) {
         fail calls.invalid(leader_is_taken)
       }
@@ -85,7 +90,15 @@ fn Booking.rehearsal(self, leader_id: Str, notice: Notice) -> Rehearsal {
   Rehearsal { section_id: @section_id, leader_id, slot: @slot, place, note, called: @called }
 }
 
-fn check_booking(db: State, user_id: Str, now: WallTime, booking: Booking) {
+// `absences` has the user's, and those of everyone who is called.
+fn check_booking(
+  db: State,
+  absences: Map<Text, Absences>,
+  user_id: Str,
+  now: WallTime,
+  booking: Booking,
+) {
+  proved require are_all_absences(absences, db)
   claim succeeds == may_book(db, user_id, now, booking.section_id, booking.slot, booking.called)
 
   Booking { section_id, slot, called } = booking
@@ -99,14 +112,18 @@ fn check_booking(db: State, user_id: Str, now: WallTime, booking: Booking) {
   }
 
   if called.is_empty() { fail calls.invalid("Call at least one dancer.") }
-  if availability_of(db, user_id, slot) != :free { fail calls.invalid(leader_is_taken) }
+  others = db.rehearsals_during(slot)
+  if availability_among(others, absences[user_id], user_id, slot) != :free {
+    fail calls.invalid(leader_is_taken)
+  }
 
   for done, dancer_id in called {
     invariant every i in 0..done {
       section.dancers.has(called[i]) and is_free(db, called[i], slot)
     }
 
-    check_can_call(db, section, slot, dancer_id)
+    availability = availability_among(others, absences[dancer_id], dancer_id, slot)
+    check_can_call(db, section, dancer_id, availability)
   }
 }
 
@@ -130,12 +147,12 @@ spec fn may_book(
     and (every id in called { section.dancers.has(id) and is_free(db, id, slot) })
 }
 
-fn check_can_call(db: State, section: Section, slot: Slot, dancer_id: Str) {
+fn check_can_call(db: State, section: Section, dancer_id: Str, availability: Availability) {
   if not section.dancers.has(dancer_id) {
     fail calls.invalid("Only the dancers in {section.title} can be called to it.")
   }
 
-  match availability_of(db, dancer_id, slot) {
+  match availability {
     :free => {}
     :busy => fail calls.invalid("{db.name_of(dancer_id)} is busy then.")
     :gone => fail calls.invalid("{db.name_of(dancer_id)} has left the company.")
@@ -155,7 +172,7 @@ export mutation call(edit db: State, edit tx: Tx, id: Text, dancer_id: Text) {
 
   // It's taken out first, so that it isn't in the way of a choreographer who dances in it.
   db.rehearsals.remove(id)
-  check_can_call(db, section, rehearsal.slot, dancer_id)
+  check_can_call(db, section, dancer_id, availability_of(db, dancer_id, rehearsal.slot))
   db.rehearsals.put(id, Rehearsal { ..rehearsal, called: rehearsal.called + [dancer_id] })
 }
 

@@ -10,48 +10,59 @@ pub type Availability = free | busy | rehearsing | gone
 // What one person has on one day.
 pub data Diary { has_left: Bool, busy: List<Span>, rehearsing: List<Span> }
 
-pub fn diary_of(db: State, person_id: Str, day: Date, since: WallTime) -> Diary {
-  claim is_diary_of(result, db, person_id, day, since)
+// All that keeps one person away, read once for the many times that it's compared with.
+pub data Absences { has_left: Bool, busy: List<BusyTime> }
 
-  Diary {
-    has_left: db.leavers.has(person_id),
-    busy: busy_spans(db, person_id, day),
-    rehearsing: rehearsal_spans(db, person_id, day, since),
+// Returns them by id.
+pub fn absences_of_all(db: State, person_ids: [Text]) -> Map<Text, Absences> {
+  claim are_all_absences(result, db)
+
+  var absences = Map<Text, Absences>()
+  for id in person_ids {
+    if not absences.has(id) { absences[id] = absences_of(db, id) }
   }
+
+  absences
 }
 
-fn busy_spans(db: State, person_id: Str, day: Date) -> List<Span> {
-  claim every span: Span {
-    result.has(span) == any id: Text {
-      db.busy_times.row(id) is some(it)
-        and it.dancer_id == person_id
-        and it.falls_on(day)
-        and it.span == span
+fn absences_of(db: State, person_id: Str) -> Absences {
+  claim are_absences_of(result, db, person_id)
+
+  busy = db.busy_times.all_with_key(it => it.dancer, person_id).values()
+  Absences { has_left: db.leavers.has(person_id), busy }
+}
+
+pub fn Absences.clash_with(self, slot: Slot) -> Bool {
+  @has_left or @busy.any(it => it.span.overlaps(slot.span) and it.falls_on(slot.day))
+}
+
+// Returns the diaries of those whose absences are given, by id.
+pub fn diaries_on(
+  db: State,
+  absences: Map<Text, Absences>,
+  day: Date,
+  since: WallTime,
+) -> Map<Text, Diary> {
+  proved require are_all_absences(absences, db)
+  claim every id, diary in result { is_diary_of(diary, db, id, day, since) }
+
+  that_day = db.rehearsals_on(day)
+  var diaries = Map<Text, Diary>()
+  for id, own in absences {
+    diaries[id] = Diary {
+      has_left: own.has_left,
+      busy: own.busy.filter(it => it.falls_on(day)).map(it => it.span),
+      rehearsing: that_day.filter(row => is_in_diary(row.1, id, since)).map(row => row.1.slot.span),
     }
   }
 
-  busy_times = db.busy_times.all_with_key(it => it.dancer, person_id).to_list()
-  busy_times.filter(row => row.1.falls_on(day)).map(row => row.1.span)
-}
-
-fn rehearsal_spans(db: State, person_id: Str, day: Date, since: WallTime) -> List<Span> {
-  claim every span: Span {
-    result.has(span) == any id: Text {
-      db.rehearsals.row(id) is some(it)
-        and is_in_diary(it, person_id, day, since)
-        and it.slot.span == span
-    }
-  }
-
-  rehearsals = db.rehearsals.all_with_key(it => it.day, day).to_list()
-  rehearsals.filter(row => is_in_diary(row.1, person_id, day, since)).map(row => row.1.slot.span)
+  diaries
 }
 
 // Other choreographers are shown a dancer's diary. So it only has a rehearsal that they came to
 // uncalled if that's still going on at `since`, and could be in the way of a booking.
-fn is_in_diary(rehearsal: Rehearsal, person_id: Str, day: Date, since: WallTime) -> Bool {
-  rehearsal.slot.day == day
-    and rehearsal.involves(person_id)
+fn is_in_diary(rehearsal: Rehearsal, person_id: Str, since: WallTime) -> Bool {
+  rehearsal.involves(person_id)
     and (rehearsal.expects(person_id) or not rehearsal.slot.has_ended(since))
 }
 
@@ -67,29 +78,30 @@ pub fn Diary.availability(self, span: Span) -> Availability {
 pub fn availability_of(db: State, person_id: Str, slot: Slot) -> Availability {
   claim (result is :free) == is_free(db, person_id, slot)
 
-  start = WallTime { day: slot.day, minute: slot.span.from }
-  diary_of(db, person_id, slot.day, start).availability(slot.span)
+  availability_among(db.rehearsals_during(slot), absences_of(db, person_id), person_id, slot)
+}
+
+// `others` are the rehearsals during the slot, which can be read once for a whole cast.
+pub fn availability_among(
+  others: [(Text, Rehearsal)],
+  own: Absences,
+  person_id: Str,
+  slot: Slot,
+) -> Availability {
+  if own.has_left { return :gone }
+  if own.clash_with(slot) { return :busy }
+  if others.any(row => row.1.involves(person_id)) { :rehearsing } else { :free }
 }
 
 // Whether they've left or are busy then, whatever rehearsals they're in.
 pub fn is_away(db: State, person_id: Str, slot: Slot) -> Bool {
   claim result == (db.leavers.has(person_id) or has_busy_time(db, person_id, slot))
 
-  db.leavers.has(person_id) or busy_spans(db, person_id, slot.day).any(it => it.overlaps(slot.span))
+  absences_of(db, person_id).clash_with(slot)
 }
 
-// All that keeps one person away, read once for the many rehearsals that it's compared with.
-pub data Absences { has_left: Bool, busy: List<BusyTime> }
-
-pub fn absences_of(db: State, person_id: Str) -> Absences {
-  claim are_absences_of(result, db, person_id)
-
-  busy_times = db.busy_times.all_with_key(it => it.dancer, person_id).to_list()
-  Absences { has_left: db.leavers.has(person_id), busy: busy_times.map(row => row.1) }
-}
-
-pub fn Absences.clash_with(self, slot: Slot) -> Bool {
-  @has_left or @busy.any(it => it.span.overlaps(slot.span) and it.falls_on(slot.day))
+pub spec fn are_all_absences(absences: Map<Text, Absences>, db: State) -> Bool {
+  every id, own in absences { are_absences_of(own, db, id) }
 }
 
 pub spec fn are_absences_of(absences: Absences, db: State, person_id: Str) -> Bool {

@@ -3,7 +3,9 @@ import time { Date }
 import server/backend { Now, User }
 import ../share/times { Slot, Span, WallTime, minutes_in_day }
 import ./access
-import ./diary { Availability, Diary, diary_of, is_diary_of, is_free }
+import ./diary {
+  Absences, Availability, Diary, absences_of_all, are_all_absences, diaries_on, is_free,
+}
 import ./progress { SectionProgress, progress_in }
 import ./ranking { Candidate, Prospect, has_its_dancers, rank }
 import ./rows { Section }
@@ -66,7 +68,8 @@ export query plan(
   clock = db.wall_time(now)
   slot = Slot { day: day else next_day_with(from, clock), span: span_from(from, length) }
   sections = own_candidates(db, user.id, piece_id, clock)
-  diaries = diaries_on(db, user.id, sections, slot.day, clock)
+  absences = absences_in(db, user.id, sections)
+  diaries = diaries_on(db, absences, slot.day, clock)
   candidates = during(slot.span, sections, diaries)
   prove if not slot.has_begun(clock) {
     every it in candidates { knows_who_is_free(db, it, slot) }
@@ -87,8 +90,17 @@ export query plan(
     offers: rank(candidates).map(candidate => Offer { candidate, need: candidate.need() }),
     blocked: candidates.filter(it => not it.can_go_ahead()),
     people: people.sorted_by(person => (person.id != user.id, person.name.lower_ascii())),
-    week: week_with(slot.day, clock.day)
-      .map(date => outlook(db, user.id, sections, date, length, clock)),
+    week: week_with(slot.day, clock.day).map(
+      date => outlook(
+        db,
+        user.id,
+        sections,
+        diaries_on(db, absences, date, clock),
+        date,
+        length,
+        clock,
+      )
+    ),
   }
 }
 
@@ -129,7 +141,7 @@ fn own_candidates(db: State, user_id: Str, only_piece_id: Str, now: WallTime) ->
 
 // Returns the section as it would stand if its whole cast were free.
 pub fn with_everyone(db: State, so_far: SectionProgress, now: WallTime) -> Candidate {
-  show_day = db.show_day(so_far.piece_id, now.day)
+  show_day = db.show_day(so_far.piece_id)
   booked = db.rehearsals_of(so_far.id).filter(row => row.1.counts_as_booked(show_day, now))
   Candidate {
     section_id: so_far.id,
@@ -145,22 +157,12 @@ pub fn with_everyone(db: State, so_far: SectionProgress, now: WallTime) -> Candi
   }
 }
 
-// Returns the diaries of the choreographer and their dancers, by id.
-pub fn diaries_on(
-  db: State,
-  user_id: Str,
-  sections: [Candidate],
-  day: Date,
-  now: WallTime,
-) -> Map<Text, Diary> {
-  claim every id, diary in result { is_diary_of(diary, db, id, day, now) }
+// Returns the absences of the choreographer and their dancers, by id.
+pub fn absences_in(db: State, user_id: Str, sections: [Candidate]) -> Map<Text, Absences> {
+  claim are_all_absences(result, db)
 
-  var ids = Set.of(sections.flat_map(section => section.dancers.map(it => it.member.id)))
-  ids.add(user_id)
-  var diaries = Map<Text, Diary>()
-  for id in ids { diaries[id] = diary_of(db, id, day, now) }
-
-  diaries
+  dancer_ids = sections.flat_map(section => section.dancers.map(it => it.member.id))
+  absences_of_all(db, dancer_ids + [Text(user_id)])
 }
 
 pub fn during(
@@ -187,11 +189,11 @@ fn outlook(
   db: State,
   user_id: Str,
   sections: List<Candidate>,
+  diaries: Map<Text, Diary>,
   day: Date,
   length: Length,
   now: WallTime,
 ) -> DayOutlook {
-  diaries = diaries_on(db, user_id, sections, day, now)
   skipped = studio_clock.skipped_on(db.company.zone, day)
   openings = List.filled_by(starts_per_day, i => {
     from = first_start + i * 30

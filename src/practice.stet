@@ -69,6 +69,14 @@ pub fn minutes_booked(
   show_day: Date?,
   now: WallTime,
 ) -> Size {
+  claim result == rehearsals.sum(
+    it => minutes_to_come(it, dancer_id, absences.clash_with(it.slot), show_day, now)
+  )
+
+  // No minute is both practiced and booked, and a canceled rehearsal gives neither.
+  claim result + minutes_attended(rehearsals, dancer_id, now)
+    <= rehearsals.sum(it => if it.outcome is :canceled { 0 } else { it.slot.span.length() })
+
   var total: Size = 0
   for rehearsal in rehearsals {
     if not rehearsal.counts_as_booked(show_day, now) { continue }
@@ -80,6 +88,23 @@ pub fn minutes_booked(
   }
 
   total
+}
+
+pub spec fn minutes_to_come(
+  rehearsal: Rehearsal,
+  dancer_id: Str,
+  is_away: Bool,
+  show_day: Date?,
+  now: WallTime,
+) -> Int {
+  Slot { day, span } = rehearsal.slot
+  if (day, span.to) <= (now.day, now.minute) { return 0 }
+  if show_day is some(show) and now.day <= show < day { return 0 }
+  match rehearsal.outcome {
+    :canceled => 0
+    :held(attendance) => attendance.get(dancer_id) else 0
+    :booked => if rehearsal.called.has(dancer_id) and not is_away { span.to - span.from } else { 0 }
+  }
 }
 
 pub fn minutes_short(lacking: Lacking, booked: Size) -> Lacking {

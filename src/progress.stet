@@ -2,11 +2,13 @@
 import server/backend { Now, User }
 import ../share/times { WallTime }
 import ./access
-import ./diary { Absences, absences_of, are_absences_of }
+import ./diary { Absences, absences_of_all, are_all_absences }
 import ./practice {
   Lacking, minutes_attended, minutes_booked, minutes_lacking, minutes_practiced, minutes_short,
+  minutes_to_come,
 }
-import ./rows { Section }
+import ./rows { Rehearsal, Section }
+import ./rules { has_busy_time }
 import ./sections { CastMember, cast_members }
 import ./state { State }
 
@@ -33,14 +35,9 @@ pub fn progress_in(
   sections: [(Text, Section)],
   now: WallTime,
 ) -> List<SectionProgress> {
-  var absences = Map<Text, Absences>()
-  for (_, section) in sections {
-    for id in section.dancers {
-      if not absences.has(id) and access.may_see_record(db, user_id, section, id) {
-        absences[id] = absences_of(db, id)
-      }
-    }
-  }
+  absences = absences_of_all(db, sections.flat_map(((_, section)) => {
+    section.dancers.filter(id => access.may_see_record(db, user_id, section, id))
+  }))
 
   sections.map(((id, section)) => progress_of(db, user_id, id, section, absences, now))
 }
@@ -54,6 +51,7 @@ fn progress_of(
   absences: Map<Text, Absences>,
   now: WallTime,
 ) -> SectionProgress {
+  proved require are_all_absences(absences, db)
   claim every it in result.dancers {
     it.member.id == user_id or db.pieces.row(section.piece_id)?.choreographer_id == user_id
   }
@@ -66,6 +64,11 @@ fn progress_of(
       and it.member.is_essential == section.essential.has(it.member.id)
   }
 
+  claim every it in result.dancers {
+    it.booked == booked_in(db, held, section, it.member.id, now)
+      and it.short == max(0, it.lacking - it.booked)
+  }
+
   // The choreographer is shown just the cast, and all of it.
   claim every it in result.dancers { section.dancers.has(it.member.id) }
   claim if db.pieces.row(section.piece_id)?.choreographer_id == user_id {
@@ -73,7 +76,7 @@ fn progress_of(
   }
 
   rehearsals = db.rehearsals_of(id).map(row => row.1)
-  show_day = db.show_day(section.piece_id, now.day)
+  show_day = db.show_day(section.piece_id)
   visible = cast_members(db, section, section.dancers)
     .filter(it => access.may_see_record(db, user_id, section, it.id))
   SectionProgress {
@@ -89,6 +92,19 @@ fn progress_of(
       DancerProgress { member, practiced, lacking, booked, short: minutes_short(lacking, booked) }
     }),
   }
+}
+
+spec fn booked_in(
+  db: State,
+  rehearsals: [Rehearsal],
+  section: Section,
+  dancer_id: Str,
+  now: WallTime,
+) -> Int {
+  rehearsals.sum(it => {
+    is_away = db.leavers.has(dancer_id) or has_busy_time(db, dancer_id, it.slot)
+    minutes_to_come(it, dancer_id, is_away, db.pieces.row(section.piece_id)?.show_day, now)
+  })
 }
 
 export query of_piece(user: User, db: State, now: Now, piece_id: Text) -> List<SectionProgress> {

@@ -103,5 +103,6 @@ pub fn Rehearsal.is_upcoming(self, now: WallTime) -> Bool {
 
 // Whether it can still give practice in time for the show.
 pub fn Rehearsal.counts_as_booked(self, show_day: Date?, now: WallTime) -> Bool {
-  @outcome is not :canceled and not @slot.has_ended(now) and @slot.day <= (show_day else @slot.day)
+  last_day = times.coming_show(show_day, now.day) else @slot.day
+  @outcome is not :canceled and not @slot.has_ended(now) and @slot.day <= last_day
 }

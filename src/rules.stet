@@ -51,10 +51,12 @@ pub fn is_nobody_double_booked(before: State, after: State, counting: Counting) 
 
   after.rehearsals.all_changes(before.rehearsals, (id, earlier, changed) => {
     rehearsal = changed else return true
-    ([rehearsal.leader_id] + rehearsal.called).all(person_id => {
-      not is_in(rehearsal, person_id, :calls)
-        or was_called(earlier, person_id, rehearsal.slot)
-        or not is_elsewhere(after, id, person_id, rehearsal.slot, counting)
+    newcomers = ([rehearsal.leader_id] + rehearsal.called).filter(it => {
+      is_in(rehearsal, it, :calls) and not was_called(earlier, it, rehearsal.slot)
+    })
+
+    newcomers.is_empty() or after.rehearsals_during(rehearsal.slot).all(((other_id, other)) => {
+      other_id == id or not newcomers.any(it => is_in(other, it, counting))
     })
   })
 }
@@ -267,9 +269,10 @@ pub spec fn has_busy_time(db: State, dancer_id: Str, slot: Slot) -> Bool {
 fn is_busy(db: State, dancer_id: Str, slot: Slot) -> Bool {
   claim result == has_busy_time(db, dancer_id, slot)
 
-  db.busy_times.all_with_key(it => it.dancer, dancer_id).keys().any(id => {
-    db.busy_times.get(id) is some(busy) and busy.keeps(dancer_id, slot)
-  })
+  db.busy_times
+    .all_with_key(it => it.dancer, dancer_id)
+    .values()
+    .any(it => it.keeps(dancer_id, slot))
 }
 
 pub fn are_busy_times_own(before: State, after: State, user_id: Str) -> Bool {

@@ -5,8 +5,8 @@ import server/backend { Now, User }
 import ../share/times { Slot, Span, WallTime }
 import ./access
 import ./booking { Booking, max_times }
-import ./diary { Diary }
-import ./planner { diaries_on, during, with_everyone }
+import ./diary { Diary, diaries_on }
+import ./planner { absences_in, during, with_everyone }
 import ./progress { SectionProgress, progress_in }
 import ./ranking { Candidate, rank }
 import ./rows { Label, Weekdays }
@@ -37,7 +37,8 @@ export query draft(user: User, db: State, now: Now, piece_id: Text, outline: Out
   _ = access.own_piece(db, user.id, piece_id)
   if db.is_archived(piece_id) { fail calls.invalid("That piece is archived.") }
   clock = db.wall_time(now)
-  if db.show_day(piece_id, clock.day) is some(show_day) and outline.last_day > show_day {
+  if times.coming_show(db.show_day(piece_id), clock.day) is some(show_day)
+      and outline.last_day > show_day {
     fail calls.invalid("The last day can't be after the show.", field: "last_day")
   }
 
@@ -101,9 +102,10 @@ fn fill(
   spans: [Span],
   now: WallTime,
 ) -> List<Line> {
+  absences = absences_in(db, user_id, sections)
   var lines = List<Line>()
   for day in days {
-    diaries = diaries_on(db, user_id, sections, day, now)
+    diaries = diaries_on(db, absences, day, now)
     for span in spans {
       line = line_at(db, user_id, sections, diaries, Slot { day, span }, now)
       if line is :filled(booking) { count_as_booked(edit sections, booking) }

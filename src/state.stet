@@ -82,10 +82,7 @@ pub fn State.choreographs_section(self, user_id: Str, section_id: Str) -> Bool {
 
 pub fn State.piece_title(self, piece_id: Str) -> Text { @pieces.get(piece_id)?.title else "" }
 
-// Returns none if the piece has no show day, or it's past.
-pub fn State.show_day(self, piece_id: Str, today: Date) -> Date? {
-  times.coming_show(@pieces.get(piece_id)?.show_day, today)
-}
+pub fn State.show_day(self, piece_id: Str) -> Date? { @pieces.get(piece_id)?.show_day }
 
 // A piece also counts as archived while its choreographer is gone.
 pub fn State.is_archived(self, piece_id: Str) -> Bool {
@@ -119,6 +116,19 @@ pub fn State.rehearsals_on(self, day: Date) -> List<(Text, Rehearsal)> {
   }
 
   @rehearsals.all_with_key(it => it.day, day).to_list()
+}
+
+// Returns the rehearsals that overlap a slot, with their ids.
+pub fn State.rehearsals_during(self, slot: Slot) -> List<(Text, Rehearsal)> {
+  claim every row in result {
+    identical(@rehearsals.row(row.0), some(row.1)) and row.1.slot.overlaps(slot)
+  }
+
+  claim every id: Text {
+    if @rehearsals.row(id) is some(it) and it.slot.overlaps(slot) { result.any(row => row.0 == id) }
+  }
+
+  @rehearsals_on(slot.day).filter(row => row.1.slot.overlaps(slot))
 }
 
 pub fn State.rehearsal_ids_of(self, section_id: Str) -> List<Text> {

@@ -1,6 +1,6 @@
 #!/usr/bin/env node
 // Runs the built server with a piece at every limit: 50 sections of 100 dancers, who each have 200
-// busy times, and 200 rehearsals to come.
+// busy times, and 200 rehearsals to come. It then drafts and books 200 more, twice.
 //
 // Every open screen is fetched again after anyone's save, so a slow one holds up the whole company.
 // Times depend on the machine, so each screen is compared with a dancer's first screen, which lists
@@ -116,9 +116,15 @@ async function beginLongestRehearsal(mara, theo, cast) {
   return id
 }
 
-async function bestTime(request) {
+// These have 200 times each: one on each of 200 days, and all of them on one day.
+const largestDrafts = [
+  ["200 days", { first_day: dayAhead(2), last_day: dayAhead(201), from: "17:00", to: "17:30", length: 30 }],
+  ["one day", { first_day: dayAhead(202), last_day: dayAhead(202), from: "14:00", to: "00:00", length: 3 }],
+].map(([name, times]) => [name, { ...times, weekdays: [1, 2, 3, 4, 5, 6, 7], place: "" }])
+
+async function bestTime(request, tries = 5) {
   let best = Infinity
-  for (const _ of range(5)) {
+  for (const _ of range(tries)) {
     const start = performance.now()
     await request()
     best = Math.min(best, performance.now() - start)
@@ -164,6 +170,20 @@ try {
     console.log(`the choreographer's ${name}: ${taken.toFixed(0)} ms`)
     assert(taken < factor * yardstick, `${name} takes over ${factor} times as long as a dancer's first screen`)
   }
+
+  for (const [name, outline] of largestDrafts) {
+    let bookings
+    const drafting = await bestTime(async () => {
+      bookings = (await mara("schedule/draft", { piece_id, outline })).lines.map(line => line.filled)
+    }, 2)
+
+    assert.deepEqual(bookings.map(it => it.called.length), range(200).map(_ => 100))
+    const booking = await bestTime(() => mara("booking/book_all", { bookings, place: "" }), 1)
+    console.log(`a draft for ${name}: ${drafting.toFixed(0)} ms, and ${booking.toFixed(0)} ms to book`)
+    assert(Math.max(drafting, booking) < 120 * yardstick, `a draft for ${name} takes over 120 times as long as a dancer's first screen`)
+  }
+
+  assert.equal((await mara("rehearsals/of_piece", { piece_id })).length, 600)
 
   const [theo, ...cast] = dancers
   await mara("people/set_role", { id: theo.id, role: "choreographer" })

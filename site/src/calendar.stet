@@ -58,8 +58,8 @@ fn hours_to_show(days: [OwnDay]) -> Span {
   Span { from: first * 60, to: last * 60 }
 }
 
-// Returns a day's entries with the calls on top, and the percent that each is indented by. That goes
-// by the number that lie under it, so that each can still be clicked.
+// Returns a day's entries with the calls on top, and the percent that each is indented by. That
+// goes by the number that lie under it, so that each can still be clicked.
 fn layered(entries: [Entry]) -> List<(Entry, Int)> {
   in_order = entries.sorted_by(it => it.is_rehearsal)
   List.filled_by(in_order.size, i => {

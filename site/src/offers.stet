@@ -22,7 +22,9 @@ pub view Offers(plan: Plan) {
       <h2>{wording.day_and_hours(plan.slot)}</h2>
       <p>"Ranked by what the free dancers lack between them, less what's booked"</p>
     </hgroup>
-    <button class="link narrow-only" on.click={Window.scroll_to("best-times")}>"See the week's best times"</button>
+    <button class="link narrow-only" on.click={Window.scroll_to("best-times")}>
+      "See the week's best times"
+    </button>
     if @hindrance is some(hindrance) { <p class="alert warning">{hindrance}</p> }
     if plan.offers.is_empty() and plan.blocked.is_empty() {
       <p class="empty"><a href="/pieces">"Add some sections to your piece first."</a></p>
