@@ -8,6 +8,7 @@ import ./diary {
   is_free,
 }
 import ./rows { Cast, Label, Note, Rehearsal, Section }
+import ./rules { has_no_new_clash, is_cast }
 import ./state { State }
 import ./studio_clock { day_and_time }
 
@@ -57,6 +58,26 @@ export mutation book(
 
 // Books the ticked lines of a draft, all or none. Each is held to the rules of a single booking.
 export mutation book_all(edit db: State, edit tx: Tx, bookings: List<Booking>, place: Label) {
+  claim succeeds
+    == (1 <= bookings.size <= max_times
+      and may_book_all(old db, (old tx).user_id, (old db).wall_time((old tx).now), bookings))
+  claim if succeeds { adds_just(old db, db, bookings, (old tx).user_id, place) }
+
+  // These are for the proofs of `State.rules`.
+  claim if succeeds {
+    has_no_new_clash(old db, db, :calls) and has_no_new_clash(old db, db, :calls_and_attendance)
+  }
+
+  claim if succeeds {
+    every id: Text {
+      if db.rehearsals.row(id) is some(it) and (old db).rehearsals.row(id) is none {
+        every dancer_id in it.called {
+          is_cast(db, it.section_id, dancer_id) and not db.leavers.has(dancer_id)
+        }
+      }
+    }
+  }
+
   if not (1 <= bookings.size <= max_times) {
     fail calls.invalid("Tick from 1 to {max_times} rehearsals.")
   }
@@ -64,7 +85,10 @@ export mutation book_all(edit db: State, edit tx: Tx, bookings: List<Booking>, p
   now = db.wall_time(tx.now)
   absences = absences_of_all(db, [tx.user_id] + bookings.flat_map(it => it.called))
   in_order = bookings.sorted_by(it => it.slot.start())
+  proof order_is_no_matter(db, tx.user_id, now, in_order, bookings)
   for done, booking in in_order {
+    invariant may_book_all(db, tx.user_id, now, in_order[..done])
+
     {
       check_booking(db, absences, tx.user_id, now, booking)
       if in_order[..done].any(it => it.slot.overlaps(booking.slot)) {
@@ -75,9 +99,67 @@ export mutation book_all(edit db: State, edit tx: Tx, bookings: List<Booking>, p
     }
   }
 
-  for booking in in_order {
+  for done, booking in bookings {
+    invariant adds_just(old db, db, bookings[..done], tx.user_id, place)
+    invariant has_no_new_clash(old db, db, :calls_and_attendance)
+
     db.rehearsals.insert(tx.new_id(), booking.rehearsal(tx.user_id, Notice { place, note: "" }))
   }
+}
+
+// Each would be accepted alone, and no two overlap.
+pub spec fn may_book_all(db: State, user_id: Str, now: WallTime, bookings: [Booking]) -> Bool {
+  (every it in bookings {
+    may_book(db, user_id, now, it.section_id, it.slot, it.called)
+  })
+    and every i in 0..bookings.size {
+      every j in 0..i { not bookings[j].slot.overlaps(bookings[i].slot) }
+    }
+}
+
+proof fn order_is_no_matter(
+  db: State,
+  user_id: Str,
+  now: WallTime,
+  one: [Booking],
+  other: [Booking],
+) {
+  require is_permutation(one, other)
+  claim may_book_all(db, user_id, now, one) == may_book_all(db, user_id, now, other)
+
+  permutation_all_pairs(one, other, (a, b) => not a.slot.overlaps(b.slot))
+  permutation_all_pairs(other, one, (a, b) => not a.slot.overlaps(b.slot))
+}
+
+// Each booking is a new rehearsal, just as it was sent, and no other is added or changed.
+spec fn adds_just(
+  before: State,
+  after: State,
+  bookings: [Booking],
+  user_id: Str,
+  place: Str,
+) -> Bool {
+  (every it in bookings {
+    any id: Text {
+      before.rehearsals.row(id) is none
+        and is_saved_as(after.rehearsals.row(id), it, user_id, place)
+    }
+  })
+    and every id: Text {
+      identical(after.rehearsals.row(id), before.rehearsals.row(id))
+        or (before.rehearsals.row(id) is none
+          and any it in bookings { is_saved_as(after.rehearsals.row(id), it, user_id, place) })
+    }
+}
+
+spec fn is_saved_as(row: Rehearsal?, booking: Booking, user_id: Str, place: Str) -> Bool {
+  row is some(it)
+    and it.section_id == booking.section_id
+    and it.slot == booking.slot
+    and identical(it.called, booking.called)
+    and it.leader_id == user_id
+    and it.place == place
+    and it.outcome is :booked
 }
 
 fn refusal_at(slot: Slot, refusal: CallError) -> CallError {
@@ -127,7 +209,7 @@ fn check_booking(
   }
 }
 
-spec fn may_book(
+pub spec fn may_book(
   db: State,
   user_id: Str,
   now: WallTime,

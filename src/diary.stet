@@ -49,14 +49,38 @@ pub fn diaries_on(
   that_day = db.rehearsals_on(day)
   var diaries = Map<Text, Diary>()
   for id, own in absences {
-    diaries[id] = Diary {
-      has_left: own.has_left,
-      busy: own.busy.filter(it => it.falls_on(day)).map(it => it.span),
-      rehearsing: that_day.filter(row => is_in_diary(row.1, id, since)).map(row => row.1.slot.span),
-    }
+    invariant every done, diary in diaries { is_diary_of(diary, db, done, day, since) }
+
+    diary = diary_from(own, that_day, id, day, since)
+    prove is_diary_of(diary, db, id, day, since)
+    diaries[id] = diary
   }
 
   diaries
+}
+
+fn diary_from(
+  own: Absences,
+  that_day: [(Text, Rehearsal)],
+  person_id: Str,
+  day: Date,
+  since: WallTime,
+) -> Diary {
+  claim every span: Span {
+    (result.availability(span) is :free)
+      == not (own.clash_with(Slot { day, span })
+        or that_day.any(
+          row => is_in_diary(row.1, person_id, since) and row.1.slot.span.overlaps(span)
+        ))
+  }
+
+  Diary {
+    has_left: own.has_left,
+    busy: own.busy.filter(it => it.falls_on(day)).map(it => it.span),
+    rehearsing: that_day
+      .filter(row => is_in_diary(row.1, person_id, since))
+      .map(row => row.1.slot.span),
+  }
 }
 
 // Other choreographers are shown a dancer's diary. So it only has a rehearsal that they came to

@@ -7,7 +7,7 @@ import ./diary {
   Absences, Availability, Diary, absences_of_all, are_all_absences, diaries_on, is_free,
 }
 import ./progress { SectionProgress, progress_in }
-import ./ranking { Candidate, Prospect, has_its_dancers, rank }
+import ./ranking { Candidate, Prospect, has_its_dancers, have_same_casts, rank }
 import ./rows { Section }
 import ./state { State }
 import ./studio_clock
@@ -104,7 +104,7 @@ export query plan(
   }
 }
 
-spec fn knows_who_is_free(db: State, candidate: Candidate, slot: Slot) -> Bool {
+pub spec fn knows_who_is_free(db: State, candidate: Candidate, slot: Slot) -> Bool {
   every it in candidate.dancers {
     (it.availability is :free) == is_free(db, it.member.id, slot)
   }
@@ -141,6 +141,16 @@ fn own_candidates(db: State, user_id: Str, only_piece_id: Str, now: WallTime) ->
 
 // Returns the section as it would stand if its whole cast were free.
 pub fn with_everyone(db: State, so_far: SectionProgress, now: WallTime) -> Candidate {
+  claim result.section_id == so_far.id and result.dancers.size == so_far.dancers.size
+  claim every i, it in so_far.dancers {
+    identical(result.dancers[i], Prospect {
+      member: it.member,
+      availability: :free,
+      lacking: it.lacking,
+      booked: it.booked,
+    })
+  }
+
   show_day = db.show_day(so_far.piece_id)
   booked = db.rehearsals_of(so_far.id).filter(row => row.1.counts_as_booked(show_day, now))
   Candidate {
@@ -170,6 +180,7 @@ pub fn during(
   take sections: List<Candidate>,
   diaries: Map<Text, Diary>,
 ) -> List<Candidate> {
+  claim have_same_casts(old sections, result)
   claim every section in result {
     every it in section.dancers {
       diaries.get(it.member.id) is some(diary) and it.availability == diary.availability(span)

@@ -35,11 +35,28 @@ pub fn progress_in(
   sections: [(Text, Section)],
   now: WallTime,
 ) -> List<SectionProgress> {
+  claim result.size == sections.size
+  claim every i, (id, section) in sections {
+    result[i].id == id
+      and if db.choreographs(user_id, section.piece_id) {
+        has_whole_cast(result[i], section)
+      } else {
+        every it in result[i].dancers { it.member.id == user_id }
+      }
+  }
+
   absences = absences_of_all(db, sections.flat_map(((_, section)) => {
     section.dancers.filter(id => access.may_see_record(db, user_id, section, id))
   }))
 
   sections.map(((id, section)) => progress_of(db, user_id, id, section, absences, now))
+}
+
+pub spec fn has_whole_cast(so_far: SectionProgress, section: Section) -> Bool {
+  (every it in so_far.dancers {
+    section.dancers.has(it.member.id)
+      and it.member.is_essential == section.essential.has(it.member.id)
+  }) and every id in section.dancers { so_far.dancers.any(it => it.member.id == id) }
 }
 
 // This has the whole cast for the section's choreographer, and for a dancer just themselves.
@@ -52,6 +69,7 @@ fn progress_of(
   now: WallTime,
 ) -> SectionProgress {
   proved require are_all_absences(absences, db)
+  claim result.id == id
   claim every it in result.dancers {
     it.member.id == user_id or db.pieces.row(section.piece_id)?.choreographer_id == user_id
   }

@@ -16,6 +16,17 @@ pub data Candidate {
   dancers: List<Prospect>,
 }
 
+// They differ at most in their dancers' figures, and in who is free.
+pub spec fn have_same_casts(before: [Candidate], after: [Candidate]) -> Bool {
+  before.size == after.size and every i in 0..after.size {
+    after[i].section_id == before[i].section_id
+      and after[i].dancers.size == before[i].dancers.size
+      and every j in 0..after[i].dancers.size {
+        identical(after[i].dancers[j].member, before[i].dancers[j].member)
+      }
+  }
+}
+
 // The minutes that its free dancers are short between them.
 pub fn Candidate.need(self) -> Int {
   claim result
