@@ -139,6 +139,21 @@ test "castmates can't tell whether a dancer came, or how much she has practiced"
   })
 }
 
+test "a castmate can't tell what a roll call has left a dancer booked for" with scenarios {
+  set_time_limit(10m)
+  two_worlds.run(play, worlds => {
+    Troupe { mara, ann, bo, opening, .. } = gather()
+    id = booked(mara, opening, on_march(1, "09:01", "23:00"), [ann, bo])
+    move_clock(5m)
+    _ = worlds.secretly_either(
+      owner: ann.client,
+      outsiders: [bo.client],
+      () => attendance_reply(mara, id, [(ann, 40), (bo, 20)]),
+      () => attendance_reply(mara, id, [(bo, 20)]),
+    )
+  })
+}
+
 // Mara can tell that Ann was called elsewhere for the last 15 minutes, and no more.
 test "the most that a dancer can be given doesn't tell whether she kept another call"
     with scenarios {

@@ -54,8 +54,8 @@ pub view ScheduleLines(piece_id: Str, schedule: Schedule) {
                   <span>{wording.hours(slot.span)}<small>{why_empty(gap)}</small></span>
                 </li>
                 :filled(booking) => {
-                  section =
-                    schedule.sections.first_where(it => it.id == booking.section_id) else continue
+                  section = schedule.sections.first_where(it => it.id == booking.section_id)
+                    else panic("a draft lists all of its piece's sections")
                   <li>
                     <label>
                       <input
