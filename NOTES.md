@@ -36,7 +36,7 @@ None.
 - A draft is for one current piece, and its last day can't be after the show day. Each chosen day's hours are cut into back-to-back times of the chosen length, and any remainder is dropped. It needs from 1 to 200 times, counting those that stay empty.
 - Earliest first, each time of a draft gets the piece's top-ranked section, counting the earlier lines as booked. It calls the essential dancers, and the free ones who are still short in that section. It stays empty, and says why, if it has begun, the clocks skip it, the choreographer isn't free, no section can go ahead, or those that can have no free dancer who is short.
 - A draft saves nothing, holds nobody's time, and stays as it was made until it's drafted again, even if its form is edited. Unticking a line changes who would still be short, and no other line. Drafting again ticks every line.
-- A draft's ticked lines are held to just the rules of a single booking. If any is refused, the message gives the earliest such day and time, and why.
+- A draft's ticked lines are held to just the rules of a single booking, so a show day that has moved since doesn't stop them. If any is refused, the message gives the earliest such day and time, and why.
 - A booking starts in the future, calls at least one dancer, and needs its choreographer to be free too. Free dancers who aren't essential can be left out, and called later.
 - If anyone who was chosen has stopped being free, the whole booking is refused, with their name.
 - A call stands if the dancer then becomes busy or leaves, even if they're essential. They and the choreographer are both shown the conflict, and the choreographer decides whether to cancel. A choreographer who becomes busy is only warned if they're on the call too.
