@@ -244,11 +244,7 @@ fn check_can_call(db: State, section: Section, dancer_id: Str, availability: Ava
 
 // Calls one more dancer, such as one who has become free since the booking.
 export mutation call(edit db: State, edit tx: Tx, id: Text, dancer_id: Text) {
-  rehearsal = access.own_rehearsal(db, tx.user_id, id)
-  if not rehearsal.is_upcoming(db.wall_time(tx.now)) {
-    fail calls.invalid("That rehearsal has begun, or has been canceled.")
-  }
-
+  rehearsal = own_upcoming(db, tx.user_id, db.wall_time(tx.now), id)
   if rehearsal.called.has(dancer_id) { return }
   section = access.own_section(db, tx.user_id, rehearsal.section_id)
 
@@ -256,6 +252,39 @@ export mutation call(edit db: State, edit tx: Tx, id: Text, dancer_id: Text) {
   db.rehearsals.remove(id)
   check_can_call(db, section, dancer_id, availability_of(db, dancer_id, rehearsal.slot))
   db.rehearsals.put(id, Rehearsal { ..rehearsal, called: rehearsal.called + [dancer_id] })
+}
+
+// Takes these dancers off one rehearsal's call, all or none, and ignores any who aren't on it. The
+// page names them even for its warning's button, since more may be busy than it has shown.
+export mutation release(edit db: State, edit tx: Tx, id: Text, dancer_ids: List<Text>) {
+  rehearsal = own_upcoming(db, tx.user_id, db.wall_time(tx.now), id)
+  section = access.own_section(db, tx.user_id, rehearsal.section_id)
+  released = rehearsal.called.filter(it => dancer_ids.has(it))
+  if released.is_empty() { return }
+  if released.first_where(it => section.essential.has(it)) is some(needed) {
+    fail calls.invalid(
+      "{db.name_of(needed)} is essential to {section.title}, so can't be released."
+    )
+  }
+
+  called = rehearsal.called.filter(it => not dancer_ids.has(it))
+  if called.is_empty() {
+    fail calls.invalid(
+      "Nobody would be left in this rehearsal. Call someone else first, or cancel it."
+    )
+  }
+
+  db.rehearsals.put(id, Rehearsal { ..rehearsal, called })
+}
+
+// Returns a rehearsal whose calls the user may still change.
+fn own_upcoming(db: State, user_id: Str, now: WallTime, id: Str) -> Rehearsal {
+  rehearsal = access.own_rehearsal(db, user_id, id)
+  if not rehearsal.is_upcoming(now) {
+    fail calls.invalid("That rehearsal has begun, or has been canceled.")
+  }
+
+  rehearsal
 }
 
 export mutation update_notice(

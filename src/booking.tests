@@ -220,7 +220,7 @@ test "a change of cast can't leave an upcoming rehearsal with nobody called" {
   })
 }
 
-fn called_to(leader: Member, id: Str) -> List<Text> {
+pub fn called_to(leader: Member, id: Str) -> List<Text> {
   leader.client.send(Server.rehearsals.one(id)).called.map(it => it.name)
 }
 

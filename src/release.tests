@@ -1,0 +1,239 @@
+// Releasing dancers from one rehearsal.
+import calls { CallErrorKind, Edit }
+import tasks
+import test_tabs { css }
+import server/scenarios { kill, move_clock, start }
+import ../share/times { march, on_march }
+import ./agenda
+import ./attendance { at_most, attend, practice_seen_by }
+import ./booking { booked, called_to, in_studio }
+import ./main { play }
+import ./people
+import ./pieces { titled }
+import ./planner
+import ./progress
+import ./rehearsals
+import ./sections { recast, saved_section }
+import ./troupe { Member, choreographer, dancer, director, section_for }
+import ./week
+
+with scenarios
+
+// Mara has called all of Finale for March 2 and March 4, from 18:00 to 19:00.
+//
+//     Undertow: Finale  120 minutes  Ann  Bo  Cy  Di*
+//     Ember: Solo        60 minutes  Ann      Cy
+data Evenings {
+  mara: Member,
+  theo: Member,
+  ann: Member,
+  bo: Member,
+  cy: Member,
+  di: Member,
+  undertow: Text,
+  finale: Text,
+  solo: Text,
+  tuesday: Text,
+  thursday: Text,
+}
+
+const all_four: List<Text> = ["Di", "Ann", "Bo", "Cy"]
+
+fn book_evenings() -> Evenings {
+  (mara, theo) = (choreographer("Mara"), choreographer("Theo"))
+  (ann, bo, cy, di) = (dancer("Ann"), dancer("Bo"), dancer("Cy"), dancer("Di"))
+  undertow = mara.client.send(Server.pieces.add(titled("Undertow")))
+  ember = theo.client.send(Server.pieces.add(titled("Ember")))
+  finale =
+    mara.client.send(Server.sections.add(undertow, section_for("Finale", 120, [di], [ann, bo, cy])))
+  solo = theo.client.send(Server.sections.add(ember, section_for("Solo", 60, [], [ann, cy])))
+  tuesday = booked(mara, finale, on_march(2, "18:00", "19:00"), [ann, bo, cy, di])
+  thursday = booked(mara, finale, on_march(4, "18:00", "19:00"), [ann, bo, cy, di])
+  Evenings { mara, theo, ann, bo, cy, di, undertow, finale, solo, tuesday, thursday }
+}
+
+fn release(leader: Member, id: Str, dancers: [Member]) {
+  leader.client.send(Server.booking.release(id, dancers.map(it => it.id)))
+}
+
+// Returns the ids of the rehearsals in someone's calls, which have to be those in their week.
+fn calls_of(member: Member) -> List<Text> {
+  ids = member.client.send(Server.agenda.mine()).upcoming.map(it => it.id)
+  entries = member.client.send(Server.week.mine(none)).flat_map(it => it.entries)
+  expect entries.filter(it => it.is_rehearsal).map(it => it.id) == ids
+  ids
+}
+
+// Returns each dancer's booked and short minutes, and Finale's figure in the ranking for March 11.
+fn standing(mara: Member, undertow: Str) -> (List<Text>, Int) {
+  finale = copy mara.client.send(Server.progress.of_piece(undertow))[0]
+  plan = mara.client.send(Server.planner.plan(march(11), 18 * 60, 60, ""))
+  (finale.dancers.map(it => "{it.member.name} {it.booked} {it.short}"), plan.offers[0].need)
+}
+
+test "it's as if a released dancer had never been called, until they're called again" {
+  play(() => {
+    Evenings { mara, cy, undertow, finale, tuesday, thursday, .. } = book_evenings()
+    (before, cast) = (standing(mara, undertow), saved_section(mara, undertow, finale))
+    expect before == (["Di 120 0", "Ann 120 0", "Bo 120 0", "Cy 120 0"], 0)
+
+    release(mara, tuesday, [cy])
+    expect called_to(mara, tuesday) == ["Di", "Ann", "Bo"] and called_to(mara, thursday) == all_four
+    rest = mara.client.send(Server.rehearsals.uncalled(tuesday))
+    expect rest.map(it => (it.member.name, it.is_free)) == [("Cy", true)]
+    expect calls_of(cy) == [thursday] and saved_section(mara, undertow, finale) == cast
+    expect standing(mara, undertow) == (["Di 120 0", "Ann 120 0", "Bo 120 0", "Cy 60 60"], 60)
+
+    mara.client.send(Server.booking.call(tuesday, cy.id))
+    expect called_to(mara, tuesday) == all_four and calls_of(cy) == [tuesday, thursday]
+    expect standing(mara, undertow) == before
+  })
+}
+
+test "another choreographer can have a released dancer's time" {
+  play(() => {
+    Evenings { mara, theo, cy, solo, tuesday, .. } = book_evenings()
+    (overlapping, taken) = (on_march(2, "18:30", "19:30"), "Cy is in another rehearsal then.")
+    expect booked(theo, solo, overlapping, [cy]) fails e and e.message == taken
+    release(mara, tuesday, [cy])
+    _ = booked(theo, solo, overlapping, [cy])
+    expect mara.client.send(Server.booking.call(tuesday, cy.id)) fails e and e.message == taken
+
+    // If Cy comes anyway, only the first half hour is left to give.
+    move_clock(35h)
+    expect attend(mara, tuesday, [(cy, 31)]) fails e and e.message == at_most("Cy", "30 minutes")
+  })
+}
+
+test "a released dancer isn't absent, and can still be marked present" with test_tabs {
+  play(() => {
+    Evenings { mara, ann, bo, cy, di, undertow, tuesday, .. } = book_evenings()
+    release(mara, tuesday, [bo])
+    move_clock(34h)
+    attend(mara, tuesday, [(ann, 60), (cy, 60), (di, 60)])
+    expect bo.client.open_tab("/").texts(css(".missed .badge")) == ["Not called · 60 min"]
+    attend(mara, tuesday, [(ann, 60), (bo, 60), (cy, 60), (di, 60)])
+    expect practice_seen_by(bo, undertow) == ["Bo 60"]
+  })
+}
+
+test "only its own choreographer releases anyone, and only while a rehearsal is upcoming" {
+  play(() => {
+    Evenings { mara, theo, bo, tuesday, thursday, .. } = book_evenings()
+    for (member, kind) in [
+      (theo, CallErrorKind.not_found),
+      (bo, CallErrorKind.forbidden),
+      (director(), CallErrorKind.not_found),
+    ] {
+      expect release(member, tuesday, [bo]) fails e and e.kind == kind
+    }
+
+    mara.client.send(Server.booking.cancel(thursday))
+    move_clock(33h)
+    for id in [tuesday, thursday] {
+      expect release(mara, id, [bo]) fails e
+        and e.message == "That rehearsal has begun, or has been canceled."
+      expect called_to(mara, id) == all_four
+    }
+  })
+}
+
+test "she can release someone once she's demoted, with the piece archived, or at the last minute" {
+  play(() => {
+    Evenings { mara, bo, undertow, tuesday, .. } = book_evenings()
+    match each("demoted", "archived", "17:59") {
+      "demoted" => director().client.send(Server.people.set_role(mara.id, :dancer))
+      "archived" => mara.client.send(Server.pieces.set_archived(undertow, true))
+      else => move_clock(32h + 59m)
+    }
+
+    release(mara, tuesday, [bo])
+    expect called_to(mara, tuesday) == ["Di", "Ann", "Cy"]
+  })
+}
+
+test "releasing someone who isn't called does nothing, and a release outlasts a restart and a recast" {
+  play(() => {
+    Evenings { mara, theo, ann, bo, cy, di, undertow, finale, tuesday, .. } = book_evenings()
+    release(mara, tuesday, [bo])
+    once = mara.client.send(Server.rehearsals.one(tuesday))
+    expect once.called.map(it => it.name) == ["Di", "Ann", "Cy"]
+    mara.client.send(
+      Server.booking.release(tuesday, each([bo.id], [bo.id, bo.id, theo.id, "nobody"], []))
+    )
+    kill()
+    start([])
+    recast(mara, undertow, finale, section_for("Finale", 90, [di], [ann, bo, cy]))
+    expect mara.client.send(Server.rehearsals.one(tuesday)) == once
+  })
+}
+
+test "a release is refused whole if it has an essential dancer, or would leave nobody called" {
+  play(() => {
+    Evenings { mara, theo, ann, bo, cy, di, solo, tuesday, .. } = book_evenings()
+    expect release(mara, tuesday, [bo, di]) fails e
+      and e.message == "Di is essential to Finale, so can't be released."
+    expect called_to(mara, tuesday) == all_four
+
+    id = booked(theo, solo, on_march(3, "18:00", "19:00"), [ann, cy])
+    nobody_left = "Nobody would be left in this rehearsal. Call someone else first, or cancel it."
+    expect release(theo, id, [ann, cy]) fails e and e.message == nobody_left
+    release(theo, id, [ann])
+    expect release(theo, id, [cy]) fails e and e.message == nobody_left
+    expect called_to(theo, id) == ["Cy"]
+  })
+}
+
+test "a choreographer who releases herself still leads the rehearsal" {
+  play(() => {
+    Evenings { mara, di, undertow, finale, tuesday, thursday, .. } = book_evenings()
+    recast(mara, undertow, finale, section_for("Finale", 120, [di], [mara]))
+    mara.client.send(Server.booking.call(tuesday, mara.id))
+    release(mara, tuesday, [mara])
+    expect called_to(mara, tuesday) == ["Di"] and calls_of(mara) == [tuesday, thursday]
+  })
+}
+
+// ## At the same moment
+
+test "of two releases that would leave nobody between them, exactly one succeeds" {
+  play(() => {
+    Evenings { theo, ann, cy, solo, .. } = book_evenings()
+    id = booked(theo, solo, on_march(3, "18:00", "19:00"), [ann, cy])
+    simulate(only: [], () => {
+      (first, second) = tasks.all(
+        () => theo.client.post_call(Server.booking.release(id, [ann.id])),
+        () => theo.client.post_call(Server.booking.release(id, [cy.id])),
+      )
+
+      if first.status() == 200 {
+        expect second.contains("Nobody would be left") and called_to(theo, id) == ["Cy"]
+      } else {
+        expect first.contains("Nobody would be left") and called_to(theo, id) == ["Ann"]
+      }
+    })
+  })
+}
+
+test "a dancer who is released, made essential and booked by another at once has one call then" {
+  play(() => {
+    Evenings { mara, theo, ann, bo, cy, di, undertow, finale, solo, tuesday, .. } = book_evenings()
+    was = saved_section(mara, undertow, finale).details
+    needing_cy = Edit.of(was, section_for("Finale", 120, [cy, di], [ann, bo]))
+    rival = Server.booking.book(solo, on_march(2, "18:30", "19:30"), [cy.id], in_studio)
+    simulate(only: [], () => {
+      (_, recasting, booking) = tasks.all(
+        () => mara.client.post_call(Server.booking.release(tuesday, [cy.id])),
+        () => mara.client.post_call(Server.sections.update(finale, needing_cy)),
+        () => theo.client.post_call(rival),
+      )
+
+      listed = cy.client.send(Server.agenda.mine()).upcoming.map(it => it.section)
+      if recasting.status() == 200 {
+        expect booking.contains("Cy is in another rehearsal") and listed == ["Finale", "Finale"]
+      } else {
+        expect recasting.contains("Cy isn't free") and listed == ["Solo", "Finale"]
+      }
+    })
+  })
+}
