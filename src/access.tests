@@ -181,7 +181,7 @@ test "a castmate can't tell that a dancer is busy" with scenarios {
   two_worlds.run(play, worlds => {
     Troupe { mara, ann, bo, undertow, opening, .. } = gather()
     recast(mara, undertow, opening, section_for("Opening", 120, [], [ann, bo]))
-    _ = booked(mara, opening, on_march(2, "16:00", "17:00"), [ann, bo])
+    with_her = booked(mara, opening, on_march(2, "16:00", "17:00"), [ann, bo])
     without_her = booked(mara, opening, on_march(2, "17:00", "18:00"), [bo])
     bo.client.send(Server.busy.add(once(3, "10:00", "11:00")))
     _ = worlds.secretly(
@@ -197,6 +197,7 @@ test "a castmate can't tell that a dancer is busy" with scenarios {
     _ = bo.client.post_call(Server.booking.book_all([line], ""))
     _ = bo.client.post_call(Server.schedule.draft(undertow, usual()))
     _ = bo.client.post_call(Server.booking.call(without_her, ann.id))
+    _ = bo.client.post_call(Server.booking.release(with_her, [ann.id]))
     was = saved_section(bo, undertow, opening).details
     needing_her = Edit.of(was, section_for("Opening", 120, [ann], [bo]))
     _ = bo.client.post_call(Server.sections.update(opening, needing_her))
@@ -236,7 +237,8 @@ fn set_up_piece(name: Str) -> Customer {
     maker.client.send(Server.sections.add(piece, section_for("Duet of {name}", 60, [lead, maker])))
   recast(maker, piece, duet, section_for("Duet of {name}", 75, [lead, maker]))
   recast(maker, piece, duet, section_for("Duet of {name}", 90, [lead], [maker]))
-  _ = booked(maker, duet, on_march(9, "16:00", "17:00"), [lead])
+  ahead = booked(maker, duet, on_march(9, "16:00", "17:00"), [lead, maker])
+  maker.client.send(Server.booking.release(ahead, [maker.id]))
   drafted = maker.client.send(Server.schedule.draft(piece, usual()))
   maker.client.send(Server.booking.book_all(bookings_in(drafted), "Hall of {name}"))
   today = maker.client.send(Server.account.me()).now

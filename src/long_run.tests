@@ -91,6 +91,22 @@ test "a longer run has drafts that are booked, and stale ones that are refused" 
   })
 }
 
+// A long run seldom has an upcoming rehearsal with a dancer to spare, so here there are more
+// bookings.
+test "releases, among all the other steps, agree with the model" (seed: u32) {
+  set_time_limit(10m)
+  play(() => { _ = run_of_releases(seed, 20) })
+}
+
+test "a longer run has releases that are refused, and ones that take somebody off a call" {
+  set_time_limit(10m)
+  play(() => {
+    outcomes = run_of_releases(1, 200)
+    expect outcomes.count(it => it == "release false") >= 5
+    expect outcomes.count(it => it == "released somebody") >= 5
+  })
+}
+
 const names: List<Text> = ["Ann", "Bo", "Cy", "Mara", "Theo"]
 
 // `section_ids` and `rehearsal_ids` are in the order of the model's parts and sessions.
@@ -126,6 +142,20 @@ fn run_of_drafts(seed: u32, drafts: Int) -> List<Text> {
 
     if run.one_in(4) { run.move_show(edit show_rng) }
     run.draft()
+    run.compare()
+  }
+
+  run.outcomes
+}
+
+fn run_of_releases(seed: u32, rounds: Int) -> List<Text> {
+  var run = begin_run(seed)
+  for _ in 0..rounds {
+    for _ in 0..3 { run.step() }
+
+    run.book()
+    run.call()
+    run.release()
     run.compare()
   }
 
@@ -343,6 +373,18 @@ fn Run.call(edit self) {
   request = Server.booking.call(@rehearsal_ids[at], @members[person].id)
   server = is_accepted(() => @members[actor].client.send(request))
   @agree("call", server, not @model.gone.has(actor) and @model.call(actor, at, person))
+}
+
+// It's usually from a rehearsal that's still to come, and has somebody to spare.
+fn Run.release(edit self) {
+  likely = @model.sessions.find_last_where(it => it.hours.from > @model.now and it.called.size > 1)
+  at = (if @one_in(4) { @recent_session(3) } else { likely }) else return
+  session = copy @model.sessions[at]
+  (actor, people) = (@actor_for(session.part), @some_of(session.called, 50) + @some_of(names, 10))
+  request = Server.booking.release(@rehearsal_ids[at], @members_named(people).map(it => it.id))
+  server = is_accepted(() => @members[actor].client.send(request))
+  @agree("release", server, not @model.gone.has(actor) and @model.release(actor, at, people))
+  if @model.sessions[at].called != session.called { @outcomes.push("released somebody") }
 }
 
 fn Run.cancel(edit self) {

@@ -117,6 +117,20 @@ pub fn Model.call(edit self, actor: Str, at: Int, person: Str) -> Bool {
   true
 }
 
+pub fn Model.release(edit self, actor: Str, at: Int, people: [Text]) -> Bool {
+  session = copy @sessions[at]
+  if actor != @leader(session) or not @is_upcoming(session) { return false }
+  var called = copy session.called
+  for person in people {
+    place = called.find(person) else continue
+    if called.size == 1 or @parts[session.part].casting.essential.has(person) { return false }
+    _ = called.remove(place)
+  }
+
+  @sessions[at].called = called
+  true
+}
+
 pub fn Model.cancel(edit self, actor: Str, at: Int) -> Bool {
   if actor != @leader(@sessions[at]) or @sessions[at].came is not none { return false }
   @sessions[at].is_canceled = true
