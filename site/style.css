@@ -51,6 +51,9 @@ h1, h2, h3, p, .ticks label { overflow-wrap: anywhere }
 .facts { flex-wrap: wrap; gap: .5rem 1.5rem; font-size: 1.05rem }
 .facts > .row { flex: none; max-width: 100%; gap: .5rem }
 .note { white-space: pre-line }
+.conflicts > .alert { flex: 1 1 16rem; margin: 0 }
+.list.called li { align-items: center }
+.list.called .dancer { display: inline-block; overflow-wrap: anywhere }
 .sheet, .sheet + p { margin-block: 0 }
 .sheet li { align-items: center; min-height: 3.25rem; padding-block: .25rem }
 .sheet label { flex: 1 }

@@ -2,6 +2,7 @@ import test_tabs { css }
 import server/scenarios { wait }
 import ../share/times { on_march }
 import ./account { joined_at, signed_in }
+import ./agenda
 import ./attendance { practice_seen_by }
 import ./booking { booked }
 import ./busy { once }
@@ -71,6 +72,27 @@ test "a choreographer tells two Anns apart by their addresses, from casting to t
   })
 }
 
+test "a choreographer tells two Anns apart in the warning, and when she releases one" {
+  play(() => {
+    (mara, first, bo) = (choreographer("Mara"), dancer("Ann"), dancer("Bo"))
+    second = newcomer("Ann", "ann.k@example.org")
+    (ann, ann_k) = ("Ann (ann@example.com)", "Ann (ann.k@example.org)")
+    piece = mara.client.send(Server.pieces.add(titled("Undertow")))
+    cast = [copy first, copy second, copy bo]
+    opening = mara.client.send(Server.sections.add(piece, section_for("Opening", 60, [], cast)))
+    id = booked(mara, opening, on_march(2, "18:00", "19:00"), cast)
+    first.client.send(Server.busy.add(once(2, "18:00", "19:00")))
+
+    tab = mara.client.open_tab("/rehearsals/{id}")
+    expect tab.texts(css(".called .dancer")) == [ann, ann_k, "Bo"]
+    tab.click("Release {ann_k}")
+    expect second.client.send(Server.agenda.mine()).upcoming.is_empty()
+    expect tab.texts(css(".called .dancer")) == [ann, "Bo"] and tab.is_visible("Call {ann_k}")
+    expect tab.texts(css(".alert")) == ["{ann} can no longer come."]
+    expect not bo.client.open_tab("/rehearsals/{id}").screen().contains("@")
+  })
+}
+
 // Two names, and whether they count as one.
 const spellings: List<(Text, Text, Bool)> = [
   ("Ann Lee", "Ann Lee", true),
@@ -104,7 +126,8 @@ test "wherever one of a cast is chosen, their address is shown just if another h
     tab.click("Book Opening")
     expect addresses_in(tab.texts(css(".ticks label"))) == both.filter(it => it == "one")
     tab.visit("/rehearsals/{id}")
-    expect addresses_in(tab.texts(css(".list li"))) == both.filter(it => it == "other")
+    expect addresses_in(tab.texts(css(".called li"))) == both.filter(it => it == "one")
+    expect addresses_in(tab.texts(css(".uncalled li"))) == both.filter(it => it == "other")
 
     // The one who was called stays on the sheet after leaving the cast.
     wait(1h)

@@ -1,12 +1,13 @@
 // Releasing dancers from one rehearsal.
 import calls { CallErrorKind, Edit }
 import tasks
-import test_tabs { css }
-import server/scenarios { kill, move_clock, start }
+import test_tabs { BrowserTab, css }
+import server/scenarios { kill, move_clock, start, wait }
 import ../share/times { march, on_march }
 import ./agenda
 import ./attendance { at_most, attend, practice_seen_by }
 import ./booking { booked, called_to, in_studio }
+import ./busy { once }
 import ./main { play }
 import ./people
 import ./pieces { titled }
@@ -156,15 +157,15 @@ test "releasing someone who isn't called does nothing, and a release outlasts a 
   play(() => {
     Evenings { mara, theo, ann, bo, cy, di, undertow, finale, tuesday, .. } = book_evenings()
     release(mara, tuesday, [bo])
-    once = mara.client.send(Server.rehearsals.one(tuesday))
-    expect once.called.map(it => it.name) == ["Di", "Ann", "Cy"]
+    after_one = mara.client.send(Server.rehearsals.one(tuesday))
+    expect after_one.called.map(it => it.name) == ["Di", "Ann", "Cy"]
     mara.client.send(
       Server.booking.release(tuesday, each([bo.id], [bo.id, bo.id, theo.id, "nobody"], []))
     )
     kill()
     start([])
     recast(mara, undertow, finale, section_for("Finale", 90, [di], [ann, bo, cy]))
-    expect mara.client.send(Server.rehearsals.one(tuesday)) == once
+    expect mara.client.send(Server.rehearsals.one(tuesday)) == after_one
   })
 }
 
@@ -235,5 +236,110 @@ test "a dancer who is released, made essential and booked by another at once has
         expect recasting.contains("Cy isn't free") and listed == ["Solo", "Finale"]
       }
     })
+  })
+}
+
+// ## Through the page
+
+fn make_busy(dancers: [Member]) {
+  for member in dancers {
+    member.client.send(Server.busy.add(once(2, "18:30", "20:00")))
+  }
+}
+
+fn shown_as_called(tab: BrowserTab) -> List<Text> { tab.texts(css(".called .dancer")) }
+
+test "a dancer who is released moves to the other list, and can be called back" with test_tabs {
+  play(() => {
+    Evenings { mara, cy, tuesday, .. } = book_evenings()
+    (tab, own) = (mara.client.open_tab("/rehearsals/{tuesday}"), cy.client.open_tab("/"))
+    expect tab.texts(css(".called li"))
+      == ["Di ★ Essential, so can't be released", "Ann Release", "Bo Release", "Cy Release"]
+    tab.click("Release Cy")
+    expect shown_as_called(tab) == ["Di ★", "Ann", "Bo"]
+    expect tab.texts(css(".uncalled li")) == ["Cy Free then Call"]
+    wait(5s)
+    expect own.texts(css(".upcoming .date-tile b")) == ["Mar 4"]
+    tab.click("Call Cy")
+    expect shown_as_called(tab) == ["Di ★", "Ann", "Bo", "Cy"] and not tab.is_visible("Not called")
+  })
+}
+
+test "one press releases those whom the warning names, whatever the network does" with test_tabs {
+  play(() => {
+    Evenings { mara, ann, bo, tuesday, thursday, .. } = book_evenings()
+    make_busy([ann, bo])
+    tab = mara.client.open_tab("/rehearsals/{tuesday}")
+    expect tab.texts(css(".alert")) == ["Ann and Bo can no longer come."]
+    tab.set_network(each(:ok, :lost_request(1), :lost_reply(1), :repeat(5s)))
+    tab.click("Release them")
+    wait(45s)
+    expect shown_as_called(tab) == ["Di ★", "Cy"] and tab.count(css(".alert")) == 0
+    expect tab.texts(css(".uncalled li")) == ["Ann Not free then", "Bo Not free then"]
+    expect called_to(mara, thursday) == all_four
+    for member in [mara, ann, bo] {
+      expect member.client.send(Server.agenda.mine()).upcoming.all(it => it.conflicts.is_empty())
+    }
+  })
+}
+
+test "the press doesn't release a dancer whom the warning hadn't named yet" with test_tabs {
+  play(() => {
+    Evenings { mara, ann, bo, tuesday, .. } = book_evenings()
+    make_busy([ann])
+    tab = mara.client.open_tab("/rehearsals/{tuesday}")
+    tab.set_network(:offline)
+    make_busy([bo])
+    expect tab.texts(css(".alert")) == ["Ann can no longer come."]
+    tab.click("Release them")
+    tab.set_network(:ok)
+    wait(45s)
+    expect shown_as_called(tab) == ["Di ★", "Bo", "Cy"]
+    expect tab.texts(css(".alert")) == ["Bo can no longer come."]
+  })
+}
+
+test "the press releases a dancer who has left, but an essential one stays in the warning"
+    with test_tabs {
+  play(() => {
+    Evenings { mara, bo, di, tuesday, .. } = book_evenings()
+    make_busy([di])
+    director().client.send(Server.people.set_disabled(bo.id, true))
+    tab = mara.client.open_tab("/rehearsals/{tuesday}")
+    expect tab.texts(css(".alert")) == ["Di (essential) and Bo can no longer come."]
+    tab.click("Release those who aren't essential")
+    expect shown_as_called(tab) == ["Di ★", "Ann", "Cy"]
+    expect tab.texts(css(".conflicts")) == ["Di (essential) can no longer come."]
+  })
+}
+
+test "if the warning names everyone called, the press says why it's refused" with test_tabs {
+  play(() => {
+    Evenings { theo, ann, cy, solo, .. } = book_evenings()
+    id = booked(theo, solo, on_march(2, "19:00", "20:00"), [ann, cy])
+    make_busy([ann, cy])
+    tab = theo.client.open_tab("/rehearsals/{id}")
+    tab.click("Release them")
+    expect tab.screen().contains("Nobody would be left in this rehearsal.")
+    expect shown_as_called(tab) == ["Ann", "Cy"]
+  })
+}
+
+test "only the choreographer is offered a release, until the rehearsal begins or is canceled"
+    with test_tabs {
+  play(() => {
+    Evenings { mara, bo, tuesday, thursday, .. } = book_evenings()
+    make_busy([bo])
+    own = bo.client.open_tab("/rehearsals/{tuesday}")
+    expect own.is_visible("You're busy then. Talk to Mara.")
+      and not own.screen().contains("Release")
+    own.close()
+
+    mara.client.send(Server.booking.cancel(thursday))
+    move_clock(33h)
+    tab = mara.client.open_tab("/rehearsals/{tuesday}")
+    expect tab.is_visible("Bo can no longer come.") and not tab.screen().contains("Release")
+    tab.visit("/rehearsals/{thursday}")
+    expect tab.is_visible("Canceled") and not tab.screen().contains("Release")
   })
 }

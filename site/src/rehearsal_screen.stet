@@ -6,8 +6,8 @@ import ../../src/attendance
 import ../../src/booking
 import ../../src/rehearsals { RehearsalInfo }
 import ./attendance_form { AttendanceForm }
+import ./call_editor { CallEditor }
 import ./layout { Field, Shell }
-import ./namesakes { labels_for }
 import ./parts { DancerChip, StatusBadge, conflict_warning }
 import ./wording
 
@@ -41,6 +41,10 @@ view RehearsalScreen(id: Text) at "/rehearsals/{id}" in Shell {
   if not @rehearsal.notice.note.is_blank() {
     <blockquote class="note">{@rehearsal.notice.note}</blockquote>
   }
+  if @rehearsal.is_mine and @rehearsal.status is :upcoming {
+    <CallEditor rehearsal={@rehearsal}/>
+    return
+  }
   if conflict_warning(@rehearsal) is some(warning) { <p class="alert warning">{warning}</p> }
   if @rehearsal.status is :under_way | :held and not @rehearsal.has_ended {
     <p class="alert">"This rehearsal's minutes will count when it ends."</p>
@@ -72,40 +76,6 @@ view CallList(rehearsal: RehearsalInfo) {
       for member in rehearsal.called { <DancerChip member={member}/> }
     </div>
   </section>
-  if rehearsal.is_mine and rehearsal.status is :upcoming { <NotCalled rehearsal={rehearsal}/> }
-}
-
-view NotCalled(rehearsal: RehearsalInfo) {
-  live rest = Server.rehearsals.uncalled(rehearsal.id)
-  live cast = rehearsal.called + (@rest else []).map(it => it.member)
-  live labels = labels_for(@cast.map(it => it.id))
-
-  if @rest is some(rest) and not rest.is_empty() {
-    <section class="compact">
-      <h2>"Not called"</h2>
-      <ul class="list">
-        for dancer in rest key dancer.member.id {
-          label = @labels.label(dancer.member.id, dancer.member.name)
-          <li>
-            <div>
-              {label}
-              <small>
-                if dancer.is_free { "Free then" } else { "Not free then" }
-              </small>
-            </div>
-            if dancer.is_free {
-              <button
-                aria-label="Call {label}"
-                on.click={await Server.booking.call(rehearsal.id, dancer.member.id)}
-              >
-                "Call"
-              </button>
-            }
-          </li>
-        }
-      </ul>
-    </section>
-  }
 }
 
 view Changes(rehearsal: RehearsalInfo) {
