@@ -10,7 +10,7 @@ import ./diary {
 import ./rows { Cast, Label, Note, Rehearsal, Section }
 import ./rules { has_no_new_clash, is_cast }
 import ./state { State }
-import ./studio_clock { day_and_time }
+import ./studio_clock { clock_digits, day_in_full }
 
 pub const max_times = 200  // in one draft
 
@@ -162,9 +162,12 @@ spec fn is_saved_as(row: Rehearsal?, booking: Booking, user_id: Str, place: Str)
     and it.outcome is :booked
 }
 
+// Only the page knows how its reader writes a time, so that's sent as a value for it to replace.
 fn refusal_at(slot: Slot, refusal: CallError) -> CallError {
-  when = day_and_time(slot.day, slot.span.from)
-  CallError { ..refusal, message: "Nothing was booked. {when}: {refusal.message}" }
+  CallError { ..refusal, message: `Nothing was booked. {day} at {time}: {why}` }
+    .with_value("day", day_in_full(slot.day))
+    .with_value("time", clock_digits(slot.span.from))
+    .with_value("why", refusal.message)
 }
 
 fn Booking.rehearsal(self, leader_id: Str, notice: Notice) -> Rehearsal {

@@ -1,5 +1,5 @@
 import tasks
-import test_tabs { BrowserTab, css }
+import test_tabs { BrowserTab, css, open_blank_tab }
 import server/scenarios { move_clock, wait }
 import ../share/times { march, on_march, time_at }
 import ./agenda
@@ -246,6 +246,11 @@ test "only a piece's choreographer drafts it or books the draft, even once she's
 
 fn open_usual_draft(mara: Member, undertow: Str) -> BrowserTab {
   tab = mara.client.open_tab("/pieces/{undertow}")
+  draft_as_usual(tab)
+  tab
+}
+
+fn draft_as_usual(tab: BrowserTab) {
   tab.click("Draft a schedule")
   expect tab.value("First day") == "2027-03-01" and tab.value("Last day") == "2027-03-12"
   tab.click("Tue")
@@ -254,7 +259,6 @@ fn open_usual_draft(mara: Member, undertow: Str) -> BrowserTab {
   tab.type("To", "20:30")
   tab.type("Place", "Studio A")
   tab.click("Draft")
-  tab
 }
 
 test "a draft is booked by one press, once, whatever the network does" with test_tabs {
@@ -314,7 +318,7 @@ test "a stale draft books nothing, and can be unticked or drafted again" with te
     wait(2m)
     tab.click("Book 5 rehearsals")
     refusal =
-      "Nothing was booked. Tuesday, March 9, 2027 at 18:00: Cy is in another rehearsal then."
+      "Nothing was booked. Tuesday, March 9, 2027 at 6:00 PM: Cy is in another rehearsal then."
     expect tab.is_visible(refusal)
     expect mara.client.send(Server.rehearsals.of_piece(undertow)).is_empty()
 
@@ -329,6 +333,27 @@ test "a stale draft books nothing, and can be unticked or drafted again" with te
       tab.click("Book 5 rehearsals")
       expect who_is_short(mara, undertow).is_empty()
     }
+  })
+}
+
+// Her title for the section is given as she wrote it, though it looks like a time and a
+// placeholder.
+test "a refusal writes its time as the lines do, in the reader's format" with test_tabs {
+  (language, start) = each(("en-US", "6:00 PM"), ("en-GB", "18:00"))
+  play(() => {
+    Season { mara, ann, bo, cy, undertow, duet, .. } = begin_season()
+    mara.client.open_tab("/", browser: "laptop").close()  // This signs that browser in.
+    tab = open_blank_tab(browser: "laptop")
+    tab.set_language(language)
+    tab.visit("/pieces/{undertow}")
+    draft_as_usual(tab)
+    expect tab.texts(css(".lines li"))[4].starts_with("{start} – ")
+    tab.click(css(".lines input[aria-label*='4'][aria-label$='Duet']"))
+    recast(mara, undertow, duet, section_for(`18:00 {time}`, 90, [ann, bo, cy]))
+    tab.click("Book 4 rehearsals")
+    expect tab.is_visible(
+      "Nothing was booked. Tuesday, March 9, 2027 at {start}: 18:00 \{time} can't be booked without Ann."
+    )
   })
 }
 

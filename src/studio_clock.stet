@@ -44,6 +44,11 @@ pub fn skipped_on(zone_name: Text?, day: Date) -> List<Span> {
 
 // Gives "Tuesday, March 9, 2027 at 18:00". The midnight that ends a day is 24:00.
 pub fn day_and_time(day: Date, minute: Minute) -> Text {
-  date = zone.format("%A, %B %-d, %Y", day.start_of_day())
-  "{date} at {(minute / 60).zero_pad(2)}:{(minute % 60).zero_pad(2)}"
+  "{day_in_full(day)} at {clock_digits(minute)}"
+}
+
+pub fn day_in_full(day: Date) -> Text { zone.format("%A, %B %-d, %Y", day.start_of_day()) }
+
+pub fn clock_digits(minute: Minute) -> Text {
+  "{(minute / 60).zero_pad(2)}:{(minute % 60).zero_pad(2)}"
 }

@@ -1,8 +1,10 @@
 // A draft's lines, who would still be short after the ticked ones, and the button that books them.
+import calls { CallError, RefusalBody }
+import json
 import router
-import time { Date }
+import time { Date, TimeOfDay }
 import widgets/toasts
-import ../../share/times { Slot }
+import ../../share/times { Slot, minute_of }
 import ../../src/booking { Booking }
 import ../../src/progress { SectionProgress }
 import ../../src/schedule { Gap, Line, Schedule }
@@ -86,7 +88,9 @@ pub view ScheduleLines(piece_id: Str, schedule: Schedule) {
     <form
       class="card stack verdict"
       on.submit={
-        await Server.booking.book_all(@ticked, schedule.place)
+        await Server.booking.book_all(@ticked, schedule.place) catch refusal {
+          fail with_readers_time(refusal)
+        }
         toasts.show("Booked. The dancers can see their calls.", kind: :success)
         router.push("/pieces/{piece_id}?tab=rehearsals")
       }
@@ -108,6 +112,20 @@ pub view ScheduleLines(piece_id: Str, schedule: Schedule) {
       </footer>
     </form>
   </div>
+}
+
+// Writes the time in a refusal as the lines do. This reads the reply itself, since the error that a
+// page catches comes without its `template`.
+fn with_readers_time(refusal: CallError) -> CallError {
+  reply = refusal.reply else return refusal
+  var template = json.try_decode<RefusalBody>(reply)?.template else return refusal
+  for edit value in template.values {
+    if value.0 == "time" and TimeOfDay.parse(value.1) is some(start) {
+      value.1 = wording.clock(minute_of(start))
+    }
+  }
+
+  CallError { ..refusal, message: template.filled() }
 }
 
 fn by_day(lines: [Line]) -> Map<Date, List<Line>> {
