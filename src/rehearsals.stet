@@ -151,12 +151,15 @@ pub data RehearsalRow {
 
 pub RehearsalRow is fields.Fields
 
+// Those that haven't ended come first, soonest first, and then the rest, latest first.
 export query of_piece(user: User, db: State, now: Now, piece_id: Text) -> List<RehearsalRow> {
   _ = access.visible_piece(db, user.id, piece_id)
   clock = db.wall_time(now)
-  db.sections_of(piece_id).flat_map(((section_id, section)) => {
+  rows = db.sections_of(piece_id).flat_map(((section_id, section)) => {
     db.rehearsals_of(section_id).map(((id, rehearsal)) => row_for(id, rehearsal, section, clock))
   })
+
+  rows.sorted_by(it => if it.slot.has_ended(clock) { (1, -it.starts) } else { (0, it.starts) })
 }
 
 fn row_for(id: Str, rehearsal: Rehearsal, section: Section, now: WallTime) -> RehearsalRow {

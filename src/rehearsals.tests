@@ -1,4 +1,4 @@
-import test_tabs { css }
+import test_tabs { BrowserTab, css }
 import server/scenarios { becomes_true, move_clock, wait }
 import ../share/times { march, on_march }
 import ./attendance { at_most, attend, practice_seen_by }
@@ -86,7 +86,7 @@ test "a choreographer who dances in their own section is free to be called to it
   })
 }
 
-test "a piece lists its own rehearsals, latest first" {
+test "a piece lists its own rehearsals, with one that's under way first" {
   play(() => {
     Troupe { mara, theo, ann, bo, cy, undertow, opening, duet, solo, .. } = gather()
     _ = booked(mara, opening, on_march(10, "16:00", "17:00"), [ann])
@@ -97,10 +97,53 @@ test "a piece lists its own rehearsals, latest first" {
     tab = mara.client.open_tab("/pieces/{undertow}")
     tab.click("Rehearsals")
     expect tab.texts(css("tbody td")).chunks(5).map(cells => cells.join(" | ")) == [
-      "Wed, Mar 10, 4:00 PM – 5:00 PM | Opening | Studio A | 1 | Upcoming",
       "Mon, Mar 1, 11:30 AM – 12:30 PM | Duet | Studio A | 2 | Under way",
+      "Wed, Mar 10, 4:00 PM – 5:00 PM | Opening | Studio A | 1 | Upcoming",
       "Mon, Mar 1, 10:00 AM – 11:00 AM | Opening | Studio A | 3 | Needs attendance",
     ]
+  })
+}
+
+// Returns the day of each rehearsal in a piece's table, such as "Mar 2".
+fn days_listed(tab: BrowserTab) -> List<Text> {
+  tab.texts(css(".rehearsals .row-link")).map(it => Text(it.split(',').list()[1].trim()))
+}
+
+test "until they're sorted, those to come are listed soonest first, and then the rest latest first" {
+  play(() => {
+    Troupe { mara, ann, undertow, opening, .. } = gather()
+    for day in [2, 4, 11, 9] {
+      _ = booked(mara, opening, on_march(day, "18:00", "19:00"), [ann])
+    }
+
+    move_clock(24h * 4)
+    tab = mara.client.open_tab("/pieces/{undertow}?tab=rehearsals")
+    unsorted: List<Text> = ["Mar 9", "Mar 11", "Mar 4", "Mar 2"]
+    expect days_listed(tab) == unsorted
+    tab.click("When")
+    expect days_listed(tab) == ["Mar 2", "Mar 4", "Mar 9", "Mar 11"]
+    tab.click("When")
+    expect days_listed(tab) == ["Mar 11", "Mar 9", "Mar 4", "Mar 2"]
+    tab.click("When")
+    expect days_listed(tab) == unsorted
+  })
+}
+
+test "of 30 rehearsals the next is listed first until it ends, even if it's canceled or held" {
+  play(() => {
+    Troupe { mara, ann, undertow, opening, .. } = gather()
+    ids = List.filled_by(30, i => booked(mara, opening, on_march(1 + i, "10:00", "11:00"), [ann]))
+    move_clock(1h + 59m)
+    if each(true, false) {
+      mara.client.send(Server.booking.cancel(ids[0]))
+    } else {
+      attend(mara, ids[0], [(ann, 60)])
+    }
+
+    tab = mara.client.open_tab("/pieces/{undertow}?tab=rehearsals")
+    expect days_listed(tab)[..2] == ["Mar 1", "Mar 2"]
+    wait(1m)
+    expect becomes_true(1m, () => days_listed(tab)[..2] == ["Mar 2", "Mar 3"])
   })
 }
 

@@ -1,4 +1,4 @@
-// All of a piece's rehearsals, latest first.
+// All of a piece's rehearsals, in the server's order until the reader sorts them.
 import extra/data_table { DataTable, FilterOption }
 import ../../src/rehearsals { Status }
 import ./parts { StatusBadge }
@@ -14,7 +14,7 @@ pub view RehearsalTable(piece_id: Str) {
     data_table.column("called", "Called"),
     data_table.column("status", "Status", options: @statuses),
   ]
-  live table = data_table.table(@rows, row => row.id, @columns, default_sort: "-starts")
+  live table = data_table.table(@rows, row => row.id, @columns)
 
   <DataTable
     table={@table}
