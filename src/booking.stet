@@ -260,6 +260,23 @@ export mutation call(edit db: State, edit tx: Tx, id: Text, dancer_id: Text) {
 // Takes these dancers off one rehearsal's call, all or none, and ignores any who aren't on it. The
 // page names them even for its warning's button, since more may be busy than it has shown.
 export mutation release(edit db: State, edit tx: Tx, id: Text, dancer_ids: List<Text>) {
+  claim succeeds
+    == may_release(old db, (old tx).user_id, (old db).wall_time((old tx).now), id, dancer_ids)
+
+  // Just those dancers leave the call, and the rest of the rehearsal is as it was.
+  claim if succeeds {
+    (old db).rehearsals.row(id) is some(was)
+      and db.rehearsals.row(id) is some(it)
+      and identical(it, Rehearsal { ..was, called: it.called })
+      and every person_id: Text {
+        it.called.has(person_id) == (was.called.has(person_id) and not dancer_ids.has(person_id))
+      }
+  }
+
+  // No cast or other rehearsal changes, nor anything else that's saved.
+  claim db.rehearsals.differs_only_at((old db).rehearsals, id)
+  claim identical(db, State { ..old db, rehearsals: db.rehearsals })
+
   rehearsal = own_upcoming(db, tx.user_id, db.wall_time(tx.now), id)
   section = access.own_section(db, tx.user_id, rehearsal.section_id)
   released = rehearsal.called.filter(it => dancer_ids.has(it))
@@ -278,6 +295,16 @@ export mutation release(edit db: State, edit tx: Tx, id: Text, dancer_ids: List<
   }
 
   db.rehearsals.put(id, Rehearsal { ..rehearsal, called })
+}
+
+spec fn may_release(db: State, user_id: Str, now: WallTime, id: Str, dancer_ids: [Text]) -> Bool {
+  rehearsal = db.rehearsals.row(id) else return false
+  section = db.sections.row(rehearsal.section_id) else return false
+  db.pieces.row(section.piece_id)?.choreographer_id == user_id
+    and rehearsal.outcome is :booked
+    and not rehearsal.slot.has_begun(now)
+    and (every it in section.essential { not (rehearsal.called.has(it) and dancer_ids.has(it)) })
+    and (rehearsal.called.is_empty() or any it in rehearsal.called { not dancer_ids.has(it) })
 }
 
 // Returns a rehearsal whose calls the user may still change.

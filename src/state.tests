@@ -122,6 +122,36 @@ test "only a section's choreographer changes its rehearsals" {
   expect not is_allowed("ann", db => db.rehearsals.remove("first"))
 }
 
+test "only its choreographer releases anyone from a rehearsal, and only while it's upcoming" {
+  both = opening_on(on_march(2, "16:00", "17:00"), ["ann", "bo"])
+  without_bo = Rehearsal { ..both, called: ["ann"] }
+  (rank, not_theirs) =
+    (Role.director.rank(), "only a section's choreographer changes its rehearsals")
+  var before = sample()
+  before.rehearsals.put("first", both)
+  expect refusal("mara", before: before, db => db.rehearsals.put("first", without_bo)) == ""
+  for user_id in ["theo", "bo", "dee"] {
+    expect refusal(user_id, rank, before, db => db.rehearsals.put("first", without_bo))
+      == not_theirs
+  }
+
+  // The director cancels it when Mara leaves, and its dancers all have to see that.
+  before.leavers.put("mara", Moment.epoch())
+  (off, off_without_bo) =
+    (Rehearsal { ..both, outcome: :canceled }, Rehearsal { ..without_bo, outcome: :canceled })
+  expect refusal("dee", rank, before, db => db.rehearsals.put("first", off)) == ""
+  expect refusal("dee", rank, before, db => db.rehearsals.put("first", off_without_bo))
+    == not_theirs
+
+  was = each(off, Rehearsal { ..both, slot: on_march(1, "09:00", "10:00") })
+  before = sample()
+  before.rehearsals.put("first", was)
+  expect refusal("mara", before: before, db => db.rehearsals.put("first", Rehearsal {
+    ..was,
+    called: ["ann"],
+  })) == "a rehearsal is booked ahead, never moves, and keeps its calls once it isn't upcoming"
+}
+
 test "a section is never booked without its essential dancers" {
   without_ann = opening_on(on_march(3, "16:00", "17:00"), ["bo"])
   expect not is_allowed("mara", db => db.rehearsals.put(each("new", "first"), without_ann))
