@@ -307,7 +307,10 @@ pub fn is_nobody_brought_in(before: State, after: State) -> Bool {
 pub fn are_rehearsals_own(before: State, after: State, user_id: Str) -> Bool {
   only_own_edited = after.rehearsals.all_changes(before.rehearsals, (_, earlier, changed) => {
     was = earlier else return true
-    is_called_off = was.outcome is :booked and changed is some(it) and it.outcome is :canceled and it.called == was.called
+    is_called_off = was.outcome is :booked
+      and changed is some(it)
+      and it.outcome is :canceled
+      and it.called == was.called
     before.choreographs_section(user_id, was.section_id)
       or (is_called_off and after.leavers.has(was.leader_id))
   })

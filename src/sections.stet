@@ -117,6 +117,7 @@ export mutation update(
     check_new_essentials(db, rehearsal_id, saved.essential, now)
   }
 
+  prove every key in db.rehearsal_ids_of(id) { can_have_essentials(db, key, saved.essential, now) }
   details_of(section)
 }
 

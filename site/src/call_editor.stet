@@ -1,4 +1,4 @@
-// Where the choreographer of an upcoming rehearsal releases dancers from its call, and calls others.
+// Where an upcoming rehearsal's choreographer releases dancers from its call, and calls others.
 import ../../src/booking
 import ../../src/rehearsals { RehearsalInfo, Uncalled }
 import ../../src/sections { CastMember }
