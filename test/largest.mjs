@@ -171,6 +171,14 @@ try {
     assert(taken < factor * yardstick, `${name} takes over ${factor} times as long as a dancer's first screen`)
   }
 
+  // That's everyone but the two who are essential.
+  const spare = dancers.slice(2).map(dancer => dancer.id)
+  let next = 0
+  const releasing = await bestTime(() => mara("booking/release", { id: upcoming[next++].id, dancer_ids: spare }))
+  console.log(`releasing 98 dancers: ${releasing.toFixed(0)} ms`)
+  assert.equal((await mara("rehearsals/uncalled", { id: upcoming[0].id })).length, 98)
+  assert(releasing < 12 * yardstick, "booking/release takes over 12 times as long as a dancer's first screen")
+
   for (const [name, outline] of largestDrafts) {
     let bookings
     const drafting = await bestTime(async () => {
