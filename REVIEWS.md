@@ -1,5 +1,40 @@
 # Reviews
 
+## 2027-01-09, a second look at the same code (22da9ef)
+Two bugs were found, both in the page. No rule of SPEC.md was seen to break.
+
+I read the server and the page, and tried what the review below hadn't, on the built server and in Chromium:
+- Every screen as a dancer, a choreographer and the director, some at a phone's width. Dates and casts entered by the keys, odd numbers and addresses, and the tables' sorting and search.
+- A slow network and none, Back and reload with a form half filled, one sheet on two devices, and a sign-out or a disabled account with a dialog open.
+- Joining, joining when already invited, and an invitation that's withdrawn and sent again.
+- Data saved by the app's first version (1a2bda8), and a kill after 1,310 bookings in quick succession. Nothing was lost. A second server on the folder and a flipped bit were both refused. A log that was cut in half started with a warning, and without the bookings that were cut off.
+
+I couldn't try `stet deploy docker` or out/backup, since this machine lacks the tool for them.
+
+### Bugs
+**1. "Calls", the first link in the navigation, does nothing.** That's for everyone, on a phone too, and in the build from `stet release`.
+- *Input:* Ann signs in, opens Your week, and presses Calls.
+- *Right answer:* "Your calls" opens. It's the screen where SPEC.md's dancers "see their calls and what they've missed", and where choreographers find the attendance to record.
+- *What it did:* the screen stayed as it was, with no message. The console had "Uncaught Error: this link has data that doesn't fit in its address, such as an empty part of its path". The Tab key skips the link. Pressing the company's name does get there.
+
+**2. The planner overwrites a day that's being typed, and can then book another.** It takes a slow connection. It happened in most tries with replies 200 to 500 ms late, and in none at 100 ms or less.
+- *Input:* on January 9, 2027, with replies 250 ms late, Mara opens Plan, clicks the month in Day, and types 01202028 at 150 ms a key. She presses Book on Finale, and confirms.
+- *Right answer:* Day shows 01/20/2028, and that's the day that's ranked and booked, since it's what she typed.
+- *What it did:* Day showed 01/20/0028, the dialog said "Wed, Jan 20" with no year, and the rehearsal was booked for January 20, **2027**. With a date in this year, the right day is planned, but Day shows the year 0027 until she leaves the field.
+
+### For the owner to decide
+Each of these was seen, and may be what you want. The likeliest to hurt come first.
+1. **Changing the planner's Start can change its Day.** At 18:17 on January 9, Plan opens on January 10 at 17:00. Mara leaves Day alone and sets Start to 20:00. Day becomes January 9, and the booking is for that same evening. Should a day that has been shown stay?
+2. **Withdrawing an invitation takes one click, and loses that person's practice.** Eve is invited, cast and given 60 minutes before she has chosen a password. The director withdraws the invitation, with no question asked, and invites the same address again. The Eve who signs in has no calls, and 0 minutes once she's cast. The old Eve stays in the section as essential, and nothing there says that she's gone.
+3. **Taking a dancer out of a section and putting them back loses all their calls to it.** Ann had four, and then none. Each has to be made again on its own page. NOTES.md has the rule, but the form doesn't warn of it.
+4. **Lists never show a year.** In January 2027, an exam entered for February 15, 2028 by mistake is listed as "Tue, Feb 15", and Ann can still be called on February 15, 2027. A call in 2028 has no year either.
+5. **Saving a sheet with nobody ticked can't be undone.** One press, with no question asked, makes the rehearsal "Held" with everyone absent. The sheet can be corrected, but a rehearsal that never took place can no longer be canceled.
+6. **Someone who has left still counts as short.** Once Cy's account is disabled, the piece says "Cy short 120 min", and doesn't say that he has left. No booking can clear that.
+7. **Nobody can change their name.** So the first director is always "Director", and their dancers read "Talk to Director."
+8. **Enter on a name that matches nobody saves the section.** Mara casts Ann by typing her name and Enter, and then mistypes the next. The dialog closes, and the section is added with only Ann.
+9. **"Tick everyone called" doesn't outlast a reload or Back.** Unsaved ticks that were made one by one came back after a reload. After that button the sheet came back empty, with a notice only where minutes had been typed.
+10. **Back-to-back calls of 15 minutes cover each other in Your week.** All but the last have their titles cut in half, and none shows its hours.
+
 ## 2027-01-09, after releasing dancers was added (8dabad7)
 One small bug was found. No rule of SPEC.md was seen to break, and no saved data was lost.
 
