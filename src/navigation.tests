@@ -1,7 +1,9 @@
-import test_tabs { css }
+import test_tabs { BrowserTab, css }
 import server/scenarios
+import ../share/times { on_march }
+import ./booking { booked }
 import ./main { play }
-import ./troupe { Season, begin_season }
+import ./troupe { Season, begin_season, director }
 
 with scenarios, test_tabs
 
@@ -20,6 +22,73 @@ test "Calls opens Your calls, and is then the current link" {
       expect tab.texts(css("h1")) == ["Your calls"]
       expect tab.texts(css("nav [aria-current=page]")) == ["Calls"]
       tab.close()
+    }
+  })
+}
+
+// A link that isn't here fails the tests below, until it's added.
+table heading_for(label: Str) -> Str? {
+  "Calls"     => "Your calls"
+  "Your week" => "Your week"
+  "Plan"      => "Plan a rehearsal"
+  "Pieces"    => "Pieces"
+  "People"    => "People"
+  else        => none
+}
+
+fn expect_screen_for(tab: BrowserTab, label: Str) {
+  expect tab.texts(css("h1")).first() == heading_for(label)
+  expect tab.texts(css("nav [aria-current=page]")) == [label]
+}
+
+test "every link in the navigation opens its screen, from every screen" {
+  set_time_limit(3m)
+  play(() => {
+    Season { mara, ann, di, undertow, finale, .. } = begin_season()
+    id = booked(mara, finale, on_march(2, "18:00", "19:00"), [ann, di])
+    is_dancer = each(true, false)
+    var addresses: List<Text> = [
+      "/",
+      "/week",
+      "/pieces",
+      "/account",
+      "/pieces/{undertow}",
+      "/rehearsals/{id}",
+    ]
+    if not is_dancer {
+      addresses += ["/plan", "/people", "/pieces/{undertow}/schedule"]
+    }
+
+    tab = (if is_dancer { ann } else { mara }).client.open_tab("/")
+    labels = tab.texts(css("nav a"))
+    expect labels.size == if is_dancer { 3 } else { 5 }
+    for address in addresses {
+      for label in labels {
+        tab.visit(address)
+        expect tab.count(css("a:not([href])")) == 0
+        tab.click(css("nav a", text: label))
+        expect_screen_for(tab, label)
+      }
+    }
+  })
+}
+
+test "Tab reaches every link in the navigation, and each opens by Enter or by a tap on a phone" {
+  set_time_limit(3m)
+  play(() => {
+    tab = director().client.open_tab("/account")
+    is_phone = each(false, true)
+    if is_phone { tab.resize(390, 800) }
+
+    for i, label in tab.texts(css("nav a")) {
+      link = css("nav a", text: label)
+      tab.visit("/account")
+      tab.focus(css(".brand"))
+      for _ in 0..=i { tab.press("tab") }
+
+      expect tab.is_focused(link)
+      if is_phone { tab.tap(link) } else { tab.press("enter") }
+      expect_screen_for(tab, label)
     }
   })
 }
