@@ -18,9 +18,9 @@ test "Calls opens Your calls, and is then the current link" {
       (copy mara, "/people"),
     ] {
       tab = member.client.open_tab(address)
-      tab.click(css("nav a", text: "Calls"))
+      tab.click(css("header nav a", text: "Calls"))
       expect tab.texts(css("h1")) == ["Your calls"]
-      expect tab.texts(css("nav [aria-current=page]")) == ["Calls"]
+      expect tab.texts(css("header nav [aria-current=page]")) == ["Calls"]
       tab.close()
     }
   })
@@ -38,7 +38,7 @@ table heading_for(label: Str) -> Str? {
 
 fn expect_screen_for(tab: BrowserTab, label: Str) {
   expect tab.texts(css("h1")).first() == heading_for(label)
-  expect tab.texts(css("nav [aria-current=page]")) == [label]
+  expect tab.texts(css("header nav [aria-current=page]")) == [label]
 }
 
 test "every link in the navigation opens its screen, from every screen" {
@@ -60,13 +60,13 @@ test "every link in the navigation opens its screen, from every screen" {
     }
 
     tab = (if is_dancer { ann } else { mara }).client.open_tab("/")
-    labels = tab.texts(css("nav a"))
+    labels = tab.texts(css("header nav a"))
     expect labels.size == if is_dancer { 3 } else { 5 }
     for address in addresses {
       for label in labels {
         tab.visit(address)
         expect tab.count(css("a:not([href])")) == 0
-        tab.click(css("nav a", text: label))
+        tab.click(css("header nav a", text: label))
         expect_screen_for(tab, label)
       }
     }
@@ -80,8 +80,8 @@ test "Tab reaches every link in the navigation, and each opens by Enter or by a 
     is_phone = each(false, true)
     if is_phone { tab.resize(390, 800) }
 
-    for i, label in tab.texts(css("nav a")) {
-      link = css("nav a", text: label)
+    for i, label in tab.texts(css("header nav a")) {
+      link = css("header nav a", text: label)
       tab.visit("/account")
       tab.focus(css(".brand"))
       for _ in 0..=i { tab.press("tab") }

@@ -40,14 +40,14 @@ pub view Shell(children: view()) in Layout {
     <header>
       <a class="brand" href="/"><Icon name={icons.footprints}/>{@me.company.name}</a>
       <nav>
-        <NavLink place=""><Icon name={icons.megaphone}/>"Calls"</NavLink>
-        <NavLink place="week"><Icon name={icons.calendar_days}/>"Your week"</NavLink>
+        <NavLink to="/"><Icon name={icons.megaphone}/>"Calls"</NavLink>
+        <NavLink to="/week"><Icon name={icons.calendar_days}/>"Your week"</NavLink>
         if @me.is_choreographer {
-          <NavLink place="plan"><Icon name={icons.calendar_search}/>"Plan"</NavLink>
+          <NavLink to="/plan"><Icon name={icons.calendar_search}/>"Plan"</NavLink>
         }
-        <NavLink place="pieces"><Icon name={icons.music}/>"Pieces"</NavLink>
+        <NavLink to="/pieces"><Icon name={icons.music}/>"Pieces"</NavLink>
         if @me.is_choreographer {
-          <NavLink place="people"><Icon name={icons.users}/>"People"</NavLink>
+          <NavLink to="/people"><Icon name={icons.users}/>"People"</NavLink>
         }
       </nav>
       <div class="row account">
@@ -75,10 +75,10 @@ pub view Shell(children: view()) in Layout {
   <toasts.ToastList/>
 }
 
-view NavLink(place: Str, children: view()) {
-  live is_current = (router.segments().first() else "") == place
+view NavLink(to: Href, children: view()) {
+  live is_current = "/{router.segments().first() else ""}" == "{to}"
 
-  <a href="/{place}" aria-current={if @is_current { "page" }}>
+  <a href={to} aria-current={if @is_current { "page" }}>
     children()
   </a>
 }
