@@ -1,8 +1,10 @@
 // The planner's fields, and the day and time that it books.
+import random
 import test_tabs { BrowserTab, css }
-import time { Date }
+import time { Date, TimeOfDay }
+import zone
 import server/scenarios { move_clock, wait }
-import ../share/times { Slot, hours, on_march }
+import ../share/times { Slot, hours, march, minute_of, on_march }
 import ./main { play }
 import ./rehearsals
 import ./troupe { Season, begin_season }
@@ -80,5 +82,94 @@ test "Book waits for the ranking of the day that's shown, and for a whole day" {
     expect tab.value("Day") == "" and tab.is_disabled("Book Finale")
     tab.type("Day", "2027-03-04")
     expect book_finale(tab, season) == [on_march(4, "17:00", "18:00")]
+  })
+}
+
+// ## Drawn runs
+
+// What Mara has entered, as the fields hold it. A field that she has emptied is "".
+data Entered { day: Text, start: Text }
+
+type Move =
+  | day
+  | no_day
+  | start
+  | no_start
+  | length
+  | map
+  | slow_network
+  | short_pause
+  | long_pause
+  | reload
+
+const days: List<Date> = [march(1), march(2), march(4), march(20)]
+const starts: List<Text> = ["08:00", "17:00", "20:00"]
+
+// Gives the heading of the ranking or the dialog that goes with the fields.
+fn heading_for(tab: BrowserTab) -> Text? {
+  day = try Date.parse(tab.value("Day"))
+  start = day.start_of_day()
+    + Duration.from_ms(minute_of(try TimeOfDay.parse(tab.value("Start"))) * 60_000)
+  end = start + 1m * try tab.value("Length").to_int()
+  "{zone.format("%a, %b %-d, %-I:%M %p", start)} – {zone.format("%-I:%M %p", end)}"
+}
+
+// The runs begin just before Plan's first time passes, and before midnight.
+test "whatever she does and however late the replies, Book is for the time that she entered" {
+  set_time_limit(5m)
+  seed = each(0..6)
+  play(() => {
+    mara = begin_season().mara
+    move_clock(if seed % 2 == 0 { 7h + 58m } else { 14h + 58m })
+    tab = mara.client.open_tab("/plan")
+    var entered = Entered { day: tab.value("Day"), start: tab.value("Start") }
+    var rng = random.new(seed), times_offered = 0
+    for _ in 0..60 {
+      match Move.all[rng.below(Move.all.size)] {
+        :day => {
+          entered.day = "{days[rng.below(days.size)]}"
+          tab.type("Day", entered.day)
+        }
+        :no_day => {
+          entered.day = ""
+          tab.type("Day", "")
+        }
+        :start => {
+          entered.start = starts[rng.below(starts.size)]
+          tab.type("Start", entered.start)
+        }
+        :no_start => {
+          entered.start = ""
+          tab.type("Start", "")
+        }
+        :length => tab.type("Length", if rng.below(2) == 0 { "30 min" } else { "90 min" })
+        :map => {
+          cell = css(".week-map > button:last-child")  // That's the last day's 9:30 PM.
+          label = tab.name_of(cell)
+          day = march(1).through(march(31)).first_where(it => label.contains("Mar {it.day},"))
+            else panic("the map has left March")
+          entered = Entered { day: "{day}", start: "21:30" }
+          tab.click(cell)
+        }
+        :slow_network =>
+          tab.set_network(:late_reply(3s), only: "/_calls/planner/plan", optional: true)
+        :short_pause => wait(1s)
+        :long_pause => wait(1m)
+        :reload => if entered.day != "" and entered.start != "" {
+          tab.set_network(:ok)
+          tab.reload()
+        }
+      }
+
+      expect Entered { day: tab.value("Day"), start: tab.value("Start") } == entered
+      if tab.is_enabled("Book Finale") {
+        times_offered += 1
+        tab.click("Book Finale")
+        expect tab.texts(css("dialog hgroup p")).first() == heading_for(tab)
+        tab.click("Cancel")
+      }
+    }
+
+    expect times_offered > 0
   })
 }
