@@ -17,6 +17,8 @@
 11. Someone who is only a dancer can bring nobody new into a piece, and sees nobody else's address.
 12. A draft's ticked lines are booked all or none, exactly as shown. If nothing has changed and none has begun, they're accepted.
 13. Only a rehearsal's own choreographer releases anyone from it, and only while it's upcoming. A release changes nobody else's call, no other rehearsal, and no cast.
+14. Every link in the navigation opens its screen.
+15. The planner books only the day and time that its fields showed when Book was pressed.
 
 ## Who may see and do what
 - **One server is one company.** Anyone may join it as a dancer, and its director chooses the choreographers.
@@ -34,6 +36,7 @@
 - A dancer's **booked** minutes in a section come from its rehearsals that aren't canceled, haven't ended and aren't after the show day. Each gives its length to those it calls, unless they've since left or become busy for any of it. Once its roll is taken, the sheet's minutes count instead. Here and in a draft, a show day that's past counts as none.
 - A dancer is **short** by what they lack less what's booked, and never below 0. Wherever a lack is shown, so is what's booked. A piece's page tells its choreographer who is short in each section, unless it's archived.
 - The ranking and the map add up what the free dancers are short, in dancer-minutes, so six who are each short 30 outrank a soloist who is short 90. A tie goes to the section with fewer dancers missing, and then to the running order. A section with 0 can still be booked by hand. Beside each is the length of its rehearsals that count as booked.
+- Plan opens at 17:00, today if that's still to come and otherwise tomorrow, and does so again at any link to it. From then on Day changes only in its field or on the map, and a reload keeps it. Book is off while Day or Start is incomplete, or the ranking is still for another day, start or length.
 - A draft is for one current piece, and its last day can't be after the show day. Each chosen day's hours are cut into back-to-back times of the chosen length, and any remainder is dropped. It needs from 1 to 200 times, counting those that stay empty.
 - Earliest first, each time of a draft gets the piece's top-ranked section, counting the earlier lines as booked. It calls the essential dancers, and the free ones who are still short in that section. It stays empty, and says why, if it has begun, the clocks skip it, the choreographer isn't free, no section can go ahead, or those that can have no free dancer who is short.
 - A draft saves nothing, holds nobody's time, and stays as it was made until it's drafted again, even if its form is edited. Unticking a line changes who would still be short, and no other line. Drafting again ticks every line.

@@ -9,6 +9,10 @@ pub const clocks_skip_then = "The clocks go forward then, so choose a time befor
 // A time of day, in minutes since midnight.
 pub type Minute = Int where 0 <= it <= minutes_in_day
 
+// When a rehearsal that's being planned starts, and how many minutes it lasts.
+pub type Start = Int where 0 <= it < minutes_in_day
+pub type Length = Int where 5 <= it <= 480
+
 // A part of a day, which includes `from` but not `to`.
 pub data Span { from: Minute, to: Minute } where from < to
 
@@ -26,6 +30,11 @@ pub fn clock_at(minute: Minute) -> TimeOfDay { TimeOfDay.from_ms_since_midnight(
 // Returns none if the span would be empty, or wouldn't fit in one day.
 pub fn span_between(from: Int, to: Int) -> Span? {
   if 0 <= from < to <= minutes_in_day { Span { from, to } } else { none }
+}
+
+// A rehearsal ends by midnight.
+pub fn span_from(from: Start, length: Length) -> Span {
+  Span { from, to: min(from + length, minutes_in_day) }
 }
 
 // Reads a form's hours. A clock shows the midnight that ends a day as 0:00.

@@ -85,6 +85,30 @@ test "Book waits for the ranking of the day that's shown, and for a whole day" {
   })
 }
 
+test "a week later is counted from Day, even while the map is behind" {
+  play(() => {
+    tab = begin_season().mara.client.open_tab("/plan")
+    tab.set_network(:late_reply(5s), only: "2027-03-20")
+    tab.type("Day", "2027-03-20")
+    tab.click("A week later")
+    wait(10s)
+    expect tab.value("Day") == "2027-03-27" and tab.is_visible("Sat, Mar 27, 5:00 PM – 6:00 PM")
+  })
+}
+
+test "the fields follow the address, and a link to Plan opens it afresh" {
+  play(() => {
+    tab = begin_season().mara.client.open_tab("/plan?day=2027-03-20&from=1200&length=50")
+    fields = ["Day", "Start", "Length"]
+    expect fields.map(it => tab.value(it)) == ["2027-03-20", "20:00", "50"]
+    tab.click("Plan")
+    expect fields.map(it => tab.value(it)) == ["2027-03-01", "17:00", "60"]
+    tab.back()
+    expect fields.map(it => tab.value(it)) == ["2027-03-20", "20:00", "50"]
+    expect tab.is_visible("Sat, Mar 20, 8:00 PM – 8:50 PM") and tab.is_enabled("Book Finale")
+  })
+}
+
 // ## Drawn runs
 
 // What Mara has entered, as the fields hold it. A field that she has emptied is "".

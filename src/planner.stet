@@ -1,7 +1,7 @@
 // What a choreographer could rehearse at a chosen time, and at the other times of that week.
 import time { Date }
 import server/backend { Now, User }
-import ../share/times { Slot, Span, WallTime, minutes_in_day }
+import ../share/times { Length, Slot, Span, Start, WallTime, span_from }
 import ./access
 import ./diary {
   Absences, Availability, Diary, absences_of_all, are_all_absences, diaries_on, is_free,
@@ -11,9 +11,6 @@ import ./ranking { Candidate, Prospect, has_its_dancers, have_same_casts, rank }
 import ./rows { Section }
 import ./state { State }
 import ./studio_clock
-
-pub type Start = Int where 0 <= it < minutes_in_day
-pub type Length = Int where 5 <= it <= 480
 
 // The week is tried at each half hour from 8:00 to 21:30.
 const first_start = 8 * 60
@@ -116,11 +113,6 @@ fn next_day_with(from: Start, now: WallTime) -> Date {
   } else {
     now.day.plus_days(1) else panic("the calendar has ended")
   }
-}
-
-// A rehearsal ends by midnight.
-fn span_from(from: Start, length: Length) -> Span {
-  Span { from, to: min(from + length, minutes_in_day) }
 }
 
 // Weeks are counted from today, so that the first one has no days that are over.

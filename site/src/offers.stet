@@ -12,7 +12,8 @@ import ./namesakes { labels_for }
 import ./parts { DancerChip, Star }
 import ./wording
 
-pub view Offers(plan: Plan) {
+// `entered` is the time in the planner's fields, which a late ranking may not be for yet.
+pub view Offers(plan: Plan, entered: Slot?) {
   // The dialog keeps what it opened with. If a dancer is taken meanwhile, the server says who.
   var chosen: (Candidate, Slot)? = none
   live hindrance = hindrance_to(plan)
@@ -35,7 +36,7 @@ pub view Offers(plan: Plan) {
       <OfferCard
         offer={offer}
         place={i + 1}
-        may_book={@hindrance is none}
+        may_book={@hindrance is none and entered == plan.slot}
         on.book={@chosen = (offer.candidate, plan.slot)}
       />
     }

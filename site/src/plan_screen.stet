@@ -1,8 +1,8 @@
 // Where a choreographer chooses a time, and books the section that would gain most from it.
-import time { Date }
-import ../../share/times { clock_at, minute_of }
+import time { Date, TimeOfDay }
+import ../../share/times { Length, Slot, Start, clock_at, minute_of, span_from }
 import ../../src/pieces
-import ../../src/planner { Length, Start }
+import ../../src/planner
 import ./day_chart { DayChart }
 import ./layout { Shell }
 import ./offers { Offers }
@@ -22,8 +22,40 @@ view PlanScreen(
   live listed = await Server.pieces.list()
   live own_pieces = @listed.filter(it => it.is_mine and not it.is_archived)
 
+  // The fields have vars of their own, which are none while they're incomplete. The address and the
+  // ranking keep the last whole entry meanwhile.
+  var typed_day: Date? = @day else @plan.slot.day
+  var typed_start: TimeOfDay? = clock_at(@from)
+  live entered = if @typed_day is some(date) and @typed_start is some(start) {
+    Slot { day: date, span: span_from(minute_of(start), @length) }
+  } else {
+    none
+  }
+
+  // An address with no day gets the one that the server suggests, just once. The suggestion moves
+  // with the start and the clock.
+  task follow_day {
+    restart on @day
+
+    set_day(@day else @plan.slot.day)
+  }
+
+  task follow_start {
+    restart on @from
+
+    set_start(@from)
+  }
+
+  fn set_day(date: Date) { (@day, @typed_day) = (date, date) }
+  fn set_start(start: Start) { (@from, @typed_start) = (start, clock_at(start)) }
+
+  fn move_by(days: Int) {
+    if @day?.plus_days(days) is some(date) { set_day(date) }
+  }
+
   fn choose(date: Date, start: Start) {
-    (@day, @from) = (date, start)
+    set_day(date)
+    set_start(start)
 
     // On a phone the ranking is above the map, and out of sight by now.
     if Window.matches_media("(max-width: 48rem)") { Window.scroll_to("ranking") }
@@ -42,14 +74,26 @@ view PlanScreen(
     </p>
   } else {
     <div class="pair">
-      <label>"Day" <input type="date" value={@plan.slot.day} on.change={@day = value}/></label>
       <label>
-        "Start" <input type="time" value={clock_at(@from)} on.change={@from = minute_of(value)}/>
+        "Day"
+        <input
+          type="date"
+          value={edit @typed_day}
+          on.input={if @typed_day is some(date) { set_day(date) }}
+        />
+      </label>
+      <label>
+        "Start"
+        <input
+          type="time"
+          value={edit @typed_start}
+          on.input={if @typed_start is some(start) { set_start(minute_of(start)) }}
+        />
       </label>
       <label>
         "Length"
         <select value={edit @length}>
-          for minutes in usual_lengths {
+          for minutes in Set.of(usual_lengths + [@length]).keys().sorted() {
             <option value={minutes}>{wording.minutes(minutes)}</option>
           }
         </select>
@@ -67,9 +111,9 @@ view PlanScreen(
         week={@plan.week}
         chosen={@plan.slot}
         on.choose={choose(value.0, value.1)}
-        on.move={@day = value}
+        on.move={move_by(value)}
       />
-      <Offers plan={@plan}/>
+      <Offers plan={@plan} entered={@entered}/>
       <DayChart people={@plan.people} chosen={@plan.slot}/>
     </div>
   }

@@ -3,21 +3,18 @@ import icons { Icon }
 import locale
 import time { Date }
 import widgets/tooltips
-import ../../share/times { Slot }
-import ../../src/planner { DayOutlook, Opening, Start }
+import ../../share/times { Slot, Start }
+import ../../src/planner { DayOutlook, Opening }
 import ./wording
 
 const shade_count = 4
 
-pub view WeekMap(week: [DayOutlook], chosen: Slot, on.choose: (Date, Start), on.move: Date) {
+// `on.move` is given a number of days.
+pub view WeekMap(week: [DayOutlook], chosen: Slot, on.choose: (Date, Start), on.move: Int) {
   live needs =
     week.flat_map(outlook => outlook.openings.map(it => it.need)).filter(need => need > 0)
   live least_need = @needs.min() else 0
   live greatest_need = @needs.max() else 0
-
-  fn move_by(days: Int) {
-    if chosen.day.plus_days(days) is some(day) { on.move(day) }
-  }
 
   <div id="best-times" class="card stack">
     <div class="row">
@@ -28,10 +25,10 @@ pub view WeekMap(week: [DayOutlook], chosen: Slot, on.choose: (Date, Start), on.
         <i class="shade" data-shade="4"></i>"More needed"
       </small>
       <div class="row-buttons end">
-        <button class="ghost icon small" aria-label="A week earlier" on.click={move_by(-7)}>
+        <button class="ghost icon small" aria-label="A week earlier" on.click={on.move(-7)}>
           <Icon name={icons.chevron_left}/>
         </button>
-        <button class="ghost icon small" aria-label="A week later" on.click={move_by(7)}>
+        <button class="ghost icon small" aria-label="A week later" on.click={on.move(7)}>
           <Icon name={icons.chevron_right}/>
         </button>
       </div>
