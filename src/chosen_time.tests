@@ -60,6 +60,11 @@ test "late replies don't alter a day that's being typed" {
 
     wait(2s)
     expect tab.value("Day") == "2028-03-20"
+    written = "Mon, Mar 20, 2028, 5:00 PM – 6:00 PM"
+    expect tab.texts(css("#ranking h2")) == [written]
+    tab.click("Book Finale")
+    expect tab.texts(css("dialog hgroup p")) == [written]
+    tab.click("Cancel")
     expect book_finale(tab, season) == [
       Slot { day: Date.of(2028, 3, 20) else panic("no such day"), span: hours("17:00", "18:00") },
     ]
