@@ -4,6 +4,7 @@
 import cores
 import settings
 import system
+import zone
 import server/backend
 import server/built_page
 import server/compression
@@ -17,9 +18,13 @@ import ./meanings  // so that its lemmas are proved
 import ./people
 import ./routes
 import ./state { database }
+import ./studio_clock
 
 // Only access.own_reason can read why someone is busy.
 claim never uses private_rows.read_as except [access.own_reason]
+
+// Only studio_clock.stet writes a day, so that none goes without a year that it needs.
+claim never uses zone.format except [studio_clock.day_in_full]
 
 fn main() {
   system.private_file_modes()  // so that this machine's other users can't read what it saves

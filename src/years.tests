@@ -7,8 +7,11 @@ import ./account { signed_in }
 import ./attendance { attend }
 import ./booking { booked }
 import ./busy { BusyDetails, once }
+import ./company { set_zone }
 import ./main { play }
-import ./troupe { Member, Season, begin_season }
+import ./pieces { set_show_day }
+import ./sections { recast }
+import ./troupe { Member, Season, begin_season, director, section_for }
 
 with scenarios, test_tabs
 
@@ -58,5 +61,64 @@ test "a rehearsal has its year until that year comes, and again once it's over" 
     expect later.texts(css(".missed b")) == ["Dec 30, 2027"]
     expect later.texts(css(".upcoming b")) == ["Jan 4"]
     expect later.is_visible("Tue, Jan 4, 6:00 PM – 7:00 PM")
+  })
+}
+
+// Whether each day of February in this text is followed by the year 2028.
+fn years_in(text: Str) -> List<Bool> {
+  text.split_text("Feb").list()[1..].map(it => it.cut(',').1?.starts_with(" 2028") == true)
+}
+
+// The studio's zone, the time, and whether it's 2028 there. In the last two, UTC and the reader are
+// in the other year.
+const clocks: List<(Text, Text, Bool)> = [
+  ("UTC", "2027-03-01T10:00:00Z", false),
+  ("Pacific/Auckland", "2027-12-31T11:30:00Z", true),
+  ("America/Chicago", "2028-01-01T05:30:00Z", false),
+]
+
+test "every screen and refusal gives a day's year, just if the studio is in another" {
+  set_time_limit(3m)
+  (zone, now, is_2028) = clocks[each(0..clocks.size)]
+  play(() => {
+    season = begin_season()
+    Season { ann, bo, di, undertow, finale, .. } = season
+    set_zone(director(), zone)
+    set_show_day(season.mara, undertow, on_date("2028-02-25"))
+    id = booked(season.mara, finale, evening_of("2028-02-15"), [ann, di])
+    bo.client.send(Server.busy.add(busy_on("2028-02-15")))
+    trip = BusyDetails { ..busy_on("2028-02-16"), last_day: on_date("2028-02-17") }
+    season.mara.client.send(Server.busy.add(trip))
+    move_clock_to(now)
+
+    mara = Member { ..season.mara, client: signed_in("Mara") }
+    tab = mara.client.open_tab("/pieces/{undertow}/schedule")
+    tab.type("First day", "2028-02-21")
+    tab.click("Mon")
+    tab.click("Draft")
+    var texts: List<Text> = [tab.screen()]
+    for address in [
+      "/",
+      "/week?from=2028-02-14",
+      "/pieces",
+      "/pieces/{undertow}?tab=rehearsals",
+      "/rehearsals/{id}",
+      "/plan?day=2028-02-14",
+    ] {
+      tab.visit(address)
+      texts.push(tab.screen())
+    }
+
+    tab.click("Book Finale")
+    texts += tab.texts(css("dialog"))
+    for cast in [
+      section_for("Finale", 120, [di, bo], [ann]),
+      section_for("Finale", 120, [], [bo]),
+    ] {
+      recast(mara, undertow, finale, cast) catch refusal { texts.push(refusal.message) }
+    }
+
+    expect texts.size == 10
+    for text in texts { expect Set.of(years_in(text)).keys() == [not is_2028] }
   })
 }
