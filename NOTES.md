@@ -29,6 +29,7 @@
 
 ## Other rules that you'd notice
 - All times are the studio's, wherever the reader is. A rehearsal or a busy time ends by midnight.
+- A day that's written with its month has its year too, unless that's the current year by the studio's clock. Today's date on Your calls, a refused draft and a refused deletion always have it.
 - A rehearsal can't be booked over the hour that the clocks skip, since it would count minutes that never ran. When they go back, the studio's clock waits for them to catch up.
 - Changing the studio's time zone moves its clock, and no rehearsal. One that had begun can then be upcoming again. The change is refused while that would bring one back without an essential dancer, with a dancer who has been taken out, or with a choreographer who has left. Attendance that's been recorded stays. It can be corrected once the new clock reaches the rehearsal, and counts once that reaches its end.
 - Names may repeat. The list that a cast is chosen from has everyone's address, and is searched by both. Where two in one cast or on one sheet share a name, ignoring case and spaces, their addresses are also shown where the choreographer marks who is essential, chooses whom to call or release, and records who came. That includes the warning on an upcoming rehearsal's page. A draft shows them for any two in its piece.

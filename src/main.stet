@@ -24,7 +24,7 @@ import ./studio_clock
 claim never uses private_rows.read_as except [access.own_reason]
 
 // Only studio_clock.stet writes a day, so that none goes without a year that it needs.
-claim never uses zone.format except [studio_clock.day_in_full]
+claim never uses zone.format except [studio_clock.day_in_full, studio_clock.day_seen_from]
 
 fn main() {
   system.private_file_modes()  // so that this machine's other users can't read what it saves

@@ -1,6 +1,5 @@
 // A piece's sections, and who dances in them.
 import calls { Edit, Seen }
-import zone
 import server/backend { Tx, User }
 import ../share/times { Slot, WallTime }
 import ./access
@@ -14,7 +13,7 @@ import ./rules {
   calls_its_essentials, calls_nobody_busy, can_have_essentials, has_no_new_clash, is_in_another,
 }
 import ./state { database, State }
-import ./studio_clock { day_and_time }
+import ./studio_clock { day_and_time, day_seen_from }
 
 const max_sections = 50
 
@@ -130,7 +129,7 @@ fn check_new_essentials(db: State, rehearsal_id: Str, were_essential: [Text], no
   if not rehearsal.is_upcoming(now) { return }
   promoted = section.essential.filter(id => not were_essential.has(id))
   if promoted.first_where(id => is_away(db, id, rehearsal.slot)) is some(missing) {
-    fail cant_be_essential(db, missing, rehearsal)
+    fail cant_be_essential(db, missing, rehearsal, now)
   }
 }
 
@@ -155,7 +154,7 @@ fn follow_cast(edit db: State, rehearsal_id: Str, now: WallTime) {
   db.rehearsals.remove(rehearsal_id)
   added = section.essential.filter(id => not rehearsal.called.has(id))
   if added.first_where(id => availability_of(db, id, rehearsal.slot) != :free) is some(missing) {
-    fail cant_be_essential(db, missing, rehearsal)
+    fail cant_be_essential(db, missing, rehearsal, now)
   }
 
   prove every id in added {
@@ -165,21 +164,26 @@ fn follow_cast(edit db: State, rehearsal_id: Str, now: WallTime) {
   called = rehearsal.called.filter(id => section.dancers.has(id)) + added
   if called.is_empty() and not rehearsal.called.is_empty() {
     fail calls.invalid(
-      "Nobody would be left in the rehearsal on {day_of(rehearsal)}. Call someone else to it, or cancel it first."
+      "Nobody would be left in the rehearsal on {day_of(rehearsal, now)}. Call someone else to it, or cancel it first."
     )
   }
 
   db.rehearsals.put(rehearsal_id, Rehearsal { ..rehearsal, called })
 }
 
-fn cant_be_essential(db: State, dancer_id: Str, rehearsal: Rehearsal) -> calls.CallError {
+fn cant_be_essential(
+  db: State,
+  dancer_id: Str,
+  rehearsal: Rehearsal,
+  now: WallTime,
+) -> calls.CallError {
   calls.invalid(
-    "{db.name_of(dancer_id)} isn't free for the rehearsal on {day_of(rehearsal)}. Cancel that before making them essential."
+    "{db.name_of(dancer_id)} isn't free for the rehearsal on {day_of(rehearsal, now)}. Cancel that before making them essential."
   )
 }
 
-fn day_of(rehearsal: Rehearsal) -> Text {
-  zone.format("%A, %B %-d", rehearsal.slot.day.start_of_day())
+fn day_of(rehearsal: Rehearsal, now: WallTime) -> Text {
+  day_seen_from(now.day, rehearsal.slot.day)
 }
 
 fn checked_section(db: State, rank: Int, piece_id: Str, details: SectionDetails) -> Section {

@@ -49,6 +49,15 @@ pub fn day_and_time(day: Date, minute: Minute) -> Text {
 
 pub fn day_in_full(day: Date) -> Text { zone.format("%A, %B %-d, %Y", day.start_of_day()) }
 
+// Gives "Tuesday, March 9", with its year unless that's today's.
+pub fn day_seen_from(today: Date, day: Date) -> Text {
+  if day.year == today.year {
+    zone.format("%A, %B %-d", day.start_of_day())
+  } else {
+    day_in_full(day)
+  }
+}
+
 pub fn clock_digits(minute: Minute) -> Text {
   "{(minute / 60).zero_pad(2)}:{(minute % 60).zero_pad(2)}"
 }

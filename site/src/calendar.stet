@@ -20,7 +20,7 @@ pub view Calendar(days: [OwnDay], today: Date, editable: [Text], on.add: Slot, o
       layers = layered(own.entries)
       <p class.today={own.day == today}>
         <small>{locale.date(own.day, :short_weekday)}</small>
-        <b>{locale.date(own.day, :month_and_day)}</b>
+        <b>{wording.month_and_day(own.day, today)}</b>
       </p>
       <div class="hours" style.min-width="{least_width(layers)}rem">
         for hour in @hours {
@@ -28,7 +28,7 @@ pub view Calendar(days: [OwnDay], today: Date, editable: [Text], on.add: Slot, o
           <button
             class="plain hour"
             tabindex="-1"
-            aria-label="Busy on {wording.day(own.day)} at {wording.clock(hour)}"
+            aria-label="Busy on {wording.day(own.day, today)} at {wording.clock(hour)}"
             disabled={own.day < today}
             on.click={on.add(Slot { day: own.day, span: Span { from: hour, to: hour + 60 } })}
           ></button>

@@ -15,21 +15,22 @@ const missed_shown_at_first = 5
 view HomeScreen() at "/" in Shell {
   live me = await Server.account.me()
   live mine = await Server.agenda.mine()
+  live today = @me.now.day
   live next = copy @mine.upcoming.first_where(it => it.status is not :canceled)
 
   <title>"Your calls"</title>
   <header>
-    <hgroup><h1>"Your calls"</h1><p>{locale.date(@me.now.day, :full)}</p></hgroup>
+    <hgroup><h1>"Your calls"</h1><p>{locale.date(@today, :full)}</p></hgroup>
     if @me.is_choreographer {
       <a class="button primary" href="/plan">"Plan a rehearsal"</a>
     }
   </header>
-  if @next is some(next) { <NextCall rehearsal={next} today={@me.now.day}/> }
+  if @next is some(next) { <NextCall rehearsal={next} today={@today}/> }
   <div class="two-columns">
     <div class="stack lists">
-      if not @mine.to_record.is_empty() { <ToRecord rehearsals={@mine.to_record}/> }
-      <Upcoming rehearsals={@mine.upcoming}/>
-      if not @mine.practice.is_empty() { <Missed rehearsals={@mine.missed}/> }
+      if not @mine.to_record.is_empty() { <ToRecord rehearsals={@mine.to_record} today={@today}/> }
+      <Upcoming rehearsals={@mine.upcoming} today={@today}/>
+      if not @mine.practice.is_empty() { <Missed rehearsals={@mine.missed} today={@today}/> }
     </div>
     <Practice sections={@mine.practice}/>
   </div>
@@ -40,7 +41,9 @@ view NextCall(rehearsal: RehearsalInfo, today: Date) {
     <small>"Next up · {locale.relative_date(rehearsal.slot.day, today)}"</small>
     <b>"{rehearsal.section}, from {rehearsal.piece}"</b>
     <span class="row facts">
-      <span class="row"><Icon name={icons.calendar}/>{wording.day_and_hours(rehearsal.slot)}</span>
+      <span class="row">
+        <Icon name={icons.calendar}/>{wording.day_and_hours(rehearsal.slot, today)}
+      </span>
       if not rehearsal.notice.place.is_blank() {
         <span class="row"><Icon name={icons.map_pin}/>{rehearsal.notice.place}</span>
       }
@@ -48,18 +51,20 @@ view NextCall(rehearsal: RehearsalInfo, today: Date) {
   </a>
 }
 
-view ToRecord(rehearsals: [RehearsalInfo]) {
+view ToRecord(rehearsals: [RehearsalInfo], today: Date) {
   <div class="stack">
     <h2>"Attendance to record"</h2>
     <ul class="list to-record">
       for rehearsal in rehearsals {
-        <CallRow rehearsal={rehearsal}><StatusBadge status={rehearsal.status}/></CallRow>
+        <CallRow rehearsal={rehearsal} today={today}>
+          <StatusBadge status={rehearsal.status}/>
+        </CallRow>
       }
     </ul>
   </div>
 }
 
-view Upcoming(rehearsals: [RehearsalInfo]) {
+view Upcoming(rehearsals: [RehearsalInfo], today: Date) {
   <div class="stack">
     <h2>"Coming up"</h2>
     if rehearsals.is_empty() {
@@ -73,7 +78,7 @@ view Upcoming(rehearsals: [RehearsalInfo]) {
     } else {
       <ul class="list upcoming">
         for rehearsal in rehearsals {
-          <CallRow rehearsal={rehearsal}>
+          <CallRow rehearsal={rehearsal} today={today}>
             if rehearsal.status is not :upcoming {
               <StatusBadge status={rehearsal.status}/>
             } else if rehearsal.is_mine {
@@ -86,7 +91,7 @@ view Upcoming(rehearsals: [RehearsalInfo]) {
   </div>
 }
 
-view Missed(rehearsals: [RehearsalInfo]) {
+view Missed(rehearsals: [RehearsalInfo], today: Date) {
   var shows_all = false
 
   <div class="stack">
@@ -97,7 +102,7 @@ view Missed(rehearsals: [RehearsalInfo]) {
       <ul class="list missed">
         for i, rehearsal in rehearsals if @shows_all or i < missed_shown_at_first {
           lost = wording.minutes(rehearsal.slot.span.length() - rehearsal.own_minutes)
-          <CallRow rehearsal={rehearsal}>
+          <CallRow rehearsal={rehearsal} today={today}>
             <span class="badge" class.warning={rehearsal.is_called}>
               "{how_missed(rehearsal)} · {lost}"
             </span>
@@ -116,12 +121,13 @@ fn how_missed(rehearsal: RehearsalInfo) -> Text {
   if rehearsal.is_called { "Absent" } else { "Not called" }
 }
 
-view CallRow(rehearsal: RehearsalInfo, children: view()) {
+view CallRow(rehearsal: RehearsalInfo, today: Date, children: view()) {
   live day = rehearsal.slot.day
 
   <li class.canceled={rehearsal.status is :canceled}>
     <span class="date-tile">
-      <small>{locale.date(@day, :short_weekday)}</small><b>{locale.date(@day, :month_and_day)}</b>
+      <small>{locale.date(@day, :short_weekday)}</small>
+      <b>{wording.month_and_day(@day, today)}</b>
     </span>
     <div>
       <a class="covering" href="/rehearsals/{rehearsal.id}">

@@ -1,6 +1,7 @@
 // The ranked sections for the chosen time, and the dialog that books one.
 import locale
 import router
+import time { Date }
 import widgets/dialog { Dialog }
 import widgets/toasts
 import ../../share/times { Slot, clocks_skip_then }
@@ -13,14 +14,14 @@ import ./parts { DancerChip, Star }
 import ./wording
 
 // `entered` is the time in the planner's fields, which a late ranking may not be for yet.
-pub view Offers(plan: Plan, entered: Slot?) {
+pub view Offers(plan: Plan, entered: Slot?, today: Date) {
   // The dialog keeps what it opened with. If a dancer is taken meanwhile, the server says who.
   var chosen: (Candidate, Slot)? = none
   live hindrance = hindrance_to(plan)
 
   <div id="ranking" class="stack">
     <hgroup>
-      <h2>{wording.day_and_hours(plan.slot)}</h2>
+      <h2>{wording.day_and_hours(plan.slot, today)}</h2>
       <p>"Ranked by what the free dancers lack between them, less what's booked"</p>
     </hgroup>
     <button class="link narrow-only" on.click={Window.scroll_to("best-times")}>
@@ -52,7 +53,7 @@ pub view Offers(plan: Plan, entered: Slot?) {
       </ul>
     }
     if @chosen is some((candidate, slot)) {
-      <BookingDialog candidate={candidate} slot={slot} on.close={@chosen = none}/>
+      <BookingDialog candidate={candidate} slot={slot} today={today} on.close={@chosen = none}/>
     }
   </div>
 }
@@ -113,7 +114,7 @@ fn standing(dancer: Prospect) -> Text {
   if dancer.booked > 0 { "ready, {dancer.booked} booked" } else { "ready" }
 }
 
-view BookingDialog(candidate: Candidate, slot: Slot, on.close) {
+view BookingDialog(candidate: Candidate, slot: Slot, today: Date, on.close) {
   live labels = labels_for(candidate.dancers.map(it => it.member.id))
 
   <Dialog aria-label="Book a rehearsal" on.close={on.close()}>
@@ -124,7 +125,10 @@ view BookingDialog(candidate: Candidate, slot: Slot, on.close) {
         router.push("/rehearsals/{id}")
       }
     >
-      <hgroup><h2>"Rehearse {candidate.title}"</h2><p>{wording.day_and_hours(slot)}</p></hgroup>
+      <hgroup>
+        <h2>"Rehearse {candidate.title}"</h2>
+        <p>{wording.day_and_hours(slot, today)}</p>
+      </hgroup>
       <fieldset class="ticks">
         <legend>"Who to call"</legend>
         for dancer in candidate.dancers.filter(it => it.availability is :free)

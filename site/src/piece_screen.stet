@@ -5,6 +5,7 @@ import router
 import widgets/dialog
 import widgets/menus { Menu, MenuItem }
 import widgets/tabs
+import ../../src/account
 import ../../src/pieces { PieceSummary }
 import ../../src/progress { SectionProgress }
 import ../../src/sections
@@ -25,11 +26,12 @@ view PieceScreen(id: Text, edit tab: Tab = :sections) at "/pieces/{id}" in Shell
   live piece = await Server.pieces.one(id)
   live listed = await Server.sections.list(id)
   live so_far = await Server.progress.of_piece(id)
+  live me = await Server.account.me()
   live is_planned_here = @piece.is_mine and not @piece.is_archived and not @listed.is_empty()
 
   <title>{@piece.details.title}</title>
   <header>
-    <hgroup><h1>{@piece.details.title}</h1><Credits piece={@piece}/></hgroup>
+    <hgroup><h1>{@piece.details.title}</h1><Credits piece={@piece} today={@me.now.day}/></hgroup>
     if @piece.is_mine {
       <div class="row">
         if @is_planned_here {
@@ -61,7 +63,7 @@ view PieceScreen(id: Text, edit tab: Tab = :sections) at "/pieces/{id}" in Shell
         so_far={if @is_planned_here { @so_far } else { [] }}
       />
       :practice => <PracticeTable sections={@so_far}/>
-      :rehearsals => <RehearsalTable piece_id={id}/>
+      :rehearsals => <RehearsalTable piece_id={id} today={@me.now.day}/>
     }
   </tabs.Panel>
 }

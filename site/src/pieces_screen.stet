@@ -1,12 +1,13 @@
 // The pieces that someone choreographs or dances in.
 import icons { Icon }
-import locale
+import time { Date }
 import ../../src/account
 import ../../src/pieces { PieceSummary }
 import ../../src/progress
 import ./layout { Shell }
 import ./piece_forms { NewPieceDialog }
 import ./practice_table { Readiness }
+import ./wording
 
 view PiecesScreen() at "/pieces" in Shell {
   live listed = await Server.pieces.list()
@@ -32,18 +33,20 @@ view PiecesScreen() at "/pieces" in Shell {
     </p>
   }
   <div class="cards">
-    for piece in @listed.sorted_by(it => it.is_archived) { <PieceCard piece={piece}/> }
+    for piece in @listed.sorted_by(it => it.is_archived) {
+      <PieceCard piece={piece} today={@me.now.day}/>
+    }
   </div>
   if @is_adding { <NewPieceDialog on.close={@is_adding = false}/> }
 }
 
-view PieceCard(piece: PieceSummary) {
+view PieceCard(piece: PieceSummary, today: Date) {
   live so_far = Server.progress.of_piece(piece.id)
 
   <article class="card stack piece">
     <hgroup>
       <h2><a class="covering" href="/pieces/{piece.id}">{piece.details.title}</a></h2>
-      <Credits piece={piece}/>
+      <Credits piece={piece} today={today}/>
     </hgroup>
     <p>
       if piece.is_archived {
@@ -61,10 +64,10 @@ view PieceCard(piece: PieceSummary) {
   </article>
 }
 
-pub view Credits(piece: PieceSummary) {
+pub view Credits(piece: PieceSummary, today: Date) {
   <p class="muted">
     "By {piece.choreographer}"
     if not piece.details.music.is_blank() { " · {piece.details.music}" }
-    if piece.details.show_day is some(day) { " · On stage {locale.date(day, :month_and_day)}" }
+    if piece.details.show_day is some(day) { " · On stage {wording.month_and_day(day, today)}" }
   </p>
 }

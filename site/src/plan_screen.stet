@@ -1,6 +1,7 @@
 // Where a choreographer chooses a time, and books the section that would gain most from it.
 import time { Date, TimeOfDay }
 import ../../share/times { Length, Slot, Start, clock_at, minute_of, span_from }
+import ../../src/account
 import ../../src/pieces
 import ../../src/planner
 import ./day_chart { DayChart }
@@ -20,6 +21,7 @@ view PlanScreen(
 ) at "/plan" in Shell {
   live plan = await Server.planner.plan(@day, @from, @length, @piece)
   live listed = await Server.pieces.list()
+  live me = await Server.account.me()
   live own_pieces = @listed.filter(it => it.is_mine and not it.is_archived)
 
   // The fields have vars of their own, which are none while they're incomplete. The address and the
@@ -110,10 +112,11 @@ view PlanScreen(
       <WeekMap
         week={@plan.week}
         chosen={@plan.slot}
+        today={@me.now.day}
         on.choose={choose(value.0, value.1)}
         on.move={move_by(value)}
       />
-      <Offers plan={@plan} entered={@entered}/>
+      <Offers plan={@plan} entered={@entered} today={@me.now.day}/>
       <DayChart people={@plan.people} chosen={@plan.slot}/>
     </div>
   }

@@ -2,6 +2,7 @@
 import editing { Draft }
 import icons { Icon }
 import widgets/dialog { Dialog }
+import ../../src/account
 import ../../src/attendance
 import ../../src/booking
 import ../../src/rehearsals { RehearsalInfo }
@@ -13,6 +14,7 @@ import ./wording
 
 view RehearsalScreen(id: Text) at "/rehearsals/{id}" in Shell {
   live rehearsal = await Server.rehearsals.one(id)
+  live me = await Server.account.me()
 
   <title>"{@rehearsal.section} rehearsal"</title>
   <header>
@@ -32,7 +34,9 @@ view RehearsalScreen(id: Text) at "/rehearsals/{id}" in Shell {
     }
   </header>
   <p class="row facts">
-    <span class="row"><Icon name={icons.calendar}/>{wording.day_and_hours(@rehearsal.slot)}</span>
+    <span class="row">
+      <Icon name={icons.calendar}/>{wording.day_and_hours(@rehearsal.slot, @me.now.day)}
+    </span>
     if not @rehearsal.notice.place.is_blank() {
       <span class="row"><Icon name={icons.map_pin}/>{@rehearsal.notice.place}</span>
     }

@@ -1,10 +1,11 @@
 // All of a piece's rehearsals, in the server's order until the reader sorts them.
+import time { Date }
 import extra/data_table { DataTable, FilterOption }
 import ../../src/rehearsals { Status }
 import ./parts { StatusBadge }
 import ./wording
 
-pub view RehearsalTable(piece_id: Str) {
+pub view RehearsalTable(piece_id: Str, today: Date) {
   live rows = Server.rehearsals.of_piece(piece_id)
   live statuses = Status.all.map(status => FilterOption { value: status.name, label: status.label })
   live columns = [
@@ -25,7 +26,7 @@ pub view RehearsalTable(piece_id: Str) {
     view cell(row, field) {
       match field {
         "starts" => <a class="row-link" href="/rehearsals/{row.id}">
-          {wording.day_and_hours(row.slot)}
+          {wording.day_and_hours(row.slot, today)}
         </a>
         "status" => <StatusBadge status={row.status}/>
         else => "{@table.cell_text(row, field)}"

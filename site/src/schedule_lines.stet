@@ -11,7 +11,7 @@ import ../../src/schedule { Gap, Line, Schedule }
 import ./namesakes { labels_for }
 import ./wording
 
-pub view ScheduleLines(piece_id: Str, schedule: Schedule) {
+pub view ScheduleLines(piece_id: Str, schedule: Schedule, today: Date) {
   var unticked = Set<Slot>()
   live bookings =
     schedule.lines.filter_map(line => if line is :filled(booking) { copy booking } else { none })
@@ -48,7 +48,7 @@ pub view ScheduleLines(piece_id: Str, schedule: Schedule) {
       </hgroup>
       for day, lines in by_day(schedule.lines) {
         <div>
-          <h3>{wording.day(day)}</h3>
+          <h3>{wording.day(day, today)}</h3>
           <ul class="list lines">
             for i, line in lines key i {
               match line {
@@ -62,7 +62,7 @@ pub view ScheduleLines(piece_id: Str, schedule: Schedule) {
                     <label>
                       <input
                         type="checkbox"
-                        aria-label="{wording.day_and_hours(booking.slot)}: {section.title}"
+                        aria-label="{wording.day_and_hours(booking.slot, today)}: {section.title}"
                         checked={not @unticked.has(booking.slot)}
                         on.change={
                           if checked {

@@ -45,7 +45,7 @@ view ScheduleScreen(id: Text) at "/pieces/{id}/schedule" in Shell {
       <footer><button class.primary={@drafted is none}>"Draft"</button></footer>
     </form>
     if @drafted is some(schedule) {
-      <ScheduleLines key={@draft_count} piece_id={id} schedule={schedule}/>
+      <ScheduleLines key={@draft_count} piece_id={id} schedule={schedule} today={@me.now.day}/>
     }
   } else {
     <p class="empty">"Only this piece's choreographer can do that."</p>

@@ -10,7 +10,13 @@ import ./wording
 const shade_count = 4
 
 // `on.move` is given a number of days.
-pub view WeekMap(week: [DayOutlook], chosen: Slot, on.choose: (Date, Start), on.move: Int) {
+pub view WeekMap(
+  week: [DayOutlook],
+  chosen: Slot,
+  today: Date,
+  on.choose: (Date, Start),
+  on.move: Int,
+) {
   live needs =
     week.flat_map(outlook => outlook.openings.map(it => it.need)).filter(need => need > 0)
   live least_need = @needs.min() else 0
@@ -43,7 +49,8 @@ pub view WeekMap(week: [DayOutlook], chosen: Slot, on.choose: (Date, Start), on.
           "{locale.date(outlook.day, :short_weekday)} {outlook.day.day}"
         </small>
         for opening in outlook.openings {
-          label = "{wording.day(outlook.day)}, {wording.clock(opening.from)}: {verdict(opening)}"
+          label =
+            "{wording.day(outlook.day, today)}, {wording.clock(opening.from)}: {verdict(opening)}"
 
           // The Tab key skips these, since the fields above choose the same times.
           <button

@@ -57,7 +57,7 @@ view WeekScreen(edit from: Date? = none) at "/week" in Shell {
     }
     <ul class="list busy-times">
       for entry in @entries {
-        <BusyRow entry={entry} on.open={@editing_id = entry.id}/>
+        <BusyRow entry={entry} today={@me.now.day} on.open={@editing_id = entry.id}/>
       }
     </ul>
   </section>
@@ -67,12 +67,12 @@ view WeekScreen(edit from: Date? = none) at "/week" in Shell {
   }
 }
 
-view BusyRow(entry: BusyEntry, on.open) {
+view BusyRow(entry: BusyEntry, today: Date, on.open) {
   live name = wording.reason(entry.details.reason)
   live decision = calls.deciding_on(entry)
 
   <li>
-    <div>{@name}<small>"{days_of(entry.details)}, {hours_of(entry.details)}"</small></div>
+    <div>{@name}<small>"{days_of(entry.details, today)}, {hours_of(entry.details)}"</small></div>
     <span class="row-buttons">
       <button class="ghost icon" aria-label="Edit {@name}" on.click={on.open()}>
         <Icon name={icons.pencil}/>
@@ -97,9 +97,9 @@ action offer_undo(deleted: BusyDetails) {
   if await toasts.show_with_button("Busy time deleted.", "Undo") { await Server.busy.add(deleted) }
 }
 
-fn days_of(details: BusyDetails) -> Text {
-  first = wording.day(details.first_day)
-  ending = details.last_day.map(last => " to {wording.day(last)}") else ""
+fn days_of(details: BusyDetails, today: Date) -> Text {
+  first = wording.day(details.first_day, today)
+  ending = details.last_day.map(last => " to {wording.day(last, today)}") else ""
   if not details.is_weekly { return "{first}{ending}" }
   names = details.weekdays.sorted().map(weekday => locale.weekday_name(weekday, short: true))
   "Every {locale.list(names)} from {first}{ending}"

@@ -10,12 +10,19 @@ pub fn minutes(count: Int) -> Text { "{count.with_commas()} min" }
 pub fn clock(minute: Minute) -> Text { locale.time(clock_at(minute)) }
 pub fn hours(span: Span) -> Text { "{clock(span.from)} – {clock(span.to)}" }
 
-// Gives "Tue, Mar 2".
-pub fn day(date: Date) -> Text {
-  "{locale.date(date, :short_weekday)}, {locale.date(date, :month_and_day)}"
+// Gives "Mar 2", or "Mar 2, 2028" in any other year than today's. Pass the studio's today.
+pub fn month_and_day(date: Date, today: Date) -> Text {
+  locale.date(date, if date.year == today.year { :month_and_day } else { :medium })
 }
 
-pub fn day_and_hours(slot: Slot) -> Text { "{day(slot.day)}, {hours(slot.span)}" }
+// Gives "Tue, Mar 2", with its year in the same way.
+pub fn day(date: Date, today: Date) -> Text {
+  "{locale.date(date, :short_weekday)}, {month_and_day(date, today)}"
+}
+
+pub fn day_and_hours(slot: Slot, today: Date) -> Text {
+  "{day(slot.day, today)}, {hours(slot.span)}"
+}
 
 pub table availability(of: Availability) -> Str {
   :free       => "free"
