@@ -10,7 +10,7 @@ import ./main { play }
 import ./people
 import ./pieces { titled }
 import ./sections { recast }
-import ./troupe { Member, choreographer, dancer, section_for }
+import ./troupe { Member, Season, begin_season, choreographer, dancer, director, section_for }
 
 with scenarios, test_tabs
 
@@ -90,6 +90,37 @@ test "a choreographer tells two Anns apart in the warning, and when she releases
     expect tab.texts(css(".called .dancer")) == [ann, "Bo"] and tab.is_visible("Call {ann_k}")
     expect tab.texts(css(".alert")) == ["{ann} can no longer come."]
     expect not bo.client.open_tab("/rehearsals/{id}").screen().contains("@")
+  })
+}
+
+test "a refusal and the warning on Your calls say which Ann, unless Mara has been demoted" {
+  is_demoted = each(false, true)
+  play(() => {
+    Season { mara, ann, bo, cy, di, undertow, finale, .. } = begin_season()
+    second = newcomer("Ann", "ann.two@example.com")
+    recast(mara, undertow, finale, section_for("Finale", 120, [di], [ann, second, bo, cy]))
+    tab = mara.client.open_tab("/plan?day=2027-03-02&from=1080")
+    tab.click("Book Finale")
+    if is_demoted {
+      director().client.send(Server.people.set_role(mara.id, :dancer))
+    }
+
+    second.client.send(Server.busy.add(once(2, "18:00", "19:00")))
+    wait(5s)
+    tab.click("Book and call them")
+    expect tab.texts(css("dialog .form-error"))
+      == [if is_demoted { "Ann is busy then." } else { "Ann (ann.two@example.com) is busy then." }]
+
+    bo.client.send(Server.busy.add(once(3, "18:00", "19:00")))
+    everyone = [copy di, copy ann, copy second, copy bo, copy cy]
+    expect booked(mara, finale, on_march(3, "18:00", "19:00"), everyone) fails e
+      and e.message == "Bo is busy then."
+
+    _ = booked(mara, finale, on_march(4, "18:00", "19:00"), everyone)
+    ann.client.send(Server.busy.add(once(4, "18:00", "19:00")))
+    tab.visit("/")
+    name = if is_demoted { "Ann" } else { "Ann (ann@example.com)" }
+    expect tab.texts(css(".upcoming .danger")) == ["{name} can no longer come."]
   })
 }
 
