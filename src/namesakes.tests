@@ -1,10 +1,10 @@
 import test_tabs { css }
-import server/scenarios { wait }
+import server/scenarios { move_clock, wait }
 import ../share/times { on_march }
 import ./account { joined_at, signed_in }
 import ./agenda
-import ./attendance { practice_seen_by }
-import ./booking { booked }
+import ./attendance { attend, practice_seen_by }
+import ./booking { Booking, booked }
 import ./busy { once }
 import ./main { play }
 import ./people
@@ -121,6 +121,94 @@ test "a refusal and the warning on Your calls say which Ann, unless Mara has bee
     tab.visit("/")
     name = if is_demoted { "Ann" } else { "Ann (ann@example.com)" }
     expect tab.texts(css(".upcoming .danger")) == ["{name} can no longer come."]
+  })
+}
+
+// Has Mara refused in each way that names this dancer, and then reads her warnings about them.
+// They're in Finale with the others, and in Theo's Solo.
+fn messages_about(dancer: Member, season: Season, others: List<Member>) -> List<Text> {
+  Season { mara, theo, di, undertow, finale, solo, .. } = season
+  var messages = List<Text>()
+  both = [copy di, copy dancer]
+  (tuesday, wednesday) = (on_march(2, "18:00", "19:00"), on_march(3, "18:00", "19:00"))
+  (needed, spare) =
+    (section_for("Finale", 120, both, others), section_for("Finale", 120, [di], others + [dancer]))
+
+  // Essential, and left out or released.
+  recast(mara, undertow, finale, needed)
+  _ = booked(mara, finale, tuesday, [di]) catch e { messages.push(e.message) }
+  with_them = booked(mara, finale, tuesday, both)
+  mara.client.send(Server.booking.release(with_them, [dancer.id])) catch e {
+    messages.push(e.message)
+  }
+
+  recast(mara, undertow, finale, spare)
+
+  // Busy for a call that they have, and then in another rehearsal, and made essential.
+  dancer.client.send(Server.busy.add(once(2, "18:00", "20:00")))
+  recast(mara, undertow, finale, needed) catch e { messages.push(e.message) }
+  _ = booked(theo, solo, wednesday, [dancer])
+  _ = booked(mara, finale, wednesday, both) catch e { messages.push(e.message) }
+  without_them = booked(mara, finale, wednesday, [di])
+  recast(mara, undertow, finale, needed) catch e { messages.push(e.message) }
+  mara.client.send(Server.booking.call(without_them, dancer.id)) catch e {
+    messages.push(e.message)
+  }
+
+  // Busy for a booking and a draft.
+  line = Booking {
+    section_id: finale,
+    slot: on_march(2, "19:00", "20:00"),
+    called: [di.id, dancer.id],
+  }
+
+  _ = booked(mara, finale, line.slot, both) catch e { messages.push(e.message) }
+  mara.client.send(Server.booking.book_all([line], "")) catch e { messages.push(e.message) }
+
+  // The warnings, before the rehearsal and during it.
+  for gap in [1m, 33h] {
+    move_clock(gap)
+    tab = mara.client.open_tab("/")
+    messages += tab.texts(css(".upcoming .danger"))
+    tab.visit("/rehearsals/{with_them}")
+    messages += tab.texts(css(".alert.warning"))
+    tab.close()
+  }
+
+  // Too many minutes on a sheet, called and uncalled.
+  move_clock(24h)
+  for id in [with_them, without_them] {
+    attend(mara, id, [(dancer, 61)]) catch e { messages.push(e.message) }
+  }
+
+  director().client.send(Server.people.set_disabled(dancer.id, true))
+  _ = booked(mara, finale, on_march(9, "18:00", "19:00"), both) catch e { messages.push(e.message) }
+  messages
+}
+
+// The first Ann is always in the piece, as she dances in Opening.
+test "every message gives a dancer's address just if they have a namesake in that section" {
+  set_time_limit(3m)
+  (is_namesake_cast, is_demoted) = (each(true, false), each(false, true))
+  play(() => {
+    season = begin_season()
+    Season { mara, theo, ann, bo, di, undertow, finale, solo, .. } = season
+    second = newcomer("ANN", "ann.two@example.com")
+    others: List<Member> = if is_namesake_cast { [ann, bo] } else { [bo] }
+    recast(mara, undertow, finale, section_for("Finale", 120, [di], others + [second]))
+    ember = theo.client.send(Server.pieces.list())[0].id
+    recast(theo, ember, solo, section_for("Solo", 60, [second]))
+    if is_demoted {
+      director().client.send(Server.people.set_role(mara.id, :dancer))
+    }
+
+    messages = messages_about(second, season, others)
+    expect messages.size == 15
+    has_address = is_namesake_cast and not is_demoted
+    for message in messages {
+      expect message.contains(if has_address { "ANN (ann.two@example.com)" } else { "ANN" })
+      expect message.bytes.count(it => it == '@') == if has_address { 1 } else { 0 }
+    }
   })
 }
 
