@@ -32,7 +32,8 @@
 - A day that's written with its month has its year too, unless that's the current year by the studio's clock. Today's date on Your calls, a refused draft and a refused deletion always have it.
 - A rehearsal can't be booked over the hour that the clocks skip, since it would count minutes that never ran. When they go back, the studio's clock waits for them to catch up.
 - Changing the studio's time zone moves its clock, and no rehearsal. One that had begun can then be upcoming again. The change is refused while that would bring one back without an essential dancer, with a dancer who has been taken out, or with a choreographer who has left. Attendance that's been recorded stays. It can be corrected once the new clock reaches the rehearsal, and counts once that reaches its end.
-- Names may repeat. The list that a cast is chosen from has everyone's address, and is searched by both. Where two in one cast or on one sheet share a name, ignoring case and spaces, their addresses are also shown where the choreographer marks who is essential, chooses whom to call or release, and records who came. That includes the warning on an upcoming rehearsal's page. A draft shows them for any two in its piece.
+- Names may repeat. The list that a cast is chosen from has everyone's address, and is searched by both. Where two in one cast or on one sheet share a name, ignoring case and spaces, their addresses are also shown where the choreographer marks who is essential, chooses whom to call or release, and records who came. A draft shows them for any two in its piece.
+- A refusal, or a warning of who can no longer come, gives a dancer's address if they have a namesake in that section or on that sheet. For a refused section, that goes by the cast in its form. Someone who is only a dancer gets the bare name.
 - A section's minutes are what each of its dancers needs. One dancer's extra practice doesn't make up for another's.
 - A dancer's **booked** minutes in a section come from its rehearsals that aren't canceled, haven't ended and aren't after the show day. Each gives its length to those it calls, unless they've since left or become busy for any of it. Once its roll is taken, the sheet's minutes count instead. Here and in a draft, a show day that's past counts as none.
 - A dancer is **short** by what they lack less what's booked, and never below 0. Wherever a lack is shown, so is what's booked. A piece's page tells its choreographer who is short in each section, unless it's archived.

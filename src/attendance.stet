@@ -3,6 +3,7 @@ import calls { Edit }
 import server/backend { Tx, User }
 import ../share/times { Minute }
 import ./access
+import ./namesakes { name_among }
 import ./proofs { a_sheet_keeps_spare_minutes }
 import ./rows { Rehearsal, Section }
 import ./rules { gives_only_spare_minutes, minutes_outside_others, spare_minutes }
@@ -56,7 +57,7 @@ export mutation record(
 
   listed = sheet_for(db, saved, section)
   most = most_minutes(db, id, saved, listed.map(it => it.dancer_id))
-  attendance = checked_attendance(db, change.over(listed), most, saved.slot.span.length())
+  attendance = checked_attendance(db, tx, change.over(listed), most, saved.slot.span.length())
   held = Rehearsal { ..saved, outcome: :held(attendance) }
   db.rehearsals.put(id, held)
   prove every it: Text {
@@ -100,6 +101,7 @@ fn most_minutes(db: State, id: Str, rehearsal: Rehearsal, dancer_ids: [Text]) ->
 
 fn checked_attendance(
   db: State,
+  tx: Tx,
   marks: [Mark],
   most: Map<Text, Int>,
   length: Int,
@@ -127,7 +129,7 @@ fn checked_attendance(
       else fail calls.invalid("Only this section's dancers can be marked present.")
 
     if not (1 <= mark.minutes <= limit) {
-      name = db.name_of(mark.dancer_id)
+      name = name_among(db, tx, mark.dancer_id, most.keys())
       if limit == length or mark.minutes < 1 <= limit {
         fail calls.invalid("Enter from 1 to {limit} minutes for {name}.")
       }

@@ -7,6 +7,7 @@ import ./diary {
   Absences, Availability, absences_of_all, are_all_absences, availability_among, availability_of,
   is_free,
 }
+import ./namesakes { name_among }
 import ./rows { Cast, Label, Note, Rehearsal, Section }
 import ./rules { has_no_new_clash, is_cast }
 import ./state { State }
@@ -50,7 +51,7 @@ export mutation book(
 
   booking = Booking { section_id, slot, called }
   absences = absences_of_all(db, [tx.user_id] + called)
-  check_booking(db, absences, tx.user_id, db.wall_time(tx.now), booking)
+  check_booking(db, tx, absences, db.wall_time(tx.now), booking)
   id = tx.new_id()
   db.rehearsals.insert(id, booking.rehearsal(tx.user_id, notice))
   id
@@ -90,7 +91,7 @@ export mutation book_all(edit db: State, edit tx: Tx, bookings: List<Booking>, p
     invariant may_book_all(db, tx.user_id, now, in_order[..done])
 
     {
-      check_booking(db, absences, tx.user_id, now, booking)
+      check_booking(db, tx, absences, now, booking)
       if in_order[..done].any(it => it.slot.overlaps(booking.slot)) {
         fail calls.invalid(leader_is_taken)
       }
@@ -178,22 +179,24 @@ fn Booking.rehearsal(self, leader_id: Str, notice: Notice) -> Rehearsal {
 // `absences` has the user's, and those of everyone who is called.
 fn check_booking(
   db: State,
+  tx: Tx,
   absences: Map<Text, Absences>,
-  user_id: Str,
   now: WallTime,
   booking: Booking,
 ) {
   proved require are_all_absences(absences, db)
-  claim succeeds == may_book(db, user_id, now, booking.section_id, booking.slot, booking.called)
+  claim succeeds == may_book(db, tx.user_id, now, booking.section_id, booking.slot, booking.called)
 
   Booking { section_id, slot, called } = booking
+  user_id = tx.user_id
   section = access.own_section(db, user_id, section_id)
   if db.is_archived(section.piece_id) { fail calls.invalid("That piece is archived.") }
   if slot.has_begun(now) { fail calls.invalid("That time has already passed.") }
   if db.do_clocks_skip(slot) { fail calls.invalid(clocks_skip_then) }
 
   if section.essential.first_where(id => not called.has(id)) is some(left_out) {
-    fail calls.invalid("{section.title} can't be booked without {db.name_of(left_out)}.")
+    name = name_among(db, tx, left_out, section.dancers)
+    fail calls.invalid("{section.title} can't be booked without {name}.")
   }
 
   if called.is_empty() { fail calls.invalid("Call at least one dancer.") }
@@ -208,7 +211,7 @@ fn check_booking(
     }
 
     availability = availability_among(others, absences[dancer_id], dancer_id, slot)
-    check_can_call(db, section, dancer_id, availability)
+    check_can_call(db, tx, section, dancer_id, availability)
   }
 }
 
@@ -232,17 +235,19 @@ pub spec fn may_book(
     and (every id in called { section.dancers.has(id) and is_free(db, id, slot) })
 }
 
-fn check_can_call(db: State, section: Section, dancer_id: Str, availability: Availability) {
+fn check_can_call(db: State, tx: Tx, section: Section, dancer_id: Str, availability: Availability) {
   if not section.dancers.has(dancer_id) {
     fail calls.invalid("Only the dancers in {section.title} can be called to it.")
   }
 
-  match availability {
-    :free => {}
-    :busy => fail calls.invalid("{db.name_of(dancer_id)} is busy then.")
-    :gone => fail calls.invalid("{db.name_of(dancer_id)} has left the company.")
-    :rehearsing => fail calls.invalid("{db.name_of(dancer_id)} is in another rehearsal then.")
+  hindrance = match availability {
+    :free => return
+    :busy => "is busy then"
+    :gone => "has left the company"
+    :rehearsing => "is in another rehearsal then"
   }
+
+  fail calls.invalid("{name_among(db, tx, dancer_id, section.dancers)} {hindrance}.")
 }
 
 // Calls one more dancer, such as one who has become free since the booking.
@@ -253,7 +258,7 @@ export mutation call(edit db: State, edit tx: Tx, id: Text, dancer_id: Text) {
 
   // It's taken out first, so that it isn't in the way of a choreographer who dances in it.
   db.rehearsals.remove(id)
-  check_can_call(db, section, dancer_id, availability_of(db, dancer_id, rehearsal.slot))
+  check_can_call(db, tx, section, dancer_id, availability_of(db, dancer_id, rehearsal.slot))
   db.rehearsals.put(id, Rehearsal { ..rehearsal, called: rehearsal.called + [dancer_id] })
 }
 
@@ -282,9 +287,8 @@ export mutation release(edit db: State, edit tx: Tx, id: Text, dancer_ids: List<
   released = rehearsal.called.filter(it => dancer_ids.has(it))
   if released.is_empty() { return }
   if released.first_where(it => section.essential.has(it)) is some(needed) {
-    fail calls.invalid(
-      "{db.name_of(needed)} is essential to {section.title}, so can't be released."
-    )
+    name = name_among(db, tx, needed, section.dancers)
+    fail calls.invalid("{name} is essential to {section.title}, so can't be released.")
   }
 
   called = rehearsal.called.filter(it => not dancer_ids.has(it))

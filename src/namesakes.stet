@@ -1,15 +1,29 @@
 // Telling apart people who have the same name.
 import unicode
-import server/backend { User }
+import server/backend { Tx, User }
+import server/members { Members }
+import ../share/names { with_address }
 import ./access
 import ./roles { Role }
-import ./state { database }
+import ./state { database, State }
 
-// Returns the addresses of those who share a name with another of these, by id. A dancer gets none.
 export query addresses(user: User, ids: List<Text>) -> Map<Text, Text> {
   claim if succeeds and user.role < Role.choreographer.rank() { result.size == 0 }
 
-  (db, accounts) = (database.state(), database.members())
+  addresses_among(database.state(), database.members(), user.role, ids)
+}
+
+// Names a dancer in a refusal, so that they can be told from the rest of their cast or sheet.
+pub fn name_among(db: State, tx: Tx, id: Str, ids: [Text]) -> Text {
+  claim if tx.role < Role.choreographer.rank() { result == db.name_of(id) }
+
+  with_address(db.name_of(id), addresses_among(db, tx.members, tx.role, ids).get(id))
+}
+
+// Returns the addresses of those who share a name with another of these, by id. A dancer gets none.
+pub fn addresses_among(db: State, accounts: Members, rank: Int, ids: [Text]) -> Map<Text, Text> {
+  claim if rank < Role.choreographer.rank() { result.size == 0 }
+
   var ids_by_name = Map<Text, List<Text>>()
   for id in Set.of(ids) {
     ids_by_name.get_or_insert(name_key(db.name_of(id)), []).push(id)
@@ -17,7 +31,7 @@ export query addresses(user: User, ids: List<Text>) -> Map<Text, Text> {
 
   var found = Map<Text, Text>()
   for id in ids_by_name.values().filter(it => it.size > 1).flat_map(it => it) {
-    if access.address_of(accounts, user.role, id) is some(address) { found[id] = address }
+    if access.address_of(accounts, rank, id) is some(address) { found[id] = address }
   }
 
   found

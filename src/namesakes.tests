@@ -212,6 +212,26 @@ test "every message gives a dancer's address just if they have a namesake in tha
   })
 }
 
+test "a namesake counts while they're on the sheet, or in the cast that's being saved" {
+  play(() => {
+    Season { mara, ann, di, undertow, finale, .. } = begin_season()
+    second = newcomer("Ann", "ann.two@example.com")
+    second.client.send(Server.busy.add(once(1, "10:00", "11:00")))
+    id = booked(mara, finale, on_march(1, "10:00", "11:00"), [di, ann])
+    expect recast(mara, undertow, finale, section_for("Finale", 120, [di, second], [ann])) fails e
+      and e.message.starts_with("Ann (ann.two@example.com) isn't free")
+
+    // The first Ann stays on the call, since it has begun.
+    move_clock(1h)
+    recast(mara, undertow, finale, section_for("Finale", 120, [di], [second]))
+    ann.client.send(Server.busy.add(once(1, "10:00", "11:00")))
+    expect mara.client.open_tab("/").texts(css(".upcoming .danger"))
+      == ["Ann (ann@example.com) can no longer come."]
+    expect attend(mara, id, [(second, 61)]) fails e
+      and e.message == "Enter from 1 to 60 minutes for Ann (ann.two@example.com)."
+  })
+}
+
 // Two names, and whether they count as one.
 const spellings: List<(Text, Text, Bool)> = [
   ("Ann Lee", "Ann Lee", true),

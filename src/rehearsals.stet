@@ -1,14 +1,17 @@
 // Rehearsals, as their choreographers and dancers see them.
 import fields
 import server/backend { Now, User }
+import server/members { Members }
+import ../share/names { with_address }
 import ../share/times { Slot, WallTime }
 import ./access
 import ./booking { Notice }
 import ./diary { availability_of }
+import ./namesakes { addresses_among }
 import ./rows { BusyTime, Rehearsal, Section }
 import ./rules { is_elsewhere }
 import ./sections { CastMember, cast_members }
-import ./state { State }
+import ./state { database, State }
 
 pub table Status | label: Str {
   upcoming       | "Upcoming"
@@ -34,6 +37,7 @@ pub data RehearsalInfo {
   own_minutes: Int,
 
   // Those who have become busy since they were called. A dancer is only told about themselves.
+  // For the choreographer, a name comes with its address if another on the sheet has it too.
   conflicts: List<CastMember>,
 }
 
@@ -51,26 +55,28 @@ fn BusyTimes.keep(edit self, db: State, dancer_id: Str, slot: Slot) -> Bool {
 // Returns them earliest first.
 pub fn describe_all(
   db: State,
-  user_id: Str,
+  accounts: Members,
+  user: User,
   found: [(Text, Rehearsal)],
   now: WallTime,
 ) -> List<RehearsalInfo> {
   var busy_times = BusyTimes {}
   found
-    .map(((id, it)) => describe(db, edit busy_times, user_id, id, it, now))
+    .map(((id, it)) => describe(db, accounts, edit busy_times, user, id, it, now))
     .sorted_by(it => it.slot.start())
 }
 
 fn describe(
   db: State,
+  accounts: Members,
   edit busy_times: BusyTimes,
-  user_id: Str,
+  user: User,
   id: Str,
   rehearsal: Rehearsal,
   now: WallTime,
 ) -> RehearsalInfo {
   claim every it in result.conflicts {
-    it.id == user_id or db.choreographs_section(user_id, rehearsal.section_id)
+    it.id == user.id or db.choreographs_section(user.id, rehearsal.section_id)
   }
 
   section = db.sections.get(rehearsal.section_id) else panic("rehearsals go with their section")
@@ -78,15 +84,22 @@ fn describe(
   called = cast_members(db, section, rehearsal.called)
   conflicts = called.filter(it => {
     status is :upcoming | :under_way
-      and access.may_see_record(db, user_id, section, it.id)
+      and access.may_see_record(db, user.id, section, it.id)
       and (db.leavers.has(it.id) or busy_times.keep(db, it.id, rehearsal.slot))
   })
+
+  is_mine = db.choreographs(user.id, section.piece_id)
+  addresses = if is_mine and not conflicts.is_empty() {
+    addresses_among(db, accounts, user.role, rehearsal.called + section.dancers)
+  } else {
+    Map()
+  }
 
   RehearsalInfo {
     id,
     section: section.title,
     piece: db.piece_title(section.piece_id),
-    piece_id: if access.is_in_piece(db, user_id, section.piece_id) {
+    piece_id: if access.is_in_piece(db, user.id, section.piece_id) {
       section.piece_id
     } else {
       none
@@ -97,10 +110,13 @@ fn describe(
     status,
     has_ended: rehearsal.slot.has_ended(now),
     called,
-    is_mine: db.choreographs(user_id, section.piece_id),
-    is_called: rehearsal.called.has(user_id),
-    own_minutes: rehearsal.minutes_for(user_id),
-    conflicts,
+    is_mine,
+    is_called: rehearsal.called.has(user.id),
+    own_minutes: rehearsal.minutes_for(user.id),
+    conflicts: conflicts.map(it => CastMember {
+      ..it,
+      name: with_address(it.name, addresses.get(it.id)),
+    }),
   }
 }
 
@@ -114,10 +130,11 @@ fn status_of(rehearsal: Rehearsal, now: WallTime) -> Status {
   }
 }
 
-export query one(user: User, db: State, now: Now, id: Text) -> RehearsalInfo {
+export query one(user: User, now: Now, id: Text) -> RehearsalInfo {
+  (db, accounts) = (database.state(), database.members())
   rehearsal = access.visible_rehearsal(db, user.id, id)
   var busy_times = BusyTimes {}
-  describe(db, edit busy_times, user.id, id, rehearsal, db.wall_time(now))
+  describe(db, accounts, edit busy_times, user, id, rehearsal, db.wall_time(now))
 }
 
 pub data Uncalled { member: CastMember, is_free: Bool }

@@ -4,6 +4,7 @@ import server/backend { Tx, User }
 import ../share/times { Slot, WallTime }
 import ./access
 import ./diary { availability_of, is_away }
+import ./namesakes { name_among }
 import ./proofs {
   calling_the_free_adds_no_clash, calls_only_the_free, is_fair_recall, only_removes_from,
 }
@@ -103,7 +104,7 @@ export mutation update(
     }
 
     spec earlier = db
-    follow_cast(edit db, rehearsal_id, now)
+    follow_cast(edit db, tx, rehearsal_id, now)
     proof calling_the_free_adds_no_clash(old db, earlier, db, rehearsal_id, :calls)
     proof calling_the_free_adds_no_clash(old db, earlier, db, rehearsal_id, :calls_and_attendance)
   }
@@ -113,7 +114,7 @@ export mutation update(
       can_have_essentials(db, rehearsal_ids[i], saved.essential, now)
     }
 
-    check_new_essentials(db, rehearsal_id, saved.essential, now)
+    check_new_essentials(db, tx, rehearsal_id, saved.essential, now)
   }
 
   prove every key in db.rehearsal_ids_of(id) { can_have_essentials(db, key, saved.essential, now) }
@@ -121,7 +122,13 @@ export mutation update(
 }
 
 // One who was called already may have become busy since, or have left.
-fn check_new_essentials(db: State, rehearsal_id: Str, were_essential: [Text], now: WallTime) {
+fn check_new_essentials(
+  db: State,
+  tx: Tx,
+  rehearsal_id: Str,
+  were_essential: [Text],
+  now: WallTime,
+) {
   claim succeeds == can_have_essentials(db, rehearsal_id, were_essential, now)
 
   rehearsal = db.rehearsals.get(rehearsal_id) else return
@@ -129,13 +136,13 @@ fn check_new_essentials(db: State, rehearsal_id: Str, were_essential: [Text], no
   if not rehearsal.is_upcoming(now) { return }
   promoted = section.essential.filter(id => not were_essential.has(id))
   if promoted.first_where(id => is_away(db, id, rehearsal.slot)) is some(missing) {
-    fail cant_be_essential(db, missing, rehearsal, now)
+    fail cant_be_essential(name_among(db, tx, missing, section.dancers), rehearsal, now)
   }
 }
 
 // If the rehearsal is upcoming, this releases the dancers who have left the cast, and calls those
 // who have become essential.
-fn follow_cast(edit db: State, rehearsal_id: Str, now: WallTime) {
+fn follow_cast(edit db: State, tx: Tx, rehearsal_id: Str, now: WallTime) {
   claim if succeeds { calls_its_essentials(db, rehearsal_id, now) }
   claim if succeeds { calls_only_the_free(old db, db, rehearsal_id, :calls) }
   claim if succeeds {
@@ -154,7 +161,7 @@ fn follow_cast(edit db: State, rehearsal_id: Str, now: WallTime) {
   db.rehearsals.remove(rehearsal_id)
   added = section.essential.filter(id => not rehearsal.called.has(id))
   if added.first_where(id => availability_of(db, id, rehearsal.slot) != :free) is some(missing) {
-    fail cant_be_essential(db, missing, rehearsal, now)
+    fail cant_be_essential(name_among(db, tx, missing, section.dancers), rehearsal, now)
   }
 
   prove every id in added {
@@ -171,14 +178,9 @@ fn follow_cast(edit db: State, rehearsal_id: Str, now: WallTime) {
   db.rehearsals.put(rehearsal_id, Rehearsal { ..rehearsal, called })
 }
 
-fn cant_be_essential(
-  db: State,
-  dancer_id: Str,
-  rehearsal: Rehearsal,
-  now: WallTime,
-) -> calls.CallError {
+fn cant_be_essential(name: Str, rehearsal: Rehearsal, now: WallTime) -> calls.CallError {
   calls.invalid(
-    "{db.name_of(dancer_id)} isn't free for the rehearsal on {day_of(rehearsal, now)}. Cancel that before making them essential."
+    "{name} isn't free for the rehearsal on {day_of(rehearsal, now)}. Cancel that before making them essential."
   )
 }
 

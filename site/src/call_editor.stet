@@ -16,9 +16,7 @@ pub view CallEditor(rehearsal: RehearsalInfo) {
     CastMember { ..member, name: @labels.label(member.id, member.name) }
   }
 
-  <Conflicts
-    rehearsal={RehearsalInfo { ..rehearsal, conflicts: rehearsal.conflicts.map(it => labeled(it)) }}
-  />
+  <Conflicts rehearsal={rehearsal}/>
   <Called rehearsal_id={rehearsal.id} members={rehearsal.called.map(it => labeled(it))}/>
   if @rest is some(rest) and not rest.is_empty() {
     <NotCalled

@@ -3,10 +3,11 @@ import editing { Draft }
 import text_search
 import widgets/combobox { MultiSelect, Option }
 import widgets/dialog { Dialog }
+import ../../share/names { with_address }
 import ../../src/account
 import ../../src/sections { Dancer, SectionDetails, SectionInfo }
 import ./layout { Field }
-import ./namesakes { labels_for, with_address }
+import ./namesakes { labels_for }
 
 pub view NewSectionDialog(piece_id: Str, on.close) {
   var draft = Draft<SectionDetails>.blank()
