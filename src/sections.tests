@@ -8,7 +8,7 @@ import ./booking { booked }
 import ./main { play }
 import ./people
 import ./pieces { titled }
-import ./troupe { Member, Troupe, director, gather, section_for }
+import ./troupe { Member, Season, Troupe, begin_season, director, gather, section_for }
 
 with scenarios
 
@@ -216,6 +216,33 @@ test "a form that was open before a demotion adds nobody, and can be put right" 
     tab.click(css(".chip:nth-child(2) .chip-remove"))
     tab.click("Save")
     expect titles(theo, static) == ["Duet"] and tab.texts(css(".dancer")) == ["Ann ★"]
+  })
+}
+
+test "a form whose essential dancer is taken out elsewhere saves what it then shows"
+    with test_tabs {
+  play(() => {
+    Season { mara, ann, cy, di, undertow, finale, .. } = begin_season()
+    tab = mara.client.open_tab("/pieces/{undertow}")
+    tab.click("Edit Finale")
+    tab.click("Bo is essential")
+    ticks_cy = each(true, false)
+    if ticks_cy { tab.click("Cy is essential") }
+
+    without_bo = section_for("Finale", 120, [di], [ann, cy])
+    recast(mara, undertow, finale, without_bo)
+    wait(5s)
+    tab.click("Save")
+    expect tab.has_text(css("dialog"), "this has changed since you opened it")
+    expect saved_section(mara, undertow, finale).details == without_bo
+
+    expect tab.texts(css(".ticks label")) == ["Di", "Ann", "Cy"]
+    expect tab.is_checked("Cy is essential") == ticks_cy
+    wait(1s)
+    tab.click("Save")
+    expect tab.count(css("dialog")) == 0
+    expect saved_section(mara, undertow, finale).details
+      == SectionDetails { ..without_bo, essential: if ticks_cy { [di.id, cy.id] } else { [di.id] } }
   })
 }
 
