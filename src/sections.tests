@@ -1,4 +1,4 @@
-import test_tabs { css }
+import test_tabs { BrowserTab, css }
 import server/scenarios { move_clock, wait }
 import ../share/times { on_march }
 import ./account { address_of }
@@ -229,11 +229,22 @@ test "a form whose essential dancer is taken out elsewhere saves what it then sh
     ticks_cy = each(true, false)
     if ticks_cy { tab.click("Cy is essential") }
 
+    // The other save comes before she presses, or else overtakes hers on the way to the server.
+    is_overtaken = each(false, true)
+    if is_overtaken {
+      tab.set_network(:late_request(1s))
+      tab.click("Save")
+    }
+
     without_bo = section_for("Finale", 120, [di], [ann, cy])
     recast(mara, undertow, finale, without_bo)
     wait(5s)
-    tab.click("Save")
-    expect tab.has_text(css("dialog"), "this has changed since you opened it")
+    if not is_overtaken { tab.click("Save") }
+
+    expect tab.has_text(
+      css("dialog"),
+      if is_overtaken { "changed since you saw it" } else { "changed since you opened it" },
+    )
     expect saved_section(mara, undertow, finale).details == without_bo
 
     expect tab.texts(css(".ticks label")) == ["Di", "Ann", "Cy"]
@@ -245,6 +256,67 @@ test "a form whose essential dancer is taken out elsewhere saves what it then sh
       == SectionDetails { ..without_bo, essential: if ticks_cy { [di.id, cy.id] } else { [di.id] } }
   })
 }
+
+// Gives the form's cast, as in ["Ann", "Di ★"].
+fn cast_in_form(tab: BrowserTab) -> List<Text> {
+  tab.texts(css(".ticks label")).sorted().map(name => {
+    if tab.is_checked("{name} is essential") { "{name} ★" } else { name }
+  })
+}
+
+// A cast and its stars are merged apart, and each is asked about if both tabs have changed it.
+test "whatever two tabs do to a section, its form then saves just what it shows" with test_tabs {
+  set_time_limit(5m)
+  answers: List<Text> = ["Keep mine", "Use theirs"]
+  (for_stars, for_cast) = (each(answers), each(answers))
+  play(() => {
+    Season { mara, ann, bo, cy, di, undertow, finale, .. } = begin_season()
+    (remove_di, remove_ann, remove_bo) = (chip_cross(1), chip_cross(2), chip_cross(3))
+    her_clicks: List<List<Text>> = [
+      ["Bo is essential"],
+      ["Di is essential"],
+      [remove_di],
+      [remove_bo],
+      ["Bo is essential", remove_ann],
+    ]
+    other_saves = [
+      section_for("Finale", 120, [di], [ann, cy]),
+      section_for("Finale", 120, [], [ann, bo, cy]),
+      section_for("Finale", 120, [cy], [di, ann]),
+      SectionDetails {
+        ..section_for("Finale", 120, [di], [ann, bo, cy]),
+        essential: [di.id, bo.id],
+      },
+    ]
+
+    tab = mara.client.open_tab("/pieces/{undertow}")
+    for clicks in her_clicks {
+      for other_save in other_saves {
+        recast(mara, undertow, finale, section_for("Finale", 120, [di], [ann, bo, cy]))
+        wait(5s)
+        tab.click("Edit Finale")
+        for target in clicks { tab.click(target) }
+
+        recast(mara, undertow, finale, other_save)
+        wait(5s)
+        tab.click("Save")
+        expect saved_section(mara, undertow, finale).details == other_save
+        for button in [css("fieldset button", text: for_stars), css("button", text: for_cast)] {
+          wait(1s)
+          if tab.count(button) > 0 { tab.click(button) }
+        }
+
+        wait(1s)
+        shown = cast_in_form(tab)
+        tab.click("Save")
+        expect tab.count(css("dialog")) == 0
+        expect tab.texts(css(".sections > li:last-child .dancer")).sorted() == shown
+      }
+    }
+  })
+}
+
+fn chip_cross(position: Int) -> Text { css(".chip:nth-child({position}) .chip-remove") }
 
 pub fn not_until(title: Str, end: Str) -> Text {
   "{title} can't be deleted until its last rehearsal has ended, even if that's canceled. That's on {end}."
