@@ -49,6 +49,7 @@
 - A dancer can be **released** from one rehearsal, busy or not, and it's then as if they had never been called to it. They stay in the section, can be called again by the usual rules, and can be marked present if they come. Releasing someone who isn't on the call does nothing. A choreographer who releases themselves still leads it.
 - The button beside the warning releases those whom the warning named when it was pressed, apart from any who are essential. A release is refused whole if it has an essential dancer, or would leave nobody called.
 - A dancer who is taken out of a section is released from its upcoming calls. One who is made essential is called to them, and the change is refused if they aren't free. If they were called already, it's refused if they've since become busy or left. It's also refused if it would leave an upcoming rehearsal with nobody called.
+- A section's form saves just the dancers and stars that it shows. A dancer who leaves its cast, there or by a save from elsewhere, loses their star in it.
 - Attendance can be for part of a rehearsal, can include someone in the cast who wasn't called, and can be corrected. A dancer who came uncalled counts as in a rehearsal for all of it. A choreographer who has cast them elsewhere can tell that much while it's under way, or if they have an overlapping rehearsal of their own.
 - In rule 3, a canceled rehearsal doesn't count, and a call counts even if it was skipped. Where a dancer came uncalled to two, the first sheet that's saved can have the minutes that they share. A sheet with too many is refused whole, with the dancer's name and the most that they can have.
 - A rehearsal can be canceled until its attendance is recorded. It stays on its dancers' lists, marked as canceled, until it would have ended, even if they're taken out of the piece meanwhile. Calls aren't mailed.

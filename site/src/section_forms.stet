@@ -56,6 +56,15 @@ pub view EditSectionDialog(piece_id: Str, section: SectionInfo, on.close) {
 view SectionFields(piece_id: Str, edit section: Draft<SectionDetails>) {
   live roster = Server.sections.roster(piece_id)
 
+  // Only the cast has boxes to tick, so nobody else can keep a star. A save from another tab can
+  // change either list, and the two are merged apart.
+  task keep_stars_in_cast {
+    restart on @section.dancers, @section.essential
+
+    cast = @section.dancers.map(id => Text(id.text()))
+    @section.essential.retain(id => cast.has(id.text()))
+  }
+
   <div class="pair">
     <Field label="Title" value={edit @section.title} required autofocus/>
     <Field
@@ -87,10 +96,8 @@ view CastFields(roster: [Dancer], edit section: Draft<SectionDetails>) {
   })
 
   fn set_cast(options: [Option]) {
-    ids = options.map(option => option.value)
     @section.dancers.clear()
-    for id in ids { @section.dancers.push(Draft.of(id)) }
-    @section.essential.retain(id => ids.has(id.text()))
+    for option in options { @section.dancers.push(Draft.of(option.value)) }
   }
 
   <div class="field">
