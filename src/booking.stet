@@ -49,6 +49,9 @@ export mutation book(
       and it.outcome is :booked
   }
 
+  // This is for the proofs of `State.rules`.
+  claim if succeeds { has_no_new_clash(old db, db, :calls_and_attendance) }
+
   booking = Booking { section_id, slot, called }
   absences = absences_of_all(db, [tx.user_id] + called)
   check_booking(db, tx, absences, db.wall_time(tx.now), booking)
