@@ -1,11 +1,11 @@
 # Notes
 
 ## Open questions
-- Should an essential dancer, or a rehearsal's last, ever be released? The ticket on releases makes no exception for them, but rule 2 forbids it, so for now they can't be. The choreographer has to cancel, stop them being essential, or call someone else first.
+- None. The owner has settled all that the reviews of 2027-01-09 put to them, and the rules below stand.
 
 ## Rules that must always hold
 1. Practice minutes count only for dancers who attended, and never for longer than the rehearsal ran. Booked minutes never count as practice.
-2. A section is never booked without its essential dancers, by hand or from a draft. Nobody can be made essential while an upcoming rehearsal would go ahead without them, and an essential dancer is never released. A rehearsal always calls at least one dancer.
+2. A section is never booked without its essential dancers, by hand or from a draft. Nobody can be made essential while an upcoming rehearsal would go ahead without them, and an essential dancer is never released. A rehearsal always calls at least one dancer, so its last is never released either.
 3. Nobody is called to a rehearsal, or leads one, that overlaps another which they're already called to, lead or are marked present at, whoever booked them, and however. Someone who comes uncalled is given at most the minutes that it has outside all those others, though minutes that are already saved can be kept or lowered. So no sheet can give a dancer more minutes than their rehearsals cover between them.
 4. Only a section's own choreographer records its attendance, and only once the rehearsal has begun.
 5. Only a piece's own choreographer changes it or its sections, drafts its schedule, or books them.
@@ -13,7 +13,7 @@
 7. Only you can change your busy times, and only you can read why you're busy.
 8. Only a section's cast is called to it, and only those who were called or are in the cast are marked present.
 9. A rehearsal never moves, and its calls change only while it's upcoming. Once it's held or canceled it stays so, until its section is deleted, which isn't before it has ended.
-10. A dancer can't learn a castmate's attendance, practice, booked minutes or busy times, beyond what they're shown as that castmate's choreographer.
+10. A dancer can't learn a castmate's attendance, practice, booked minutes or busy times, beyond what can be worked out from who is called, and what they're shown as that castmate's choreographer.
 11. Someone who is only a dancer can bring nobody new into a piece, and sees nobody else's address.
 12. A draft's ticked lines are booked all or none, exactly as shown. If nothing has changed and none has begun, they're accepted.
 13. Only a rehearsal's own choreographer releases anyone from it, and only while it's upcoming. A release changes nobody else's call, no other rehearsal, and no cast.
@@ -23,7 +23,7 @@
 ## Who may see and do what
 - **One server is one company.** Anyone may join it as a dancer, and its director chooses the choreographers.
 - **A visitor** can join or sign in, and sees nothing else.
-- **A dancer** enters their busy times. They see their calls, their own practice and booked minutes, what they've missed, and the sections, casts and rehearsals of the pieces that they're in. After they leave a piece, they can still open a rehearsal that has them on its call. They don't see anyone else's address, attendance, practice or busy times.
+- **A dancer** enters their busy times. They see their calls, their own practice and booked minutes, what they've missed, and the sections, casts and rehearsals of the pieces that they're in, with who is called. After they leave a piece, they can still open a rehearsal that has them on its call. They don't see anyone else's address, attendance, practice or busy times.
 - **A choreographer** is a dancer too. They start pieces, see the company's names and addresses, and invite dancers. In their own pieces they cast, draft, book, release, cancel and record attendance, and see each dancer's practice, booked minutes and when, but not why, they're busy.
 - **The director** is a choreographer too, with no say in other people's pieces. They give roles, disable accounts, and set the company's name and time zone.
 
