@@ -3,18 +3,23 @@ import server/access_test { Customer }
 import server/scenarios { anonymous, move_clock, wait }
 import server/two_worlds
 import ../share/times { Slot, Span, march, on_march, time_at }
-import ./account { joined, signed_in }
-import ./attendance { attend, attendance_reply }
-import ./booking { Booking, booked, in_studio }
-import ./busy { once }
+import ./account
+import ./attendance
+import ./booking { Booking }
+import ./busy
+import ./helpers {
+  attend, attendance_reply, booked, bookings_in, in_studio, once, recast, saved_section,
+  section_for, titled, usual_outline,
+}
+import ./logins { invited, joined, signed_in }
 import ./main { play }
 import ./namesakes
-import ./people { invited }
-import ./pieces { titled }
-import ./troupe { Member, Troupe, choreographer, dancer, gather, section_for }
+import ./people
+import ./pieces
 import ./planner
-import ./schedule { Outline, bookings_in, usual }
-import ./sections { SectionDetails, recast, saved_section }
+import ./schedule { Outline }
+import ./sections { SectionDetails }
+import ./troupe { Member, Troupe, choreographer, dancer, gather }
 
 // This fails if a user can see or change what's another's, or use what's only for staff. It finds
 // each export by itself, so keep it when you replace the example. If the app is meant to share
@@ -103,7 +108,7 @@ test "a choreographer can tell when a dancer is busy, but not why" with scenario
     )
     expect mara.client.send(Server.planner.plan(none, 17 * 60, 60, "")).blocked.size == 1
     _ = mara.client.send(Server.schedule.draft(piece, Outline {
-      ..usual(),
+      ..usual_outline(),
       weekdays: [1],
       from: time_at("17:00"),
     }))
@@ -132,10 +137,10 @@ test "castmates can't tell whether a dancer came, or how much she has practiced"
       _ = outsider.client.send(Server.planner.plan(march(1), 9 * 60, 60, ""))
       _ = outsider.client.post_call(Server.planner.plan(march(1), 9 * 60, 60, undertow))
       _ = outsider.client.post_call(Server.attendance.record(id, Edit.of([], [])))
-      _ = outsider.client.post_call(Server.schedule.draft(undertow, usual()))
+      _ = outsider.client.post_call(Server.schedule.draft(undertow, usual_outline()))
     }
 
-    _ = theo.client.send(Server.schedule.draft(static, usual()))
+    _ = theo.client.send(Server.schedule.draft(static, usual_outline()))
   })
 }
 
@@ -195,7 +200,7 @@ test "a castmate can't tell that a dancer is busy" with scenarios {
     _ = bo.client.post_call(Server.booking.book(opening, evening, [ann.id], in_studio))
     line = Booking { section_id: opening, slot: evening, called: [ann.id] }
     _ = bo.client.post_call(Server.booking.book_all([line], ""))
-    _ = bo.client.post_call(Server.schedule.draft(undertow, usual()))
+    _ = bo.client.post_call(Server.schedule.draft(undertow, usual_outline()))
     _ = bo.client.post_call(Server.booking.call(without_her, ann.id))
     _ = bo.client.post_call(Server.booking.release(with_her, [ann.id]))
     was = saved_section(bo, undertow, opening).details
@@ -239,7 +244,7 @@ fn set_up_piece(name: Str) -> Customer {
   recast(maker, piece, duet, section_for("Duet of {name}", 90, [lead], [maker]))
   ahead = booked(maker, duet, on_march(9, "16:00", "17:00"), [lead, maker])
   maker.client.send(Server.booking.release(ahead, [maker.id]))
-  drafted = maker.client.send(Server.schedule.draft(piece, usual()))
+  drafted = maker.client.send(Server.schedule.draft(piece, usual_outline()))
   maker.client.send(Server.booking.book_all(bookings_in(drafted), "Hall of {name}"))
   today = maker.client.send(Server.account.me()).now
   soon = Slot { day: today.day, span: Span { from: today.minute + 1, to: today.minute + 31 } }

@@ -1,13 +1,13 @@
 import test_tabs { css, open_blank_tab }
 import server/scenarios { wait }
 import ../share/times { on_march }
-import ./account { sign_in_by_form }
-import ./attendance { attend }
-import ./booking { booked }
-import ./busy { once }
+import ./booking
+import ./busy
+import ./helpers { attend, booked, once, recast, section_for }
+import ./logins { sign_in_by_form }
 import ./main { play }
-import ./sections { recast }
-import ./troupe { Troupe, dancer, gather, section_for }
+import ./sections
+import ./troupe { Troupe, dancer, gather }
 
 with scenarios, test_tabs
 

@@ -1,43 +1,16 @@
 import tasks
 import server/scenarios { Reply, move_clock, wait }
 import ../share/times { on_march }
-import ./booking { booked }
+import ./booking
+import ./helpers { at_most, attend, booked, practice_seen_by, recast, section_for, titled }
 import ./main { play }
-import ./pieces { titled }
+import ./pieces
 import ./planner
-import ./progress
 import ./rehearsals
-import ./sections { recast }
-import ./troupe { Member, Troupe, choreographer, director, gather, section_for }
+import ./sections
+import ./troupe { Member, Troupe, choreographer, director, gather }
 
 with scenarios
-
-// Records that just these dancers came, each for so many minutes.
-pub fn attend(leader: Member, id: Str, came: [(Member, Int)]) {
-  _ = leader.client.send(Server.attendance.record(id, marking(leader, id, came)))
-}
-
-pub fn attendance_reply(leader: Member, id: Str, came: [(Member, Int)]) -> Reply {
-  leader.client.post_call(Server.attendance.record(id, marking(leader, id, came)))
-}
-
-fn marking(leader: Member, id: Str, came: [(Member, Int)]) -> Edit<List<Mark>> {
-  marks = came.map(((member, minutes)) => Mark {
-    dancer_id: member.id,
-    name: "",
-    is_present: true,
-    minutes,
-  })
-
-  Edit.of(leader.client.send(Server.attendance.sheet(id)), marks)
-}
-
-// Gives what each dancer has practiced in each section, as in "Ann 60, Bo 0".
-pub fn practice_seen_by(member: Member, piece_id: Str) -> List<Text> {
-  member.client.send(Server.progress.of_piece(piece_id)).map(section => {
-    section.dancers.map(it => "{it.member.name} {it.practiced}").join(", ")
-  })
-}
 
 test "minutes count only for those who came, in that section, and a correction replaces them" {
   play(() => {
@@ -191,10 +164,6 @@ test "a dancer who is marked present at a rehearsal that's under way can't be ca
 }
 
 // ## Coming uncalled beside other rehearsals
-
-pub fn at_most(name: Str, minutes: Text) -> Text {
-  "{name} can have at most {minutes} here, since they were in another rehearsal then, or were called to one."
-}
 
 // Ann is in the cast of Mara's Opening, and isn't called to this rehearsal of it.
 fn opening_without_ann(company: Troupe, from: Str, to: Str) -> Text {

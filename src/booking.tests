@@ -2,21 +2,18 @@ import tasks
 import server/scenarios { kill, move_clock, start }
 import ../share/times { Span, march, on_march }
 import ./agenda
-import ./busy { once, weekly }
+import ./busy
+import ./helpers {
+  booked, called_to, in_studio, not_until, once, recast, saved_section, section_for, weekly,
+}
 import ./main { play }
 import ./people
 import ./pieces
 import ./rehearsals
-import ./sections { not_until, recast, saved_section }
-import ./troupe { Member, Troupe, director, gather, section_for }
+import ./sections
+import ./troupe { Member, Troupe, director, gather }
 
 with scenarios
-
-pub const in_studio: Notice = Notice { place: "Studio A", note: "" }
-
-pub fn booked(leader: Member, section_id: Str, slot: Slot, called: [Member]) -> Text {
-  leader.client.send(Server.booking.book(section_id, slot, called.map(it => it.id), in_studio))
-}
 
 test "a section is never booked without its essential dancers" {
   play(() => {
@@ -218,10 +215,6 @@ test "a change of cast can't leave an upcoming rehearsal with nobody called" {
     mara.client.send(Server.booking.cancel(id))
     recast(mara, undertow, bows, section_for("Bows", 10, []))
   })
-}
-
-pub fn called_to(leader: Member, id: Str) -> List<Text> {
-  leader.client.send(Server.rehearsals.one(id)).called.map(it => it.name)
 }
 
 test "a section can't be deleted while dancers are called to it" {

@@ -1,25 +1,9 @@
 import server/scenarios { move_clock, wait }
 import ../share/times { march, time_at }
+import ./helpers { once, weekly }
 import ./main { play }
 import ./troupe { choreographer, dancer }
 import ./week
-
-pub fn once(day: Int, from: Str, to: Str, reason: Label = "") -> BusyDetails {
-  BusyDetails {
-    reason,
-    is_weekly: false,
-    weekdays: [],
-    first_day: march(day),
-    last_day: none,
-    is_all_day: false,
-    from: time_at(from),
-    to: time_at(to),
-  }
-}
-
-pub fn weekly(weekdays: Weekdays, from: Str, to: Str, reason: Label = "") -> BusyDetails {
-  BusyDetails { ..once(1, from, to, reason), is_weekly: true, weekdays }
-}
 
 fn days_covered(details: BusyDetails) -> List<Int> {
   busy = checked_busy_time("ann", details)

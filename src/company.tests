@@ -1,21 +1,13 @@
 import test_tabs
 import server/scenarios { move_clock }
 import ../share/times { WallTime, march, on_march }
-import ./account { signed_in }
-import ./booking { booked }
+import ./account
+import ./helpers { booked, recast, section_for, set_zone }
+import ./logins { invited, signed_in }
 import ./main { play }
-import ./people { invited }
+import ./people
 import ./rehearsals
-import ./sections { recast }
-import ./troupe { Member, Troupe, director, gather, section_for }
-
-pub fn set_zone(office: Member, name: Str) {
-  saved = office.client.send(Server.account.me()).company
-  _ = office.client.send(Server.company.update(Edit.of(saved, CompanyDetails {
-    ..saved,
-    zone: name,
-  })))
-}
+import ./troupe { Member, Troupe, director, gather }
 
 test "the director is asked for the time zone, which decides what time it is"
     with scenarios, test_tabs {

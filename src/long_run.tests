@@ -5,21 +5,23 @@ import random
 import time
 import server/scenarios { checkpoint, kill, move_clock, start }
 import ../share/times { Slot, Span, clock_at, march }
-import ./account { signed_in }
 import ./agenda
-import ./attendance { attend }
-import ./booking { Booking, booked }
-import ./busy { BusyDetails, once }
-import ./company { set_zone }
+import ./booking { Booking }
+import ./busy { BusyDetails }
+import ./helpers {
+  attend, booked, bookings_in, filling_of, once, recast, section_for, set_show_day, set_zone,
+  slot_of,
+}
+import ./logins { signed_in }
 import ./main { play }
 import ./model { Absence, Casting, Hours, Model, Part }
 import ./people
-import ./pieces { set_show_day }
+import ./pieces
 import ./planner
 import ./roles { Role }
-import ./schedule { Outline, bookings_in, filling_of, slot_of }
-import ./sections { CastMember, recast }
-import ./troupe { Member, Troupe, director, gather, section_for }
+import ./schedule { Outline }
+import ./sections { CastMember }
+import ./troupe { Member, Troupe, director, gather }
 
 with scenarios
 

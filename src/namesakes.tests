@@ -1,16 +1,16 @@
 import test_tabs { css }
 import server/scenarios { move_clock, wait }
 import ../share/times { on_march }
-import ./account { joined_at, signed_in }
 import ./agenda
-import ./attendance { attend, practice_seen_by }
-import ./booking { Booking, booked }
-import ./busy { once }
+import ./booking { Booking }
+import ./busy
+import ./helpers { attend, booked, once, practice_seen_by, recast, section_for, titled }
+import ./logins { joined_at, signed_in }
 import ./main { play }
 import ./people
-import ./pieces { titled }
-import ./sections { recast }
-import ./troupe { Member, Season, begin_season, choreographer, dancer, director, section_for }
+import ./pieces
+import ./sections
+import ./troupe { Member, Season, begin_season, choreographer, dancer, director }
 
 with scenarios, test_tabs
 

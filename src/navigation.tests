@@ -1,7 +1,7 @@
 import test_tabs { BrowserTab, css }
 import server/scenarios
 import ../share/times { on_march }
-import ./booking { booked }
+import ./helpers { booked }
 import ./main { play }
 import ./troupe { Season, begin_season, director }
 

@@ -1,26 +1,13 @@
 import test_tabs { css, open_tab }
 import server/scenarios { TestClient, anonymous, checkpoint }
 import ../share/times { on_march }
-import ./account { address_of, mailed_code, signed_in }
-import ./booking { booked }
+import ./account
+import ./helpers { booked }
+import ./logins { id_of, invited, mailed_code, signed_in }
 import ./main { play }
 import ./people
 import ./reset
-import ./roles { Role }
 import ./troupe { Troupe, gather }
-
-// Returns someone whom the director has invited, and their account's id.
-pub fn invited(name: Str, role: Role = :dancer) -> (TestClient, Text) {
-  (admin, since) = (signed_in("admin"), checkpoint())
-  admin.send(Server.people.invite(name, address_of(name), role))
-  anonymous().send(Server.reset.set_password(mailed_code(name, since), "a-password"))
-  (signed_in(name), id_of(admin, name))
-}
-
-pub fn id_of(staff: TestClient, name: Str) -> Text {
-  everyone = staff.send(Server.people.list())
-  copy (everyone.first_where(it => it.email == address_of(name)) else panic("not listed")).id
-}
 
 test "a director invites a choreographer, demotes them, and disables them"
     with scenarios, test_tabs {

@@ -1,17 +1,10 @@
 import test_tabs { css, open_tab }
 import server/scenarios { TestClient, anonymous }
-import ./account { join_by_form, joined }
+import ./helpers { section_for, titled }
+import ./logins { invited, join_by_form, joined }
 import ./main { play }
-import ./people { invited }
 import ./sections
-import ./troupe { Member, Troupe, gather, section_for }
-
-pub fn titled(title: Title) -> PieceDetails { PieceDetails { title, music: "", show_day: none } }
-
-pub fn set_show_day(owner: Member, id: Str, show_day: Date?) {
-  was = owner.client.send(Server.pieces.one(id)).details
-  _ = owner.client.send(Server.pieces.update(id, Edit.of(was, PieceDetails { ..was, show_day })))
-}
+import ./troupe { Member, Troupe, gather }
 
 test "a choreographer starts a piece, and a dancer can't" with scenarios, test_tabs {
   play(() => {

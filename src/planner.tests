@@ -1,15 +1,17 @@
 import test_tabs { css }
 import server/scenarios { move_clock, wait }
 import ../share/times { march, on_march }
-import ./attendance { attend }
-import ./booking { booked }
-import ./busy { once, weekly }
+import ./booking
+import ./busy
+import ./helpers {
+  attend, booked, in_studio, once, recast, section_for, set_show_day, titled, weekly,
+}
 import ./main { play }
 import ./people
-import ./pieces { set_show_day, titled }
+import ./pieces
 import ./rehearsals
-import ./sections { recast }
-import ./troupe { Member, Season, Troupe, begin_season, director, gather, section_for }
+import ./sections
+import ./troupe { Member, Season, Troupe, begin_season, director, gather }
 
 with scenarios
 
@@ -139,7 +141,7 @@ test "the week agrees with each time's own ranking, and just what's offered can 
 
 fn can_book(leader: Member, candidate: Candidate, slot: Slot) -> Bool {
   free = candidate.dancers.filter(it => it.availability is :free).map(it => it.member.id)
-  request = Server.booking.book(candidate.section_id, slot, free, booking.in_studio)
+  request = Server.booking.book(candidate.section_id, slot, free, in_studio)
   id = leader.client.send(request) catch refusal {
     expect refusal.kind is :invalid
     return false

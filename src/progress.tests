@@ -1,23 +1,15 @@
 import test_tabs { css }
 import server/scenarios { move_clock }
 import ../share/times { march, on_march }
-import ./attendance { attend }
-import ./booking { booked }
-import ./busy { once }
+import ./booking
+import ./busy
+import ./helpers { attend, booked, once, set_show_day, who_is_short }
 import ./main { play }
 import ./people
-import ./pieces { set_show_day }
+import ./pieces
 import ./troupe { Member, Season, begin_season, director }
 
 with scenarios
-
-// Returns a line such as "Duet: Bo 30, Cy 90" for each section in which somebody is short.
-pub fn who_is_short(viewer: Member, piece_id: Str) -> List<Text> {
-  viewer.client.send(Server.progress.of_piece(piece_id)).filter_map(section => {
-    short = section.dancers.filter(it => it.short > 0).map(it => "{it.member.name} {it.short}")
-    if short.is_empty() { none } else { "{section.title}: {short.sorted().join(", ")}" }
-  })
-}
 
 // Returns the minutes that a dancer has practiced and booked in Undertow's last section.
 fn in_finale(dancer: Member, undertow: Str) -> (Int, Int) {

@@ -1,14 +1,13 @@
 import test_tabs { BrowserTab, css }
 import server/scenarios { becomes_true, move_clock, wait }
 import ../share/times { march, on_march }
-import ./attendance { at_most, attend, practice_seen_by }
-import ./booking { booked }
-import ./busy { once }
+import ./booking
+import ./busy
+import ./helpers { at_most, attend, booked, once, practice_seen_by, recast, section_for }
 import ./main { play }
 import ./people
 import ./planner
-import ./sections { recast }
-import ./troupe { Troupe, director, gather, section_for }
+import ./troupe { Troupe, director, gather }
 
 with scenarios, test_tabs
 

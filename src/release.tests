@@ -5,17 +5,20 @@ import test_tabs { BrowserTab, css }
 import server/scenarios { kill, move_clock, start, wait }
 import ../share/times { march, on_march }
 import ./agenda
-import ./attendance { at_most, attend, practice_seen_by }
-import ./booking { booked, called_to, in_studio }
-import ./busy { once }
+import ./booking
+import ./busy
+import ./helpers {
+  at_most, attend, booked, called_to, in_studio, once, practice_seen_by, recast, saved_section,
+  section_for, titled,
+}
 import ./main { play }
 import ./people
-import ./pieces { titled }
+import ./pieces
 import ./planner
 import ./progress
 import ./rehearsals
-import ./sections { recast, saved_section }
-import ./troupe { Member, choreographer, dancer, director, section_for }
+import ./sections
+import ./troupe { Member, choreographer, dancer, director }
 import ./week
 
 with scenarios

@@ -3,59 +3,24 @@ import test_tabs { BrowserTab, css, open_blank_tab }
 import server/scenarios { move_clock, wait }
 import ../share/times { march, on_march, time_at }
 import ./agenda
-import ./booking { booked, in_studio }
-import ./busy { once, weekly }
-import ./company { set_zone }
+import ./booking
+import ./busy
+import ./helpers {
+  booked, bookings_in, filling_of, in_studio, once, recast, section_for, set_show_day, set_zone,
+  slot_of, usual_outline, weekly, who_is_short,
+}
 import ./main { play }
 import ./people
-import ./pieces { set_show_day }
-import ./progress { who_is_short }
+import ./pieces
+import ./progress
 import ./rehearsals
-import ./sections { SectionDetails, recast }
-import ./troupe { Member, Season, begin_season, director, section_for }
+import ./sections { SectionDetails }
+import ./troupe { Member, Season, begin_season, director }
 
 with scenarios
 
-// Tuesdays and Thursdays up to the show, which have two times each.
-pub fn usual() -> Outline {
-  Outline {
-    first_day: march(1),
-    last_day: march(12),
-    weekdays: [2, 4],
-    from: time_at("18:00"),
-    to: time_at("20:30"),
-    length: 60,
-    place: "Studio A",
-  }
-}
-
-fn drafted(member: Member, piece_id: Str, outline: Outline = usual()) -> Schedule {
+fn drafted(member: Member, piece_id: Str, outline: Outline = usual_outline()) -> Schedule {
   member.client.send(Server.schedule.draft(piece_id, outline))
-}
-
-pub fn bookings_in(schedule: Schedule) -> List<Booking> {
-  schedule.lines.filter_map(line => if line is :filled(booking) { copy booking } else { none })
-}
-
-// Gives "Finale: Ann Di", or else why the time is empty.
-pub fn filling_of(schedule: Schedule, line: Line) -> Text {
-  match line {
-    :empty(_, gap) => "{gap.name}"
-    :filled(booking) => {
-      section =
-        schedule.sections.first_where(it => it.id == booking.section_id) else panic("it's listed")
-      called = section.dancers.filter(it => booking.called.has(it.member.id))
-      expect called.size == booking.called.size
-      "{section.title}: {called.map(it => it.member.name).sorted().join(" ")}"
-    }
-  }
-}
-
-pub fn slot_of(line: Line) -> Slot {
-  match line {
-    :empty(slot, _) => slot
-    :filled(booking) => booking.slot
-  }
 }
 
 // Each line begins with its day of the month and its hour.
@@ -95,7 +60,7 @@ test "a draft fills each time with what's needed most, and calls nobody until it
 }
 
 // Bo can't do Tuesdays, and Mara and Cy each have something else on one Thursday.
-pub fn with_clashes() -> Season {
+fn with_clashes() -> Season {
   season = begin_season()
   Season { mara, theo, bo, cy, solo, .. } = season
   bo.client.send(Server.busy.add(weekly([2], "18:00", "20:00")))
@@ -131,7 +96,7 @@ test "a time stays empty if it has begun, the clocks skip it or no section can g
 
     move_clock(24h * 12 + 21h)  // It's midnight there, and the show is past.
     night = Outline {
-      ..usual(),
+      ..usual_outline(),
       first_day: march(14),
       last_day: march(14),
       weekdays: [7],
@@ -174,21 +139,24 @@ test "a draft needs a current piece, and some times before its show" {
   play(() => {
     Season { mara, undertow, .. } = begin_season()
     for (outline, why) in [
-      (Outline { ..usual(), last_day: march(13) }, "The last day can't be after the show."),
-      (Outline { ..usual(), first_day: march(13) }, "The last day can't be before the first."),
+      (Outline { ..usual_outline(), last_day: march(13) }, "The last day can't be after the show."),
       (
-        Outline { ..usual(), first_day: march(12) },
+        Outline { ..usual_outline(), first_day: march(13) },
+        "The last day can't be before the first.",
+      ),
+      (
+        Outline { ..usual_outline(), first_day: march(12) },
         "None of those dates is on a day that you ticked.",
       ),
       (
-        Outline { ..usual(), to: time_at("18:45") },
+        Outline { ..usual_outline(), to: time_at("18:45") },
         "No rehearsal of that length fits in those hours.",
       ),
       (
-        Outline { ..usual(), to: time_at("18:00") },
+        Outline { ..usual_outline(), to: time_at("18:00") },
         "The hours have to end after they start, by midnight.",
       ),
-      (Outline { ..usual(), weekdays: [] }, "Choose at least one day of the week."),
+      (Outline { ..usual_outline(), weekdays: [] }, "Choose at least one day of the week."),
     ] {
       expect drafted(mara, undertow, outline) fails e and e.message == why
     }
@@ -201,7 +169,7 @@ test "a draft needs a current piece, and some times before its show" {
 // Every day from March 1, with an hour for each time, until midnight.
 fn daily(days: Int, from: Str) -> Outline {
   Outline {
-    ..usual(),
+    ..usual_outline(),
     last_day: march(1).plus_days(days - 1) else panic("that's in the calendar"),
     weekdays: [1, 2, 3, 4, 5, 6, 7],
     from: time_at(from),

@@ -1,26 +1,18 @@
 import test_tabs { BrowserTab, css }
 import server/scenarios { move_clock, wait }
 import ../share/times { on_march }
-import ./account { address_of }
 import ./agenda
-import ./attendance { attend, practice_seen_by }
-import ./booking { booked }
+import ./booking
+import ./helpers {
+  attend, booked, not_until, practice_seen_by, recast, saved_section, section_for, titled,
+}
+import ./logins { address_of }
 import ./main { play }
 import ./people
-import ./pieces { titled }
-import ./troupe { Member, Season, Troupe, begin_season, director, gather, section_for }
+import ./pieces
+import ./troupe { Member, Season, Troupe, begin_season, director, gather }
 
 with scenarios
-
-pub fn saved_section(member: Member, piece_id: Str, id: Str) -> SectionInfo {
-  listed = member.client.send(Server.sections.list(piece_id))
-  copy (listed.first_where(it => it.section.id == id) else panic("it isn't listed")).section
-}
-
-pub fn recast(member: Member, piece_id: Str, id: Str, details: SectionDetails) {
-  was = saved_section(member, piece_id, id).details
-  _ = member.client.send(Server.sections.update(id, Edit.of(was, details)))
-}
 
 test "a piece's dancers can see its sections, but only its choreographer can change them" {
   play(() => {
@@ -317,10 +309,6 @@ test "whatever two tabs do to a section, its form then saves just what it shows"
 }
 
 fn chip_cross(position: Int) -> Text { css(".chip:nth-child({position}) .chip-remove") }
-
-pub fn not_until(title: Str, end: Str) -> Text {
-  "{title} can't be deleted until its last rehearsal has ended, even if that's canceled. That's on {end}."
-}
 
 test "a section isn't deleted while a canceled call is still on a dancer's list" {
   play(() => {

@@ -1,10 +1,8 @@
 import test_tabs
 import server/scenarios { checkpoint, move_clock }
 import ../share/times { Slot, hours, march, on_march }
-import ./attendance { attend }
-import ./booking { booked }
-import ./busy { weekly }
-import ./company { set_zone }
+import ./busy
+import ./helpers { attend, booked, set_zone, weekly }
 import ./main { play }
 import ./planner
 import ./rehearsals

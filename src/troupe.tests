@@ -1,10 +1,9 @@
 // A small company, which most scenes start from.
 import server/scenarios { TestClient }
 import ../share/times { march }
-import ./account { signed_in }
-import ./people { id_of, invited }
-import ./pieces { PieceDetails, titled }
-import ./rows { MinutesNeeded, Title }
+import ./helpers { section_for, titled }
+import ./logins { id_of, invited, signed_in }
+import ./pieces { PieceDetails }
 import ./sections { SectionDetails }
 
 pub data Member { id: Text, client: TestClient }
@@ -40,17 +39,6 @@ pub fn choreographer(name: Str) -> Member {
 pub fn director() -> Member {
   client = signed_in("admin")
   Member { id: id_of(client, "admin"), client }
-}
-
-pub fn section_for(
-  title: Title,
-  minutes_needed: MinutesNeeded,
-  essential: [Member],
-  others: [Member] = [],
-) -> SectionDetails {
-  essential_ids = essential.map(member => member.id)
-  dancers = essential_ids + others.map(member => member.id)
-  SectionDetails { title, minutes_needed, dancers, essential: essential_ids }
 }
 
 pub fn gather() -> Troupe {

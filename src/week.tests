@@ -1,8 +1,9 @@
 import test_tabs { css }
 import server/scenarios { move_clock, wait }
 import ../share/times { march, on_march }
-import ./booking { booked }
-import ./busy { BusyDetails, once, weekly }
+import ./booking
+import ./busy { BusyDetails }
+import ./helpers { booked, once, weekly }
 import ./main { play }
 import ./troupe { Troupe, dancer, gather }
 

@@ -3,15 +3,11 @@ import test_tabs { css }
 import time { Date }
 import server/scenarios { move_clock }
 import ../share/times { Slot, hours }
-import ./account { signed_in }
-import ./attendance { attend }
-import ./booking { booked }
-import ./busy { BusyDetails, once }
-import ./company { set_zone }
+import ./busy { BusyDetails }
+import ./helpers { attend, booked, once, recast, section_for, set_show_day, set_zone }
+import ./logins { signed_in }
 import ./main { play }
-import ./pieces { set_show_day }
-import ./sections { recast }
-import ./troupe { Member, Season, begin_season, director, section_for }
+import ./troupe { Member, Season, begin_season, director }
 
 with scenarios, test_tabs
 
