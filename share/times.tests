@@ -3,6 +3,9 @@ pub fn march(day: Int) -> Date {
   Date.of(2027, 3, day) else panic("that isn't a day in March")
 }
 
+// Reads a date such as "2028-02-15".
+pub fn on_date(text: Str) -> Date { Date.parse(text) else panic("that isn't a date") }
+
 // Reads a time such as "16:30".
 pub fn time_at(text: Str) -> TimeOfDay { TimeOfDay.parse(text) else panic("that isn't a time") }
 

@@ -1,6 +1,6 @@
 import calls { Edit }
 import server/access_test { Customer }
-import server/scenarios { anonymous, move_clock, wait }
+import server/scenarios { anonymous, wait }
 import server/two_worlds
 import ../share/times { Slot, Span, march, on_march, time_at }
 import ./account
@@ -9,7 +9,7 @@ import ./booking { Booking }
 import ./busy
 import ./helpers {
   attend, attendance_reply, booked, bookings_in, in_studio, once, recast, saved_section,
-  section_for, titled, usual_outline,
+  section_for, set_clock, titled, usual_outline,
 }
 import ./logins { invited, joined, signed_in }
 import ./main { play }
@@ -124,7 +124,7 @@ test "castmates can't tell whether a dancer came, or how much she has practiced"
     recast(mara, undertow, opening, section_for("Opening", 30, [], [ann, bo, theo]))
     called: List<Member> = if is_called { [ann, bo] } else { [bo] }
     id = booked(mara, opening, on_march(1, "09:01", "09:41"), called)
-    move_clock(1h)
+    set_clock(march(1), "10:00")
     _ = worlds.secretly_either(
       owner: ann.client,
       outsiders: [bo.client, theo.client],
@@ -149,7 +149,7 @@ test "a castmate can't tell what a roll call has left a dancer booked for" with 
   two_worlds.run(play, worlds => {
     Troupe { mara, ann, bo, opening, .. } = gather()
     id = booked(mara, opening, on_march(1, "09:01", "23:00"), [ann, bo])
-    move_clock(5m)
+    set_clock(march(1), "09:05")
     _ = worlds.secretly_either(
       owner: ann.client,
       outsiders: [bo.client],
@@ -168,7 +168,7 @@ test "the most that a dancer can be given doesn't tell whether she kept another 
     recast(mara, undertow, opening, section_for("Opening", 120, [], [ann, bo]))
     hers = booked(mara, opening, on_march(1, "10:00", "11:00"), [bo])
     his = booked(theo, solo, on_march(1, "10:45", "11:45"), [ann])
-    move_clock(3h)
+    set_clock(march(1), "12:00")
     _ = worlds.secretly_either(
       owner: theo.client,
       outsiders: [mara.client],

@@ -1,9 +1,9 @@
 import test_tabs { css, open_blank_tab }
-import server/scenarios { wait }
-import ../share/times { on_march }
+import server/scenarios
+import ../share/times { march, on_march }
 import ./booking
 import ./busy
-import ./helpers { attend, booked, once, recast, section_for }
+import ./helpers { attend, booked, once, recast, section_for, set_clock }
 import ./logins { sign_in_by_form }
 import ./main { play }
 import ./sections
@@ -20,7 +20,7 @@ test "a dancer sees their own calls from every piece, in order, with any that ar
     _ = booked(theo, solo, on_march(2, "18:00", "19:00"), [ann])
     canceled = booked(mara, opening, on_march(1, "16:00", "17:00"), [ann])
     mara.client.send(Server.booking.cancel(canceled))
-    wait(2h)
+    set_clock(march(1), "11:00")
 
     tab = ann.client.open_tab("/")
     expect tab.texts(css(".next-call b")) == ["Solo, from Static"]
@@ -43,7 +43,7 @@ test "a call stays on the list of a dancer who is taken out of the piece, until 
     canceled = booked(theo, solo, on_march(1, "11:00", "12:00"), [ann])
     released = booked(theo, solo, on_march(1, "13:00", "14:00"), [ann])
     theo.client.send(Server.booking.cancel(canceled))
-    wait(1h)
+    set_clock(march(1), "10:00")
     recast(theo, static, solo, section_for("Solo", 60, [bo]))
 
     tab = ann.client.open_tab("/")
@@ -58,9 +58,9 @@ test "a call stays on the list of a dancer who is taken out of the piece, until 
     expect ann.client.send(Server.rehearsals.one(released)) fails e and e.kind is :not_found
     expect ann.client.send(Server.sections.list(static)) fails e and e.kind is :not_found
 
-    wait(119m)
+    set_clock(march(1), "11:59")
     expect ann.client.send(Server.agenda.mine()).upcoming.map(it => it.id) == [canceled]
-    wait(1m)
+    set_clock(march(1), "12:00")
     expect ann.client.send(Server.agenda.mine()).upcoming.is_empty()
   })
 }
@@ -73,7 +73,7 @@ fn after_three_rehearsals() -> Troupe {
   first = booked(mara, opening, on_march(1, "10:00", "11:00"), [ann, bo])
   second = booked(mara, opening, on_march(1, "11:00", "11:30"), [ann, bo])
   third = booked(mara, opening, on_march(1, "12:00", "13:10"), [ann])
-  wait(5h)
+  set_clock(march(1), "14:00")
   attend(mara, first, [(ann, 60), (bo, 45)])
   attend(mara, second, [(ann, 30)])
   attend(mara, third, [(ann, 70)])
@@ -126,7 +126,7 @@ test "the next call says when and where, and warns of a conflict" {
     Troupe { mara, ann, opening, .. } = gather()
     id = booked(mara, opening, on_march(3, "22:00", "23:00"), [ann])
     ann.client.send(Server.busy.add(once(3, "22:30", "23:30")))
-    wait(24h)
+    set_clock(march(2), "09:00")
 
     tab = ann.client.open_tab("/")
     expect tab.texts(css("hgroup p")) == ["Tuesday, March 2, 2027"]
@@ -155,7 +155,7 @@ test "a dancer sees the last five that they've missed, and can ask for the rest"
       ids.push(booked(mara, opening, on_march(1, "{hour}:00", "{hour}:{hour}"), [ann, bo]))
     }
 
-    wait(7h)
+    set_clock(march(1), "16:00")
     for id in ids { attend(mara, id, [(ann, 10)]) }
 
     tab = bo.client.open_tab("/")

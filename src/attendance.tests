@@ -1,8 +1,10 @@
 import tasks
-import server/scenarios { Reply, move_clock, wait }
-import ../share/times { on_march }
+import server/scenarios { Reply }
+import ../share/times { march, on_march }
 import ./booking
-import ./helpers { at_most, attend, booked, practice_seen_by, recast, section_for, titled }
+import ./helpers {
+  at_most, attend, booked, practice_seen_by, recast, section_for, set_clock, titled,
+}
 import ./main { play }
 import ./pieces
 import ./planner
@@ -17,7 +19,7 @@ test "minutes count only for those who came, in that section, and a correction r
     Troupe { mara, ann, bo, cy, undertow, opening, .. } = gather()
     first = booked(mara, opening, on_march(1, "10:00", "11:00"), [ann, bo, cy])
     second = booked(mara, opening, on_march(1, "11:00", "11:30"), [ann])
-    wait(3h)
+    set_clock(march(1), "12:00")
     expect practice_seen_by(mara, undertow) == ["Ann 0, Bo 0, Cy 0", "Bo 0, Cy 0"]
     attend(mara, first, [(ann, 60), (bo, 45)])
     attend(mara, second, [(ann, 30), (cy, 10)])
@@ -32,7 +34,7 @@ test "not a dancer, another choreographer or the director can read or record att
   play(() => {
     Troupe { mara, theo, ann, opening, .. } = gather()
     id = booked(mara, opening, on_march(1, "10:00", "11:00"), [ann])
-    wait(2h)
+    set_clock(march(1), "11:00")
     saved = mara.client.send(Server.attendance.sheet(id))
     change = Edit.of(saved, saved.map(mark => Mark { ..mark, is_present: true }))
     for member in [copy ann, theo, director()] {
@@ -49,10 +51,10 @@ test "attendance has to be possible" {
     id = booked(mara, opening, on_march(1, "10:00", "11:00"), [ann])
     canceled = booked(mara, opening, on_march(1, "09:30", "10:00"), [ann])
     mara.client.send(Server.booking.cancel(canceled))
-    wait(59m)
+    set_clock(march(1), "09:59")
     expect attend(mara, id, [(ann, 60)]) fails e
       and e.message == "You can record attendance once the rehearsal has begun."
-    wait(1m)
+    set_clock(march(1), "10:00")
     expect attend(mara, canceled, [(ann, 30)]) fails e
       and e.message == "That rehearsal was canceled."
     for minutes in [-5, 0, 61] {
@@ -72,7 +74,7 @@ test "a sheet that's out of date can't overwrite a newer one" {
   play(() => {
     Troupe { mara, ann, undertow, opening, .. } = gather()
     id = booked(mara, opening, on_march(1, "10:00", "11:00"), [ann])
-    wait(2h)
+    set_clock(march(1), "11:00")
     stale = mara.client.send(Server.attendance.sheet(id))
     attend(mara, id, [(ann, 20)])
     change = Edit.of(stale, stale.map(mark => Mark { ..mark, is_present: true }))
@@ -88,7 +90,7 @@ test "a dancer who is called to one rehearsal can't be marked present at another
     hers = booked(mara, opening, on_march(1, "10:00", "11:00"), [bo])
     his = booked(theo, solo, on_march(1, "10:59", "11:59"), [ann])
     after_his = booked(mara, opening, on_march(1, "11:59", "12:29"), [bo])
-    wait(4h)
+    set_clock(march(1), "13:00")
 
     // It doesn't matter whether Theo has recorded his yet, or what he recorded.
     match each("unrecorded", "came", "absent") {
@@ -120,7 +122,7 @@ test "a dancer who came uncalled is in that rehearsal alone, until it's correcte
     company = gather()
     Troupe { mara, theo, ann, static, .. } = company
     (hers, his) = two_without_ann(company)
-    wait(2h)
+    set_clock(march(1), "11:00")
     attend(mara, hers, [(ann, 60)])
     attend(mara, hers, [(ann, 50)])
     expect attend(theo, his, [(ann, 60)]) fails e and e.message == at_most("Ann", "0 minutes")
@@ -134,7 +136,7 @@ test "of two choreographers who mark a dancer present at the same moment, exactl
   play(() => {
     company = gather()
     (hers, his) = two_without_ann(company)
-    wait(5m)
+    set_clock(march(1), "09:05")
     sheets = [(copy company.mara, hers), (copy company.theo, his)]
     simulate(only: [], () => {
       for (leader, id) in sheets { attend(leader, id, []) }
@@ -154,7 +156,7 @@ test "a dancer who is marked present at a rehearsal that's under way can't be ca
     Troupe { mara, theo, ann, bo, undertow, opening, solo, .. } = gather()
     recast(mara, undertow, opening, section_for("Opening", 120, [], [ann, bo]))
     id = booked(mara, opening, on_march(1, "10:00", "12:00"), [bo])
-    wait(1h)
+    set_clock(march(1), "10:00")
     attend(mara, id, [(ann, 120)])
     expect booked(theo, solo, on_march(1, "11:00", "12:00"), [ann]) fails e
       and e.message == "Ann is in another rehearsal then."
@@ -178,7 +180,7 @@ test "a dancer who leaves for a call has the minutes before it, whatever its she
     Troupe { mara, theo, ann, bo, undertow, static, solo, .. } = company
     hers = opening_without_ann(company, "17:00", "18:00")
     his = booked(theo, solo, on_march(1, "17:45", "18:45"), [ann])
-    move_clock(10h)
+    set_clock(march(1), "19:00")
     match each("unrecorded", "came", "absent") {
       "came" => attend(theo, his, [(ann, 60)])
       "absent" => attend(theo, his, [])
@@ -207,7 +209,7 @@ test "a call for the same hour leaves a dancer no minutes, unless it's canceled"
       ann,
     ])))
     his = booked(theo, solo, on_march(1, "17:00", "18:00"), [ann])
-    move_clock(10h)
+    set_clock(march(1), "19:00")
     expect attend(mara, hers, [(ann, 1)]) fails e and e.message == at_most("Ann", "0 minutes")
     theo.client.send(Server.booking.cancel(his))
     attend(mara, hers, [(ann, 60)])
@@ -225,7 +227,7 @@ test "a minute that's in two other rehearsals is only lost once" {
     ember = uma.client.send(Server.pieces.add(titled("Ember")))
     spark = uma.client.send(Server.sections.add(ember, section_for("Spark", 60, [], [ann, cy])))
     umas = booked(uma, spark, on_march(1, "18:15", "18:45"), [cy])
-    move_clock(10h)
+    set_clock(march(1), "19:00")
     attend(uma, umas, [(ann, 15)])
     expect attend(mara, hers, [(ann, 61)]) fails e and e.message == at_most("Ann", "60 minutes")
     attend(mara, hers, [(ann, 60)])
@@ -239,7 +241,7 @@ test "minutes that are saved can be kept or lowered, but only raised into free t
     hers = opening_without_ann(company, "17:00", "18:00")
     recast(theo, static, solo, section_for("Duet", 60, [], [ann, cy]))
     his = booked(theo, solo, on_march(1, "17:30", "18:30"), [cy])
-    move_clock(10h)
+    set_clock(march(1), "19:00")
     attend(mara, hers, [(ann, 60), (bo, 60)])
     expect attend(theo, his, [(ann, 31)]) fails e and e.message == at_most("Ann", "30 minutes")
     attend(theo, his, [(ann, 30)])
@@ -258,7 +260,7 @@ test "a choreographer who dances uncalled before their own rehearsal isn't free 
     recast(theo, static, solo, section_for("Solo", 60, [ann], [theo]))
     hers = booked(mara, opening, on_march(1, "17:00", "18:00"), [bo])
     his = booked(theo, solo, on_march(1, "17:45", "18:45"), [ann])
-    move_clock(8h + 5m)
+    set_clock(march(1), "17:05")
     expect theo.client.send(Server.rehearsals.uncalled(his)).map(it => it.is_free) == [true]
     expect attend(mara, hers, [(theo, 46)]) fails e and e.message == at_most("Theo", "45 minutes")
     attend(mara, hers, [(theo, 45)])

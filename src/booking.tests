@@ -1,10 +1,11 @@
 import tasks
-import server/scenarios { kill, move_clock, start }
+import server/scenarios { kill, start }
 import ../share/times { Span, march, on_march }
 import ./agenda
 import ./busy
 import ./helpers {
-  booked, called_to, in_studio, not_until, once, recast, saved_section, section_for, weekly,
+  booked, called_to, in_studio, not_until, once, recast, saved_section, section_for, set_clock,
+  weekly,
 }
 import ./main { play }
 import ./people
@@ -227,7 +228,7 @@ test "a section can't be deleted while dancers are called to it" {
     expect mara.client.send(deleting) fails e and e.message == refusal
     mara.client.send(Server.booking.cancel(id))
     expect mara.client.send(deleting) fails e and e.message == refusal
-    move_clock(39h)
+    set_clock(march(3), "00:00")
     mara.client.send(deleting)
   })
 }

@@ -1,6 +1,6 @@
-import server/scenarios { move_clock, wait }
+import server/scenarios
 import ../share/times { march, time_at }
-import ./helpers { once, weekly }
+import ./helpers { once, set_clock, weekly }
 import ./main { play }
 import ./troupe { choreographer, dancer }
 import ./week
@@ -26,7 +26,7 @@ expect checked_span(BusyDetails { ..once(5, "12:00", "11:00"), is_all_day: true 
 test "a mistake in a busy time is explained" with scenarios {
   play(() => {
     ann = dancer("Ann").client
-    wait(24h)
+    set_clock(march(2), "09:00")
     mistakes = [
       (once(5, "11:00", "10:00"), "It has to end after it starts, by midnight."),
       (weekly([], "10:00", "11:00"), "Choose at least one day of the week."),
@@ -67,7 +67,7 @@ test "a person has up to 200 busy times, and adding one clears just their own fr
 
     one_more = Server.busy.add(once(20, "12:00", "13:00"))
     expect ann.send(one_more) fails e and e.message == "You can have up to 200 busy times."
-    move_clock(24h * 9)
+    set_clock(march(10), "09:00")
     ann.send(one_more)
     ann.send(one_more)
     expect ann.send(one_more) fails e and e.message == "You can have up to 200 busy times."

@@ -3,8 +3,9 @@ import random
 import test_tabs { BrowserTab, css }
 import time { Date, TimeOfDay }
 import zone
-import server/scenarios { move_clock, wait }
-import ../share/times { Slot, hours, march, minute_of, on_march }
+import server/scenarios { wait }
+import ../share/times { Slot, hours, march, minute_of, on_date, on_march }
+import ./helpers { set_clock }
 import ./main { play }
 import ./rehearsals
 import ./troupe { Season, begin_season }
@@ -21,7 +22,7 @@ fn book_finale(tab: BrowserTab, season: Season) -> List<Slot> {
 test "a new start leaves the day that Plan opened on" {
   play(() => {
     season = begin_season()
-    move_clock(9h + 30m)
+    set_clock(march(1), "18:30")
     tab = season.mara.client.open_tab("/plan")
     expect (tab.value("Day"), tab.value("Start")) == ("2027-03-02", "17:00")
     tab.type("Start", "20:00")
@@ -33,7 +34,7 @@ test "a new start leaves the day that Plan opened on" {
 test "the day stays when its time passes" {
   play(() => {
     season = begin_season()
-    move_clock(7h + 58m)
+    set_clock(march(1), "16:58")
     tab = season.mara.client.open_tab("/plan")
     expect (tab.value("Day"), tab.value("Start")) == ("2027-03-01", "17:00")
     wait(4m)
@@ -65,9 +66,8 @@ test "late replies don't alter a day that's being typed" {
     tab.click("Book Finale")
     expect tab.texts(css("dialog hgroup p")) == [written]
     tab.click("Cancel")
-    expect book_finale(tab, season) == [
-      Slot { day: Date.of(2028, 3, 20) else panic("no such day"), span: hours("17:00", "18:00") },
-    ]
+    expect book_finale(tab, season)
+      == [Slot { day: on_date("2028-03-20"), span: hours("17:00", "18:00") }]
   })
 }
 
@@ -149,7 +149,7 @@ test "whatever she does and however late the replies, Book is for the time that 
   seed = each(0..6)
   play(() => {
     mara = begin_season().mara
-    move_clock(if seed % 2 == 0 { 7h + 58m } else { 14h + 58m })
+    set_clock(march(1), if seed % 2 == 0 { "16:58" } else { "23:58" })
     tab = mara.client.open_tab("/plan")
     var entered = Entered { day: tab.value("Day"), start: tab.value("Start") }
     var rng = random.new(seed), times_offered = 0

@@ -1,8 +1,8 @@
 import test_tabs
-import server/scenarios { move_clock }
+import server/scenarios
 import ../share/times { WallTime, march, on_march }
 import ./account
-import ./helpers { booked, recast, section_for, set_zone }
+import ./helpers { booked, recast, section_for, set_clock, set_zone }
 import ./logins { invited, signed_in }
 import ./main { play }
 import ./people
@@ -40,7 +40,7 @@ test "a new time zone can't bring back a rehearsal whose people have changed sin
   play(() => {
     (Troupe { mara, ann, bo, cy, undertow, opening, .. }, office) = (gather(), director())
     id = booked(mara, opening, on_march(1, "10:00", "11:00"), [ann, bo])
-    move_clock(1h)
+    set_clock(march(1), "10:00")
     match each("made essential", "taken out", "leader left") {
       "made essential" =>
         recast(mara, undertow, opening, section_for("Opening", 120, [ann, cy], [bo]))
@@ -50,7 +50,7 @@ test "a new time zone can't bring back a rehearsal whose people have changed sin
 
     expect set_zone(office, "America/Chicago") fails e
       and e.message.ends_with("Try again later, once that time has passed there too.")
-    move_clock(6h)
+    set_clock(march(1), "16:00")  // That's 10:00 in Chicago.
     set_zone(office, "America/Chicago")
     expect ann.client.send(Server.rehearsals.one(id)).status is :under_way
   })
@@ -60,7 +60,7 @@ test "a rehearsal that only began on the wrong zone's clock is upcoming again" w
   play(() => {
     Troupe { mara, ann, opening, .. } = gather()
     id = booked(mara, opening, on_march(1, "10:00", "11:00"), [ann])
-    move_clock(1h)
+    set_clock(march(1), "10:00")
     set_zone(director(), "America/Chicago")
     expect ann.client.send(Server.rehearsals.one(id)).status is :upcoming
   })

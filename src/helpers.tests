@@ -4,8 +4,8 @@
 // the result, or fails as it would on the page. `post_call` returns the whole reply.
 import calls { Edit }
 import time { Date }
-import server/scenarios { Reply }
-import ../share/times { Slot, march, time_at }
+import server/scenarios { Reply, checkpoint, move_clock }
+import ../share/times { Slot, march, minute_of, time_at }
 import ./account
 import ./attendance { Mark }
 import ./booking { Booking, Notice }
@@ -20,6 +20,13 @@ import ./sections { SectionDetails, SectionInfo }
 import ./troupe { Member }
 
 // ## The clock
+
+// Jumps to this day and time in UTC, which is the studio's zone until a scene sets another. To let
+// time pass for an open tab, use `wait`. After a jump of months, everyone has to sign in again.
+pub fn set_clock(day: Date, clock: Str) {
+  then = day.start_of_day() + 1m * minute_of(time_at(clock))
+  move_clock(Duration.from_ms(then.ms() - checkpoint().at))
+}
 
 pub fn set_zone(office: Member, name: Str) {
   saved = office.client.send(Server.account.me()).company

@@ -3,14 +3,14 @@
 import calls { CallError, Edit, Seen }
 import random
 import time
-import server/scenarios { checkpoint, kill, move_clock, start }
+import server/scenarios { kill, start, wait }
 import ../share/times { Slot, Span, clock_at, march }
 import ./agenda
 import ./booking { Booking }
 import ./busy { BusyDetails }
 import ./helpers {
-  attend, booked, bookings_in, filling_of, once, recast, section_for, set_show_day, set_zone,
-  slot_of,
+  attend, booked, bookings_in, filling_of, once, recast, section_for, set_clock, set_show_day,
+  set_zone, slot_of,
 }
 import ./logins { signed_in }
 import ./main { play }
@@ -515,8 +515,8 @@ fn Run.wait(edit self) {
 
 fn Run.wait_for(edit self, minutes: Int) {
   @model.now += minutes
-  then = march(1).start_of_day() + 1m * (@model.now - @minutes_ahead_of_utc)
-  move_clock(Duration.from_ms(then.ms() - checkpoint().at))
+  utc = @model.now - @minutes_ahead_of_utc
+  set_clock(date_of(utc / 1440), "{clock_at(utc % 1440)}")
 }
 
 // ## Comparing

@@ -1,10 +1,10 @@
 import test_tabs { css }
-import server/scenarios { move_clock, wait }
-import ../share/times { on_march }
+import server/scenarios { wait }
+import ../share/times { march, on_march }
 import ./agenda
 import ./booking { Booking }
 import ./busy
-import ./helpers { attend, booked, once, practice_seen_by, recast, section_for, titled }
+import ./helpers { attend, booked, once, practice_seen_by, recast, section_for, set_clock, titled }
 import ./logins { joined_at, signed_in }
 import ./main { play }
 import ./people
@@ -58,7 +58,7 @@ test "a choreographer tells two Anns apart by their addresses, from casting to t
     tab.click("Book and call them")
     tab.click("Call {ann_k}")
 
-    wait(9h)
+    set_clock(march(1), "18:00")
     tab.reload()
     expect tab.texts(css(".sheet label")) == [ann, ann_k, "Bo"]
     tab.click("{ann_k} came")
@@ -166,8 +166,8 @@ fn messages_about(dancer: Member, season: Season, others: List<Member>) -> List<
   mara.client.send(Server.booking.book_all([line], "")) catch e { messages.push(e.message) }
 
   // The warnings, before the rehearsal and during it.
-  for gap in [1m, 33h] {
-    move_clock(gap)
+  for (day, clock) in [(1, "09:01"), (2, "18:01")] {
+    set_clock(march(day), clock)
     tab = mara.client.open_tab("/")
     messages += tab.texts(css(".upcoming .danger"))
     tab.visit("/rehearsals/{with_them}")
@@ -176,7 +176,7 @@ fn messages_about(dancer: Member, season: Season, others: List<Member>) -> List<
   }
 
   // Too many minutes on a sheet, called and uncalled.
-  move_clock(24h)
+  set_clock(march(3), "18:01")
   for id in [with_them, without_them] {
     attend(mara, id, [(dancer, 61)]) catch e { messages.push(e.message) }
   }
@@ -222,7 +222,7 @@ test "a namesake counts while they're on the sheet, or in the cast that's being 
       and e.message.starts_with("Ann (ann.two@example.com) isn't free")
 
     // The first Ann stays on the call, since it has begun.
-    move_clock(1h)
+    set_clock(march(1), "10:00")
     recast(mara, undertow, finale, section_for("Finale", 120, [di], [second]))
     ann.client.send(Server.busy.add(once(1, "10:00", "11:00")))
     expect mara.client.open_tab("/").texts(css(".upcoming .danger"))
@@ -269,7 +269,7 @@ test "wherever one of a cast is chosen, their address is shown just if another h
     expect addresses_in(tab.texts(css(".uncalled li"))) == both.filter(it => it == "other")
 
     // The one who was called stays on the sheet after leaving the cast.
-    wait(1h)
+    set_clock(march(1), "10:00")
     recast(mara, piece, opening, section_for("Opening", 60, [], [other, bo]))
     tab.reload()
     expect addresses_in(tab.texts(css(".sheet label"))) == both

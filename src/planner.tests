@@ -1,10 +1,10 @@
 import test_tabs { css }
-import server/scenarios { move_clock, wait }
+import server/scenarios { wait }
 import ../share/times { march, on_march }
 import ./booking
 import ./busy
 import ./helpers {
-  attend, booked, in_studio, once, recast, section_for, set_show_day, titled, weekly,
+  attend, booked, in_studio, once, recast, section_for, set_clock, set_show_day, titled, weekly,
 }
 import ./main { play }
 import ./people
@@ -31,7 +31,7 @@ test "sections are ranked by what the free dancers are short" {
     expect ranked_at(mara, tuesday) == ["Duet 180", "Opening 0"]
 
     // Ann's extra hour doesn't make up for what Bo and Cy lack, which is 30 and 120.
-    wait(5h)
+    set_clock(march(1), "14:00")
     attend(mara, id, [(ann, 180), (bo, 90)])
     expect ranked_at(mara, tuesday) == ["Duet 180", "Opening 150"]
 
@@ -64,7 +64,7 @@ test "a rehearsal lowers the need until it ends, and after that only by its shee
   play(() => {
     Season { mara, ann, bo, cy, di, finale, .. } = begin_season()
     id = booked(mara, finale, on_march(2, "18:00", "19:30"), [ann, bo, di])
-    move_clock(33h + 5m)
+    set_clock(march(2), "18:05")
     expect ranked_on_the_11th(mara)[0] == "Finale 210"
     has_sheet = each(false, true)
     if has_sheet {
@@ -72,7 +72,7 @@ test "a rehearsal lowers the need until it ends, and after that only by its shee
       expect ranked_on_the_11th(mara)[0] == "Finale 270"
     }
 
-    move_clock(85m)
+    set_clock(march(2), "19:30")
     expect ranked_on_the_11th(mara)[0] == if has_sheet { "Finale 270" } else { "Finale 480" }
   })
 }
@@ -166,7 +166,7 @@ test "the planner shows the ranking, the week and who is free" with test_tabs {
     _ = booked(mara, opening, on_march(4, "10:00", "10:45"), [ann])
     _ = booked(theo, solo, on_march(2, "08:00", "11:30"), [ann])
     cy.client.send(Server.busy.add(weekly([2], "15:00", "18:30")))
-    wait(150m)
+    set_clock(march(1), "11:30")
     attend(mara, id, [(ann, 120), (bo, 90)])
 
     tab = mara.client.open_tab("/plan")
@@ -299,7 +299,7 @@ test "the map has a week of days, each time shaded by its need" with test_tabs {
     Troupe { mara, ann, bo, cy, undertow, duet, .. } = gather()
     recast(mara, undertow, duet, section_for("Duet", 5, [], [mara]))
     id = booked(mara, duet, on_march(1, "09:05", "09:10"), [mara])
-    wait(10m)
+    set_clock(march(1), "09:10")
     attend(mara, id, [(mara, 5)])
     cy.client.send(Server.busy.add(once(2, "10:00", "13:00")))
     bo.client.send(Server.busy.add(once(2, "11:00", "13:00")))

@@ -1,9 +1,9 @@
 import test_tabs { css }
-import server/scenarios { move_clock }
+import server/scenarios
 import ../share/times { march, on_march }
 import ./booking
 import ./busy
-import ./helpers { attend, booked, once, set_show_day, who_is_short }
+import ./helpers { attend, booked, once, set_clock, set_show_day, who_is_short }
 import ./main { play }
 import ./people
 import ./pieces
@@ -39,12 +39,12 @@ test "a roll call replaces the calls, and becomes practice when the rehearsal en
     Season { mara, ann, bo, cy, di, undertow, finale, .. } = begin_season()
     id = booked(mara, finale, on_march(2, "18:00", "19:30"), [ann, bo, di])
     ann.client.send(Server.busy.add(once(2, "19:00", "20:00")))
-    move_clock(33h + 5m)
+    set_clock(march(2), "18:05")
     attend(mara, id, [(ann, 90), (di, 90), (cy, 30)])
     expect [ann, bo, cy].map(it => in_finale(it, undertow)) == [(0, 90), (0, 0), (0, 30)]
-    move_clock(84m)
+    set_clock(march(2), "19:29")
     expect in_finale(ann, undertow) == (0, 90)
-    move_clock(1m)
+    set_clock(march(2), "19:30")
     expect [ann, bo, cy].map(it => in_finale(it, undertow)) == [(90, 0), (0, 0), (30, 0)]
   })
 }
@@ -58,9 +58,9 @@ test "a rehearsal after the show gives nothing, unless that's moved, cleared or 
       "moved" => set_show_day(mara, undertow, march(16))
       "cleared" => set_show_day(mara, undertow, none)
       else => {
-        move_clock(24h * 11 + 14h + 59m)
+        set_clock(march(12), "23:59")
         expect who_is_short(mara, undertow).has("Duet: Bo 90, Cy 90")
-        move_clock(1m)
+        set_clock(march(13), "00:00")
       }
     }
 

@@ -1,9 +1,9 @@
 import test_tabs { BrowserTab, css }
-import server/scenarios { becomes_true, move_clock, wait }
+import server/scenarios { becomes_true, wait }
 import ../share/times { march, on_march }
 import ./booking
 import ./busy
-import ./helpers { at_most, attend, booked, once, practice_seen_by, recast, section_for }
+import ./helpers { at_most, attend, booked, once, practice_seen_by, recast, section_for, set_clock }
 import ./main { play }
 import ./people
 import ./planner
@@ -29,7 +29,7 @@ test "the sheet appears when a rehearsal begins, and each dancer sees their own 
     tab.click("Save attendance")
     wait(45s)
     expect tab.is_visible("Held") and not tab.is_visible("Cancel rehearsal")
-    move_clock(1h)
+    set_clock(march(1), "10:06")
     expect practice_seen_by(mara, undertow)[0] == "Ann 60, Bo 40, Cy 0"
 
     expect bo.client.open_tab(address).texts(css(".alert")) == ["You were there for 40 min."]
@@ -92,7 +92,7 @@ test "a piece lists its own rehearsals, with one that's under way first" {
     _ = booked(mara, opening, on_march(1, "10:00", "11:00"), [ann, bo, cy])
     _ = booked(mara, duet, on_march(1, "11:30", "12:30"), [bo, cy])
     _ = booked(theo, solo, on_march(3, "16:00", "17:00"), [ann])
-    wait(3h)
+    set_clock(march(1), "12:00")
     tab = mara.client.open_tab("/pieces/{undertow}")
     tab.click("Rehearsals")
     expect tab.texts(css("tbody td")).chunks(5).map(cells => cells.join(" | ")) == [
@@ -115,7 +115,7 @@ test "until they're sorted, those to come are listed soonest first, and then the
       _ = booked(mara, opening, on_march(day, "18:00", "19:00"), [ann])
     }
 
-    move_clock(24h * 4)
+    set_clock(march(5), "09:00")
     tab = mara.client.open_tab("/pieces/{undertow}?tab=rehearsals")
     unsorted: List<Text> = ["Mar 9", "Mar 11", "Mar 4", "Mar 2"]
     expect days_listed(tab) == unsorted
@@ -132,7 +132,7 @@ test "of 30 rehearsals the next is listed first until it ends, even if it's canc
   play(() => {
     Troupe { mara, ann, undertow, opening, .. } = gather()
     ids = List.filled_by(30, i => booked(mara, opening, on_march(1 + i, "10:00", "11:00"), [ann]))
-    move_clock(1h + 59m)
+    set_clock(march(1), "10:59")
     if each(true, false) {
       mara.client.send(Server.booking.cancel(ids[0]))
     } else {
@@ -150,7 +150,7 @@ test "ticking everyone called leaves out the rest of the cast, and a sheet can b
   play(() => {
     Troupe { mara, ann, cy, undertow, opening, .. } = gather()
     id = booked(mara, opening, on_march(1, "10:00", "11:00"), [ann, cy])
-    wait(3h)
+    set_clock(march(1), "12:00")
     tab = mara.client.open_tab("/rehearsals/{id}")
     expect tab.texts(css(".sheet label")) == ["Ann", "Cy", "Bo (not called)"]
     expect tab.is_visible("Cancel rehearsal")
@@ -173,7 +173,7 @@ test "a sheet that's refused names the dancer who was elsewhere, and keeps its t
     recast(theo, static, solo, section_for("Solo", 60, [bo]))
     id = booked(mara, opening, on_march(1, "10:00", "11:00"), [ann])
     _ = booked(theo, solo, on_march(1, "10:00", "11:00"), [bo])
-    wait(3h)
+    set_clock(march(1), "12:00")
     tab = mara.client.open_tab("/rehearsals/{id}")
     tab.click("Ann came")
     tab.click("Bo came")
@@ -228,7 +228,7 @@ test "a sheet can be saved after a dancer's minutes are cleared and they're unti
   play(() => {
     Troupe { mara, ann, bo, undertow, opening, .. } = gather()
     id = booked(mara, opening, on_march(1, "09:01", "10:01"), [ann, bo])
-    move_clock(61m)
+    set_clock(march(1), "10:01")
     tab = mara.client.open_tab("/rehearsals/{id}")
     tab.click("Tick everyone called")
     tab.type("Minutes for Bo", "")
@@ -245,7 +245,7 @@ test "whatever was typed on the way, a sheet saves just what it shows" (steps: S
   play(() => {
     Troupe { mara, ann, bo, undertow, opening, .. } = gather()
     id = booked(mara, opening, on_march(1, "09:01", "10:01"), [ann, bo])
-    move_clock(61m)
+    set_clock(march(1), "10:01")
     tab = mara.client.open_tab("/rehearsals/{id}")
     tab.click("Tick everyone called")
     for (is_ann, typed) in steps {
@@ -275,10 +275,10 @@ test "a roll call adds no practice, and nobody has missed it, until the rehearsa
     recast(mara, undertow, opening, section_for("Opening", 120, [], [ann, bo]))
     id = booked(mara, opening, on_march(1, "17:00", "19:00"), [ann, bo])
     tomorrow = Server.planner.plan(march(2), 17 * 60, 60, "")
-    move_clock(8h + 5m)
+    set_clock(march(1), "17:05")
     attend(mara, id, [(ann, 120)])
 
-    move_clock(114m)  // It's 18:59.
+    set_clock(march(1), "18:59")
     expect practice_seen_by(mara, undertow)[0] == "Ann 0, Bo 0"
     ranked = copy mara.client.send(tomorrow).offers[1]
     expect ranked.candidate.dancers.map(it => (it.lacking, it.booked)) == [(120, 120), (120, 0)]

@@ -2,14 +2,14 @@
 import calls { CallErrorKind, Edit }
 import tasks
 import test_tabs { BrowserTab, css }
-import server/scenarios { kill, move_clock, start, wait }
+import server/scenarios { kill, start, wait }
 import ../share/times { march, on_march }
 import ./agenda
 import ./booking
 import ./busy
 import ./helpers {
   at_most, attend, booked, called_to, in_studio, once, practice_seen_by, recast, saved_section,
-  section_for, titled,
+  section_for, set_clock, titled,
 }
 import ./main { play }
 import ./people
@@ -104,7 +104,7 @@ test "another choreographer can have a released dancer's time" {
     expect mara.client.send(Server.booking.call(tuesday, cy.id)) fails e and e.message == taken
 
     // If Cy comes anyway, only the first half hour is left to give.
-    move_clock(35h)
+    set_clock(march(2), "20:00")
     expect attend(mara, tuesday, [(cy, 31)]) fails e and e.message == at_most("Cy", "30 minutes")
   })
 }
@@ -113,7 +113,7 @@ test "a released dancer isn't absent, and can still be marked present" with test
   play(() => {
     Evenings { mara, ann, bo, cy, di, undertow, tuesday, .. } = book_evenings()
     release(mara, tuesday, [bo])
-    move_clock(34h)
+    set_clock(march(2), "19:00")
     attend(mara, tuesday, [(ann, 60), (cy, 60), (di, 60)])
     expect bo.client.open_tab("/").texts(css(".missed .badge")) == ["Not called · 60 min"]
     attend(mara, tuesday, [(ann, 60), (bo, 60), (cy, 60), (di, 60)])
@@ -133,7 +133,7 @@ test "only its own choreographer releases anyone, and only while a rehearsal is 
     }
 
     mara.client.send(Server.booking.cancel(thursday))
-    move_clock(33h)
+    set_clock(march(2), "18:00")
     for id in [tuesday, thursday] {
       expect release(mara, id, [bo]) fails e
         and e.message == "That rehearsal has begun, or has been canceled."
@@ -148,7 +148,7 @@ test "she can release someone once she's demoted, with the piece archived, or at
     match each("demoted", "archived", "17:59") {
       "demoted" => director().client.send(Server.people.set_role(mara.id, :dancer))
       "archived" => mara.client.send(Server.pieces.set_archived(undertow, true))
-      else => move_clock(32h + 59m)
+      else => set_clock(march(2), "17:59")
     }
 
     release(mara, tuesday, [bo])
@@ -339,7 +339,7 @@ test "only the choreographer is offered a release, until the rehearsal begins or
     own.close()
 
     mara.client.send(Server.booking.cancel(thursday))
-    move_clock(33h)
+    set_clock(march(2), "18:00")
     tab = mara.client.open_tab("/rehearsals/{tuesday}")
     expect tab.is_visible("Bo can no longer come.") and not tab.screen().contains("Release")
     tab.visit("/rehearsals/{thursday}")

@@ -1,13 +1,13 @@
 import tasks
 import test_tabs { BrowserTab, css, open_blank_tab }
-import server/scenarios { move_clock, wait }
+import server/scenarios { wait }
 import ../share/times { march, on_march, time_at }
 import ./agenda
 import ./booking
 import ./busy
 import ./helpers {
-  booked, bookings_in, filling_of, in_studio, once, recast, section_for, set_show_day, set_zone,
-  slot_of, usual_outline, weekly, who_is_short,
+  booked, bookings_in, filling_of, in_studio, once, recast, section_for, set_clock, set_show_day,
+  set_zone, slot_of, usual_outline, weekly, who_is_short,
 }
 import ./main { play }
 import ./people
@@ -94,7 +94,7 @@ test "a time stays empty if it has begun, the clocks skip it or no section can g
       member.client.send(Server.busy.add(once(14, "03:59", "04:00")))
     }
 
-    move_clock(24h * 12 + 21h)  // It's midnight there, and the show is past.
+    set_clock(march(14), "06:00")  // It's midnight there, and the show is past.
     night = Outline {
       ..usual_outline(),
       first_day: march(14),

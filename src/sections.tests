@@ -1,10 +1,11 @@
 import test_tabs { BrowserTab, css }
-import server/scenarios { move_clock, wait }
-import ../share/times { on_march }
+import server/scenarios { wait }
+import ../share/times { march, on_march }
 import ./agenda
 import ./booking
 import ./helpers {
-  attend, booked, not_until, practice_seen_by, recast, saved_section, section_for, titled,
+  attend, booked, not_until, practice_seen_by, recast, saved_section, section_for, set_clock,
+  titled,
 }
 import ./logins { address_of }
 import ./main { play }
@@ -182,7 +183,7 @@ test "someone who is demoted keeps their piece, but casts only its dancers" with
     tab.close()
 
     id = booked(theo, duet, on_march(1, "09:30", "10:00"), [ann, bo])
-    wait(1h)
+    set_clock(march(1), "10:00")
     attend(theo, id, [(ann, 30), (bo, 20)])
     expect practice_seen_by(theo, ember)[1] == "Ann 30, Bo 20"
 
@@ -317,14 +318,14 @@ test "a section isn't deleted while a canceled call is still on a dancer's list"
     _ = booked(mara, opening, on_march(1, "17:00", "18:00"), [ann])
     mara.client.send(Server.booking.cancel(canceled))
     deleting = Server.sections.delete(Seen.of(saved_section(mara, undertow, opening)))
-    for gap in [8h + 30m, 3h + 29m] {  // It's 17:30, and then 20:59.
-      move_clock(gap)
+    for clock in ["17:30", "20:59"] {
+      set_clock(march(1), clock)
       expect mara.client.send(deleting) fails e
         and e.message == not_until("Opening", "Monday, March 1, 2027 at 21:00")
       expect bo.client.send(Server.agenda.mine()).upcoming.map(it => it.id) == [canceled]
     }
 
-    move_clock(1m)
+    set_clock(march(1), "21:00")
     mara.client.send(deleting)
     expect titles(mara, undertow) == ["Duet"]
   })
@@ -334,7 +335,7 @@ test "a section isn't deleted while it's being rehearsed, even after the roll ca
   play(() => {
     Troupe { mara, ann, undertow, opening, .. } = gather()
     id = booked(mara, opening, on_march(1, "17:00", "18:00"), [ann])
-    move_clock(8h + 59m)
+    set_clock(march(1), "17:59")
     if each(true, false) { attend(mara, id, [(ann, 60)]) }
 
     tab = mara.client.open_tab("/pieces/{undertow}")

@@ -1,8 +1,8 @@
 import test_tabs
-import server/scenarios { checkpoint, move_clock }
-import ../share/times { Slot, hours, march, on_march }
+import server/scenarios
+import ../share/times { Slot, hours, march, on_date, on_march }
 import ./busy
-import ./helpers { attend, booked, set_zone, weekly }
+import ./helpers { attend, booked, set_clock, set_zone, weekly }
 import ./main { play }
 import ./planner
 import ./rehearsals
@@ -35,7 +35,7 @@ test shown {
 }
 
 fn skipped_hours(zone_name: Str, day: Str) -> Text {
-  spans = skipped_on(zone_name, Date.parse(day) else panic("that isn't a date"))
+  spans = skipped_on(zone_name, on_date(day))
   spans.map(it => "{it.from} to {it.to}").join(", ")
 }
 
@@ -75,10 +75,6 @@ fn gather_in(zone_name: Str) -> Troupe {
   gather()
 }
 
-fn set_clock(utc: Str) {
-  move_clock(Duration.from_ms(moment(utc).ms() - checkpoint().at))
-}
-
 test "a class and a rehearsal keep their hours when the clocks go forward" with scenarios {
   play(() => {
     Troupe { theo, ann, solo, .. } = gather_in("America/Chicago")
@@ -86,10 +82,10 @@ test "a class and a rehearsal keep their hours when the clocks go forward" with 
     expect booked(theo, solo, on_march(each(7, 14), "10:59", "12:00"), [ann]) fails e
       and e.message == "Ann is busy then."
     id = booked(theo, solo, on_march(14, "11:00", "12:00"), [ann])
-    set_clock("2027-03-14T15:59:00Z")
+    set_clock(march(14), "15:59")  // That's 10:59 in Chicago.
     expect attend(theo, id, [(ann, 60)]) fails e
       and e.message == "You can record attendance once the rehearsal has begun."
-    set_clock("2027-03-14T16:00:00Z")
+    set_clock(march(14), "16:00")
     attend(theo, id, [(ann, 60)])
   })
 }
@@ -125,11 +121,11 @@ test "the week's map leaves out the times that would run into a skipped hour" wi
 
 test "a rehearsal that has begun isn't upcoming again when the clocks go back" with scenarios {
   play(() => {
-    set_clock("2027-11-06T12:00:00Z")
+    set_clock(on_date("2027-11-06"), "12:00")
     Troupe { theo, ann, solo, .. } = gather_in("America/Chicago")
-    sunday = Date.of(2027, 11, 7) else panic("that isn't a date")
+    sunday = on_date("2027-11-07")
     id = booked(theo, solo, Slot { day: sunday, span: hours("01:15", "01:45") }, [ann])
-    set_clock("2027-11-07T07:05:00Z")  // It's 1:05 for the second time.
+    set_clock(sunday, "07:05")  // It's 1:05 for the second time.
     expect theo.client.send(Server.rehearsals.one(id)).status is :unrecorded
     attend(theo, id, [(ann, 30)])
   })

@@ -1,9 +1,9 @@
 import test_tabs { css }
-import server/scenarios { move_clock, wait }
+import server/scenarios { wait }
 import ../share/times { march, on_march }
 import ./booking
 import ./busy { BusyDetails }
-import ./helpers { booked, once, weekly }
+import ./helpers { booked, once, set_clock, weekly }
 import ./main { play }
 import ./troupe { Troupe, dancer, gather }
 
@@ -122,7 +122,7 @@ test "a busy time on the calendar can be opened until it's over, and then isn't 
     )
 
     ann.send(Server.busy.add(details))
-    move_clock(48h)
+    set_clock(march(3), "09:00")
     tab = ann.open_tab("/week?from=2027-03-01")
     expect tab.is_disabled(css(".entry button")) == is_over
     if is_over { return }

@@ -1,27 +1,19 @@
 // A day that isn't in the studio's current year is written with its own.
 import test_tabs { css }
-import time { Date }
-import server/scenarios { move_clock }
-import ../share/times { Slot, hours }
+import server/scenarios
+import ../share/times { Slot, hours, on_date }
 import ./busy { BusyDetails }
-import ./helpers { attend, booked, once, recast, section_for, set_show_day, set_zone }
+import ./helpers { attend, booked, once, recast, section_for, set_clock, set_show_day, set_zone }
 import ./logins { signed_in }
 import ./main { play }
 import ./troupe { Member, Season, begin_season, director }
 
 with scenarios, test_tabs
 
-fn on_date(text: Str) -> Date { Date.parse(text) else panic("that isn't a date") }
-
 fn evening_of(day: Str) -> Slot { Slot { day: on_date(day), span: hours("18:00", "19:00") } }
 
 fn busy_on(day: Str) -> BusyDetails {
   BusyDetails { ..once(1, "18:00", "19:00", "Exam"), first_day: on_date(day) }
-}
-
-// Months outlast a session, so everyone has to sign in again afterward.
-fn move_clock_to(moment: Str) {
-  move_clock((time.parse(moment) else panic("that isn't a moment")) - Clock.now())
 }
 
 test "a busy time in another year is listed with that year" {
@@ -51,7 +43,7 @@ test "a rehearsal has its year until that year comes, and again once it's over" 
     }
 
     tab.close()
-    move_clock_to("2028-01-01T09:00:00Z")
+    set_clock(on_date("2028-01-01"), "09:00")
     attend(Member { ..mara, client: signed_in("Mara") }, first, [(di, 60)])
     later = signed_in("Ann").open_tab("/")
     expect later.texts(css(".missed b")) == ["Dec 30, 2027"]
@@ -65,17 +57,17 @@ fn years_in(text: Str) -> List<Bool> {
   text.split_text("Feb").list()[1..].map(it => it.cut(',').1?.starts_with(" 2028") == true)
 }
 
-// The studio's zone, the time, and whether it's 2028 there. In the last two, UTC and the reader are
-// in the other year.
-const clocks: List<(Text, Text, Bool)> = [
-  ("UTC", "2027-03-01T10:00:00Z", false),
-  ("Pacific/Auckland", "2027-12-31T11:30:00Z", true),
-  ("America/Chicago", "2028-01-01T05:30:00Z", false),
+// The studio's zone, the day and time in UTC, and whether it's 2028 there. In the last two, UTC and
+// the reader are in the other year.
+const clocks: List<(Text, Text, Text, Bool)> = [
+  ("UTC", "2027-03-01", "10:00", false),
+  ("Pacific/Auckland", "2027-12-31", "11:30", true),
+  ("America/Chicago", "2028-01-01", "05:30", false),
 ]
 
 test "every screen and refusal gives a day's year, just if the studio is in another" {
   set_time_limit(3m)
-  (zone, now, is_2028) = clocks[each(0..clocks.size)]
+  (zone, day, clock, is_2028) = clocks[each(0..clocks.size)]
   play(() => {
     season = begin_season()
     Season { ann, bo, di, undertow, finale, .. } = season
@@ -85,7 +77,7 @@ test "every screen and refusal gives a day's year, just if the studio is in anot
     bo.client.send(Server.busy.add(busy_on("2028-02-15")))
     trip = BusyDetails { ..busy_on("2028-02-16"), last_day: on_date("2028-02-17") }
     season.mara.client.send(Server.busy.add(trip))
-    move_clock_to(now)
+    set_clock(on_date(day), clock)
 
     mara = Member { ..season.mara, client: signed_in("Mara") }
     tab = mara.client.open_tab("/pieces/{undertow}/schedule")
