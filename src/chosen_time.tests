@@ -8,47 +8,47 @@ import ../share/times { Slot, hours, march, minute_of, on_date, on_march }
 import ./helpers { set_clock }
 import ./main { play }
 import ./rehearsals
-import ./troupe { Season, begin_season }
+import ./troupe { Troupe, gather_for_show }
 
 with scenarios, test_tabs
 
 // Books Finale from the ranking, and returns the times of all that's booked.
-fn book_finale(tab: BrowserTab, season: Season) -> List<Slot> {
+fn book_finale(tab: BrowserTab, troupe: Troupe) -> List<Slot> {
   tab.click("Book Finale")
   tab.click("Book and call them")
-  season.mara.client.send(Server.rehearsals.of_piece(season.undertow)).map(it => it.slot)
+  troupe.mara.client.send(Server.rehearsals.of_piece(troupe.undertow)).map(it => it.slot)
 }
 
 test "a new start leaves the day that Plan opened on" {
   play(() => {
-    season = begin_season()
+    troupe = gather_for_show()
     set_clock(march(1), "18:30")
-    tab = season.mara.client.open_tab("/plan")
+    tab = troupe.mara.client.open_tab("/plan")
     expect (tab.value("Day"), tab.value("Start")) == ("2027-03-02", "17:00")
     tab.type("Start", "20:00")
     expect tab.value("Day") == "2027-03-02"
-    expect book_finale(tab, season) == [on_march(2, "20:00", "21:00")]
+    expect book_finale(tab, troupe) == [on_march(2, "20:00", "21:00")]
   })
 }
 
 test "the day stays when its time passes" {
   play(() => {
-    season = begin_season()
+    troupe = gather_for_show()
     set_clock(march(1), "16:58")
-    tab = season.mara.client.open_tab("/plan")
+    tab = troupe.mara.client.open_tab("/plan")
     expect (tab.value("Day"), tab.value("Start")) == ("2027-03-01", "17:00")
     wait(4m)
     expect tab.value("Day") == "2027-03-01" and tab.is_visible("That time has already passed.")
     tab.type("Start", "18:00")
-    expect book_finale(tab, season) == [on_march(1, "18:00", "19:00")]
+    expect book_finale(tab, troupe) == [on_march(1, "18:00", "19:00")]
   })
 }
 
 test "late replies don't alter a day that's being typed" {
   set_time_limit(2m)
   play(() => {
-    season = begin_season()
-    tab = season.mara.client.open_tab("/plan")
+    troupe = gather_for_show()
+    tab = troupe.mara.client.open_tab("/plan")
     tab.point_at("Day", 20.0, 18.0)  // That's the month.
     tab.pointer_down()
     tab.pointer_up()
@@ -66,15 +66,15 @@ test "late replies don't alter a day that's being typed" {
     tab.click("Book Finale")
     expect tab.texts(css("dialog hgroup p")) == [written]
     tab.click("Cancel")
-    expect book_finale(tab, season)
+    expect book_finale(tab, troupe)
       == [Slot { day: on_date("2028-03-20"), span: hours("17:00", "18:00") }]
   })
 }
 
 test "Book waits for the ranking of the day that's shown, and for a whole day" {
   play(() => {
-    season = begin_season()
-    tab = season.mara.client.open_tab("/plan")
+    troupe = gather_for_show()
+    tab = troupe.mara.client.open_tab("/plan")
     tab.set_network(:late_reply(5s), only: "2027-03-04")
     tab.type("Day", "2027-03-04")
     wait(1s)
@@ -86,13 +86,13 @@ test "Book waits for the ranking of the day that's shown, and for a whole day" {
     wait(2m)
     expect tab.value("Day") == "" and tab.is_disabled("Book Finale")
     tab.type("Day", "2027-03-04")
-    expect book_finale(tab, season) == [on_march(4, "17:00", "18:00")]
+    expect book_finale(tab, troupe) == [on_march(4, "17:00", "18:00")]
   })
 }
 
 test "a week later is counted from Day, even while the map is behind" {
   play(() => {
-    tab = begin_season().mara.client.open_tab("/plan")
+    tab = gather_for_show().mara.client.open_tab("/plan")
     tab.set_network(:late_reply(5s), only: "2027-03-20")
     tab.type("Day", "2027-03-20")
     tab.click("A week later")
@@ -103,7 +103,7 @@ test "a week later is counted from Day, even while the map is behind" {
 
 test "the fields follow the address, and a link to Plan opens it afresh" {
   play(() => {
-    tab = begin_season().mara.client.open_tab("/plan?day=2027-03-20&from=1200&length=50")
+    tab = gather_for_show().mara.client.open_tab("/plan?day=2027-03-20&from=1200&length=50")
     fields = ["Day", "Start", "Length"]
     expect fields.map(it => tab.value(it)) == ["2027-03-20", "20:00", "50"]
     tab.click("Plan")
@@ -148,7 +148,7 @@ test "whatever she does and however late the replies, Book is for the time that 
   set_time_limit(5m)
   seed = each(0..6)
   play(() => {
-    mara = begin_season().mara
+    mara = gather_for_show().mara
     set_clock(march(1), if seed % 2 == 0 { "16:58" } else { "23:58" })
     tab = mara.client.open_tab("/plan")
     var entered = Entered { day: tab.value("Day"), start: tab.value("Start") }

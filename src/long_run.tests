@@ -165,7 +165,7 @@ fn run_of_releases(seed: u32, rounds: Int) -> List<Text> {
 }
 
 fn begin_run(seed: u32) -> Run {
-  Troupe { mara, theo, ann, bo, cy, undertow, static, opening, duet, solo } = gather()
+  Troupe { mara, theo, ann, bo, cy, undertow, static, opening, duet, solo, .. } = gather()
   parts: List<Part> = [
     part("Opening", "Mara", Casting {
       dancers: ["Ann", "Bo", "Cy"],
@@ -531,7 +531,7 @@ fn Run.compare(edit self) {
   if @model.gone.has(owner) { return }
   roster = @members[owner].client.send(Server.sections.roster(@piece_ids[owner]))
   expect roster.map(it => it.name)
-    == (names + ["Director"]).sorted().filter(it => @model.may_cast(owner, it))
+    == (names + ["Di", "Director"]).sorted().filter(it => @model.may_cast(owner, it))
   expect roster.all(it => (it.address is none) == @model.demoted.has(owner))
 
   if hours.from <= @model.now { return }

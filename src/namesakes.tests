@@ -10,7 +10,7 @@ import ./main { play }
 import ./people
 import ./pieces
 import ./sections
-import ./troupe { Member, Season, begin_season, choreographer, dancer, director }
+import ./troupe { Member, Troupe, choreographer, dancer, director, gather_for_show }
 
 with scenarios, test_tabs
 
@@ -96,7 +96,7 @@ test "a choreographer tells two Anns apart in the warning, and when she releases
 test "a refusal and the warning on Your calls say which Ann, unless Mara has been demoted" {
   is_demoted = each(false, true)
   play(() => {
-    Season { mara, ann, bo, cy, di, undertow, finale, .. } = begin_season()
+    Troupe { mara, ann, bo, cy, di, undertow, finale, .. } = gather_for_show()
     second = newcomer("Ann", "ann.two@example.com")
     recast(mara, undertow, finale, section_for("Finale", 120, [di], [ann, second, bo, cy]))
     tab = mara.client.open_tab("/plan?day=2027-03-02&from=1080")
@@ -125,9 +125,9 @@ test "a refusal and the warning on Your calls say which Ann, unless Mara has bee
 }
 
 // Has Mara refused in each way that names this dancer, and then reads her warnings about them.
-// They're in Finale with the others, and in Theo's Solo.
-fn messages_about(dancer: Member, season: Season, others: List<Member>) -> List<Text> {
-  Season { mara, theo, di, undertow, finale, solo, .. } = season
+// They're in Finale with the others, and in Theo's Echo.
+fn messages_about(dancer: Member, troupe: Troupe, others: List<Member>) -> List<Text> {
+  Troupe { mara, theo, di, undertow, finale, echo, .. } = troupe
   var messages = List<Text>()
   both = [copy di, copy dancer]
   (tuesday, wednesday) = (on_march(2, "18:00", "19:00"), on_march(3, "18:00", "19:00"))
@@ -147,7 +147,7 @@ fn messages_about(dancer: Member, season: Season, others: List<Member>) -> List<
   // Busy for a call that they have, and then in another rehearsal, and made essential.
   dancer.client.send(Server.busy.add(once(2, "18:00", "20:00")))
   recast(mara, undertow, finale, needed) catch e { messages.push(e.message) }
-  _ = booked(theo, solo, wednesday, [dancer])
+  _ = booked(theo, echo, wednesday, [dancer])
   _ = booked(mara, finale, wednesday, both) catch e { messages.push(e.message) }
   without_them = booked(mara, finale, wednesday, [di])
   recast(mara, undertow, finale, needed) catch e { messages.push(e.message) }
@@ -186,23 +186,22 @@ fn messages_about(dancer: Member, season: Season, others: List<Member>) -> List<
   messages
 }
 
-// The first Ann is always in the piece, as she dances in Opening.
+// The first Ann is always in the piece, as she dances in Prelude.
 test "every message gives a dancer's address just if they have a namesake in that section" {
   set_time_limit(3m)
   (is_namesake_cast, is_demoted) = (each(true, false), each(false, true))
   play(() => {
-    season = begin_season()
-    Season { mara, theo, ann, bo, di, undertow, finale, solo, .. } = season
+    troupe = gather_for_show()
+    Troupe { mara, theo, ann, bo, di, undertow, static, finale, echo, .. } = troupe
     second = newcomer("ANN", "ann.two@example.com")
     others: List<Member> = if is_namesake_cast { [ann, bo] } else { [bo] }
     recast(mara, undertow, finale, section_for("Finale", 120, [di], others + [second]))
-    ember = theo.client.send(Server.pieces.list())[0].id
-    recast(theo, ember, solo, section_for("Solo", 60, [second]))
+    recast(theo, static, echo, section_for("Echo", 60, [second]))
     if is_demoted {
       director().client.send(Server.people.set_role(mara.id, :dancer))
     }
 
-    messages = messages_about(second, season, others)
+    messages = messages_about(second, troupe, others)
     expect messages.size == 15
     has_address = is_namesake_cast and not is_demoted
     for message in messages {
@@ -214,7 +213,7 @@ test "every message gives a dancer's address just if they have a namesake in tha
 
 test "a namesake counts while they're on the sheet, or in the cast that's being saved" {
   play(() => {
-    Season { mara, ann, di, undertow, finale, .. } = begin_season()
+    Troupe { mara, ann, di, undertow, finale, .. } = gather_for_show()
     second = newcomer("Ann", "ann.two@example.com")
     second.client.send(Server.busy.add(once(1, "10:00", "11:00")))
     id = booked(mara, finale, on_march(1, "10:00", "11:00"), [di, ann])

@@ -3,13 +3,13 @@ import server/scenarios
 import ../share/times { on_march }
 import ./helpers { booked }
 import ./main { play }
-import ./troupe { Season, begin_season, director }
+import ./troupe { Troupe, director, gather_for_show }
 
 with scenarios, test_tabs
 
 test "Calls opens Your calls, and is then the current link" {
   play(() => {
-    Season { mara, ann, .. } = begin_season()
+    Troupe { mara, ann, .. } = gather_for_show()
     for (member, address) in [
       (copy ann, "/week"),
       (copy ann, "/pieces"),
@@ -44,7 +44,7 @@ fn expect_screen_for(tab: BrowserTab, label: Str) {
 test "every link in the navigation opens its screen, from every screen" {
   set_time_limit(3m)
   play(() => {
-    Season { mara, ann, di, undertow, finale, .. } = begin_season()
+    Troupe { mara, ann, di, undertow, finale, .. } = gather_for_show()
     id = booked(mara, finale, on_march(2, "18:00", "19:00"), [ann, di])
     is_dancer = each(true, false)
     var addresses: List<Text> = [

@@ -11,7 +11,7 @@ import ./people
 import ./pieces
 import ./rehearsals
 import ./sections
-import ./troupe { Member, Season, Troupe, begin_season, director, gather }
+import ./troupe { Member, Troupe, director, gather, gather_for_show }
 
 with scenarios
 
@@ -49,8 +49,8 @@ fn ranked_on_the_11th(member: Member) -> List<Text> {
 
 test "a booking lowers the need, for just those who can still come" {
   play(() => {
-    Season { mara, ann, bo, di, finale, .. } = begin_season()
-    expect ranked_on_the_11th(mara) == ["Finale 480", "Opening 180", "Duet 180"]
+    Troupe { mara, ann, bo, di, finale, .. } = gather_for_show()
+    expect ranked_on_the_11th(mara) == ["Finale 480", "Prelude 180", "Duet 180"]
     id = booked(mara, finale, on_march(2, "18:00", "19:30"), [ann, bo, di])
     expect ranked_on_the_11th(mara)[0] == "Finale 210"
     bo.client.send(Server.busy.add(once(2, "19:00", "20:00")))
@@ -62,7 +62,7 @@ test "a booking lowers the need, for just those who can still come" {
 
 test "a rehearsal lowers the need until it ends, and after that only by its sheet" {
   play(() => {
-    Season { mara, ann, bo, cy, di, finale, .. } = begin_season()
+    Troupe { mara, ann, bo, cy, di, finale, .. } = gather_for_show()
     id = booked(mara, finale, on_march(2, "18:00", "19:30"), [ann, bo, di])
     set_clock(march(2), "18:05")
     expect ranked_on_the_11th(mara)[0] == "Finale 210"
@@ -79,13 +79,13 @@ test "a rehearsal lowers the need until it ends, and after that only by its shee
 
 test "a section that's fully booked before the show is ranked last, and can still be booked" {
   play(() => {
-    Season { mara, bo, cy, undertow, duet, .. } = begin_season()
+    Troupe { mara, bo, cy, undertow, duet, .. } = gather_for_show()
     thursday = on_march(11, "18:00", "19:00")
     _ = booked(mara, duet, on_march(16, "18:00", "20:00"), [bo, cy])
     last = copy plan_for(mara, thursday).offers[2]
     expect last.need == 180 and last.candidate.minutes_booked == 0
     set_show_day(mara, undertow, march(16))
-    expect ranked_on_the_11th(mara) == ["Finale 480", "Opening 180", "Duet 0"]
+    expect ranked_on_the_11th(mara) == ["Finale 480", "Prelude 180", "Duet 0"]
     _ = booked(mara, duet, thursday, [bo, cy])
   })
 }

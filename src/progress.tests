@@ -7,7 +7,7 @@ import ./helpers { attend, booked, once, set_clock, set_show_day, who_is_short }
 import ./main { play }
 import ./people
 import ./pieces
-import ./troupe { Member, Season, begin_season, director }
+import ./troupe { Member, Troupe, director, gather_for_show }
 
 with scenarios
 
@@ -20,7 +20,7 @@ fn in_finale(dancer: Member, undertow: Str) -> (Int, Int) {
 
 test "a call is booked time, until the dancer is busy for any of it or leaves, or it's canceled" {
   play(() => {
-    Season { mara, ann, bo, cy, di, undertow, finale, .. } = begin_season()
+    Troupe { mara, ann, bo, cy, di, undertow, finale, .. } = gather_for_show()
     id = booked(mara, finale, on_march(2, "18:00", "19:30"), [ann, bo, di])
     expect in_finale(ann, undertow) == (0, 90) and in_finale(cy, undertow) == (0, 0)
 
@@ -36,7 +36,7 @@ test "a call is booked time, until the dancer is busy for any of it or leaves, o
 
 test "a roll call replaces the calls, and becomes practice when the rehearsal ends" {
   play(() => {
-    Season { mara, ann, bo, cy, di, undertow, finale, .. } = begin_season()
+    Troupe { mara, ann, bo, cy, di, undertow, finale, .. } = gather_for_show()
     id = booked(mara, finale, on_march(2, "18:00", "19:30"), [ann, bo, di])
     ann.client.send(Server.busy.add(once(2, "19:00", "20:00")))
     set_clock(march(2), "18:05")
@@ -51,7 +51,7 @@ test "a roll call replaces the calls, and becomes practice when the rehearsal en
 
 test "a rehearsal after the show gives nothing, unless that's moved, cleared or past" {
   play(() => {
-    Season { mara, bo, cy, undertow, duet, .. } = begin_season()
+    Troupe { mara, bo, cy, undertow, duet, .. } = gather_for_show()
     _ = booked(mara, duet, on_march(16, "18:00", "20:00"), [bo, cy])
     expect who_is_short(mara, undertow).has("Duet: Bo 90, Cy 90")
     match each("moved", "cleared", "past") {
@@ -65,18 +65,21 @@ test "a rehearsal after the show gives nothing, unless that's moved, cleared or 
     }
 
     expect who_is_short(mara, undertow)
-      == ["Opening: Ann 60, Bo 60, Cy 60", "Finale: Ann 120, Bo 120, Cy 120, Di 120"]
+      == ["Prelude: Ann 60, Bo 60, Cy 60", "Finale: Ann 120, Bo 120, Cy 120, Di 120"]
   })
 }
 
-// Bo's extra 30 minutes of Duet don't make up for Opening.
+// Bo's extra 30 minutes of Duet don't make up for Prelude.
 test "what's booked is shown beside what a dancer lacks" with test_tabs {
   play(() => {
-    Season { mara, ann, bo, cy, di, undertow, duet, finale, .. } = begin_season()
+    Troupe { mara, ann, bo, cy, di, undertow, duet, finale, .. } = gather_for_show()
     _ = booked(mara, finale, on_march(2, "18:00", "19:30"), [ann, bo, di])
     _ = booked(mara, duet, on_march(3, "18:00", "20:00"), [bo, cy])
-    expect ann.client.open_tab("/").texts(css(".practice small"))
-      == ["0 of 60 min · 60 to go · 0 booked", "0 of 120 min · 120 to go · 90 booked"]
+    expect ann.client.open_tab("/").texts(css(".practice small")) == [
+      "0 of 60 min · 60 to go · 0 booked",
+      "0 of 120 min · 120 to go · 90 booked",
+      "0 of 60 min · 60 to go · 0 booked",
+    ]
 
     tab = mara.client.open_tab("/pieces/{undertow}?tab=practice")
     expect tab.texts(css("tbody td")).chunks(7).map(cells => cells[..4].join(" | ")) == [
@@ -93,8 +96,8 @@ test "what's booked is shown beside what a dancer lacks" with test_tabs {
 
 test "a piece's page tells its choreographer who is short, or that nobody is" with test_tabs {
   play(() => {
-    Season { mara, ann, bo, cy, di, undertow, opening, duet, finale, .. } = begin_season()
-    _ = booked(mara, opening, on_march(2, "17:00", "18:00"), [ann, bo, cy])
+    Troupe { mara, ann, bo, cy, di, undertow, prelude, duet, finale, .. } = gather_for_show()
+    _ = booked(mara, prelude, on_march(2, "17:00", "18:00"), [ann, bo, cy])
     _ = booked(mara, finale, on_march(2, "18:00", "19:30"), [ann, bo, di])
     tab = mara.client.open_tab("/pieces/{undertow}")
     expect tab.texts(css(".outlook"))

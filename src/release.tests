@@ -9,7 +9,7 @@ import ./booking
 import ./busy
 import ./helpers {
   at_most, attend, booked, called_to, in_studio, once, practice_seen_by, recast, saved_section,
-  section_for, set_clock, titled,
+  section_for, set_clock,
 }
 import ./main { play }
 import ./people
@@ -18,42 +18,21 @@ import ./planner
 import ./progress
 import ./rehearsals
 import ./sections
-import ./troupe { Member, choreographer, dancer, director }
+import ./troupe { Member, Troupe, director, gather }
 import ./week
 
 with scenarios
 
-// Mara has called all of Finale for March 2 and March 4, from 18:00 to 19:00.
-//
-//     Undertow: Finale  120 minutes  Ann  Bo  Cy  Di*
-//     Ember: Solo        60 minutes  Ann      Cy
-data Evenings {
-  mara: Member,
-  theo: Member,
-  ann: Member,
-  bo: Member,
-  cy: Member,
-  di: Member,
-  undertow: Text,
-  finale: Text,
-  solo: Text,
-  tuesday: Text,
-  thursday: Text,
-}
-
 const all_four: List<Text> = ["Di", "Ann", "Bo", "Cy"]
 
-fn book_evenings() -> Evenings {
-  (mara, theo) = (choreographer("Mara"), choreographer("Theo"))
-  (ann, bo, cy, di) = (dancer("Ann"), dancer("Bo"), dancer("Cy"), dancer("Di"))
-  undertow = mara.client.send(Server.pieces.add(titled("Undertow")))
-  ember = theo.client.send(Server.pieces.add(titled("Ember")))
-  finale =
-    mara.client.send(Server.sections.add(undertow, section_for("Finale", 120, [di], [ann, bo, cy])))
-  solo = theo.client.send(Server.sections.add(ember, section_for("Solo", 60, [], [ann, cy])))
+// Mara calls all of Finale for March 2 and March 4, from 18:00 to 19:00. This returns those ids
+// too.
+fn with_two_evenings() -> (Troupe, Text, Text) {
+  troupe = gather([:finale, :echo])
+  Troupe { mara, ann, bo, cy, di, finale, .. } = troupe
   tuesday = booked(mara, finale, on_march(2, "18:00", "19:00"), [ann, bo, cy, di])
   thursday = booked(mara, finale, on_march(4, "18:00", "19:00"), [ann, bo, cy, di])
-  Evenings { mara, theo, ann, bo, cy, di, undertow, finale, solo, tuesday, thursday }
+  (troupe, tuesday, thursday)
 }
 
 fn release(leader: Member, id: Str, dancers: [Member]) {
@@ -77,7 +56,7 @@ fn standing(mara: Member, undertow: Str) -> (List<Text>, Int) {
 
 test "it's as if a released dancer had never been called, until they're called again" {
   play(() => {
-    Evenings { mara, cy, undertow, finale, tuesday, thursday, .. } = book_evenings()
+    (Troupe { mara, cy, undertow, finale, .. }, tuesday, thursday) = with_two_evenings()
     (before, cast) = (standing(mara, undertow), saved_section(mara, undertow, finale))
     expect before == (["Di 120 0", "Ann 120 0", "Bo 120 0", "Cy 120 0"], 0)
 
@@ -96,11 +75,11 @@ test "it's as if a released dancer had never been called, until they're called a
 
 test "another choreographer can have a released dancer's time" {
   play(() => {
-    Evenings { mara, theo, cy, solo, tuesday, .. } = book_evenings()
+    (Troupe { mara, theo, cy, echo, .. }, tuesday, _) = with_two_evenings()
     (overlapping, taken) = (on_march(2, "18:30", "19:30"), "Cy is in another rehearsal then.")
-    expect booked(theo, solo, overlapping, [cy]) fails e and e.message == taken
+    expect booked(theo, echo, overlapping, [cy]) fails e and e.message == taken
     release(mara, tuesday, [cy])
-    _ = booked(theo, solo, overlapping, [cy])
+    _ = booked(theo, echo, overlapping, [cy])
     expect mara.client.send(Server.booking.call(tuesday, cy.id)) fails e and e.message == taken
 
     // If Cy comes anyway, only the first half hour is left to give.
@@ -111,7 +90,7 @@ test "another choreographer can have a released dancer's time" {
 
 test "a released dancer isn't absent, and can still be marked present" with test_tabs {
   play(() => {
-    Evenings { mara, ann, bo, cy, di, undertow, tuesday, .. } = book_evenings()
+    (Troupe { mara, ann, bo, cy, di, undertow, .. }, tuesday, _) = with_two_evenings()
     release(mara, tuesday, [bo])
     set_clock(march(2), "19:00")
     attend(mara, tuesday, [(ann, 60), (cy, 60), (di, 60)])
@@ -123,7 +102,7 @@ test "a released dancer isn't absent, and can still be marked present" with test
 
 test "only its own choreographer releases anyone, and only while a rehearsal is upcoming" {
   play(() => {
-    Evenings { mara, theo, bo, tuesday, thursday, .. } = book_evenings()
+    (Troupe { mara, theo, bo, .. }, tuesday, thursday) = with_two_evenings()
     for (member, kind) in [
       (theo, CallErrorKind.not_found),
       (bo, CallErrorKind.forbidden),
@@ -144,7 +123,7 @@ test "only its own choreographer releases anyone, and only while a rehearsal is 
 
 test "she can release someone once she's demoted, with the piece archived, or at the last minute" {
   play(() => {
-    Evenings { mara, bo, undertow, tuesday, .. } = book_evenings()
+    (Troupe { mara, bo, undertow, .. }, tuesday, _) = with_two_evenings()
     match each("demoted", "archived", "17:59") {
       "demoted" => director().client.send(Server.people.set_role(mara.id, :dancer))
       "archived" => mara.client.send(Server.pieces.set_archived(undertow, true))
@@ -158,7 +137,7 @@ test "she can release someone once she's demoted, with the piece archived, or at
 
 test "releasing someone who isn't called does nothing, and a release outlasts a restart and a recast" {
   play(() => {
-    Evenings { mara, theo, ann, bo, cy, di, undertow, finale, tuesday, .. } = book_evenings()
+    (Troupe { mara, theo, ann, bo, cy, di, undertow, finale, .. }, tuesday, _) = with_two_evenings()
     release(mara, tuesday, [bo])
     after_one = mara.client.send(Server.rehearsals.one(tuesday))
     expect after_one.called.map(it => it.name) == ["Di", "Ann", "Cy"]
@@ -174,12 +153,12 @@ test "releasing someone who isn't called does nothing, and a release outlasts a 
 
 test "a release is refused whole if it has an essential dancer, or would leave nobody called" {
   play(() => {
-    Evenings { mara, theo, ann, bo, cy, di, solo, tuesday, .. } = book_evenings()
+    (Troupe { mara, theo, ann, bo, cy, di, echo, .. }, tuesday, _) = with_two_evenings()
     expect release(mara, tuesday, [bo, di]) fails e
       and e.message == "Di is essential to Finale, so can't be released."
     expect called_to(mara, tuesday) == all_four
 
-    id = booked(theo, solo, on_march(3, "18:00", "19:00"), [ann, cy])
+    id = booked(theo, echo, on_march(3, "18:00", "19:00"), [ann, cy])
     nobody_left = "Nobody would be left in this rehearsal. Call someone else first, or cancel it."
     expect release(theo, id, [ann, cy]) fails e and e.message == nobody_left
     release(theo, id, [ann])
@@ -190,7 +169,7 @@ test "a release is refused whole if it has an essential dancer, or would leave n
 
 test "a choreographer who releases herself still leads the rehearsal" {
   play(() => {
-    Evenings { mara, di, undertow, finale, tuesday, thursday, .. } = book_evenings()
+    (Troupe { mara, di, undertow, finale, .. }, tuesday, thursday) = with_two_evenings()
     recast(mara, undertow, finale, section_for("Finale", 120, [di], [mara]))
     mara.client.send(Server.booking.call(tuesday, mara.id))
     release(mara, tuesday, [mara])
@@ -202,8 +181,8 @@ test "a choreographer who releases herself still leads the rehearsal" {
 
 test "of two releases that would leave nobody between them, exactly one succeeds" {
   play(() => {
-    Evenings { theo, ann, cy, solo, .. } = book_evenings()
-    id = booked(theo, solo, on_march(3, "18:00", "19:00"), [ann, cy])
+    (Troupe { theo, ann, cy, echo, .. }, _, _) = with_two_evenings()
+    id = booked(theo, echo, on_march(3, "18:00", "19:00"), [ann, cy])
     simulate(only: [], () => {
       (first, second) = tasks.all(
         () => theo.client.post_call(Server.booking.release(id, [ann.id])),
@@ -221,10 +200,11 @@ test "of two releases that would leave nobody between them, exactly one succeeds
 
 test "a dancer who is released, made essential and booked by another at once has one call then" {
   play(() => {
-    Evenings { mara, theo, ann, bo, cy, di, undertow, finale, solo, tuesday, .. } = book_evenings()
+    (Troupe { mara, theo, ann, bo, cy, di, undertow, finale, echo, .. }, tuesday, _) =
+      with_two_evenings()
     was = saved_section(mara, undertow, finale).details
     needing_cy = Edit.of(was, section_for("Finale", 120, [cy, di], [ann, bo]))
-    rival = Server.booking.book(solo, on_march(2, "18:30", "19:30"), [cy.id], in_studio)
+    rival = Server.booking.book(echo, on_march(2, "18:30", "19:30"), [cy.id], in_studio)
     simulate(only: [], () => {
       (_, recasting, booking) = tasks.all(
         () => mara.client.post_call(Server.booking.release(tuesday, [cy.id])),
@@ -236,7 +216,7 @@ test "a dancer who is released, made essential and booked by another at once has
       if recasting.status() == 200 {
         expect booking.contains("Cy is in another rehearsal") and listed == ["Finale", "Finale"]
       } else {
-        expect recasting.contains("Cy isn't free") and listed == ["Solo", "Finale"]
+        expect recasting.contains("Cy isn't free") and listed == ["Echo", "Finale"]
       }
     })
   })
@@ -254,7 +234,7 @@ fn shown_as_called(tab: BrowserTab) -> List<Text> { tab.texts(css(".called .danc
 
 test "a dancer who is released moves to the other list, and can be called back" with test_tabs {
   play(() => {
-    Evenings { mara, cy, tuesday, .. } = book_evenings()
+    (Troupe { mara, cy, .. }, tuesday, _) = with_two_evenings()
     (tab, own) = (mara.client.open_tab("/rehearsals/{tuesday}"), cy.client.open_tab("/"))
     expect tab.texts(css(".called li"))
       == ["Di ★ Essential, so can't be released", "Ann Release", "Bo Release", "Cy Release"]
@@ -270,7 +250,7 @@ test "a dancer who is released moves to the other list, and can be called back" 
 
 test "one press releases those whom the warning names, whatever the network does" with test_tabs {
   play(() => {
-    Evenings { mara, ann, bo, tuesday, thursday, .. } = book_evenings()
+    (Troupe { mara, ann, bo, .. }, tuesday, thursday) = with_two_evenings()
     make_busy([ann, bo])
     tab = mara.client.open_tab("/rehearsals/{tuesday}")
     expect tab.texts(css(".alert")) == ["Ann and Bo can no longer come."]
@@ -288,7 +268,7 @@ test "one press releases those whom the warning names, whatever the network does
 
 test "the press doesn't release a dancer whom the warning hadn't named yet" with test_tabs {
   play(() => {
-    Evenings { mara, ann, bo, tuesday, .. } = book_evenings()
+    (Troupe { mara, ann, bo, .. }, tuesday, _) = with_two_evenings()
     make_busy([ann])
     tab = mara.client.open_tab("/rehearsals/{tuesday}")
     tab.set_network(:offline)
@@ -305,7 +285,7 @@ test "the press doesn't release a dancer whom the warning hadn't named yet" with
 test "the press releases a dancer who has left, but an essential one stays in the warning"
     with test_tabs {
   play(() => {
-    Evenings { mara, bo, di, tuesday, .. } = book_evenings()
+    (Troupe { mara, bo, di, .. }, tuesday, _) = with_two_evenings()
     make_busy([di])
     director().client.send(Server.people.set_disabled(bo.id, true))
     tab = mara.client.open_tab("/rehearsals/{tuesday}")
@@ -318,8 +298,8 @@ test "the press releases a dancer who has left, but an essential one stays in th
 
 test "if the warning names everyone called, the press says why it's refused" with test_tabs {
   play(() => {
-    Evenings { theo, ann, cy, solo, .. } = book_evenings()
-    id = booked(theo, solo, on_march(2, "19:00", "20:00"), [ann, cy])
+    (Troupe { theo, ann, cy, echo, .. }, _, _) = with_two_evenings()
+    id = booked(theo, echo, on_march(2, "19:00", "20:00"), [ann, cy])
     make_busy([ann, cy])
     tab = theo.client.open_tab("/rehearsals/{id}")
     tab.click("Release them")
@@ -331,7 +311,7 @@ test "if the warning names everyone called, the press says why it's refused" wit
 test "only the choreographer is offered a release, until the rehearsal begins or is canceled"
     with test_tabs {
   play(() => {
-    Evenings { mara, bo, tuesday, thursday, .. } = book_evenings()
+    (Troupe { mara, bo, .. }, tuesday, thursday) = with_two_evenings()
     make_busy([bo])
     own = bo.client.open_tab("/rehearsals/{tuesday}")
     expect own.is_visible("You're busy then. Talk to Mara.")

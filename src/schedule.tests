@@ -15,7 +15,7 @@ import ./pieces
 import ./progress
 import ./rehearsals
 import ./sections { SectionDetails }
-import ./troupe { Member, Season, begin_season, director }
+import ./troupe { Member, Troupe, director, gather_for_show }
 
 with scenarios
 
@@ -32,12 +32,12 @@ fn Schedule.listed(self) -> List<Text> {
 
 test "a draft fills each time with what's needed most, and calls nobody until it's booked" {
   play(() => {
-    Season { mara, ann, bo, cy, di, undertow, .. } = begin_season()
+    Troupe { mara, ann, bo, cy, di, undertow, .. } = gather_for_show()
     schedule = drafted(mara, undertow)
     expect schedule.listed() == [
       "2 18 Finale: Ann Bo Cy Di",
       "2 19 Finale: Ann Bo Cy Di",
-      "4 18 Opening: Ann Bo Cy",
+      "4 18 Prelude: Ann Bo Cy",
       "4 19 Duet: Bo Cy",
       "9 18 Duet: Bo Cy",
       "9 19 nobody_short",
@@ -60,23 +60,23 @@ test "a draft fills each time with what's needed most, and calls nobody until it
 }
 
 // Bo can't do Tuesdays, and Mara and Cy each have something else on one Thursday.
-fn with_clashes() -> Season {
-  season = begin_season()
-  Season { mara, theo, bo, cy, solo, .. } = season
+fn with_clashes() -> Troupe {
+  troupe = gather_for_show()
+  Troupe { mara, theo, bo, cy, echo, .. } = troupe
   bo.client.send(Server.busy.add(weekly([2], "18:00", "20:00")))
   mara.client.send(Server.busy.add(once(4, "18:00", "19:00")))
-  _ = booked(theo, solo, on_march(11, "18:30", "19:30"), [cy])
-  season
+  _ = booked(theo, echo, on_march(11, "18:30", "19:30"), [cy])
+  troupe
 }
 
 test "a draft calls the essential dancers, and just the free ones who are still short" {
   play(() => {
-    Season { mara, undertow, .. } = with_clashes()
+    Troupe { mara, undertow, .. } = with_clashes()
     expect drafted(mara, undertow).listed() == [
       "2 18 Finale: Ann Cy Di",
       "2 19 Finale: Ann Cy Di",
       "4 18 leader_not_free",
-      "4 19 Opening: Ann Bo Cy",
+      "4 19 Prelude: Ann Bo Cy",
       "9 18 nobody_short",
       "9 19 nobody_short",
       "11 18 Finale: Bo Di",
@@ -88,7 +88,7 @@ test "a draft calls the essential dancers, and just the free ones who are still 
 // Chicago's clocks skip from 2:00 to 3:00 on March 14.
 test "a time stays empty if it has begun, the clocks skip it or no section can go ahead" {
   play(() => {
-    Season { mara, ann, bo, di, undertow, .. } = begin_season()
+    Troupe { mara, ann, bo, di, undertow, .. } = gather_for_show()
     set_zone(director(), "America/Chicago")
     for member in [ann, bo, di] {
       member.client.send(Server.busy.add(once(14, "03:59", "04:00")))
@@ -115,13 +115,13 @@ test "a time stays empty if it has begun, the clocks skip it or no section can g
 
 test "a draft holds nobody's time, so of it and a rival booking exactly one succeeds" {
   play(() => {
-    Season { mara, theo, cy, undertow, solo, .. } = begin_season()
+    Troupe { mara, theo, cy, undertow, echo, .. } = gather_for_show()
     schedule = drafted(mara, undertow)
     simulate(only: [], () => {
       (hers, his) = tasks.all(
         () => mara.client.post_call(Server.booking.book_all(bookings_in(schedule), "")),
         () => theo.client.post_call(
-          Server.booking.book(solo, on_march(9, "18:30", "19:00"), [cy.id], in_studio)
+          Server.booking.book(echo, on_march(9, "18:30", "19:00"), [cy.id], in_studio)
         ),
       )
 
@@ -137,7 +137,7 @@ test "a draft holds nobody's time, so of it and a rival booking exactly one succ
 
 test "a draft needs a current piece, and some times before its show" {
   play(() => {
-    Season { mara, undertow, .. } = begin_season()
+    Troupe { mara, undertow, .. } = gather_for_show()
     for (outline, why) in [
       (Outline { ..usual_outline(), last_day: march(13) }, "The last day can't be after the show."),
       (
@@ -179,7 +179,7 @@ fn daily(days: Int, from: Str) -> Outline {
 
 test "a draft has up to 200 times" {
   play(() => {
-    Season { mara, undertow, .. } = begin_season()
+    Troupe { mara, undertow, .. } = gather_for_show()
     set_show_day(mara, undertow, none)
     lines = drafted(mara, undertow, daily(20, "14:00")).lines
     expect lines.size == 200
@@ -193,7 +193,7 @@ test "a draft has up to 200 times" {
 
 test "only a piece's choreographer drafts it or books the draft, even once she's demoted" {
   play(() => {
-    Season { mara, theo, ann, undertow, .. } = begin_season()
+    Troupe { mara, theo, ann, undertow, .. } = gather_for_show()
     booking_it = Server.booking.book_all(bookings_in(drafted(mara, undertow)), "")
     for (member, kind) in [
       (ann, calls.CallErrorKind.forbidden),
@@ -231,7 +231,7 @@ fn draft_as_usual(tab: BrowserTab) {
 
 test "a draft is booked by one press, once, whatever the network does" with test_tabs {
   play(() => {
-    Season { mara, undertow, .. } = begin_season()
+    Troupe { mara, undertow, .. } = gather_for_show()
     tab = open_usual_draft(mara, undertow)
     expect tab.is_visible("8 times, 5 filled · Studio A")
       and tab.is_visible("Nobody would be short.")
@@ -251,7 +251,7 @@ test "a draft is booked by one press, once, whatever the network does" with test
 test "a draft shows its lines and who would be short, which unticking alone changes"
     with test_tabs {
   play(() => {
-    Season { mara, undertow, .. } = with_clashes()
+    Troupe { mara, undertow, .. } = with_clashes()
     tab = open_usual_draft(mara, undertow)
     expect tab.texts(css(".schedule h3"))
       == ["Tue, Mar 2", "Thu, Mar 4", "Tue, Mar 9", "Thu, Mar 11"]
@@ -261,7 +261,7 @@ test "a draft shows its lines and who would be short, which unticking alone chan
       "6:00 PM – 7:00 PM · Finale Di ★, Ann, Cy",
       "7:00 PM – 8:00 PM · Finale Di ★, Ann, Cy",
       "6:00 PM – 7:00 PM Empty: you aren't free.",
-      "7:00 PM – 8:00 PM · Opening Ann ★, Bo, Cy",
+      "7:00 PM – 8:00 PM · Prelude Ann ★, Bo, Cy",
       "6:00 PM – 7:00 PM {nobody}",
       "7:00 PM – 8:00 PM {nobody}",
       "6:00 PM – 7:00 PM · Finale Di ★, Bo",
@@ -280,9 +280,9 @@ test "a draft shows its lines and who would be short, which unticking alone chan
 
 test "a stale draft books nothing, and can be unticked or drafted again" with test_tabs {
   play(() => {
-    Season { mara, theo, cy, undertow, solo, .. } = begin_season()
+    Troupe { mara, theo, cy, undertow, echo, .. } = gather_for_show()
     tab = open_usual_draft(mara, undertow)
-    _ = booked(theo, solo, on_march(9, "18:30", "19:00"), [cy])
+    _ = booked(theo, echo, on_march(9, "18:30", "19:00"), [cy])
     wait(2m)
     tab.click("Book 5 rehearsals")
     refusal =
@@ -309,7 +309,7 @@ test "a stale draft books nothing, and can be unticked or drafted again" with te
 test "a refusal writes its time as the lines do, in the reader's format" with test_tabs {
   (language, start) = each(("en-US", "6:00 PM"), ("en-GB", "18:00"))
   play(() => {
-    Season { mara, ann, bo, cy, undertow, duet, .. } = begin_season()
+    Troupe { mara, ann, bo, cy, undertow, duet, .. } = gather_for_show()
     mara.client.open_tab("/", browser: "laptop").close()  // This signs that browser in.
     tab = open_blank_tab(browser: "laptop")
     tab.set_language(language)
@@ -328,7 +328,7 @@ test "a refusal writes its time as the lines do, in the reader's format" with te
 test "the form says why it's refused, forgets a past show, and is only the choreographer's"
     with test_tabs {
   play(() => {
-    Season { mara, ann, undertow, .. } = begin_season()
+    Troupe { mara, ann, undertow, .. } = gather_for_show()
     tab = open_usual_draft(mara, undertow)
     tab.type("Last day", "2027-03-13")
     tab.click("Draft")
@@ -347,7 +347,7 @@ test "the form says why it's refused, forgets a past show, and is only the chore
 
 test "a draft tells namesakes apart" with test_tabs {
   play(() => {
-    Season { mara, bo, undertow, duet, .. } = begin_season()
+    Troupe { mara, bo, undertow, duet, .. } = gather_for_show()
     _ = mara.client.send(Server.people.invite("Bo", "bo.k@example.org", :dancer))
     bos = mara.client.send(Server.sections.roster(undertow))
       .filter(it => it.name == "Bo")
@@ -364,7 +364,7 @@ test "a draft tells namesakes apart" with test_tabs {
 
 test "on a phone, a new draft comes into view, and nothing in it is cut off" with test_tabs {
   play(() => {
-    Season { mara, undertow, .. } = with_clashes()
+    Troupe { mara, undertow, .. } = with_clashes()
     tab = open_usual_draft(mara, undertow)
     tab.resize(360, 640)
     tab.click("Draft again")

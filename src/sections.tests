@@ -11,7 +11,7 @@ import ./logins { address_of }
 import ./main { play }
 import ./people
 import ./pieces
-import ./troupe { Member, Season, Troupe, begin_season, director, gather }
+import ./troupe { Member, Troupe, director, gather, gather_for_show }
 
 with scenarios
 
@@ -147,6 +147,7 @@ test "someone who has left isn't offered for a cast" with test_tabs {
     expect tab.texts(css("[role=option]")) == [
       "Bo (bo@example.com)",
       "Cy (cy@example.com)",
+      "Di (di@example.com)",
       "Director (admin@example.com)",
       "Mara (mara@example.com)",
       "Theo (theo@example.com)",
@@ -215,7 +216,7 @@ test "a form that was open before a demotion adds nobody, and can be put right" 
 test "a form whose essential dancer is taken out elsewhere saves what it then shows"
     with test_tabs {
   play(() => {
-    Season { mara, ann, cy, di, undertow, finale, .. } = begin_season()
+    Troupe { mara, ann, cy, di, undertow, finale, .. } = gather_for_show()
     tab = mara.client.open_tab("/pieces/{undertow}")
     tab.click("Edit Finale")
     tab.click("Bo is essential")
@@ -263,7 +264,7 @@ test "whatever two tabs do to a section, its form then saves just what it shows"
   answers: List<Text> = ["Keep mine", "Use theirs"]
   (for_stars, for_cast) = (each(answers), each(answers))
   play(() => {
-    Season { mara, ann, bo, cy, di, undertow, finale, .. } = begin_season()
+    Troupe { mara, ann, bo, cy, di, undertow, finale, .. } = gather_for_show()
     (remove_di, remove_ann, remove_bo) = (chip_cross(1), chip_cross(2), chip_cross(3))
     her_clicks: List<List<Text>> = [
       ["Bo is essential"],

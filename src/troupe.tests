@@ -1,30 +1,12 @@
-// A small company, which most scenes start from.
+// The small company that most scenes start from.
 import server/scenarios { TestClient }
 import ../share/times { march }
-import ./helpers { section_for, titled }
+import ./helpers { section_for, set_show_day, titled }
 import ./logins { id_of, invited, signed_in }
-import ./pieces { PieceDetails }
-import ./sections { SectionDetails }
+import ./pieces
+import ./sections
 
 pub data Member { id: Text, client: TestClient }
-
-// Mara's piece is Undertow, and Theo's is Static. Essential dancers have a star.
-//
-//     Undertow: Opening  120 minutes  Ann*  Bo   Cy
-//     Undertow: Duet      90 minutes        Bo*  Cy*
-//     Static: Solo        60 minutes  Ann*
-pub data Troupe {
-  mara: Member,
-  theo: Member,
-  ann: Member,
-  bo: Member,
-  cy: Member,
-  undertow: Text,
-  static: Text,
-  opening: Text,
-  duet: Text,
-  solo: Text,
-}
 
 pub fn dancer(name: Str) -> Member {
   (client, id) = invited(name)
@@ -41,25 +23,19 @@ pub fn director() -> Member {
   Member { id: id_of(client, "admin"), client }
 }
 
-pub fn gather() -> Troupe {
-  (mara, theo) = (choreographer("Mara"), choreographer("Theo"))
-  (ann, bo, cy) = (dancer("Ann"), dancer("Bo"), dancer("Cy"))
-  undertow = mara.client.send(Server.pieces.add(titled("Undertow")))
-  static = theo.client.send(Server.pieces.add(titled("Static")))
-  opening =
-    mara.client.send(Server.sections.add(undertow, section_for("Opening", 120, [ann], [bo, cy])))
-  duet = mara.client.send(Server.sections.add(undertow, section_for("Duet", 90, [bo, cy])))
-  solo = theo.client.send(Server.sections.add(static, section_for("Solo", 60, [ann])))
-  Troupe { mara, theo, ann, bo, cy, undertow, static, opening, duet, solo }
-}
-
-// The company in the weeks before a show. Mara's Undertow is on March 12, and Theo has Ember.
+// Mara's piece is Undertow, and Theo's is Static. A scene chooses which of these sections they
+// have, and each always starts as it is here. Essential dancers have a star.
 //
-//     Undertow: Opening   60 minutes  Ann*  Bo   Cy
+//     Undertow: Opening  120 minutes  Ann*  Bo   Cy
+//     Undertow: Prelude   60 minutes  Ann*  Bo   Cy
 //     Undertow: Duet      90 minutes        Bo*  Cy*
 //     Undertow: Finale   120 minutes  Ann   Bo   Cy   Di*
-//     Ember: Solo         60 minutes             Cy*
-pub data Season {
+//     Static: Solo        60 minutes  Ann*
+//     Static: Echo        60 minutes  Ann        Cy
+pub type Repertory = opening | prelude | duet | finale | solo | echo
+
+// The pieces and sections are ids. A section that the scene didn't choose has "".
+pub data Troupe {
   mara: Member,
   theo: Member,
   ann: Member,
@@ -67,23 +43,60 @@ pub data Season {
   cy: Member,
   di: Member,
   undertow: Text,
+  static: Text,
   opening: Text,
+  prelude: Text,
   duet: Text,
   finale: Text,
   solo: Text,
+  echo: Text,
 }
 
-pub fn begin_season() -> Season {
+pub fn gather(chosen: List<Repertory> = [:opening, :duet, :solo]) -> Troupe {
   (mara, theo) = (choreographer("Mara"), choreographer("Theo"))
   (ann, bo, cy, di) = (dancer("Ann"), dancer("Bo"), dancer("Cy"), dancer("Di"))
-  details = PieceDetails { ..titled("Undertow"), show_day: march(12) }
-  undertow = mara.client.send(Server.pieces.add(details))
-  ember = theo.client.send(Server.pieces.add(titled("Ember")))
-  opening =
-    mara.client.send(Server.sections.add(undertow, section_for("Opening", 60, [ann], [bo, cy])))
-  duet = mara.client.send(Server.sections.add(undertow, section_for("Duet", 90, [bo, cy])))
-  finale =
-    mara.client.send(Server.sections.add(undertow, section_for("Finale", 120, [di], [ann, bo, cy])))
-  solo = theo.client.send(Server.sections.add(ember, section_for("Solo", 60, [cy])))
-  Season { mara, theo, ann, bo, cy, di, undertow, opening, duet, finale, solo }
+  undertow = mara.client.send(Server.pieces.add(titled("Undertow")))
+  static = theo.client.send(Server.pieces.add(titled("Static")))
+
+  [opening, prelude, duet, finale, solo, echo] = Repertory.all.map(section => {
+    if not chosen.has(section) { return Text("") }
+    details = match section {
+      :opening => section_for("Opening", 120, [ann], [bo, cy])
+      :prelude => section_for("Prelude", 60, [ann], [bo, cy])
+      :duet => section_for("Duet", 90, [bo, cy])
+      :finale => section_for("Finale", 120, [di], [ann, bo, cy])
+      :solo => section_for("Solo", 60, [ann])
+      :echo => section_for("Echo", 60, [], [ann, cy])
+    }
+
+    if section is :solo | :echo {
+      theo.client.send(Server.sections.add(static, details))
+    } else {
+      mara.client.send(Server.sections.add(undertow, details))
+    }
+  }) else panic("each section has a field")
+
+  Troupe {
+    mara,
+    theo,
+    ann,
+    bo,
+    cy,
+    di,
+    undertow,
+    static,
+    opening,
+    prelude,
+    duet,
+    finale,
+    solo,
+    echo,
+  }
+}
+
+// The same company in the weeks before Undertow's show, which is on March 12.
+pub fn gather_for_show() -> Troupe {
+  troupe = gather([:prelude, :duet, :finale, :echo])
+  set_show_day(troupe.mara, troupe.undertow, march(12))
+  troupe
 }

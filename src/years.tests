@@ -6,7 +6,7 @@ import ./busy { BusyDetails }
 import ./helpers { attend, booked, once, recast, section_for, set_clock, set_show_day, set_zone }
 import ./logins { signed_in }
 import ./main { play }
-import ./troupe { Member, Season, begin_season, director }
+import ./troupe { Member, Troupe, director, gather_for_show }
 
 with scenarios, test_tabs
 
@@ -18,7 +18,7 @@ fn busy_on(day: Str) -> BusyDetails {
 
 test "a busy time in another year is listed with that year" {
   play(() => {
-    ann = begin_season().ann
+    ann = gather_for_show().ann
     for day in ["2027-03-15", "2028-02-15"] { ann.client.send(Server.busy.add(busy_on(day))) }
 
     expect ann.client.open_tab("/week").texts(css(".busy-times small"))
@@ -28,7 +28,7 @@ test "a busy time in another year is listed with that year" {
 
 test "a rehearsal has its year until that year comes, and again once it's over" {
   play(() => {
-    Season { mara, ann, di, undertow, finale, .. } = begin_season()
+    Troupe { mara, ann, di, undertow, finale, .. } = gather_for_show()
     first = booked(mara, finale, evening_of("2027-12-30"), [ann, di])
     second = booked(mara, finale, evening_of("2028-01-04"), [ann, di])
     written: List<Text> = ["Thu, Dec 30, 6:00 PM – 7:00 PM", "Tue, Jan 4, 2028, 6:00 PM – 7:00 PM"]
@@ -69,17 +69,17 @@ test "every screen and refusal gives a day's year, just if the studio is in anot
   set_time_limit(3m)
   (zone, day, clock, is_2028) = clocks[each(0..clocks.size)]
   play(() => {
-    season = begin_season()
-    Season { ann, bo, di, undertow, finale, .. } = season
+    troupe = gather_for_show()
+    Troupe { ann, bo, di, undertow, finale, .. } = troupe
     set_zone(director(), zone)
-    set_show_day(season.mara, undertow, on_date("2028-02-25"))
-    id = booked(season.mara, finale, evening_of("2028-02-15"), [ann, di])
+    set_show_day(troupe.mara, undertow, on_date("2028-02-25"))
+    id = booked(troupe.mara, finale, evening_of("2028-02-15"), [ann, di])
     bo.client.send(Server.busy.add(busy_on("2028-02-15")))
     trip = BusyDetails { ..busy_on("2028-02-16"), last_day: on_date("2028-02-17") }
-    season.mara.client.send(Server.busy.add(trip))
+    troupe.mara.client.send(Server.busy.add(trip))
     set_clock(on_date(day), clock)
 
-    mara = Member { ..season.mara, client: signed_in("Mara") }
+    mara = Member { ..troupe.mara, client: signed_in("Mara") }
     tab = mara.client.open_tab("/pieces/{undertow}/schedule")
     tab.type("First day", "2028-02-21")
     tab.click("Mon")
