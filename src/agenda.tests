@@ -6,8 +6,9 @@ import ./busy
 import ./helpers { attend, booked, once, recast, section_for, set_clock }
 import ./logins { sign_in_by_form }
 import ./main { play }
+import ./pieces
 import ./sections
-import ./troupe { Troupe, dancer, gather }
+import ./troupe { Member, Troupe, dancer, gather }
 
 with scenarios, test_tabs
 
@@ -62,6 +63,31 @@ test "a call stays on the list of a dancer who is taken out of the piece, until 
     expect ann.client.send(Server.agenda.mine()).upcoming.map(it => it.id) == [canceled]
     set_clock(march(1), "12:00")
     expect ann.client.send(Server.agenda.mine()).upcoming.is_empty()
+  })
+}
+
+// Returns the badges under "Attendance to record", and those under "Coming up".
+fn badges_for(member: Member) -> (List<Text>, List<Text>) {
+  tab = member.client.open_tab("/")
+  badges = (tab.texts(css(".to-record .badge")), tab.texts(css(".upcoming .badge")))
+  expect tab.count(css(".to-record li, .upcoming li")) == badges.0.size + badges.1.size
+  tab.close()
+  badges
+}
+
+test "an archived piece's rehearsal is listed until it ends, and for its leader until it's recorded" {
+  play(() => {
+    Troupe { mara, ann, bo, cy, di, undertow, finale, .. } = gather([:finale])
+    id = booked(mara, finale, on_march(1, "10:00", "11:00"), [ann, bo, cy, di])
+    mara.client.send(Server.pieces.set_archived(undertow, true))
+
+    set_clock(march(1), "10:30")
+    expect badges_for(mara) == (["Under way"], ["Under way"])
+    expect badges_for(ann) == ([], ["Under way"])
+    set_clock(march(1), "11:30")
+    expect badges_for(mara) == (["Needs attendance"], []) and badges_for(ann) == ([], [])
+    attend(mara, id, [(di, 60)])
+    expect badges_for(mara) == ([], [])
   })
 }
 

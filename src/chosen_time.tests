@@ -4,11 +4,11 @@ import test_tabs { BrowserTab, css }
 import time { Date, TimeOfDay }
 import zone
 import server/scenarios { wait }
-import ../share/times { Slot, hours, march, minute_of, on_date, on_march }
-import ./helpers { set_clock }
+import ../share/times { Slot, Span, hours, march, minute_of, on_date, on_march }
+import ./helpers { booked_seen_by, set_clock }
 import ./main { play }
 import ./rehearsals
-import ./troupe { Troupe, gather_for_show }
+import ./troupe { Troupe, gather, gather_for_show }
 
 with scenarios, test_tabs
 
@@ -111,6 +111,19 @@ test "the fields follow the address, and a link to Plan opens it afresh" {
     tab.back()
     expect fields.map(it => tab.value(it)) == ["2027-03-20", "20:00", "50"]
     expect tab.is_visible("Sat, Mar 20, 8:00 PM – 8:50 PM") and tab.is_enabled("Book Finale")
+  })
+}
+
+test "a length that would run past midnight is booked until midnight" {
+  play(() => {
+    troupe = gather([:finale])
+    tab = troupe.mara.client.open_tab("/plan?day=2027-03-02")
+    tab.type("Start", "23:30")
+    expect tab.value("Length") == "60" and tab.is_enabled("Book Finale")
+    expect tab.texts(css("#ranking h2")) == ["Tue, Mar 2, 11:30 PM – 12:00 AM"]
+    expect book_finale(tab, troupe)
+      == [Slot { day: march(2), span: Span { from: 23 * 60 + 30, to: 24 * 60 } }]
+    expect booked_seen_by(troupe.mara, troupe.undertow) == ["Di 30, Ann 30, Bo 30, Cy 30"]
   })
 }
 

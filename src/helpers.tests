@@ -3,6 +3,7 @@
 // `Server.FILE.NAME(…)` makes the call that the page would. A client's `send` sends it and returns
 // the result, or fails as it would on the page. `post_call` returns the whole reply.
 import calls { Edit }
+import test_tabs { css }
 import time { Date }
 import server/scenarios { Reply, checkpoint, move_clock }
 import ../share/times { Slot, march, minute_of, time_at }
@@ -100,6 +101,15 @@ pub fn called_to(leader: Member, id: Str) -> List<Text> {
   leader.client.send(Server.rehearsals.one(id)).called.map(it => it.name)
 }
 
+// Returns the warning beside each rehearsal under "Coming up" that has one, after its day.
+pub fn warnings_for(member: Member) -> List<Text> {
+  tab = member.client.open_tab("/")
+  days = tab.texts(css(".upcoming li:has(.danger) .date-tile b"))
+  warnings = tab.texts(css(".upcoming .danger"))
+  tab.close()
+  List.filled_by(days.size, i => "{days[i]}: {warnings[i]}")
+}
+
 // ## Drafts
 
 // Tuesdays and Thursdays up to the show, which have two times each.
@@ -166,6 +176,13 @@ fn marking(leader: Member, id: Str, came: [(Member, Int)]) -> Edit<List<Mark>> {
 pub fn practice_seen_by(member: Member, piece_id: Str) -> List<Text> {
   member.client.send(Server.progress.of_piece(piece_id)).map(section => {
     section.dancers.map(it => "{it.member.name} {it.practiced}").join(", ")
+  })
+}
+
+// Gives what each dancer has booked in each section, in the same way.
+pub fn booked_seen_by(member: Member, piece_id: Str) -> List<Text> {
+  member.client.send(Server.progress.of_piece(piece_id)).map(section => {
+    section.dancers.map(it => "{it.member.name} {it.booked}").join(", ")
   })
 }
 

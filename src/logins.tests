@@ -25,9 +25,11 @@ pub fn invited(name: Str, role: Role = :dancer) -> (TestClient, Text) {
   (signed_in(name), id_of(admin, name))
 }
 
-pub fn id_of(staff: TestClient, name: Str) -> Text {
+pub fn id_of(staff: TestClient, name: Str) -> Text { id_at(staff, address_of(name)) }
+
+pub fn id_at(staff: TestClient, address: Str) -> Text {
   everyone = staff.send(Server.people.list())
-  copy (everyone.first_where(it => it.email == address_of(name)) else panic("not listed")).id
+  copy (everyone.first_where(it => it.email == address) else panic("not listed")).id
 }
 
 pub fn joined(name: Str) -> TestClient {

@@ -4,24 +4,18 @@ import ../share/times { march, on_march }
 import ./agenda
 import ./booking { Booking }
 import ./busy
-import ./helpers { attend, booked, once, practice_seen_by, recast, section_for, set_clock, titled }
-import ./logins { joined_at, signed_in }
+import ./helpers {
+  attend, booked, once, practice_seen_by, recast, section_for, set_clock, titled, warnings_for,
+}
 import ./main { play }
 import ./people
 import ./pieces
 import ./sections
-import ./troupe { Member, Troupe, choreographer, dancer, director, gather_for_show }
+import ./troupe {
+  Member, Troupe, choreographer, dancer, director, gather, gather_for_show, invitee, newcomer,
+}
 
 with scenarios, test_tabs
-
-fn newcomer(name: Str, address: Str) -> Member {
-  client = joined_at(name, address)
-  everyone = signed_in("admin").send(Server.people.list())
-  Member {
-    id: (everyone.first_where(it => it.email == address) else panic("not listed")).id,
-    client,
-  }
-}
 
 test "a choreographer tells two Anns apart by their addresses, from casting to the sheet" {
   play(() => {
@@ -228,6 +222,23 @@ test "a namesake counts while they're on the sheet, or in the cast that's being 
       == ["Ann (ann@example.com) can no longer come."]
     expect attend(mara, id, [(second, 61)]) fails e
       and e.message == "Enter from 1 to 60 minutes for Ann (ann.two@example.com)."
+  })
+}
+
+test "a namesake whose invitation is withdrawn has no address, and the other keeps hers" {
+  play(() => {
+    Troupe { mara, ann, bo, cy, di, undertow, finale, .. } = gather([:finale])
+    second = invitee("Ann", "ann.two@example.com")
+    recast(mara, undertow, finale, section_for("Finale", 120, [di], [ann, bo, cy, second]))
+    _ = booked(mara, finale, on_march(2, "18:00", "19:00"), [di, ann])
+    _ = booked(mara, finale, on_march(3, "18:00", "19:00"), [di, second])
+    director().client.send(Server.people.withdraw(second.id))
+    ann.client.send(Server.busy.add(once(2, "18:00", "19:00")))
+
+    expect warnings_for(mara)
+      == ["Mar 2: Ann (ann@example.com) can no longer come.", "Mar 3: Ann can no longer come."]
+    expect booked(mara, finale, on_march(4, "18:00", "19:00"), [di, second]) fails e
+      and e.message == "Ann has left the company."
   })
 }
 

@@ -2,12 +2,13 @@ import test_tabs { css, open_tab }
 import server/scenarios { TestClient, anonymous, checkpoint }
 import ../share/times { on_march }
 import ./account
-import ./helpers { booked }
+import ./helpers { booked, booked_seen_by, recast, section_for, warnings_for }
 import ./logins { id_of, invited, mailed_code, signed_in }
 import ./main { play }
 import ./people
 import ./reset
-import ./troupe { Troupe, gather }
+import ./troupe { Troupe, director, gather, invitee }
+import ./booking
 
 test "a director invites a choreographer, demotes them, and disables them"
     with scenarios, test_tabs {
@@ -91,5 +92,30 @@ test "someone who has left can't be called, and doesn't hold on to their dancers
       and e.message == "Bo has left the company."
     signed_in("admin").send(Server.people.set_disabled(bo.id, false))
     _ = booked(mara, opening, tuesday, [ann, bo])
+  })
+}
+
+test "a dancer whose invitation is withdrawn has left, and their calls stand"
+    with scenarios, test_tabs {
+  play(() => {
+    Troupe { mara, ann, bo, cy, di, undertow, finale, .. } = gather([:finale])
+    eve = invitee("Eve", "eve@example.com")
+    recast(mara, undertow, finale, section_for("Finale", 120, [di], [ann, bo, cy, eve]))
+    _ = booked(mara, finale, on_march(2, "18:00", "19:00"), [ann, bo, cy, di, eve])
+    without_eve = booked(mara, finale, on_march(3, "18:00", "19:00"), [ann, bo, cy, di])
+    expect booked_seen_by(mara, undertow) == ["Di 120, Ann 120, Bo 120, Cy 120, Eve 60"]
+
+    director().client.send(Server.people.withdraw(eve.id))
+    expect booked_seen_by(mara, undertow) == ["Di 120, Ann 120, Bo 120, Cy 120, Eve 0"]
+    expect warnings_for(mara) == ["Mar 2: Eve can no longer come."]
+    tab = mara.client.open_tab("/plan?day=2027-03-04&from=1080")
+    expect tab.is_visible("Undertow · 4 of 5 free · 120 min already booked")
+    expect tab.texts(css(".offer .away")) == ["Eve left the company"]
+
+    refusal = "Eve has left the company."
+    expect booked(mara, finale, on_march(4, "18:00", "19:00"), [di, eve]) fails e
+      and e.message == refusal
+    expect mara.client.send(Server.booking.call(without_eve, eve.id)) fails e
+      and e.message == refusal
   })
 }

@@ -11,7 +11,7 @@ import ./people
 import ./pieces
 import ./rehearsals
 import ./sections
-import ./troupe { Member, Troupe, director, gather, gather_for_show }
+import ./troupe { Member, Troupe, choreographer, director, gather, gather_for_show }
 
 with scenarios
 
@@ -157,6 +157,17 @@ expect next_day_with(17 * 60, WallTime { day: march(3), minute: 17 * 60 }) == ma
 expect span_from(23 * 60, 120).length() == 60
 
 // ## Through the page
+
+test "the planner asks for a piece, and then for its sections" with test_tabs {
+  play(() => {
+    theo = choreographer("Theo")
+    tab = theo.client.open_tab("/plan")
+    expect tab.texts(css(".empty")) == ["There's nothing to plan until you start a piece."]
+    _ = theo.client.send(Server.pieces.add(titled("Ember")))
+    tab.reload()
+    expect tab.texts(css(".empty")) == ["Add some sections to your piece first."]
+  })
+}
 
 test "the planner shows the ranking, the week and who is free" with test_tabs {
   play(() => {

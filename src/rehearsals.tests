@@ -1,13 +1,17 @@
+import calls { Seen }
 import test_tabs { BrowserTab, css }
 import server/scenarios { becomes_true, wait }
 import ../share/times { march, on_march }
 import ./booking
-import ./busy
-import ./helpers { at_most, attend, booked, once, practice_seen_by, recast, section_for, set_clock }
+import ./busy { BusyDetails }
+import ./helpers {
+  at_most, attend, booked, booked_seen_by, called_to, once, practice_seen_by, recast, section_for,
+  set_clock, warnings_for, weekly,
+}
 import ./main { play }
 import ./people
 import ./planner
-import ./troupe { Troupe, director, gather }
+import ./troupe { Member, Troupe, director, gather }
 
 with scenarios, test_tabs
 
@@ -69,6 +73,73 @@ test "a conflict that comes after a call is shown to that dancer and the choreog
     expect bo.client.send(Server.rehearsals.one(id)).conflicts.is_empty()
     expect bo.client.send(Server.rehearsals.uncalled(id)) fails e and e.kind is :forbidden
     expect theo.client.send(Server.rehearsals.one(id)) fails e and e.kind is :not_found
+  })
+}
+
+test "a weekly busy time is a conflict on just its own days, until it's deleted" {
+  play(() => {
+    Troupe { mara, ann, bo, cy, di, undertow, finale, .. } = gather([:finale])
+    for day in [2, 9, 16] {
+      _ = booked(mara, finale, on_march(day, "18:00", "19:00"), [ann, bo, cy, di])
+    }
+
+    tuesdays = weekly([2], "18:59", "20:00")
+    bo.client.send(Server.busy.add(BusyDetails {
+      ..tuesdays,
+      first_day: march(3),
+      last_day: march(15),
+    }))
+
+    expect warnings_for(mara) == ["Mar 9: Bo can no longer come."]
+    expect warnings_for(bo) == ["Mar 9: You're busy then. Talk to Mara."]
+    expect warnings_for(ann).is_empty()
+    expect booked_seen_by(mara, undertow) == ["Di 180, Ann 180, Bo 120, Cy 180"]
+
+    delete_busy_times(bo)
+    expect warnings_for(mara).is_empty() and warnings_for(bo).is_empty()
+    expect booked_seen_by(mara, undertow) == ["Di 180, Ann 180, Bo 180, Cy 180"]
+  })
+}
+
+test "a choreographer who is busy for her own rehearsal isn't warned, and can't join its call" {
+  play(() => {
+    Troupe { mara, ann, bo, cy, di, undertow, finale, .. } = gather([:finale])
+    recast(mara, undertow, finale, section_for("Finale", 120, [di], [ann, bo, cy, mara]))
+    id = booked(mara, finale, on_march(2, "18:00", "19:00"), [ann, bo, cy, di])
+    mara.client.send(Server.busy.add(once(2, "18:30", "19:30")))
+    expect warnings_for(mara).is_empty()
+    tab = mara.client.open_tab("/rehearsals/{id}")
+    expect tab.count(css(".alert")) == 0
+      and tab.texts(css(".uncalled li")) == ["Mara Not free then"]
+
+    expect mara.client.send(Server.booking.call(id, mara.id)) fails e
+      and e.message == "Mara is busy then."
+    needing_her = section_for("Finale", 120, [di, mara], [ann, bo, cy])
+    expect recast(mara, undertow, finale, needing_her) fails e
+      and e.message
+        == "Mara isn't free for the rehearsal on Tuesday, March 2. Cancel that before making them essential."
+
+    delete_busy_times(mara)
+    recast(mara, undertow, finale, needing_her)
+    expect called_to(mara, id) == ["Di", "Mara", "Ann", "Bo", "Cy"]
+  })
+}
+
+fn delete_busy_times(member: Member) {
+  for entry in member.client.send(Server.busy.mine()) {
+    member.client.send(Server.busy.delete(Seen.of(entry)))
+  }
+}
+
+test "of those who came uncalled, only the choreographer is still listed as free" {
+  play(() => {
+    Troupe { mara, ann, bo, di, undertow, finale, .. } = gather([:finale])
+    recast(mara, undertow, finale, section_for("Finale", 120, [di], [ann, bo, mara]))
+    id = booked(mara, finale, on_march(1, "10:00", "11:00"), [di])
+    set_clock(march(1), "10:00")
+    attend(mara, id, [(ann, 60), (mara, 60)])
+    expect mara.client.send(Server.rehearsals.uncalled(id)).map(it => (it.member.name, it.is_free))
+      == [("Ann", false), ("Bo", true), ("Mara", true)]
   })
 }
 

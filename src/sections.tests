@@ -349,3 +349,25 @@ test "a section isn't deleted while it's being rehearsed, even after the roll ca
     expect titles(mara, undertow) == ["Duet"]
   })
 }
+
+test "a deleted section takes its rehearsals, and its dancers' record of them, with it"
+    with test_tabs {
+  play(() => {
+    Troupe { mara, ann, bo, cy, di, undertow, finale, .. } = gather([:finale])
+    _ = mara.client.send(Server.sections.add(undertow, section_for("Opening", 60, [], [ann])))
+    id = booked(mara, finale, on_march(1, "10:00", "11:00"), [ann, bo, cy, di])
+    set_clock(march(1), "11:30")
+    attend(mara, id, [(di, 60)])
+    tab = ann.client.open_tab("/")
+    expect tab.texts(css(".missed a")) == ["Finale · Undertow"]
+    expect tab.texts(css(".practice b")) == ["Finale", "Opening"]
+
+    mara.client.send(Server.sections.delete(Seen.of(saved_section(mara, undertow, finale))))
+    tab.reload()
+    expect tab.is_visible("Nothing so far.") and tab.texts(css(".practice b")) == ["Opening"]
+    for member in [mara, ann] {
+      expect member.client.open_tab("/rehearsals/{id}")
+        .is_visible("That rehearsal has been deleted, or isn't one of yours.")
+    }
+  })
+}

@@ -1,8 +1,9 @@
 // The small company that most scenes start from.
-import server/scenarios { TestClient }
+import server/scenarios { TestClient, anonymous }
 import ../share/times { march }
 import ./helpers { section_for, set_show_day, titled }
-import ./logins { id_of, invited, signed_in }
+import ./logins { id_at, id_of, invited, joined_at, signed_in }
+import ./people
 import ./pieces
 import ./sections
 
@@ -16,6 +17,19 @@ pub fn dancer(name: Str) -> Member {
 pub fn choreographer(name: Str) -> Member {
   (client, id) = invited(name, :choreographer)
   Member { id, client }
+}
+
+// Someone who has been invited, and hasn't chosen a password. They can be cast, but can't sign in.
+pub fn invitee(name: Str, address: Str) -> Member {
+  office = signed_in("admin")
+  office.send(Server.people.invite(name, address, :dancer))
+  Member { id: id_at(office, address), client: anonymous() }
+}
+
+// Someone who has joined by themselves, and may have a name that's taken.
+pub fn newcomer(name: Str, address: Str) -> Member {
+  client = joined_at(name, address)
+  Member { id: id_at(signed_in("admin"), address), client }
 }
 
 pub fn director() -> Member {
