@@ -133,6 +133,12 @@ pub fn may_see_record(db: State, user_id: Str, section: Section, dancer_id: Str)
   user_id == dancer_id or db.choreographs(user_id, section.piece_id)
 }
 
+// Returns those on the call whom the user may be warned about, if they can no longer come.
+pub fn warned_about(db: State, user_id: Str, rehearsal: Rehearsal) -> List<Text> {
+  is_own = db.choreographs_section(user_id, rehearsal.section_id)
+  rehearsal.called.filter(id => is_own or id == user_id)
+}
+
 // ## Busy times
 
 pub fn own_busy_times(db: State, user_id: Str) -> List<(Text, BusyTime)> {

@@ -4,8 +4,8 @@ import server/backend { Tx }
 import ../share/times { Slot, WallTime, clocks_skip_then }
 import ./access
 import ./diary {
-  Absences, Availability, absences_of_all, are_all_absences, availability_among, availability_of,
-  is_free,
+  Absences, Availability, absences_of_all, are_all_absences, availability_among,
+  availability_apart_from, is_free,
 }
 import ./namesakes { name_among }
 import ./rows { Cast, Label, Note, Rehearsal, Section }
@@ -258,10 +258,8 @@ export mutation call(edit db: State, edit tx: Tx, id: Text, dancer_id: Text) {
   rehearsal = own_upcoming(db, tx.user_id, db.wall_time(tx.now), id)
   if rehearsal.called.has(dancer_id) { return }
   section = access.own_section(db, tx.user_id, rehearsal.section_id)
-
-  // It's taken out first, so that it isn't in the way of a choreographer who dances in it.
-  db.rehearsals.remove(id)
-  check_can_call(db, tx, section, dancer_id, availability_of(db, dancer_id, rehearsal.slot))
+  availability = availability_apart_from(db, id, dancer_id, rehearsal.slot)
+  check_can_call(db, tx, section, dancer_id, availability)
   db.rehearsals.put(id, Rehearsal { ..rehearsal, called: rehearsal.called + [dancer_id] })
 }
 

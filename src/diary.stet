@@ -1,8 +1,8 @@
-// Whether someone is free. The planner and the bookings both ask here, so they agree.
+// Whether someone is free. The planner, the bookings and the warnings all ask here, so they agree.
 import time { Date }
 import ../share/times { Slot, Span, WallTime }
 import ./rows { BusyTime, Rehearsal }
-import ./rules { has_busy_time }
+import ./rules { has_busy_time, is_in_another }
 import ./state { State }
 
 pub type Availability = free | busy | rehearsing | gone
@@ -90,19 +90,19 @@ fn is_in_diary(rehearsal: Rehearsal, person_id: Str, since: WallTime) -> Bool {
     and (rehearsal.expects(person_id) or not rehearsal.slot.has_ended(since))
 }
 
-fn Diary.is_busy(self, span: Span) -> Bool { @busy.any(other => other.overlaps(span)) }
-fn Diary.is_rehearsing(self, span: Span) -> Bool { @rehearsing.any(other => other.overlaps(span)) }
-
-pub fn Diary.availability(self, span: Span) -> Availability {
-  if @has_left { return :gone }
-  if @is_busy(span) { return :busy }
-  if @is_rehearsing(span) { :rehearsing } else { :free }
+// Of the reasons why someone can't come, this gives the first that applies.
+fn first_reason(has_left: Bool, is_busy: fn() -> Bool, is_rehearsing: fn() -> Bool) -> Availability {
+  if has_left { return :gone }
+  if is_busy() { return :busy }
+  if is_rehearsing() { :rehearsing } else { :free }
 }
 
-pub fn availability_of(db: State, person_id: Str, slot: Slot) -> Availability {
-  claim (result is :free) == is_free(db, person_id, slot)
-
-  availability_among(db.rehearsals_during(slot), absences_of(db, person_id), person_id, slot)
+pub fn Diary.availability(self, span: Span) -> Availability {
+  first_reason(
+    @has_left,
+    () => @busy.any(it => it.overlaps(span)),
+    () => @rehearsing.any(it => it.overlaps(span)),
+  )
 }
 
 // `others` are the rehearsals during the slot, which can be read once for a whole cast.
@@ -112,9 +112,24 @@ pub fn availability_among(
   person_id: Str,
   slot: Slot,
 ) -> Availability {
-  if own.has_left { return :gone }
-  if own.clash_with(slot) { return :busy }
-  if others.any(row => row.1.involves(person_id)) { :rehearsing } else { :free }
+  first_reason(
+    own.has_left,
+    () => own.clash_with(slot),
+    () => others.any(row => row.1.involves(person_id)),
+  )
+}
+
+// Whether they could join the call of the rehearsal with this id. It isn't in their way itself, as
+// it otherwise would be for a choreographer who dances in it.
+pub fn availability_apart_from(db: State, id: Str, person_id: Str, slot: Slot) -> Availability {
+  claim (result is :free)
+    == not (db.leavers.has(person_id)
+      or has_busy_time(db, person_id, slot)
+      or is_in_another(db, id, person_id, slot, :calls_and_attendance))
+
+  var others = db.rehearsals_during(slot)
+  others.retain(row => row.0 != id)
+  availability_among(others, absences_of(db, person_id), person_id, slot)
 }
 
 // Whether they've left or are busy then, whatever rehearsals they're in.

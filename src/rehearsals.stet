@@ -6,10 +6,9 @@ import ../share/names { with_address }
 import ../share/times { Slot, WallTime }
 import ./access
 import ./booking { Notice }
-import ./diary { availability_of }
+import ./diary { Absences, absences_of_all, availability_apart_from }
 import ./namesakes { addresses_among }
-import ./rows { BusyTime, Rehearsal, Section }
-import ./rules { is_elsewhere }
+import ./rows { Rehearsal, Section }
 import ./sections { CastMember, cast_members }
 import ./state { database, State }
 
@@ -41,17 +40,6 @@ pub data RehearsalInfo {
   conflicts: List<CastMember>,
 }
 
-// Each dancer's busy times, read once for a whole list of rehearsals.
-type BusyTimes { by_dancer: Map<Text, List<BusyTime>> = Map() }
-
-fn BusyTimes.keep(edit self, db: State, dancer_id: Str, slot: Slot) -> Bool {
-  if not @by_dancer.has(dancer_id) {
-    @by_dancer[dancer_id] = db.busy_times.all_with_key(it => it.dancer, dancer_id).values()
-  }
-
-  @by_dancer[dancer_id].any(it => it.keeps(dancer_id, slot))
-}
-
 // Returns them earliest first.
 pub fn describe_all(
   db: State,
@@ -60,16 +48,16 @@ pub fn describe_all(
   found: [(Text, Rehearsal)],
   now: WallTime,
 ) -> List<RehearsalInfo> {
-  var busy_times = BusyTimes {}
+  absences = absences_of_all(db, found.flat_map(row => watched_by(db, user.id, row.1, now)))
   found
-    .map(((id, it)) => describe(db, accounts, edit busy_times, user, id, it, now))
+    .map(((id, it)) => describe(db, accounts, absences, user, id, it, now))
     .sorted_by(it => it.slot.start())
 }
 
 fn describe(
   db: State,
   accounts: Members,
-  edit busy_times: BusyTimes,
+  absences: Map<Text, Absences>,
   user: User,
   id: Str,
   rehearsal: Rehearsal,
@@ -82,12 +70,9 @@ fn describe(
   section = db.sections.get(rehearsal.section_id) else panic("rehearsals go with their section")
   status = status_of(rehearsal, now)
   called = cast_members(db, section, rehearsal.called)
-  conflicts = called.filter(it => {
-    status is :upcoming | :under_way
-      and access.may_see_record(db, user.id, section, it.id)
-      and (db.leavers.has(it.id) or busy_times.keep(db, it.id, rehearsal.slot))
-  })
-
+  away =
+    watched_by(db, user.id, rehearsal, now).filter(it => absences[it].clash_with(rehearsal.slot))
+  conflicts = cast_members(db, section, away)
   is_mine = db.choreographs(user.id, section.piece_id)
   addresses = if is_mine and not conflicts.is_empty() {
     addresses_among(db, accounts, user.role, rehearsal.called + section.dancers)
@@ -120,6 +105,12 @@ fn describe(
   }
 }
 
+// Returns the ids of those whose conflicts with this rehearsal the user is told of.
+fn watched_by(db: State, user_id: Str, rehearsal: Rehearsal, now: WallTime) -> List<Text> {
+  if rehearsal.outcome is not :booked or rehearsal.slot.has_ended(now) { return [] }
+  access.warned_about(db, user_id, rehearsal)
+}
+
 fn status_of(rehearsal: Rehearsal, now: WallTime) -> Status {
   match rehearsal.outcome {
     :canceled => :canceled
@@ -133,8 +124,9 @@ fn status_of(rehearsal: Rehearsal, now: WallTime) -> Status {
 export query one(user: User, now: Now, id: Text) -> RehearsalInfo {
   (db, accounts) = (database.state(), database.members())
   rehearsal = access.visible_rehearsal(db, user.id, id)
-  var busy_times = BusyTimes {}
-  describe(db, accounts, edit busy_times, user, id, rehearsal, db.wall_time(now))
+  clock = db.wall_time(now)
+  absences = absences_of_all(db, watched_by(db, user.id, rehearsal, clock))
+  describe(db, accounts, absences, user, id, rehearsal, clock)
 }
 
 pub data Uncalled { member: CastMember, is_free: Bool }
@@ -144,15 +136,10 @@ export query uncalled(user: User, db: State, id: Text) -> List<Uncalled> {
   rehearsal = access.own_rehearsal(db, user.id, id)
   section = access.own_section(db, user.id, rehearsal.section_id)
   rest = cast_members(db, section, section.dancers.filter(it => not rehearsal.called.has(it)))
-  rest.map(member => Uncalled {
-    member,
-    is_free: match availability_of(db, member.id, rehearsal.slot) {
-      :free => true
-      // Its leader is in this very rehearsal, but may also have come uncalled to another.
-      :rehearsing => member.id == rehearsal.leader_id
-        and not is_elsewhere(db, id, member.id, rehearsal.slot, :calls_and_attendance)
-      else => false
-    },
+  rest.map(member => {
+    has_come_anyway = rehearsal.involves(member.id) and not rehearsal.expects(member.id)
+    availability = availability_apart_from(db, id, member.id, rehearsal.slot)
+    Uncalled { member, is_free: availability is :free and not has_come_anyway }
   })
 }
 

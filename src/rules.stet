@@ -65,17 +65,6 @@ pub fn was_called(earlier: Rehearsal?, person_id: Str, slot: Slot) -> Bool {
   earlier is some(was) and was.slot == slot and is_in(was, person_id, :calls)
 }
 
-pub fn is_elsewhere(db: State, id: Str, person_id: Str, slot: Slot, counting: Counting) -> Bool {
-  claim result == is_in_another(db, id, person_id, slot, counting)
-
-  db.rehearsals.all_with_key(it => it.day, slot.day).keys().any(other_id => {
-    other_id != id
-      and db.rehearsals.get(other_id) is some(other)
-      and is_in(other, person_id, counting)
-      and other.slot.overlaps(slot)
-  })
-}
-
 // Someone who came uncalled is given no more than they had, or else than their spare minutes.
 pub spec fn gives_only_spare_minutes(before: State, after: State) -> Bool {
   every id: Text {

@@ -3,7 +3,7 @@ import calls { Edit, Seen }
 import server/backend { Tx, User }
 import ../share/times { Slot, WallTime }
 import ./access
-import ./diary { availability_of, is_away }
+import ./diary { availability_apart_from, is_away }
 import ./namesakes { name_among }
 import ./proofs {
   calling_the_free_adds_no_clash, calls_only_the_free, is_fair_recall, only_removes_from,
@@ -157,15 +157,9 @@ fn follow_cast(edit db: State, tx: Tx, rehearsal_id: Str, now: WallTime) {
   section = db.sections.get(rehearsal.section_id) else return
   if not rehearsal.is_upcoming(now) { return }
 
-  // It's taken out first, so that it isn't in the way of a choreographer who dances in it.
-  db.rehearsals.remove(rehearsal_id)
   added = section.essential.filter(id => not rehearsal.called.has(id))
-  if added.first_where(id => availability_of(db, id, rehearsal.slot) != :free) is some(missing) {
+  if added.first_where(id => availability_apart_from(db, rehearsal_id, id, rehearsal.slot) != :free) is some(missing) {
     fail cant_be_essential(name_among(db, tx, missing, section.dancers), rehearsal, now)
-  }
-
-  prove every id in added {
-    not is_in_another(old db, rehearsal_id, id, rehearsal.slot, :calls_and_attendance)
   }
 
   called = rehearsal.called.filter(id => section.dancers.has(id)) + added
