@@ -91,7 +91,11 @@ fn is_in_diary(rehearsal: Rehearsal, person_id: Str, since: WallTime) -> Bool {
 }
 
 // Of the reasons why someone can't come, this gives the first that applies.
-fn first_reason(has_left: Bool, is_busy: fn() -> Bool, is_rehearsing: fn() -> Bool) -> Availability {
+fn first_reason(
+  has_left: Bool,
+  is_busy: fn() -> Bool,
+  is_rehearsing: fn() -> Bool,
+) -> Availability {
   if has_left { return :gone }
   if is_busy() { return :busy }
   if is_rehearsing() { :rehearsing } else { :free }

@@ -554,7 +554,8 @@ fn Run.agenda_of(self, person: Str) -> List<Text> {
   seen = @members[person].client.send(Server.agenda.mine())
   var lines = seen.upcoming.map(it => {
     is_off = it.status is :canceled
-    "call {@place_of(it.id)}: {listed(it.called)}, off {is_off}, {listed(it.conflicts)}"
+    conflicts = it.conflicts.map(conflict => conflict.label).sorted().join(" ")
+    "call {@place_of(it.id)}: {listed(it.called)}, off {is_off}, {conflicts}"
   })
 
   lines += seen.to_record.map(it => "to record {@place_of(it.id)}")

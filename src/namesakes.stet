@@ -7,10 +7,21 @@ import ./access
 import ./roles { Role }
 import ./state { database, State }
 
+// The user that a query is answering, with what it takes to give them addresses.
+pub type Viewer { pub readonly id: Text, rank: Int, accounts: Frozen<Members> }
+
+pub fn Viewer.new(user: User) -> Viewer {
+  Viewer { id: user.id, rank: user.role, accounts: database.members() }
+}
+
+pub fn Viewer.addresses_among(self, db: State, ids: [Text]) -> Map<Text, Text> {
+  addresses_among(db, @accounts, @rank, ids)
+}
+
 export query addresses(user: User, ids: List<Text>) -> Map<Text, Text> {
   claim if succeeds and user.role < Role.choreographer.rank() { result.size == 0 }
 
-  addresses_among(database.state(), database.members(), user.role, ids)
+  Viewer(user).addresses_among(database.state(), ids)
 }
 
 // Names a dancer in a refusal, so that they can be told from the rest of their cast or sheet.
@@ -21,7 +32,7 @@ pub fn name_among(db: State, tx: Tx, id: Str, ids: [Text]) -> Text {
 }
 
 // Returns the addresses of those who share a name with another of these, by id. A dancer gets none.
-pub fn addresses_among(db: State, accounts: Members, rank: Int, ids: [Text]) -> Map<Text, Text> {
+fn addresses_among(db: State, accounts: Members, rank: Int, ids: [Text]) -> Map<Text, Text> {
   claim if rank < Role.choreographer.rank() { result.size == 0 }
 
   var ids_by_name = Map<Text, List<Text>>()

@@ -1,13 +1,12 @@
 // Rehearsals, as their choreographers and dancers see them.
 import fields
 import server/backend { Now, User }
-import server/members { Members }
-import ../share/names { with_address }
 import ../share/times { Slot, WallTime }
 import ./access
 import ./booking { Notice }
-import ./diary { Absences, absences_of_all, availability_apart_from }
-import ./namesakes { addresses_among }
+import ./conflicts { Conflict, absences_for_conflicts, conflicts_in }
+import ./diary { Absences, availability_apart_from }
+import ./namesakes { Viewer }
 import ./rows { Rehearsal, Section }
 import ./sections { CastMember, cast_members }
 import ./state { database, State }
@@ -34,57 +33,38 @@ pub data RehearsalInfo {
   is_mine: Bool,
   is_called: Bool,
   own_minutes: Int,
-
-  // Those who have become busy since they were called. A dancer is only told about themselves.
-  // For the choreographer, a name comes with its address if another on the sheet has it too.
-  conflicts: List<CastMember>,
+  conflicts: List<Conflict>,
 }
 
 // Returns them earliest first.
 pub fn describe_all(
   db: State,
-  accounts: Members,
-  user: User,
+  viewer: Viewer,
   found: [(Text, Rehearsal)],
   now: WallTime,
 ) -> List<RehearsalInfo> {
-  absences = absences_of_all(db, found.flat_map(row => watched_by(db, user.id, row.1, now)))
-  found
-    .map(((id, it)) => describe(db, accounts, absences, user, id, it, now))
-    .sorted_by(it => it.slot.start())
+  absences = absences_for_conflicts(db, viewer, found, now)
+  found.map(row => describe(db, viewer, absences, row, now)).sorted_by(it => it.slot.start())
 }
 
 fn describe(
   db: State,
-  accounts: Members,
+  viewer: Viewer,
   absences: Map<Text, Absences>,
-  user: User,
-  id: Str,
-  rehearsal: Rehearsal,
+  row: (Text, Rehearsal),
   now: WallTime,
 ) -> RehearsalInfo {
   claim every it in result.conflicts {
-    it.id == user.id or db.choreographs_section(user.id, rehearsal.section_id)
+    it.id == viewer.id or db.choreographs_section(viewer.id, row.1.section_id)
   }
 
+  (id, rehearsal) = row
   section = db.sections.get(rehearsal.section_id) else panic("rehearsals go with their section")
-  status = status_of(rehearsal, now)
-  called = cast_members(db, section, rehearsal.called)
-  away =
-    watched_by(db, user.id, rehearsal, now).filter(it => absences[it].clash_with(rehearsal.slot))
-  conflicts = cast_members(db, section, away)
-  is_mine = db.choreographs(user.id, section.piece_id)
-  addresses = if is_mine and not conflicts.is_empty() {
-    addresses_among(db, accounts, user.role, rehearsal.called + section.dancers)
-  } else {
-    Map()
-  }
-
   RehearsalInfo {
     id,
     section: section.title,
     piece: db.piece_title(section.piece_id),
-    piece_id: if access.is_in_piece(db, user.id, section.piece_id) {
+    piece_id: if access.is_in_piece(db, viewer.id, section.piece_id) {
       section.piece_id
     } else {
       none
@@ -92,23 +72,14 @@ fn describe(
     leader: db.name_of(rehearsal.leader_id),
     slot: rehearsal.slot,
     notice: Notice { place: rehearsal.place, note: rehearsal.note },
-    status,
+    status: status_of(rehearsal, now),
     has_ended: rehearsal.slot.has_ended(now),
-    called,
-    is_mine,
-    is_called: rehearsal.called.has(user.id),
-    own_minutes: rehearsal.minutes_for(user.id),
-    conflicts: conflicts.map(it => CastMember {
-      ..it,
-      name: with_address(it.name, addresses.get(it.id)),
-    }),
+    called: cast_members(db, section, rehearsal.called),
+    is_mine: db.choreographs(viewer.id, section.piece_id),
+    is_called: rehearsal.called.has(viewer.id),
+    own_minutes: rehearsal.minutes_for(viewer.id),
+    conflicts: conflicts_in(db, viewer, absences, rehearsal, section, now),
   }
-}
-
-// Returns the ids of those whose conflicts with this rehearsal the user is told of.
-fn watched_by(db: State, user_id: Str, rehearsal: Rehearsal, now: WallTime) -> List<Text> {
-  if rehearsal.outcome is not :booked or rehearsal.slot.has_ended(now) { return [] }
-  access.warned_about(db, user_id, rehearsal)
 }
 
 fn status_of(rehearsal: Rehearsal, now: WallTime) -> Status {
@@ -122,11 +93,9 @@ fn status_of(rehearsal: Rehearsal, now: WallTime) -> Status {
 }
 
 export query one(user: User, now: Now, id: Text) -> RehearsalInfo {
-  (db, accounts) = (database.state(), database.members())
+  db = database.state()
   rehearsal = access.visible_rehearsal(db, user.id, id)
-  clock = db.wall_time(now)
-  absences = absences_of_all(db, watched_by(db, user.id, rehearsal, clock))
-  describe(db, accounts, absences, user, id, rehearsal, clock)
+  describe_all(db, Viewer(user), [(id, rehearsal)], db.wall_time(now))[0]
 }
 
 pub data Uncalled { member: CastMember, is_free: Bool }

@@ -158,7 +158,8 @@ fn follow_cast(edit db: State, tx: Tx, rehearsal_id: Str, now: WallTime) {
   if not rehearsal.is_upcoming(now) { return }
 
   added = section.essential.filter(id => not rehearsal.called.has(id))
-  if added.first_where(id => availability_apart_from(db, rehearsal_id, id, rehearsal.slot) != :free) is some(missing) {
+  if added.first_where(id => availability_apart_from(db, rehearsal_id, id, rehearsal.slot) != :free)
+      is some(missing) {
     fail cant_be_essential(name_among(db, tx, missing, section.dancers), rehearsal, now)
   }
 

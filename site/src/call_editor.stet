@@ -12,17 +12,32 @@ pub view CallEditor(rehearsal: RehearsalInfo) {
   // They're sorted so that the addresses stay up when a dancer moves to the other list.
   live labels = labels_for(@cast.map(it => it.id).sorted())
 
-  fn labeled(member: CastMember) -> CastMember {
-    CastMember { ..member, name: @labels.label(member.id, member.name) }
-  }
-
   <Conflicts rehearsal={rehearsal}/>
-  <Called rehearsal_id={rehearsal.id} members={rehearsal.called.map(it => labeled(it))}/>
+  <section class="compact">
+    <h2>"Called"</h2>
+    <ul class="list called">
+      for member in rehearsal.called {
+        <CalledRow
+          rehearsal_id={rehearsal.id}
+          member={member}
+          label={@labels.label(member.id, member.name)}
+        />
+      }
+    </ul>
+  </section>
   if @rest is some(rest) and not rest.is_empty() {
-    <NotCalled
-      rehearsal_id={rehearsal.id}
-      dancers={rest.map(it => Uncalled { ..it, member: labeled(it.member) })}
-    />
+    <section class="compact">
+      <h2>"Not called"</h2>
+      <ul class="list uncalled">
+        for dancer in rest key dancer.member.id {
+          <UncalledRow
+            rehearsal_id={rehearsal.id}
+            dancer={dancer}
+            label={@labels.label(dancer.member.id, dancer.member.name)}
+          />
+        }
+      </ul>
+    </section>
   }
 }
 
@@ -44,51 +59,37 @@ view Conflicts(rehearsal: RehearsalInfo) {
   </div>
 }
 
-view Called(rehearsal_id: Str, members: [CastMember]) {
-  <section class="compact">
-    <h2>"Called"</h2>
-    <ul class="list called">
-      for member in members {
-        <li>
-          <div><DancerChip member={member}/></div>
-          if member.is_essential {
-            <span class="muted">"Essential, so can't be released"</span>
-          } else {
-            <button
-              aria-label="Release {member.name}"
-              on.click={await Server.booking.release(rehearsal_id, [member.id])}
-            >
-              "Release"
-            </button>
-          }
-        </li>
-      }
-    </ul>
-  </section>
+view CalledRow(rehearsal_id: Str, member: CastMember, label: Str) {
+  <li>
+    <div><DancerChip member={member} label={label}/></div>
+    if member.is_essential {
+      <span class="muted">"Essential, so can't be released"</span>
+    } else {
+      <button
+        aria-label="Release {label}"
+        on.click={await Server.booking.release(rehearsal_id, [member.id])}
+      >
+        "Release"
+      </button>
+    }
+  </li>
 }
 
-view NotCalled(rehearsal_id: Str, dancers: [Uncalled]) {
-  <section class="compact">
-    <h2>"Not called"</h2>
-    <ul class="list uncalled">
-      for dancer in dancers key dancer.member.id {
-        <li>
-          <div>
-            {dancer.member.name}
-            <small>
-              if dancer.is_free { "Free then" } else { "Not free then" }
-            </small>
-          </div>
-          if dancer.is_free {
-            <button
-              aria-label="Call {dancer.member.name}"
-              on.click={await Server.booking.call(rehearsal_id, dancer.member.id)}
-            >
-              "Call"
-            </button>
-          }
-        </li>
-      }
-    </ul>
-  </section>
+view UncalledRow(rehearsal_id: Str, dancer: Uncalled, label: Str) {
+  <li>
+    <div>
+      {label}
+      <small>
+        if dancer.is_free { "Free then" } else { "Not free then" }
+      </small>
+    </div>
+    if dancer.is_free {
+      <button
+        aria-label="Call {label}"
+        on.click={await Server.booking.call(rehearsal_id, dancer.member.id)}
+      >
+        "Call"
+      </button>
+    }
+  </li>
 }

@@ -4,9 +4,15 @@ import ../../share/times { Span }
 import ../../src/rehearsals { RehearsalInfo, Status }
 import ../../src/sections { CastMember }
 
-pub view DancerChip(member: CastMember, is_away: Bool = false, children: view()) {
+// `label` is shown in place of their name, where that may need an address.
+pub view DancerChip(
+  member: CastMember,
+  label: Text? = none,
+  is_away: Bool = false,
+  children: view(),
+) {
   <span class="dancer" class.away={is_away} class.essential={member.is_essential}>
-    {member.name}
+    {label else member.name}
     if member.is_essential { <Star/> }
     children()
   </span>
@@ -31,7 +37,7 @@ pub fn conflict_warning(rehearsal: RehearsalInfo) -> Text? {
   if rehearsal.conflicts.is_empty() { return none }
   if not rehearsal.is_mine { return "You're busy then. Talk to {rehearsal.leader}." }
   names =
-    rehearsal.conflicts.map(it => if it.is_essential { "{it.name} (essential)" } else { it.name })
+    rehearsal.conflicts.map(it => if it.is_essential { "{it.label} (essential)" } else { it.label })
   "{locale.list(names)} can no longer come."
 }
 
