@@ -1,5 +1,5 @@
 // Recording who came to a rehearsal, and for how long.
-import calls { Edit }
+import calls { CallError, Edit }
 import server/backend { Tx, User }
 import ../share/times { Minute }
 import ./access
@@ -57,7 +57,10 @@ export mutation record(
 
   listed = sheet_for(db, saved, section)
   most = most_minutes(db, id, saved, listed.map(it => it.dancer_id))
-  attendance = checked_attendance(db, tx, change.over(listed), most, saved.slot.span.length())
+  attendance = checked_attendance(change.over(listed), most) catch BadMinutes(bad) {
+    fail bad.refusal(name_among(db, tx, bad.dancer_id, most.keys()), saved.slot.span.length())
+  }
+
   held = Rehearsal { ..saved, outcome: :held(attendance) }
   db.rehearsals.put(id, held)
   prove every it: Text {
@@ -99,13 +102,7 @@ fn most_minutes(db: State, id: Str, rehearsal: Rehearsal, dancer_ids: [Text]) ->
   most
 }
 
-fn checked_attendance(
-  db: State,
-  tx: Tx,
-  marks: [Mark],
-  most: Map<Text, Int>,
-  length: Int,
-) -> Map<Text, Minute> {
+fn checked_attendance(marks: [Mark], most: Map<Text, Int>) -> Map<Text, Minute> {
   claim succeeds == every mark in marks {
     if mark.is_present { 1 <= mark.minutes <= (most.get(mark.dancer_id) else 0) }
   }
@@ -129,18 +126,24 @@ fn checked_attendance(
       else fail calls.invalid("Only this section's dancers can be marked present.")
 
     if not (1 <= mark.minutes <= limit) {
-      name = name_among(db, tx, mark.dancer_id, most.keys())
-      if limit == length or mark.minutes < 1 <= limit {
-        fail calls.invalid("Enter from 1 to {limit} minutes for {name}.")
-      }
-
-      fail calls.invalid(
-        "{name} can have at most {limit.with_noun("minute", "minutes")} here, since they were in another rehearsal then, or were called to one."
-      )
+      fail BadMinutes { dancer_id: mark.dancer_id, minutes: mark.minutes, limit }
     }
 
     attendance[mark.dancer_id] = mark.minutes
   }
 
   attendance
+}
+
+type BadMinutes { dancer_id: Text, minutes: Int, limit: Int }
+
+// `length` is the rehearsal's.
+fn BadMinutes.refusal(self, name: Str, length: Int) -> CallError {
+  if @limit == length or @minutes < 1 <= @limit {
+    return calls.invalid("Enter from 1 to {@limit} minutes for {name}.")
+  }
+
+  calls.invalid(
+    "{name} can have at most {@limit.with_noun("minute", "minutes")} here, since they were in another rehearsal then, or were called to one."
+  )
 }

@@ -214,7 +214,9 @@ fn check_booking(
     }
 
     availability = availability_among(others, absences[dancer_id], dancer_id, slot)
-    check_can_call(db, tx, section, dancer_id, availability)
+    check_can_call(section, dancer_id, availability) catch CantCome(it) {
+      fail it.refusal(name_among(db, tx, dancer_id, section.dancers))
+    }
   }
 }
 
@@ -238,7 +240,7 @@ pub spec fn may_book(
     and (every id in called { section.dancers.has(id) and is_free(db, id, slot) })
 }
 
-fn check_can_call(db: State, tx: Tx, section: Section, dancer_id: Str, availability: Availability) {
+fn check_can_call(section: Section, dancer_id: Str, availability: Availability) {
   if not section.dancers.has(dancer_id) {
     fail calls.invalid("Only the dancers in {section.title} can be called to it.")
   }
@@ -250,8 +252,12 @@ fn check_can_call(db: State, tx: Tx, section: Section, dancer_id: Str, availabil
     :rehearsing => "is in another rehearsal then"
   }
 
-  fail calls.invalid("{name_among(db, tx, dancer_id, section.dancers)} {hindrance}.")
+  fail CantCome { hindrance }
 }
+
+type CantCome { hindrance: Text }
+
+fn CantCome.refusal(self, name: Str) -> CallError { calls.invalid("{name} {@hindrance}.") }
 
 // Calls one more dancer, such as one who has become free since the booking.
 export mutation call(edit db: State, edit tx: Tx, id: Text, dancer_id: Text) {
@@ -259,7 +265,10 @@ export mutation call(edit db: State, edit tx: Tx, id: Text, dancer_id: Text) {
   if rehearsal.called.has(dancer_id) { return }
   section = access.own_section(db, tx.user_id, rehearsal.section_id)
   availability = availability_apart_from(db, id, dancer_id, rehearsal.slot)
-  check_can_call(db, tx, section, dancer_id, availability)
+  check_can_call(section, dancer_id, availability) catch CantCome(it) {
+    fail it.refusal(name_among(db, tx, dancer_id, section.dancers))
+  }
+
   db.rehearsals.put(id, Rehearsal { ..rehearsal, called: rehearsal.called + [dancer_id] })
 }
 

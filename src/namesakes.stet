@@ -24,7 +24,8 @@ export query addresses(user: User, ids: List<Text>) -> Map<Text, Text> {
   Viewer(user).addresses_among(database.state(), ids)
 }
 
-// Names a dancer in a refusal, so that they can be told from the rest of their cast or sheet.
+// Names a dancer in a refusal, so that they can be told from the rest of their cast or sheet. A
+// check that has no `tx` fails with what's wrong, and its caller words that.
 pub fn name_among(db: State, tx: Tx, id: Str, ids: [Text]) -> Text {
   claim if tx.role < Role.choreographer.rank() { result == db.name_of(id) }
 

@@ -1,5 +1,6 @@
 // A piece's sections, and who dances in them.
-import calls { Edit, Seen }
+import calls { CallError, Edit, Seen }
+import time { Date }
 import server/backend { Tx, User }
 import ../share/times { Slot, WallTime }
 import ./access
@@ -104,7 +105,10 @@ export mutation update(
     }
 
     spec earlier = db
-    follow_cast(edit db, tx, rehearsal_id, now)
+    follow_cast(edit db, rehearsal_id, now) catch CantBeEssential(it) {
+      fail it.refusal(name_among(db, tx, it.dancer_id, section.dancers), now.day)
+    }
+
     proof calling_the_free_adds_no_clash(old db, earlier, db, rehearsal_id, :calls)
     proof calling_the_free_adds_no_clash(old db, earlier, db, rehearsal_id, :calls_and_attendance)
   }
@@ -114,7 +118,9 @@ export mutation update(
       can_have_essentials(db, rehearsal_ids[i], saved.essential, now)
     }
 
-    check_new_essentials(db, tx, rehearsal_id, saved.essential, now)
+    check_new_essentials(db, rehearsal_id, saved.essential, now) catch CantBeEssential(it) {
+      fail it.refusal(name_among(db, tx, it.dancer_id, section.dancers), now.day)
+    }
   }
 
   prove every key in db.rehearsal_ids_of(id) { can_have_essentials(db, key, saved.essential, now) }
@@ -122,13 +128,7 @@ export mutation update(
 }
 
 // One who was called already may have become busy since, or have left.
-fn check_new_essentials(
-  db: State,
-  tx: Tx,
-  rehearsal_id: Str,
-  were_essential: [Text],
-  now: WallTime,
-) {
+fn check_new_essentials(db: State, rehearsal_id: Str, were_essential: [Text], now: WallTime) {
   claim succeeds == can_have_essentials(db, rehearsal_id, were_essential, now)
 
   rehearsal = db.rehearsals.get(rehearsal_id) else return
@@ -136,13 +136,13 @@ fn check_new_essentials(
   if not rehearsal.is_upcoming(now) { return }
   promoted = section.essential.filter(id => not were_essential.has(id))
   if promoted.first_where(id => is_away(db, id, rehearsal.slot)) is some(missing) {
-    fail cant_be_essential(name_among(db, tx, missing, section.dancers), rehearsal, now)
+    fail CantBeEssential { dancer_id: missing, day: rehearsal.slot.day }
   }
 }
 
 // If the rehearsal is upcoming, this releases the dancers who have left the cast, and calls those
 // who have become essential.
-fn follow_cast(edit db: State, tx: Tx, rehearsal_id: Str, now: WallTime) {
+fn follow_cast(edit db: State, rehearsal_id: Str, now: WallTime) {
   claim if succeeds { calls_its_essentials(db, rehearsal_id, now) }
   claim if succeeds { calls_only_the_free(old db, db, rehearsal_id, :calls) }
   claim if succeeds {
@@ -160,27 +160,27 @@ fn follow_cast(edit db: State, tx: Tx, rehearsal_id: Str, now: WallTime) {
   added = section.essential.filter(id => not rehearsal.called.has(id))
   if added.first_where(id => availability_apart_from(db, rehearsal_id, id, rehearsal.slot) != :free)
       is some(missing) {
-    fail cant_be_essential(name_among(db, tx, missing, section.dancers), rehearsal, now)
+    fail CantBeEssential { dancer_id: missing, day: rehearsal.slot.day }
   }
 
   called = rehearsal.called.filter(id => section.dancers.has(id)) + added
   if called.is_empty() and not rehearsal.called.is_empty() {
+    day = day_seen_from(now.day, rehearsal.slot.day)
     fail calls.invalid(
-      "Nobody would be left in the rehearsal on {day_of(rehearsal, now)}. Call someone else to it, or cancel it first."
+      "Nobody would be left in the rehearsal on {day}. Call someone else to it, or cancel it first."
     )
   }
 
   db.rehearsals.put(rehearsal_id, Rehearsal { ..rehearsal, called })
 }
 
-fn cant_be_essential(name: Str, rehearsal: Rehearsal, now: WallTime) -> calls.CallError {
-  calls.invalid(
-    "{name} isn't free for the rehearsal on {day_of(rehearsal, now)}. Cancel that before making them essential."
-  )
-}
+// They aren't free for the section's rehearsal on this day.
+type CantBeEssential { dancer_id: Text, day: Date }
 
-fn day_of(rehearsal: Rehearsal, now: WallTime) -> Text {
-  day_seen_from(now.day, rehearsal.slot.day)
+fn CantBeEssential.refusal(self, name: Str, today: Date) -> CallError {
+  calls.invalid(
+    "{name} isn't free for the rehearsal on {day_seen_from(today, @day)}. Cancel that before making them essential."
+  )
 }
 
 fn checked_section(db: State, rank: Int, piece_id: Str, details: SectionDetails) -> Section {
