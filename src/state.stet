@@ -1,4 +1,4 @@
-// What the server saves, and the rules that it follows. Rows are held in memory, and each change is
+// What the server saves, and how rows are looked up. They're held in memory, and each change is
 // synced to a log on disk before the reply is sent.
 import time { Date }
 import server/members
@@ -7,17 +7,13 @@ import server/saved_state
 import server/store
 import ../share/times { Slot, WallTime }
 import ./coverage
+import ./guards
 import ./roles { Role }
 import ./rows { BusyTime, Company, Label, Piece, Rehearsal, Section, UserName }
-import ./rules {
-  are_busy_times_own, are_essentials_called, are_pieces_own, are_sections_own,
-  do_calls_follow_casts, are_rehearsals_own, is_attendance_own, is_nobody_called_while_busy,
-  is_nobody_double_booked, is_somebody_called, are_attendees_cast, are_new_calls_cast,
-  are_outcomes_final, are_bookings_fixed, is_linked_up, are_all_rows_linked, do_calls_follow_zone,
-  keeps_essentials_called, are_new_essentials_free, is_nobody_brought_in, do_uncalled_minutes_fit,
-  are_only_ended_removed,
-}
+import ./rules { has_no_new_clash_check, is_linked_up, is_linked_up_check }
 import ./studio_clock
+
+// ## Indexes
 
 pub data PieceIndexes { choreographer: store.Index<Text> }
 
@@ -53,6 +49,8 @@ pub RehearsalIndexes is store.Indexes<Text, Rehearsal> {
   }
 }
 
+// ## Tables
+
 pub type State {
   pub company: Company = Company {},
 
@@ -69,6 +67,8 @@ pub type State {
 }
 
 pub State is store.Tables
+
+// ## Lookups
 
 pub fn State.name_of(self, user_id: Str) -> Text { @names.get(user_id) else "" }
 
@@ -186,6 +186,8 @@ pub fn State.do_clocks_skip(self, slot: Slot) -> Bool {
   studio_clock.skipped_on(@company.zone, slot.day).any(it => it.overlaps(slot.span))
 }
 
+// ## The store
+
 pub const database = saved_state.Database<State>.new()
 
 // Users sign in with an email address that they've shown is theirs. Their session is in a cookie.
@@ -204,15 +206,14 @@ pub State is saved_state.Stored {
   keeps_jobs = true
   staff_role = Role.choreographer.rank()  // The lowest rank for an export that takes `Staff`.
 
-  // This runs after every change, whichever mutation or sign-up made it. If a rule is broken,
-  // nothing is saved. Each `proved require` also shows that no mutation ever tries to break it.
+  // This runs after every change, whichever mutation or sign-up made it.
   fn rules(before: State, after: State, edit tx: saved_state.Tx) {
-    // A new table won't compile until it's listed here. Give it a rule in rules.stet.
+    // A new table won't compile until it's listed here. Give it a rule in guards.stet.
     State {
-      company,
-      names,
-      leavers,
-      busy_reasons,
+      company: _,
+      names: _,
+      leavers: _,
+      busy_reasons: _,
       pieces: _,
       sections: _,
       rehearsals: _,
@@ -220,154 +221,33 @@ pub State is saved_state.Stored {
     } = after
 
     now = after.wall_time(tx.now)
+    guards.guard_company(before, after, edit tx)
+    guards.guard_busy_times(before, after, edit tx)
+    guards.guard_pieces(before, after, edit tx)
+    guards.guard_essential_dancers(before, after, edit tx, now)
+    guards.guard_calls(before, after, edit tx)
+    guards.guard_overlaps(before, after, edit tx)
+    guards.guard_attendance(before, after, edit tx, now)
+    guards.guard_history(before, after, edit tx, now)
 
-    is_company_same =
-      company == before.company and leavers.all_changes(before.leavers, (_, _, _) => false)
-    kept_company = tx.keeps_rule(
-      "only the director changes the company",
-      is_company_same or tx.role >= Role.director.rank(),
-    )
-    proved require kept_company
-
-    only_own_name = names.all_changes(before.names, (member_id, _, _) => member_id == tx.user_id)
-    kept_names = tx.keeps_rule(
-      "only a choreographer can set someone else's name",
-      only_own_name or tx.role >= Role.choreographer.rank(),
-    )
-    proved require kept_names
-
-    only_own_reasons = busy_reasons.all_old_rows(before.busy_reasons, it => it.owner == tx.user_id)
-      and busy_reasons.all_new_values(before.busy_reasons, it => it.owner, id => id == tx.user_id)
-    tx.guard_rule("only you can change your reasons for being busy", only_own_reasons)
-
-    follows_casts = do_calls_follow_casts(before, after, now)
-    tx.guard_rule("whoever is made essential is called to the upcoming rehearsals", follows_casts)
-
-    follows_zone = do_calls_follow_zone(before, after, tx.now)
-    tx.guard_rule("a new time zone leaves no rehearsal without an essential dancer", follows_zone)
-
-    // Those three are proved as well, given the links between rows that `invariants` establishes.
-    if not tx.skips_proof {
-      proved require if is_linked_up(before) { only_own_reasons }
-      proved require if is_linked_up(before) { follows_casts }
-      proved require if is_linked_up(before) { keeps_essentials_called(before, after, tx.now) }
-      proved require if is_linked_up(before) { follows_zone }
-    }
-
-    kept_busy_times = tx.keeps_rule(
-      "only you can change your busy times",
-      are_busy_times_own(before, after, tx.user_id),
-    )
-    proved require kept_busy_times
-
-    kept_pieces = tx.keeps_rule(
-      "only its choreographer changes a piece or its sections",
-      are_pieces_own(before, after, tx.user_id) and are_sections_own(before, after, tx.user_id),
-    )
-    proved require kept_pieces
-
-    kept_casts = tx.keeps_rule(
-      "someone who is only a dancer brings nobody new into a piece",
-      tx.role >= Role.choreographer.rank() or is_nobody_brought_in(before, after),
-    )
-    proved require kept_casts
-
-    kept_rehearsals = tx.keeps_rule(
-      "only a section's choreographer changes its rehearsals",
-      are_rehearsals_own(before, after, tx.user_id),
-    )
-    proved require kept_rehearsals
-
-    kept_attendance = tx.keeps_rule(
-      "only its choreographer records attendance, once a rehearsal has begun",
-      is_attendance_own(before, after, tx.user_id, now),
-    )
-    proved require kept_attendance
-
-    kept_essentials = tx.keeps_rule(
-      "a section is never booked without its essential dancers",
-      are_essentials_called(before, after),
-    )
-    proved require kept_essentials
-
-    kept_essentials_free = tx.keeps_rule(
-      "whoever is made essential can come to the upcoming rehearsals",
-      are_new_essentials_free(before, after, now),
-    )
-    proved require kept_essentials_free
-
-    kept_somebody = tx.keeps_rule(
-      "a rehearsal always calls at least one dancer",
-      is_somebody_called(before, after),
-    )
-    proved require kept_somebody
-
-    kept_free_time = tx.keeps_rule(
-      "nobody is called for a time when they're busy",
-      is_nobody_called_while_busy(before, after),
-    )
-    proved require kept_free_time
-
-    // These two aren't invariants, since a later sheet may mark someone present beside a call or
-    // beside minutes that are already saved.
-    kept_in_one_place = tx.keeps_rule(
-      "nobody is called away from a rehearsal that they're marked present at",
-      is_nobody_double_booked(before, after, :calls_and_attendance),
-    )
-    proved require kept_in_one_place
-
-    kept_spare_minutes = tx.keeps_rule(
-      "whoever comes uncalled is only given minutes outside their other rehearsals",
-      do_uncalled_minutes_fit(before, after),
-    )
-    proved require kept_spare_minutes
-
-    // So nobody is given more minutes than their rehearsals cover, as coverage.stet shows.
+    // So nobody is given more minutes than their rehearsals cover, as coverage.stet shows. The
+    // guards' own `proved require` lines only reach the mutations because this function has one
+    // too.
     if not tx.skips_proof {
       proved require coverage.follows_the_rules(before, after)
     }
-
-    kept_calls_in_cast = tx.keeps_rule(
-      "whoever is newly called is in the cast, and still in the company",
-      are_new_calls_cast(before, after),
-    )
-    proved require kept_calls_in_cast
-
-    kept_attendees_in_cast = tx.keeps_rule(
-      "whoever is marked present was called, or is in the cast",
-      are_attendees_cast(before, after),
-    )
-    proved require kept_attendees_in_cast
-
-    kept_outcomes = tx.keeps_rule(
-      "a rehearsal that was held or canceled stays so, for as long as its section lasts",
-      are_outcomes_final(before, after),
-    )
-    proved require kept_outcomes
-
-    kept_bookings = tx.keeps_rule(
-      "a rehearsal is booked ahead, never moves, and keeps its calls once it isn't upcoming",
-      are_bookings_fixed(before, after, tx.user_id, now),
-    )
-    proved require kept_bookings
-
-    kept_until_ended = tx.keeps_rule(
-      "a rehearsal isn't deleted until it has ended",
-      are_only_ended_removed(before, after, now),
-    )
-    proved require kept_until_ended
   }
 
   // This also runs on all the rows when a new release starts.
   fn invariants(before: State, after: State, edit checks: saved_state.Checks) {
     kept_apart = checks.keeps_rule(
       "nobody is called to two rehearsals at once",
-      is_nobody_double_booked(before, after, :calls),
+      has_no_new_clash_check(before, after, :calls),
     )
     proved require kept_apart
 
     // A start has an empty `before`, and tests every row. That each change keeps it so is proved.
-    is_linked = before.names.size() > 0 or are_all_rows_linked(after)
+    is_linked = before.names.size() > 0 or is_linked_up_check(after)
     checks.guard_rule(
       "a rehearsal's section exists, and a reason has the same owner as its busy time",
       is_linked,

@@ -253,7 +253,7 @@ test "nobody is marked present uncalled at one rehearsal while they're in anothe
   expect refusal("mara", before: before, db => db.rehearsals.put("past", with_bo))
     == only_spare_minutes
 
-  // If an earlier release saved that, it can still be corrected.
+  // If the app's first version saved that, it can still be corrected.
   before.rehearsals.put("past", with_bo)
   expect refusal("mara", before: before, db => db.rehearsals.put("past", attended_by(past, ["bo"])))
     == ""
@@ -379,12 +379,12 @@ test "a rehearsal isn't deleted until it has ended" {
 
 test "a server doesn't start on rows that have lost their links" {
   var db = sample()
-  expect are_all_rows_linked(db)
+  expect is_linked_up_check(db)
   match each("section", "busy time", "owner") {
     "section" => db.sections.remove("opening")
     "busy time" => db.busy_times.remove("lab")
     else => db.busy_times.put("lab", lab_for("ann"))
   }
 
-  expect not are_all_rows_linked(db)
+  expect not is_linked_up_check(db)
 }
