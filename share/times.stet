@@ -9,9 +9,12 @@ pub const clocks_skip_then = "The clocks go forward then, so choose a time befor
 // A time of day, in minutes since midnight.
 pub type Minute = Int where 0 <= it <= minutes_in_day
 
-// When a rehearsal that's being planned starts, and how many minutes it lasts.
+// When a rehearsal that's being planned starts.
 pub type Start = Int where 0 <= it < minutes_in_day
-pub type Length = Int where 5 <= it <= 480
+
+// How many minutes the planner looks for. It comes from a menu or the page's address, with no hours
+// that it has to fit in, so it has limits of its own. They don't bind a booking or a draft.
+pub type PlanLength = Int where 5 <= it <= 480
 
 // A part of a day, which includes `from` but not `to`.
 pub data Span { from: Minute, to: Minute } where from < to
@@ -33,7 +36,7 @@ pub fn span_between(from: Int, to: Int) -> Span? {
 }
 
 // A rehearsal ends by midnight.
-pub fn span_from(from: Start, length: Length) -> Span {
+pub fn span_from(from: Start, length: PlanLength) -> Span {
   Span { from, to: min(from + length, minutes_in_day) }
 }
 

@@ -1,8 +1,11 @@
 // What a choreographer could rehearse at a chosen time, and at the other times of that week.
 import time { Date }
 import server/backend { Now, User }
-import ../share/times { Length, Slot, Span, Start, WallTime, span_from }
+import ../share/times { PlanLength, Slot, Span, Start, WallTime, span_from }
 import ./access
+import ./candidates {
+  absences_of_casts, candidate_with_all_free, candidates_during, knows_who_is_free,
+}
 import ./diary {
   Absences, Availability, Diary, absences_of_all, are_all_absences, diaries_on, is_free,
 }
@@ -42,7 +45,7 @@ export query plan(
   now: Now,
   day: Date?,
   from: Start,
-  length: Length,
+  length: PlanLength,
   piece_id: Text,
 ) -> Plan {
   // For a time that's still to come, the planner is right about who is free.
@@ -65,9 +68,9 @@ export query plan(
   clock = db.wall_time(now)
   slot = Slot { day: day else next_day_with(from, clock), span: span_from(from, length) }
   sections = own_candidates(db, user.id, piece_id, clock)
-  absences = absences_in(db, user.id, sections)
+  absences = absences_of_casts(db, user.id, sections)
   diaries = diaries_on(db, absences, slot.day, clock)
-  candidates = during(slot.span, sections, diaries)
+  candidates = candidates_during(slot.span, sections, diaries)
   prove if not slot.has_begun(clock) {
     every it in candidates { knows_who_is_free(db, it, slot) }
   }
@@ -101,12 +104,6 @@ export query plan(
   }
 }
 
-pub spec fn knows_who_is_free(db: State, candidate: Candidate, slot: Slot) -> Bool {
-  every it in candidate.dancers {
-    (it.availability is :free) == is_free(db, it.member.id, slot)
-  }
-}
-
 fn next_day_with(from: Start, now: WallTime) -> Date {
   if now.minute < from {
     now.day
@@ -128,64 +125,7 @@ fn own_candidates(db: State, user_id: Str, only_piece_id: Str, now: WallTime) ->
     sections += db.sections_of(piece_id)
   }
 
-  progress_in(db, user_id, sections, now).map(it => with_everyone(db, it, now))
-}
-
-// Returns the section as it would stand if its whole cast were free.
-pub fn with_everyone(db: State, so_far: SectionProgress, now: WallTime) -> Candidate {
-  claim result.section_id == so_far.id and result.dancers.size == so_far.dancers.size
-  claim every i, it in so_far.dancers {
-    identical(result.dancers[i], Prospect {
-      member: it.member,
-      availability: :free,
-      lacking: it.lacking,
-      booked: it.booked,
-    })
-  }
-
-  show_day = db.show_day(so_far.piece_id)
-  booked = db.rehearsals_of(so_far.id).filter(row => row.1.counts_as_booked(show_day, now))
-  Candidate {
-    section_id: so_far.id,
-    title: so_far.title,
-    piece: so_far.piece,
-    minutes_booked: booked.sum(row => row.1.slot.span.length()),
-    dancers: so_far.dancers.map(it => Prospect {
-      member: it.member,
-      availability: :free,
-      lacking: it.lacking,
-      booked: it.booked,
-    }),
-  }
-}
-
-// Returns the absences of the choreographer and their dancers, by id.
-pub fn absences_in(db: State, user_id: Str, sections: [Candidate]) -> Map<Text, Absences> {
-  claim are_all_absences(result, db)
-
-  dancer_ids = sections.flat_map(section => section.dancers.map(it => it.member.id))
-  absences_of_all(db, dancer_ids + [Text(user_id)])
-}
-
-pub fn during(
-  span: Span,
-  take sections: List<Candidate>,
-  diaries: Map<Text, Diary>,
-) -> List<Candidate> {
-  claim have_same_casts(old sections, result)
-  claim every section in result {
-    every it in section.dancers {
-      diaries.get(it.member.id) is some(diary) and it.availability == diary.availability(span)
-    }
-  }
-
-  for edit section in sections {
-    for edit dancer in section.dancers {
-      dancer.availability = diaries[dancer.member.id].availability(span)
-    }
-  }
-
-  sections
+  progress_in(db, user_id, sections, now).map(it => candidate_with_all_free(db, it, now))
 }
 
 fn outlook(
@@ -194,7 +134,7 @@ fn outlook(
   sections: List<Candidate>,
   diaries: Map<Text, Diary>,
   day: Date,
-  length: Length,
+  length: PlanLength,
   now: WallTime,
 ) -> DayOutlook {
   skipped = studio_clock.skipped_on(db.company.zone, day)
@@ -207,7 +147,7 @@ fn outlook(
       return Opening { from }
     }
 
-    ranked = rank(during(slot.span, copy sections, diaries))
+    ranked = rank(candidates_during(slot.span, copy sections, diaries))
     best = ranked.first() else return Opening { from }
     Opening { from, best: best.title, need: best.need() }
   })

@@ -5,14 +5,18 @@ import server/backend { Now, User }
 import ../share/times { Slot, Span, WallTime }
 import ./access
 import ./booking { Booking, max_times, may_book, may_book_all }
+import ./candidates {
+  absences_of_casts, candidate_with_all_free, candidates_during, knows_who_is_free,
+}
 import ./diary { Diary, diaries_on, is_diary_of }
-import ./planner { absences_in, during, knows_who_is_free, with_everyone }
 import ./progress { SectionProgress, has_whole_cast, progress_in }
 import ./ranking { Candidate, has_its_dancers, have_same_casts, rank }
 import ./rows { Label, Weekdays }
 import ./state { State }
 
-pub type RehearsalLength = Int where it >= 1, "Enter a length of at least 1 minute."
+// This is typed into a form, and has to fit in the hours that are typed beside it. `spans_in`
+// checks that, so unlike the planner's `PlanLength` it needs no upper limit of its own.
+pub type DraftLength = Int where it >= 1, "Enter a length of at least 1 minute."
 
 // What the choreographer asks for, as the form has it.
 pub data Outline {
@@ -21,7 +25,7 @@ pub data Outline {
   weekdays: Weekdays,
   from: TimeOfDay,
   to: TimeOfDay,
-  length: RehearsalLength,
+  length: DraftLength,
   place: Label,
 }
 
@@ -59,7 +63,7 @@ export query draft(user: User, db: State, now: Now, piece_id: Text, outline: Out
     }
   }
 
-  candidates = sections.map(it => with_everyone(db, it, clock))
+  candidates = sections.map(it => candidate_with_all_free(db, it, clock))
   Schedule {
     lines: fill(db, user.id, candidates, days, spans, clock),
     place: outline.place,
@@ -193,7 +197,7 @@ fn fill(
   proved require every it in sections { is_own_section(db, user_id, it) }
   claim is_bookable(db, user_id, now, result)
 
-  absences = absences_in(db, user_id, sections)
+  absences = absences_of_casts(db, user_id, sections)
   var lines = List<Line>()
   for days_done, day in days {
     invariant every it in sections { is_own_section(db, user_id, it) }
@@ -234,7 +238,7 @@ fn line_at(
   if db.do_clocks_skip(slot) { return :empty(slot, :clocks_skip) }
   if diaries[user_id].availability(slot.span) != :free { return :empty(slot, :leader_not_free) }
 
-  candidates = during(slot.span, copy sections, diaries)
+  candidates = candidates_during(slot.span, copy sections, diaries)
   prove every it in candidates { is_own_section(db, user_id, it) }
   prove every it in candidates { knows_who_is_free(db, it, slot) }
   ranked = rank(candidates)

@@ -1,6 +1,6 @@
 // Where a choreographer chooses a time, and books the section that would gain most from it.
 import time { Date, TimeOfDay }
-import ../../share/times { Length, Slot, Start, clock_at, minute_of, span_from }
+import ../../share/times { PlanLength, Slot, Start, clock_at, minute_of, span_from }
 import ../../src/account
 import ../../src/pieces
 import ../../src/planner
@@ -16,7 +16,7 @@ const usual_lengths: List<Int> = [15, 30, 45, 60, 75, 90, 120, 150, 180, 240]
 view PlanScreen(
   edit day: Date? = none,
   edit from: Start = five_pm,
-  edit length: Length = 60,
+  edit length: PlanLength = 60,
   edit piece: Text = "",
 ) at "/plan" in Shell {
   live plan = await Server.planner.plan(@day, @from, @length, @piece)
