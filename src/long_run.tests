@@ -25,21 +25,66 @@ import ./troupe { Member, Troupe, director, gather }
 
 with scenarios
 
-test "the server agrees with a plain model" (seed: u32) {
-  set_time_limit(10m)
-  play(() => { _ = long_run(seed, 100) })
+// Every kind of step, and how many times it comes in one round of each mix. The usual mix seldom
+// drafts, or has an upcoming rehearsal with a dancer to spare, so the other two make up for that.
+// Add a new kind last, since each kind's draws are seeded by its row.
+table Step              | usual: Int | drafts: Int | releases: Int {
+  book                  | 30         | 30          | 69
+  call                  | 8          | 8           | 47
+  release               | 4          | 4           | 39
+  cancel                | 6          | 6           | 6
+  record                | 18         | 18          | 18
+  recast                | 12         | 12          | 12
+  draft                 | 2          | 19          | 2
+  move_show             | 12         | 5           | 5
+  add_absence           | 5          | 5           | 5
+  remove_absence        | 2          | 2           | 2
+  disable_or_enable     | 4          | 4           | 4
+  demote_or_promote     | 4          | 4           | 4
+  archive_or_bring_back | 3          | 3           | 3
+  change_zone           | 12         | 12          | 12
+  restart               | 1          | 1           | 1
+  wait                  | 11         | 11          | 11
 }
 
-// Otherwise a run in which nearly everything was refused would pass.
+test "the server agrees with a plain model" (seed: u32) {
+  set_time_limit(10m)
+  play(() => { long_run(seed, step => step.usual) })
+}
+
+test "drafts, and the booking of some of their lines, agree with the model" (seed: u32) {
+  set_time_limit(10m)
+  play(() => { long_run(seed, step => step.drafts) })
+}
+
+test "releases, among all the other steps, agree with the model" (seed: u32) {
+  set_time_limit(10m)
+  play(() => { long_run(seed, step => step.releases) })
+}
+
+// Without the next three, a run in which nearly everything was refused would pass.
 test "a longer run has every kind of step both allowed and refused" {
   set_time_limit(10m)
-  play(() => {
-    outcomes = long_run(1, 1_000)
-    for step in ["book", "call", "cancel", "record", "recast", "zone"] {
-      expect outcomes.count(it => it == "{step} true") >= 5
-      expect outcomes.count(it => it == "{step} false") >= 5
-    }
-  })
+  seed: u32 = each(1, 2, 3)
+  counted = ["book", "call", "cancel", "record", "recast", "zone"].flat_map(it => [
+    "{it} true",
+    "{it} false",
+  ])
+  play(() => long_run(seed, step => step.usual, rounds: 9, counted: counted))
+}
+
+test "a longer run has drafts that are booked, and stale ones that are refused" {
+  set_time_limit(10m)
+  seed: u32 = each(1, 2, 3)
+  counted: List<Text> = ["book all true", "book all false"]
+  play(() => long_run(seed, step => step.drafts, rounds: 11, counted: counted))
+}
+
+test "a longer run has releases that are refused, and ones that take somebody off a call" {
+  set_time_limit(10m)
+  seed: u32 = each(1, 2, 3)
+  counted: List<Text> = ["release false", "released somebody"]
+  play(() => long_run(seed, step => step.releases, rounds: 6, counted: counted))
 }
 
 // A long run seldom has a dancer come uncalled to one of several rehearsals that overlap. Here Ann
@@ -79,41 +124,14 @@ test "sheets that overlap in any way give a dancer just the minutes that the mod
   })
 }
 
-test "drafts, and the booking of some of their lines, agree with the model" (seed: u32) {
-  set_time_limit(10m)
-  play(() => { _ = run_of_drafts(seed, 12) })
-}
-
-test "a longer run has drafts that are booked, and stale ones that are refused" {
-  set_time_limit(10m)
-  play(() => {
-    outcomes = run_of_drafts(1, 200)
-    expect outcomes.count(it => it == "book all true") >= 5
-    expect outcomes.count(it => it == "book all false") >= 5
-  })
-}
-
-// A long run seldom has an upcoming rehearsal with a dancer to spare, so here there are more
-// bookings.
-test "releases, among all the other steps, agree with the model" (seed: u32) {
-  set_time_limit(10m)
-  play(() => { _ = run_of_releases(seed, 20) })
-}
-
-test "a longer run has releases that are refused, and ones that take somebody off a call" {
-  set_time_limit(10m)
-  play(() => {
-    outcomes = run_of_releases(1, 200)
-    expect outcomes.count(it => it == "release false") >= 5
-    expect outcomes.count(it => it == "released somebody") >= 5
-  })
-}
+// ## Running
 
 const names: List<Text> = ["Ann", "Bo", "Cy", "Mara", "Theo"]
 
 // `section_ids` and `rehearsal_ids` are in the order of the model's parts and sessions.
 type Run {
   rng: random.Rng,
+  turns_left: List<Turn> = [],  // The next is last.
   model: Model,
   office: Member,
   members: Map<Text, Member>,
@@ -124,44 +142,69 @@ type Run {
   outcomes: List<Text> = [],
 }
 
-// Returns whether each step was allowed.
-fn long_run(seed: u32, steps: Int) -> List<Text> {
+// `seed` is for all that the step draws, such as who acts and when.
+data Turn { step: Step, place: Int, seed: Int }
+
+// Plays so many rounds of a mix, and expects each counted outcome at least 5 times. If a rare one
+// is still short of that, it plays on for up to three times as long, so that no seed has to be
+// lucky.
+fn long_run(seed: u32, mix: fn(Step) -> Int, rounds: Int = 1, counted: List<Text> = []) {
   var run = begin_run(seed)
-  var show_rng = random.new(seed)
-  for _ in 0..steps {
-    run.step()
-    if show_rng.below(10) == 0 { run.move_show(edit show_rng) }
-    run.compare()
+  for round in 0..3 * rounds {
+    if round >= rounds and run.too_rare(counted).is_empty() { break }
+    turns = Step.all.flat_map(step => turns_of(step, mix(step), seed, round))
+    run.turns_left = turns.sorted_by(turn => turn.place)
+    run.take_turns(turns.size)
   }
 
-  run.outcomes
+  expect run.too_rare(counted) == []
 }
 
-fn run_of_drafts(seed: u32, drafts: Int) -> List<Text> {
-  var run = begin_run(seed), show_rng = random.new(seed)
-  for _ in 0..drafts {
-    for _ in 0..4 { run.step() }
-
-    if run.one_in(4) { run.move_show(edit show_rng) }
-    run.draft()
-    run.compare()
-  }
-
-  run.outcomes
+fn Run.too_rare(self, counted: [Text]) -> List<Text> {
+  counted.filter(outcome => @outcomes.count(it => it == outcome) < 5)
 }
 
-fn run_of_releases(seed: u32, rounds: Int) -> List<Text> {
-  var run = begin_run(seed)
-  for _ in 0..rounds {
-    for _ in 0..3 { run.step() }
-
-    run.book()
-    run.call()
-    run.release()
-    run.compare()
+// Each kind has a generator of its own, so a new one leaves the others' order and seeds alone.
+fn turns_of(step: Step, count: Int, seed: u32, round: Int) -> List<Turn> {
+  var rng = random.new((Int(step) << 48) + (round << 32) + seed), turns = List<Turn>()
+  for _ in 0..count {
+    turns.push(Turn { step, place: rng.below(1 << 32), seed: rng.below(1 << 32) })
   }
 
-  run.outcomes
+  turns
+}
+
+fn Run.take_turns(edit self, count: Int) {
+  for _ in 0..count {
+    turn = @turns_left.pop() else return
+    @rng = random.new(turn.seed)
+    @play_step(turn.step)
+    @compare()
+  }
+}
+
+fn Run.play_step(edit self, step: Step) {
+  match step {
+    :book => @book()
+    :call => @call()
+    :release => @release()
+    :cancel => @cancel()
+    :record => @record()
+    :recast => @recast(@rng.below(3))
+    :draft => @draft()
+    :move_show => @move_show()
+    :add_absence => @add_absence()
+    :remove_absence => @remove_absence()
+    :disable_or_enable => @disable_or_enable()
+    :demote_or_promote => @demote_or_promote()
+    :archive_or_bring_back => @archive_or_bring_back()
+    :change_zone => @change_zone()
+    :restart => {
+      kill()
+      start([])
+    }
+    :wait => @wait()
+  }
 }
 
 fn begin_run(seed: u32) -> Run {
@@ -191,31 +234,14 @@ fn begin_run(seed: u32) -> Run {
 
 fn part(title: Str, owner: Str, casting: Casting) -> Part { Part { title, owner, casting } }
 
-fn Run.step(edit self) {
-  match @rng.below(116) {
-    0..=29 => @book()
-    30..=37 => @call()
-    38..=43 => @cancel()
-    44..=61 => @record()
-    62..=73 => @recast()
-    74..=78 => @add_absence()
-    79..=80 => @remove_absence()
-    81..=84 => @disable_or_enable()
-    85..=87 => @archive_or_bring_back()
-    88 => {
-      kill()
-      start([])
-    }
-    89..=100 => @change_zone()
-    101..=104 => @demote_or_promote()
-    else => @wait()
-  }
-}
-
 // ## Drawing
 
 fn Run.one_in(edit self, count: Int) -> Bool { @rng.below(count) == 0 }
 fn Run.anyone(edit self) -> Text { copy names[@rng.below(names.size)] }
+
+fn Run.a_choreographer(edit self) -> Text {
+  if @one_in(2) { "Mara" } else { "Theo" }
+}
 
 fn Run.some_of(edit self, people: [Text], percent: Int) -> List<Text> {
   var chosen = List<Text>()
@@ -296,7 +322,7 @@ fn Run.book_for(edit self, actor: Str, part: Int, hours: Hours, called: List<Tex
 
 // Books some of a draft's lines, perhaps after a few steps that may have spoiled them.
 fn Run.draft(edit self) {
-  owner = copy names[3 + @rng.below(2)]
+  owner = @a_choreographer()
   if @model.gone.has(owner) { return }
   (outline, last_day, times) = @outline()
   request = Server.schedule.draft(@piece_ids[owner], outline)
@@ -311,10 +337,8 @@ fn Run.draft(edit self) {
 
   var ticked = bookings_in(schedule)
   ticked.retain(_ => not @one_in(3))
-  is_stale = @one_in(2)
-  if is_stale {
-    for _ in 0..4 { @step() }
-  }
+  is_stale = @one_in(2) and not @turns_left.is_empty()
+  if is_stale { @take_turns(4) }
 
   if not ticked.is_empty() { expect @book_all(owner, ticked) or is_stale }
 }
@@ -419,8 +443,7 @@ fn Run.record_for(edit self, actor: Str, at: Int, came: Map<Text, Int>) {
   @agree("record", server, not @model.gone.has(actor) and @model.record(actor, at, came))
 }
 
-fn Run.recast(edit self) {
-  part = @rng.below(3)
+fn Run.recast(edit self, part: Int) {
   actor = @actor_for(part)
   dancers = @some_of(names[..3], 65) + @some_of(names[3..], 20)
   casting = Casting { dancers, essential: @some_of(dancers, 20), needed: 60 * (1 + @rng.below(4)) }
@@ -474,7 +497,7 @@ fn Run.disable_or_enable(edit self) {
 }
 
 fn Run.demote_or_promote(edit self) {
-  owner = copy @model.demoted.first() else copy names[3 + @rng.below(2)]
+  owner = copy @model.demoted.first() else @a_choreographer()
   is_demoted = not @model.demoted.has(owner)
   role: Role = if is_demoted { :dancer } else { :choreographer }
   @office.client.send(Server.people.set_role(@members[owner].id, role))
@@ -482,7 +505,7 @@ fn Run.demote_or_promote(edit self) {
 }
 
 fn Run.archive_or_bring_back(edit self) {
-  owner = copy @model.archived.first() else copy names[3 + @rng.below(2)]
+  owner = copy @model.archived.first() else @a_choreographer()
   is_archived = not @model.archived.has(owner)
   if @model.gone.has(owner) or (is_archived and @one_in(2)) { return }
   @members[owner].client.send(Server.pieces.set_archived(@piece_ids[owner], is_archived))
@@ -490,11 +513,11 @@ fn Run.archive_or_bring_back(edit self) {
 }
 
 // It's moved to yesterday, today or one of the next two days, or else cleared.
-fn Run.move_show(edit self, edit rng: random.Rng) {
-  owner = copy names[3 + rng.below(2)]
+fn Run.move_show(edit self) {
+  owner = @a_choreographer()
   if @model.gone.has(owner) { return }
-  day = @model.now / 1440 + rng.below(4) - 1
-  is_cleared = rng.below(5) == 0
+  day = @model.now / 1440 + @rng.below(4) - 1
+  is_cleared = @one_in(5)
   if is_cleared { _ = @model.show_days.swap_remove(owner) } else { @model.show_days[owner] = day }
   show_day = if is_cleared { none } else { march(1).plus_days(day) }
   set_show_day(@members[owner], @piece_ids[owner], show_day)
@@ -502,7 +525,15 @@ fn Run.move_show(edit self, edit rng: random.Rng) {
 
 const zones: List<(Text, Int)> = [("Etc/GMT+3", -180), ("UTC", 0), ("Etc/GMT-3", 180)]
 
+// It's only refused over a rehearsal whose people have changed since it began. That seldom happens
+// by chance, so this often begins by recasting one.
 fn Run.change_zone(edit self) {
+  begun = @model.sessions.last_where(it => {
+    @model.now - 180 < it.hours.from <= @model.now and not it.is_canceled and it.came is none
+  })?.part
+
+  if begun is some(part) and @one_in(2) { @recast(part) }
+
   (name, ahead) = zones[@rng.below(zones.size)]
   server = is_accepted(() => set_zone(@office, name))
   @agree("zone", server, @model.set_clock(@model.now - @minutes_ahead_of_utc + ahead))
@@ -527,7 +558,7 @@ fn Run.compare(edit self) {
     expect not @model.has_practiced_twice_at_once(person)
   }
 
-  (owner, hours) = (copy names[3 + @rng.below(2)], @hours())
+  (owner, hours) = (@a_choreographer(), @hours())
   if @model.gone.has(owner) { return }
   roster = @members[owner].client.send(Server.sections.roster(@piece_ids[owner]))
   expect roster.map(it => it.name)
