@@ -1,5 +1,5 @@
-// A slow and plain company, written from SPEC.md and NOTES.md, which long_run.tests compares the
-// server with. It imports none of the app's code, so that a slip there can't be here too.
+// A slow and plain company, written from SPEC.md, NOTES.md and README.md, which long_run.tests
+// compares the server with. It imports none of the app's code, so that a slip there can't be here.
 //
 // People go by their names. A time is a count of minutes from the start of Monday, March 1.
 
