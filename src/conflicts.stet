@@ -12,6 +12,7 @@ import ./state { State }
 // `label` is their name, with their address if the choreographer needs that to tell who it is.
 pub data Conflict { key id: Text, label: Text, is_essential: Bool }
 
+// Replies call it "name", which a page from before an upgrade still expects.
 pub Conflict is Json { label as "name" }
 
 // Reads the absences that `conflicts_in` needs, once for a whole list of rehearsals.
